@@ -1,0 +1,80 @@
+// Lists one end of the move: every name in it, and what the system remembers about each.
+import file_details
+import file_trees
+import io
+import system { FsError }
+import unix { FileInfo, Metadata }
+
+// A pipe, a socket or a device is `special`.
+pub type Kind = file | folder | link(target: List<u8>) | special
+
+// Two names with the same identity lead to the same stored bytes.
+pub data Identity { device: Int, inode: Int }
+
+pub data Node {
+  kind: Kind,
+  size: Int,
+  mode: Int,
+  owner: (Int, Int),  // the user and the group
+  identity: Identity,
+  modified: Moment,  // A mover can set this back, but it can't set the next two.
+  changed: Moment,   // the last change to its contents, mode, owner or name
+  born: Moment?,     // Some file systems don't record this.
+}
+
+// Paths are relative to the top, whose own path is "". A folder comes before what it holds.
+pub data Tree { nodes: Map<Text, Node> = Map(), unreadable: Map<Text, FsError> = Map() }
+
+// Follows no link. A failure below the top is recorded, and the scan goes on.
+pub fn scan(top: io.Folder) -> Tree {
+  var tree = Tree {}
+  tree.nodes[""] = node_of(file_details.metadata_of(top), :folder, birth_of(top.handle))
+  file_trees.walk_in(top, entry => {
+    path = system.decode_file_name(entry.relative_path)
+    match entry.event {
+      :found(_) => {
+        tree.nodes[path] = examine(top, path)
+      } catch e {
+        tree.unreadable[path] = e.reason
+        return :skip
+      }
+      :failed(reason) => tree.unreadable[path] = reason
+      :leaving(..) => {}
+    }
+
+    :enter
+  })
+
+  tree
+}
+
+fn examine(top: io.Folder, path: Str) -> Node {
+  metadata = file_details.metadata_in(top, path) else fail top.error(path, :changed)
+  match metadata.kind {
+    :file => node_of(metadata, :file, birth_of(top.open(path).handle))
+    :folder => node_of(metadata, :folder, birth_of(top.subfolder(path).handle))
+    :link => node_of(metadata, :link(file_details.link_target_in(top, path)), none)
+    :pipe | :socket | :char_device | :block_device | :unknown => node_of(metadata, :special, none)
+  }
+}
+
+fn node_of(metadata: Metadata, take kind: Kind, born: Moment?) -> Node {
+  Node {
+    kind,
+    size: metadata.size,
+    mode: metadata.mode,
+    owner: (metadata.user, metadata.group),
+    identity: Identity { device: metadata.device, inode: metadata.inode },
+    modified: metadata.modified.moment(),
+    changed: metadata.changed.moment(),
+    born,
+  }
+}
+
+// A birth time only sharpens the guesses, so the survey goes on without one that it can't get.
+// Some file systems report 0 in place of none.
+fn birth_of(handle: system.OpenFile) -> Moment? {
+  :ok(details) = FileInfo.id_of(handle) else return none
+  nanos = try details.created
+  if nanos == 0 { none } else { system.FileTime.from_nanos(nanos).moment() }
+}
