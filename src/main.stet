@@ -1,7 +1,7 @@
 // move-survey SOURCE DESTINATION
 import cli
 import io
-import ./tree
+import ./pairs { End }
 
 // The survey alters neither tree, nor any other file.
 claim never uses files except [files.read]
@@ -25,9 +25,9 @@ fn survey(source_path: Path, destination_path: Path) -> u8 {
     fail Overlap {}
   }
 
-  trees = [tree.scan(source), tree.scan(destination)]
-  Console.print("{trees[0].nodes.size} in the source, {trees[1].nodes.size} at the destination")
-  if trees.all(each => each.unreadable.is_empty()) { 0 } else { 1 }
+  found = pairs.pair_up(End(:source, source), End(:destination, destination))
+  Console.print("{found.size} paths")
+  if pairs.is_complete(found) { 0 } else { 1 }
 }
 
 fn main() -> u8 {

@@ -25,6 +25,18 @@ pub data Node {
 // Paths are relative to the top, whose own path is "". A folder comes before what it holds.
 pub data Tree { nodes: Map<Text, Node> = Map(), unreadable: Map<Text, FsError> = Map() }
 
+// Whether this is still the same file, with no change since it was scanned.
+pub fn Node.describes(self, metadata: Metadata) -> Bool { self == node_of(metadata, @kind, @born) }
+
+// Returns none for the top.
+pub fn parent(path: Str) -> Str? {
+  if path.is_empty() { return none }
+  (folder, name) = path.cut_last('/')
+  if name is none { "" } else { folder }
+}
+
+expect parent("") is none and parent("a") == "" and parent("a/b/c") == "a/b"
+
 // Follows no link. A failure below the top is recorded, and the scan goes on.
 pub fn scan(top: io.Folder) -> Tree {
   var tree = Tree {}

@@ -1,0 +1,127 @@
+// Sets each path of the source beside the same path of the destination. These are the facts, and
+// nothing here is a guess.
+import file_details
+import io
+import system { FsError }
+import ./compare { Likeness }
+import ./tree { Identity, Node, Tree }
+
+pub type Side = source | destination
+
+// Two regular files, or two links, whose targets stand for their bytes.
+pub data Files { source: Node, replica: Node, likeness: Likeness }
+
+// Why a path, and all that's below it, has to be left to a person.
+pub type Obstacle =
+  | unreadable(Side, FsError)
+  | shared_storage  // The destination's name leads to something that's in the source.
+  | kinds_differ
+  | special
+  | changing
+
+pub type Ends =
+  | source_only(Node)
+  | destination_only(Node)
+  | folders(source: Node, replica: Node)
+  | files(Files)
+  | blocked(Obstacle)
+
+pub data Pair { path: Text, ends: Ends }
+
+// One end of the move.
+pub data End { side: Side, top: io.Folder, tree: Tree }
+
+pub fn End.new(side: Side, take top: io.Folder) -> End {
+  scanned = tree.scan(top)
+  End { side, top, tree: scanned }
+}
+
+// A folder comes before what it holds. Nothing below a blocked path is listed.
+pub fn pair_up(source: End, destination: End) -> List<Pair> {
+  var in_source = Set<Identity>(), paths = Set<Text>()
+  for _, node in source.tree.nodes { in_source.add(node.identity) }
+  paths.extend(source.tree.nodes.keys() + source.tree.unreadable.keys())
+  paths.extend(destination.tree.nodes.keys() + destination.tree.unreadable.keys())
+
+  var pairs = List<Pair>(), blocked = Set<Text>()
+  for path in paths.keys().sorted() {
+    if tree.parent(path) is some(parent) and blocked.has(parent) {
+      blocked.add(path)
+      continue
+    }
+
+    ends = ends_at(path, source, destination, in_source) catch obstacle { Ends.blocked(obstacle) }
+    if ends is :blocked(_) { blocked.add(path) }
+    pairs.push(Pair { path, ends })
+  }
+
+  pairs
+}
+
+fn ends_at(path: Str, source: End, destination: End, in_source: Set<Identity>) -> Ends {
+  match (source.node_at(path), destination.node_at(path)) {
+    (none, none) => panic("every path came from one of the trees")
+    (none, some(replica)) => :destination_only(replica)
+    (some(original), _) if original.kind is :special => fail Obstacle.special
+    (some(original), none) => :source_only(original)
+    // Any name in the source counts, since mounts could make two files each other's only copy.
+    (_, some(replica)) if in_source.has(replica.identity) => fail Obstacle.shared_storage
+    (some(original), some(replica)) => match (original.kind, replica.kind) {
+      (:folder, :folder) => :folders(original, replica)
+      (:file, :file) => :files(compare_files(source, destination, path))
+      (:link(a), :link(b)) => {
+        :files(Files {
+          source: original,
+          replica,
+          likeness: if a == b { :identical } else { :different },
+        })
+      }
+      else => fail Obstacle.kinds_differ
+    }
+  }
+}
+
+fn End.node_at(self, path: Str) -> Node? {
+  if @tree.unreadable.get(path) is some(reason) { fail Obstacle.unreadable(@side, reason) }
+  @tree.nodes.get(path)
+}
+
+fn compare_files(source: End, destination: End, path: Str) -> Files {
+  original = source.open(path)
+  replica = destination.open(path)
+  likeness = compare.likeness_of(original, replica) catch e {
+    fail if e.path == original.name { source.obstacle(e) } else { destination.obstacle(e) }
+  }
+
+  Files {
+    source: source.settled_node(path, original),
+    replica: destination.settled_node(path, replica),
+    likeness,
+  }
+}
+
+fn End.open(self, path: Str) -> io.File {
+  @top.open(path) catch e { fail @obstacle(e) }
+}
+
+// Returns what the scan saw, but fails unless the open file is still just that. A program that has
+// it open for writing may hold work that it hasn't saved, so that fails too.
+fn End.settled_node(self, path: Str, file: io.File) -> Node {
+  node = @tree.nodes[path]
+  is_settled = (node.describes(file_details.metadata_of(file))
+      and @top.is_open_for_writing(path) != true) catch e {
+    fail @obstacle(e)
+  }
+
+  if not is_settled { fail Obstacle.changing }
+  node
+}
+
+fn End.obstacle(self, error: io.Error) -> Obstacle {
+  if error.reason is :changed | :missing { :changing } else { :unreadable(@side, error.reason) }
+}
+
+// Whether the survey saw everything, and saw it at rest.
+pub fn is_complete(pairs: [Pair]) -> Bool {
+  not pairs.any(pair => pair.ends is :blocked(:unreadable(_, _) | :changing))
+}
