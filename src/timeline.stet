@@ -1,0 +1,101 @@
+// Works out when the mover ran, from when things arrived at the destination.
+//
+// A mover creates one thing straight after another, so its work is an unbroken run of birth times.
+// People come back later, and leave other runs.
+import ./pairs { Pair }
+import ./tree { Node }
+
+const clock_slack = 2s    // FAT rounds times to this, and it's the coarsest in common use.
+const longest_pause = 2m  // A mover that's quiet for longer has stopped.
+const slowest_bytes_per_ms = 1000
+
+// `last` is the last path that the mover can be seen to have begun.
+pub data Timeline { start: Moment, stop: Moment, last: Text }
+
+pub fn is_clearly_after(later: Moment, earlier: Moment) -> Bool { later > earlier + clock_slack }
+
+pub fn Timeline.is_since(self, time: Moment) -> Bool { is_clearly_after(time, @stop) }
+
+// Whether someone has made this since the stop, or for a file, written to it.
+pub fn Timeline.is_fresh(self, node: Node) -> Bool {
+  (node.born is some(born) and @is_since(born))
+    or (node.kind is not :folder and @is_since(node.modified))
+}
+
+// With no birth time, the last change is the best that we have.
+pub fn arrival_of(node: Node) -> Moment { node.born else node.changed }
+
+// Whether it claims to be older than it is, as a finished copy does that kept its source's time.
+pub fn is_backdated(node: Node) -> Bool { is_clearly_after(arrival_of(node), node.modified) }
+
+// How much something at the destination looks like a mover's work. Only a `strong` sign has a
+// counterpart in the source. A `weak` one might have been unpacked or copied from anywhere.
+type Sign = absent | weak | strong
+
+data Arrival { path: Text, at: Moment, node: Node, sign: Sign, is_short: Bool = false }
+
+// Returns none if nothing at the destination looks like a mover's work.
+pub fn infer(pairs: [Pair]) -> Timeline? {
+  var arrivals = pairs.filter_map(pair => arrival_in(pair))
+
+  // Of those that arrived in one tick of the clock, a half-written file is likeliest to be last.
+  arrivals.sort_by(arrival => (arrival.at, arrival.is_short))
+
+  run = try runs_of(arrivals).max_by(each => rank(each))
+  last = try last_sign(run)
+  Timeline { start: run[0].at, stop: last.finished_at(), last: last.path }
+}
+
+fn arrival_in(pair: Pair) -> Arrival? {
+  (node, sign) = match pair.ends {
+    :source_only(_) | :blocked(_) => return none
+    :destination_only(replica) =>
+      (replica, if is_backdated(replica) { Sign.weak } else { Sign.absent })
+    // People often make the top folder themselves.
+    :folders(_, replica) => (replica, if pair.path.is_empty() { Sign.absent } else { Sign.strong })
+    :files(files) => {
+      is_copy = files.likeness is not :different or is_backdated(files.replica)
+      (files.replica, if is_copy { Sign.strong } else { Sign.absent })
+    }
+  }
+
+  // A folder changes with each name that's added to it, so only its birth can date it.
+  if node.kind is :folder and node.born is none { return none }
+  is_short = pair.ends is :files(files) and files.likeness is :beginning
+  Arrival { path: pair.path, at: arrival_of(node), node, sign, is_short }
+}
+
+fn runs_of(arrivals: [Arrival]) -> List<[Arrival]> {
+  var runs = List<[Arrival]>(), first = 0, deadline = Moment.epoch()
+  for index, arrival in arrivals {
+    if index > first and arrival.at > deadline {
+      runs.push(arrivals[first..index])
+      first = index
+    }
+
+    deadline = max(deadline, arrival.at + arrival.time_to_copy() + longest_pause)
+  }
+
+  if first < arrivals.size { runs.push(arrivals[first..]) }
+  runs
+}
+
+// The mover's run is the one that ranks highest. A run that ends in a short copy was cut off, but a
+// short copy on its own may be a file that someone shortened and saved.
+fn rank(run: [Arrival]) -> (Bool, Bool, Int, Int) {
+  signs = run.count(arrival => arrival.sign is not :absent)
+  was_cut_off = signs > 1 and last_sign(run) is some(last) and last.is_short
+  (was_cut_off, run.any(arrival => arrival.sign is :strong), signs, -run[0].at.micros())
+}
+
+fn last_sign(run: [Arrival]) -> read Arrival? {
+  run.last_where(arrival => arrival.sign is not :absent)
+}
+
+fn Arrival.time_to_copy(self) -> Duration { Duration.from_ms(@node.size / slowest_bytes_per_ms) }
+
+// Its last change was the mover's, unless that came too long after its birth.
+fn Arrival.finished_at(self) -> Moment {
+  patience = if @is_short { longest_pause } else { clock_slack }
+  if @node.changed <= @at + @time_to_copy() + patience { max(@at, @node.changed) } else { @at }
+}

@@ -1,0 +1,62 @@
+import ./made_up {
+  arrived, at, at_destination, copied, cut_off, edited, file, files, folder, folders, in_source,
+  next_day,
+}
+
+fn span(start: Int, stop: Int, last: Str) -> Timeline? {
+  Timeline { start: at(start), stop: at(stop), last }
+}
+
+test "with no sign of a mover there's no timeline" {
+  expect infer([]) is none
+  expect infer([folders("", folder(0)), in_source("a"), at_destination("b", file(5))]) is none
+}
+
+test "the mover stopped at its last write, whatever the order of the names" {
+  last = files("a", :beginning, edited(file(20), 50))
+  expect infer([last, arrived("b", 10), arrived("c", 0)]) == span(0, 50, "a")
+}
+
+test "in a tie, the short copy is last" {
+  expect infer([cut_off("a", 0), arrived("b", 0)]) == span(0, 0, "a")
+}
+
+test "later work doesn't move the stop" {
+  later = each(
+    arrived("copied by hand", next_day),
+    cut_off("shortened and saved", next_day),
+    at_destination("new", file(60)),
+    at_destination("unpacked", copied(next_day)),
+    files("shortened in place", :beginning, edited(copied(5))),
+    arrived("made with a wrong clock", 1_000_000_000),
+  )
+  expect infer([arrived("a", 0), arrived("b", 10), later]) == span(0, 10, "b")
+}
+
+test "a later change to the last file doesn't move the stop" {
+  chmodded = Node { ..copied(10), changed: at(next_day) }
+  expect infer([arrived("a", 0), files("b", :identical, chmodded)]) == span(0, 10, "b")
+}
+
+test "what was copied to the drive before isn't taken for the move" {
+  before = List.filled_by(5, n => at_destination("photo {n}", copied(n - next_day)))
+  expect infer(before + [arrived("a", 0)]) == span(0, 0, "a")
+}
+
+test "a large file doesn't break the run" {
+  film = files("film", :identical, copied(0, 4_000_000_000))
+  expect infer([film, arrived("next", 3000)]) == span(0, 3000, "next")
+}
+
+test "a mover that paused is found where it was cut off" {
+  early = [arrived("a", 0), arrived("b", 1), arrived("c", 2)]
+  expect infer(early + [arrived("d", 900), cut_off("e", 901)]) == span(900, 901, "e")
+}
+
+test "with no birth times, the times of change stand in" {
+  expect infer([
+    folders("a", Node { ..edited(folder(0)), born: none }),
+    files("a/1", :identical, Node { ..copied(1), born: none }),
+    files("a/2", :beginning, Node { ..file(7), born: none }),
+  ]) == span(1, 7, "a/2")
+}
