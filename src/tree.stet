@@ -37,6 +37,13 @@ pub fn parent(path: Str) -> Str? {
 
 expect parent("") is none and parent("a") == "" and parent("a/b/c") == "a/b"
 
+// Whether `path` is `folder`, or is anywhere below it.
+pub fn holds(folder: Str, path: Str) -> Bool {
+  folder.is_empty() or path == folder or path.starts_with("{folder}/")
+}
+
+expect holds("", "a") and holds("a", "a") and holds("a", "a/b/c") and not holds("a", "ab")
+
 // Follows no link. A failure below the top is recorded, and the scan goes on.
 pub fn scan(top: io.Folder) -> Tree {
   var tree = Tree {}

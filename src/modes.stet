@@ -1,0 +1,45 @@
+// Explains why a copy's mode isn't its source's. A mover gives each folder a working mode, fills
+// it, and only then gives it its final one.
+import ./timeline { Timeline }
+import ./tree { Node }
+
+pub type Modes = same | unfinished | changed_in_source | changed_at_destination | unclear
+
+// Whether the checklist gives the copy its source's mode.
+pub fn Modes.follows_source(self) -> Bool { self is :unfinished | :changed_in_source }
+
+// What mv, cp and rsync make a folder with, and what the common umasks give.
+const working_modes = [0o700, 0o755, 0o775]
+const set_id_bits = 0o6000
+
+pub fn judge(path: Str, source: Node, replica: Node, move: Timeline?) -> Modes {
+  // A file that has changed since the stop may have been made private on purpose.
+  claim if move is some(times) and replica.kind is :file and replica.changed > times.stop + 2s {
+    not result.follows_source()
+  }
+
+  if source.mode == replica.mode or replica.kind is :link(_) { return :same }
+  times = move else return :unclear
+
+  is_movers = not times.is_fresh(replica) and timeline.arrival_of(replica) >= times.start
+  runs_as_another =
+    replica.kind is :file and (source.mode & set_id_bits) != 0 and source.owner != replica.owner
+  if not is_movers or runs_as_another { return :unclear }
+
+  if was_set_since(replica, times) {
+    return if was_set_since(source, times) { :unclear } else { :changed_at_destination }
+  }
+
+  was_being_filled =
+    replica.kind is :folder and tree.holds(path, times.last) and working_modes.has(replica.mode)
+  if was_being_filled { return :unfinished }
+
+  // A later write hides whether someone also set the mode.
+  if times.is_since(replica.changed) { return :unclear }
+  if was_set_since(source, times) { :changed_in_source } else { :unfinished }
+}
+
+// Whether its last change came after the stop, and wasn't a write.
+fn was_set_since(node: Node, times: Timeline) -> Bool {
+  times.is_since(node.changed) and timeline.is_clearly_after(node.changed, node.modified)
+}
