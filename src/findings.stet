@@ -1,0 +1,124 @@
+// Says what became of each path. Times only choose among the findings that the bytes allow.
+import ./modes { Modes }
+import ./pairs { Files, Pair, Side }
+import ./timeline { Timeline }
+import ./tree { Node }
+
+pub type Editors = one(Side) | both | unknown
+
+// `is_certain` means that nobody has changed the folder at the other end since the stop, so the
+// mover left it this way.
+pub type Finding =
+  | arrived(Modes)
+  | folder(Modes)
+  | partial
+  | differs(Editors)
+  | waiting(is_certain: Bool)  // It was never copied.
+  | moved(is_certain: Bool)    // It was copied, and has gone from the source.
+  | fresh(Side)                // It's only on this side, and is new or edited since the stop.
+  | perhaps_deleted(from: Side)
+  | unrelated  // It's only at the destination, and no part of the move.
+  | blocked
+
+pub data Entry { pair: Pair, finding: Finding }
+
+pub fn explain(take all: List<Pair>, move: Timeline?) -> List<Entry> {
+  var holders = Map<Text, Holder>(), entries = List<Entry>()
+  for pair in take all {
+    finding: Finding = match pair.ends {
+      :files(files) => judge_files(pair.path, files, move)
+      :folders(source, replica) => {
+        holders[pair.path] = Holder { path: pair.path, source, replica }
+        :folder(modes.judge(pair.path, source, replica, move))
+      }
+      :source_only(node) => judge_source_only(node, holder_of(pair.path, holders), move)
+      :destination_only(node) => judge_destination_only(node, holder_of(pair.path, holders), move)
+      :blocked(_) => :blocked
+    }
+
+    entries.push(Entry { pair, finding })
+  }
+
+  entries
+}
+
+// The nearest folder above a path that's at both ends.
+data Holder { path: Text, source: Node, replica: Node }
+
+fn holder_of(path: Str, holders: Map<Text, Holder>) -> Holder {
+  var above = path
+  loop {
+    above = tree.parent(above) else panic("the top is at both ends, and comes first")
+    if holders.get(above) is some(holder) { return holder }
+  }
+}
+
+fn judge_files(path: Str, files: Files, move: Timeline?) -> Finding {
+  claim (result is :arrived(_)) == (files.likeness is :identical)
+  claim if result is :partial { files.likeness is :beginning }
+  claim if files.likeness is :different { result is :differs(_) }
+
+  // Shortening a file is work too.
+  claim if move is some(times)
+      and files.replica.kind is :file
+      and files.replica.modified > times.stop + 2s {
+    result is not :partial
+  }
+
+  if files.likeness is :identical {
+    return :arrived(modes.judge(path, files.source, files.replica, move))
+  }
+
+  times = move else return :differs(:unknown)
+  if files.likeness is :beginning and was_cut_off(path, files, times) { return :partial }
+
+  :differs(match (times.is_fresh(files.source), times.is_fresh(files.replica)) {
+    (true, true) => :both
+    (true, false) => :one(:source)
+    (false, true) => :one(:destination)
+    (false, false) => :unknown
+  })
+}
+
+// A whole copy also matches the beginning once someone shortens it, or adds to its source. A power
+// cut can leave several short copies, so this needn't be the last one.
+fn was_cut_off(path: Str, files: Files, times: Timeline) -> Bool {
+  if times.is_fresh(files.replica) { return false }
+
+  copied_at = max(timeline.arrival_of(files.replica), files.replica.modified)
+  has_source_changed = timeline.is_clearly_after(files.source.modified, copied_at)
+  not has_source_changed or (path == times.last and not timeline.is_backdated(files.replica))
+}
+
+fn judge_source_only(node: Node, holder: Holder, move: Timeline?) -> Finding {
+  times = move else return :waiting(false)
+  if times.is_fresh(node) { return :fresh(:source) }
+
+  is_touched = times.is_since(holder.replica.changed)
+  was_finished = not tree.holds(holder.path, times.last)
+    and holder.replica.mode == holder.source.mode
+    and not times.is_fresh(holder.replica)
+  if times.is_since(node.changed) { return :waiting(false) }  // It may have been moved here since.
+  if is_touched and was_finished {
+    :perhaps_deleted(:destination)
+  } else {
+    :waiting(not is_touched)
+  }
+}
+
+fn judge_destination_only(node: Node, holder: Holder, move: Timeline?) -> Finding {
+  times = move else return :unrelated
+  if times.is_fresh(node) { return :fresh(:destination) }
+
+  // Removing it from the source would have changed the folder that held it.
+  arrival = timeline.arrival_of(node)
+  if arrival < times.start or timeline.is_clearly_after(arrival, holder.source.changed) {
+    return if times.is_since(node.changed) and arrival >= times.start {
+      :fresh(:destination)
+    } else {
+      :unrelated
+    }
+  }
+
+  :moved(not times.is_since(holder.source.changed) and not times.is_since(node.changed))
+}

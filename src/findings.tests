@@ -1,0 +1,51 @@
+import ./made_up {
+  arrived, at, at_destination, copied, cut_off, edited, file, files, folder, folders, in_source,
+  long_ago, next_day,
+}
+
+const move = Timeline { start: at(0), stop: at(10), last: "last" }
+
+// The finding for the last of these pairs, which are below a top that nobody has touched.
+fn found(below: [Pair]) -> Finding {
+  entries = explain([folders("", folder(0))] + copy below, move)
+  entries[entries.size - 1].finding
+}
+
+test "a short copy is partial if the mover left it so" {
+  expect found([cut_off("last", 10)]) == :partial
+  expect found([files("last", :beginning, file(10), edited(file()))]) == :partial
+  expect found([files("emptied by the power cut", :beginning, copied(8, 0))]) == :partial
+}
+
+test "a short copy that people account for isn't partial" {
+  expect found([files("a", :beginning, edited(copied(5)))]) == :differs(:one(:destination))
+  expect found([files("a", :beginning, copied(next_day))]) == :differs(:one(:destination))
+  expect found([files("a", :beginning, file(5), edited(file()))]) == :differs(:one(:source))
+  expect found([files("last", :beginning, copied(10), edited(file()))]) == :differs(:one(:source))
+}
+
+test "files that differ say who changed them" {
+  expect found([arrived("a", 5)]) == :arrived(:same)
+  expect found([files("last", :different, file(10, 40))]) == :differs(:unknown)
+  expect found([files("a", :different, file(next_day), edited(file()))]) == :differs(:both)
+}
+
+test "a file that's only in the source" {
+  expect found([in_source("a")]) == :waiting(true)
+  expect found([in_source("a", folder()), in_source("a/b")]) == :waiting(true)
+  expect found([in_source("a", edited(file()))]) == :fresh(:source)
+  expect found([in_source("a", folder(next_day))]) == :fresh(:source)
+  expect found([folders("a", edited(folder(1, 0o700))), in_source("a/b")]) == :waiting(false)
+  expect found([folders("a", edited(folder(1))), in_source("a/b")])
+    == :perhaps_deleted(:destination)
+}
+
+test "a file that's only at the destination" {
+  moved = at_destination("a/b", copied(5))
+  expect found([folders("a", folder(1), edited(folder(), 6)), moved]) == :moved(true)
+  expect found([folders("a", folder(1), edited(folder())), moved]) == :moved(false)
+  expect found([folders("a", folder(1)), moved]) == :unrelated
+  expect found([at_destination("a", file(long_ago))]) == :unrelated
+  expect found([at_destination("a", file(next_day))]) == :fresh(:destination)
+  expect found([at_destination("a", edited(copied(5)))]) == :fresh(:destination)
+}
