@@ -31,11 +31,15 @@ pub fn Node.describes(self, metadata: Metadata) -> Bool { self == node_of(metada
 // Returns none for the top.
 pub fn parent(path: Str) -> Str? {
   if path.is_empty() { return none }
-  (folder, name) = path.cut_last('/')
-  if name is none { "" } else { folder }
+  (folder, rest) = path.cut_last('/')
+  if rest is none { "" } else { folder }
 }
 
 expect parent("") is none and parent("a") == "" and parent("a/b/c") == "a/b"
+
+pub fn name(path: Str) -> Str { path.cut_last('/').1 else path }
+
+expect name("a") == "a" and name("a/b/c") == "c"
 
 // Whether `path` is `folder`, or is anywhere below it.
 pub fn holds(folder: Str, path: Str) -> Bool {

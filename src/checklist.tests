@@ -1,0 +1,63 @@
+import ./made_up {
+  arrived, at_destination, copied, cut_off, edited, file, files, folder, folders, in_source,
+}
+import ./pairs { Pair }
+import ./timeline
+
+fn planned(below: [Pair]) -> Checklist {
+  all = [folders("", folder(0))] + copy below
+  plan(findings.explain(all, timeline.infer(all)))
+}
+
+test "each kind of path gets its step" {
+  expect planned([
+    folders("a", folder(1)),
+    folders("a/b", folder(1)),
+    arrived("a/b/done", 2),
+    at_destination("a/b/new", edited(file(2))),
+    folders("c", folder(3, 0o700)),
+    files("c/edited.txt", :different, edited(copied(4))),
+    cut_off("c/half", 5),
+    in_source("c/later", folder(mode: 0o555)),
+    in_source("c/later/waiting"),
+  ])
+    == Checklist {
+      folders_to_make: ["c/later"],
+      to_finish: ["c/half"],
+      to_copy: ["c/later/waiting"],
+      to_keep_both: [Rename { path: "c/edited.txt", new_path: "c/edited (from source).txt" }],
+      modes_to_set: [
+        ModeChange { path: "c/later", from: 0o700, to: 0o555 },
+        ModeChange { path: "c", from: 0o700, to: 0o755 },
+      ],
+      removable: ["a/b/done"],
+      emptied_folders: ["a/b", "a"],
+      left_to_people: [],
+    }
+}
+
+test "a folder stays while it holds something that couldn't be judged" {
+  steps = planned([folders("a", folder(1)), Pair { path: "a/pipe", ends: :blocked(:special) }])
+  expect steps.emptied_folders.is_empty()
+  expect steps.left_to_people.map(entry => entry.pair.path) == ["a/pipe"]
+}
+
+test "a second version never takes a name that's in use" {
+  steps = planned([
+    files("a", :different, file(1)),
+    in_source("a (from source)"),
+    at_destination("a (from source 2)", file(1)),
+  ])
+  expect steps.to_keep_both == [Rename { path: "a", new_path: "a (from source 3)" }]
+}
+
+test "long names that are cut to the same stem still differ" {
+  stem = "ŋ".repeat(124)
+  steps =
+    planned([files("{stem}1.wav", :different, file(1)), files("{stem}2.wav", :different, file(1))])
+  expect steps.to_keep_both.map(rename => rename.new_path)
+    == ["{"ŋ".repeat(118)} (from source).wav", "{"ŋ".repeat(117)} (from source 2).wav"]
+}
+
+expect marked("a.b/.notes", 1) == "a.b/.notes (from source)"
+expect marked("a.{"x".repeat(250)}", 1).size == 255
