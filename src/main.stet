@@ -2,6 +2,8 @@
 import cli
 import io
 import ./pairs { End }
+import ./report
+import ./survey { Survey, Tops }
 
 // The survey alters neither tree, nor any other file.
 claim never uses files except [files.read]
@@ -17,25 +19,29 @@ Options is cli.Cli { source as "SOURCE", destination as "DESTINATION" }
 
 type Overlap {}
 
-// Returns the exit code.
-fn survey(source_path: Path, destination_path: Path) -> u8 {
+fn examine(source_path: Path, destination_path: Path) -> Survey {
   source = io.Folder.open_to_read(source_path)
   destination = io.Folder.open_to_read(destination_path)
   if io.is_within(source_path, destination_path) or io.is_within(destination_path, source_path) {
     fail Overlap {}
   }
 
-  found = pairs.pair_up(End(:source, source), End(:destination, destination))
-  Console.print("{found.size} paths")
-  if pairs.is_complete(found) { 0 } else { 1 }
+  tops = Tops { source: io.real_path(source_path), destination: io.real_path(destination_path) }
+  survey.conclude(tops, pairs.pair_up(End(:source, source), End(:destination, destination)))
 }
 
 fn main() -> u8 {
   options = cli.read<Options>("move-survey") catch e { return cli.report(e) }
-  survey(options.source.path(), options.destination.path()) catch e {
-    match e {
+  found = examine(options.source.path(), options.destination.path()) catch e {
+    return match e {
       Overlap(_) => io.report(2, "move-survey: the folders are the same, or one is in the other")
       io.Error(reason) => io.report(2, "move-survey: {reason}")
     }
   }
+
+  io.write_stdout(report.write(found)) catch e {
+    return io.report(3, "move-survey: the output is incomplete: {e}")
+  }
+
+  if found.is_complete { 0 } else { 1 }
 }

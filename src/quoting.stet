@@ -1,0 +1,36 @@
+// A name may hold any byte but NUL, including ones that would fake a line or drive the terminal.
+import system
+
+// Quotes a path as one word for bash, on one line and with no control characters.
+pub fn for_bash(path: Str) -> Text {
+  if not path.chars.any(char => needs_escape(char)) { return "'{path}'" }
+
+  var word = "$'"
+  for char in path.chars {
+    if needs_escape(char) {
+      for byte in system.raw_name_bytes("{char}") { word.add("\\x{byte.hex(2)}") }
+    } else {
+      word.push_char(char)
+    }
+  }
+
+  word + "'"
+}
+
+fn needs_escape(char: Char) -> Bool { char.is_unsafe_to_print() or char is '\'' | '\\' }
+
+// Shows a path as it is, unless that would be unsafe or misleading.
+pub fn for_people(path: Str) -> Text {
+  if path.is_empty() { return "." }
+  is_plain = path.trim() == path
+    and not path.starts_with("$'")
+    and not path.chars.any(char => char.is_unsafe_to_print())
+  if is_plain { path } else { for_bash(path) }
+}
+
+expect for_bash("a $(b) ŋ") == "'a $(b) ŋ'"
+expect for_bash("ts'ats\\") == `$'ts\x27ats\x5c'`
+expect for_bash(system.decode_file_name([0xff, '\n', 'a'])) == `$'\xff\x0aa'`
+expect for_people("ts'ats ŋ") == "ts'ats ŋ"
+expect for_people("a ") == "'a '"
+expect for_people("a\u{1b}[2J") == `$'a\x1b[2J'`

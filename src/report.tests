@@ -1,0 +1,60 @@
+import ./made_up {
+  arrived, at_destination, copied, cut_off, edited, file, files, folder, folders, in_source,
+  next_day,
+}
+import ./pairs { Pair }
+
+fn reported(all: [Pair]) -> Text {
+  write(survey.conclude(survey.Tops { source: "/old", destination: "/new" }, copy all))
+}
+
+fn lessons() -> List<Pair> {
+  [
+    folders("", edited(folder(0, 0o700)), edited(folder())),
+    files("greetings.txt", :different, edited(copied(1)), edited(file())),
+    in_source("kinship.txt", file(next_day)),
+    at_destination("plants.txt", file(next_day)),
+    folders("songs", folder(2, 0o700)),
+    arrived("songs/dawn.wav", 3),
+    cut_off("songs/river.wav", 9),
+    in_source("stories", folder()),
+    in_source("stories/raven.txt"),
+  ]
+}
+
+test "the account of an interrupted move" {
+  expect reported(lessons()) == """
+    Source:       /old
+    Destination:  /new
+
+    WHAT HAPPENED
+    The mover appears to have been copying everything before it removed anything.
+    It seems to have stopped while copying.
+    The last it's seen to write is songs/river.wav, at 2027-01-15T08:00:09.000Z.
+
+    Files:
+            1  arrived whole, and still in the source
+            1  half written
+            1  different at the two ends
+            2  only in the source
+            1  only at the destination, and new, edited or from elsewhere
+
+    Half written:
+      songs/river.wav  (40 of 100 bytes)
+
+    Never received their final modes:
+      ./  (700 at the destination, 755 in the source)
+      songs/  (700 at the destination, 755 in the source)
+
+    WHAT HAS CHANGED SINCE
+      edited on both sides                    greetings.txt
+      new or edited in the source             kinship.txt
+      new or edited at the destination        plants.txt
+
+    """
+}
+
+test "it says so when there's nothing to go on" {
+  expect reported([folders("", folder(0)), in_source("a")]).contains("nothing can be dated")
+  expect reported([folders("", folder(0)), cut_off("a", 0)]).contains("too little to tell")
+}

@@ -1,0 +1,31 @@
+// Draws every conclusion from the pairs, with no further look at the disks.
+import ./checklist { Checklist }
+import ./findings { Entry }
+import ./pairs { Pair }
+import ./story { Story }
+import ./timeline { Timeline }
+
+// The absolute paths of the two folders.
+pub data Tops { source: Text, destination: Text }
+
+pub data Survey {
+  tops: Tops,
+  is_complete: Bool,
+  move: (Timeline, Story)?,
+  entries: List<Entry>,
+  steps: Checklist,
+}
+
+pub fn conclude(take tops: Tops, take all: List<Pair>) -> Survey {
+  is_complete = pairs.is_complete(all)
+  inferred = timeline.infer(all)
+  var entries = findings.explain(all, inferred), move: (Timeline, Story)? = none
+  if inferred is some(times) {
+    told = story.infer(entries, times)
+    told.revise(edit entries)
+    move = (times, told)
+  }
+
+  steps = checklist.plan(entries)
+  Survey { tops, is_complete, move, entries, steps }
+}
