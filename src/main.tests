@@ -1,5 +1,5 @@
 // These tests run the real main on a simulated machine.
-import server/scenarios { CommandResult, run_command }
+import server/scenarios { CommandResult, main_host, run_command, start_command }
 
 fn with_files(files: [(Str, [u8])], scene: fn()) {
   scenarios.run(main, autostart: false, files: files, scene)
@@ -19,5 +19,26 @@ test "it needs two folders that are apart" with scenarios {
     expect run_command("old new/two").exit_code == 2
     expect run_command("old").exit_code == 2
     expect run_command("old new").exit_code == 0
+  })
+}
+
+test "a file that can't be read is reported, and isn't removable" with scenarios {
+  with_files([("old/a", "1"), ("new/a", "1")], () => {
+    expect run_command("old new").stdout.contains("matches every byte.\n  [ ] a\n")
+
+    main_host().edit_disk(disk => { disk.denied = ["new/a"] })
+    result = run_command("old new")
+    expect result.exit_code == 1
+    expect result.stdout.contains("This survey is incomplete")
+    expect result.stdout.contains("[ ] a: it can't be read at the destination (access is denied)")
+    expect not result.stdout.contains("matches every byte")
+  })
+}
+
+test "a checklist that nobody received is a failure" with scenarios {
+  with_files([("old/a", "1"), ("new/a", "1")], () => {
+    process = start_command("old new")
+    process.close_output()
+    expect process.wait_for_exit(1m) == 3
   })
 }

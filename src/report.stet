@@ -1,7 +1,7 @@
 // Writes the survey out for people.
 import time
 import ./findings { Entry }
-import ./pairs { Side }
+import ./pairs { Obstacle, Side }
 import ./quoting { for_people }
 import ./story { Story }
 import ./survey { Survey }
@@ -35,6 +35,7 @@ pub fn write(found: Survey) -> Text {
     "WHAT HAS CHANGED SINCE",
     found.entries.filter_map(entry => change_line(entry)),
   )
+  add_checklist(edit out, found)
   out
 }
 
@@ -124,6 +125,92 @@ fn change_line(entry: Entry) -> Text? {
   }
 
   "{change.pad_end(38)}  {name_of(entry)}"
+}
+
+fn add_checklist(edit out: Text, found: Survey) {
+  out.add("\nCHECKLIST\n")
+  tasks = tasks_of(found).filter(((_, lines)) => not lines.is_empty())
+  if tasks.is_empty() {
+    out.add("The source is empty, so the move is finished.\n")
+    return
+  }
+
+  out.add("Close both folders' files first. This holds only until someone changes them again.\n")
+  for index, (heading, lines) in tasks {
+    add_list(edit out, "{index + 1}. {heading}", lines.map(line => "[ ] {line}"))
+  }
+
+  out.add(
+    "\n{tasks.size + 1}. Survey again. Nothing is removable until its copy has been compared.\n"
+  )
+}
+
+// Each task is a heading and its lines.
+fn tasks_of(found: Survey) -> List<(Text, List<Text>)> {
+  steps = found.steps
+  deleted = Set.of(
+    found.entries
+      .filter(entry => entry.finding is :perhaps_deleted(:destination))
+      .map(entry => entry.pair.path)
+  )
+  doubt = " (unless it was deleted there on purpose)"
+  [
+    (
+      "Make these folders at the destination, with mode 700 for now.",
+      steps.folders_to_make.map(
+        path => folder_name(path) + if deleted.has(path) { doubt } else { "" }
+      ),
+    ),
+    (
+      "Copy these again, over their half-written copies.",
+      steps.to_finish.map(path => for_people(path)),
+    ),
+    (
+      "Copy these to the destination.",
+      steps.to_copy.map(path => for_people(path) + if deleted.has(path) { doubt } else { "" }),
+    ),
+    (
+      "Keep both versions: rename each of these in the source, and then copy it.",
+      steps.to_keep_both.map(
+        rename => "{for_people(rename.path)}  ->  {for_people(rename.new_path)}"
+      ),
+    ),
+    (
+      "Set these modes at the destination.",
+      steps.modes_to_set.map(change => "{change.to.to_radix(8, 3)}  {for_people(change.path)}"),
+    ),
+    (
+      "Run `sync`, and remove these from the source. A separate copy matches every byte.",
+      steps.removable.map(path => for_people(path)),
+    ),
+    (
+      "Remove these folders from the source, once they're empty.",
+      steps.emptied_folders.map(path => folder_name(path)),
+    ),
+    (
+      "Look at these yourself.",
+      steps.left_to_people.map(entry => "{name_of(entry)}: {question(entry)}"),
+    ),
+  ]
+}
+
+fn question(entry: Entry) -> Text {
+  if entry.pair.ends is :blocked(obstacle) {
+    return "{obstacle_text(obstacle)}, so it's left alone"
+  }
+
+  "choose its mode ({modes_text(entry)})"
+}
+
+fn obstacle_text(obstacle: Obstacle) -> Text {
+  match obstacle {
+    :unreadable(side, reason) => "it can't be read {place(side)} ({reason})"
+    :shared_storage =>
+      "the destination's is no separate copy, but a hard link or a mount of the source's"
+    :kinds_differ => "it's a different kind of thing at each end, such as a file and a folder"
+    :special => "it's a pipe, a socket or a device"
+    :changing => "it's open for writing, or it changed during the survey"
+  }
 }
 
 table place(side: Side) -> Str {

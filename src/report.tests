@@ -22,7 +22,7 @@ fn lessons() -> List<Pair> {
   ]
 }
 
-test "the account of an interrupted move" {
+test "the report of an interrupted move" {
   expect reported(lessons()) == """
     Source:       /old
     Destination:  /new
@@ -51,10 +51,50 @@ test "the account of an interrupted move" {
       new or edited in the source             kinship.txt
       new or edited at the destination        plants.txt
 
+    CHECKLIST
+    Close both folders' files first. This holds only until someone changes them again.
+
+    1. Make these folders at the destination, with mode 700 for now.
+      [ ] stories/
+
+    2. Copy these again, over their half-written copies.
+      [ ] songs/river.wav
+
+    3. Copy these to the destination.
+      [ ] kinship.txt
+      [ ] stories/raven.txt
+
+    4. Keep both versions: rename each of these in the source, and then copy it.
+      [ ] greetings.txt  ->  greetings (from source).txt
+
+    5. Set these modes at the destination.
+      [ ] 755  stories
+      [ ] 755  songs
+      [ ] 755  .
+
+    6. Run `sync`, and remove these from the source. A separate copy matches every byte.
+      [ ] songs/dawn.wav
+
+    7. Survey again. Nothing is removable until its copy has been compared.
+
     """
 }
 
 test "it says so when there's nothing to go on" {
   expect reported([folders("", folder(0)), in_source("a")]).contains("nothing can be dated")
   expect reported([folders("", folder(0)), cut_off("a", 0)]).contains("too little to tell")
+}
+
+test "an empty source needs no steps" {
+  expect reported([folders("", folder(0)), at_destination("a", copied(1))])
+    .ends_with("CHECKLIST\nThe source is empty, so the move is finished.\n")
+}
+
+test "a file that may have been deleted on purpose is marked" {
+  expect reported([
+    folders("", folder(0)),
+    folders("a", edited(folder(1))),
+    in_source("a/b"),
+    cut_off("c", 5),
+  ]).contains("[ ] a/b (unless it was deleted there on purpose)\n")
 }
