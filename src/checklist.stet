@@ -3,13 +3,14 @@
 import ./findings { Entry }
 import ./tree
 
+pub data Partial { path: Text, size: Int }
 pub data Rename { path: Text, new_path: Text }
 pub data ModeChange { path: Text, from: Int, to: Int }
 
 // The steps, in the order that they're to be taken.
 pub data Checklist {
   folders_to_make: List<Text>,
-  to_finish: List<Text>,
+  to_finish: List<Partial>,
   to_copy: List<Text>,
   // The source's version is renamed and then copied, so the next survey sees a plain match.
   to_keep_both: List<Rename>,
@@ -28,9 +29,11 @@ pub fn plan(entries: [Entry]) -> Checklist {
     }
   }
 
-  claim every path in result.to_finish {
+  claim every partial in result.to_finish {
     any entry in entries {
-      entry.pair.path == path and entry.pair.ends is :files(files) and files.likeness is :beginning
+      entry.pair.path == partial.path
+        and entry.pair.ends is :files(files)
+        and files.likeness is :beginning
     }
   }
 
@@ -40,7 +43,7 @@ pub fn plan(entries: [Entry]) -> Checklist {
       if files.likeness is :identical {
         result.removable.has(entry.pair.path)
       } else if files.likeness is :beginning and entry.finding is :partial {
-        result.to_finish.has(entry.pair.path)
+        result.to_finish.any(partial => partial.path == entry.pair.path)
       } else {
         result.to_keep_both.any(rename => rename.path == entry.pair.path)
       }
@@ -49,7 +52,7 @@ pub fn plan(entries: [Entry]) -> Checklist {
 
   Checklist {
     folders_to_make: paths_to(:make_folder, entries),
-    to_finish: paths_to(:finish, entries),
+    to_finish: entries.filter_map(entry => partial_in(entry)),
     to_copy: paths_to(:copy_over, entries),
     to_keep_both: renames(paths_to(:keep_both, entries), entries),
     modes_to_set: entries.filter_map(entry => mode_change(entry)).reversed(),
@@ -77,6 +80,11 @@ fn action_for(entry: Entry) -> Action {
 
 fn paths_to(action: Action, entries: [Entry]) -> List<Text> {
   entries.filter_map(entry => if action_for(entry) == action { entry.pair.path } else { none })
+}
+
+fn partial_in(entry: Entry) -> Partial? {
+  (:finish, :files(files)) = (action_for(entry), entry.pair.ends) else return none
+  Partial { path: entry.pair.path, size: files.replica.size }
 }
 
 fn needs_person(entry: Entry) -> Bool {

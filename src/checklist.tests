@@ -23,7 +23,7 @@ test "each kind of path gets its step" {
   ])
     == Checklist {
       folders_to_make: ["c/later"],
-      to_finish: ["c/half"],
+      to_finish: [Partial { path: "c/half", size: 40 }],
       to_copy: ["c/later/waiting"],
       to_keep_both: [Rename { path: "c/edited.txt", new_path: "c/edited (from source).txt" }],
       modes_to_set: [

@@ -1,8 +1,9 @@
-// move-survey SOURCE DESTINATION
+// move-survey [--script] SOURCE DESTINATION
 import cli
 import io
 import ./pairs { End }
 import ./report
+import ./script
 import ./survey { Survey, Tops }
 
 // The survey alters neither tree, nor any other file.
@@ -11,6 +12,7 @@ claim never uses files except [files.read]
 // Examines both ends of an interrupted folder move, and prints a checklist for finishing it.
 // It changes nothing.
 data Options {
+  script: Bool,           // print only the checklist, as a bash script
   source: cli.File,       // the folder that was being moved
   destination: cli.File,  // the folder that it was becoming, not the one above that
 }
@@ -39,7 +41,8 @@ fn main() -> u8 {
     }
   }
 
-  io.write_stdout(report.write(found)) catch e {
+  output = if options.script { script.write(found) } else { report.write(found) }
+  io.write_stdout(output) catch e {
     return io.report(3, "move-survey: the output is incomplete: {e}")
   }
 

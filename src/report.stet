@@ -163,7 +163,7 @@ fn tasks_of(found: Survey) -> List<(Text, List<Text>)> {
     ),
     (
       "Copy these again, over their half-written copies.",
-      steps.to_finish.map(path => for_people(path)),
+      steps.to_finish.map(partial => for_people(partial.path)),
     ),
     (
       "Copy these to the destination.",

@@ -1,0 +1,51 @@
+# People may have gone on working since the survey, so each step checks again before it acts.
+# Each takes a path below the two folders.
+
+is_free() { [[ ! -e $1 && ! -L $1 ]]; }
+is_file() { [[ -f $1 && ! -L $1 ]]; }
+are_separate() { [[ $(stat -c %d:%i -- "$1") != "$(stat -c %d:%i -- "$2")" ]]; }
+
+are_identical() {
+  if [[ -L $1 && -L $2 ]]; then
+    cmp -s <(readlink -- "$1") <(readlink -- "$2")
+  else
+    is_file "$1" && is_file "$2" && cmp -s -- "$1" "$2"
+  fi
+}
+
+make_folder() { mkdir -m 700 -- "$to/$1"; }
+
+# finish PATH SIZE
+finish() {
+  is_file "$from/$1" && is_file "$to/$1" && are_separate "$from/$1" "$to/$1" &&
+    [[ $(stat -c %s -- "$to/$1") == "$2" ]] && cmp -s -n "$2" -- "$from/$1" "$to/$1" &&
+    cp -aT --remove-destination -- "$from/$1" "$to/$1"
+}
+
+copy() { is_free "$to/$1" && cp -aTn -- "$from/$1" "$to/$1"; }
+
+# keep_both PATH NEW_PATH
+keep_both() {
+  is_free "$from/$2" && is_free "$to/$2" && mv -Tn -- "$from/$1" "$from/$2" && copy "$2"
+}
+
+# set_mode PATH OLD NEW. With five digits, chmod also clears a folder's set-group-id bit.
+set_mode() {
+  [[ -e $to/$1 && ! -L $to/$1 ]] && (((8#$(stat -c %a -- "$to/$1") ^ 8#$2) % 8#1000 == 0)) &&
+    chmod -- "0$3" "$to/$1"
+}
+
+remove() {
+  are_identical "$from/$1" "$to/$1" && are_separate "$from/$1" "$to/$1" && rm -f -- "$from/$1"
+}
+
+remove_folder() { rmdir -- "$from/$1"; }
+
+failures=0
+step() {
+  "$@" && return
+  printf 'not done:%s\n' "$(printf ' %q' "$@")" >&2
+  failures=1
+}
+
+[[ -d $from && -d $to ]] || { echo 'One of the two folders is missing.' >&2; exit 2; }

@@ -1,0 +1,70 @@
+#!/usr/bin/env bash
+# Runs the checklist's script on real files.
+set -e
+set -u
+
+fail() { echo "$*"; exit 1; }
+holds() { [[ $(cat -- "$1") == "$2" ]] || fail "expected '$2' in $1"; }
+start() { rm -rf old new; mkdir old new; }
+finish_move() { "$PROGRAM" --script old new > finish.sh && bash finish.sh; }
+
+# Two rounds finish the move, whatever the names are.
+start
+names=(plain "ts'ats" '-rf' '$(touch hacked)' $'two\nlines\n' $'\xff\xfe' 'ŋ *' 'back\slash')
+for name in "${names[@]}"; do
+  mkdir -m 750 "old/$name"
+  mkdir -m 700 "new/$name"
+  for file in whole half differs; do printf 'river' > "old/$name/$file"; done
+  printf 'waiting' > "old/$name/$name"
+  ln -s -- "$name" "old/$name/link"
+  printf 'river' > "new/$name/whole"
+  printf 'riv' > "new/$name/half"
+  printf 'raven' > "new/$name/differs"
+done
+mkdir -p old/empty/too
+finish_move
+[[ ! -e old/plain/whole && -e old/plain/half ]] || fail "the first round removed the wrong files"
+finish_move
+[[ -z $(ls -A old) && -d new/empty/too && ! -e hacked ]] || fail "the move wasn't finished"
+for name in "${names[@]}"; do
+  for file in whole half 'differs (from source)'; do holds "new/$name/$file" river; done
+  holds "new/$name/differs" raven
+  holds "new/$name/link" waiting
+  [[ $(stat -c %a "new/$name") == 750 ]] || fail "$name has the wrong mode"
+done
+
+# Work that's done between the survey and the script is kept.
+start
+for file in edited lost linked grown shortened waiting differs private; do
+  printf 'river' > old/$file
+done
+cp -p old/{edited,lost,linked,private} new
+chmod 600 new/private
+printf 'riv' | tee new/grown > new/shortened
+printf 'raven' > new/differs
+"$PROGRAM" --script old new > finish.sh
+printf 'rivet' > old/edited
+rm new/lost
+ln -sf ../old/linked new/linked
+printf 'al' >> new/grown
+printf 'r' > new/shortened
+printf 'mine' | tee new/waiting > 'new/differs (from source)'
+chmod 400 new/private
+bash finish.sh 2> err && fail "the script didn't report its skipped steps"
+[[ $(grep -c '^not done: ' err) == 8 ]] || fail "$(cat err)"
+holds old/edited rivet
+for file in lost linked grown shortened waiting differs; do holds old/$file river; done
+holds new/grown rival
+holds new/shortened r
+holds new/waiting mine
+holds 'new/differs (from source)' mine
+[[ $(stat -c %a new/private) == 400 ]] || fail "a later mode was replaced"
+
+# So is everything, if the destination has become another name for the source.
+start
+printf 'river' | tee old/whole > new/whole
+"$PROGRAM" --script old new > finish.sh
+rm -r new
+ln -s old new
+bash finish.sh 2> err && fail "the script took a file for its own copy"
+holds old/whole river
