@@ -29,17 +29,28 @@ pub type Ends =
 pub data Pair { path: Text, ends: Ends }
 
 // One end of the move.
-pub data End { side: Side, top: io.Folder, tree: Tree }
+pub type End { side: Side, top: io.Folder, tree: Tree, identities: Set<Identity> }
+  claim every _, node in @tree.nodes { @identities.has(node.identity) }
 
 pub fn End.new(side: Side, take top: io.Folder) -> End {
   scanned = tree.scan(top)
-  End { side, top, tree: scanned }
+  var identities = Set<Identity>()
+  for _, node in scanned.nodes { identities.add(node.identity) }
+  End { side, top, tree: scanned, identities }
+}
+
+// Any name in the source counts, since mounts could make two files each other's only copy.
+spec fn is_separate(replica: Node, source: End) -> Bool {
+  every _, node in source.tree.nodes { node.identity != replica.identity }
 }
 
 // A folder comes before what it holds. Nothing below a blocked path is listed.
 pub fn pair_up(source: End, destination: End) -> List<Pair> {
-  var in_source = Set<Identity>(), paths = Set<Text>()
-  for _, node in source.tree.nodes { in_source.add(node.identity) }
+  claim every pair in result {
+    if pair.ends is :files(files) { is_separate(files.replica, source) }
+  }
+
+  var paths = Set<Text>()
   paths.extend(source.tree.nodes.keys() + source.tree.unreadable.keys())
   paths.extend(destination.tree.nodes.keys() + destination.tree.unreadable.keys())
 
@@ -50,7 +61,7 @@ pub fn pair_up(source: End, destination: End) -> List<Pair> {
       continue
     }
 
-    ends = ends_at(path, source, destination, in_source) catch obstacle { Ends.blocked(obstacle) }
+    ends = ends_at(path, source, destination) catch obstacle { Ends.blocked(obstacle) }
     if ends is :blocked(_) { blocked.add(path) }
     pairs.push(Pair { path, ends })
   }
@@ -58,17 +69,16 @@ pub fn pair_up(source: End, destination: End) -> List<Pair> {
   pairs
 }
 
-fn ends_at(path: Str, source: End, destination: End, in_source: Set<Identity>) -> Ends {
+fn ends_at(path: Str, source: End, destination: End) -> Ends {
   match (source.node_at(path), destination.node_at(path)) {
     (none, none) => panic("every path came from one of the trees")
     (none, some(replica)) => :destination_only(replica)
     (some(original), _) if original.kind is :special => fail Obstacle.special
     (some(original), none) => :source_only(original)
-    // Any name in the source counts, since mounts could make two files each other's only copy.
-    (_, some(replica)) if in_source.has(replica.identity) => fail Obstacle.shared_storage
+    (_, some(replica)) if source.identities.has(replica.identity) => fail Obstacle.shared_storage
     (some(original), some(replica)) => match (original.kind, replica.kind) {
       (:folder, :folder) => :folders(original, replica)
-      (:file, :file) => :files(compare_files(source, destination, path))
+      (:file, :file) => :files(compare_files(source, path, destination, path))
       (:link(a), :link(b)) => {
         :files(Files {
           source: original,
@@ -86,16 +96,33 @@ fn End.node_at(self, path: Str) -> Node? {
   @tree.nodes.get(path)
 }
 
-fn compare_files(source: End, destination: End, path: Str) -> Files {
+// Every comparison of two regular files is made here.
+fn compare_files(source: End, path: Str, destination: End, replica_path: Str) -> Files {
+  claim never uses files except [files.read]
+  claim if succeeds { is_separate(result.replica, source) }
+  claim every ours: List<u8>, theirs: List<u8> {
+    if succeeds
+        and io.holds(source.top.name_of(path), ours)
+        and io.holds(destination.top.name_of(replica_path), theirs) {
+      (result.likeness == :identical) == (theirs == ours)
+        and (result.likeness == :beginning)
+          == (theirs.size < ours.size and theirs == ours[..theirs.size])
+    }
+  }
+
+  if source.identities.has(destination.tree.nodes[replica_path].identity) {
+    fail Obstacle.shared_storage
+  }
+
   original = source.open(path)
-  replica = destination.open(path)
+  replica = destination.open(replica_path)
   likeness = compare.likeness_of(original, replica) catch e {
     fail if e.path == original.name { source.obstacle(e) } else { destination.obstacle(e) }
   }
 
   Files {
     source: source.settled_node(path, original),
-    replica: destination.settled_node(path, replica),
+    replica: destination.settled_node(replica_path, replica),
     likeness,
   }
 }
