@@ -1,9 +1,11 @@
 // Turns the findings into the steps that finish the move. It removes only what has already been
 // compared, so what it copies stays in the source until the next survey.
 import ./findings { Entry }
+import ./pairs { Pair }
 import ./tree
 
 pub data Partial { path: Text, size: Int }
+pub data Removal { path: Text, replica_path: Text }
 pub data Rename { path: Text, new_path: Text }
 pub data ModeChange { path: Text, from: Int, to: Int }
 
@@ -15,17 +17,22 @@ pub data Checklist {
   // The source's version is renamed and then copied, so the next survey sees a plain match.
   to_keep_both: List<Rename>,
   modes_to_set: List<ModeChange>,  // A folder comes after what it holds, in case it's read-only.
-  removable: List<Text>,
+  removable: List<Removal>,
   emptied_folders: List<Text>,
   left_to_people: List<Entry>,
 }
 
 const longest_name = 255  // in bytes, on Linux
 
+spec fn is_matched_at(pair: Pair, replica_path: Str) -> Bool {
+  (pair.ends is :files(files) and files.likeness is :identical and replica_path == pair.path)
+    or (pair.twin is some(twin) and twin.likeness is :identical and replica_path == twin.path)
+}
+
 pub fn plan(entries: [Entry]) -> Checklist {
-  claim every path in result.removable {
+  claim every removal in result.removable {
     any entry in entries {
-      entry.pair.path == path and entry.pair.ends is :files(files) and files.likeness is :identical
+      entry.pair.path == removal.path and is_matched_at(entry.pair, removal.replica_path)
     }
   }
 
@@ -41,7 +48,7 @@ pub fn plan(entries: [Entry]) -> Checklist {
   claim every entry in entries {
     if entry.pair.ends is :files(files) {
       if files.likeness is :identical {
-        result.removable.has(entry.pair.path)
+        result.removable.any(removal => removal.path == entry.pair.path)
       } else if files.likeness is :beginning and entry.finding is :partial {
         result.to_finish.any(partial => partial.path == entry.pair.path)
       } else {
@@ -50,14 +57,18 @@ pub fn plan(entries: [Entry]) -> Checklist {
     }
   }
 
+  emptied = emptied_folders(entries)
+  unwanted = Set.of(emptied)
+  folders_to_make = paths_to(:make_folder, entries).filter(path => not unwanted.has(path))
+  modes = entries.filter_map(entry => mode_change(entry, unwanted))
   Checklist {
-    folders_to_make: paths_to(:make_folder, entries),
+    folders_to_make,
     to_finish: entries.filter_map(entry => partial_in(entry)),
     to_copy: paths_to(:copy_over, entries),
     to_keep_both: renames(paths_to(:keep_both, entries), entries),
-    modes_to_set: entries.filter_map(entry => mode_change(entry)).reversed(),
-    removable: paths_to(:remove, entries),
-    emptied_folders: emptied_folders(entries),
+    modes_to_set: modes.reversed(),
+    removable: entries.filter_map(entry => removal_of(entry)),
+    emptied_folders: emptied,
     left_to_people: entries.filter(entry => needs_person(entry)),
   }
 }
@@ -72,6 +83,10 @@ fn action_for(entry: Entry) -> Action {
       :beginning if entry.finding is :partial => :finish
       :beginning | :different => :keep_both
     }
+    :source_only(_)
+      if entry.finding is :renamed(:destination)
+        and entry.pair.twin is some(twin)
+        and twin.likeness is :identical => :remove
     :source_only(node) => if node.kind is :folder { :make_folder } else { :copy_over }
     :folders(_, _) => :remove_if_emptied
     :destination_only(_) | :blocked(_) => :leave
@@ -87,6 +102,18 @@ fn partial_in(entry: Entry) -> Partial? {
   Partial { path: entry.pair.path, size: files.replica.size }
 }
 
+fn removal_of(entry: Entry) -> Removal? {
+  if action_for(entry) is not :remove { return none }
+  pair = entry.pair
+  replica_path = if pair.ends is :source_only(_) and pair.twin is some(twin) {
+    twin.path
+  } else {
+    pair.path
+  }
+
+  Removal { path: pair.path, replica_path }
+}
+
 fn needs_person(entry: Entry) -> Bool {
   entry.finding is :blocked | :arrived(:unclear) | :folder(:unclear)
 }
@@ -94,13 +121,15 @@ fn needs_person(entry: Entry) -> Bool {
 // A folder that the checklist makes is private until it's full.
 const new_folder_mode = 0o700
 
-fn mode_change(entry: Entry) -> ModeChange? {
+fn mode_change(entry: Entry, unwanted: Set<Text>) -> ModeChange? {
   (from, to) = match (entry.pair.ends, entry.finding) {
     (:files(files), :arrived(modes)) if modes.follows_source() =>
       (files.replica.mode, files.source.mode)
     (:folders(source, replica), :folder(modes)) if modes.follows_source() =>
       (replica.mode, source.mode)
-    (:source_only(node), _) if action_for(entry) is :make_folder => (new_folder_mode, node.mode)
+    (:source_only(node), _)
+      if action_for(entry) is :make_folder and not unwanted.has(entry.pair.path) =>
+        (new_folder_mode, node.mode)
     else => return none
   }
 
@@ -108,12 +137,15 @@ fn mode_change(entry: Entry) -> ModeChange? {
 }
 
 // The source's folders that hold nothing once the removable files have gone, apart from the top.
+// That includes the old name of a folder that was renamed at the destination.
 fn emptied_folders(entries: [Entry]) -> List<Text> {
   var occupied = Set<Text>(), emptied = List<Text>()
   for entry in reverse entries {
     parent = tree.parent(entry.pair.path) else continue
     action = action_for(entry)
-    if action is :remove_if_emptied and not occupied.has(entry.pair.path) {
+    may_go =
+      action is :remove_if_emptied or (action is :make_folder and entry.finding is :part_of_rename)
+    if may_go and not occupied.has(entry.pair.path) {
       emptied.push(entry.pair.path)
     } else if action is not :remove and entry.pair.ends is not :destination_only(_) {
       occupied.add(parent)

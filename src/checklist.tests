@@ -1,7 +1,6 @@
 import ./made_up {
   arrived, at_destination, copied, cut_off, edited, file, files, folder, folders, in_source,
 }
-import ./pairs { Pair }
 import ./timeline
 
 fn planned(below: [Pair]) -> Checklist {
@@ -30,7 +29,7 @@ test "each kind of path gets its step" {
         ModeChange { path: "c/later", from: 0o700, to: 0o555 },
         ModeChange { path: "c", from: 0o700, to: 0o755 },
       ],
-      removable: ["a/b/done"],
+      removable: [Removal { path: "a/b/done", replica_path: "a/b/done" }],
       emptied_folders: ["a/b", "a"],
       left_to_people: [],
     }

@@ -17,7 +17,9 @@ pub type Finding =
   | moved(is_certain: Bool)    // It was copied, and has gone from the source.
   | fresh(Side)                // It's only on this side, and is new or edited since the stop.
   | perhaps_deleted(from: Side)
-  | unrelated  // It's only at the destination, and no part of the move.
+  | unrelated          // It's only at the destination, and no part of the move.
+  | renamed(on: Side)  // a source file whose twin is its copy
+  | part_of_rename     // that twin, or a folder above either of them
   | blocked
 
 pub data Entry { pair: Pair, finding: Finding }

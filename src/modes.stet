@@ -26,8 +26,8 @@ pub fn judge(path: Str, source: Node, replica: Node, move: Timeline?) -> Modes {
     replica.kind is :file and (source.mode & set_id_bits) != 0 and source.owner != replica.owner
   if not is_movers or runs_as_another { return :unclear }
 
-  if was_set_since(replica, times) {
-    return if was_set_since(source, times) { :unclear } else { :changed_at_destination }
+  if times.was_set_since(replica) {
+    return if times.was_set_since(source) { :unclear } else { :changed_at_destination }
   }
 
   was_being_filled =
@@ -36,10 +36,5 @@ pub fn judge(path: Str, source: Node, replica: Node, move: Timeline?) -> Modes {
 
   // A later write hides whether someone also set the mode.
   if times.is_since(replica.changed) { return :unclear }
-  if was_set_since(source, times) { :changed_in_source } else { :unfinished }
-}
-
-// Whether its last change came after the stop, and wasn't a write.
-fn was_set_since(node: Node, times: Timeline) -> Bool {
-  times.is_since(node.changed) and timeline.is_clearly_after(node.changed, node.modified)
+  if times.was_set_since(source) { :changed_in_source } else { :unfinished }
 }

@@ -26,7 +26,10 @@ pub type Ends =
   | files(Files)
   | blocked(Obstacle)
 
-pub data Pair { path: Text, ends: Ends }
+// For a file that's on one side only, a separate file on the other side that it was compared with.
+pub data Twin { path: Text, likeness: Likeness }
+
+pub data Pair { path: Text, ends: Ends, twin: Twin? = none }
 
 // One end of the move.
 pub type End { side: Side, top: io.Folder, tree: Tree, identities: Set<Identity> }
@@ -97,7 +100,7 @@ fn End.node_at(self, path: Str) -> Node? {
 }
 
 // Every comparison of two regular files is made here.
-fn compare_files(source: End, path: Str, destination: End, replica_path: Str) -> Files {
+pub fn compare_files(source: End, path: Str, destination: End, replica_path: Str) -> Files {
   claim never uses files except [files.read]
   claim if succeeds { is_separate(result.replica, source) }
   claim every ours: List<u8>, theirs: List<u8> {

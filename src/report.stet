@@ -1,5 +1,6 @@
 // Writes the survey out for people.
 import time
+import ./checklist { Removal }
 import ./findings { Entry }
 import ./pairs { Obstacle, Side }
 import ./quoting { for_people }
@@ -89,13 +90,13 @@ table Tally | label: Str {
 
 fn tally_of(entry: Entry) -> Tally? {
   match entry.finding {
-    :arrived(_) => Tally.arrived
+    :arrived(_) | :renamed(_) => Tally.arrived
     :moved(_) | :perhaps_deleted(:source) => Tally.moved
     :partial => Tally.partial
     :differs(_) => Tally.differs
     :waiting(_) | :fresh(:source) | :perhaps_deleted(:destination) => Tally.waiting
     :fresh(:destination) | :unrelated => Tally.other
-    :folder(_) | :blocked => none
+    :folder(_) | :part_of_rename | :blocked => none
   }
 }
 
@@ -116,15 +117,24 @@ fn change_line(entry: Entry) -> Text? {
     :differs(:unknown) => "different, and the times don't say why"
     :fresh(side) => "{if is_folder(entry) { "new" } else { "new or edited" }} {place(side)}"
     :perhaps_deleted(side) => "perhaps deleted {place(side)}"
+    :renamed(side) => "renamed {place(side)}"
     :arrived(modes) | :folder(modes) => match modes {
       :changed_in_source => "mode changed in the source"
       :changed_at_destination => "mode changed at the destination"
       :same | :unfinished | :unclear => return none
     }
-    :partial | :waiting(_) | :moved(_) | :unrelated | :blocked => return none
+    :partial | :waiting(_) | :moved(_) | :unrelated | :part_of_rename | :blocked => return none
   }
 
-  "{change.pad_end(38)}  {name_of(entry)}"
+  "{change.pad_end(38)}  {names_of(entry)}"
+}
+
+fn names_of(entry: Entry) -> Text {
+  match (entry.finding, entry.pair.twin) {
+    (:renamed(:source), some(twin)) => "{for_people(twin.path)}  ->  {name_of(entry)}"
+    (:renamed(:destination), some(twin)) => "{name_of(entry)}  ->  {for_people(twin.path)}"
+    else => name_of(entry)
+  }
 }
 
 fn add_checklist(edit out: Text, found: Survey) {
@@ -181,7 +191,7 @@ fn tasks_of(found: Survey) -> List<(Text, List<Text>)> {
     ),
     (
       "Run `sync`, and remove these from the source. A separate copy matches every byte.",
-      steps.removable.map(path => for_people(path)),
+      steps.removable.map(removal => removal_text(removal)),
     ),
     (
       "Remove these folders from the source, once they're empty.",
@@ -192,6 +202,11 @@ fn tasks_of(found: Survey) -> List<(Text, List<Text>)> {
       steps.left_to_people.map(entry => "{name_of(entry)}: {question(entry)}"),
     ),
   ]
+}
+
+fn removal_text(removal: Removal) -> Text {
+  if removal.replica_path == removal.path { return for_people(removal.path) }
+  "{for_people(removal.path)}  (its copy is {for_people(removal.replica_path)})"
 }
 
 fn question(entry: Entry) -> Text {

@@ -35,7 +35,10 @@ pub fn write(found: Survey) -> Text {
     lines.push("sync || exit 1  # The copies have to be on the disk before their sources go.")
   }
 
-  for path in steps.removable { lines.push("step remove {for_bash(path)}") }
+  for removal in steps.removable {
+    lines.push("step remove {for_bash(removal.path)} {for_bash(removal.replica_path)}")
+  }
+
   for path in steps.emptied_folders { lines.push("step remove_folder {for_bash(path)}") }
   for entry in steps.left_to_people {
     lines.push("printf 'look at this yourself: %q\\n' {for_bash(entry.pair.path)}")

@@ -35,8 +35,9 @@ set_mode() {
     chmod -- "0$3" "$to/$1"
 }
 
+# remove PATH PATH_OF_COPY
 remove() {
-  are_identical "$from/$1" "$to/$1" && are_separate "$from/$1" "$to/$1" && rm -f -- "$from/$1"
+  are_identical "$from/$1" "$to/$2" && are_separate "$from/$1" "$to/$2" && rm -f -- "$from/$1"
 }
 
 remove_folder() { rmdir -- "$from/$1"; }

@@ -2,6 +2,7 @@
 import ./checklist { Checklist }
 import ./findings { Entry }
 import ./pairs { Pair }
+import ./renames
 import ./story { Story }
 import ./timeline { Timeline }
 
@@ -21,6 +22,7 @@ pub fn conclude(take tops: Tops, take all: List<Pair>) -> Survey {
   inferred = timeline.infer(all)
   var entries = findings.explain(all, inferred), move: (Timeline, Story)? = none
   if inferred is some(times) {
+    renames.explain(edit entries, times)
     told = story.infer(entries, times)
     told.revise(edit entries)
     move = (times, told)

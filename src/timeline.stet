@@ -22,6 +22,11 @@ pub fn Timeline.is_fresh(self, node: Node) -> Bool {
     or (node.kind is not :folder and @is_since(node.modified))
 }
 
+// Whether its last change came after the stop and wasn't a write, as a new mode or name isn't.
+pub fn Timeline.was_set_since(self, node: Node) -> Bool {
+  @is_since(node.changed) and is_clearly_after(node.changed, node.modified)
+}
+
 // With no birth time, the last change is the best that we have.
 pub fn arrival_of(node: Node) -> Moment { node.born else node.changed }
 

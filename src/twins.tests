@@ -1,0 +1,42 @@
+import file_details
+import io
+import system { FakeDisk }
+
+with Fs, Disk, FileInfo, FileControl = FakeDisk.new()
+
+// Returns each source file that has a twin, with that twin. The files all have the same time.
+fn twins_among(files: [(Str, Str)]) -> List<Text> {
+  for (path, text) in files { Fs.files[path] = copy text.bytes }
+  found_twins()
+}
+
+fn found_twins() -> List<Text> {
+  source = End(:source, io.Folder.open_to_read("old"))
+  destination = End(:destination, io.Folder.open_to_read("new"))
+  var all = pairs.pair_up(source, destination)
+  find(edit all, source, destination)
+  all
+    .filter(pair => pair.ends is :source_only(_))
+    .filter_map(pair => "{pair.path} {(try pair.twin).path}")
+}
+
+test "a twin has the same bytes" {
+  expect twins_among([("old/a", "one"), ("new/b", "one"), ("old/c", "four"), ("new/d", "five")])
+    == ["a b"]
+}
+
+test "names tell apart the files of a renamed folder" {
+  expect twins_among([("old/a/1", "x"), ("old/a/2", "x"), ("new/b/1", "x"), ("new/b/2", "x")])
+    == ["a/1 b/1", "a/2 b/2"]
+}
+
+test "one copy doesn't stand for two files" {
+  expect twins_among([("old/a", "x"), ("old/b", "x"), ("new/c", "x")]).is_empty()
+}
+
+test "a hard link is no twin" {
+  Fs.files["old/a"] = [1]
+  io.make_folders("new")
+  file_details.make_hard_link("old/a", "new/b")
+  expect found_twins().is_empty()
+}
