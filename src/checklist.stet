@@ -115,7 +115,8 @@ fn removal_of(entry: Entry) -> Removal? {
 }
 
 fn needs_person(entry: Entry) -> Bool {
-  entry.finding is :blocked | :arrived(:unclear) | :folder(:unclear)
+  is_draft = entry.finding is :partial and entry.pair.ends is :destination_only(_)
+  is_draft or entry.finding is :blocked | :arrived(:unclear) | :folder(:unclear)
 }
 
 // A folder that the checklist makes is private until it's full.

@@ -25,6 +25,13 @@ pub type Finding =
 pub data Entry { pair: Pair, finding: Finding }
 
 pub fn explain(take all: List<Pair>, move: Timeline?) -> List<Entry> {
+  claim every entry in result {
+    if entry.finding is :partial {
+      (entry.pair.ends is :files(files) and files.likeness is :beginning)
+        or (entry.pair.twin is some(twin) and twin.likeness is :beginning)
+    }
+  }
+
   var holders = Map<Text, Holder>(), entries = List<Entry>()
   for pair in take all {
     finding: Finding = match pair.ends {
@@ -34,6 +41,8 @@ pub fn explain(take all: List<Pair>, move: Timeline?) -> List<Entry> {
         :folder(modes.judge(pair.path, source, replica, move))
       }
       :source_only(node) => judge_source_only(node, holder_of(pair.path, holders), move)
+      :destination_only(node)
+        if pair.is_short_copy() and move is some(times) and not times.is_fresh(node) => :partial
       :destination_only(node) => judge_destination_only(node, holder_of(pair.path, holders), move)
       :blocked(_) => :blocked
     }

@@ -42,3 +42,15 @@ test "a checklist that nobody received is a failure" with scenarios {
     expect process.wait_for_exit(1m) == 3
   })
 }
+
+test "a mover's draft is the partial file, and its source is copied afresh" with scenarios {
+  with_files([("old/river.wav", "river"), ("new/.river.wav.Xy12Zq", "riv")], () => {
+    printed = run_command("old new").stdout
+    expect printed.contains("The last it's seen to write is .river.wav.Xy12Zq,")
+    expect printed.contains(
+      "Half written:\n  .river.wav.Xy12Zq  (the first 3 bytes of river.wav)\n"
+    )
+    expect printed.contains("Copy these to the destination.\n  [ ] river.wav\n")
+    expect printed.contains("[ ] .river.wav.Xy12Zq: a half-written draft")
+  })
+}

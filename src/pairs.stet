@@ -31,6 +31,15 @@ pub data Twin { path: Text, likeness: Likeness }
 
 pub data Pair { path: Text, ends: Ends, twin: Twin? = none }
 
+// Whether the destination has this path, and its bytes are only the beginning of a source file's.
+pub fn Pair.is_short_copy(self) -> Bool {
+  match @ends {
+    :files(files) => files.likeness is :beginning
+    :destination_only(_) => @twin is some(twin) and twin.likeness is :beginning
+    :source_only(_) | :folders(_, _) | :blocked(_) => false
+  }
+}
+
 // One end of the move.
 pub type End { side: Side, top: io.Folder, tree: Tree, identities: Set<Identity> }
   claim every _, node in @tree.nodes { @identities.has(node.identity) }

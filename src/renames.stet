@@ -10,6 +10,8 @@ pub fn explain(edit entries: [Entry], times: Timeline) {
   var involved = Set<Text>()
   for edit entry in entries {
     (:source_only(_), some(twin)) = (entry.pair.ends, entry.pair.twin) else continue
+    if twin.likeness is not :identical { continue }
+
     side: Side = match (touched.has(entry.pair.path), touched.has(twin.path)) {
       (true, false) => :source
       (false, true) => :destination

@@ -101,8 +101,16 @@ fn tally_of(entry: Entry) -> Tally? {
 }
 
 fn partial_line(entry: Entry) -> Text? {
-  (:partial, :files(files)) = (entry.finding, entry.pair.ends) else return none
-  "{name_of(entry)}  ({files.replica.size.with_commas()} of {files.source.size.with_commas()} bytes)"
+  if entry.finding is not :partial { return none }
+  extent = match (entry.pair.ends, entry.pair.twin) {
+    (:files(files), _) =>
+      "{files.replica.size.with_commas()} of {files.source.size.with_commas()} bytes"
+    (:destination_only(draft), some(twin)) =>
+      "the first {draft.size.with_commas()} bytes of {for_people(twin.path)}"
+    else => panic("a partial copy was compared with its source")
+  }
+
+  "{name_of(entry)}  ({extent})"
 }
 
 fn unfinished_line(entry: Entry) -> Text? {
@@ -212,6 +220,10 @@ fn removal_text(removal: Removal) -> Text {
 fn question(entry: Entry) -> Text {
   if entry.pair.ends is :blocked(obstacle) {
     return "{obstacle_text(obstacle)}, so it's left alone"
+  }
+
+  if entry.finding is :partial {
+    return "a half-written draft, which can go once its file is copied"
   }
 
   "choose its mode ({modes_text(entry)})"

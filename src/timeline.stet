@@ -54,6 +54,7 @@ pub fn infer(pairs: [Pair]) -> Timeline? {
 fn arrival_in(pair: Pair) -> Arrival? {
   (node, sign) = match pair.ends {
     :source_only(_) | :blocked(_) => return none
+    :destination_only(replica) if pair.is_short_copy() => (replica, Sign.strong)
     :destination_only(replica) =>
       (replica, if is_backdated(replica) { Sign.weak } else { Sign.absent })
     // People often make the top folder themselves.
@@ -66,8 +67,7 @@ fn arrival_in(pair: Pair) -> Arrival? {
 
   // A folder changes with each name that's added to it, so only its birth can date it.
   if node.kind is :folder and node.born is none { return none }
-  is_short = pair.ends is :files(files) and files.likeness is :beginning
-  Arrival { path: pair.path, at: arrival_of(node), node, sign, is_short }
+  Arrival { path: pair.path, at: arrival_of(node), node, sign, is_short: pair.is_short_copy() }
 }
 
 fn runs_of(arrivals: [Arrival]) -> List<[Arrival]> {

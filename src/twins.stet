@@ -1,23 +1,64 @@
 // Looks for the copies that are under another name. Names, sizes and times only propose a pair, and
 // the bytes decide.
+import ./compare { Likeness }
 import ./pairs { End, Pair, Twin }
 import ./tree
 
 pub fn find(edit all: [Pair], source: End, destination: End) {
-  // A renamed folder's files keep their names, which tell apart those of one size and time.
-  for by_name in [true, false] {
-    for (ours, theirs) in look_alikes(all, by_name) {
-      // If they can't be compared, each is handled as the lone file that it seems to be.
-      files = pairs.compare_files(source, all[ours].path, destination, all[theirs].path) catch _ {
-        continue
-      }
+  join(edit all, drafts(all), :beginning, source, destination)
 
-      if files.likeness is :identical {
-        all[ours].twin = Twin { path: all[theirs].path, likeness: files.likeness }
-        all[theirs].twin = Twin { path: all[ours].path, likeness: files.likeness }
-      }
+  // A renamed folder's files keep their names, which tell apart those of one size and time.
+  join(edit all, look_alikes(all, by_name: true), :identical, source, destination)
+  join(edit all, look_alikes(all, by_name: false), :identical, source, destination)
+}
+
+// Each proposal has the position of a source file, and then that of a file at the destination.
+fn join(
+  edit all: [Pair],
+  proposals: [(Size, Size)],
+  wanted: Likeness,
+  source: End,
+  destination: End,
+) {
+  for (ours, theirs) in proposals {
+    // If they can't be compared, each is handled as the lone file that it seems to be.
+    files = pairs.compare_files(source, all[ours].path, destination, all[theirs].path) catch _ {
+      continue
+    }
+
+    if files.likeness == wanted {
+      all[ours].twin = Twin { path: all[theirs].path, likeness: files.likeness }
+      all[theirs].twin = Twin { path: all[ours].path, likeness: files.likeness }
     }
   }
+}
+
+// Some movers write under a temporary name, and rename the file when it's whole.
+fn drafts(all: [Pair]) -> List<(Size, Size)> {
+  var waiting = Map<Text, Size>(), found = List<(Size, Size)>()
+  for at, pair in all {
+    if pair.ends is :source_only(node) and node.kind is :file { waiting[pair.path] = at }
+  }
+
+  for at, pair in all {
+    if pair.ends is :destination_only(node)
+        and node.kind is :file
+        and final_path(pair.path) is some(path)
+        and waiting.get(path) is some(original) {
+      found.push((original, at))
+    }
+  }
+
+  found
+}
+
+// rsync writes .NAME.XXXXXX, and file managers write NAME.part or NAME.partial.
+fn final_path(draft: Str) -> Text? {
+  if (draft.strip_suffix(".part") else draft.strip_suffix(".partial")) is some(path) { return path }
+
+  name = tree.name(draft)
+  (final_name, some(letters)) = (try name.strip_prefix(".")).cut_last('.') else return none
+  if letters.size == 6 { "{draft.trim_suffix(name)}{final_name}" } else { none }
 }
 
 data Group { in_source: List<Size> = [], at_destination: List<Size> = [] }

@@ -40,3 +40,11 @@ test "a hard link is no twin" {
   file_details.make_hard_link("old/a", "new/b")
   expect found_twins().is_empty()
 }
+
+test "a draft has a temporary name, and matches the beginning" {
+  draft = each("new/d/.a.wav.Xy12Zq", "new/d/a.wav.part", "new/d/a.wav.partial")
+  expect twins_among([("old/d/a.wav", "river"), (draft, "riv")]) == ["d/a.wav {draft[4..]}"]
+  expect twins_among([(draft, "rav")]).is_empty()
+}
+
+expect final_path("a.wav") is none and final_path(".a.wav.bak") is none
