@@ -1,0 +1,85 @@
+#!/usr/bin/env bash
+# Interrupts real movers, works on in both places, and surveys the result.
+set -e
+set -u
+umask 022
+
+fail() { echo "$*"; exit 1; }
+says() { grep -qE -- "$2" "$1/report" || fail "expected '$2' in: $(cat "$1/report")"; }
+snapshot() { find "$1"/{old,new} -printf '%p %y %m %s %i %n %T@ %C@\n' | sort; }
+
+make_lessons() {
+  mkdir -p "$1"/old/{greetings,plants,songs,stories}
+  for file in greetings/{dawn,dusk,guests} plants/{cedar,fern} songs/canoe stories/raven; do
+    echo "All about $file" > "$1/old/$file.txt"
+  done
+  head -c 300000 /dev/urandom > "$1/old/songs/river.wav"
+  chmod 750 "$1/old/songs"
+  find "$1/old" -exec touch -d 2020-01-01 {} +
+}
+
+# The limit on a file's size kills the mover 100 KiB into river.wav.
+dies() { ! bash -c "ulimit -c 0 -f 100; $1; exit" 2> /dev/null || fail "the mover finished"; }
+
+touch probe
+if [[ $(stat -c %W probe) == 0 ]]; then
+  echo "this file system records no birth times" > "$SKIP_FILE"
+  exit 0
+fi
+
+for case in first went removing; do make_lessons $case; done
+(cd first && dies 'mkdir -m 700 new && cp -a old/* new')
+(cd went && dies 'set -e; mkdir new; for folder in $(ls old); do
+  mkdir new/$folder
+  for file in $(ls old/$folder); do cp -p {old,new}/$folder/$file; rm old/$folder/$file; done
+  chmod --reference {old,new}/$folder; rmdir old/$folder
+done')
+(cd removing && cp -a old new && rm -r old/greetings old/plants/cedar.txt)
+
+sleep 3
+echo "a new word" >> first/old/greetings/dawn.txt
+echo "another" >> first/new/greetings/dusk.txt
+echo "kinship" > first/new/kinship.txt
+chmod 600 first/new/greetings/guests.txt
+mv first/new/plants first/new/medicines
+echo "the ending" >> went/old/stories/raven.txt
+
+for case in first went removing; do
+  before=$(snapshot $case)
+  "$PROGRAM" $case/old $case/new > $case/report
+  [[ $(snapshot $case) == "$before" ]] || fail "the survey altered a tree"
+done
+
+says first 'appears to have been copying everything before'
+says first 'stopped while copying'
+says first 'seen to write is songs/river.wav'
+says first '^  songs/river.wav  \(102,400 of 300,000 bytes\)'
+says first '^  \./  \(700 at the destination, 755 in the source\)'
+says first '^  songs/  \(700 at the destination, 750 in the source\)'
+says first '^  edited in the source +greetings/dawn.txt'
+says first '^  edited at the destination +greetings/dusk.txt'
+says first '^  mode changed at the destination +greetings/guests.txt'
+says first '^  new or edited at the destination +kinship.txt'
+says first '^  renamed at the destination +plants/fern.txt  ->  medicines/fern.txt'
+
+says went 'appears to have been removing files as it went'
+says went '^ +6  arrived, and gone from the source'
+says went '^  songs/river.wav  \(102,400 of 300,000 bytes\)'
+says went '^  songs/  \(755 at the destination, 750 in the source\)'
+says went '^  new or edited in the source +stories/raven.txt'
+
+says removing 'appears to have been copying everything before'
+says removing 'while removing the source, in plants/'
+
+for case in first went removing; do
+  cp $case/old/songs/river.wav river.wav
+  for _ in 1 2; do "$PROGRAM" --script $case/old $case/new | bash; done
+  "$PROGRAM" $case/old $case/new > $case/report
+  says $case 'the move is finished'
+  cmp river.wav $case/new/songs/river.wav
+  [[ $(stat -c %a $case/new{,/songs} | xargs) == '755 750' ]] || fail "$case: wrong modes"
+done
+
+grep -q 'a new word' 'first/new/greetings/dawn (from source).txt'
+grep -q another first/new/greetings/dusk.txt
+[[ $(stat -c %a first/new/greetings/guests.txt) == 600 && ! -e first/new/plants ]]
