@@ -42,7 +42,7 @@ pub fn explain(take all: List<Pair>, move: Timeline?) -> List<Entry> {
       }
       :source_only(node) => judge_source_only(node, holder_of(pair.path, holders), move)
       :destination_only(node)
-        if pair.is_short_copy() and move is some(times) and not times.is_fresh(node) => :partial
+        if pair.is_short_copy() and move is some(times) and times.could_have_left(node) => :partial
       :destination_only(node) => judge_destination_only(node, holder_of(pair.path, holders), move)
       :blocked(_) => :blocked
     }
@@ -94,7 +94,7 @@ fn judge_files(path: Str, files: Files, move: Timeline?) -> Finding {
 // A whole copy also matches the beginning once someone shortens it, or adds to its source. A power
 // cut can leave several short copies, so this needn't be the last one.
 fn was_cut_off(path: Str, files: Files, times: Timeline) -> Bool {
-  if times.is_fresh(files.replica) { return false }
+  if not times.could_have_left(files.replica) { return false }
 
   copied_at = max(timeline.arrival_of(files.replica), files.replica.modified)
   has_source_changed = timeline.is_clearly_after(files.source.modified, copied_at)

@@ -18,6 +18,7 @@ test "a short copy is partial if the mover left it so" {
 }
 
 test "a short copy that people account for isn't partial" {
+  expect found([cut_off("from before the move", -next_day)]) == :differs(:unknown)
   expect found([files("a", :beginning, edited(copied(5)))]) == :differs(:one(:destination))
   expect found([files("a", :beginning, copied(next_day))]) == :differs(:one(:destination))
   expect found([files("a", :beginning, file(5), edited(file()))]) == :differs(:one(:source))

@@ -21,10 +21,9 @@ pub fn judge(path: Str, source: Node, replica: Node, move: Timeline?) -> Modes {
   if source.mode == replica.mode or replica.kind is :link(_) { return :same }
   times = move else return :unclear
 
-  is_movers = not times.is_fresh(replica) and timeline.arrival_of(replica) >= times.start
   runs_as_another =
     replica.kind is :file and (source.mode & set_id_bits) != 0 and source.owner != replica.owner
-  if not is_movers or runs_as_another { return :unclear }
+  if not times.could_have_left(replica) or runs_as_another { return :unclear }
 
   if times.was_set_since(replica) {
     return if times.was_set_since(source) { :unclear } else { :changed_at_destination }

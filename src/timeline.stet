@@ -22,6 +22,11 @@ pub fn Timeline.is_fresh(self, node: Node) -> Bool {
     or (node.kind is not :folder and @is_since(node.modified))
 }
 
+// Whether this arrived during the move, and hasn't been written to since.
+pub fn Timeline.could_have_left(self, replica: Node) -> Bool {
+  arrival_of(replica) >= @start and not @is_fresh(replica)
+}
+
 // Whether its last change came after the stop and wasn't a write, as a new mode or name isn't.
 pub fn Timeline.was_set_since(self, node: Node) -> Bool {
   @is_since(node.changed) and is_clearly_after(node.changed, node.modified)
@@ -85,12 +90,12 @@ fn runs_of(arrivals: [Arrival]) -> List<[Arrival]> {
   runs
 }
 
-// The mover's run is the one that ranks highest. A run that ends in a short copy was cut off, but a
-// short copy on its own may be a file that someone shortened and saved.
+// The mover's run is the one that ranks highest. A run that ends in a short copy was cut off, but
+// short copies on their own may be files that someone shortened and saved.
 fn rank(run: [Arrival]) -> (Bool, Bool, Int, Int) {
-  signs = run.count(arrival => arrival.sign is not :absent)
-  was_cut_off = signs > 1 and last_sign(run) is some(last) and last.is_short
-  (was_cut_off, run.any(arrival => arrival.sign is :strong), signs, -run[0].at.micros())
+  whole_copies = run.count(arrival => arrival.sign is not :absent and not arrival.is_short)
+  was_cut_off = whole_copies > 0 and last_sign(run) is some(last) and last.is_short
+  (was_cut_off, run.any(arrival => arrival.sign is :strong), whole_copies, -run[0].at.micros())
 }
 
 fn last_sign(run: [Arrival]) -> read Arrival? {
@@ -99,8 +104,13 @@ fn last_sign(run: [Arrival]) -> read Arrival? {
 
 fn Arrival.time_to_copy(self) -> Duration { Duration.from_ms(@node.size / slowest_bytes_per_ms) }
 
-// Its last change was the mover's, unless that came too long after its birth.
+// Its last change was the mover's, unless that came too long after its birth. A copy that was
+// cut off may have stalled first, though not over a few bytes.
 fn Arrival.finished_at(self) -> Moment {
-  patience = if @is_short { longest_pause } else { clock_slack }
-  if @node.changed <= @at + @time_to_copy() + patience { max(@at, @node.changed) } else { @at }
+  stall = if @is_short { min(@time_to_copy() * 100, longest_pause) } else { 0s }
+  if @node.changed <= @at + @time_to_copy() + stall + clock_slack {
+    max(@at, @node.changed)
+  } else {
+    @at
+  }
 }

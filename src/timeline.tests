@@ -13,7 +13,7 @@ test "with no sign of a mover there's no timeline" {
 }
 
 test "the mover stopped at its last write, whatever the order of the names" {
-  last = files("a", :beginning, edited(file(20), 50))
+  last = files("a", :beginning, edited(file(20, 5_000_000), 50))
   expect infer([last, arrived("b", 10), arrived("c", 0)]) == span(0, 50, "a")
 }
 
@@ -59,4 +59,13 @@ test "with no birth times, the times of change stand in" {
     files("a/1", :identical, Node { ..copied(1), born: none }),
     files("a/2", :beginning, Node { ..file(7), born: none }),
   ]) == span(1, 7, "a/2")
+}
+
+test "files that someone shortened and saved in one sitting aren't taken for the move" {
+  expect infer([arrived("a", 0), cut_off("b", next_day), cut_off("c", next_day + 30)])
+    == span(0, 0, "a")
+}
+
+test "a small file that was shortened soon after the stop doesn't move it" {
+  expect infer([files("a", :beginning, edited(copied(0), 30))]) == span(0, 0, "a")
 }
