@@ -1,5 +1,6 @@
 // These tests run the real main on a simulated machine.
-import server/scenarios { CommandResult, main_host, run_command, start_command }
+import sim
+import server/scenarios { CommandResult, main_host, run_command, start_command, write_file }
 
 fn with_files(files: [(Str, [u8])], scene: fn()) {
   scenarios.run(main, autostart: false, files: files, scene)
@@ -52,5 +53,23 @@ test "a mover's draft is the partial file, and its source is copied afresh" with
     )
     expect printed.contains("Copy these to the destination.\n  [ ] river.wav\n")
     expect printed.contains("[ ] .river.wav.Xy12Zq: a half-written draft")
+  })
+}
+
+test "a file that's edited at any point of the survey is kept, or reported as changing"
+    with scenarios {
+  with_files([("old/a", "river"), ("new/a", "rivet")], () => {
+    operation = each(1..=70)
+    (result, edit_made) = sim.pause_at_file_operation(
+      operation,
+      1m,
+      () => run_command("--script old new"),
+      _ => write_file("new/a", "river and more"),
+    )
+
+    if operation == 70 { expect edit_made is none }  // So no operation was left out.
+    expect not result.stdout.contains("step remove '")
+      and not result.stdout.contains("step finish '")
+    expect result.exit_code == if result.stdout.contains("step keep_both 'a'") { 0 } else { 1 }
   })
 }

@@ -82,3 +82,10 @@ test "a file that's open for writing isn't judged" {
   writer.close()
   expect outline(paired()) == "a identical"
 }
+
+test "a disk that fails during the comparison is reported on its side" {
+  write([("old/a", "one"), ("new/a", "one")])
+  (source, destination) = scanned()
+  Disk.read_at.answer_next(:failed(:other))
+  expect pair_up(source, destination)[1].ends == :blocked(:unreadable(:source, :other))
+}
