@@ -1,6 +1,6 @@
 // Lists one end of the move: every name in it, and what the system remembers about each.
 import file_details
-import file_trees
+import file_trees { WalkEntry }
 import io
 import system { FsError }
 import unix { FileInfo, Metadata }
@@ -56,7 +56,7 @@ pub fn scan(top: io.Folder) -> Tree {
     path = system.decode_file_name(entry.relative_path)
     match entry.event {
       :found(_) => {
-        tree.nodes[path] = examine(top, path)
+        tree.nodes[path] = examine(entry)
       } catch e {
         tree.unreadable[path] = e.reason
         return :skip
@@ -71,12 +71,19 @@ pub fn scan(top: io.Folder) -> Tree {
   tree
 }
 
-fn examine(top: io.Folder, path: Str) -> Node {
-  metadata = file_details.metadata_in(top, path) else fail top.error(path, :changed)
+// Works from the walk's open folder, since looking each path up again is slow in a deep tree.
+fn examine(entry: WalkEntry) -> Node {
+  metadata = file_trees.metadata_of(entry) else fail file_trees.error_at(entry, :changed)
   match metadata.kind {
-    :file => node_of(metadata, :file, birth_of(top.open(path).handle))
-    :folder => node_of(metadata, :folder, birth_of(top.subfolder(path).handle))
-    :link => node_of(metadata, :link(file_details.link_target_in(top, path)), none)
+    :file | :folder => {
+      opened = file_trees.open_entry(entry) else fail file_trees.error_at(entry, :changed)
+      node_of(
+        metadata,
+        if metadata.kind is :file { :file } else { :folder },
+        birth_of(opened.handle),
+      )
+    }
+    :link => node_of(metadata, :link(file_trees.link_target_of(entry)), none)
     :pipe | :socket | :char_device | :block_device | :unknown => node_of(metadata, :special, none)
   }
 }

@@ -4,7 +4,7 @@ import os
 import subprocess
 from pathlib import Path
 
-FOLDERS, FILES, DEPTH, HUGE = 100, 200, 300, (4 << 30) + 10
+FOLDERS, FILES, DEPTH, HUGE = 100, 200, 800, (4 << 30) + 10
 
 for top in map(Path, ["old", "new"]):
     for folder in range(FOLDERS):
