@@ -3,6 +3,7 @@
 import file_details
 import io
 import system { FsError }
+import unix { FileInfo }
 import ./compare { Likeness }
 import ./tree { Identity, Node, Tree }
 
@@ -16,6 +17,7 @@ pub type Obstacle =
   | unreadable(Side, FsError)
   | shared_storage  // The destination's name leads to something that's in the source.
   | kinds_differ
+  | lacks_attributes  // The bytes match, but only the source has some tag or comment.
   | special
   | changing
 
@@ -132,6 +134,11 @@ pub fn compare_files(source: End, path: Str, destination: End, replica_path: Str
     fail if e.path == original.name { source.obstacle(e) } else { destination.obstacle(e) }
   }
 
+  if likeness is :identical
+      and not destination.attributes_of(replica).has_all(source.attributes_of(original)) {
+    fail Obstacle.lacks_attributes
+  }
+
   Files {
     source: source.settled_node(path, original),
     replica: destination.settled_node(replica_path, replica),
@@ -154,6 +161,27 @@ fn End.settled_node(self, path: Str, file: io.File) -> Node {
 
   if not is_settled { fail Obstacle.changing }
   node
+}
+
+// File managers keep people's tags and comments in the `user.` attributes. Returns each name with
+// its value.
+fn End.attributes_of(self, file: io.File) -> Set<(Text, List<u8>)> {
+  var found = Set<(Text, List<u8>)>()
+  names = file_details.attributes(file) catch e {
+    if e.reason is :unsupported { return found }
+    fail @obstacle(e)
+  }
+
+  for name in names
+      .map(name => system.decode_file_name(name))
+      .filter(name => name.starts_with("user.")) {
+    match FileInfo.get_attribute(file.handle, name) {
+      :ok(value) => found.add((name, value))
+      :failed(reason) => fail @obstacle(file.error(reason))
+    }
+  }
+
+  found
 }
 
 fn End.obstacle(self, error: io.Error) -> Obstacle {

@@ -89,3 +89,17 @@ test "a disk that fails during the comparison is reported on its side" {
   Disk.read_at.answer_next(:failed(:other))
   expect pair_up(source, destination)[1].ends == :blocked(:unreadable(:source, :other))
 }
+
+fn tag(path: Path, value: Str) {
+  expect FileControl.set_attribute(io.open_to_write(path).handle, "user.xdg.tags", value) == :done
+}
+
+test "a source file stays while it has a tag that its copy lacks" {
+  write([("old/a", "one"), ("new/a", "one")])
+  tag("new/a", "draft")
+  expect outline(paired()) == "a identical"
+  tag("old/a", "checked")
+  expect outline(paired()) == "a lacks_attributes"
+  tag("new/a", "checked")
+  expect outline(paired()) == "a identical"
+}
