@@ -33,7 +33,7 @@ pub fn write(found: Survey) -> Text {
   )
   add_list(
     edit out,
-    "WHAT HAS CHANGED SINCE",
+    "WHAT HAS CHANGED SINCE, going by the times",
     found.entries.filter_map(entry => change_line(entry)),
   )
   add_checklist(edit out, found)

@@ -46,7 +46,7 @@ test "the report of an interrupted move" {
       ./  (700 at the destination, 755 in the source)
       songs/  (700 at the destination, 755 in the source)
 
-    WHAT HAS CHANGED SINCE
+    WHAT HAS CHANGED SINCE, going by the times
       edited on both sides                    greetings.txt
       new or edited in the source             kinship.txt
       new or edited at the destination        plants.txt
