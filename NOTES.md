@@ -2,15 +2,48 @@
 
 ## Open questions
 - **Is a file that someone deleted on one side meant to stay deleted?** Two trees can't show that
-  for certain. The survey says when it looks so, but the checklist keeps the copy that's left.
+  for certain. The survey says when it looks so, but the checklist keeps the copy that's left, and
+  copies it again if that's the source's.
 - **Do access times count as altering a tree?** We take it that they don't. Linux may update them
   when the survey reads, unless the disk is mounted read-only or with `noatime`.
+- **Is every short copy that matches the beginning partial?** We say no, since shortening a file is
+  work too. If the times show that someone shortened it, or added to its source, both are kept.
 
 ## Rules that must always hold
 1. A source file is called removable only when a separate destination copy matches every byte.
 2. A shorter copy is called partial only if it matches the source's beginning.
 3. Any other difference keeps both versions.
 4. The survey alters neither tree.
-5. Following the checklist loses nobody's work, even work done after the survey.
+5. Following the checklist loses nobody's work, even work done between the survey and the script.
 6. What couldn't be read is never taken to be missing or to match, and the survey says so.
 7. A guess about what happened is worded as a guess, and never makes a file removable by itself.
+
+## Other rules
+- The move is dated by birth times at the destination, or by change times on a disk that has none.
+  It's a run of arrivals with no gap over two minutes, plus a second for each megabyte. So a copy
+  that someone makes within two minutes of the stop counts as the mover's, even a shortened one.
+  Restoring either tree from a backup erases this evidence.
+- A change counts as later work if it's more than two seconds after the stop. Times are in UTC.
+- The mover "appears to have" done something if the evidence is direct, and "may have" if people's
+  deletions could also explain it. One that has removed nothing yet looks as if it copies first.
+- There may be several partial files, as after a power cut.
+- A partial file may be named `.NAME.XXXXXX`, `NAME.part` or `NAME.partial`. The source is then
+  copied afresh, and deleting the draft is left to a person.
+- Of two versions, the destination's keeps the name. The source's becomes `NAME (from source).EXT`,
+  with a number if that's taken.
+- A rename is recognized if the bytes, size and time match, and just one side shows a rename since
+  the stop. If that's the destination, the source file is removable. If it's the source, the file is
+  copied under its new name, and the old copy stays.
+- A mode that someone set at the destination stays. If it's unclear who set one, or it would make a
+  program run as a different owner, a person chooses.
+- Links are never followed, apart from the two arguments, and are compared by their targets.
+- These are left to a person, with all that's below them: a path of a different kind at each end; a
+  pipe, socket or device in the source; a copy that's a hard link or a mount of anything in the
+  source; a file at both ends that's open for writing; and a file whose copy lacks one of its
+  `user.` attributes.
+- A copy is separate if its device and inode are. So a network or FUSE mount that mirrors the source
+  would pass for a copy: don't give one as the destination.
+- Owners, times, ACLs and folders' attributes needn't match for a file or folder to be removable.
+  Hard links within the source become separate files when the script copies them.
+- The script checks bytes again, but not attributes. It never removes the source's top folder, and
+  exits with 1 if it skipped a step.
