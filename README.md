@@ -41,8 +41,8 @@ because a later one takes your finishing for part of the move.
   far as it goes.
 - Such a copy never has the device and inode of anything that was listed in the source.
 - The checklist removes only a file whose copy was found identical. A copy is called partial, or is
-  replaced, only if it was found to be a beginning. Every other pair of files that were found to
-  differ is listed for keeping both.
+  replaced, only if it was found to be a beginning. Any other two files at the same path that
+  were found to differ are listed for keeping both.
 - A file at its source's path that was written more than two seconds after the inferred stop is
   never judged partial. One that was changed in any way after that is never judged to need its
   source's mode.
