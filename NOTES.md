@@ -8,6 +8,8 @@
   when the survey reads, unless the disk is mounted read-only or with `noatime`.
 - **Is every short copy that matches the beginning partial?** We say no, since shortening a file is
   work too. If the times show that someone shortened it, or added to its source, both are kept.
+  That includes the last copy. So one that really was half written keeps its name once someone has
+  added to its source, and is listed only as edited in the source.
 
 ## Rules that must always hold
 1. A source file is called removable only when a separate destination copy matches every byte.

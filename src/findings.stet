@@ -76,12 +76,19 @@ fn judge_files(path: Str, files: Files, move: Timeline?) -> Finding {
     result is not :partial
   }
 
+  // So is adding to its source.
+  claim if move is some(times)
+      and files.source.modified > times.stop + 2s
+      and files.source.changed > times.stop + 2s {
+    result is not :partial
+  }
+
   if files.likeness is :identical {
     return :arrived(modes.judge(path, files.source, files.replica, move))
   }
 
   times = move else return :differs(:unknown)
-  if files.likeness is :beginning and was_cut_off(path, files, times) { return :partial }
+  if files.likeness is :beginning and was_cut_off(files, times) { return :partial }
 
   :differs(match (times.is_fresh(files.source), times.is_fresh(files.replica)) {
     (true, true) => :both
@@ -93,12 +100,13 @@ fn judge_files(path: Str, files: Files, move: Timeline?) -> Finding {
 
 // A whole copy also matches the beginning once someone shortens it, or adds to its source. A power
 // cut can leave several short copies, so this needn't be the last one.
-fn was_cut_off(path: Str, files: Files, times: Timeline) -> Bool {
+fn was_cut_off(files: Files, times: Timeline) -> Bool {
   if not times.could_have_left(files.replica) { return false }
 
+  // A write sets both times, so a date in the future doesn't pass for one.
+  written_at = min(files.source.modified, files.source.changed)
   copied_at = max(timeline.arrival_of(files.replica), files.replica.modified)
-  has_source_changed = timeline.is_clearly_after(files.source.modified, copied_at)
-  not has_source_changed or (path == times.last and not timeline.is_backdated(files.replica))
+  not timeline.is_clearly_after(written_at, min(copied_at, times.stop))
 }
 
 fn judge_source_only(node: Node, holder: Holder, move: Timeline?) -> Finding {

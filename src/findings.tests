@@ -13,8 +13,12 @@ fn found(below: [Pair]) -> Finding {
 
 test "a short copy is partial if the mover left it so" {
   expect found([cut_off("last", 10)]) == :partial
-  expect found([files("last", :beginning, file(10), edited(file()))]) == :partial
   expect found([files("emptied by the power cut", :beginning, copied(8, 0))]) == :partial
+}
+
+test "a short copy is still partial if its source has a new mode, or a date in the future" {
+  source = each(Node { ..file(), changed: at(next_day) }, Node { ..file(), modified: at(next_day) })
+  expect found([files(each("a", "last"), :beginning, file(10), source)]) == :partial
 }
 
 test "a short copy that people account for isn't partial" {
@@ -23,6 +27,7 @@ test "a short copy that people account for isn't partial" {
   expect found([files("a", :beginning, copied(next_day))]) == :differs(:one(:destination))
   expect found([files("a", :beginning, file(5), edited(file()))]) == :differs(:one(:source))
   expect found([files("last", :beginning, copied(10), edited(file()))]) == :differs(:one(:source))
+  expect found([files("last", :beginning, file(10), edited(file()))]) == :differs(:one(:source))
 }
 
 test "files that differ say who changed them" {

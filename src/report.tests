@@ -80,6 +80,21 @@ test "the report of an interrupted move" {
     """
 }
 
+test "the last copy isn't called half written because someone added to its source" {
+  printed = reported([
+    folders("", folder(0), edited(folder(), 4)),
+    at_destination("a.txt", file(2)),
+    files("b.txt", :identical, file(3)),
+    files("c.txt", :beginning, file(4), edited(file(), 184)),
+    folders("songs", folder(1)),
+    files("songs/river.wav", :identical, file(1)),
+  ])
+  expect printed.contains("appears to have been copying everything before")
+  expect printed.contains("edited in the source                    c.txt\n")
+  expect printed.contains("[ ] c.txt  ->  c (from source).txt\n")
+  expect not printed.lower_ascii().contains("half")
+}
+
 test "it says so when there's nothing to go on" {
   expect reported([folders("", folder(0)), in_source("a")]).contains("nothing can be dated")
   expect reported([folders("", folder(0)), cut_off("a", 0)]).contains("too little to tell")
