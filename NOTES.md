@@ -27,7 +27,8 @@
   Restoring either tree from a backup erases this evidence.
 - A change counts as later work if it's more than two seconds after the stop. Times are in UTC.
 - The mover "appears to have" done something if the evidence is direct, and "may have" if people's
-  deletions could also explain it. One that has removed nothing yet looks as if it copies first.
+  deletions or renames could also explain it. One that has removed nothing yet looks as if it
+  copies first.
 - There may be several partial files, as after a power cut.
 - A partial file may be named `.NAME.XXXXXX`, `NAME.part` or `NAME.partial`. The source is then
   copied afresh, and deleting the draft is left to a person.

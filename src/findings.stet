@@ -6,8 +6,8 @@ import ./tree { Node }
 
 pub type Editors = one(Side) | both | unknown
 
-// `is_certain` means that nobody has changed the folder at the other end since the stop, so the
-// mover left it this way.
+// `is_certain` means that nobody has changed the folder at the other end since the stop, or could
+// have given it this path, so the mover left it this way.
 pub type Finding =
   | arrived(Modes)
   | folder(Modes)
@@ -47,6 +47,13 @@ pub fn explain(take all: List<Pair>, move: Timeline?) -> List<Entry> {
       :blocked(_) => :blocked
     }
 
+    if pair.ends is :source_only(node) | :destination_only(node)
+        and node.kind is :folder
+        and move is some(times)
+        and times.is_since(node.changed) {
+      holders[pair.path] = Holder { ..holder_of(pair.path, holders), may_be_renamed: true }
+    }
+
     entries.push(Entry { pair, finding })
   }
 
@@ -54,7 +61,14 @@ pub fn explain(take all: List<Pair>, move: Timeline?) -> List<Entry> {
 }
 
 // The nearest folder above a path that's at both ends.
-data Holder { path: Text, source: Node, replica: Node }
+data Holder {
+  path: Text,
+  source: Node,
+  replica: Node,
+  // A folder in between has changed since the stop. If it was renamed, what it holds only seems to
+  // be on one side, and shows no change itself.
+  may_be_renamed: Bool = false,
+}
 
 fn holder_of(path: Str, holders: Map<Text, Holder>) -> Holder {
   var above = path
@@ -117,7 +131,9 @@ fn judge_source_only(node: Node, holder: Holder, move: Timeline?) -> Finding {
   was_finished = not tree.holds(holder.path, times.last)
     and holder.replica.mode == holder.source.mode
     and not times.is_fresh(holder.replica)
-  if times.is_since(node.changed) { return :waiting(false) }  // It may have been moved here since.
+
+  // It may have been moved here since.
+  if times.is_since(node.changed) or holder.may_be_renamed { return :waiting(false) }
   if is_touched and was_finished {
     :perhaps_deleted(:destination)
   } else {
@@ -139,5 +155,6 @@ fn judge_destination_only(node: Node, holder: Holder, move: Timeline?) -> Findin
     }
   }
 
-  :moved(not times.is_since(holder.source.changed) and not times.is_since(node.changed))
+  may_have_come_since = times.is_since(node.changed) or holder.may_be_renamed
+  :moved(not times.is_since(holder.source.changed) and not may_have_come_since)
 }

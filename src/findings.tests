@@ -55,3 +55,14 @@ test "a file that's only at the destination" {
   expect found([at_destination("a", file(next_day))]) == :fresh(:destination)
   expect found([at_destination("a", edited(copied(5)))]) == :fresh(:destination)
 }
+
+test "a file in a folder that may have been renamed isn't surely where the mover left it" {
+  renamed = each(Node { ..folder(1), changed: at(next_day) }, edited(folder(1)))
+  expect found([in_source("a", renamed), in_source("a/b", folder()), in_source("a/b/c")])
+    == :waiting(false)
+  expect found([
+    folders("a", folder(1), edited(folder(), 6)),
+    at_destination("a/b", renamed),
+    at_destination("a/b/c", copied(5)),
+  ]) == :moved(false)
+}

@@ -1,9 +1,11 @@
 // Plays each kind of mover, stops it at every point, and expects the survey to say what it did.
 import ./findings
 import ./made_up {
-  arrived, at_destination, copied, cut_off, edited, file, folder, folders, in_source, next_day,
+  arrived, at, at_destination, copied, cut_off, edited, file, files, folder, folders, in_source,
+  next_day,
 }
 import ./pairs { Pair }
+import ./tree { Node }
 
 const file_count = 6
 
@@ -90,6 +92,20 @@ test "a file that's missing after the removals began was deleted by a person" {
   (story, entries) = told(all)
   expect story.stage == :removing("")
   expect entries[1].finding == :perhaps_deleted(:destination)
+}
+
+test "a folder that was renamed in the source doesn't show that there was more to copy" {
+  (_, is_certain, _) = verdict([
+    folders("", folder(0), edited(folder())),
+    folders("a", folder(1), edited(folder(), 6)),
+    at_destination("a/1", file(2)),
+    files("a/2", :identical, file(3)),
+    at_destination("b", folder(4)),
+    at_destination("b/1", file(5)),
+    in_source("c", Node { ..folder(), changed: at(next_day) }),
+    in_source("c/1"),
+  ])
+  expect not is_certain
 }
 
 test "the removals stopped in the deepest folder that has lost something" {
