@@ -31,9 +31,8 @@ pub fn judge(path: Str, source: Node, replica: Node, move: Timeline?) -> Modes {
 
   was_being_filled =
     replica.kind is :folder and tree.holds(path, times.last) and working_modes.has(replica.mode)
-  if was_being_filled { return :unfinished }
 
   // A later write hides whether someone also set the mode.
-  if times.is_since(replica.changed) { return :unclear }
+  if times.is_since(replica.changed) and not was_being_filled { return :unclear }
   if times.was_set_since(source) { :changed_in_source } else { :unfinished }
 }

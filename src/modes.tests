@@ -19,6 +19,7 @@ test "a mode that someone set since is theirs" {
   expect judge("songs", folder(), chmodded(folder(5), 0o700), move) == :changed_at_destination
   expect judge("a", file(), chmodded(copied(5), 0o600), move) == :changed_at_destination
   expect judge("a", chmodded(file(), 0o600), copied(5), move) == :changed_in_source
+  expect judge("songs", chmodded(folder(), 0o710), folder(5), move) == :changed_in_source
   expect judge("a", chmodded(file(), 0o600), chmodded(copied(5), 0o640), move) == :unclear
 }
 
