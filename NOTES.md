@@ -25,6 +25,9 @@
   It's a run of arrivals with no gap over two minutes, plus a second for each megabyte. So a copy
   that someone makes within two minutes of the stop counts as the mover's, even a shortened one.
   Restoring either tree from a backup erases this evidence.
+- A copy that didn't keep its time, and whose source has gone, looks like a new file. It counts as
+  the mover's last only if it came within two seconds of the one before, or if there's no other sign
+  of a mover and the source's top folder changed straight after it.
 - A change counts as later work if it's more than two seconds after the stop. Times are in UTC.
 - The mover "appears to have" done something if the evidence is direct, and "may have" if people's
   deletions or renames could also explain it. One that has removed nothing yet looks as if it

@@ -51,8 +51,10 @@ pub fn infer(pairs: [Pair]) -> Timeline? {
   // Of those that arrived in one tick of the clock, a half-written file is likeliest to be last.
   arrivals.sort_by(arrival => (arrival.at, arrival.is_short))
 
+  if arrivals.all(arrival => arrival.sign is :absent) { mark_by_removal(edit arrivals, pairs) }
+
   run = try runs_of(arrivals).max_by(each => rank(each))
-  last = try last_sign(run)
+  last = try last_begun(run)
   Timeline { start: run[0].at, stop: last.finished_at(), last: last.path }
 }
 
@@ -73,6 +75,17 @@ fn arrival_in(pair: Pair) -> Arrival? {
   // A folder changes with each name that's added to it, so only its birth can date it.
   if node.kind is :folder and node.born is none { return none }
   Arrival { path: pair.path, at: arrival_of(node), node, sign, is_short: pair.is_short_copy() }
+}
+
+// A mover that keeps no times leaves no sign on what it has removed from the source. But if that's
+// all there is, its last removal changed the source's top straight after its last copy.
+fn mark_by_removal(edit arrivals: [Arrival], pairs: [Pair]) {
+  some(:folders(top, _)) = pairs.first()?.ends else return
+  for edit arrival in arrivals {
+    is_just_before =
+      arrival.at <= top.changed and not is_clearly_after(top.changed, arrival.finished_at())
+    if is_just_before and not arrival.path.is_empty() { arrival.sign = :weak }
+  }
 }
 
 fn runs_of(arrivals: [Arrival]) -> List<[Arrival]> {
@@ -100,6 +113,17 @@ fn rank(run: [Arrival]) -> (Bool, Bool, Int, Int) {
 
 fn last_sign(run: [Arrival]) -> read Arrival? {
   run.last_where(arrival => arrival.sign is not :absent)
+}
+
+// What follows the last sign with no pause is the mover's too. It may be a plain copy whose source
+// has gone, or one that has been edited.
+fn last_begun(run: [Arrival]) -> read Arrival? {
+  var last = try run.find_last_where(arrival => arrival.sign is not :absent)
+  while run.get(last + 1) is some(next) and not is_clearly_after(next.at, run[last].finished_at()) {
+    last += 1
+  }
+
+  run[last]
 }
 
 fn Arrival.time_to_copy(self) -> Duration { Duration.from_ms(@node.size / slowest_bytes_per_ms) }

@@ -69,3 +69,15 @@ test "files that someone shortened and saved in one sitting aren't taken for the
 test "a small file that was shortened soon after the stop doesn't move it" {
   expect infer([files("a", :beginning, edited(copied(0), 30))]) == span(0, 0, "a")
 }
+
+test "what came straight after the last sure copy is the mover's too" {
+  last = each(at_destination("c", file(4)), files("c", :different, file(4), edited(file())))
+  expect infer([arrived("a", 0), at_destination("b", file(2)), last, at_destination("d", file(7))])
+    == span(0, 4, "c")
+}
+
+test "a mover that kept no times is dated by its last removal" {
+  moved = [at_destination("a", file(10)), at_destination("b", file(20))]
+  expect infer([folders("", folder(0), edited(folder(), 21))] + moved) == span(0, 20, "b")
+  expect infer([folders("", folder(0), edited(folder(), each(1, 19, 23)))] + moved) is none
+}
