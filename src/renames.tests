@@ -46,3 +46,16 @@ test "a duplicate isn't taken for a rename" {
   expect surveyed(folder(), folder(1)).steps.to_copy == ["a/1"]
   expect surveyed(folder(), renamed(folder(1)), copied(next_day)).steps.to_copy == ["a/1"]
 }
+
+test "the last copy doesn't show that the mover copied first, even if it was renamed" {
+  found = survey.conclude(survey.Tops { source: "/old", destination: "/new" }, [
+    folders("", edited(folder(0)), edited(folder(), 1)),
+    at_destination("a", copied(1)),
+    Pair { ..in_source("b"), twin: Twin { path: "c", likeness: :identical } },
+    Pair {
+      ..at_destination("c", renamed(copied(2))),
+      twin: Twin { path: "b", likeness: :identical },
+    },
+  ])
+  expect found.move is some((_, story)) and story.method == :unknown
+}

@@ -71,7 +71,7 @@ fn gather(entries: [Entry], times: Timeline) -> Evidence {
           first_left = min(first_left, arrival)
         }
       }
-      (_, :renamed(_)) => evidence.left_behind += 1
+      (_, :renamed(_)) => if entry.pair.twin?.path != times.last { evidence.left_behind += 1 }
       (:source_only(node), :waiting(is_certain)) => {
         if node.kind is not :folder { evidence.waiting += 1 }
         if is_certain { evidence.was_cut_off = true }

@@ -42,14 +42,15 @@ pub fn is_backdated(node: Node) -> Bool { is_clearly_after(arrival_of(node), nod
 // counterpart in the source. A `weak` one might have been unpacked or copied from anywhere.
 type Sign = absent | weak | strong
 
-data Arrival { path: Text, at: Moment, node: Node, sign: Sign, is_short: Bool = false }
+data Arrival { path: Text, at: Moment, node: Node, sign: Sign, is_short: Bool, is_in_source: Bool }
 
 // Returns none if nothing at the destination looks like a mover's work.
 pub fn infer(pairs: [Pair]) -> Timeline? {
   var arrivals = pairs.filter_map(pair => arrival_in(pair))
 
-  // Of those that arrived in one tick of the clock, a half-written file is likeliest to be last.
-  arrivals.sort_by(arrival => (arrival.at, arrival.is_short))
+  // Of those that arrived in one tick of the clock, a half-written file is likeliest to be last,
+  // and then one that hasn't been removed from the source yet.
+  arrivals.sort_by(arrival => (arrival.at, arrival.is_short, arrival.is_in_source))
 
   if arrivals.all(arrival => arrival.sign is :absent) { mark_by_removal(edit arrivals, pairs) }
 
@@ -74,7 +75,15 @@ fn arrival_in(pair: Pair) -> Arrival? {
 
   // A folder changes with each name that's added to it, so only its birth can date it.
   if node.kind is :folder and node.born is none { return none }
-  Arrival { path: pair.path, at: arrival_of(node), node, sign, is_short: pair.is_short_copy() }
+  is_in_source = pair.ends is :files(_) or pair.twin is not none
+  Arrival {
+    path: pair.path,
+    at: arrival_of(node),
+    node,
+    sign,
+    is_short: pair.is_short_copy(),
+    is_in_source,
+  }
 }
 
 // A mover that keeps no times leaves no sign on what it has removed from the source. But if that's

@@ -21,6 +21,10 @@ test "in a tie, the short copy is last" {
   expect infer([cut_off("a", 0), arrived("b", 0)]) == span(0, 0, "a")
 }
 
+test "in a tie, a copy whose source is still there comes after one whose source has gone" {
+  expect infer([arrived("a", 0), at_destination("b", copied(0))]) == span(0, 0, "a")
+}
+
 test "later work doesn't move the stop" {
   later = each(
     arrived("copied by hand", next_day),
