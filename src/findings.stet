@@ -156,5 +156,6 @@ fn judge_destination_only(node: Node, holder: Holder, move: Timeline?) -> Findin
   }
 
   may_have_come_since = times.is_since(node.changed) or holder.may_be_renamed
-  :moved(not times.is_since(holder.source.changed) and not may_have_come_since)
+  was_thinned = arrival <= holder.source.changed and not times.is_since(holder.source.changed)
+  :moved(was_thinned and not may_have_come_since)
 }

@@ -50,6 +50,7 @@ test "a file that's only at the destination" {
   moved = at_destination("a/b", copied(5))
   expect found([folders("a", folder(1), edited(folder(), 6)), moved]) == :moved(true)
   expect found([folders("a", folder(1), edited(folder())), moved]) == :moved(false)
+  expect found([folders("a", folder(1), edited(folder(), 4)), moved]) == :moved(false)
   expect found([folders("a", folder(1)), moved]) == :unrelated
   expect found([at_destination("a", file(long_ago))]) == :unrelated
   expect found([at_destination("a", file(next_day))]) == :fresh(:destination)
