@@ -28,6 +28,9 @@
 - A copy that didn't keep its time, and whose source has gone, looks like a new file. It counts as
   the mover's last only if it came within two seconds of the one before, or if there's no other sign
   of a mover and the source's top folder changed straight after it.
+- Copies that people make later look like a second move, and so does a file that they shorten and
+  save anew. Those may be taken for the move if there are several, or if nothing that the mover made
+  is still at both ends. Deleting a slow mover's copies can leave a gap that splits its run.
 - A change counts as later work if it's more than two seconds after the stop. Times are in UTC.
 - The mover "appears to have" done something if the evidence is direct, and "may have" if people's
   deletions or renames could also explain it. One that has removed nothing yet looks as if it
@@ -41,7 +44,8 @@
   the stop. If that's the destination, the source file is removable. If it's the source, the file is
   copied under its new name, and the old copy stays.
 - A mode that someone set at the destination stays. If it's unclear who set one, or it would make a
-  program run as a different owner, a person chooses.
+  program run as a different owner, a person chooses. A mode that was set on a source folder passes
+  for an unfinished one if someone then adds to the folder or takes from it.
 - Links are never followed, apart from the two arguments, and are compared by their targets.
 - These are left to a person, with all that's below them: a path of a different kind at each end; a
   pipe, socket or device in the source; a copy that's a hard link or a mount of anything in the

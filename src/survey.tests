@@ -1,0 +1,183 @@
+// Checks what the survey infers of random moves against what really happened.
+import system { FakeDisk }
+import ./drawn_moves { Move, Work }
+import ./findings { Finding }
+import ./pairs { End, Files }
+import ./story { Method }
+import ./tree { Node }
+import ./twins
+
+with Fs, Disk, FileInfo, FileControl = FakeDisk.new()
+
+const move_count = 1000
+const busy = 5  // the most things that people do after a move
+
+// A kernel's clock moves in ticks, so several things may seem to happen at once.
+fn dated(node: Node, move: Move, tick: Duration) -> Node {
+  Node {
+    ..node,
+    modified: node.modified.round_down(tick),
+    changed: node.changed.round_down(tick),
+    born: move.births[node.identity.inode].round_down(tick),
+  }
+}
+
+fn surveyed(move: Move, tick: Duration = 1ms) -> Survey {
+  source = End(:source, drawn_moves.top(:source))
+  destination = End(:destination, drawn_moves.top(:destination))
+  var all = pairs.pair_up(source, destination)
+  twins.find(edit all, source, destination)
+  for edit pair in all {
+    pair.ends = match pair.ends {
+      :source_only(node) => :source_only(dated(node, move, tick))
+      :destination_only(node) => :destination_only(dated(node, move, tick))
+      :folders(ours, theirs) => :folders(dated(ours, move, tick), dated(theirs, move, tick))
+      :files(files) => :files(Files {
+        ..files,
+        source: dated(files.source, move, tick),
+        replica: dated(files.replica, move, tick),
+      })
+      :blocked(_) => panic("nothing is in the way")
+    }
+  }
+
+  conclude(Tops { source: "/old", destination: "/new" }, all)
+}
+
+fn Survey.paths_found(self, finding: Finding) -> List<Text> {
+  @entries.filter(entry => entry.finding == finding).map(entry => entry.pair.path)
+}
+
+// Whether the mover made this, it's still at both ends, and nobody has touched it.
+fn is_at_both_ends(move: Move, path: Str) -> Bool {
+  (move.done.has(:copy_file(path)) or move.done.has(:make_folder(path)))
+    and not (path.is_empty() or move.done.has(:remove(path)) or move.is_touched(path))
+}
+
+fn has_untouched_partial(move: Move) -> Bool {
+  move.partial is some((path, source)) and not move.is_touched(path) and not move.is_touched(source)
+}
+
+// NOTES.md: copies that people make look like a second mover's, and may outweigh the first's.
+fn is_imitated(move: Move) -> Bool {
+  imitations = move.deeds.count(deed => {
+    deed.work is :copy_by_hand or (deed.work is :save_anew and deed.side is :destination)
+  })
+
+  is_anchored = move.done.any(
+    step => step is :copy_file(path) | :make_folder(path) and is_at_both_ends(move, path)
+  )
+  imitations > if is_anchored { 1 } else { 0 }
+}
+
+// NOTES.md: a plain copy whose source has gone is recognized only if it came with no pause.
+// And people can make a gap in a slow mover's run, by deleting or replacing its copies.
+fn does_last_show(move: Move) -> Bool {
+  is_slow = move.mover.pause > 2s
+  if is_slow
+      and move.deeds.any(deed => deed.side is :destination and deed.work is :delete | :save_anew) {
+    return false
+  }
+
+  if move.partial is not none { return has_untouched_partial(move) }
+
+  is_backdated = move.mover.keeps_times and move.done.has(:copy_file(move.last))
+  is_at_both_ends(move, move.last)
+    or (is_backdated and not move.is_touched(move.last))
+    or (move.deeds.is_empty() and not is_slow and not move.last.is_empty())
+}
+
+test "the method and the stage of a move that nobody has touched since" {
+  move = drawn_moves.play(each(0..move_count), 0)
+  if not does_last_show(move) { return }
+
+  (_, told) = surveyed(move).move else panic("the move wasn't found")
+  removed = move.removed_files().size
+  left = move.copied_files().size - removed
+  was_copying = move.undone.any(step => step is :copy_file(_) | :make_folder(_))
+  expect (told.stage is :copying) == was_copying
+  if move.mover.removes_as_it_goes {
+    if removed > 0 and was_copying {
+      expect told.method == :removed_as_it_went and told.is_certain
+    }
+  } else if left >= 2 {
+    expect told.method == :copied_first and told.is_certain
+    if removed > 0 and move.done.last() is some(:remove(path)) {
+      expect told.stage == :removing(tree.parent(path) else panic("the top stays"))
+    }
+  }
+}
+
+test "the method that a mover appears to have had is the one that it had" {
+  seed = each(0..move_count)
+  move = drawn_moves.play(seed, 1 + seed % busy)
+  if is_imitated(move) { return }
+
+  for tick in [1ms, 50ms] {
+    if surveyed(move, tick).move is some((_, told)) and told.is_certain {
+      // One that has removed nothing yet looks as if it copies first.
+      was_removing = move.mover.removes_as_it_goes and not move.removed_files().is_empty()
+      expect told.method == if was_removing { Method.removed_as_it_went } else { :copied_first }
+    }
+  }
+}
+
+test "the stop and the partial file are the real ones" {
+  seed = each(0..move_count)
+  move = drawn_moves.play(seed, seed % (busy + 1))
+  if is_imitated(move) { return }
+
+  found = surveyed(move)
+  if found.move is some((times, _)) { expect times.stop < move.stop + 2s }
+  if does_last_show(move) {
+    expect found.move is some((times, _)) and times.last == move.last
+    expect found.move is some((times, _)) and times.stop > move.stop - 2s
+  }
+
+  partials = found.paths_found(:partial)
+  expect partials.all(path => path == move.partial?.0)
+  if has_untouched_partial(move) { expect partials.size == 1 }
+}
+
+test "the folders that never received their final modes are the real ones" {
+  seed = each(0..move_count)
+  move = drawn_moves.play(seed, seed % (busy + 1))
+  if is_imitated(move) { return }
+
+  found = surveyed(move)
+  unfinished = found.paths_found(:folder(:unfinished))
+  for path in unfinished {
+    // NOTES.md: a later change to what a source folder holds hides that its mode was set.
+    is_hidden = move.was_done([:chmod], :source, path)
+      and move.deeds.any(deed => deed.side is :source and tree.parent(deed.path) == path)
+    expect move.unfinished.has(path) or is_hidden
+  }
+
+  if does_last_show(move) {
+    for path in move.unfinished { expect unfinished.has(path) or move.is_touched(path) }
+  }
+}
+
+test "an edit to a file that's at both ends is put down to the side that made it" {
+  seed = each(0..move_count)
+  move = drawn_moves.play(seed, busy)
+  if is_imitated(move) or not does_last_show(move) { return }
+
+  for entry in surveyed(move).entries {
+    :files(files) = entry.pair.ends else continue
+    if files.likeness is :identical { continue }
+
+    path = entry.pair.path
+    writes: List<Work> = [:add, :append, :alter, :shorten, :save_anew]
+    expect entry.finding
+      == match (
+        move.was_done(writes, :source, path),
+        move.was_done(writes, :destination, path) or move.was_done([:copy_by_hand], :source, path),
+      ) {
+        (true, true) => Finding.differs(:both)
+        (true, false) => :differs(:one(:source))
+        (false, true) => :differs(:one(:destination))
+        (false, false) => :partial
+      }
+  }
+}
