@@ -22,8 +22,12 @@ fn needs_escape(char: Char) -> Bool { char.is_unsafe_to_print() or char is '\'' 
 // Shows a path as it is, unless that would be unsafe or misleading.
 pub fn for_people(path: Str) -> Text {
   if path.is_empty() { return "." }
+
+  // Two spaces end a name on a line of the report.
+  looks_quoted = path.starts_with("$'") or (path.starts_with("'") and path.ends_with("'"))
   is_plain = path.trim() == path
-    and not path.starts_with("$'")
+    and not path.contains("  ")
+    and not looks_quoted
     and not path.chars.any(char => char.is_unsafe_to_print())
   if is_plain { path } else { for_bash(path) }
 }
@@ -34,3 +38,5 @@ expect for_bash(system.decode_file_name([0xff, '\n', 'a'])) == `$'\xff\x0aa'`
 expect for_people("ts'ats ŋ") == "ts'ats ŋ"
 expect for_people("a ") == "'a '"
 expect for_people("a\u{1b}[2J") == `$'a\x1b[2J'`
+expect for_people("'a '") == `$'\x27a \x27'` and for_people("'okina") == "'okina"
+expect for_people("a  (its copy is b)") == "'a  (its copy is b)'"
