@@ -1,18 +1,32 @@
 #!/usr/bin/env python3
-"""Plays random interrupted moves and later work, runs the checklist, and checks that nothing is lost."""
+"""Plays random interrupted moves and later work, finishes them, and checks that nothing is lost.
+
+Each move is finished three ways: by the script, by the printed checklist, and by a script that's
+out of date because people went on working.
+"""
 import os
 import random
-import shlex
+import re
 import shutil
 import subprocess
+import sys
 import time
 from pathlib import Path
 
+sys.dont_write_bytecode = True
+import printed
+
 CASES = 100
+ODD_NAMES = ["'okina", "a ", "'a '", "b  ->  c", "two\nlines", "\udcff", "0 (from source).txt"]
 
 
 def contents(top):
-    return {str(p.relative_to(top)): p.read_bytes() for p in sorted(top.rglob("*")) if p.is_file()}
+    """A link's target stands for its bytes."""
+    return {
+        str(path.relative_to(top)): os.readlink(path) if path.is_symlink() else path.read_bytes()
+        for path in sorted(top.rglob("*"))
+        if path.is_symlink() or path.is_file()
+    }
 
 
 def write(path, data):
@@ -21,14 +35,16 @@ def write(path, data):
 
 
 def interrupt_move(rng, old, new):
-    """Returns the bytes of the half-written copy, which alone may be lost."""
-    names = {"/".join(rng.choices("abc", k=rng.randrange(3)) + [f"{n}.txt"]) for n in range(12)}
-    names = sorted(names)
+    """Returns the path and bytes of the half-written copy, which alone may be lost."""
+    leaves = [f"{n}.txt" for n in range(12)] + rng.sample(ODD_NAMES, 3)
+    names = sorted("/".join(rng.choices("abc", k=rng.randrange(3)) + [leaf]) for leaf in leaves)
     for age, name in enumerate(names):
         write(old / name, rng.randbytes(40))
         os.utime(old / name, (10 * age, 10 * age))
 
-    new.mkdir()
+    (old / "empty").mkdir(0o750)
+    (old / "link").symlink_to(rng.choice(leaves[:12]))
+    new.mkdir(rng.choice([0o700, 0o755]))
     copy = rng.choice([shutil.copy, shutil.copy2])
     removes = rng.choice([False, True])
     stop = rng.randrange(len(names) + 1)
@@ -41,11 +57,11 @@ def interrupt_move(rng, old, new):
     if stop < len(names) and rng.choice([False, True]):
         partial = (old / names[stop]).read_bytes()[: rng.randrange(10)]
         write(new / names[stop], partial)
-        return partial
+        return names[stop], partial
 
 
 def work_on(rng, top):
-    files = list(contents(top))
+    files = [name for name in contents(top) if not (top / name).is_symlink()]
     if not files:
         return
 
@@ -68,34 +84,83 @@ def work_on(rng, top):
         path.parent.rename(path.parent.with_name(f"renamed {rng.random()}"))
 
 
-def run_checklist(old, new):
-    script = subprocess.check_output([os.environ["PROGRAM"], "--script", old, new], text=True)
+def survey(*args):
+    return subprocess.check_output([os.environ["PROGRAM"], *args]).decode()
+
+
+def steps_of(script):
+    """Returns the steps in the form that the printed checklist has them."""
+    steps = []
+    for line in re.findall("^step (.*)", script, re.MULTILINE):
+        action, *words = map(printed.unquote, re.findall(r"\$?'[^']*'|\S+", line))
+        if action == "set_mode":
+            words = [f"{int(words[2], 8):03o}", words[0] or "."]
+        if action == "finish" or (action == "remove" and words[0] == words[1]):
+            words.pop()
+        steps.append((action, *words))
+    return steps
+
+
+def checked(steps, old, new):
     ours, theirs = contents(old), contents(new)
-    for step in [shlex.split(line) for line in script.splitlines() if line.startswith("step ")]:
-        if step[1] == "remove":
-            assert ours[step[2]] == theirs[step[3]], (old, step)
-        if step[1] == "finish":
-            assert ours[step[2]].startswith(theirs[step[2]]), (old, step)
-            assert ours[step[2]] != theirs[step[2]], (old, step)
+    for step in steps:
+        if step[0] == "remove":
+            assert ours[step[1]] == theirs[step[-1]], (old, step)
+        if step[0] == "finish":
+            assert ours[step[1]].startswith(theirs[step[1]]), (old, step)
+            assert ours[step[1]] != theirs[step[1]], (old, step)
+    return steps
 
+
+def run(script, **options):
     # A real sync would wait for the whole machine's disks, hundreds of times.
-    subprocess.run(["bash"], input="sync() { :; }\n" + script, text=True, check=True)
+    return subprocess.run(["bash"], input=("sync() { :; }\n" + script).encode(), **options)
 
 
-cases = [(random.Random(n), Path(f"{n}/old"), Path(f"{n}/new")) for n in range(CASES)]
-partials = [interrupt_move(*case) for case in cases]
+def by_script(old, new):
+    script = survey("--script", old, new)
+    checked(steps_of(script), old, new)
+    run(script, check=True)
+
+
+def by_hand(old, new):
+    steps = [step for step in printed.steps_in(survey(old, new)) if step[0] != "look"]
+    assert steps == steps_of(survey("--script", old, new)), f"{old}: the script has other steps"
+    printed.follow(checked(steps, old, new), old, new)
+
+
+WAYS = ["script", "printed", "stale"]
+cases = [
+    (way, random.Random(n), Path(f"{way}/{n}/old"), Path(f"{way}/{n}/new"))
+    for way in WAYS
+    for n in range(CASES)
+]
+partials = [interrupt_move(*case[1:]) for case in cases]
 time.sleep(3)
 
-for (rng, old, new), partial in zip(cases, partials):
+for (way, rng, old, new), partial in zip(cases, partials):
     for _ in range(rng.randrange(8)):
         work_on(rng, rng.choice([old, new]))
 
+    if way == "stale":
+        stale = survey("--script", old, new)
+        for _ in range(rng.randrange(1, 8)):
+            work_on(rng, rng.choice([old, new]))
+
     ours, theirs = contents(old), contents(new)
-    run_checklist(old, new)
-    run_checklist(old, new)
+    if way == "stale":
+        assert run(stale, stderr=subprocess.DEVNULL).returncode in (0, 1)
+        remaining = [*contents(old).values(), *contents(new).values()]
+        for name, data in ours.items():
+            assert data in remaining, f"{old / name} was lost"
+    else:
+        for _ in range(2):
+            (by_script if way == "script" else by_hand)(old, new)
+        assert not list(old.iterdir()), f"{old} isn't empty"
+        assert (new / "empty").stat().st_mode & 0o777 == 0o750
+        for name, data in ours.items():
+            assert data in contents(new).values(), f"{old / name} was lost"
+
     finished = contents(new)
-    assert not list(old.iterdir()), f"{old} isn't empty"
-    for name, data in ours.items():
-        assert data in finished.values(), f"{old / name} was lost"
     for name, data in theirs.items():
-        assert finished[name] == data or data == partial, f"{new / name} was changed"
+        assert finished[name] == data or (name, data) == partial, f"{new / name} was changed"
