@@ -73,3 +73,26 @@ test "a file that's edited at any point of the survey is kept, or reported as ch
     expect result.exit_code == if result.stdout.contains("step keep_both 'a'") { 0 } else { 1 }
   })
 }
+
+test "a disk that fails at any point changes no step without the survey saying so" with scenarios {
+  with_files(
+    [("old/a/1", "one"), ("new/a/1", "one"), ("old/b", "river"), ("new/b.part", "riv")],
+    () => {
+      whole = run_command("--script old new")
+      call = each(0..=200)
+      main_host().edit_disk(disk => { disk.failing_calls = [call] })
+      result = run_command("--script old new")
+      if call == 200 { expect result == whole }  // So the calls weren't cut short.
+      match result.exit_code {
+        0 => expect result.stdout == whole.stdout
+        1 => {
+          expect result.stdout.contains("look at this yourself")
+          expect result.stdout.lines().all(line => {
+            not line.starts_with("step ") or whole.stdout.lines().has(line)
+          })
+        }
+        else => expect result.exit_code == 2 and result.stdout.is_empty()
+      }
+    },
+  )
+}

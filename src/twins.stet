@@ -21,8 +21,12 @@ fn join(
   destination: End,
 ) {
   for (ours, theirs) in proposals {
-    // If they can't be compared, each is handled as the lone file that it seems to be.
-    files = pairs.compare_files(source, all[ours].path, destination, all[theirs].path) catch _ {
+    files = pairs.compare_files(source, all[ours].path, destination, all[theirs].path) catch e {
+      // Otherwise each is handled as the lone file that it seems to be.
+      if e is :unreadable(side, _) {
+        all[if side is :source { ours } else { theirs }].ends = :blocked(e)
+      }
+
       continue
     }
 
