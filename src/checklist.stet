@@ -26,7 +26,37 @@ const longest_name = 255  // in bytes, on Linux
 
 spec fn is_matched_at(pair: Pair, replica_path: Str) -> Bool {
   (pair.ends is :files(files) and files.likeness is :identical and replica_path == pair.path)
-    or (pair.twin is some(twin) and twin.likeness is :identical and replica_path == twin.path)
+    or (pair.ends is :source_only(_)
+      and pair.twin is some(twin)
+      and twin.likeness is :identical
+      and replica_path == twin.path)
+}
+
+pub spec fn Checklist.removes(self, path: Str) -> Bool {
+  any removal in @removable { removal.path == path }
+}
+
+// Each second version stays in its folder, under a name that nothing else has or is given.
+pub spec fn are_new_names(chosen: [Rename], entries: [Entry]) -> Bool {
+  every at, rename in chosen {
+    (every entry in entries { entry.pair.path != rename.new_path })
+      and (every earlier in 0..at { chosen[earlier].new_path != rename.new_path })
+      and tree.are_in_one_folder(rename.path, rename.new_path)
+  }
+}
+
+pub spec fn are_folders_first(entries: [Entry]) -> Bool {
+  every i, folder in entries {
+    every j, entry in entries {
+      if tree.parent(entry.pair.path) == folder.pair.path { i < j }
+    }
+  }
+}
+
+pub spec fn is_unblocked(path: Str, entries: [Entry]) -> Bool {
+  any entry in entries {
+    entry.pair.path == path and entry.pair.ends is not :blocked(_)
+  }
 }
 
 pub fn plan(entries: [Entry]) -> Checklist {
@@ -56,6 +86,52 @@ pub fn plan(entries: [Entry]) -> Checklist {
       }
     }
   }
+
+  // Nor is anything that's only in the source.
+  claim every entry in entries {
+    if entry.pair.ends is :source_only(node) {
+      result.removes(entry.pair.path)
+        or if node.kind is :folder {
+          result.folders_to_make.has(entry.pair.path) or result.emptied_folders.has(entry.pair.path)
+        } else {
+          result.to_copy.has(entry.pair.path)
+        }
+    }
+  }
+
+  claim every entry in entries {
+    if entry.pair.ends is :blocked(_) { result.left_to_people.has(entry) }
+  }
+
+  // Nothing is made or copied over what the destination has.
+  claim every path in result.folders_to_make + result.to_copy {
+    any entry in entries {
+      entry.pair.path == path and entry.pair.ends is :source_only(_)
+    }
+  }
+
+  claim are_new_names(result.to_keep_both, entries)
+  claim every rename in result.to_keep_both {
+    any entry in entries {
+      entry.pair.path == rename.path
+        and entry.pair.ends is :files(files)
+        and files.likeness is not :identical
+    }
+  }
+
+  // A folder is removed only after all that the source has in it.
+  claim if are_folders_first(entries) {
+    every at, folder in result.emptied_folders {
+      every entry in entries {
+        if tree.parent(entry.pair.path) == folder and entry.pair.ends is not :destination_only(_) {
+          result.removes(entry.pair.path) or result.emptied_folders[..at].has(entry.pair.path)
+        }
+      }
+    }
+  }
+
+  claim every path in result.emptied_folders { is_unblocked(path, entries) }
+  claim every change in result.modes_to_set { is_unblocked(change.path, entries) }
 
   emptied = emptied_folders(entries)
   unwanted = Set.of(emptied)
@@ -116,7 +192,9 @@ fn removal_of(entry: Entry) -> Removal? {
 
 fn needs_person(entry: Entry) -> Bool {
   is_draft = entry.finding is :partial and entry.pair.ends is :destination_only(_)
-  is_draft or entry.finding is :blocked | :arrived(:unclear) | :folder(:unclear)
+  is_draft
+    or entry.pair.ends is :blocked(_)
+    or entry.finding is :arrived(:unclear) | :folder(:unclear)
 }
 
 // A folder that the checklist makes is private until it's full.
@@ -140,8 +218,19 @@ fn mode_change(entry: Entry, unwanted: Set<Text>) -> ModeChange? {
 // The source's folders that hold nothing once the removable files have gone, apart from the top.
 // That includes the old name of a folder that was renamed at the destination.
 fn emptied_folders(entries: [Entry]) -> List<Text> {
+  claim every path in result { is_unblocked(path, entries) }
+  claim if are_folders_first(entries) { are_emptied(result, entries) }
+
   var occupied = Set<Text>(), emptied = List<Text>()
-  for entry in reverse entries {
+  for at, entry in reverse entries {
+    invariant every path in emptied { is_unblocked(path, entries) }
+    invariant if are_folders_first(entries) { are_emptied(emptied, entries) }
+    invariant every index in at..entries.size {
+      if tree.parent(entries[index].pair.path) is some(parent) {
+        occupied.has(parent) or is_gone(entries[index], emptied)
+      }
+    }
+
     parent = tree.parent(entry.pair.path) else continue
     action = action_for(entry)
     may_go =
@@ -156,12 +245,32 @@ fn emptied_folders(entries: [Entry]) -> List<Text> {
   emptied
 }
 
+spec fn are_emptied(folders: [Text], entries: [Entry]) -> Bool {
+  every at, folder in folders {
+    every entry in entries {
+      if tree.parent(entry.pair.path) == folder { is_gone(entry, folders[..at]) }
+    }
+  }
+}
+
+spec fn is_gone(entry: Entry, folders: [Text]) -> Bool {
+  entry.pair.ends is :destination_only(_)
+    or action_for(entry) is :remove
+    or folders.has(entry.pair.path)
+}
+
 // Gives each path a new name that's free in both trees.
 fn renames(paths: [Text], entries: [Entry]) -> List<Rename> {
   claim result.map(rename => rename.path) == paths
+  claim are_new_names(result, entries)
 
   var taken = Set.of(entries.map(entry => entry.pair.path)), chosen = List<Rename>()
-  for path in paths {
+  for done, path in paths {
+    invariant chosen.map(rename => rename.path) == paths[..done]
+    invariant every entry in entries { taken.has(entry.pair.path) }
+    invariant every rename in chosen { taken.has(rename.new_path) }
+    invariant are_new_names(chosen, entries)
+
     var number = 1
     while taken.has(marked(path, number)) { number += 1 }
     taken.add(marked(path, number))
@@ -173,6 +282,8 @@ fn renames(paths: [Text], entries: [Entry]) -> List<Rename> {
 
 // Puts a mark before the extension, so that the file still opens, and shortens the name to fit.
 fn marked(path: Str, number: Int) -> Text {
+  claim tree.are_in_one_folder(path, result)
+
   mark = if number == 1 { " (from source)" } else { " (from source {number})" }
   name = tree.name(path)
   room = longest_name - mark.size

@@ -28,14 +28,29 @@ pub data Tree { nodes: Map<Text, Node> = Map(), unreadable: Map<Text, FsError> =
 // Whether this is still the same file, with no change since it was scanned.
 pub fn Node.describes(self, metadata: Metadata) -> Bool { self == node_of(metadata, @kind, @born) }
 
+// Whether `path` is anywhere below `folder`.
+pub spec fn is_below(path: [u8], folder: [u8]) -> Bool {
+  opaque
+  folder.size < path.size
+    and (folder.size == 0 or (path[..folder.size] == folder and path[folder.size] == '/'))
+}
+
 // Returns none for the top.
 pub fn parent(path: Str) -> Str? {
+  claim (result is none) == path.is_empty()
+  claim every folder: Text {
+    is_below(path, folder)
+      == (result is some(above) and (above == folder or is_below(above, folder)))
+  }
+
   if path.is_empty() { return none }
   (folder, rest) = path.cut_last('/')
   if rest is none { "" } else { folder }
 }
 
 expect parent("") is none and parent("a") == "" and parent("a/b/c") == "a/b"
+
+pub spec fn are_in_one_folder(a: Str, b: Str) -> Bool { (parent(a) else "") == (parent(b) else "") }
 
 pub fn name(path: Str) -> Str { path.cut_last('/').1 else path }
 
