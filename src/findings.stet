@@ -24,13 +24,28 @@ pub type Finding =
 
 pub data Entry { pair: Pair, finding: Finding }
 
-pub fn explain(take all: List<Pair>, move: Timeline?) -> List<Entry> {
-  claim every entry in result {
-    if entry.finding is :partial {
-      (entry.pair.ends is :files(files) and files.likeness is :beginning)
-        or (entry.pair.twin is some(twin) and twin.likeness is :beginning)
+// A guess may relabel a path, but changes no fact, and calls nothing else partial.
+pub spec fn are_relabeled(after: [Entry], before: [Entry]) -> Bool {
+  after.size == before.size and every at, entry in after {
+    entry.pair == before[at].pair
+      and (entry.finding is not :partial or before[at].finding is :partial)
+  }
+}
+
+pub spec fn are_partials_beginnings(entries: [Entry]) -> Bool {
+  every entry in entries {
+    entry.finding is not :partial or match entry.pair.ends {
+      :files(files) => files.likeness is :beginning
+      :destination_only(_) => entry.pair.twin is some(twin) and twin.likeness is :beginning
+      else => false
     }
   }
+}
+
+pub fn explain(take all: List<Pair>, move: Timeline?) -> List<Entry> {
+  claim result.size == (old all).size
+  claim every at, entry in result { entry.pair == (old all)[at] }
+  claim are_partials_beginnings(result)
 
   var holders = Map<Text, Holder>(), entries = List<Entry>()
   for pair in take all {

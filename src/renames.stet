@@ -6,6 +6,8 @@ import ./timeline { Timeline }
 import ./tree
 
 pub fn explain(edit entries: [Entry], times: Timeline) {
+  claim findings.are_relabeled(entries, old entries)
+
   touched = perhaps_renamed(entries, times)
   var involved = Set<Text>()
   for edit entry in entries {

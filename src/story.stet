@@ -105,6 +105,8 @@ fn deepest_thinned_folder(entries: [Entry]) -> Text {
 
 // What this mover can't have left missing, a person must have deleted.
 pub fn Story.revise(self, edit entries: [Entry]) {
+  claim findings.are_relabeled(entries, old entries)
+
   for edit entry in entries {
     match (entry.finding, @stage) {
       (:moved(_), :copying) if @method is :copied_first => entry.finding = :perhaps_deleted(:source)

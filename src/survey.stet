@@ -18,6 +18,13 @@ pub data Survey {
 }
 
 pub fn conclude(take tops: Tops, take all: List<Pair>) -> Survey {
+  // The guesses change none of the facts that the steps are planned from.
+  claim result.entries.size == (old all).size
+  claim every at, entry in result.entries { entry.pair == (old all)[at] }
+  claim result.steps == checklist.plan(result.entries)
+  claim result.is_complete == pairs.is_complete(old all)
+  claim findings.are_partials_beginnings(result.entries)
+
   is_complete = pairs.is_complete(all)
   inferred = timeline.infer(all)
   var entries = findings.explain(all, inferred), move: (Timeline, Story)? = none
