@@ -28,6 +28,14 @@ pub type Ends =
   | files(Files)
   | blocked(Obstacle)
 
+pub fn Ends.is_folder(self) -> Bool {
+  match self {
+    :folders(_, _) => true
+    :source_only(node) | :destination_only(node) => node.kind is :folder
+    :files(_) | :blocked(_) => false
+  }
+}
+
 // For a file that's on one side only, a separate file on the other side that it was compared with.
 pub data Twin { path: Text, likeness: Likeness }
 
@@ -58,24 +66,127 @@ spec fn is_separate(replica: Node, source: End) -> Bool {
   every _, node in source.tree.nodes { node.identity != replica.identity }
 }
 
-// A folder comes before what it holds. Nothing below a blocked path is listed.
+pub spec fn End.lists(self, path: Str) -> Bool { @tree.nodes.has(path) or @cannot_read(path) }
+pub spec fn End.cannot_read(self, path: Str) -> Bool { @tree.unreadable.has(path) }
+
+pub spec fn End.has_folder(self, path: Str) -> Bool {
+  @tree.nodes.get(path) is some(node) and node.kind is :folder
+}
+
+// Whether `likeness` is true of these two paths' bytes, as long as neither file changed meanwhile.
+spec fn are_bytes(
+  likeness: Likeness,
+  source: End,
+  path: Str,
+  destination: End,
+  replica_path: Str,
+) -> Bool {
+  every ours: List<u8>, theirs: List<u8> {
+    if io.holds(source.top.name_of(path), ours)
+        and io.holds(destination.top.name_of(replica_path), theirs) {
+      (likeness == :identical) == (theirs == ours)
+        and (likeness == :beginning) == (theirs.size < ours.size and theirs == ours[..theirs.size])
+    }
+  }
+}
+
+// Whether the destination has a separate file or link at `replica_path`, with this likeness to the
+// source's at `path`.
+pub spec fn is_copy(
+  likeness: Likeness,
+  source: End,
+  path: Str,
+  destination: End,
+  replica_path: Str,
+) -> Bool {
+  source.tree.nodes.get(path) is some(original)
+    and destination.tree.nodes.get(replica_path) is some(replica)
+    and is_separate(replica, source)
+    and match (original.kind, replica.kind) {
+      (:file, :file) => are_bytes(likeness, source, path, destination, replica_path)
+      (:link(a), :link(b)) => likeness == if a == b { Likeness.identical } else { :different }
+      else => false
+    }
+}
+
+// Whether this says truly what the two ends have at `path`.
+pub spec fn Ends.are_at(self, path: Str, source: End, destination: End) -> Bool {
+  if source.cannot_read(path) or destination.cannot_read(path) {
+    self is :blocked(:unreadable(_, _))
+  } else {
+    match self {
+      :source_only(node) => source.tree.nodes.get(path) == node and not destination.lists(path)
+      :destination_only(node) => destination.tree.nodes.get(path) == node and not source.lists(path)
+      :folders(_, _) => source.has_folder(path) and destination.has_folder(path)
+      :files(files) => is_copy(files.likeness, source, path, destination, path)
+      :blocked(_) => true
+    }
+  }
+}
+
+// Each path comes once, and only a folder has anything below it, which comes later.
+pub spec fn are_in_order(all: [Pair]) -> Bool {
+  every i, above in all {
+    every j, pair in all {
+      (pair.path != above.path or i == j)
+        and (not tree.is_below(pair.path, above.path) or (i < j and above.ends.is_folder()))
+    }
+  }
+}
+
+pub spec fn covers(all: [Pair], path: Str) -> Bool {
+  any pair in all {
+    pair.path == path or (pair.ends is :blocked(_) and tree.is_below(path, pair.path))
+  }
+}
+
 pub fn pair_up(source: End, destination: End) -> List<Pair> {
+  claim never uses files except [files.read]
   claim every pair in result {
-    if pair.ends is :files(files) { is_separate(files.replica, source) }
+    pair.ends.are_at(pair.path, source, destination) and pair.twin is none
   }
 
-  var paths = Set<Text>()
-  paths.extend(source.tree.nodes.keys() + source.tree.unreadable.keys())
-  paths.extend(destination.tree.nodes.keys() + destination.tree.unreadable.keys())
+  claim are_in_order(result)
+  claim every path: Text {
+    if source.lists(path) or destination.lists(path) { covers(result, path) }
+  }
 
-  var pairs = List<Pair>(), blocked = Set<Text>()
-  for path in paths.keys().sorted() {
-    if tree.parent(path) is some(parent) and blocked.has(parent) {
+  paths = paths_in(source, destination)
+  var pairs = List<Pair>(), folders = Set<Text>(), blocked = Set<Text>()
+  for done, path in paths {
+    invariant every pair in pairs {
+      pair.ends.are_at(pair.path, source, destination) and pair.twin is none
+    }
+
+    invariant are_in_order(pairs)
+    invariant every earlier in paths[..done] { covers(pairs, earlier) }
+    invariant every later in paths[done..] {
+      not folders.has(later) and every pair in pairs { pair.path != later }
+    }
+
+    invariant every pair in pairs { not folders.has(pair.path) or pair.ends.is_folder() }
+    invariant every folder in folders {
+      any pair in pairs { pair.path == folder }
+    }
+
+    invariant every pair in pairs {
+      every above: Text { not tree.is_below(pair.path, above) or folders.has(above) }
+    }
+
+    invariant every below in blocked {
+      any pair in pairs {
+        pair.ends is :blocked(_) and (pair.path == below or tree.is_below(below, pair.path))
+      }
+    }
+
+    if tree.parent(path) is some(parent) and not folders.has(parent) {
+      if not blocked.has(parent) { panic("a scan lists each folder that it enters") }
       blocked.add(path)
       continue
     }
 
     ends = ends_at(path, source, destination) catch obstacle { Ends.blocked(obstacle) }
+    if ends.is_folder() { folders.add(path) }
     if ends is :blocked(_) { blocked.add(path) }
     pairs.push(Pair { path, ends })
   }
@@ -83,7 +194,29 @@ pub fn pair_up(source: End, destination: End) -> List<Pair> {
   pairs
 }
 
+// Sorting puts a folder before what it holds.
+fn paths_in(source: End, destination: End) -> List<Text> {
+  claim every path: Text {
+    result.has(path) == (source.lists(path) or destination.lists(path))
+  }
+
+  claim every j in 0..result.size {
+    every i in 0..j { result[i] != result[j] }
+  }
+
+  var paths = Set<Text>()
+  paths.extend(source.tree.nodes.keys() + source.tree.unreadable.keys())
+  paths.extend(destination.tree.nodes.keys() + destination.tree.unreadable.keys())
+  paths.keys().sorted()
+}
+
 fn ends_at(path: Str, source: End, destination: End) -> Ends {
+  claim never uses files except [files.read]
+  claim if succeeds { result.are_at(path, source, destination) }
+  claim if source.cannot_read(path) or destination.cannot_read(path) {
+    fails Obstacle.unreadable(_, _)
+  }
+
   match (source.node_at(path), destination.node_at(path)) {
     (none, none) => panic("every path came from one of the trees")
     (none, some(replica)) => :destination_only(replica)
@@ -113,16 +246,11 @@ fn End.node_at(self, path: Str) -> Node? {
 // Every comparison of two regular files is made here.
 pub fn compare_files(source: End, path: Str, destination: End, replica_path: Str) -> Files {
   claim never uses files except [files.read]
-  claim if succeeds { is_separate(result.replica, source) }
-  claim every ours: List<u8>, theirs: List<u8> {
-    if succeeds
-        and io.holds(source.top.name_of(path), ours)
-        and io.holds(destination.top.name_of(replica_path), theirs) {
-      (result.likeness == :identical) == (theirs == ours)
-        and (result.likeness == :beginning)
-          == (theirs.size < ours.size and theirs == ours[..theirs.size])
-    }
+  claim if succeeds {
+    is_copy(result.likeness, source, path, destination, replica_path)
   }
+
+  require source.tree.nodes[path].kind is :file, destination.tree.nodes[replica_path].kind is :file
 
   if source.identities.has(destination.tree.nodes[replica_path].identity) {
     fail Obstacle.shared_storage

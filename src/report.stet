@@ -71,7 +71,9 @@ fn stop_text(times: Timeline, told: Story, entries: [Entry]) -> Text {
 fn add_tally(edit out: Text, entries: [Entry]) {
   var counts = Map<Tally, Int>()
   for entry in entries {
-    if not is_folder(entry) and tally_of(entry) is some(tally) { counts.increment(tally) }
+    if not entry.pair.ends.is_folder() and tally_of(entry) is some(tally) {
+      counts.increment(tally)
+    }
   }
 
   add_list(edit out, "Files:", Tally.all.filter_map(tally => {
@@ -123,7 +125,8 @@ fn change_line(entry: Entry) -> Text? {
     :differs(:one(side)) => "edited {place(side)}"
     :differs(:both) => "edited on both sides"
     :differs(:unknown) => "different, and the times don't say why"
-    :fresh(side) => "{if is_folder(entry) { "new" } else { "new or edited" }} {place(side)}"
+    :fresh(side) =>
+      "{if entry.pair.ends.is_folder() { "new" } else { "new or edited" }} {place(side)}"
     :perhaps_deleted(side) => "perhaps deleted {place(side)}"
     :renamed(side) => "renamed {place(side)}"
     :arrived(modes) | :folder(modes) => match modes {
@@ -256,16 +259,12 @@ fn modes_text(entry: Entry) -> Text {
   "{replica.mode.to_radix(8, 3)} at the destination, {source.mode.to_radix(8, 3)} in the source"
 }
 
-fn is_folder(entry: Entry) -> Bool {
-  match entry.pair.ends {
-    :folders(_, _) => true
-    :source_only(node) | :destination_only(node) => node.kind is :folder
-    :files(_) | :blocked(_) => false
-  }
-}
-
 fn name_of(entry: Entry) -> Text {
-  if is_folder(entry) { folder_name(entry.pair.path) } else { for_people(entry.pair.path) }
+  if entry.pair.ends.is_folder() {
+    folder_name(entry.pair.path)
+  } else {
+    for_people(entry.pair.path)
+  }
 }
 
 fn folder_name(path: Str) -> Text { "{for_people(path)}/" }
