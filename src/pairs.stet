@@ -124,6 +124,15 @@ pub spec fn Ends.are_at(self, path: Str, source: End, destination: End) -> Bool 
   }
 }
 
+pub spec fn Pair.is_twin_true(self, source: End, destination: End) -> Bool {
+  match (@ends, @twin) {
+    (:source_only(_), some(twin)) => is_copy(twin.likeness, source, @path, destination, twin.path)
+    (:destination_only(_), some(twin)) =>
+      is_copy(twin.likeness, source, twin.path, destination, @path)
+    else => true
+  }
+}
+
 // Each path comes once, and only a folder has anything below it, which comes later.
 pub spec fn are_in_order(all: [Pair]) -> Bool {
   every i, above in all {
@@ -140,16 +149,20 @@ pub spec fn covers(all: [Pair], path: Str) -> Bool {
   }
 }
 
+// Whether the pairs are a true and full account of the two ends.
+pub spec fn account_for(all: [Pair], source: End, destination: End) -> Bool {
+  (every pair in all { pair.ends.are_at(pair.path, source, destination) })
+    and (every pair in all { pair.is_twin_true(source, destination) })
+    and are_in_order(all)
+    and every path: Text {
+      if source.lists(path) or destination.lists(path) { covers(all, path) }
+    }
+}
+
 pub fn pair_up(source: End, destination: End) -> List<Pair> {
   claim never uses files except [files.read]
-  claim every pair in result {
-    pair.ends.are_at(pair.path, source, destination) and pair.twin is none
-  }
-
-  claim are_in_order(result)
-  claim every path: Text {
-    if source.lists(path) or destination.lists(path) { covers(result, path) }
-  }
+  claim account_for(result, source, destination)
+  claim every pair in result { pair.twin is none }
 
   paths = paths_in(source, destination)
   var pairs = List<Pair>(), folders = Set<Text>(), blocked = Set<Text>()

@@ -1,10 +1,40 @@
 // Looks for the copies that are under another name. Names, sizes and times only propose a pair, and
 // the bytes decide.
 import ./compare { Likeness }
-import ./pairs { End, Pair, Twin }
+import ./pairs { End, Pair, Side, Twin }
 import ./tree
 
+// The pairs are as they were, apart from twins, and from files that turned out to be unreadable.
+pub spec fn are_kept(after: [Pair], before: [Pair]) -> Bool {
+  after.size == before.size and every at, pair in after {
+    pair.path == before[at].path
+      and (pair.ends == before[at].ends
+        or (pair.ends is :blocked(:unreadable(_, _)) and not before[at].ends.is_folder()))
+  }
+}
+
+// Each proposal has the position of a lone source file, and then that of one at the destination.
+spec fn are_lone_files(proposals: [(Size, Size)], all: [Pair]) -> Bool {
+  every proposal in proposals {
+    is_lone_file(:source, proposal.0, all) and is_lone_file(:destination, proposal.1, all)
+  }
+}
+
+spec fn is_lone_file(side: Side, at: Size, all: [Pair]) -> Bool {
+  at < all.size and match all[at].ends {
+    :source_only(node) => side is :source and node.kind is :file
+    :destination_only(node) => side is :destination and node.kind is :file
+    else => false
+  }
+}
+
 pub fn find(edit all: [Pair], source: End, destination: End) {
+  claim never uses files except [files.read]
+  claim are_kept(all, old all)
+  claim every at, pair in all {
+    pair.twin == (old all)[at].twin or pair.is_twin_true(source, destination)
+  }
+
   join(edit all, drafts(all), :beginning, source, destination)
 
   // A renamed folder's files keep their names, which tell apart those of one size and time.
@@ -12,7 +42,6 @@ pub fn find(edit all: [Pair], source: End, destination: End) {
   join(edit all, look_alikes(all, by_name: false), :identical, source, destination)
 }
 
-// Each proposal has the position of a source file, and then that of a file at the destination.
 fn join(
   edit all: [Pair],
   proposals: [(Size, Size)],
@@ -20,7 +49,19 @@ fn join(
   source: End,
   destination: End,
 ) {
+  proved require are_lone_files(proposals, all)
+  claim never uses files except [files.read]
+  claim are_kept(all, old all)
+  claim every at, pair in all {
+    pair.twin == (old all)[at].twin or pair.is_twin_true(source, destination)
+  }
+
   for (ours, theirs) in proposals {
+    invariant are_kept(all, old all)
+    invariant every at, pair in all {
+      pair.twin == (old all)[at].twin or pair.is_twin_true(source, destination)
+    }
+
     files = pairs.compare_files(source, all[ours].path, destination, all[theirs].path) catch e {
       // Otherwise each is handled as the lone file that it seems to be.
       if e is :unreadable(side, _) {
@@ -39,12 +80,18 @@ fn join(
 
 // Some movers write under a temporary name, and rename the file when it's whole.
 fn drafts(all: [Pair]) -> List<(Size, Size)> {
+  claim are_lone_files(result, all)
+
   var waiting = Map<Text, Size>(), found = List<(Size, Size)>()
   for at, pair in all {
+    invariant every _, ours in waiting { is_lone_file(:source, ours, all) }
+
     if pair.ends is :source_only(node) and node.kind is :file { waiting[pair.path] = at }
   }
 
   for at, pair in all {
+    invariant are_lone_files(found, all)
+
     if pair.ends is :destination_only(node)
         and node.kind is :file
         and final_path(pair.path) is some(path)
@@ -69,8 +116,15 @@ data Group { in_source: List<Size> = [], at_destination: List<Size> = [] }
 
 // Returns the positions of lone files that look like each other and like no other.
 fn look_alikes(all: [Pair], by_name: Bool) -> List<(Size, Size)> {
+  claim are_lone_files(result, all)
+
   var groups = Map<(Int, Moment, Text), Group>()
   for at, pair in all {
+    invariant every _, group in groups {
+      (every ours in group.in_source { is_lone_file(:source, ours, all) })
+        and every theirs in group.at_destination { is_lone_file(:destination, theirs, all) }
+    }
+
     :source_only(node) | :destination_only(node) = pair.ends else continue
     if node.kind is not :file or pair.twin is not none { continue }
 
