@@ -36,6 +36,17 @@ pub spec fn Checklist.removes(self, path: Str) -> Bool {
   any removal in @removable { removal.path == path }
 }
 
+// Whether any step names this path.
+pub spec fn Checklist.touches(self, path: Str) -> Bool {
+  @folders_to_make.has(path)
+    or @to_finish.any(partial => partial.path == path)
+    or @to_copy.has(path)
+    or @to_keep_both.any(rename => rename.path == path or rename.new_path == path)
+    or @modes_to_set.any(change => change.path == path)
+    or @removable.any(removal => removal.path == path)
+    or @emptied_folders.has(path)
+}
+
 // Each second version stays in its folder, under a name that nothing else has or is given.
 pub spec fn are_new_names(chosen: [Rename], entries: [Entry]) -> Bool {
   every at, rename in chosen {
@@ -102,6 +113,8 @@ pub fn plan(entries: [Entry]) -> Checklist {
   claim every entry in entries {
     if entry.pair.ends is :blocked(_) { result.left_to_people.has(entry) }
   }
+
+  claim every entry in result.left_to_people { entries.has(entry) }
 
   // Nothing is made or copied over what the destination has.
   claim every path in result.folders_to_make + result.to_copy {

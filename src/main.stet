@@ -5,7 +5,6 @@ import ./pairs { End }
 import ./report
 import ./script
 import ./survey { Survey, Tops }
-import ./twins
 
 // The survey alters neither tree, nor any other file.
 claim never uses files except [files.read]
@@ -30,10 +29,7 @@ fn examine(source_path: Path, destination_path: Path) -> Survey {
   }
 
   tops = Tops { source: io.real_path(source_path), destination: io.real_path(destination_path) }
-  (old_end, new_end) = (End(:source, source), End(:destination, destination))
-  var all = pairs.pair_up(old_end, new_end)
-  twins.find(edit all, old_end, new_end)
-  survey.conclude(tops, all)
+  survey.examine(tops, End(:source, source), End(:destination, destination))
 }
 
 fn main() -> u8 {

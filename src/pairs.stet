@@ -118,10 +118,14 @@ pub spec fn Ends.are_at(self, path: Str, source: End, destination: End) -> Bool 
       :source_only(node) => source.tree.nodes.get(path) == node and not destination.lists(path)
       :destination_only(node) => destination.tree.nodes.get(path) == node and not source.lists(path)
       :folders(_, _) => source.has_folder(path) and destination.has_folder(path)
-      :files(files) => is_copy(files.likeness, source, path, destination, path)
+      :files(_) => source.lists(path) and destination.lists(path) and not source.has_folder(path)
       :blocked(_) => true
     }
   }
+}
+
+pub spec fn Ends.is_likeness_true(self, path: Str, source: End, destination: End) -> Bool {
+  if self is :files(files) { is_copy(files.likeness, source, path, destination, path) }
 }
 
 pub spec fn Pair.is_twin_true(self, source: End, destination: End) -> Bool {
@@ -152,7 +156,6 @@ pub spec fn covers(all: [Pair], path: Str) -> Bool {
 // Whether the pairs are a true and full account of the two ends.
 pub spec fn account_for(all: [Pair], source: End, destination: End) -> Bool {
   (every pair in all { pair.ends.are_at(pair.path, source, destination) })
-    and (every pair in all { pair.is_twin_true(source, destination) })
     and are_in_order(all)
     and every path: Text {
       if source.lists(path) or destination.lists(path) { covers(all, path) }
@@ -162,7 +165,9 @@ pub spec fn account_for(all: [Pair], source: End, destination: End) -> Bool {
 pub fn pair_up(source: End, destination: End) -> List<Pair> {
   claim never uses files except [files.read]
   claim account_for(result, source, destination)
-  claim every pair in result { pair.twin is none }
+  claim every pair in result {
+    pair.ends.is_likeness_true(pair.path, source, destination) and pair.twin is none
+  }
 
   paths = paths_in(source, destination)
   var pairs = List<Pair>(), folders = Set<Text>(), blocked = Set<Text>()
@@ -171,6 +176,7 @@ pub fn pair_up(source: End, destination: End) -> List<Pair> {
       pair.ends.are_at(pair.path, source, destination) and pair.twin is none
     }
 
+    invariant every pair in pairs { pair.ends.is_likeness_true(pair.path, source, destination) }
     invariant are_in_order(pairs)
     invariant every earlier in paths[..done] { covers(pairs, earlier) }
     invariant every later in paths[done..] {
@@ -226,6 +232,7 @@ fn paths_in(source: End, destination: End) -> List<Text> {
 fn ends_at(path: Str, source: End, destination: End) -> Ends {
   claim never uses files except [files.read]
   claim if succeeds { result.are_at(path, source, destination) }
+  claim if succeeds { result.is_likeness_true(path, source, destination) }
   claim if source.cannot_read(path) or destination.cannot_read(path) {
     fails Obstacle.unreadable(_, _)
   }

@@ -1,10 +1,12 @@
-// Draws every conclusion from the pairs, with no further look at the disks.
+// Surveys the two ends. This is where the rules in NOTES.md are claimed of the trees and the bytes.
 import ./checklist { Checklist }
 import ./findings { Entry }
-import ./pairs { Pair }
+import ./pairs { End, Pair }
 import ./renames
 import ./story { Story }
 import ./timeline { Timeline }
+import ./tree
+import ./twins
 
 // The absolute paths of the two folders.
 pub data Tops { source: Text, destination: Text }
@@ -17,6 +19,109 @@ pub data Survey {
   steps: Checklist,
 }
 
+pub fn examine(take tops: Tops, source: End, destination: End) -> Survey {
+  claim never uses files except [files.read]
+
+  // Rule 1: a file is removable only when a separate copy matches every byte.
+  claim every removal in result.steps.removable {
+    pairs.is_copy(:identical, source, removal.path, destination, removal.replica_path)
+  }
+
+  // Rule 2: a copy is replaced, or called partial, only if it matches its source's beginning.
+  claim every partial in result.steps.to_finish {
+    pairs.is_copy(:beginning, source, partial.path, destination, partial.path)
+  }
+
+  claim every entry in result.entries {
+    if entry.finding is :partial {
+      pairs.is_copy(:beginning, source, entry.pair.path, destination, entry.pair.path)
+        or (entry.pair.twin is some(twin)
+          and pairs.is_copy(:beginning, source, twin.path, destination, entry.pair.path))
+    }
+  }
+
+  // Rule 3: any other difference keeps both versions, since that's the only step that remains.
+  claim forgets_nothing(result.steps, source, destination)
+  claim writes_over_nothing(result.steps, source, destination)
+  claim removes_only_emptied_folders(result.steps, source)
+
+  // Rule 6: what couldn't be read gets no step, and the survey says so.
+  claim leaves_what_is_unreadable(result, source, destination)
+  claim every path: Text {
+    not (is_left(result.steps, path) and result.steps.touches(path))
+  }
+
+  var all = pairs.pair_up(source, destination)
+  twins.find(edit all, source, destination)
+  spec facts = all
+  prove every pair in facts { pair.ends.is_likeness_true(pair.path, source, destination) }
+  prove every pair in facts { pair.is_twin_true(source, destination) }
+  prove pairs.account_for(facts, source, destination)
+  found = conclude(tops, all)
+  proof follows_from_pairs(found, facts, source, destination)
+  found
+}
+
+spec fn forgets_nothing(steps: Checklist, source: End, destination: End) -> Bool {
+  every path: Text {
+    not source.lists(path)
+      or is_left(steps, path)
+      or steps.removes(path)
+      or if source.has_folder(path) {
+        destination.has_folder(path)
+          or steps.folders_to_make.has(path)
+          or steps.emptied_folders.has(path)
+      } else {
+        steps.to_copy.has(path)
+          or steps.to_finish.any(partial => partial.path == path)
+          or steps.to_keep_both.any(rename => rename.path == path)
+      }
+  }
+}
+
+// Apart from finishing a partial copy, each step writes to a name that's free.
+spec fn writes_over_nothing(steps: Checklist, source: End, destination: End) -> Bool {
+  (every path in steps.folders_to_make + steps.to_copy {
+    source.lists(path) and not destination.lists(path)
+  })
+    and every at, rename in steps.to_keep_both {
+      not source.lists(rename.new_path)
+        and not destination.lists(rename.new_path)
+        and every earlier in 0..at { steps.to_keep_both[earlier].new_path != rename.new_path }
+    }
+}
+
+// All that a folder holds is removed before it is.
+spec fn removes_only_emptied_folders(steps: Checklist, source: End) -> Bool {
+  every at, folder in steps.emptied_folders {
+    every path: Text {
+      if source.lists(path) and tree.parent(path) == folder {
+        steps.removes(path) or steps.emptied_folders[..at].has(path)
+      }
+    }
+  }
+}
+
+// Such a path makes the survey incomplete, unless its whole folder is left alone anyway.
+spec fn leaves_what_is_unreadable(found: Survey, source: End, destination: End) -> Bool {
+  every path: Text {
+    if source.cannot_read(path) or destination.cannot_read(path) {
+      is_left(found.steps, path)
+        and (not found.is_complete
+          or (tree.parent(path) is some(above) and is_left(found.steps, above)))
+    }
+  }
+}
+
+// Whether this path, or a folder above it, is listed as left alone.
+spec fn is_left(steps: Checklist, path: Str) -> Bool {
+  any entry in steps.left_to_people {
+    entry.pair.ends is :blocked(_)
+      and (entry.pair.path == path or tree.is_below(path, entry.pair.path))
+  }
+}
+
+// Draws every conclusion from the pairs, with no further look at the disks.
 pub fn conclude(take tops: Tops, take all: List<Pair>) -> Survey {
   // The guesses change none of the facts that the steps are planned from.
   claim result.entries.size == (old all).size
@@ -37,4 +142,19 @@ pub fn conclude(take tops: Tops, take all: List<Pair>) -> Survey {
 
   steps = checklist.plan(entries)
   Survey { tops, is_complete, move, entries, steps }
+}
+
+proof fn follows_from_pairs(found: Survey, all: [Pair], source: End, destination: End) {
+  require pairs.account_for(all, source, destination)
+  require found.entries.size == all.size
+  require every at, entry in found.entries { entry.pair == all[at] }
+  require found.steps == checklist.plan(found.entries)
+  require found.is_complete == pairs.is_complete(all)
+  claim forgets_nothing(found.steps, source, destination)
+  claim writes_over_nothing(found.steps, source, destination)
+  claim removes_only_emptied_folders(found.steps, source)
+  claim leaves_what_is_unreadable(found, source, destination)
+  claim every path: Text {
+    not (is_left(found.steps, path) and found.steps.touches(path))
+  }
 }
