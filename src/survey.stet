@@ -27,6 +27,8 @@ pub fn examine(take tops: Tops, source: End, destination: End) -> Survey {
     pairs.is_copy(:identical, source, removal.path, destination, removal.replica_path)
   }
 
+  claim spares_the_copies(result.steps)
+
   // Rule 2: a copy is replaced, or called partial, only if it matches its source's beginning.
   claim every partial in result.steps.to_finish {
     pairs.is_copy(:beginning, source, partial.path, destination, partial.path)
@@ -60,6 +62,13 @@ pub fn examine(take tops: Tops, source: End, destination: End) -> Survey {
   found = conclude(tops, all)
   proof follows_from_pairs(found, facts, source, destination)
   found
+}
+
+// No step replaces the copy that a removal relies on.
+spec fn spares_the_copies(steps: Checklist) -> Bool {
+  every removal in steps.removable {
+    every partial in steps.to_finish { partial.path != removal.replica_path }
+  }
 }
 
 spec fn forgets_nothing(steps: Checklist, source: End, destination: End) -> Bool {
@@ -146,10 +155,15 @@ pub fn conclude(take tops: Tops, take all: List<Pair>) -> Survey {
 
 proof fn follows_from_pairs(found: Survey, all: [Pair], source: End, destination: End) {
   require pairs.account_for(all, source, destination)
+  require every pair in all {
+    every other in all { pair.twin?.path != other.path or other.ends is not :files(_) }
+  }
+
   require found.entries.size == all.size
   require every at, entry in found.entries { entry.pair == all[at] }
   require found.steps == checklist.plan(found.entries)
   require found.is_complete == pairs.is_complete(all)
+  claim spares_the_copies(found.steps)
   claim forgets_nothing(found.steps, source, destination)
   claim writes_over_nothing(found.steps, source, destination)
   claim removes_only_emptied_folders(found.steps, source)

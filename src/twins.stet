@@ -4,12 +4,16 @@ import ./compare { Likeness }
 import ./pairs { End, Pair, Side, Twin }
 import ./tree
 
-// The pairs are as they were, apart from twins, and from files that turned out to be unreadable.
+// The pairs are as they were, apart from twins that are on one side only, and from files that
+// turned out to be unreadable.
 pub spec fn are_kept(after: [Pair], before: [Pair]) -> Bool {
   after.size == before.size and every at, pair in after {
     pair.path == before[at].path
       and (pair.ends == before[at].ends
         or (pair.ends is :blocked(:unreadable(_, _)) and not before[at].ends.is_folder()))
+      and (pair.twin == before[at].twin or any other in before {
+        pair.twin?.path == other.path and other.ends is :source_only(_) | :destination_only(_)
+      })
   }
 }
 
