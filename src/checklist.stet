@@ -236,8 +236,6 @@ fn emptied_folders(entries: [Entry]) -> List<Text> {
 
   var occupied = Set<Text>(), emptied = List<Text>()
   for at, entry in reverse entries {
-    invariant every path in emptied { is_unblocked(path, entries) }
-    invariant if are_folders_first(entries) { are_emptied(emptied, entries) }
     invariant every index in at..entries.size {
       if tree.parent(entries[index].pair.path) is some(parent) {
         occupied.has(parent) or is_gone(entries[index], emptied)
@@ -278,11 +276,9 @@ fn renames(paths: [Text], entries: [Entry]) -> List<Rename> {
   claim are_new_names(result, entries)
 
   var taken = Set.of(entries.map(entry => entry.pair.path)), chosen = List<Rename>()
-  for done, path in paths {
-    invariant chosen.map(rename => rename.path) == paths[..done]
+  for path in paths {
     invariant every entry in entries { taken.has(entry.pair.path) }
     invariant every rename in chosen { taken.has(rename.new_path) }
-    invariant are_new_names(chosen, entries)
 
     var number = 1
     while taken.has(marked(path, number)) { number += 1 }

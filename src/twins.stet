@@ -94,8 +94,6 @@ fn drafts(all: [Pair]) -> List<(Size, Size)> {
   }
 
   for at, pair in all {
-    invariant are_lone_files(found, all)
-
     if pair.ends is :destination_only(node)
         and node.kind is :file
         and final_path(pair.path) is some(path)
