@@ -27,7 +27,8 @@
   Restoring either tree from a backup erases this evidence.
 - A copy that didn't keep its time, and whose source has gone, looks like a new file. It counts as
   the mover's last only if it came within two seconds of the one before, or if there's no other sign
-  of a mover and the source's top folder changed straight after it.
+  of a mover and the source's top folder changed straight after it. People could have done that too,
+  so the mover then only "may have".
 - Copies that people make later look like a second move, and so does a file that they shorten and
   save anew. Those may be taken for the move if there are several, or if nothing that the mover made
   is still at both ends. Deleting a slow mover's copies can leave a gap that splits its run.

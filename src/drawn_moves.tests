@@ -68,7 +68,7 @@ pub fn play(seed: Int, deed_count: Int) -> Move {
 
   move.note_births()
   for _ in 0..deed_count {
-    _ = tasks.sleep(if move.deeds.is_empty() { 3m } else { pick(edit rng, [10s, 24h]) })
+    _ = tasks.sleep(if move.deeds.is_empty() { 3m } else { pick(edit rng, [10ms, 10s, 24h]) })
     move.work_on(edit rng)
   }
 

@@ -38,7 +38,7 @@ pub fn infer(entries: [Entry], times: Timeline) -> Story {
     :copied
   }
 
-  Story { method, is_certain, stage, evidence }
+  Story { method, is_certain: is_certain and not times.is_doubtful, stage, evidence }
 }
 
 fn Evidence.method(self) -> (Method, Bool) {

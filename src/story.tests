@@ -108,6 +108,15 @@ test "a folder that was renamed in the source doesn't show that there was more t
   expect not is_certain
 }
 
+test "a new file at the destination and a deletion in the source aren't sure to be a mover's work" {
+  (_, is_certain, _) = verdict([
+    folders("", edited(folder(0)), edited(folder())),
+    in_source("a"),
+    at_destination("new there", file(next_day)),
+  ])
+  expect not is_certain
+}
+
 test "the removals stopped in the deepest folder that has lost something" {
   thinned = edited(folder(), 9)
   expect verdict([

@@ -54,6 +54,12 @@ fn is_at_both_ends(move: Move, path: Str) -> Bool {
     and not (path.is_empty() or move.done.has(:remove(path)) or move.is_touched(path))
 }
 
+fn is_anchored(move: Move) -> Bool {
+  move.done.any(
+    step => step is :copy_file(path) | :make_folder(path) and is_at_both_ends(move, path)
+  )
+}
+
 fn has_untouched_partial(move: Move) -> Bool {
   move.partial is some((path, source)) and not move.is_touched(path) and not move.is_touched(source)
 }
@@ -64,10 +70,7 @@ fn is_imitated(move: Move) -> Bool {
     deed.work is :copy_by_hand or (deed.work is :save_anew and deed.side is :destination)
   })
 
-  is_anchored = move.done.any(
-    step => step is :copy_file(path) | :make_folder(path) and is_at_both_ends(move, path)
-  )
-  imitations > if is_anchored { 1 } else { 0 }
+  imitations > if is_anchored(move) { 1 } else { 0 }
 }
 
 // NOTES.md: a plain copy whose source has gone is recognized only if it came with no pause.
@@ -98,7 +101,9 @@ test "the method and the stage of a move that nobody has touched since" {
   expect (told.stage is :copying) == was_copying
   if move.mover.removes_as_it_goes {
     if removed > 0 and was_copying {
-      expect told.method == :removed_as_it_went and told.is_certain
+      expect told.method == :removed_as_it_went
+      expect told.is_certain
+        == (move.mover.keeps_times or move.partial is not none or is_anchored(move))
     }
   } else if left >= 2 {
     expect told.method == :copied_first and told.is_certain
@@ -128,7 +133,13 @@ test "the stop and the partial file are the real ones" {
   if is_imitated(move) { return }
 
   found = surveyed(move)
-  if found.move is some((times, _)) { expect times.stop < move.stop + 2s }
+  if found.move is some((times, _)) {
+    // NOTES.md: a new file, and a deletion in the source straight after it, look like a move.
+    may_be_misled =
+      times.is_doubtful and move.deeds.any(deed => deed.work is :delete and deed.side is :source)
+    expect times.stop < move.stop + 2s or may_be_misled
+  }
+
   if does_last_show(move) {
     expect found.move is some((times, _)) and times.last == move.last
     expect found.move is some((times, _)) and times.stop > move.stop - 2s

@@ -9,8 +9,12 @@ const clock_slack = 2s    // FAT rounds times to this, and it's the coarsest in 
 const longest_pause = 2m  // A mover that's quiet for longer has stopped.
 const slowest_bytes_per_ms = 1000
 
-// `last` is the last path that the mover can be seen to have begun.
-pub data Timeline { start: Moment, stop: Moment, last: Text }
+pub data Timeline {
+  start: Moment,
+  stop: Moment,
+  last: Text,                 // the last path that the mover can be seen to have begun
+  is_doubtful: Bool = false,  // People working on both sides at once would leave the same times.
+}
 
 pub fn is_clearly_after(later: Moment, earlier: Moment) -> Bool { later > earlier + clock_slack }
 
@@ -52,11 +56,12 @@ pub fn infer(pairs: [Pair]) -> Timeline? {
   // and then one that hasn't been removed from the source yet.
   arrivals.sort_by(arrival => (arrival.at, arrival.is_short, arrival.is_in_source))
 
-  if arrivals.all(arrival => arrival.sign is :absent) { mark_by_removal(edit arrivals, pairs) }
+  is_doubtful = arrivals.all(arrival => arrival.sign is :absent)
+  if is_doubtful { mark_by_removal(edit arrivals, pairs) }
 
   run = try runs_of(arrivals).max_by(each => rank(each))
   last = try last_begun(run)
-  Timeline { start: run[0].at, stop: last.finished_at(), last: last.path }
+  Timeline { start: run[0].at, stop: last.finished_at(), last: last.path, is_doubtful }
 }
 
 fn arrival_in(pair: Pair) -> Arrival? {
@@ -90,9 +95,18 @@ fn arrival_in(pair: Pair) -> Arrival? {
 // all there is, its last removal changed the source's top straight after its last copy.
 fn mark_by_removal(edit arrivals: [Arrival], pairs: [Pair]) {
   some(:folders(top, _)) = pairs.first()?.ends else return
+
+  // A name that was given in the source would explain that change too.
+  var named_at = Moment.epoch()
+  for pair in pairs {
+    if pair.ends is :source_only(node) and not is_clearly_after(node.changed, top.modified) {
+      named_at = max(named_at, node.changed)
+    }
+  }
+
   for edit arrival in arrivals {
-    is_just_before =
-      arrival.at <= top.changed and not is_clearly_after(top.changed, arrival.finished_at())
+    is_just_before = named_at < arrival.at <= top.modified
+      and not is_clearly_after(top.modified, arrival.finished_at())
     if is_just_before and not arrival.path.is_empty() { arrival.sign = :weak }
   }
 }
