@@ -36,7 +36,17 @@ for case in first went removing; do make_lessons $case; done
 done')
 (cd removing && cp -a old new && rm -r old/greetings old/plants/cedar.txt)
 
+# Plain cp keeps no times. These two have begun to remove the source.
+for case in plain renamed; do
+  make_lessons $case
+  for name in a b c; do echo $name > $case/old/$name.txt; done
+  (cd $case && mkdir new && cp -r old/{greetings,plants,songs,stories} new && sleep 0.1)
+  (cd $case && for name in a b c; do cp old/$name.txt new; done && rm old/greetings/dawn.txt)
+done
+
 sleep 3
+echo "another line" >> plain/old/c.txt
+mv renamed/old/plants renamed/old/medicines
 echo "a new word" >> first/old/greetings/dawn.txt
 echo "another" >> first/new/greetings/dusk.txt
 echo "kinship" > first/new/kinship.txt
@@ -44,7 +54,7 @@ chmod 600 first/new/greetings/guests.txt
 mv first/new/plants first/new/medicines
 echo "the ending" >> went/old/stories/raven.txt
 
-for case in first went removing; do
+for case in first went removing plain renamed; do
   before=$(snapshot $case)
   "$PROGRAM" $case/old $case/new > $case/report
   [[ $(snapshot $case) == "$before" ]] || fail "the survey altered a tree"
@@ -70,6 +80,11 @@ says went '^  new or edited in the source +stories/raven.txt'
 
 says removing 'appears to have been copying everything before'
 says removing 'while removing the source, in plants/'
+
+says plain 'appears to have been copying everything before'
+says plain '^  edited in the source +c.txt'
+says plain '\] c.txt  ->  c \(from source\).txt'
+says renamed 'may have been copying everything before'
 
 for case in first went removing; do
   cp $case/old/songs/river.wav river.wav
