@@ -27,3 +27,11 @@ test "what can't be read is recorded, and the scan goes on" {
   expect tree.unreadable.keys() == ["a", "b"]
   expect tree.nodes.keys() == ["", "c"]
 }
+
+test "a file's identity says which disk it's on" {
+  io.make_folders("top/drive")
+  Fs.mount("top/drive")
+  for path in ["top/a", "top/drive/a"] { Fs.files[path] = [] }
+  tree = scan(io.Folder.open_to_read("top"))
+  expect tree.nodes["a"].identity.device != tree.nodes["drive/a"].identity.device
+}

@@ -68,3 +68,45 @@ rm -r new
 ln -s old new
 bash finish.sh 2> err && fail "the script took a file for its own copy"
 holds old/whole river
+
+# So is work that changes a link, takes a new name, or puts a link in a file's place.
+start
+for file in differs half mirrored private; do printf 'river' > old/$file; done
+ln -s here old/link
+cp -a old/{link,private} new
+chmod 777 new/private  # This is also the mode that any link has.
+printf 'raven' > new/differs
+printf 'riv' | tee new/half > new/mirrored
+"$PROGRAM" --script old new > finish.sh
+ln -sfn there old/link
+printf 'mine' > 'old/differs (from source)'
+printf 'riv' > new/abc
+ln -sf abc new/half
+printf 'riv' > old/mirrored
+ln -f old/mirrored new/mirrored
+printf 'mine' > secret
+chmod 777 secret
+ln -sf ../secret new/private
+bash finish.sh 2> err && fail "the script didn't report its skipped steps"
+[[ $(grep -c '^not done: ' err) == 6 ]] || fail "$(cat err)"
+[[ $(readlink old/link) == there && $(readlink new/half) == abc ]] || fail "a later link was lost"
+holds old/differs river
+holds 'old/differs (from source)' mine
+[[ $(stat -c %a secret) == 777 ]] || fail "a mode was set through a link"
+
+# Finishing a copy doesn't write to its other names.
+start
+printf 'river' > old/half
+printf 'riv' > new/half
+"$PROGRAM" --script old new > finish.sh
+ln new/half excerpt
+bash finish.sh
+holds new/half river
+holds excerpt riv
+
+# Nothing is removed unless the copies have reached the disk.
+start
+printf 'river' | tee old/whole > new/whole
+"$PROGRAM" --script old new > finish.sh
+(sync() { return 1; }; source finish.sh) && fail "the script went on after sync failed"
+holds old/whole river
