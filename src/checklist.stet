@@ -111,7 +111,9 @@ pub fn plan(entries: [Entry]) -> Checklist {
   }
 
   claim every entry in entries {
-    if entry.pair.ends is :blocked(_) { result.left_to_people.has(entry) }
+    if entry.pair.ends is :blocked(_) or entry.finding is :arrived(:unclear) | :folder(:unclear) {
+      result.left_to_people.has(entry)
+    }
   }
 
   claim every entry in result.left_to_people { entries.has(entry) }
@@ -144,7 +146,19 @@ pub fn plan(entries: [Entry]) -> Checklist {
   }
 
   claim every path in result.emptied_folders { is_unblocked(path, entries) }
-  claim every change in result.modes_to_set { is_unblocked(change.path, entries) }
+
+  // A mode that someone set at the destination stays, and a person chooses an unclear one.
+  claim every change in result.modes_to_set {
+    any entry in entries {
+      entry.pair.path == change.path and match (entry.pair.ends, entry.finding) {
+        (:source_only(node), _) => change.to == node.mode
+        (:folders(source, _), :folder(:unfinished | :changed_in_source)) => change.to == source.mode
+        (:files(files), :arrived(:unfinished | :changed_in_source)) =>
+          change.to == files.source.mode
+        else => false
+      }
+    }
+  }
 
   emptied = emptied_folders(entries)
   unwanted = Set.of(emptied)
