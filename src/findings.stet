@@ -24,11 +24,11 @@ pub type Finding =
 
 pub data Entry { pair: Pair, finding: Finding }
 
-// A guess may relabel a path, but changes no fact, and calls nothing else partial.
+// A guess may relabel a path, but changes no fact, and calls nothing else partial or arrived.
 pub spec fn are_relabeled(after: [Entry], before: [Entry]) -> Bool {
   after.size == before.size and every at, entry in after {
     entry.pair == before[at].pair
-      and (entry.finding is not :partial or before[at].finding is :partial)
+      and (entry.finding is not :partial | :arrived(_) or entry.finding == before[at].finding)
   }
 }
 
@@ -42,10 +42,26 @@ pub spec fn are_partials_beginnings(entries: [Entry]) -> Bool {
   }
 }
 
+// What people have done to a file at both ends since the stop isn't put down to the mover.
+pub spec fn respect_later_work(entries: [Entry], times: Timeline) -> Bool {
+  every entry in entries {
+    if entry.pair.ends is :files(files) and files.replica.kind is :file {
+      since = times.stop + 2s
+      match entry.finding {
+        :partial => files.replica.modified <= since
+          and (files.source.modified <= since or files.source.changed <= since)
+        :arrived(:unfinished | :changed_in_source) => files.replica.changed <= since
+        else => true
+      }
+    }
+  }
+}
+
 pub fn explain(take all: List<Pair>, move: Timeline?) -> List<Entry> {
   claim result.size == (old all).size
   claim every at, entry in result { entry.pair == (old all)[at] }
   claim are_partials_beginnings(result)
+  claim if move is some(times) { respect_later_work(result, times) }
 
   var holders = Map<Text, Holder>(), entries = List<Entry>()
   for pair in take all {

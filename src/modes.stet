@@ -15,7 +15,7 @@ const set_id_bits = 0o6000
 pub fn judge(path: Str, source: Node, replica: Node, move: Timeline?) -> Modes {
   // A file that has changed since the stop may have been made private on purpose.
   claim if move is some(times) and replica.kind is :file and replica.changed > times.stop + 2s {
-    not result.follows_source()
+    result is not :unfinished | :changed_in_source
   }
 
   if source.mode == replica.mode or replica.kind is :link(_) { return :same }

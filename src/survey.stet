@@ -42,6 +42,8 @@ pub fn examine(take tops: Tops, source: End, destination: End) -> Survey {
     }
   }
 
+  claim if result.move is some((times, _)) { findings.respect_later_work(result.entries, times) }
+
   // Rule 3: any other difference keeps both versions, since that's the only step that remains.
   claim forgets_nothing(result.steps, source, destination)
   claim writes_over_nothing(result.steps, source, destination)
@@ -138,6 +140,7 @@ pub fn conclude(take tops: Tops, take all: List<Pair>) -> Survey {
   claim result.steps == checklist.plan(result.entries)
   claim result.is_complete == pairs.is_complete(old all)
   claim findings.are_partials_beginnings(result.entries)
+  claim if result.move is some((times, _)) { findings.respect_later_work(result.entries, times) }
 
   is_complete = pairs.is_complete(all)
   inferred = timeline.infer(all)
