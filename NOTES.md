@@ -47,6 +47,8 @@
 - A mode that someone set at the destination stays. If it's unclear who set one, or it would make a
   program run as a different owner, a person chooses. A mode that was set on a source folder passes
   for an unfinished one if someone then adds to the folder or takes from it.
+- A file that fails to read while it's compared with a draft or a renamed copy is unreadable too.
+- The report quotes a name as bash would if it could be misread, as one with two spaces could.
 - Links are never followed, apart from the two arguments, and are compared by their targets.
 - These are left to a person, with all that's below them: a path of a different kind at each end; a
   pipe, socket or device in the source; a copy that's a hard link or a mount of anything in the

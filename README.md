@@ -35,24 +35,47 @@ because a later one takes your finishing for part of the move.
 | 3 | The output couldn't be written. |
 
 ## What's proved
-- The program only reads files. The compiler checks this, and the runtime enforces it.
-- When two files are compared, and neither changes meanwhile, they're found identical exactly when
-  every byte matches. The copy is found to be a beginning exactly when it's shorter and matches as
-  far as it goes.
-- Such a copy never has the device and inode of anything that was listed in the source.
-- The checklist removes only a file whose copy was found identical. A copy is called partial, or is
-  replaced, only if it was found to be a beginning. Any other two files at the same path that
-  were found to differ are listed for keeping both.
-- A file at its source's path that was written more than two seconds after the inferred stop is
-  never judged partial. One that was changed in any way after that is never judged to need its
-  source's mode.
+The program only reads files. The compiler checks this, and the runtime enforces it.
+
+The rest is proved of the whole survey (`examine` in src/survey.stet), from the two listings and the
+bytes that it reads to the list of steps. What it says of a file's bytes holds if that
+file doesn't change during the survey.
+
+- A file is removable only if the destination has a copy that matches every byte, or for a link, the
+  same target. That copy doesn't have the device and inode of anything listed in the source, and no
+  step replaces it.
+- A copy is called partial, or is replaced, only if it's shorter than its source and matches as far
+  as it goes.
+- Every other file in the source is copied, is kept as a second version, or is listed as left alone,
+  itself or with its folder. Every folder in the source is at the destination already, is made there,
+  is removed as empty, or is left alone.
+- Copies and new folders go only to names that the destination lacks. A second version's name is
+  free in both trees, and is given just once.
+- A folder is removed only after all that it holds.
+- A path that couldn't be listed is left alone, and makes the survey incomplete unless its whole
+  folder is left alone anyway. No step is at or below a path that's left alone.
+- A copy at its source's path is never called partial if it or its source was written more than two
+  seconds after the inferred stop. A whole copy that was changed in any way after that is never
+  judged to need its source's mode.
+
+It's also proved of the planning alone that a mode at the destination is replaced only if it was
+judged unfinished or changed in the source, and that an unclear one is listed for a person.
+
+The proofs stop at the list of steps. They take the listings as true, and would allow a survey that
+left everything alone. That each listed path's folder is listed too is checked at run time.
 
 ## What's only tested
-- Listing the trees, noticing a file that changes, comparing links and tags, and handing each
-  comparison's answer to the right path.
-- All that's inferred from times: the mover's method, the stop, who changed what, and renames.
-- Choosing free names, the wording of the report, and the script.
+- Listing the trees, noticing a file that changes or is open, comparing tags, and reporting a read
+  that fails during a comparison. One test fails the disk at each call in turn.
+- That no more is left alone than has to be, so that two rounds finish a move.
+- All that's inferred from times: the mover's method, the stop, which short copies are partial,
+  unfinished modes, who changed what, and renames. src/survey.tests plays 1,000 random moves on a
+  fake disk, and compares the method, the stop, the partial file, the unfinished folders and the
+  edits with what really happened. It leaves out the cases that NOTES.md says the times can't
+  settle. Recognizing renames, and disks with no birth times, are checked only by examples.
+- The printed checklist and the script, including the script's own checks and the exit codes.
 
-The scripts in test/ kill real movers partway, and follow the checklist for 100 random moves to see
-that nothing is lost. Half a million small files at each end took 13 seconds and about 550 MB.
-NOTES.md has the smaller rules, and the limits of the inference.
+The scripts in test/ kill real movers partway. They also finish 100 random moves by the script and
+by the printed checklist, and run a script that later work has put out of date, to see that nothing
+is lost. Half a million small files at each end took 13 seconds and about 500 MB. NOTES.md has the
+smaller rules, and the limits of the inference.
