@@ -38,8 +38,8 @@ because a later one takes your finishing for part of the move.
 The program only reads files. The compiler checks this, and the runtime enforces it.
 
 The rest is proved of the whole survey (`examine` in src/survey.stet), from the two listings and the
-bytes that it reads to the list of steps. What it says of a file's bytes holds if that
-file doesn't change during the survey.
+bytes that it reads to the list of steps. What it says of a file's bytes holds if that file doesn't
+change during the survey.
 
 - A file is removable only if the destination has a copy that matches every byte, or for a link, the
   same target. That copy doesn't have the device and inode of anything listed in the source, and no
@@ -47,8 +47,8 @@ file doesn't change during the survey.
 - A copy is called partial, or is replaced, only if it's shorter than its source and matches as far
   as it goes.
 - Every other file in the source is copied, is kept as a second version, or is listed as left alone,
-  itself or with its folder. Every folder in the source is at the destination already, is made there,
-  is removed as empty, or is left alone.
+  itself or with its folder. Every folder in the source is at the destination already, is made
+  there, is removed as empty, or is left alone.
 - Copies and new folders go only to names that the destination lacks. A second version's name is
   free in both trees, and is given just once.
 - A folder is removed only after all that it holds.

@@ -117,8 +117,13 @@ pub spec fn Ends.are_at(self, path: Str, source: End, destination: End) -> Bool 
     match self {
       :source_only(node) => source.tree.nodes.get(path) == node and not destination.lists(path)
       :destination_only(node) => destination.tree.nodes.get(path) == node and not source.lists(path)
-      :folders(_, _) => source.has_folder(path) and destination.has_folder(path)
-      :files(_) => source.lists(path) and destination.lists(path) and not source.has_folder(path)
+      :folders(ours, theirs) => source.tree.nodes.get(path) == ours
+        and destination.tree.nodes.get(path) == theirs
+        and ours.kind is :folder
+        and theirs.kind is :folder
+      :files(files) => source.tree.nodes.get(path) == files.source
+        and destination.tree.nodes.get(path) == files.replica
+        and files.source.kind is not :folder
       :blocked(_) => true
     }
   }

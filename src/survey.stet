@@ -42,6 +42,11 @@ pub fn examine(take tops: Tops, source: End, destination: End) -> Survey {
     }
   }
 
+  // The times and modes that are judged are each path's own, and later work isn't the mover's.
+  claim every entry in result.entries {
+    entry.pair.ends.are_at(entry.pair.path, source, destination)
+  }
+
   claim if result.move is some((times, _)) { findings.respect_later_work(result.entries, times) }
 
   // Rule 3: any other difference keeps both versions, since that's the only step that remains.

@@ -5,6 +5,7 @@ import re
 import shutil
 
 NAME = r"(\$?'[^']*'(?=/?$|/? [ (])|.+?)"
+ITS_COPY = rf"(?:  \(its copy is {NAME}\))?"
 DOUBT = r"(?: \(unless it was deleted there on purpose\))?"
 
 # The start of each heading, the script's word for its steps, and the form of its lines.
@@ -14,7 +15,7 @@ TASKS = {
     "Copy these to the destination": ("copy", NAME + DOUBT),
     "Keep both versions: rename each of these in the source": ("keep_both", f"{NAME}  ->  {NAME}"),
     "Set these modes at the destination": ("set_mode", f"([0-7]+)  {NAME}"),
-    "Run `sync`, and remove these from the source": ("remove", rf"{NAME}(?:  \(its copy is {NAME}\))?"),
+    "Run `sync`, and remove these from the source": ("remove", NAME + ITS_COPY),
     "Remove these folders from the source": ("remove_folder", f"{NAME}/"),
     "Look at these yourself": ("look", f"{NAME}/?: .*"),
 }
