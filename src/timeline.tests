@@ -88,3 +88,23 @@ test "a mover that kept no times is dated by its last removal" {
   expect infer([folders("", folder(0), edited(folder(), 21)), in_source("new", file(21))] + moved)
     is none
 }
+
+test "a mode that's set on a large last copy doesn't move the stop" {
+  film = each(file(10, 1_000_000_000), copied(10, 1_000_000_000))
+  chmodded = Node { ..film, mode: 0o600, changed: at(600) }
+  expect infer([arrived("a", 0), files("film", each(:identical, :beginning), chmodded)])
+    == span(0, 10, "film")
+}
+
+test "a large file that was copied quickly doesn't let in what people save later" {
+  film = files("film", :identical, Node { ..copied(0, 4_000_000_000), changed: at(40) })
+  expect infer([film, arrived("next", 40), cut_off("shortened and saved", 1800)])
+    == span(0, 40, "next")
+}
+
+test "with no birth times, a large file that was cut off is still the last" {
+  expect infer([
+    files("a", :identical, Node { ..copied(0), born: none }),
+    files("film", :beginning, Node { ..file(600, 4_000_000_000), born: none }),
+  ]) == span(0, 600, "film")
+}
