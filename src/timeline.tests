@@ -1,6 +1,6 @@
 import ./made_up {
   arrived, at, at_destination, copied, cut_off, edited, file, files, folder, folders, in_source,
-  next_day,
+  long_ago, next_day,
 }
 
 fn span(start: Int, stop: Int, last: Str) -> Timeline? {
@@ -107,4 +107,44 @@ test "with no birth times, a large file that was cut off is still the last" {
     files("a", :identical, Node { ..copied(0), born: none }),
     files("film", :beginning, Node { ..file(600, 4_000_000_000), born: none }),
   ]) == span(0, 600, "film")
+}
+
+type Megabytes = Int where 0 <= it <= 4000
+type MegabytesPerSecond = Int where 1 <= it <= 200
+type Copies = List<(Megabytes, MegabytesPerSecond)> where 2 <= it.size <= 5
+type QuietSeconds = Int where 125 <= it <= 7200
+type Later = set_every_mode | copy_by_hand | shorten_and_save
+type Recording = births_and_kept_times | births | no_births
+
+test "a move is dated by the mover's own work, whatever its files' sizes and its speed" (
+  copies: Copies,
+  is_cut_off: Bool,
+  quiet: QuietSeconds,
+) {
+  (recording, later) = (each(Recording.all), each(Later.all))
+
+  // NOTES.md: with no birth times, setting every mode erases the evidence.
+  if recording is :no_births and later is :set_every_mode { return }
+
+  stop = copies.sum(((megabytes, speed)) => megabytes / speed + 1)
+  var all = List<Pair>(), begun = 0, finished = 0
+  for n, (megabytes, speed) in copies {
+    (begun, finished) = (finished, finished + megabytes / speed + 1)
+    is_short = is_cut_off and n == copies.size - 1
+    var node = edited(file(begun, megabytes * 1_000_000), finished)
+    if recording is :births_and_kept_times and not is_short { node.modified = at(long_ago) }
+    if recording is :no_births { node.born = none }
+    if later is :set_every_mode { node.changed = at(stop + quiet) }
+    all.push(files("{n}", if is_short { :beginning } else { :identical }, node))
+  }
+
+  if later is :copy_by_hand { all.push(arrived("theirs", stop + quiet)) }
+  if later is :shorten_and_save { all.push(cut_off("theirs", stop + quiet)) }
+
+  times = infer(all) else panic("the move wasn't found")
+  expect times.last == "{copies.size - 1}" and times.start <= at(copies[0].0 / copies[0].1 + 1)
+  expect at(begun) <= times.stop <= at(stop)
+
+  // A copy that was given its source's time no longer says when it was last written.
+  if is_cut_off or recording is not :births_and_kept_times { expect times.stop == at(stop) }
 }
