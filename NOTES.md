@@ -22,8 +22,10 @@
 
 ## Other rules
 - The move is dated by birth times at the destination, or by change times on a disk that has none.
-  It's a run of arrivals with no gap over two minutes, plus a second for each megabyte. So a copy
-  that someone makes within two minutes of the stop counts as the mover's, even a shortened one.
+  It's a run of copies with no pause over two minutes, and it stops at the last one's last write, or
+  at its birth if it was given its source's time. So a copy that someone makes within two minutes of
+  the stop counts as the mover's, even a shortened one. A copy may take a second for each megabyte,
+  so an edit or a new mode within that long of its birth can pass for the mover still writing it.
   Restoring either tree from a backup erases this evidence.
 - A copy that didn't keep its time, and whose source has gone, looks like a new file. It counts as
   the mover's last only if it came within two seconds of the one before, or if there's no other sign

@@ -61,7 +61,7 @@ pub fn infer(pairs: [Pair]) -> Timeline? {
 
   run = try runs_of(arrivals).max_by(each => rank(each))
   last = try last_begun(run)
-  Timeline { start: run[0].at, stop: last.finished_at(), last: last.path, is_doubtful }
+  Timeline { start: run[0].at, stop: last.last_write(), last: last.path, is_doubtful }
 }
 
 fn arrival_in(pair: Pair) -> Arrival? {
@@ -114,12 +114,12 @@ fn mark_by_removal(edit arrivals: [Arrival], pairs: [Pair]) {
 fn runs_of(arrivals: [Arrival]) -> List<[Arrival]> {
   var runs = List<[Arrival]>(), first = 0, deadline = Moment.epoch()
   for index, arrival in arrivals {
-    if index > first and arrival.at > deadline {
+    if index > first and arrival.earliest_start() > deadline {
       runs.push(arrivals[first..index])
       first = index
     }
 
-    deadline = max(deadline, arrival.at + arrival.time_to_copy() + longest_pause)
+    deadline = max(deadline, arrival.latest_end() + longest_pause)
   }
 
   if first < arrivals.size { runs.push(arrivals[first..]) }
@@ -151,13 +151,25 @@ fn last_begun(run: [Arrival]) -> read Arrival? {
 
 fn Arrival.time_to_copy(self) -> Duration { Duration.from_ms(@node.size / slowest_bytes_per_ms) }
 
-// Its last change was the mover's, unless that came too long after its birth. A copy that was
-// cut off may have stalled first, though not over a few bytes.
-fn Arrival.finished_at(self) -> Moment {
+// With no birth time, a copy is dated by its end.
+fn Arrival.earliest_start(self) -> Moment {
+  if @node.born is none and @sign is not :absent { @at - @time_to_copy() } else { @at }
+}
+
+// No write comes after the last change. But FAT sets that time back along with the other.
+fn Arrival.latest_end(self) -> Moment {
+  slowest = @at + @time_to_copy()
+  if @node.changed < @at { slowest } else { min(slowest, @node.changed) }
+}
+
+fn Arrival.finished_at(self) -> Moment { @during_copy(@node.changed) }
+
+// Only a write or a birth dates the stop. Any other change may be a mode that a person set.
+fn Arrival.last_write(self) -> Moment { @during_copy(min(@node.modified, @node.changed)) }
+
+// Returns `time` if the mover could still have been copying this then, and otherwise its arrival.
+// A copy that was cut off may have stalled first, though not over a few bytes.
+fn Arrival.during_copy(self, time: Moment) -> Moment {
   stall = if @is_short { min(@time_to_copy() * 100, longest_pause) } else { 0s }
-  if @node.changed <= @at + @time_to_copy() + stall + clock_slack {
-    max(@at, @node.changed)
-  } else {
-    @at
-  }
+  if @at <= time <= @at + @time_to_copy() + stall + clock_slack { time } else { @at }
 }

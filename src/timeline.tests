@@ -48,7 +48,9 @@ test "what was copied to the drive before isn't taken for the move" {
 }
 
 test "a large file doesn't break the run" {
-  film = files("film", :identical, copied(0, 4_000_000_000))
+  // FAT has no separate time of change.
+  changed = each(at(2990), at(long_ago))
+  film = files("film", :identical, Node { ..copied(0, 4_000_000_000), changed })
   expect infer([film, arrived("next", 3000)]) == span(0, 3000, "next")
 }
 
