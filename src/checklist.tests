@@ -1,7 +1,9 @@
 import ./made_up {
-  arrived, at_destination, copied, cut_off, edited, file, files, folder, folders, in_source,
+  arrived, at, at_destination, copied, cut_off, edited, file, files, folder, folders, in_source,
+  next_day,
 }
 import ./timeline
+import ./tree { Node }
 
 fn planned(below: [Pair]) -> Checklist {
   all = [folders("", folder(0))] + copy below
@@ -60,3 +62,13 @@ test "long names that are cut to the same stem still differ" {
 
 expect marked("a.b/.notes", 1) == "a.b/.notes (from source)"
 expect marked("a.{"x".repeat(250)}", 1).size == 255
+
+test "a short copy that may be someone's work isn't replaced" {
+  // It was trimmed by a program that keeps a file's time, or was given a tag or a mode.
+  touched = Node { ..each(copied(2, 40), file(2, 40)), changed: at(next_day) }
+  expect planned([arrived("a", 1), files("b", :beginning, touched)]).to_finish.is_empty()
+
+  // Someone copied c by hand, and then shortened b and saved it anew.
+  expect planned([arrived("a", 1), cut_off("b", next_day + 30), arrived("c", next_day)]).to_finish
+    .is_empty()
+}
