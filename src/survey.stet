@@ -54,6 +54,15 @@ pub fn examine(take tops: Tops, source: End, destination: End) -> Survey {
   claim writes_over_nothing(result.steps, source, destination)
   claim removes_only_emptied_folders(result.steps, source)
 
+  // Rule 5: a copy is replaced only if nobody has changed it in any way since the stop.
+  claim every partial in result.steps.to_finish {
+    result.move is some((times, _)) and any entry in result.entries {
+      entry.pair.path == partial.path
+        and entry.pair.ends is :files(files)
+        and files.replica.changed <= times.stop + 2s
+    }
+  }
+
   // Rule 6: what couldn't be read gets no step, and the survey says so.
   claim leaves_what_is_unreadable(result, source, destination)
   claim every path: Text {

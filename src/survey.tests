@@ -150,6 +150,15 @@ test "the stop and the partial file are the real ones" {
   if has_untouched_partial(move) { expect partials.size == 1 }
 }
 
+test "only the mover's own half-written copy is replaced, whatever people have done" {
+  seed = each(0..move_count)
+  move = drawn_moves.play(seed, 3 * busy)
+  for partial in surveyed(move).steps.to_finish {
+    expect move.partial?.0 == partial.path
+    expect not move.was_done(Work.all, :destination, partial.path)
+  }
+}
+
 test "the folders that never received their final modes are the real ones" {
   seed = each(0..move_count)
   move = drawn_moves.play(seed, seed % (busy + 1))
