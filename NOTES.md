@@ -39,6 +39,9 @@
   deletions or renames could also explain it. One that has removed nothing yet looks as if it
   copies first.
 - There may be several partial files, as after a power cut.
+- A partial file is overwritten only if it hasn't changed in any way since the stop, and the
+  destination's top folder was born in the same run of copies. Otherwise it may be someone's work,
+  so it's kept as `NAME (short copy).EXT`, and the source's takes its name.
 - A partial file may be named `.NAME.XXXXXX`, `NAME.part` or `NAME.partial`. The source is then
   copied afresh, and deleting the draft is left to a person.
 - Of two versions, the destination's keeps the name. The source's becomes `NAME (from source).EXT`,

@@ -1,12 +1,12 @@
 // Turns the findings into the steps that finish the move. It removes only what has already been
 // compared, so what it copies stays in the source until the next survey.
 import ./findings { Entry }
-import ./pairs { Pair }
+import ./pairs { Pair, Side }
 import ./tree
 
 pub data Partial { path: Text, size: Int }
 pub data Removal { path: Text, replica_path: Text }
-pub data Rename { path: Text, new_path: Text }
+pub data Rename { path: Text, new_path: Text, side: Side = :source }
 pub data ModeChange { path: Text, from: Int, to: Int }
 
 // The steps, in the order that they're to be taken.
@@ -14,7 +14,8 @@ pub data Checklist {
   folders_to_make: List<Text>,
   to_finish: List<Partial>,
   to_copy: List<Text>,
-  // The source's version is renamed and then copied, so the next survey sees a plain match.
+  // One side's version is renamed, and then the source's is copied, so the next survey sees a plain
+  // match. That side is the destination only if its version seems half written.
   to_keep_both: List<Rename>,
   modes_to_set: List<ModeChange>,  // A folder comes after what it holds, in case it's read-only.
   removable: List<Removal>,
@@ -82,6 +83,7 @@ pub fn plan(entries: [Entry]) -> Checklist {
       entry.pair.path == partial.path
         and entry.pair.ends is :files(files)
         and files.likeness is :beginning
+        and entry.finding is :partial(true)
     }
   }
 
@@ -90,7 +92,7 @@ pub fn plan(entries: [Entry]) -> Checklist {
     if entry.pair.ends is :files(files) {
       if files.likeness is :identical {
         result.removable.any(removal => removal.path == entry.pair.path)
-      } else if files.likeness is :beginning and entry.finding is :partial {
+      } else if files.likeness is :beginning and entry.finding is :partial(true) {
         result.to_finish.any(partial => partial.path == entry.pair.path)
       } else {
         result.to_keep_both.any(rename => rename.path == entry.pair.path)
@@ -168,7 +170,7 @@ pub fn plan(entries: [Entry]) -> Checklist {
     folders_to_make,
     to_finish: entries.filter_map(entry => partial_in(entry)),
     to_copy: paths_to(:copy_over, entries),
-    to_keep_both: renames(paths_to(:keep_both, entries), entries),
+    to_keep_both: renames(entries),
     modes_to_set: modes.reversed(),
     removable: entries.filter_map(entry => removal_of(entry)),
     emptied_folders: emptied,
@@ -183,7 +185,7 @@ fn action_for(entry: Entry) -> Action {
   match entry.pair.ends {
     :files(files) => match files.likeness {
       :identical => :remove
-      :beginning if entry.finding is :partial => :finish
+      :beginning if entry.finding is :partial(true) => :finish
       :beginning | :different => :keep_both
     }
     :source_only(_)
@@ -218,8 +220,8 @@ fn removal_of(entry: Entry) -> Removal? {
 }
 
 fn needs_person(entry: Entry) -> Bool {
-  is_draft = entry.finding is :partial and entry.pair.ends is :destination_only(_)
-  is_draft
+  is_short_copy_kept = entry.finding is :partial(_) and action_for(entry) is not :finish
+  is_short_copy_kept
     or entry.pair.ends is :blocked(_)
     or entry.finding is :arrived(:unclear) | :folder(:unclear)
 }
@@ -284,30 +286,44 @@ spec fn is_gone(entry: Entry, folders: [Text]) -> Bool {
     or folders.has(entry.pair.path)
 }
 
-// Gives each path a new name that's free in both trees.
-fn renames(paths: [Text], entries: [Entry]) -> List<Rename> {
-  claim result.map(rename => rename.path) == paths
+// Gives one of each two versions a new name that's free in both trees.
+fn renames(entries: [Entry]) -> List<Rename> {
+  claim every rename in result {
+    any entry in entries {
+      entry.pair.path == rename.path and action_for(entry) is :keep_both
+    }
+  }
+
+  claim every entry in entries {
+    if action_for(entry) is :keep_both { result.any(rename => rename.path == entry.pair.path) }
+  }
+
   claim are_new_names(result, entries)
 
   var taken = Set.of(entries.map(entry => entry.pair.path)), chosen = List<Rename>()
-  for path in paths {
-    invariant every entry in entries { taken.has(entry.pair.path) }
+  for entry in entries {
+    invariant every other in entries { taken.has(other.pair.path) }
     invariant every rename in chosen { taken.has(rename.new_path) }
 
+    if action_for(entry) is not :keep_both { continue }
+
+    path = entry.pair.path
+    side: Side = if entry.finding is :partial(_) { :destination } else { :source }
     var number = 1
-    while taken.has(marked(path, number)) { number += 1 }
-    taken.add(marked(path, number))
-    chosen.push(Rename { path, new_path: marked(path, number) })
+    while taken.has(marked(path, side, number)) { number += 1 }
+    taken.add(marked(path, side, number))
+    chosen.push(Rename { path, new_path: marked(path, side, number), side })
   }
 
   chosen
 }
 
 // Puts a mark before the extension, so that the file still opens, and shortens the name to fit.
-fn marked(path: Str, number: Int) -> Text {
+fn marked(path: Str, side: Side, number: Int) -> Text {
   claim tree.are_in_one_folder(path, result)
 
-  mark = if number == 1 { " (from source)" } else { " (from source {number})" }
+  words = if side is :source { "from source" } else { "short copy" }
+  mark = if number == 1 { " ({words})" } else { " ({words} {number})" }
   name = tree.name(path)
   room = longest_name - mark.size
   (stem, extension) = match name.cut_last('.') {

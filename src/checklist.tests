@@ -60,15 +60,22 @@ test "long names that are cut to the same stem still differ" {
     == ["{"ŋ".repeat(118)} (from source).wav", "{"ŋ".repeat(117)} (from source 2).wav"]
 }
 
-expect marked("a.b/.notes", 1) == "a.b/.notes (from source)"
-expect marked("a.{"x".repeat(250)}", 1).size == 255
+expect marked("a.b/.notes", :source, 1) == "a.b/.notes (from source)"
+expect marked("a.{"x".repeat(250)}", :source, 1).size == 255
 
 test "a short copy that may be someone's work isn't replaced" {
   // It was trimmed by a program that keeps a file's time, or was given a tag or a mode.
   touched = Node { ..each(copied(2, 40), file(2, 40)), changed: at(next_day) }
-  expect planned([arrived("a", 1), files("b", :beginning, touched)]).to_finish.is_empty()
 
-  // Someone copied c by hand, and then shortened b and saved it anew.
-  expect planned([arrived("a", 1), cut_off("b", next_day + 30), arrived("c", next_day)]).to_finish
-    .is_empty()
+  // Or someone copied c by hand, and then shortened b and saved it anew.
+  steps = planned(
+    each(
+      [arrived("a", 1), files("b.wav", :beginning, touched), in_source("c")],
+      [arrived("a", 1), cut_off("b.wav", next_day + 30), arrived("c", next_day)],
+    )
+  )
+  expect steps.to_finish.is_empty()
+  expect steps.to_keep_both
+    == [Rename { path: "b.wav", new_path: "b (short copy).wav", side: :destination }]
+  expect steps.left_to_people.map(entry => entry.pair.path) == ["b.wav"]
 }

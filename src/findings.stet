@@ -11,7 +11,7 @@ pub type Editors = one(Side) | both | unknown
 pub type Finding =
   | arrived(Modes)
   | folder(Modes)
-  | partial
+  | partial(is_untouched: Bool)  // Otherwise it may be someone's work after all.
   | differs(Editors)
   | waiting(is_certain: Bool)  // It was never copied.
   | moved(is_certain: Bool)    // It was copied, and has gone from the source.
@@ -28,13 +28,13 @@ pub data Entry { pair: Pair, finding: Finding }
 pub spec fn are_relabeled(after: [Entry], before: [Entry]) -> Bool {
   after.size == before.size and every at, entry in after {
     entry.pair == before[at].pair
-      and (entry.finding is not :partial | :arrived(_) or entry.finding == before[at].finding)
+      and (entry.finding is not :partial(_) | :arrived(_) or entry.finding == before[at].finding)
   }
 }
 
 pub spec fn are_partials_beginnings(entries: [Entry]) -> Bool {
   every entry in entries {
-    entry.finding is not :partial or match entry.pair.ends {
+    entry.finding is not :partial(_) or match entry.pair.ends {
       :files(files) => files.likeness is :beginning
       :destination_only(_) => entry.pair.twin is some(twin) and twin.likeness is :beginning
       else => false
@@ -48,7 +48,7 @@ pub spec fn respect_later_work(entries: [Entry], times: Timeline) -> Bool {
     if entry.pair.ends is :files(files) and files.replica.kind is :file {
       since = times.stop + 2s
       match entry.finding {
-        :partial => files.replica.modified <= since
+        :partial(_) => files.replica.modified <= since
           and (files.source.modified <= since or files.source.changed <= since)
         :arrived(:unfinished | :changed_in_source) => files.replica.changed <= since
         else => true
@@ -57,10 +57,19 @@ pub spec fn respect_later_work(entries: [Entry], times: Timeline) -> Bool {
   }
 }
 
+pub spec fn are_untouched_partials(entries: [Entry], move: Timeline?) -> Bool {
+  every entry in entries {
+    if entry.pair.ends is :files(files) and entry.finding is :partial(true) {
+      move is some(times) and files.replica.changed <= times.stop + 2s
+    }
+  }
+}
+
 pub fn explain(take all: List<Pair>, move: Timeline?) -> List<Entry> {
   claim result.size == (old all).size
   claim every at, entry in result { entry.pair == (old all)[at] }
   claim are_partials_beginnings(result)
+  claim are_untouched_partials(result, move)
   claim if move is some(times) { respect_later_work(result, times) }
 
   var holders = Map<Text, Holder>(), entries = List<Entry>()
@@ -73,7 +82,8 @@ pub fn explain(take all: List<Pair>, move: Timeline?) -> List<Entry> {
       }
       :source_only(node) => judge_source_only(node, holder_of(pair.path, holders), move)
       :destination_only(node)
-        if pair.is_short_copy() and move is some(times) and times.could_have_left(node) => :partial
+        if pair.is_short_copy() and move is some(times) and times.could_have_left(node) =>
+          :partial(times.is_movers_alone(node))
       :destination_only(node) => judge_destination_only(node, holder_of(pair.path, holders), move)
       :blocked(_) => :blocked
     }
@@ -111,21 +121,21 @@ fn holder_of(path: Str, holders: Map<Text, Holder>) -> Holder {
 
 fn judge_files(path: Str, files: Files, move: Timeline?) -> Finding {
   claim (result is :arrived(_)) == (files.likeness is :identical)
-  claim if result is :partial { files.likeness is :beginning }
+  claim if result is :partial(_) { files.likeness is :beginning }
   claim if files.likeness is :different { result is :differs(_) }
 
   // Shortening a file is work too.
   claim if move is some(times)
       and files.replica.kind is :file
       and files.replica.modified > times.stop + 2s {
-    result is not :partial
+    result is not :partial(_)
   }
 
   // So is adding to its source.
   claim if move is some(times)
       and files.source.modified > times.stop + 2s
       and files.source.changed > times.stop + 2s {
-    result is not :partial
+    result is not :partial(_)
   }
 
   if files.likeness is :identical {
@@ -133,7 +143,9 @@ fn judge_files(path: Str, files: Files, move: Timeline?) -> Finding {
   }
 
   times = move else return :differs(:unknown)
-  if files.likeness is :beginning and was_cut_off(files, times) { return :partial }
+  if files.likeness is :beginning and was_cut_off(files, times) {
+    return :partial(times.is_movers_alone(files.replica))
+  }
 
   :differs(match (times.is_fresh(files.source), times.is_fresh(files.replica)) {
     (true, true) => :both

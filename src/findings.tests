@@ -3,7 +3,7 @@ import ./made_up {
   long_ago, next_day,
 }
 
-const move = Timeline { start: at(0), stop: at(10), last: "last" }
+const move = Timeline { start: at(0), stop: at(10), last: "last", made_the_top: true }
 
 // The finding for the last of these pairs, which are below a top that nobody has touched.
 fn found(below: [Pair]) -> Finding {
@@ -12,13 +12,13 @@ fn found(below: [Pair]) -> Finding {
 }
 
 test "a short copy is partial if the mover left it so" {
-  expect found([cut_off("last", 10)]) == :partial
-  expect found([files("emptied by the power cut", :beginning, copied(8, 0))]) == :partial
+  expect found([cut_off("last", 10)]) == :partial(true)
+  expect found([files("emptied by the power cut", :beginning, copied(8, 0))]) == :partial(true)
 }
 
 test "a short copy is still partial if its source has a new mode, or a date in the future" {
   source = each(Node { ..file(), changed: at(next_day) }, Node { ..file(), modified: at(next_day) })
-  expect found([files(each("a", "last"), :beginning, file(10), source)]) == :partial
+  expect found([files(each("a", "last"), :beginning, file(10), source)]) == :partial(true)
 }
 
 test "a short copy that people account for isn't partial" {

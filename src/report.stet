@@ -1,6 +1,6 @@
 // Writes the survey out for people.
 import time
-import ./checklist { Removal }
+import ./checklist { Removal, Rename }
 import ./findings { Entry }
 import ./pairs { Obstacle, Side }
 import ./quoting { for_people }
@@ -94,7 +94,7 @@ fn tally_of(entry: Entry) -> Tally? {
   match entry.finding {
     :arrived(_) | :renamed(_) => Tally.arrived
     :moved(_) | :perhaps_deleted(:source) => Tally.moved
-    :partial => Tally.partial
+    :partial(_) => Tally.partial
     :differs(_) => Tally.differs
     :waiting(_) | :fresh(:source) | :perhaps_deleted(:destination) => Tally.waiting
     :fresh(:destination) | :unrelated => Tally.other
@@ -103,7 +103,7 @@ fn tally_of(entry: Entry) -> Tally? {
 }
 
 fn partial_line(entry: Entry) -> Text? {
-  if entry.finding is not :partial { return none }
+  :partial(is_untouched) = entry.finding else return none
   extent = match (entry.pair.ends, entry.pair.twin) {
     (:files(files), _) =>
       "{files.replica.size.with_commas()} of {files.source.size.with_commas()} bytes"
@@ -112,7 +112,8 @@ fn partial_line(entry: Entry) -> Text? {
     else => panic("a partial copy was compared with its source")
   }
 
-  "{name_of(entry)}  ({extent})"
+  doubt = if is_untouched or entry.pair.twin is not none { "" } else { ", unless it was shortened" }
+  "{name_of(entry)}  ({extent}{doubt})"
 }
 
 fn unfinished_line(entry: Entry) -> Text? {
@@ -134,7 +135,7 @@ fn change_line(entry: Entry) -> Text? {
       :changed_at_destination => "mode changed at the destination"
       :same | :unfinished | :unclear => return none
     }
-    :partial | :waiting(_) | :moved(_) | :unrelated | :part_of_rename | :blocked => return none
+    :partial(_) | :waiting(_) | :moved(_) | :unrelated | :part_of_rename | :blocked => return none
   }
 
   "{change.pad_end(38)}  {names_of(entry)}"
@@ -192,9 +193,11 @@ fn tasks_of(found: Survey) -> List<(Text, List<Text>)> {
     ),
     (
       "Keep both versions: rename each of these in the source, and then copy it.",
-      steps.to_keep_both.map(
-        rename => "{for_people(rename.path)}  ->  {for_people(rename.new_path)}"
-      ),
+      rename_lines(steps.to_keep_both, :source),
+    ),
+    (
+      "Keep these short copies: rename each at the destination, and then copy its source.",
+      rename_lines(steps.to_keep_both, :destination),
     ),
     (
       "Set these modes at the destination.",
@@ -215,6 +218,12 @@ fn tasks_of(found: Survey) -> List<(Text, List<Text>)> {
   ]
 }
 
+fn rename_lines(renames: [Rename], side: Side) -> List<Text> {
+  renames
+    .filter(rename => rename.side == side)
+    .map(rename => "{for_people(rename.path)}  ->  {for_people(rename.new_path)}")
+}
+
 fn removal_text(removal: Removal) -> Text {
   if removal.replica_path == removal.path { return for_people(removal.path) }
   "{for_people(removal.path)}  (its copy is {for_people(removal.replica_path)})"
@@ -225,8 +234,12 @@ fn question(entry: Entry) -> Text {
     return "{obstacle_text(obstacle)}, so it's left alone"
   }
 
-  if entry.finding is :partial {
-    return "a half-written draft, which can go once its file is copied"
+  if entry.finding is :partial(_) {
+    return if entry.pair.ends is :files(_) {
+      "it seems half written, so its short copy can go, unless that's someone's work"
+    } else {
+      "a half-written draft, which can go once its file is copied"
+    }
   }
 
   "choose its mode ({modes_text(entry)})"

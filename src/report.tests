@@ -113,3 +113,10 @@ test "a file that may have been deleted on purpose is marked" {
     cut_off("c", 5),
   ]).contains("[ ] a/b (unless it was deleted there on purpose)\n")
 }
+
+test "a short copy in a folder that's older than the move is kept, and may have been shortened" {
+  printed = reported([folders("", folder(-next_day)), arrived("a", 0), cut_off("b.wav", 1)])
+  expect printed.contains("Half written:\n  b.wav  (40 of 100 bytes, unless it was shortened)\n")
+  expect printed.contains("and then copy its source.\n  [ ] b.wav  ->  b (short copy).wav\n")
+  expect printed.contains("[ ] b.wav: it seems half written, so its short copy can go, unless")
+}

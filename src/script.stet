@@ -22,8 +22,9 @@ pub fn write(found: Survey) -> Text {
   }
 
   for path in steps.to_copy { lines.push("step copy {for_bash(path)}") }
-  for rename in steps.to_keep_both {
-    lines.push("step keep_both {for_bash(rename.path)} {for_bash(rename.new_path)}")
+  for rename in steps.to_keep_both.sorted_by(rename => Int(rename.side)) {
+    action = if rename.side is :source { "keep_both" } else { "keep_short" }
+    lines.push("step {action} {for_bash(rename.path)} {for_bash(rename.new_path)}")
   }
 
   for change in steps.modes_to_set {

@@ -29,6 +29,12 @@ keep_both() {
   is_free "$from/$2" && is_free "$to/$2" && mv -Tn -- "$from/$1" "$from/$2" && copy "$2"
 }
 
+# keep_short PATH NEW_PATH
+keep_short() {
+  is_file "$from/$1" && is_free "$from/$2" && is_free "$to/$2" && mv -Tn -- "$to/$1" "$to/$2" &&
+    copy "$1"
+}
+
 # set_mode PATH OLD NEW. With five digits, chmod also clears a folder's set-group-id bit.
 set_mode() {
   [[ -e $to/$1 && ! -L $to/$1 ]] && (((8#$(stat -c %a -- "$to/$1") ^ 8#$2) % 8#1000 == 0)) &&

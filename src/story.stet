@@ -63,7 +63,7 @@ fn gather(entries: [Entry], times: Timeline) -> Evidence {
   var evidence = Evidence {}, last_moved = times.start, first_left = times.stop
   for entry in entries {
     match (entry.pair.ends, entry.finding) {
-      (_, :partial) => evidence.was_cut_off = true
+      (_, :partial(_)) => evidence.was_cut_off = true
       (:files(files), _) => if entry.pair.path != times.last {
         arrival = timeline.arrival_of(files.replica)
         if arrival >= times.start and not times.is_since(arrival) {

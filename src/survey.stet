@@ -35,7 +35,7 @@ pub fn examine(take tops: Tops, source: End, destination: End) -> Survey {
   }
 
   claim every entry in result.entries {
-    if entry.finding is :partial {
+    if entry.finding is :partial(_) {
       pairs.is_copy(:beginning, source, entry.pair.path, destination, entry.pair.path)
         or (entry.pair.twin is some(twin)
           and pairs.is_copy(:beginning, source, twin.path, destination, entry.pair.path))
@@ -55,13 +55,7 @@ pub fn examine(take tops: Tops, source: End, destination: End) -> Survey {
   claim removes_only_emptied_folders(result.steps, source)
 
   // Rule 5: a copy is replaced only if nobody has changed it in any way since the stop.
-  claim every partial in result.steps.to_finish {
-    result.move is some((times, _)) and any entry in result.entries {
-      entry.pair.path == partial.path
-        and entry.pair.ends is :files(files)
-        and files.replica.changed <= times.stop + 2s
-    }
-  }
+  claim replaces_only_untouched_copies(result)
 
   // Rule 6: what couldn't be read gets no step, and the survey says so.
   claim leaves_what_is_unreadable(result, source, destination)
@@ -80,10 +74,21 @@ pub fn examine(take tops: Tops, source: End, destination: End) -> Survey {
   found
 }
 
-// No step replaces the copy that a removal relies on.
+// No step replaces or renames the copy that a removal relies on.
 spec fn spares_the_copies(steps: Checklist) -> Bool {
   every removal in steps.removable {
-    every partial in steps.to_finish { partial.path != removal.replica_path }
+    (every partial in steps.to_finish { partial.path != removal.replica_path })
+      and every rename in steps.to_keep_both { rename.path != removal.replica_path }
+  }
+}
+
+spec fn replaces_only_untouched_copies(found: Survey) -> Bool {
+  every partial in found.steps.to_finish {
+    found.move is some((times, _)) and any entry in found.entries {
+      entry.pair.path == partial.path
+        and entry.pair.ends is :files(files)
+        and files.replica.changed <= times.stop + 2s
+    }
   }
 }
 
@@ -154,6 +159,7 @@ pub fn conclude(take tops: Tops, take all: List<Pair>) -> Survey {
   claim result.steps == checklist.plan(result.entries)
   claim result.is_complete == pairs.is_complete(old all)
   claim findings.are_partials_beginnings(result.entries)
+  claim replaces_only_untouched_copies(result)
   claim if result.move is some((times, _)) { findings.respect_later_work(result.entries, times) }
 
   is_complete = pairs.is_complete(all)

@@ -145,7 +145,7 @@ test "the stop and the partial file are the real ones" {
     expect found.move is some((times, _)) and times.stop > move.stop - 2s
   }
 
-  partials = found.paths_found(:partial)
+  partials = found.paths_found(:partial(true)) + found.paths_found(:partial(false))
   expect partials.all(path => path == move.partial?.0)
   if has_untouched_partial(move) { expect partials.size == 1 }
 }
@@ -197,7 +197,7 @@ test "an edit to a file that's at both ends is put down to the side that made it
         (true, true) => Finding.differs(:both)
         (true, false) => :differs(:one(:source))
         (false, true) => :differs(:one(:destination))
-        (false, false) => :partial
+        (false, false) => :partial(not move.was_done([:chmod], :destination, path))
       }
   }
 }

@@ -12,8 +12,9 @@ const slowest_bytes_per_ms = 1000
 pub data Timeline {
   start: Moment,
   stop: Moment,
-  last: Text,                 // the last path that the mover can be seen to have begun
-  is_doubtful: Bool = false,  // People working on both sides at once would leave the same times.
+  last: Text,                  // the last path that the mover can be seen to have begun
+  is_doubtful: Bool = false,   // People working on both sides at once would leave the same times.
+  made_the_top: Bool = false,  // So no earlier run can have been the real move.
 }
 
 pub fn is_clearly_after(later: Moment, earlier: Moment) -> Bool { later > earlier + clock_slack }
@@ -29,6 +30,11 @@ pub fn Timeline.is_fresh(self, node: Node) -> Bool {
 // Whether this arrived during the move, and hasn't been written to since.
 pub fn Timeline.could_have_left(self, replica: Node) -> Bool {
   arrival_of(replica) >= @start and not @is_fresh(replica)
+}
+
+// Whether nobody but the mover can have had a hand in this.
+pub fn Timeline.is_movers_alone(self, replica: Node) -> Bool {
+  @made_the_top and not @is_since(replica.changed)
 }
 
 // Whether its last change came after the stop and wasn't a write, as a new mode or name isn't.
@@ -61,7 +67,8 @@ pub fn infer(pairs: [Pair]) -> Timeline? {
 
   run = try runs_of(arrivals).max_by(each => rank(each))
   last = try last_begun(run)
-  Timeline { start: run[0].at, stop: last.last_write(), last: last.path, is_doubtful }
+  made_the_top = run.any(arrival => arrival.path.is_empty())
+  Timeline { start: run[0].at, stop: last.last_write(), last: last.path, is_doubtful, made_the_top }
 }
 
 fn arrival_in(pair: Pair) -> Arrival? {

@@ -85,7 +85,7 @@ test "what came straight after the last sure copy is the mover's too" {
 test "a mover that kept no times is dated by its last removal" {
   moved = [at_destination("a", file(10)), at_destination("b", file(20))]
   expect infer([folders("", folder(0), edited(folder(), 21))] + moved)
-    == Timeline { start: at(0), stop: at(20), last: "b", is_doubtful: true }
+    == Timeline { start: at(0), stop: at(20), last: "b", is_doubtful: true, made_the_top: true }
   expect infer([folders("", folder(0), edited(folder(), each(1, 19, 23)))] + moved) is none
   expect infer([folders("", folder(0), edited(folder(), 21)), in_source("new", file(21))] + moved)
     is none

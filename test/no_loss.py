@@ -18,6 +18,7 @@ import printed
 
 CASES = 100
 ODD_NAMES = ["'okina", "a ", "'a '", "b  ->  c", "two\nlines", "\udcff", "0 (from source).txt"]
+WORK = ["add", "append", "flip", "shorten", "trim", "delete", "rename", "rename folder"]
 
 
 def contents(top):
@@ -67,7 +68,7 @@ def work_on(rng, top):
 
     path = top / rng.choice(files)
     data = path.read_bytes()
-    action = rng.choice(["add", "append", "flip", "shorten", "delete", "rename", "rename folder"])
+    action = rng.choice(WORK)
     if action == "add":
         write(path.with_name("new.txt"), rng.randbytes(40))
     elif action == "append":
@@ -76,6 +77,10 @@ def work_on(rng, top):
         write(path, data[:-1] + bytes([data[-1] ^ 1]))
     elif action == "shorten" and len(data) > 20:
         write(path, data[:20])
+    elif action == "trim" and len(data) > 20:  # as a tag editor does, keeping the file's time
+        before = path.stat()
+        write(path, data[:20])
+        os.utime(path, ns=(before.st_atime_ns, before.st_mtime_ns))
     elif action == "delete":
         path.unlink()
     elif action == "rename":
@@ -163,4 +168,6 @@ for (way, rng, old, new), partial in zip(cases, partials):
 
     finished = contents(new)
     for name, data in theirs.items():
-        assert finished[name] == data or (name, data) == partial, f"{new / name} was changed"
+        stem, extension = os.path.splitext(name)
+        kept = finished.get(f"{stem} (short copy){extension}", finished[name])
+        assert kept == data or (name, data) == partial, f"{new / name} was changed"
