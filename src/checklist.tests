@@ -79,3 +79,20 @@ test "a short copy that may be someone's work isn't replaced" {
     == [Rename { path: "b.wav", new_path: "b (short copy).wav", side: :destination }]
   expect steps.left_to_people.map(entry => entry.pair.path) == ["b.wav"]
 }
+
+test "the second round doesn't undo a folder's mode that the first round left" {
+  // Someone made it private. Then the first round copied b into it, which hides that.
+  steps = planned([
+    folders("songs", Node { ..edited(folder(1)), mode: 0o700 }),
+    at_destination("songs/a", copied(2)),
+    files("songs/a2", :identical, copied(3)),
+    arrived("songs/b", next_day),
+  ])
+  expect steps.modes_to_set.is_empty()
+}
+
+test "with no birth times, a mode that was set on everything isn't taken for the mover's" {
+  private = Node { ..copied(next_day), mode: 0o600, born: none }
+  expect planned([files("a", :identical, private), files("b", :identical, private)]).modes_to_set
+    .is_empty()
+}
