@@ -5,6 +5,7 @@ import random { Rng }
 import system { FileTime }
 import tasks
 import unix
+import ./checklist { Checklist }
 import ./pairs { Side }
 import ./tree
 
@@ -28,6 +29,7 @@ pub data Move {
   unfinished: Set<Text> = Set(),
   deeds: List<Deed> = [],
   births: Map<Int, Moment> = Map(),  // by inode, since the fake disk records none
+  has_births: Bool = true,
 }
 
 pub type Work = add | append | alter | shorten | save_anew | delete | rename | chmod | copy_by_hand
@@ -73,6 +75,38 @@ pub fn play(seed: Int, deed_count: Int) -> Move {
   }
 
   move
+}
+
+// Someone runs chmod -R at the destination. Returns the paths that it reached.
+pub fn Move.set_every_mode(self, mode: Int) -> List<Text> {
+  _ = tasks.sleep(3m)
+  paths = tree.scan(top(:destination)).nodes.keys()
+  for path in paths { file_details.set_metadata(top(:destination), path, mode: mode) }
+  paths
+}
+
+// Someone takes the checklist's steps, an hour later.
+pub fn Move.follow(edit self, steps: Checklist) {
+  _ = tasks.sleep(1h)
+  (from, to) = (top(:source), top(:destination))
+  var to_copy = copy steps.to_copy
+  for path in steps.folders_to_make { to.make_folders(path) }
+  for partial in steps.to_finish { to_copy.push(partial.path) }
+  for rename in steps.to_keep_both {
+    top(rename.side).rename(rename.path, rename.new_path)
+    to_copy.push(if rename.side is :source { rename.new_path } else { rename.path })
+  }
+
+  for path in to_copy {
+    to.save(path, from.read(path))
+    original = metadata(:source, path)
+    file_details.set_metadata(to, path, mode: original.mode, modified: original.modified)
+  }
+
+  for change in steps.modes_to_set { file_details.set_metadata(to, change.path, mode: change.to) }
+  for removal in steps.removable { from.remove(removal.path) }
+  for path in steps.emptied_folders { from.remove(path) }
+  @note_births()
 }
 
 // Whether someone has worked on this path, or has renamed or deleted a folder above it.

@@ -18,7 +18,7 @@ fn dated(node: Node, move: Move, tick: Duration) -> Node {
     ..node,
     modified: node.modified.round_down(tick),
     changed: node.changed.round_down(tick),
-    born: move.births[node.identity.inode].round_down(tick),
+    born: if move.has_births { move.births[node.identity.inode].round_down(tick) } else { none },
   }
 }
 
@@ -175,6 +175,17 @@ test "the folders that never received their final modes are the real ones" {
 
   if does_last_show(move) {
     for path in move.unfinished { expect unfinished.has(path) or move.is_touched(path) }
+  }
+}
+
+test "no round of the checklist undoes a mode that someone set at the destination" {
+  var move = drawn_moves.play(each(0..100), 0)
+  move.has_births = each(true, false)
+  paths = move.set_every_mode(each(0o700, 0o755))
+  for _ in 0..3 {
+    steps = surveyed(move).steps
+    expect not steps.modes_to_set.any(change => paths.has(change.path))
+    move.follow(steps)
   }
 }
 
