@@ -52,6 +52,8 @@
 - A mode that someone set at the destination stays. If it's unclear who set one, or it would make a
   program run as a different owner, a person chooses. A mode that was set on a source folder passes
   for an unfinished one if someone then adds to the folder or takes from it.
+- A person also chooses a mode that seems unfinished if the disk has no birth times, or if its
+  folder has changed and more has been copied to the destination since the stop, as in round two.
 - A file that fails to read while it's compared with a draft or a renamed copy is unreadable too.
 - The report quotes a name as bash would if it could be misread, as one with two spaces could.
 - Links are never followed, apart from the two arguments, and are compared by their targets.

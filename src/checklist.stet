@@ -113,7 +113,9 @@ pub fn plan(entries: [Entry]) -> Checklist {
   }
 
   claim every entry in entries {
-    if entry.pair.ends is :blocked(_) or entry.finding is :arrived(:unclear) | :folder(:unclear) {
+    if entry.pair.ends is :blocked(_)
+        or (entry.finding is :arrived(modes) | :folder(modes)
+          and modes is :perhaps_unfinished | :unclear) {
       result.left_to_people.has(entry)
     }
   }
@@ -223,7 +225,7 @@ fn needs_person(entry: Entry) -> Bool {
   is_short_copy_kept = entry.finding is :partial(_) and action_for(entry) is not :finish
   is_short_copy_kept
     or entry.pair.ends is :blocked(_)
-    or entry.finding is :arrived(:unclear) | :folder(:unclear)
+    or (entry.finding is :arrived(modes) | :folder(modes) and modes.needs_person())
 }
 
 // A folder that the checklist makes is private until it's full.

@@ -81,7 +81,10 @@ pub fn play(seed: Int, deed_count: Int) -> Move {
 pub fn Move.set_every_mode(self, mode: Int) -> List<Text> {
   _ = tasks.sleep(3m)
   paths = tree.scan(top(:destination)).nodes.keys()
-  for path in paths { file_details.set_metadata(top(:destination), path, mode: mode) }
+  for path in paths {
+    file_details.set_metadata(top(:destination), path, mode: mode)
+  }
+
   paths
 }
 

@@ -3,10 +3,18 @@
 import ./timeline { Timeline }
 import ./tree { Node }
 
-pub type Modes = same | unfinished | changed_in_source | changed_at_destination | unclear
+pub type Modes =
+  | same
+  | unfinished
+  | perhaps_unfinished  // A mode that a person set would have left the same times.
+  | changed_in_source
+  | changed_at_destination
+  | unclear
 
 // Whether the checklist gives the copy its source's mode.
 pub fn Modes.follows_source(self) -> Bool { self is :unfinished | :changed_in_source }
+
+pub fn Modes.needs_person(self) -> Bool { self is :perhaps_unfinished | :unclear }
 
 // What mv, cp and rsync make a folder with, and what the common umasks give.
 const working_modes = [0o700, 0o755, 0o775]
@@ -17,6 +25,14 @@ pub fn judge(path: Str, source: Node, replica: Node, move: Timeline?) -> Modes {
   claim if move is some(times) and replica.kind is :file and replica.changed > times.stop + 2s {
     result is not :unfinished | :changed_in_source
   }
+
+  // So may a folder, once the checklist's own copies can have hidden that.
+  claim if move is some(times) and times.was_resumed and replica.changed > times.stop + 2s {
+    not result.follows_source()
+  }
+
+  // With no birth time, a new mode looks like an arrival.
+  claim if replica.born is none { not result.follows_source() }
 
   if source.mode == replica.mode or replica.kind is :link(_) { return :same }
   times = move else return :unclear
@@ -34,5 +50,12 @@ pub fn judge(path: Str, source: Node, replica: Node, move: Timeline?) -> Modes {
 
   // A later write hides whether someone also set the mode.
   if times.is_since(replica.changed) and not was_being_filled { return :unclear }
-  if times.was_set_since(source) { :changed_in_source } else { :unfinished }
+
+  is_hidden = replica.born is none or (times.is_since(replica.changed) and times.was_resumed)
+  match (times.was_set_since(source), is_hidden) {
+    (false, false) => :unfinished
+    (false, true) => :perhaps_unfinished
+    (true, false) => :changed_in_source
+    (true, true) => :unclear
+  }
 }

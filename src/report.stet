@@ -117,8 +117,12 @@ fn partial_line(entry: Entry) -> Text? {
 }
 
 fn unfinished_line(entry: Entry) -> Text? {
-  if entry.finding is not :folder(:unfinished) | :arrived(:unfinished) { return none }
-  "{name_of(entry)}  ({modes_text(entry)})"
+  :folder(modes) | :arrived(modes) = entry.finding else return none
+  match modes {
+    :unfinished => "{name_of(entry)}  ({modes_text(entry)})"
+    :perhaps_unfinished => "{name_of(entry)}  ({modes_text(entry)}, unless someone set it)"
+    else => none
+  }
 }
 
 fn change_line(entry: Entry) -> Text? {
@@ -133,7 +137,7 @@ fn change_line(entry: Entry) -> Text? {
     :arrived(modes) | :folder(modes) => match modes {
       :changed_in_source => "mode changed in the source"
       :changed_at_destination => "mode changed at the destination"
-      :same | :unfinished | :unclear => return none
+      :same | :unfinished | :perhaps_unfinished | :unclear => return none
     }
     :partial(_) | :waiting(_) | :moved(_) | :unrelated | :part_of_rename | :blocked => return none
   }

@@ -120,3 +120,10 @@ test "a short copy in a folder that's older than the move is kept, and may have 
   expect printed.contains("and then copy its source.\n  [ ] b.wav  ->  b (short copy).wav\n")
   expect printed.contains("[ ] b.wav: it seems half written, so its short copy can go, unless")
 }
+
+test "a mode that may be unfinished or may be someone's is listed, and a person chooses" {
+  printed =
+    reported([folders("", edited(folder(0, 0o700))), arrived("a", 1), arrived("b", next_day)])
+  expect printed.contains("./  (700 at the destination, 755 in the source, unless someone set it)")
+  expect printed.contains("[ ] ./: choose its mode") and not printed.contains("Set these modes")
+}

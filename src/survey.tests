@@ -1,6 +1,6 @@
 // Checks what the survey infers of random moves against what really happened.
 import system { FakeDisk }
-import ./drawn_moves { Move, Work }
+import ./drawn_moves { Deed, Move, Work }
 import ./findings { Finding }
 import ./pairs { End, Files }
 import ./story { Method }
@@ -66,11 +66,11 @@ fn has_untouched_partial(move: Move) -> Bool {
 
 // NOTES.md: copies that people make look like a second mover's, and may outweigh the first's.
 fn is_imitated(move: Move) -> Bool {
-  imitations = move.deeds.count(deed => {
-    deed.work is :copy_by_hand or (deed.work is :save_anew and deed.side is :destination)
-  })
+  move.deeds.count(deed => is_imitation(deed)) > if is_anchored(move) { 1 } else { 0 }
+}
 
-  imitations > if is_anchored(move) { 1 } else { 0 }
+fn is_imitation(deed: Deed) -> Bool {
+  deed.work is :copy_by_hand or (deed.work is :save_anew and deed.side is :destination)
 }
 
 // NOTES.md: a plain copy whose source has gone is recognized only if it came with no pause.
@@ -174,7 +174,12 @@ test "the folders that never received their final modes are the real ones" {
   }
 
   if does_last_show(move) {
-    for path in move.unfinished { expect unfinished.has(path) or move.is_touched(path) }
+    // NOTES.md: once more has been copied, a folder that has changed is only perhaps unfinished.
+    was_resumed = move.deeds.any(deed => is_imitation(deed))
+    doubted = found.paths_found(:folder(:perhaps_unfinished))
+    for path in move.unfinished {
+      expect unfinished.has(path) or move.is_touched(path) or (was_resumed and doubted.has(path))
+    }
   }
 }
 

@@ -15,6 +15,7 @@ pub data Timeline {
   last: Text,                  // the last path that the mover can be seen to have begun
   is_doubtful: Bool = false,   // People working on both sides at once would leave the same times.
   made_the_top: Bool = false,  // So no earlier run can have been the real move.
+  was_resumed: Bool = false,   // More has been copied since, as by a round of the checklist.
 }
 
 pub fn is_clearly_after(later: Moment, earlier: Moment) -> Bool { later > earlier + clock_slack }
@@ -67,8 +68,14 @@ pub fn infer(pairs: [Pair]) -> Timeline? {
 
   run = try runs_of(arrivals).max_by(each => rank(each))
   last = try last_begun(run)
-  made_the_top = run.any(arrival => arrival.path.is_empty())
-  Timeline { start: run[0].at, stop: last.last_write(), last: last.path, is_doubtful, made_the_top }
+  Timeline {
+    start: run[0].at,
+    stop: last.last_write(),
+    last: last.path,
+    is_doubtful,
+    made_the_top: run.any(arrival => arrival.path.is_empty()),
+    was_resumed: arrivals.any(arrival => arrival.sign is not :absent and arrival.at > last.at),
+  }
 }
 
 fn arrival_in(pair: Pair) -> Arrival? {

@@ -3,8 +3,8 @@ import ./made_up {
   long_ago, next_day,
 }
 
-fn span(start: Int, stop: Int, last: Str) -> Timeline? {
-  Timeline { start: at(start), stop: at(stop), last }
+fn span(start: Int, stop: Int, last: Str, was_resumed: Bool = false) -> Timeline? {
+  Timeline { start: at(start), stop: at(stop), last, was_resumed }
 }
 
 test "with no sign of a mover there's no timeline" {
@@ -34,7 +34,8 @@ test "later work doesn't move the stop" {
     files("shortened in place", :beginning, edited(copied(5))),
     arrived("made with a wrong clock", 1_000_000_000),
   )
-  expect infer([arrived("a", 0), arrived("b", 10), later]) == span(0, 10, "b")
+  is_copy = later.path is not "new" | "shortened in place"
+  expect infer([arrived("a", 0), arrived("b", 10), later]) == span(0, 10, "b", was_resumed: is_copy)
 }
 
 test "a later change to the last file doesn't move the stop" {
@@ -69,7 +70,7 @@ test "with no birth times, the times of change stand in" {
 
 test "files that someone shortened and saved in one sitting aren't taken for the move" {
   expect infer([arrived("a", 0), cut_off("b", next_day), cut_off("c", next_day + 30)])
-    == span(0, 0, "a")
+    == span(0, 0, "a", was_resumed: true)
 }
 
 test "a small file that was shortened soon after the stop doesn't move it" {
@@ -101,7 +102,7 @@ test "a mode that's set on a large last copy doesn't move the stop" {
 test "a large file that was copied quickly doesn't let in what people save later" {
   film = files("film", :identical, Node { ..copied(0, 4_000_000_000), changed: at(40) })
   expect infer([film, arrived("next", 40), cut_off("shortened and saved", 1800)])
-    == span(0, 40, "next")
+    == span(0, 40, "next", was_resumed: true)
 }
 
 test "with no birth times, a large file that was cut off is still the last" {
