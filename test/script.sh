@@ -110,3 +110,21 @@ printf 'river' | tee old/whole > new/whole
 "$PROGRAM" --script old new > finish.sh
 (sync() { return 1; }; source finish.sh) && fail "the script went on after sync failed"
 holds old/whole river
+
+# A tag or a mode that's set between the survey and the script is kept too.
+tag() { python3 -c 'import os, sys; os.setxattr(sys.argv[1], "user.xdg.tags", b"checked")' "$1"; }
+start
+mkdir old/emptied new/emptied
+mkdir -m 755 old/songs
+for file in tagged private half; do printf 'river' > old/$file; done
+cp -p old/{tagged,private} new
+printf 'riv' > new/half
+"$PROGRAM" --script old new > finish.sh
+sleep 0.05  # The kernel's clock moves in ticks.
+for path in old/tagged old/emptied new/half; do tag $path; done
+chmod 400 old/private
+mkdir -m 700 new/songs
+bash finish.sh 2> err && fail "the script didn't report its skipped steps"
+[[ -e old/tagged && -e old/private && -e old/emptied ]] || fail "a later tag or mode was removed"
+holds new/half riv
+[[ $(stat -c %a new/songs) == 700 ]] || fail "someone's private folder was opened up"
