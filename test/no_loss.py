@@ -89,6 +89,30 @@ def work_on(rng, top):
         path.parent.rename(path.parent.with_name(f"renamed {rng.random()}"))
 
 
+def marks(*tops):
+    """Returns the inode, mode and tags of each file and folder."""
+    return {
+        (path.stat().st_ino, path.stat().st_mode, *os.listxattr(path))
+        for top in tops
+        for path in [top, *top.rglob("*")]
+        if not path.is_symlink()
+    }
+
+
+def mark_some(rng, old, new):
+    """Sets modes and tags on both sides, makes a private folder, and returns the new marks."""
+    before = marks(old, new)
+    paths = sorted(path for path in [*old.rglob("*"), *new.rglob("*")] if not path.is_symlink())
+    for path in rng.sample(paths, min(4, len(paths))):
+        if rng.choice([False, True]):
+            path.chmod(path.stat().st_mode ^ rng.choice([0o044, 0o1000]))
+        elif path.is_file() or path.is_relative_to(old):
+            os.setxattr(path, "user.xdg.tags", b"checked")
+    if rng.choice([False, True]):
+        (new / "empty").mkdir(0o700)
+    return marks(old, new) - before
+
+
 def survey(*args):
     return subprocess.check_output([os.environ["PROGRAM"], *args]).decode()
 
@@ -151,10 +175,13 @@ for (way, rng, old, new), partial in zip(cases, partials):
         stale = survey("--script", old, new)
         for _ in range(rng.randrange(1, 8)):
             work_on(rng, rng.choice([old, new]))
+        time.sleep(0.02)  # The kernel's clock moves in ticks.
+        marked = mark_some(rng, old, new)
 
     ours, theirs = contents(old), contents(new)
     if way == "stale":
         assert run(stale, stderr=subprocess.DEVNULL).returncode in (0, 1)
+        assert marked <= marks(old, new), f"{old}: a later mode or tag was lost"
         remaining = [*contents(old).values(), *contents(new).values()]
         for name, data in ours.items():
             assert data in remaining, f"{old / name} was lost"
