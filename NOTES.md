@@ -65,5 +65,6 @@
   would pass for a copy: don't give one as the destination.
 - Owners, times, ACLs and folders' attributes needn't match for a file or folder to be removable.
   Hard links within the source become separate files when the script copies them.
-- The script checks bytes again, but not attributes. It never removes the source's top folder, and
-  exits with 1 if it skipped a step.
+- The script removes, replaces or sets the mode of a path only if it hasn't changed in any way
+  between the survey and the script's start, and it checks bytes again at each step. It never
+  removes the source's top folder, and exits with 1 if it skipped a step.

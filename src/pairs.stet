@@ -36,6 +36,15 @@ pub fn Ends.is_folder(self) -> Bool {
   }
 }
 
+pub fn Ends.node_on(self, side: Side) -> read Node? {
+  match (side, self) {
+    (:source, :source_only(node) | :folders(node, _)) => node
+    (:destination, :destination_only(node) | :folders(_, node)) => node
+    (_, :files(files)) => if side is :source { files.source } else { files.replica }
+    else => none
+  }
+}
+
 // For a file that's on one side only, a separate file on the other side that it was compared with.
 pub data Twin { path: Text, likeness: Likeness }
 

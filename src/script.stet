@@ -1,4 +1,5 @@
 // Writes the checklist as a bash script, for someone to read and then run.
+import ./pairs { Side }
 import ./quoting { for_bash }
 import ./survey { Survey }
 
@@ -15,6 +16,16 @@ pub fn write(found: Survey) -> Text {
     "",
     steps_in_bash.utf8() else panic("steps.bash is text"),
   ]
+
+  lines += time_checks(
+    found,
+    :source,
+    steps.removable.map(step => step.path) + steps.emptied_folders,
+  )
+  altered = steps.to_finish.map(step => step.path)
+    + steps.to_keep_both.filter(step => step.side is :destination).map(step => step.path)
+    + steps.modes_to_set.map(step => step.path)
+  lines += time_checks(found, :destination, altered)
 
   for path in steps.folders_to_make { lines.push("step make_folder {for_bash(path)}") }
   for partial in steps.to_finish {
@@ -47,4 +58,16 @@ pub fn write(found: Survey) -> Text {
 
   lines.push("exit $failures\n")
   lines.join("\n")
+}
+
+// Has the script note which of these paths are still as the survey saw them on that side.
+fn time_checks(found: Survey, side: Side, paths: [Text]) -> List<Text> {
+  wanted = Set.of(paths)
+  top = if side is :source { "$from" } else { "$to" }
+  found.entries.filter_map(entry => {
+    if not wanted.has(entry.pair.path) { return none }
+    micros = (try entry.pair.ends.node_on(side)).changed.micros()
+    time = "{micros / 1_000_000}.{(micros % 1_000_000).abs().zero_pad(6)}"
+    "check_time \"{top}\"/{for_bash(entry.pair.path)} {time}"
+  })
 }

@@ -13,11 +13,20 @@ are_identical() {
   fi
 }
 
-make_folder() { mkdir -m 700 -- "$to/$1"; }
+# Any change, even of a tag or a mode, moves a path's time of change. So do the steps themselves,
+# which is why all the times are checked before the first one.
+declare -A unchanged
+is_unchanged() { [[ -n ${unchanged[$1]-} ]]; }
+
+# check_time FULL_PATH TIME
+check_time() { [[ $(LC_ALL=C stat -c %.6Z -- "$1" 2> /dev/null) != "$2" ]] || unchanged[$1]=1; }
+
+make_folder() { mkdir -m 700 -- "$to/$1" && unchanged[$to/$1]=1; }
 
 # finish PATH SIZE
 finish() {
-  is_file "$from/$1" && is_file "$to/$1" && are_separate "$from/$1" "$to/$1" &&
+  is_unchanged "$to/$1" &&
+    is_file "$from/$1" && is_file "$to/$1" && are_separate "$from/$1" "$to/$1" &&
     [[ $(stat -c %s -- "$to/$1") == "$2" ]] && cmp -s -n "$2" -- "$from/$1" "$to/$1" &&
     cp -aT --remove-destination -- "$from/$1" "$to/$1"
 }
@@ -31,22 +40,24 @@ keep_both() {
 
 # keep_short PATH NEW_PATH
 keep_short() {
-  is_file "$from/$1" && is_free "$from/$2" && is_free "$to/$2" && mv -Tn -- "$to/$1" "$to/$2" &&
-    copy "$1"
+  is_unchanged "$to/$1" && is_file "$from/$1" && is_free "$from/$2" && is_free "$to/$2" &&
+    mv -Tn -- "$to/$1" "$to/$2" && copy "$1"
 }
 
 # set_mode PATH OLD NEW. With five digits, chmod also clears a folder's set-group-id bit.
 set_mode() {
-  [[ -e $to/$1 && ! -L $to/$1 ]] && (((8#$(stat -c %a -- "$to/$1") ^ 8#$2) % 8#1000 == 0)) &&
+  is_unchanged "$to/$1" && [[ $(stat -c %04a -- "$from/$1") == "$3" ]] &&
+    [[ -e $to/$1 && ! -L $to/$1 ]] && (((8#$(stat -c %a -- "$to/$1") ^ 8#$2) % 8#1000 == 0)) &&
     chmod -- "0$3" "$to/$1"
 }
 
 # remove PATH PATH_OF_COPY
 remove() {
-  are_identical "$from/$1" "$to/$2" && are_separate "$from/$1" "$to/$2" && rm -f -- "$from/$1"
+  is_unchanged "$from/$1" && are_identical "$from/$1" "$to/$2" &&
+    are_separate "$from/$1" "$to/$2" && rm -f -- "$from/$1"
 }
 
-remove_folder() { rmdir -- "$from/$1"; }
+remove_folder() { is_unchanged "$from/$1" && rmdir -- "$from/$1"; }
 
 failures=0
 step() {

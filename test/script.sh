@@ -33,7 +33,12 @@ for name in "${names[@]}"; do
   [[ $(stat -c %a "new/$name") == 750 ]] || fail "$name has the wrong mode"
 done
 
-# Work that's done between the survey and the script is kept.
+# Checking the times would stop most of what follows, and so hide whether the other checks work.
+write_script_past_time_checks() {
+  "$PROGRAM" --script old new | sed 's/^is_unchanged() .*/is_unchanged() { true; }/' > finish.sh
+}
+
+# Work that's done after the script has checked the times is kept.
 start
 for file in edited lost linked grown shortened waiting differs private; do
   printf 'river' > old/$file
@@ -42,7 +47,7 @@ cp -p old/{edited,lost,linked,private} new
 chmod 600 new/private
 printf 'riv' | tee new/grown > new/shortened
 printf 'raven' > new/differs
-"$PROGRAM" --script old new > finish.sh
+write_script_past_time_checks
 printf 'rivet' > old/edited
 rm new/lost
 ln -sf ../old/linked new/linked
@@ -63,7 +68,7 @@ holds 'new/differs (from source)' mine
 # So is everything, if the destination has become another name for the source.
 start
 printf 'river' | tee old/whole > new/whole
-"$PROGRAM" --script old new > finish.sh
+write_script_past_time_checks
 rm -r new
 ln -s old new
 bash finish.sh 2> err && fail "the script took a file for its own copy"
@@ -77,7 +82,7 @@ cp -a old/{link,private} new
 chmod 777 new/private  # This is also the mode that any link has.
 printf 'raven' > new/differs
 printf 'riv' | tee new/half > new/mirrored
-"$PROGRAM" --script old new > finish.sh
+write_script_past_time_checks
 ln -sfn there old/link
 printf 'mine' > 'old/differs (from source)'
 printf 'riv' > new/abc
@@ -98,11 +103,19 @@ holds 'old/differs (from source)' mine
 start
 printf 'river' > old/half
 printf 'riv' > new/half
-"$PROGRAM" --script old new > finish.sh
 ln new/half excerpt
+"$PROGRAM" --script old new > finish.sh
 bash finish.sh
 holds new/half river
 holds excerpt riv
+
+# Removing one name of a file doesn't pass for a change to its others.
+start
+printf 'river' > old/a
+ln old/a old/b
+cp -a old/{a,b} new
+finish_move
+[[ -z $(ls -A old) ]] || fail "a hard link was left behind"
 
 # Nothing is removed unless the copies have reached the disk.
 start
