@@ -141,3 +141,14 @@ bash finish.sh 2> err && fail "the script didn't report its skipped steps"
 [[ -e old/tagged && -e old/private && -e old/emptied ]] || fail "a later tag or mode was removed"
 holds new/half riv
 [[ $(stat -c %a new/songs) == 700 ]] || fail "someone's private folder was opened up"
+
+# A folder that has become a link since the survey isn't followed out of the trees.
+start
+mkdir old/songs new/songs
+printf 'river' | tee old/songs/whole old/songs/differs > new/songs/whole
+printf 'raven' > new/songs/differs
+"$PROGRAM" --script old new > finish.sh
+mv old/songs archive
+ln -s ../archive old/songs
+bash finish.sh 2> err && fail "the script didn't report its skipped steps"
+for file in whole differs; do holds archive/$file river; done
