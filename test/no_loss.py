@@ -2,7 +2,7 @@
 """Plays random interrupted moves and later work, finishes them, and checks that nothing is lost.
 
 Each move is finished three ways: by the script, by the printed checklist, and by a script that's
-out of date because people went on working.
+out of date because people went on working. It's also tried after a folder has become a link.
 """
 import os
 import random
@@ -113,6 +113,14 @@ def mark_some(rng, old, new):
     return marks(old, new) - before
 
 
+def link_away(rng, old, new):
+    """Moves a folder out of a tree, leaves a link in its place, and returns where it went."""
+    folder = rng.choice([old, new, *sorted(old.glob("**")), *sorted(new.glob("**"))])
+    away = folder.rename(old.parent / "away")
+    folder.symlink_to(away.resolve())
+    return away
+
+
 def survey(*args):
     return subprocess.check_output([os.environ["PROGRAM"], *args]).decode()
 
@@ -158,7 +166,7 @@ def by_hand(old, new):
     printed.follow(checked(steps, old, new), old, new)
 
 
-WAYS = ["script", "printed", "stale"]
+WAYS = ["script", "printed", "stale", "linked"]
 cases = [
     (way, random.Random(n), Path(f"{way}/{n}/old"), Path(f"{way}/{n}/new"))
     for way in WAYS
@@ -170,6 +178,14 @@ time.sleep(3)
 for (way, rng, old, new), partial in zip(cases, partials):
     for _ in range(rng.randrange(8)):
         work_on(rng, rng.choice([old, new]))
+
+    if way == "linked":
+        stale = survey("--script", old, new)
+        away = link_away(rng, old, new)
+        before = contents(away), marks(away)
+        assert run(stale, stderr=subprocess.DEVNULL).returncode in (0, 1)
+        assert (contents(away), marks(away)) == before, f"{away} was changed through a link"
+        continue
 
     if way == "stale":
         stale = survey("--script", old, new)
