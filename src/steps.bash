@@ -59,9 +59,20 @@ remove() {
 
 remove_folder() { is_unchanged "$from/$1" && rmdir -- "$from/$1"; }
 
+# Whether no folder above this path, in either tree, has become a link.
+is_direct() {
+  local path
+  for path in "$from/$1" "$to/$1"; do
+    while [[ $path == */* ]]; do
+      path=${path%/*}
+      [[ ! -L $path ]] || return
+    done
+  done
+}
+
 failures=0
 step() {
-  "$@" && return
+  is_direct "$2" && is_direct "${3-}" && "$@" && return
   printf 'not done:%s\n' "$(printf ' %q' "$@")" >&2
   failures=1
 }

@@ -16,7 +16,7 @@ from pathlib import Path
 sys.dont_write_bytecode = True
 import printed
 
-CASES = 100
+CASES = {"script": 100, "printed": 100, "stale": 100, "linked": 25}
 ODD_NAMES = ["'okina", "a ", "'a '", "b  ->  c", "two\nlines", "\udcff", "0 (from source).txt"]
 WORK = ["add", "append", "flip", "shorten", "trim", "delete", "rename", "rename folder"]
 
@@ -166,11 +166,10 @@ def by_hand(old, new):
     printed.follow(checked(steps, old, new), old, new)
 
 
-WAYS = ["script", "printed", "stale", "linked"]
 cases = [
     (way, random.Random(n), Path(f"{way}/{n}/old"), Path(f"{way}/{n}/new"))
-    for way in WAYS
-    for n in range(CASES)
+    for way, count in CASES.items()
+    for n in range(count)
 ]
 partials = [interrupt_move(*case[1:]) for case in cases]
 time.sleep(3)

@@ -74,6 +74,14 @@ ln -s old new
 bash finish.sh 2> err && fail "the script took a file for its own copy"
 holds old/whole river
 
+# Or if a copy has become another name for its source.
+start
+printf 'river' | tee old/whole > new/whole
+write_script_past_time_checks
+ln -f old/whole new/whole
+bash finish.sh 2> err && fail "the script took a hard link for a copy"
+holds old/whole river
+
 # So is work that changes a link, takes a new name, or puts a link in a file's place.
 start
 for file in differs half mirrored private; do printf 'river' > old/$file; done
