@@ -160,3 +160,11 @@ mv old/songs archive
 ln -s ../archive old/songs
 bash finish.sh 2> err && fail "the script didn't report its skipped steps"
 for file in whole differs; do holds archive/$file river; done
+
+# A copy that fails partway, as on a full disk, leaves nothing under the file's name.
+start
+head -c 300000 /dev/urandom | tee old/half > old/waiting
+head -c 1000 old/half > new/half
+"$PROGRAM" --script old new > finish.sh
+(ulimit -c 0 -f 100; bash finish.sh 2> err) && fail "the script didn't report its failed steps"
+[[ $(ls -A new) == half && $(stat -c %s new/half) == 1000 ]] || fail "it left $(ls -Al new)"
