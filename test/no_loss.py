@@ -2,11 +2,13 @@
 """Plays random interrupted moves and later work, finishes them, and checks that nothing is lost.
 
 Each move is finished three ways: by the script, by the printed checklist, and by a script that's
-out of date because people went on working. It's also tried after a folder has become a link.
+out of date because people went on working. It's also tried after a folder has become a link,
+and on a disk that takes only the start of a file.
 """
 import os
 import random
 import re
+import resource
 import shutil
 import subprocess
 import sys
@@ -16,7 +18,7 @@ from pathlib import Path
 sys.dont_write_bytecode = True
 import printed
 
-CASES = {"script": 100, "printed": 100, "stale": 100, "linked": 25}
+CASES = {"script": 100, "printed": 100, "stale": 100, "linked": 25, "full": 25}
 ODD_NAMES = ["'okina", "a ", "'a '", "b  ->  c", "two\nlines", "\udcff", "0 (from source).txt"]
 WORK = ["add", "append", "flip", "shorten", "trim", "delete", "rename", "rename folder"]
 
@@ -177,6 +179,17 @@ time.sleep(3)
 for (way, rng, old, new), partial in zip(cases, partials):
     for _ in range(rng.randrange(8)):
         work_on(rng, rng.choice([old, new]))
+
+    if way == "full":
+        whole = [*contents(old).values(), *contents(new).values()]
+        limit = (rng.randrange(60),) * 2
+        fill_disk = lambda: resource.setrlimit(resource.RLIMIT_FSIZE, limit)
+        script = "trap '' XFSZ\n" + survey("--script", old, new)
+        assert run(script, preexec_fn=fill_disk, capture_output=True).returncode in (0, 1)
+        remaining = [*contents(old).values(), *contents(new).values()]
+        assert set(remaining) <= set(whole), f"{new} has a new half-written file"
+        assert set(whole) - set(remaining) <= {partial and partial[1]}, f"{old} lost a file"
+        continue
 
     if way == "linked":
         stale = survey("--script", old, new)
