@@ -68,3 +68,5 @@
 - The script removes, replaces or sets the mode of a path only if it hasn't changed in any way
   between the survey and the script's start, and it checks bytes again at each step. It never
   removes the source's top folder, and exits with 1 if it skipped a step.
+- The script writes each copy as `.move-survey.XXXXXXXXXX`, and renames it when it's whole. Only a
+  power cut or `kill -9` leaves one behind.

@@ -23,15 +23,25 @@ check_time() { [[ $(LC_ALL=C stat -c %.6Z -- "$1" 2> /dev/null) != "$2" ]] || un
 
 make_folder() { mkdir -m 700 -- "$to/$1" && unchanged[$to/$1]=1; }
 
-# finish PATH SIZE
-finish() {
-  is_unchanged "$to/$1" &&
-    is_file "$from/$1" && is_file "$to/$1" && are_separate "$from/$1" "$to/$1" &&
-    [[ $(stat -c %s -- "$to/$1") == "$2" ]] && cmp -s -n "$2" -- "$from/$1" "$to/$1" &&
-    cp -aT --remove-destination -- "$from/$1" "$to/$1"
+# A copy gets its name only when it's whole, or the next survey would take it for someone's work.
+draft=
+write_draft() {
+  local target=$to/$1
+  draft=$(mktemp -u -- "${target%/*}/.move-survey.XXXXXXXXXX") && cp -aT -- "$from/$1" "$draft"
 }
 
-copy() { is_free "$to/$1" && cp -aTn -- "$from/$1" "$to/$1"; }
+drop_draft() { [[ -z $draft ]] || rm -rf -- "$draft"; draft=; }
+trap drop_draft EXIT
+
+# finish PATH SIZE
+finish() {
+  is_unchanged "$to/$1" && is_file "$from/$1" && write_draft "$1" &&
+    is_file "$to/$1" && are_separate "$from/$1" "$to/$1" &&
+    [[ $(stat -c %s -- "$to/$1") == "$2" ]] && cmp -s -n "$2" -- "$from/$1" "$to/$1" &&
+    mv -Tf -- "$draft" "$to/$1"
+}
+
+copy() { is_free "$to/$1" && write_draft "$1" && mv -Tn -- "$draft" "$to/$1" && is_free "$draft"; }
 
 # keep_both PATH NEW_PATH
 keep_both() {
@@ -73,6 +83,7 @@ is_direct() {
 failures=0
 step() {
   is_direct "$2" && is_direct "${3-}" && "$@" && return
+  drop_draft
   printf 'not done:%s\n' "$(printf ' %q' "$@")" >&2
   failures=1
 }

@@ -168,3 +168,7 @@ head -c 1000 old/half > new/half
 "$PROGRAM" --script old new > finish.sh
 (ulimit -c 0 -f 100; bash finish.sh 2> err) && fail "the script didn't report its failed steps"
 [[ $(ls -A new) == half && $(stat -c %s new/half) == 1000 ]] || fail "it left $(ls -Al new)"
+
+# Nor does a script that's stopped during a copy.
+bash -c 'cp() { printf riv > "$4"; kill $$; }; source finish.sh' && fail "the script wasn't stopped"
+[[ $(ls -A new) == half && $(stat -c %s new/half) == 1000 ]] || fail "it left $(ls -Al new)"
