@@ -98,3 +98,12 @@ done
 grep -q 'a new word' 'first/new/greetings/dawn (from source).txt'
 grep -q another first/new/greetings/dusk.txt
 [[ $(stat -c %a first/new/greetings/guests.txt) == 600 && ! -e first/new/plants ]]
+
+# The script asks a person all that the report asks, since it may remove what would explain that.
+chmod 600 plain/old/a.txt
+chmod 640 plain/new/a.txt
+mkfifo plain/old/$'pipe\e[2J'
+asked=$("$PROGRAM" plain/old plain/new | sed -n '/Look at these/,/^$/s/^  \[ \] //p')
+[[ $asked == *'a.txt: choose its mode (640 at the destination, 600 in the source)'* ]]
+said=$("$PROGRAM" --script plain/old plain/new | bash | sed 's/^look at this yourself: //')
+[[ $said == "$asked" ]] || fail "the script said '$said' and not '$asked'"
