@@ -215,10 +215,7 @@ fn tasks_of(found: Survey) -> List<(Text, List<Text>)> {
       "Remove these folders from the source, once they're empty.",
       steps.emptied_folders.map(path => folder_name(path)),
     ),
-    (
-      "Look at these yourself.",
-      steps.left_to_people.map(entry => "{name_of(entry)}: {question(entry)}"),
-    ),
+    ("Look at these yourself.", steps.left_to_people.map(entry => line_for_person(entry))),
   ]
 }
 
@@ -232,6 +229,8 @@ fn removal_text(removal: Removal) -> Text {
   if removal.replica_path == removal.path { return for_people(removal.path) }
   "{for_people(removal.path)}  (its copy is {for_people(removal.replica_path)})"
 }
+
+pub fn line_for_person(entry: Entry) -> Text { "{name_of(entry)}: {question(entry)}" }
 
 fn question(entry: Entry) -> Text {
   if entry.pair.ends is :blocked(obstacle) {

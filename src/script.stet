@@ -1,6 +1,7 @@
 // Writes the checklist as a bash script, for someone to read and then run.
 import ./pairs { Side }
 import ./quoting { for_bash }
+import ./report
 import ./survey { Survey }
 
 const steps_in_bash: [u8] = embed "steps.bash"
@@ -53,7 +54,7 @@ pub fn write(found: Survey) -> Text {
 
   for path in steps.emptied_folders { lines.push("step remove_folder {for_bash(path)}") }
   for entry in steps.left_to_people {
-    lines.push("printf 'look at this yourself: %q\\n' {for_bash(entry.pair.path)}")
+    lines.push("printf 'look at this yourself: %s\\n' {for_bash(report.line_for_person(entry))}")
   }
 
   lines.push("exit $failures\n")
