@@ -1,4 +1,5 @@
 // Checks what the survey infers of random moves against what really happened.
+import io
 import system { FakeDisk }
 import ./drawn_moves { Deed, Move, Work }
 import ./findings { Finding }
@@ -216,4 +217,26 @@ test "an edit to a file that's at both ends is put down to the side that made it
         (false, false) => :partial(not move.was_done([:chmod], :destination, path))
       }
   }
+}
+
+fn tag_folder(path: Path) {
+  folder = io.Folder.open_to_edit(path)
+  expect FileControl.set_attribute(folder.handle, "user.xdg.comment", "ask first") == :done
+}
+
+fn planned() -> Checklist {
+  source = End(:source, drawn_moves.top(:source))
+  destination = End(:destination, drawn_moves.top(:destination))
+  examine(Tops { source: "/old", destination: "/new" }, source, destination).steps
+}
+
+test "a source folder stays while it has a tag that its copy lacks" {
+  for path in ["old/a/b/1", "new/a/b/1"] { Fs.files[path] = [1] }
+  tag_folder("old/a/b")
+  expect planned().emptied_folders.is_empty()
+  expect planned().left_to_people.map(entry => entry.pair.path) == ["a/b"]
+  expect planned().removable.size == 1
+
+  tag_folder("new/a/b")
+  expect planned().emptied_folders == ["a/b", "a"] and planned().left_to_people.is_empty()
 }
