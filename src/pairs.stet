@@ -3,7 +3,6 @@
 import file_details
 import io
 import system { FsError }
-import unix { FileInfo }
 import ./compare { Likeness }
 import ./tree { Identity, Node, Tree }
 
@@ -80,6 +79,15 @@ pub spec fn End.cannot_read(self, path: Str) -> Bool { @tree.unreadable.has(path
 
 pub spec fn End.has_folder(self, path: Str) -> Bool {
   @tree.nodes.get(path) is some(node) and node.kind is :folder
+}
+
+// Whether the destination has, at `replica_path`, each tag that the source has at `path`.
+pub spec fn keeps_tags(source: End, path: Str, destination: End, replica_path: Str) -> Bool {
+  if source.tree.nodes.get(path) is some(original) {
+    every tag in original.tags {
+      destination.tree.nodes.get(replica_path) is some(replica) and replica.tags.has(tag)
+    }
+  }
 }
 
 // Whether `likeness` is true of these two paths' bytes, as long as neither file changed meanwhile.
@@ -296,16 +304,17 @@ pub fn compare_files(source: End, path: Str, destination: End, replica_path: Str
     fail if e.path == original.name { source.obstacle(e) } else { destination.obstacle(e) }
   }
 
-  if likeness is :identical
-      and not destination.attributes_of(replica).has_all(source.attributes_of(original)) {
-    fail Obstacle.lacks_attributes
-  }
-
-  Files {
+  files = Files {
     source: source.settled_node(path, original),
     replica: destination.settled_node(replica_path, replica),
     likeness,
   }
+
+  if likeness is :identical and not files.replica.has_tags_of(files.source) {
+    fail Obstacle.lacks_attributes
+  }
+
+  files
 }
 
 fn End.open(self, path: Str) -> io.File {
@@ -323,27 +332,6 @@ fn End.settled_node(self, path: Str, file: io.File) -> Node {
 
   if not is_settled { fail Obstacle.changing }
   node
-}
-
-// File managers keep people's tags and comments in the `user.` attributes. Returns each name with
-// its value.
-fn End.attributes_of(self, file: io.File) -> Set<(Text, List<u8>)> {
-  var found = Set<(Text, List<u8>)>()
-  names = file_details.attributes(file) catch e {
-    if e.reason is :unsupported { return found }
-    fail @obstacle(e)
-  }
-
-  for name in names
-      .map(name => system.decode_file_name(name))
-      .filter(name => name.starts_with("user.")) {
-    match FileInfo.get_attribute(file.handle, name) {
-      :ok(value) => found.add((name, value))
-      :failed(reason) => fail @obstacle(file.error(reason))
-    }
-  }
-
-  found
 }
 
 fn End.obstacle(self, error: io.Error) -> Obstacle {

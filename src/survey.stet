@@ -57,6 +57,11 @@ pub fn examine(take tops: Tops, source: End, destination: End) -> Survey {
   // Rule 5: a copy is replaced only if nobody has changed it in any way since the stop.
   claim replaces_only_untouched_copies(result)
 
+  // Nor does a folder take a tag with it when it's removed.
+  claim every path in result.steps.emptied_folders {
+    pairs.keeps_tags(source, path, destination, path)
+  }
+
   // Rule 6: what couldn't be read gets no step, and the survey says so.
   claim leaves_what_is_unreadable(result, source, destination)
   claim every path: Text {

@@ -11,6 +11,9 @@ pub type Kind = file | folder | link(target: List<u8>) | special
 // Two names with the same identity lead to the same stored bytes.
 pub data Identity { device: Int, inode: Int }
 
+// File managers keep people's tags and comments in the `user.` attributes.
+pub data Tag { name: Text, value: List<u8> }
+
 pub data Node {
   kind: Kind,
   size: Int,
@@ -20,13 +23,18 @@ pub data Node {
   modified: Moment,  // A mover can set this back, but it can't set the next two.
   changed: Moment,   // the last change to its contents, mode, owner or name
   born: Moment?,     // Some file systems don't record this.
+  tags: List<Tag> = [],
 }
 
 // Paths are relative to the top, whose own path is "". A folder comes before what it holds.
 pub data Tree { nodes: Map<Text, Node> = Map(), unreadable: Map<Text, FsError> = Map() }
 
 // Whether this is still the same file, with no change since it was scanned.
-pub fn Node.describes(self, metadata: Metadata) -> Bool { self == node_of(metadata, @kind, @born) }
+pub fn Node.describes(self, metadata: Metadata) -> Bool {
+  self == node_of(metadata, @kind, @born, @tags)
+}
+
+pub fn Node.has_tags_of(self, other: Node) -> Bool { other.tags.all(tag => @tags.has(tag)) }
 
 // Whether `path` is anywhere below `folder`.
 pub spec fn is_below(path: [u8], folder: [u8]) -> Bool {
@@ -66,7 +74,8 @@ expect holds("", "a") and holds("a", "a") and holds("a", "a/b/c") and not holds(
 // Follows no link. A failure below the top is recorded, and the scan goes on.
 pub fn scan(top: io.Folder) -> Tree {
   var tree = Tree {}
-  tree.nodes[""] = node_of(file_details.metadata_of(top), :folder, birth_of(top.handle))
+  top_tags = tags_of(top.handle) catch e { fail top.error("", e) }
+  tree.nodes[""] = node_of(file_details.metadata_of(top), :folder, birth_of(top.handle), top_tags)
   file_trees.walk_in(top, entry => {
     path = system.decode_file_name(entry.relative_path)
     match entry.event {
@@ -96,6 +105,7 @@ fn examine(entry: WalkEntry) -> Node {
         metadata,
         if metadata.kind is :file { :file } else { :folder },
         birth_of(opened.handle),
+        tags_of(opened.handle) catch e { fail opened.error(e) },
       )
     }
     :link => node_of(metadata, :link(file_trees.link_target_of(entry)), none)
@@ -103,7 +113,7 @@ fn examine(entry: WalkEntry) -> Node {
   }
 }
 
-fn node_of(metadata: Metadata, take kind: Kind, born: Moment?) -> Node {
+fn node_of(metadata: Metadata, take kind: Kind, born: Moment?, take tags: List<Tag> = []) -> Node {
   Node {
     kind,
     size: metadata.size,
@@ -113,7 +123,23 @@ fn node_of(metadata: Metadata, take kind: Kind, born: Moment?) -> Node {
     modified: metadata.modified.moment(),
     changed: metadata.changed.moment(),
     born,
+    tags,
   }
+}
+
+fn tags_of(handle: system.OpenFile) -> List<Tag> {
+  names = file_details.attributes(handle) catch e {
+    if e.reason is :unsupported { return [] }
+    fail e.reason
+  }
+
+  names
+    .map(name => system.decode_file_name(name))
+    .filter(name => name.starts_with("user."))
+    .map(name => match FileInfo.get_attribute(handle, name) {
+      :ok(value) => Tag { name, value }
+      :failed(reason) => fail reason
+    })
 }
 
 // A birth time only sharpens the guesses, so the survey goes on without one that it can't get.
