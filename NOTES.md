@@ -63,7 +63,9 @@
   `user.` attributes.
 - A copy is separate if its device and inode are. So a network or FUSE mount that mirrors the source
   would pass for a copy: don't give one as the destination.
-- Owners, times, ACLs and folders' attributes needn't match for a file or folder to be removable.
+- A source folder stays, and is listed for a person, while its copy lacks one of its `user.`
+  attributes. What it holds is still moved.
+- Owners, times and ACLs needn't match for a file or folder to be removable.
   Hard links within the source become separate files when the script copies them.
 - The script removes, replaces or sets the mode of a path only if it hasn't changed in any way
   between the survey and the script's start, and it checks bytes again at each step. It never

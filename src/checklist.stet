@@ -65,9 +65,12 @@ pub spec fn are_folders_first(entries: [Entry]) -> Bool {
   }
 }
 
-pub spec fn is_unblocked(path: Str, entries: [Entry]) -> Bool {
+pub spec fn is_bare_folder(path: Str, entries: [Entry]) -> Bool {
   any entry in entries {
-    entry.pair.path == path and entry.pair.ends is not :blocked(_)
+    entry.pair.path == path
+      and entry.pair.ends.is_folder()
+      and entry.pair.ends is not :destination_only(_)
+      and not entry.pair.ends.has_stranded_tags()
   }
 }
 
@@ -149,7 +152,7 @@ pub fn plan(entries: [Entry]) -> Checklist {
     }
   }
 
-  claim every path in result.emptied_folders { is_unblocked(path, entries) }
+  claim every path in result.emptied_folders { is_bare_folder(path, entries) }
 
   // A mode that someone set at the destination stays, and a person chooses an unclear one.
   claim every change in result.modes_to_set {
@@ -225,6 +228,7 @@ fn needs_person(entry: Entry) -> Bool {
   is_short_copy_kept = entry.finding is :partial(_) and action_for(entry) is not :finish
   is_short_copy_kept
     or entry.pair.ends is :blocked(_)
+    or entry.pair.ends.has_stranded_tags()
     or (entry.finding is :arrived(modes) | :folder(modes) and modes.needs_person())
 }
 
@@ -249,7 +253,7 @@ fn mode_change(entry: Entry, unwanted: Set<Text>) -> ModeChange? {
 // The source's folders that hold nothing once the removable files have gone, apart from the top.
 // That includes the old name of a folder that was renamed at the destination.
 fn emptied_folders(entries: [Entry]) -> List<Text> {
-  claim every path in result { is_unblocked(path, entries) }
+  claim every path in result { is_bare_folder(path, entries) }
   claim if are_folders_first(entries) { are_emptied(result, entries) }
 
   var occupied = Set<Text>(), emptied = List<Text>()
@@ -264,7 +268,7 @@ fn emptied_folders(entries: [Entry]) -> List<Text> {
     action = action_for(entry)
     may_go =
       action is :remove_if_emptied or (action is :make_folder and entry.finding is :part_of_rename)
-    if may_go and not occupied.has(entry.pair.path) {
+    if may_go and not occupied.has(entry.pair.path) and not entry.pair.ends.has_stranded_tags() {
       emptied.push(entry.pair.path)
     } else if action is not :remove and entry.pair.ends is not :destination_only(_) {
       occupied.add(parent)

@@ -35,6 +35,15 @@ pub fn Ends.is_folder(self) -> Bool {
   }
 }
 
+// Whether this is a source folder with a tag or a comment that the destination lacks.
+pub fn Ends.has_stranded_tags(self) -> Bool {
+  match self {
+    :folders(source, replica) => not replica.has_tags_of(source)
+    :source_only(node) => node.kind is :folder and not node.tags.is_empty()
+    :destination_only(_) | :files(_) | :blocked(_) => false
+  }
+}
+
 pub fn Ends.node_on(self, side: Side) -> read Node? {
   match (side, self) {
     (:source, :source_only(node) | :folders(node, _)) => node
@@ -121,6 +130,7 @@ pub spec fn is_copy(
     and is_separate(replica, source)
     and match (original.kind, replica.kind) {
       (:file, :file) => are_bytes(likeness, source, path, destination, replica_path)
+        and (likeness is not :identical or keeps_tags(source, path, destination, replica_path))
       (:link(a), :link(b)) => likeness == if a == b { Likeness.identical } else { :different }
       else => false
     }

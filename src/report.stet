@@ -245,7 +245,16 @@ fn question(entry: Entry) -> Text {
     }
   }
 
-  "choose its mode ({modes_text(entry)})"
+  var questions = List<Text>()
+  if entry.finding is :arrived(modes) | :folder(modes) and modes.needs_person() {
+    questions.push("choose its mode ({modes_text(entry)})")
+  }
+
+  if entry.pair.ends.has_stranded_tags() {
+    questions.push("copy its tags or other extended attributes, or it stays in the source")
+  }
+
+  questions.join(", and ")
 }
 
 fn obstacle_text(obstacle: Obstacle) -> Text {

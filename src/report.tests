@@ -3,6 +3,7 @@ import ./made_up {
   next_day,
 }
 import ./pairs { Pair }
+import ./tree { Node, Tag }
 
 fn reported(all: [Pair]) -> Text {
   write(survey.conclude(survey.Tops { source: "/old", destination: "/new" }, copy all))
@@ -126,4 +127,13 @@ test "a mode that may be unfinished or may be someone's is listed, and a person 
     reported([folders("", edited(folder(0, 0o700))), arrived("a", 1), arrived("b", next_day)])
   expect printed.contains("./  (700 at the destination, 755 in the source, unless someone set it)")
   expect printed.contains("[ ] ./: choose its mode") and not printed.contains("Set these modes")
+}
+
+test "a folder's tags are left to a person, who may have to choose its mode too" {
+  tagged = Node { ..folder(), tags: [Tag { name: "user.xdg.tags", value: [1] }] }
+  printed = reported([folders("", folder(0, 0o750), tagged), in_source("a", tagged)])
+  expect printed.contains(
+    "./: choose its mode (750 at the destination, 755 in the source), and copy"
+  )
+  expect printed.contains("[ ] a/: copy its tags or other extended attributes, or it stays")
 }

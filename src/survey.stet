@@ -195,6 +195,10 @@ proof fn follows_from_pairs(found: Survey, all: [Pair], source: End, destination
   claim forgets_nothing(found.steps, source, destination)
   claim writes_over_nothing(found.steps, source, destination)
   claim removes_only_emptied_folders(found.steps, source)
+  claim every path in found.steps.emptied_folders {
+    pairs.keeps_tags(source, path, destination, path)
+  }
+
   claim leaves_what_is_unreadable(found, source, destination)
   claim every path: Text {
     not (is_left(found.steps, path) and found.steps.touches(path))
