@@ -59,3 +59,16 @@ test "the last copy doesn't show that the mover copied first, even if it was ren
   ])
   expect found.move is some((_, story)) and story.method == :unknown
 }
+
+test "a duplicate isn't taken for a rename because its twin was given a mode" {
+  found = survey.conclude(survey.Tops { source: "/old", destination: "/new" }, [
+    folders("", folder(0), edited(folder(), 3)),
+    Pair { ..in_source("a"), twin: Twin { path: "b", likeness: :identical } },
+    Pair {
+      ..at_destination("b", Node { ..copied(2), mode: 0o664, changed: at(next_day) }),
+      twin: Twin { path: "a", likeness: :identical },
+    },
+    cut_off("c", 5),
+  ])
+  expect found.steps.to_copy == ["a"] and found.steps.removable.is_empty()
+}
