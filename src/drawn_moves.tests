@@ -40,7 +40,7 @@ pub fn top(side: Side) -> io.Folder {
   io.Folder.open_to_edit(if side is :source { "old" } else { "new" })
 }
 
-pub fn play(seed: Int, deed_count: Int) -> Move {
+pub fn play(seed: Int, deed_count: Int, has_duplicates: Bool = false) -> Move {
   var rng = random.new(seed)
   mover = Mover {
     removes_as_it_goes: rng.chance(0.4),
@@ -54,6 +54,7 @@ pub fn play(seed: Int, deed_count: Int) -> Move {
   io.make_folders("old")
   move.undone = [:make_folder("")] + fill(edit rng, "", 2, mover.removes_as_it_goes)
   move.undone.push(:set_mode(""))
+  if has_duplicates { duplicate_one(edit rng) }
   for _, node in tree.scan(top(:source)).nodes { move.births[node.identity.inode] = Clock.now() }
   if not mover.removes_as_it_goes {
     move.undone += move.undone.filter_map(step => match step {
@@ -161,6 +162,17 @@ fn fill(edit rng: Rng, folder: Str, levels: Int, removes: Bool) -> List<Step> {
   }
 
   steps
+}
+
+// Gives one source file the bytes and the time of another.
+fn duplicate_one(edit rng: Rng) {
+  folder = top(:source)
+  files = tree.scan(folder).nodes.filter_map((path, node) => if node.kind is :file { path } else { none })
+  if files.is_empty() { return }
+
+  (original, other) = (pick(edit rng, files), pick(edit rng, files))
+  folder.open_to_write(other).write_at(0, folder.read(original))
+  file_details.set_metadata(folder, other, modified: metadata(:source, original).modified)
 }
 
 fn metadata(side: Side, path: Str) -> unix.Metadata {

@@ -195,6 +195,14 @@ test "no round of the checklist undoes a mode that someone set at the destinatio
   }
 }
 
+test "if nobody has renamed anything, every file arrives under its own name" {
+  move = drawn_moves.play(each(0..move_count), 0, has_duplicates: true)
+  _ = move.set_every_mode(0o750)
+  found = surveyed(move)
+  expect found.steps.removable.all(removal => removal.replica_path == removal.path)
+  expect not found.entries.any(entry => entry.finding is :renamed(_))
+}
+
 test "an edit to a file that's at both ends is put down to the side that made it" {
   seed = each(0..move_count)
   move = drawn_moves.play(seed, busy)
