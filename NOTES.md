@@ -46,9 +46,10 @@
   copied afresh, and deleting the draft is left to a person.
 - Of two versions, the destination's keeps the name. The source's becomes `NAME (from source).EXT`,
   with a number if that's taken.
-- A rename is recognized if the bytes, size and time match, and just one side shows a rename since
-  the stop. If that's the destination, the source file is removable. If it's the source, the file is
-  copied under its new name, and the old copy stays.
+- A rename is recognized if the bytes, size and time match, and on just one side the file or its
+  folder has changed since the stop, along with the folder above. If that's the destination, the
+  source file is removable. If it's the source, the file is copied under its new name, and the old
+  copy stays.
 - A mode that someone set at the destination stays. If it's unclear who set one, or it would make a
   program run as a different owner, a person chooses. A mode that was set on a source folder passes
   for an unfinished one if someone then adds to the folder or takes from it.

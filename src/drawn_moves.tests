@@ -167,7 +167,8 @@ fn fill(edit rng: Rng, folder: Str, levels: Int, removes: Bool) -> List<Step> {
 // Gives one source file the bytes and the time of another.
 fn duplicate_one(edit rng: Rng) {
   folder = top(:source)
-  files = tree.scan(folder).nodes.filter_map((path, node) => if node.kind is :file { path } else { none })
+  files =
+    tree.scan(folder).nodes.filter_map((path, node) => if node.kind is :file { path } else { none })
   if files.is_empty() { return }
 
   (original, other) = (pick(edit rng, files), pick(edit rng, files))

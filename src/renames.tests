@@ -72,3 +72,19 @@ test "a duplicate isn't taken for a rename because its twin was given a mode" {
   ])
   expect found.steps.to_copy == ["a"] and found.steps.removable.is_empty()
 }
+
+test "a file isn't removed for a renamed copy if someone has given it a mode" {
+  found = survey.conclude(survey.Tops { source: "/old", destination: "/new" }, [
+    folders("", edited(folder(0))),
+    Pair {
+      ..in_source("a", Node { ..file(), mode: 0o600, changed: at(next_day) }),
+      twin: Twin { path: "b", likeness: :identical },
+    },
+    Pair {
+      ..at_destination("b", renamed(copied(2))),
+      twin: Twin { path: "a", likeness: :identical },
+    },
+    cut_off("c", 5),
+  ])
+  expect found.steps.to_copy == ["a"] and found.steps.removable.is_empty()
+}
