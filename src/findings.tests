@@ -67,3 +67,12 @@ test "a file in a folder that may have been renamed isn't surely where the mover
     at_destination("a/b/c", copied(5)),
   ]) == :moved(false)
 }
+
+test "a date in the future isn't an edit" {
+  ahead = at(1000 * next_day)
+  expect found([in_source("a", Node { ..file(), modified: ahead })]) == :waiting(true)
+  expect found([
+    folders("a", folder(1), edited(folder(), 6)),
+    at_destination("a/b", Node { ..copied(5), modified: ahead }),
+  ]) == :moved(true)
+}
