@@ -153,7 +153,7 @@ fn fill(edit rng: Rng, folder: Str, levels: Int, removes: Bool) -> List<Step> {
       steps.push(:set_mode(path))
     } else {
       top(:source).open_to_write(path).add(rng.bytes(file_size))
-      modified = FileTime.from_seconds(rng.below(1_000_000_000))
+      modified = FileTime.from_seconds(rng.below(3_000_000_000))  // 1970 to 2065
       file_details.set_metadata(top(:source), path, modified: modified)
       steps.push(:copy_file(path))
     }

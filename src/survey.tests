@@ -4,6 +4,7 @@ import system { FakeDisk }
 import ./drawn_moves { Deed, Move, Work }
 import ./findings { Finding }
 import ./pairs { End, Files }
+import ./report
 import ./story { Method }
 import ./tree { Node }
 import ./twins
@@ -112,6 +113,13 @@ test "the method and the stage of a move that nobody has touched since" {
       expect told.stage == :removing(tree.parent(path) else panic("the top stays"))
     }
   }
+}
+
+test "nothing is said to have changed if nobody has touched it" {
+  move = drawn_moves.play(each(0..move_count), 0)
+  if not does_last_show(move) { return }
+
+  expect not report.write(surveyed(move)).contains("WHAT HAS CHANGED")
 }
 
 test "the method that a mover appears to have had is the one that it had" {
