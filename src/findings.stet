@@ -42,13 +42,18 @@ pub spec fn are_partials_beginnings(entries: [Entry]) -> Bool {
   }
 }
 
+// A write sets both times, so a date that's after the last change isn't one.
+spec fn was_written_after(node: Node, time: Moment) -> Bool {
+  time < node.modified <= node.changed + 2s
+}
+
 // What people have done to a file at both ends since the stop isn't put down to the mover.
 pub spec fn respect_later_work(entries: [Entry], times: Timeline) -> Bool {
   every entry in entries {
     if entry.pair.ends is :files(files) and files.replica.kind is :file {
       since = times.stop + 2s
       match entry.finding {
-        :partial(_) => files.replica.modified <= since
+        :partial(_) => not was_written_after(files.replica, since)
           and (files.source.modified <= since or files.source.changed <= since)
         :arrived(:unfinished | :changed_in_source) => files.replica.changed <= since
         else => true
@@ -127,7 +132,7 @@ fn judge_files(path: Str, files: Files, move: Timeline?) -> Finding {
   // Shortening a file is work too.
   claim if move is some(times)
       and files.replica.kind is :file
-      and files.replica.modified > times.stop + 2s {
+      and was_written_after(files.replica, times.stop + 2s) {
     result is not :partial(_)
   }
 

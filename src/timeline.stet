@@ -25,7 +25,7 @@ pub fn Timeline.is_since(self, time: Moment) -> Bool { is_clearly_after(time, @s
 // Whether someone has made this since the stop, or for a file, written to it.
 pub fn Timeline.is_fresh(self, node: Node) -> Bool {
   (node.born is some(born) and @is_since(born))
-    or (node.kind is not :folder and @is_since(node.modified))
+    or (node.kind is not :folder and @is_since(node.modified) and not is_postdated(node))
 }
 
 // Whether this arrived during the move, and hasn't been written to since.
@@ -40,14 +40,19 @@ pub fn Timeline.is_movers_alone(self, replica: Node) -> Bool {
 
 // Whether its last change came after the stop and wasn't a write, as a new mode or name isn't.
 pub fn Timeline.was_set_since(self, node: Node) -> Bool {
-  @is_since(node.changed) and is_clearly_after(node.changed, node.modified)
+  @is_since(node.changed) and (is_clearly_after(node.changed, node.modified) or is_postdated(node))
 }
 
 // With no birth time, the last change is the best that we have.
 pub fn arrival_of(node: Node) -> Moment { node.born else node.changed }
 
-// Whether it claims to be older than it is, as a finished copy does that kept its source's time.
-pub fn is_backdated(node: Node) -> Bool { is_clearly_after(arrival_of(node), node.modified) }
+// A write sets both times, so a date that's after the last change comes from a wrong clock.
+fn is_postdated(node: Node) -> Bool { is_clearly_after(node.modified, node.changed) }
+
+// Whether its time comes from elsewhere, as that of a finished copy does if the mover kept it.
+pub fn is_redated(node: Node) -> Bool {
+  is_clearly_after(arrival_of(node), node.modified) or is_postdated(node)
+}
 
 // How much something at the destination looks like a mover's work. Only a `strong` sign has a
 // counterpart in the source. A `weak` one might have been unpacked or copied from anywhere.
@@ -83,11 +88,11 @@ fn arrival_in(pair: Pair) -> Arrival? {
     :source_only(_) | :blocked(_) => return none
     :destination_only(replica) if pair.is_short_copy() => (replica, Sign.strong)
     :destination_only(replica) =>
-      (replica, if is_backdated(replica) { Sign.weak } else { Sign.absent })
+      (replica, if is_redated(replica) { Sign.weak } else { Sign.absent })
     // People often make the top folder themselves.
     :folders(_, replica) => (replica, if pair.path.is_empty() { Sign.absent } else { Sign.strong })
     :files(files) => {
-      is_copy = files.likeness is not :different or is_backdated(files.replica)
+      is_copy = files.likeness is not :different or is_redated(files.replica)
       (files.replica, if is_copy { Sign.strong } else { Sign.absent })
     }
   }
@@ -179,7 +184,9 @@ fn Arrival.latest_end(self) -> Moment {
 fn Arrival.finished_at(self) -> Moment { @during_copy(@node.changed) }
 
 // Only a write or a birth dates the stop. Any other change may be a mode that a person set.
-fn Arrival.last_write(self) -> Moment { @during_copy(min(@node.modified, @node.changed)) }
+fn Arrival.last_write(self) -> Moment {
+  if is_postdated(@node) { @at } else { @during_copy(@node.modified) }
+}
 
 // Returns `time` if the mover could still have been copying this then, and otherwise its arrival.
 // A copy that was cut off may have stalled first, though not over a few bytes.
