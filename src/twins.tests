@@ -48,3 +48,12 @@ test "a draft has a temporary name, and matches the beginning" {
 }
 
 expect final_path("a.wav") is none and final_path(".a.wav.bak") is none
+
+test "a half-written copy is found in a folder that has been renamed" {
+  for (path, text) in [("old/songs/river", "river"), ("new/tunes/river", "riv")] {
+    Fs.files[path] = copy text.bytes
+  }
+
+  expect twins_among([("old/songs/dawn", "dawn"), ("new/tunes/dawn", "dawn")])
+    == ["songs/dawn tunes/dawn", "songs/river tunes/river"]
+}
