@@ -89,6 +89,11 @@ pub fn Move.set_every_mode(self, mode: Int) -> List<Text> {
   paths
 }
 
+pub fn Move.rename(self, side: Side, path: Str, new_path: Str) {
+  _ = tasks.sleep(3m)
+  top(side).rename(path, new_path)
+}
+
 // Someone takes the checklist's steps, an hour later.
 pub fn Move.follow(edit self, steps: Checklist) {
   _ = tasks.sleep(1h)

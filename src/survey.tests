@@ -3,7 +3,7 @@ import io
 import system { FakeDisk }
 import ./drawn_moves { Deed, Move, Work }
 import ./findings { Finding }
-import ./pairs { End, Files }
+import ./pairs { End, Files, Side }
 import ./report
 import ./story { Method }
 import ./tree { Node }
@@ -157,6 +157,20 @@ test "the stop and the partial file are the real ones" {
   partials = found.paths_found(:partial(true)) + found.paths_found(:partial(false))
   expect partials.all(path => path == move.partial?.0)
   if has_untouched_partial(move) { expect partials.size == 1 }
+}
+
+test "the partial file is still found if a folder above it is seen to be renamed" {
+  move = drawn_moves.play(each(0..move_count), 0)
+  (path, _) = move.partial else return
+  (folder, some(rest)) = path.cut('/') else return
+  side = each(Side.all)
+  move.rename(side, folder, "renamed")
+
+  found = surveyed(move)
+  partials = found.paths_found(:partial(true))
+  real: Text = if side is :destination { "renamed/{rest}" } else { path }
+  expect partials.all(partial => partial == real)
+  if not found.paths_found(:renamed(side)).is_empty() { expect partials == [real] }
 }
 
 test "only the mover's own half-written copy is replaced, whatever people have done" {
