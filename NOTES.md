@@ -42,8 +42,9 @@
 - A partial file is overwritten only if it hasn't changed in any way since the stop, and the
   destination's top folder was born in the same run of copies. Otherwise it may be someone's work,
   so it's kept as `NAME (short copy).EXT`, and the source's takes its name.
-- A partial file may be named `.NAME.XXXXXX`, `NAME.part` or `NAME.partial`. The source is then
-  copied afresh, and deleting the draft is left to a person.
+- A partial file may be named `.NAME.XXXXXX`, `NAME.part` or `NAME.partial`, or be in a folder that
+  its other files show to be renamed. The source is then copied afresh under its own path, and
+  deleting the draft is left to a person.
 - Of two versions, the destination's keeps the name. The source's becomes `NAME (from source).EXT`,
   with a number if that's taken.
 - A rename is recognized if the bytes, size and time match, and on just one side the file or its

@@ -2,6 +2,7 @@
 // the bytes decide.
 import ./compare { Likeness }
 import ./pairs { End, Pair, Side, Twin }
+import ./timeline
 import ./tree
 
 // The pairs are as they were, apart from twins that are on one side only, and from files that
@@ -39,11 +40,18 @@ pub fn find(edit all: [Pair], source: End, destination: End) {
     pair.twin == (old all)[at].twin or pair.is_twin_true(source, destination)
   }
 
-  join(edit all, drafts(all), :beginning, source, destination)
+  // Some movers write under a temporary name, and rename the file when it's whole.
+  drafts = beginnings(all, pair => final_path(pair.path))
+  join(edit all, drafts, :beginning, source, destination)
 
   // A renamed folder's files keep their names, which tell apart those of one size and time.
   join(edit all, look_alikes(all, by_name: true), :identical, source, destination)
   join(edit all, look_alikes(all, by_name: false), :identical, source, destination)
+
+  // The mover may have been cut off in such a folder.
+  renamed = renamed_folders(all)
+  cut_off = beginnings(all, pair => path_in_source(pair, renamed))
+  join(edit all, cut_off, :beginning, source, destination)
 }
 
 fn join(
@@ -82,21 +90,24 @@ fn join(
   }
 }
 
-// Some movers write under a temporary name, and rename the file when it's whole.
-fn drafts(all: [Pair]) -> List<(Size, Size)> {
+// Proposes each lone file at the destination as the beginning of the one at its `original_path`.
+fn beginnings(all: [Pair], original_path: fn(Pair) -> Text?) -> List<(Size, Size)> {
   claim are_lone_files(result, all)
 
   var waiting = Map<Text, Size>(), found = List<(Size, Size)>()
   for at, pair in all {
     invariant every _, ours in waiting { is_lone_file(:source, ours, all) }
 
-    if pair.ends is :source_only(node) and node.kind is :file { waiting[pair.path] = at }
+    if pair.ends is :source_only(node) and node.kind is :file and pair.twin is none {
+      waiting[pair.path] = at
+    }
   }
 
   for at, pair in all {
     if pair.ends is :destination_only(node)
         and node.kind is :file
-        and final_path(pair.path) is some(path)
+        and pair.twin is none
+        and original_path(pair) is some(path)
         and waiting.get(path) is some(original) {
       found.push((original, at))
     }
@@ -112,6 +123,35 @@ fn final_path(draft: Str) -> Text? {
   name = tree.name(draft)
   (final_name, some(letters)) = (try name.strip_prefix(".")).cut_last('.') else return none
   if letters.size == 6 { "{draft.trim_suffix(name)}{final_name}" } else { none }
+}
+
+// Maps each destination folder to the source's other name for it, going by the twins below them.
+fn renamed_folders(all: [Pair]) -> Map<Text, Text> {
+  var folders = Map<Text, Text>()
+  for pair in all {
+    (:source_only(_), some(twin)) = (pair.ends, pair.twin) else continue
+    var ours = pair.path[..], theirs = twin.path[..]
+    while tree.name(ours) == tree.name(theirs)
+        and (ours.cut_last('/'), theirs.cut_last('/'))
+          is ((our_folder, some(_)), (their_folder, some(_))) {
+      (ours, theirs) = (our_folder, their_folder)
+      folders[theirs] = ours
+    }
+  }
+
+  folders
+}
+
+// A copy that has been given its source's time was finished, so this returns none for one.
+fn path_in_source(pair: Pair, renamed: Map<Text, Text>) -> Text? {
+  if timeline.is_redated(try pair.ends.node_on(:destination)) { return none }
+
+  path = final_path(pair.path) else pair.path
+  var folder = path[..]
+  loop {
+    folder = try tree.parent(folder)
+    if renamed.get(folder) is some(ours) { return "{ours}{path.trim_prefix(folder)}" }
+  }
 }
 
 data Group { in_source: List<Size> = [], at_destination: List<Size> = [] }
