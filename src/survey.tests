@@ -270,3 +270,11 @@ test "a source folder stays while it has a tag that its copy lacks" {
   tag_folder("new/a/b")
   expect planned().emptied_folders == ["a/b", "a"] and planned().left_to_people.is_empty()
 }
+
+test "on a disk that ignores case, a file isn't copied over one that's spelled differently" {
+  Fs.ignores_case = true
+  Fs.files["old/notes.txt"] = [1]
+  Fs.files["new/Notes.txt"] = [2]
+  expect planned().to_copy.is_empty()
+  expect planned().left_to_people.map(entry => entry.pair.path) == ["notes.txt"]
+}
