@@ -278,3 +278,21 @@ test "on a disk that ignores case, a file isn't copied over one that's spelled d
   expect planned().to_copy.is_empty()
   expect planned().left_to_people.map(entry => entry.pair.path) == ["notes.txt"]
 }
+
+test "each name that a step writes to is free on the disk itself" {
+  Fs.ignores_case = each(true, false)
+  paths: List<Text> = ["a", "A", "a/b", "a/B", "A/b"]
+  Fs.files["old/{each(paths)}"] = [1]
+  Fs.files["new/{each(paths)}"] = [2]
+  steps = planned()
+  for path in steps.folders_to_make
+      + steps.to_copy
+      + steps.to_keep_both.map(step => step.new_path) {
+    expect not drawn_moves.top(:destination).exists(path)
+  }
+
+  // So it isn't met by leaving everything alone.
+  if not Fs.ignores_case {
+    expect steps.left_to_people.all(entry => entry.pair.ends == :blocked(:kinds_differ))
+  }
+}
