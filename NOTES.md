@@ -60,9 +60,9 @@
 - The report quotes a name as bash would if it could be misread, as one with two spaces could.
 - Links are never followed, apart from the two arguments, and are compared by their targets.
 - These are left to a person, with all that's below them: a path of a different kind at each end; a
-  pipe, socket or device in the source; a copy that's a hard link or a mount of anything in the
-  source; a file at both ends that's open for writing; and a file whose copy lacks one of its
-  `user.` attributes.
+  name that the destination has in another spelling, on a disk that ignores case; a pipe, socket or
+  device in the source; a copy that's a hard link or a mount of anything in the source; a file at
+  both ends that's open for writing; and a file whose copy lacks one of its `user.` attributes.
 - A copy is separate if its device and inode are. So a network or FUSE mount that mirrors the source
   would pass for a copy: don't give one as the destination.
 - A source folder stays, and is listed for a person, while its copy lacks one of its `user.`

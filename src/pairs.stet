@@ -16,6 +16,7 @@ pub type Obstacle =
   | unreadable(Side, FsError)
   | shared_storage  // The destination's name leads to something that's in the source.
   | kinds_differ
+  | name_in_use       // The destination answers to the name, though its listing lacks it.
   | lacks_attributes  // The bytes match, but only the source has some tag or comment.
   | special
   | changing
@@ -273,6 +274,7 @@ fn ends_at(path: Str, source: End, destination: End) -> Ends {
     (none, none) => panic("every path came from one of the trees")
     (none, some(replica)) => :destination_only(replica)
     (some(original), _) if original.kind is :special => fail Obstacle.special
+    (some(_), none) if destination.answers_to(path) => fail Obstacle.name_in_use
     (some(original), none) => :source_only(original)
     (_, some(replica)) if source.identities.has(replica.identity) => fail Obstacle.shared_storage
     (some(original), some(replica)) => match (original.kind, replica.kind) {
@@ -325,6 +327,11 @@ pub fn compare_files(source: End, path: Str, destination: End, replica_path: Str
   }
 
   files
+}
+
+// A disk that ignores case answers to spellings that it doesn't list.
+fn End.answers_to(self, path: Str) -> Bool {
+  @top.exists(path) catch e { fail @obstacle(e) }
 }
 
 fn End.open(self, path: Str) -> io.File {

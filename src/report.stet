@@ -263,6 +263,7 @@ fn obstacle_text(obstacle: Obstacle) -> Text {
     :shared_storage =>
       "the destination's is no separate copy, but a hard link or a mount of the source's"
     :kinds_differ => "it's a different kind of thing at each end, such as a file and a folder"
+    :name_in_use => "its name is in use at the destination, perhaps with other capitals"
     :lacks_attributes => "the source's has tags or other extended attributes that its copy lacks"
     :special => "it's a pipe, a socket or a device"
     :changing => "it's open for writing, or it changed during the survey"
