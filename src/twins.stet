@@ -131,10 +131,8 @@ fn renamed_folders(all: [Pair]) -> Map<Text, Text> {
   for pair in all {
     (:source_only(_), some(twin)) = (pair.ends, pair.twin) else continue
     var ours = pair.path[..], theirs = twin.path[..]
-    while tree.name(ours) == tree.name(theirs)
-        and (ours.cut_last('/'), theirs.cut_last('/'))
-          is ((our_folder, some(_)), (their_folder, some(_))) {
-      (ours, theirs) = (our_folder, their_folder)
+    while ours.has('/') and theirs.has('/') and tree.name(ours) == tree.name(theirs) {
+      (ours, theirs) = (ours.cut_last('/').0, theirs.cut_last('/').0)
       folders[theirs] = ours
     }
   }
