@@ -9,7 +9,18 @@
 - **Is every short copy that matches the beginning partial?** We say no, since shortening a file is
   work too. If the times show that someone shortened it, or added to its source, both are kept.
   That includes the last copy. So one that really was half written keeps its name once someone has
-  added to its source, and is listed only as edited in the source.
+  added to its source, and is listed only as edited in the source. A copy that a power cut left with
+  zeros at its end keeps its name too, and is listed as different.
+- **Should the checklist set the mode of a folder that people have added to?** It does if the mover
+  was filling the folder, and the mode is 700, 755 or 775. But if someone made it private and then
+  added a file, the times are the same, and it's opened up. The alternative is always to ask.
+- **Is a source file removable for a copy under another name?** We say yes, if that copy seems to
+  be renamed. But a duplicate that the mover had moved looks the same after a `chmod -R` and a new
+  file beside or above it, and then only one of the two names arrives. The alternative is always to
+  copy, which repeats every renamed folder.
+- **Should owners and ACLs be carried over?** They aren't compared. The script's copies keep them
+  where they can, but a folder that it makes belongs to whoever runs it, so under `sudo` people may
+  be shut out of their own folders. The alternative is a step that sets owners.
 
 ## Rules that must always hold
 1. A source file is called removable only when a separate destination copy matches every byte.
@@ -33,8 +44,10 @@
   so the mover then only "may have".
 - Copies that people make later look like a second move, and so does a file that they shorten and
   save anew. Those may be taken for the move if there are several, or if nothing that the mover made
-  is still at both ends. Deleting a slow mover's copies can leave a gap that splits its run.
+  is still at both ends. The method, the stop and the modes are then judged from those copies.
+  Deleting a slow mover's copies can leave a gap that splits its run.
 - A change counts as later work if it's more than two seconds after the stop. Times are in UTC.
+- A file's date that's later than its last change comes from a wrong clock, and isn't an edit.
 - The mover "appears to have" done something if the evidence is direct, and "may have" if people's
   deletions or renames could also explain it. One that has removed nothing yet looks as if it
   copies first.
@@ -67,8 +80,8 @@
   would pass for a copy: don't give one as the destination.
 - A source folder stays, and is listed for a person, while its copy lacks one of its `user.`
   attributes. What it holds is still moved.
-- Owners, times and ACLs needn't match for a file or folder to be removable.
-  Hard links within the source become separate files when the script copies them.
+- Owners, times and ACLs needn't match for a file or folder to be removable. Hard links within the
+  source become separate files when the script copies them.
 - The script removes, replaces or sets the mode of a path only if it hasn't changed in any way
   between the survey and the script's start, and it checks bytes again at each step. It never
   removes the source's top folder, and exits with 1 if it skipped a step.

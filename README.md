@@ -17,8 +17,8 @@ like this:
     It seems to have stopped while copying.
     The last it's seen to write is songs/river.wav, at 2027-01-15T08:00:09.000Z.
 
-With `--script`, it prints the checklist as a bash script, which needs GNU coreutils and `cmp`. Each
-step checks again before it acts, and says so if it's skipped.
+With `--script`, it prints the checklist as a script, which needs bash 4, GNU coreutils and `cmp`.
+Each step checks again before it acts, and says so if it's skipped.
 
     move-survey --script old/lessons new/lessons > finish.sh
     bash finish.sh
@@ -43,20 +43,22 @@ change during the survey.
 
 - A file is removable only if the destination has a copy that matches every byte, or for a link, the
   same target. That copy doesn't have the device and inode of anything listed in the source, and no
-  step replaces it.
+  step replaces or renames it.
+- A file or a folder is removed only if its copy has each of its tags, the `user.` attributes.
 - A copy is called partial, or is replaced, only if it's shorter than its source and matches as far
   as it goes.
-- Every other file in the source is copied, is kept as a second version, or is listed as left alone,
-  itself or with its folder. Every folder in the source is at the destination already, is made
-  there, is removed as empty, or is left alone.
-- Copies and new folders go only to names that the destination lacks. A second version's name is
-  free in both trees, and is given just once.
+- Every other file in the source is copied, is kept as one of two versions, or is listed as left
+  alone, itself or with its folder. Every folder in the source is at the destination already, is
+  made there, is removed as empty, or is left alone.
+- Copies and new folders go only to names that the destination's listing lacks. A second version's
+  name is in neither listing, and is given just once.
 - A folder is removed only after all that it holds.
 - A path that couldn't be listed is left alone, and makes the survey incomplete unless its whole
   folder is left alone anyway. No step is at or below a path that's left alone.
-- A copy at its source's path is never called partial if it or its source was written more than two
-  seconds after the inferred stop. A whole copy that was changed in any way after that is never
-  judged to need its source's mode.
+- A copy at its source's path is never called partial if the times show that it or its source was
+  written more than two seconds after the inferred stop. A file at the destination that was changed
+  in any way after that is never replaced, or judged to need its source's mode. That the inferred
+  stop is the real one is only tested, and so is keeping a mode that someone gave to a folder.
 
 It's also proved of the planning alone that a mode at the destination is replaced only if it was
 judged unfinished or changed in the source, and that an unclear one is listed for a person.
@@ -65,17 +67,19 @@ The proofs stop at the list of steps. They take the listings as true, and would 
 left everything alone. That each listed path's folder is listed too is checked at run time.
 
 ## What's only tested
-- Listing the trees, noticing a file that changes or is open, comparing tags, and reporting a read
-  that fails during a comparison. One test fails the disk at each call in turn.
+- Listing the trees and their tags, noticing a file that changes or is open or a name that differs
+  only in case, and reporting a read that fails during a comparison. One test fails the disk at each
+  call in turn.
 - That no more is left alone than has to be, so that two rounds finish a move.
 - All that's inferred from times: the mover's method, the stop, which short copies are partial,
   unfinished modes, who changed what, and renames. src/survey.tests plays 1,000 random moves on a
   fake disk, and compares the method, the stop, the partial file, the unfinished folders and the
   edits with what really happened. It leaves out the cases that NOTES.md says the times can't
-  settle. Recognizing renames, and disks with no birth times, are checked only by examples.
+  settle, except in checking which file is replaced. Other drawn tests date moves of large files,
+  and follow the checklist for three rounds, with and without birth times.
 - The printed checklist and the script, including the script's own checks and the exit codes.
 
 The scripts in test/ kill real movers partway. They also finish 100 random moves by the script and
-by the printed checklist, and run a script that later work has put out of date, to see that nothing
-is lost. Half a million small files at each end took 13 seconds and about 500 MB. NOTES.md has the
-smaller rules, and the limits of the inference.
+by the printed checklist. To see that nothing is lost, they run scripts that later work has put out
+of date, and scripts whose copies fail partway. Half a million small files at each end took about 16
+seconds and 570 MB. NOTES.md has the smaller rules, and the limits of the inference.
