@@ -96,3 +96,17 @@ test "with no birth times, a mode that was set on everything isn't taken for the
   expect planned([files("a", :identical, private), files("b", :identical, private)]).modes_to_set
     .is_empty()
 }
+
+test "a folder that someone made private, and then added to, isn't opened up" {
+  steps = planned([
+    folders("sacred", edited(folder(1, 0o700), 200)),
+    arrived("sacred/1", 2),
+    arrived("sacred/2", 3),
+    in_source("sacred/3"),
+    in_source("sacred/4"),
+    at_destination("sacred/new.txt", file(200)),
+  ])
+  expect steps.modes_to_set.is_empty()
+  expect steps.left_to_people.map(entry => (entry.pair.path, entry.finding))
+    == [("sacred", :folder(:perhaps_unfinished))]
+}
