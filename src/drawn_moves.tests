@@ -94,6 +94,37 @@ pub fn Move.rename(self, side: Side, path: Str, new_path: Str) {
   top(side).rename(path, new_path)
 }
 
+// Someone makes a private folder in place of one that hasn't arrived, and copies its files by hand.
+pub fn Move.make_private_folder(edit self) {
+  _ = tasks.sleep(3m)
+  (from, to) = (top(:source), top(:destination))
+  nodes = tree.scan(from).nodes
+  folder = nodes.keys().first_where(path => nodes[path].kind is :folder and not to.exists(path))
+    else return
+  to.make_folders(folder)
+  file_details.set_metadata(to, folder, mode: 0o700)
+  for path, node in nodes {
+    if node.kind is :file and tree.parent(path) == folder {
+      to.open_to_write(path).add(from.read(path))
+    }
+  }
+
+  @note_births()
+}
+
+// The paths at the destination that have really changed since the mover stopped.
+pub fn Move.changed_paths(self) -> List<Text> {
+  tree.scan(top(:destination)).nodes.filter_map((path, node) => {
+    if node.changed > @stop + 2m { path } else { none }
+  })
+}
+
+// Whether the destination still has a file that the mover made, under any name.
+pub fn Move.has_left_a_file(self) -> Bool {
+  tree.scan(top(:destination)).nodes
+    .any((_, node) => { node.kind is :file and @births[node.identity.inode] <= @stop })
+}
+
 // Someone takes the checklist's steps, an hour later.
 pub fn Move.follow(edit self, steps: Checklist) {
   _ = tasks.sleep(1h)

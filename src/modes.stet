@@ -21,14 +21,9 @@ const working_modes = [0o700, 0o755, 0o775]
 const set_id_bits = 0o6000
 
 pub fn judge(path: Str, source: Node, replica: Node, move: Timeline?) -> Modes {
-  // A file that has changed since the stop may have been made private on purpose.
-  claim if move is some(times) and replica.kind is :file and replica.changed > times.stop + 2s {
-    result is not :unfinished | :changed_in_source
-  }
-
-  // So may a folder, once the checklist's own copies can have hidden that.
-  claim if move is some(times) and times.was_resumed and replica.changed > times.stop + 2s {
-    not result.follows_source()
+  // What has changed in any way since the stop may have been made private on purpose.
+  claim if result is :unfinished | :changed_in_source {
+    move is some(times) and replica.changed <= times.stop + 2s
   }
 
   // With no birth time, a new mode looks like an arrival.

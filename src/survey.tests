@@ -217,6 +217,22 @@ test "no round of the checklist undoes a mode that someone set at the destinatio
   }
 }
 
+test "no round of the checklist sets the mode of a folder that someone has changed" {
+  seed = each(0..300)
+  var move = drawn_moves.play(seed, seed % (2 * busy))
+  if each(false, true) { move.make_private_folder() }
+
+  // NOTES.md: if no file of the mover's is left, people's copies can't be told from the move.
+  if not move.has_left_a_file() { return }
+
+  folders = move.changed_paths().filter(path => Fs.is_folder("new/{path}".trim_suffix("/")))
+  for _ in 0..3 {
+    steps = surveyed(move).steps
+    expect not steps.modes_to_set.any(change => folders.has(change.path))
+    move.follow(steps)
+  }
+}
+
 test "if nobody has renamed anything, every file arrives under its own name" {
   move = drawn_moves.play(each(0..move_count), 0, has_duplicates: true)
   _ = move.set_every_mode(0o750)
