@@ -11,9 +11,6 @@
   That includes the last copy. So one that really was half written keeps its name once someone has
   added to its source, and is listed only as edited in the source. A copy that a power cut left with
   zeros at its end keeps its name too, and is listed as different.
-- **Should the checklist set the mode of a folder that people have added to?** It does if the mover
-  was filling the folder, and the mode is 700, 755 or 775. But if someone made it private and then
-  added a file, the times are the same, and it's opened up. The alternative is always to ask.
 - **Is a source file removable for a copy under another name?** We say yes, if that copy seems to
   be renamed. But a duplicate that the mover had moved looks the same after a `chmod -R` and a new
   file beside or above it, and then only one of the two names arrives. The alternative is always to
@@ -30,6 +27,7 @@
 5. Following the checklist loses nobody's work, even work done between the survey and the script.
 6. What couldn't be read is never taken to be missing or to match, and the survey says so.
 7. A guess about what happened is worded as a guess, and never makes a file removable by itself.
+8. No step sets the mode of a destination folder that someone has changed since the stop.
 
 ## Other rules
 - The move is dated by birth times at the destination, or by change times on a disk that has none.
@@ -67,8 +65,11 @@
 - A mode that someone set at the destination stays. If it's unclear who set one, or it would make a
   program run as a different owner, a person chooses. A mode that was set on a source folder passes
   for an unfinished one if someone then adds to the folder or takes from it.
-- A person also chooses a mode that seems unfinished if the disk has no birth times, or if its
-  folder has changed and more has been copied to the destination since the stop, as in round two.
+- A mode that seems unfinished is listed with "unless someone set it", and a person chooses, if its
+  folder has changed in any way since the stop, or if the disk has no birth times. So is a folder's
+  if the move may be people's later copying: the destination's top is older than the move, and so is
+  a file in it, or a folder that the source has too. If nothing like that is left of the real move,
+  people's copies can't be told from it.
 - A file that fails to read while it's compared with a draft or a renamed copy is unreadable too.
 - The report quotes a name as bash would if it could be misread, as one with two spaces could.
 - Links are never followed, apart from the two arguments, and are compared by their targets.

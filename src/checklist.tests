@@ -91,6 +91,16 @@ test "the second round doesn't undo a folder's mode that the first round left" {
   expect steps.modes_to_set.is_empty()
 }
 
+test "a private folder that someone made and copied into isn't taken for the mover's" {
+  steps = planned([
+    at_destination("moved", file(1)),
+    folders("sacred", folder(next_day, 0o700)),
+    arrived("sacred/1", next_day),
+  ])
+  expect steps.modes_to_set.is_empty()
+  expect steps.left_to_people.map(entry => entry.pair.path) == ["sacred"]
+}
+
 test "with no birth times, a mode that was set on everything isn't taken for the mover's" {
   private = Node { ..copied(next_day), mode: 0o600, born: none }
   expect planned([files("a", :identical, private), files("b", :identical, private)]).modes_to_set

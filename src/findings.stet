@@ -24,11 +24,12 @@ pub type Finding =
 
 pub data Entry { pair: Pair, finding: Finding }
 
-// A guess may relabel a path, but changes no fact, and calls nothing else partial or arrived.
+// A guess may relabel a path, but changes no fact, and judges no copy or mode anew.
 pub spec fn are_relabeled(after: [Entry], before: [Entry]) -> Bool {
   after.size == before.size and every at, entry in after {
     entry.pair == before[at].pair
-      and (entry.finding is not :partial(_) | :arrived(_) or entry.finding == before[at].finding)
+      and (entry.finding is not :partial(_) | :arrived(_) | :folder(_)
+        or entry.finding == before[at].finding)
   }
 }
 
@@ -70,11 +71,25 @@ pub spec fn are_untouched_partials(entries: [Entry], move: Timeline?) -> Bool {
   }
 }
 
+// Whether each mode that's to follow its source's is on a path that's unchanged since the stop.
+pub spec fn are_untouched_modes(entries: [Entry], move: Timeline?) -> Bool {
+  every entry in entries {
+    match (entry.pair.ends, entry.finding) {
+      (:folders(_, replica), :folder(:unfinished | :changed_in_source)) =>
+        move is some(times) and replica.changed <= times.stop + 2s
+      (:files(files), :arrived(:unfinished | :changed_in_source)) =>
+        move is some(times) and files.replica.changed <= times.stop + 2s
+      else => true
+    }
+  }
+}
+
 pub fn explain(take all: List<Pair>, move: Timeline?) -> List<Entry> {
   claim result.size == (old all).size
   claim every at, entry in result { entry.pair == (old all)[at] }
   claim are_partials_beginnings(result)
   claim are_untouched_partials(result, move)
+  claim are_untouched_modes(result, move)
   claim if move is some(times) { respect_later_work(result, times) }
 
   var holders = Map<Text, Holder>(), entries = List<Entry>()

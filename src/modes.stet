@@ -46,7 +46,7 @@ pub fn judge(path: Str, source: Node, replica: Node, move: Timeline?) -> Modes {
   // A later write hides whether someone also set the mode.
   if times.is_since(replica.changed) and not was_being_filled { return :unclear }
 
-  is_hidden = replica.born is none or (times.is_since(replica.changed) and times.was_resumed)
+  is_hidden = replica.born is none or (replica.kind is :folder and not times.is_as_left(replica))
   match (times.was_set_since(source), is_hidden) {
     (false, false) => :unfinished
     (false, true) => :perhaps_unfinished

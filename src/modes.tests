@@ -4,9 +4,11 @@ const move = Timeline { start: at(0), stop: at(10), last: "songs/river" }
 
 fn chmodded(node: Node, mode: Int) -> Node { Node { ..node, mode, changed: at(next_day) } }
 
-test "a folder that the mover was filling is unfinished, even if people have added to it" {
-  working = each(folder(5, 0o700), edited(folder(5, 0o700)))
-  expect judge(each("", "songs"), folder(), working, move) == :unfinished
+test "a folder that the mover was filling is unfinished, but only perhaps once it has changed" {
+  path = each("", "songs")
+  expect judge(path, folder(), folder(5, 0o700), move) == :unfinished
+  expect judge(path, folder(), edited(folder(5, 0o700)), move) == :perhaps_unfinished
+  expect judge(path, chmodded(folder(), 0o710), edited(folder(5, 0o700)), move) == :unclear
 }
 
 test "a mode that nobody has touched since is the mover's" {

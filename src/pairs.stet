@@ -85,6 +85,7 @@ spec fn is_separate(replica: Node, source: End) -> Bool {
 }
 
 pub spec fn End.lists(self, path: Str) -> Bool { @tree.nodes.has(path) or @cannot_read(path) }
+pub spec fn End.listed(self, path: Str) -> Node? { @tree.nodes.get(path) }
 pub spec fn End.cannot_read(self, path: Str) -> Bool { @tree.unreadable.has(path) }
 
 pub spec fn End.has_folder(self, path: Str) -> Bool {

@@ -44,7 +44,7 @@ test "the report of an interrupted move" {
       songs/river.wav  (40 of 100 bytes)
 
     Never received their final modes:
-      ./  (700 at the destination, 755 in the source)
+      ./  (700 at the destination, 755 in the source, unless someone set it)
       songs/  (700 at the destination, 755 in the source)
 
     WHAT HAS CHANGED SINCE, going by the times
@@ -71,12 +71,14 @@ test "the report of an interrupted move" {
     5. Set these modes at the destination.
       [ ] 755  stories
       [ ] 755  songs
-      [ ] 755  .
 
     6. Run `sync`, and remove these from the source. A separate copy matches every byte.
       [ ] songs/dawn.wav
 
-    7. Survey again. Nothing is removable until its copy has been compared.
+    7. Look at these yourself.
+      [ ] ./: choose its mode (700 at the destination, 755 in the source)
+
+    8. Survey again. Nothing is removable until its copy has been compared.
 
     """
 }

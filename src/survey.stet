@@ -19,6 +19,8 @@ pub data Survey {
   steps: Checklist,
 }
 
+spec fn Survey.times(self) -> Timeline? { @move?.0 }
+
 pub fn examine(take tops: Tops, source: End, destination: End) -> Survey {
   claim never uses files except [files.read]
 
@@ -57,6 +59,11 @@ pub fn examine(take tops: Tops, source: End, destination: End) -> Survey {
   // Rule 5: a copy is replaced only if nobody has changed it in any way since the stop.
   claim replaces_only_untouched_copies(result)
 
+  // Nor is a mode, of a file or a folder.
+  claim every change in result.steps.modes_to_set {
+    is_new_or_untouched(change.path, result, destination)
+  }
+
   // Nor does a folder take a tag with it when it's removed.
   claim every path in result.steps.emptied_folders {
     pairs.keeps_tags(source, path, destination, path)
@@ -94,6 +101,13 @@ spec fn replaces_only_untouched_copies(found: Survey) -> Bool {
         and entry.pair.ends is :files(files)
         and files.replica.changed <= times.stop + 2s
     }
+  }
+}
+
+// Whether the destination lacks this path, or it hasn't changed in any way since the stop.
+spec fn is_new_or_untouched(path: Str, found: Survey, destination: End) -> Bool {
+  if destination.listed(path) is some(node) {
+    found.move is some((times, _)) and node.changed <= times.stop + 2s
   }
 }
 
@@ -165,6 +179,7 @@ pub fn conclude(take tops: Tops, take all: List<Pair>) -> Survey {
   claim result.is_complete == pairs.is_complete(old all)
   claim findings.are_partials_beginnings(result.entries)
   claim replaces_only_untouched_copies(result)
+  claim findings.are_untouched_modes(result.entries, result.times())
   claim if result.move is some((times, _)) { findings.respect_later_work(result.entries, times) }
 
   is_complete = pairs.is_complete(all)

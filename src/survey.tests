@@ -189,7 +189,8 @@ test "the folders that never received their final modes are the real ones" {
 
   found = surveyed(move)
   unfinished = found.paths_found(:folder(:unfinished))
-  for path in unfinished {
+  doubted = found.paths_found(:folder(:perhaps_unfinished))
+  for path in unfinished + doubted {
     // NOTES.md: a later change to what a source folder holds hides that its mode was set.
     is_hidden = move.was_done([:chmod], :source, path)
       and move.deeds.any(deed => deed.side is :source and tree.parent(deed.path) == path)
@@ -197,11 +198,10 @@ test "the folders that never received their final modes are the real ones" {
   }
 
   if does_last_show(move) {
-    // NOTES.md: once more has been copied, a folder that has changed is only perhaps unfinished.
-    was_resumed = move.deeds.any(deed => is_imitation(deed))
-    doubted = found.paths_found(:folder(:perhaps_unfinished))
+    changed = move.changed_paths()
     for path in move.unfinished {
-      expect unfinished.has(path) or move.is_touched(path) or (was_resumed and doubted.has(path))
+      listed = if changed.has(path) { doubted } else { unfinished }
+      expect listed.has(path) or move.is_touched(path)
     }
   }
 }

@@ -12,10 +12,10 @@ const slowest_bytes_per_ms = 1000
 pub data Timeline {
   start: Moment,
   stop: Moment,
-  last: Text,                  // the last path that the mover can be seen to have begun
-  is_doubtful: Bool = false,   // People working on both sides at once would leave the same times.
+  last: Text,  // the last path that the mover can be seen to have begun
+  is_doubtful: Bool = false,  // People working on both sides at once would leave the same times.
   made_the_top: Bool = false,  // So no earlier run can have been the real move.
-  was_resumed: Bool = false,   // More has been copied since, as by a round of the checklist.
+  may_be_later_work: Bool = false,  // The real move may have come before this run of copies.
 }
 
 pub fn is_clearly_after(later: Moment, earlier: Moment) -> Bool { later > earlier + clock_slack }
@@ -36,6 +36,14 @@ pub fn Timeline.could_have_left(self, replica: Node) -> Bool {
 // Whether nobody but the mover can have had a hand in this.
 pub fn Timeline.is_movers_alone(self, replica: Node) -> Bool {
   @made_the_top and not @is_since(replica.changed)
+}
+
+// Whether the mover appears to have made this, and it hasn't changed in any way since the stop.
+pub fn Timeline.is_as_left(self, replica: Node) -> Bool {
+  replica.born is not none
+    and @could_have_left(replica)
+    and not @is_since(replica.changed)
+    and not @may_be_later_work
 }
 
 // Whether its last change came after the stop and wasn't a write, as a new mode or name isn't.
@@ -73,15 +81,21 @@ pub fn infer(pairs: [Pair]) -> Timeline? {
 
   run = try runs_of(arrivals).max_by(each => rank(each))
   last = try last_begun(run)
+  made_the_top = run.any(arrival => arrival.path.is_empty())
   Timeline {
     start: run[0].at,
     stop: last.last_write(),
     last: last.path,
     is_doubtful,
-    made_the_top: run.any(arrival => arrival.path.is_empty()),
-    was_resumed: arrivals.any(arrival => arrival.sign is not :absent and arrival.at > last.at),
+    made_the_top,
+    may_be_later_work: not made_the_top
+      and arrivals.any(arrival => arrival.at < run[0].at and arrival.may_be_movers()),
   }
 }
+
+// A plain copy whose source has gone leaves no sign, so any file may be a mover's. A folder with no
+// sign is likelier to be the top, or a new drive's lost+found.
+fn Arrival.may_be_movers(self) -> Bool { @sign is not :absent or @node.kind is not :folder }
 
 fn arrival_in(pair: Pair) -> Arrival? {
   (node, sign) = match pair.ends {

@@ -3,8 +3,8 @@ import ./made_up {
   long_ago, next_day,
 }
 
-fn span(start: Int, stop: Int, last: Str, was_resumed: Bool = false) -> Timeline? {
-  Timeline { start: at(start), stop: at(stop), last, was_resumed }
+fn span(start: Int, stop: Int, last: Str, may_be_later_work: Bool = false) -> Timeline? {
+  Timeline { start: at(start), stop: at(stop), last, may_be_later_work }
 }
 
 test "with no sign of a mover there's no timeline" {
@@ -34,8 +34,7 @@ test "later work doesn't move the stop" {
     files("shortened in place", :beginning, edited(copied(5))),
     arrived("made with a wrong clock", 1_000_000_000),
   )
-  is_copy = later.path is not "new" | "shortened in place"
-  expect infer([arrived("a", 0), arrived("b", 10), later]) == span(0, 10, "b", was_resumed: is_copy)
+  expect infer([arrived("a", 0), arrived("b", 10), later]) == span(0, 10, "b")
 }
 
 test "a later change to the last file doesn't move the stop" {
@@ -45,6 +44,11 @@ test "a later change to the last file doesn't move the stop" {
 
 test "what was copied to the drive before isn't taken for the move" {
   before = List.filled_by(5, n => at_destination("photo {n}", copied(n - next_day)))
+  expect infer(before + [arrived("a", 0)]) == span(0, 0, "a", may_be_later_work: true)
+}
+
+test "empty folders that are older than the move don't put it in doubt" {
+  before = [folders("", folder(-next_day)), at_destination("lost+found", folder(-next_day))]
   expect infer(before + [arrived("a", 0)]) == span(0, 0, "a")
 }
 
@@ -57,7 +61,8 @@ test "a large file doesn't break the run" {
 
 test "a mover that paused is found where it was cut off" {
   early = [arrived("a", 0), arrived("b", 1), arrived("c", 2)]
-  expect infer(early + [arrived("d", 900), cut_off("e", 901)]) == span(900, 901, "e")
+  expect infer(early + [arrived("d", 900), cut_off("e", 901)])
+    == span(900, 901, "e", may_be_later_work: true)
 }
 
 test "with no birth times, the times of change stand in" {
@@ -70,7 +75,7 @@ test "with no birth times, the times of change stand in" {
 
 test "files that someone shortened and saved in one sitting aren't taken for the move" {
   expect infer([arrived("a", 0), cut_off("b", next_day), cut_off("c", next_day + 30)])
-    == span(0, 0, "a", was_resumed: true)
+    == span(0, 0, "a")
 }
 
 test "a small file that was shortened soon after the stop doesn't move it" {
@@ -102,7 +107,7 @@ test "a mode that's set on a large last copy doesn't move the stop" {
 test "a large file that was copied quickly doesn't let in what people save later" {
   film = files("film", :identical, Node { ..copied(0, 4_000_000_000), changed: at(40) })
   expect infer([film, arrived("next", 40), cut_off("shortened and saved", 1800)])
-    == span(0, 40, "next", was_resumed: true)
+    == span(0, 40, "next")
 }
 
 test "with no birth times, a large file that was cut off is still the last" {

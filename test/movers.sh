@@ -64,7 +64,7 @@ says first 'appears to have been copying everything before'
 says first 'stopped while copying'
 says first 'seen to write is songs/river.wav'
 says first '^  songs/river.wav  \(102,400 of 300,000 bytes\)'
-says first '^  \./  \(700 at the destination, 755 in the source\)'
+says first '^  \./  \(700 at the destination, 755 in the source, unless someone set it\)'
 says first '^  songs/  \(700 at the destination, 750 in the source\)'
 says first '^  edited in the source +greetings/dawn.txt'
 says first '^  edited at the destination +greetings/dusk.txt'
@@ -88,7 +88,12 @@ says renamed 'may have been copying everything before'
 
 for case in first went removing; do
   cp $case/old/songs/river.wav river.wav
-  for _ in 1 2; do "$PROGRAM" --script $case/old $case/new | bash; done
+  "$PROGRAM" --script $case/old $case/new | bash
+  if [[ $case == first ]]; then  # People have added to its top, so one of them chooses that mode.
+    [[ $(stat -c %a first/new) == 700 ]] || fail "a folder that had changed was opened up"
+    chmod 755 first/new
+  fi
+  "$PROGRAM" --script $case/old $case/new | bash
   "$PROGRAM" $case/old $case/new > $case/report
   says $case 'the move is finished'
   cmp river.wav $case/new/songs/river.wav
