@@ -11,7 +11,7 @@ import ./tree
 
 pub data Mover {
   removes_as_it_goes: Bool,
-  keeps_times: Bool,
+  keeps_times: Bool,  // and owners
   uses_drafts: Bool,
   working_mode: Int,
   pause: Duration,  // before each thing that it makes
@@ -185,6 +185,7 @@ fn fill(edit rng: Rng, folder: Str, levels: Int, removes: Bool) -> List<Step> {
     if name.to_int() is none and levels > 0 {
       top(:source).make_folders(path)
       file_details.set_metadata(top(:source), path, mode: pick(edit rng, [0o755, 0o750, 0o700]))
+      set_owner(:source, path, if name == "a" { (1234, 1234) } else { (0, 50) })
       steps += [:make_folder(path)] + fill(edit rng, path, levels - 1, removes)
       steps.push(:set_mode(path))
     } else {
@@ -216,6 +217,15 @@ fn metadata(side: Side, path: Str) -> unix.Metadata {
   file_details.metadata_in(top(side), path) else panic("{path} is there")
 }
 
+pub fn owner(side: Side, path: Str) -> (Int, Int) {
+  found = metadata(side, path)
+  (found.user, found.group)
+}
+
+fn set_owner(side: Side, path: Str, new_owner: (Int, Int)) {
+  file_details.set_metadata(top(side), path, user: new_owner.0, group: new_owner.1)
+}
+
 // A `size` cuts the step's copy off.
 fn Move.take_step(edit self, size: Int?) {
   step = @undone[0]
@@ -241,6 +251,7 @@ fn Move.take_step(edit self, size: Int?) {
       @made(name)
     }
     :set_mode(path) => {
+      if @mover.keeps_times { set_owner(:destination, path, owner(:source, path)) }
       file_details.set_metadata(top(:destination), path, mode: metadata(:source, path).mode)
       _ = @unfinished.swap_remove(path)
     }

@@ -233,6 +233,38 @@ test "no round of the checklist sets the mode of a folder that someone has chang
   }
 }
 
+fn folder_owners(side: Side) -> Map<Text, (Int, Int)> {
+  nodes = tree.scan(drawn_moves.top(side)).nodes
+  Map.of_pairs(nodes.filter_map((path, node) => if node.kind is :folder {
+    (path, node.owner)
+  } else {
+    none
+  }))
+}
+
+test "a folder that the mover didn't finish gets its owner, unless someone has changed it" {
+  seed = each(0..move_count)
+  var move = drawn_moves.play(seed, seed % (busy + 1))
+  if is_imitated(move) or not does_last_show(move) { return }
+
+  (wanted, before) = (folder_owners(:source), folder_owners(:destination))
+  changed = move.changed_paths()
+  steps = surveyed(move).steps
+  move.follow(steps)
+  for path, owner in folder_owners(:destination) {
+    if not before.has(path) {
+      expect owner == wanted[path]
+    } else if not wanted.has(path) or not tree.holds(path, move.last) {
+      expect owner == before[path]
+    } else if changed.has(path) {
+      expect owner == before[path]
+      expect owner == wanted[path] or steps.left_to_people.any(entry => entry.pair.path == path)
+    } else if not move.done.has(:set_mode(path)) {
+      expect owner == wanted[path]
+    }
+  }
+}
+
 test "if nobody has renamed anything, every file arrives under its own name" {
   move = drawn_moves.play(each(0..move_count), 0, has_duplicates: true)
   _ = move.set_every_mode(0o750)
