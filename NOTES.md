@@ -15,9 +15,6 @@
   be renamed. But a duplicate that the mover had moved looks the same after a `chmod -R` and a new
   file beside or above it, and then only one of the two names arrives. The alternative is always to
   copy, which repeats every renamed folder.
-- **Should owners and ACLs be carried over?** They aren't compared. The script's copies keep them
-  where they can, but a folder that it makes belongs to whoever runs it, so under `sudo` people may
-  be shut out of their own folders. The alternative is a step that sets owners.
 
 ## Rules that must always hold
 1. A source file is called removable only when a separate destination copy matches every byte.
@@ -27,7 +24,7 @@
 5. Following the checklist loses nobody's work, even work done between the survey and the script.
 6. What couldn't be read is never taken to be missing or to match, and the survey says so.
 7. A guess about what happened is worded as a guess, and never makes a file removable by itself.
-8. No step sets the mode of a destination folder that someone has changed since the stop.
+8. No step sets the mode or owner of a destination folder that someone has changed since the stop.
 
 ## Other rules
 - The move is dated by birth times at the destination, or by change times on a disk that has none.
@@ -70,6 +67,16 @@
   if the move may be people's later copying: the destination's top is older than the move, and so is
   a file in it, or a folder that the source has too. If nothing like that is left of the real move,
   people's copies can't be told from it.
+- A folder that the checklist makes gets its source's owner and group. So does one that the mover
+  was filling, if it hasn't changed since the stop. That's one that holds, at any depth, the last
+  thing that the mover began, a half-written file, or something that it certainly had yet to copy.
+  No other path gets a new owner.
+- A folder whose owner or group differs is listed for a person, with both pairs of numbers, if it
+  has changed since the stop or the times can't tell. They can't if it's older than the move, if
+  there are no birth times, or if the move may be people's later copying. Nor can they if it's full
+  but its mode is unfinished, or if it holds the last copy of a mover that had begun removing.
+- If the system refuses an owner, the script names the folder, still copies into it, and exits with
+  1.
 - A file that fails to read while it's compared with a draft or a renamed copy is unreadable too.
 - The report quotes a name as bash would if it could be misread, as one with two spaces could.
 - Links are never followed, apart from the two arguments, and are compared by their targets.
@@ -83,8 +90,8 @@
   attributes. What it holds is still moved.
 - Owners, times and ACLs needn't match for a file or folder to be removable. Hard links within the
   source become separate files when the script copies them.
-- The script removes, replaces or sets the mode of a path only if it hasn't changed in any way
-  between the survey and the script's start, and it checks bytes again at each step. It never
+- The script removes, replaces or sets the mode or owner of a path only if it hasn't changed in any
+  way between the survey and the script's start, and it checks bytes again at each step. It never
   removes the source's top folder, and exits with 1 if it skipped a step.
 - The script writes each copy as `.move-survey.XXXXXXXXXX`, and renames it when it's whole. Only a
   power cut or `kill -9` leaves one behind.

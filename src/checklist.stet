@@ -2,16 +2,20 @@
 // compared, so what it copies stays in the source until the next survey.
 import ./findings { Entry }
 import ./pairs { Pair, Side }
-import ./tree
+import ./tree { Owner }
 
 pub data Partial { path: Text, size: Int }
 pub data Removal { path: Text, replica_path: Text }
 pub data Rename { path: Text, new_path: Text, side: Side = :source }
 pub data ModeChange { path: Text, from: Int, to: Int }
 
+// `from` is none for a folder that the checklist makes.
+pub data OwnerChange { path: Text, from: Owner?, to: Owner }
+
 // The steps, in the order that they're to be taken.
 pub data Checklist {
   folders_to_make: List<Text>,
+  owners_to_set: List<OwnerChange>,
   to_finish: List<Partial>,
   to_copy: List<Text>,
   // One side's version is renamed, and then the source's is copied, so the next survey sees a plain
@@ -40,6 +44,7 @@ pub spec fn Checklist.removes(self, path: Str) -> Bool {
 // Whether any step names this path.
 pub spec fn Checklist.touches(self, path: Str) -> Bool {
   @folders_to_make.has(path)
+    or @owners_to_set.any(change => change.path == path)
     or @to_finish.any(partial => partial.path == path)
     or @to_copy.has(path)
     or @to_keep_both.any(rename => rename.path == path or rename.new_path == path)
@@ -117,6 +122,7 @@ pub fn plan(entries: [Entry]) -> Checklist {
 
   claim every entry in entries {
     if entry.pair.ends is :blocked(_)
+        or entry.owners is :unclear
         or (entry.finding is :arrived(modes) | :folder(modes)
           and modes is :perhaps_unfinished | :unclear) {
       result.left_to_people.has(entry)
@@ -167,12 +173,28 @@ pub fn plan(entries: [Entry]) -> Checklist {
     }
   }
 
+  // A folder gets its source's owner if it's new or the mover was filling it, and not otherwise.
+  claim every change in result.owners_to_set {
+    any entry in entries {
+      entry.pair.path == change.path and match entry.pair.ends {
+        :source_only(node) => node.kind is :folder and change.to == node.owner
+        :folders(source, _) => entry.owners is :unfinished and change.to == source.owner
+        else => false
+      }
+    }
+  }
+
+  claim every path in result.folders_to_make {
+    result.owners_to_set.any(change => change.path == path)
+  }
+
   emptied = emptied_folders(entries)
   unwanted = Set.of(emptied)
   folders_to_make = paths_to(:make_folder, entries).filter(path => not unwanted.has(path))
   modes = entries.filter_map(entry => mode_change(entry, unwanted))
   Checklist {
     folders_to_make,
+    owners_to_set: entries.filter_map(entry => owner_change(entry, unwanted)),
     to_finish: entries.filter_map(entry => partial_in(entry)),
     to_copy: paths_to(:copy_over, entries),
     to_keep_both: renames(entries),
@@ -229,6 +251,7 @@ fn needs_person(entry: Entry) -> Bool {
   is_short_copy_kept
     or entry.pair.ends is :blocked(_)
     or entry.pair.ends.has_stranded_tags()
+    or entry.owners is :unclear
     or (entry.finding is :arrived(modes) | :folder(modes) and modes.needs_person())
 }
 
@@ -248,6 +271,16 @@ fn mode_change(entry: Entry, unwanted: Set<Text>) -> ModeChange? {
   }
 
   if from == to { none } else { ModeChange { path: entry.pair.path, from, to } }
+}
+
+fn owner_change(entry: Entry, unwanted: Set<Text>) -> OwnerChange? {
+  path = entry.pair.path
+  if entry.pair.ends is :folders(source, replica) and entry.owners is :unfinished {
+    return OwnerChange { path, from: replica.owner, to: source.owner }
+  }
+
+  (:make_folder, :source_only(node)) = (action_for(entry), entry.pair.ends) else return none
+  if unwanted.has(path) { none } else { OwnerChange { path, from: none, to: node.owner } }
 }
 
 // The source's folders that hold nothing once the removable files have gone, apart from the top.

@@ -24,6 +24,7 @@ test "each kind of path gets its step" {
   ])
     == Checklist {
       folders_to_make: ["c/later"],
+      owners_to_set: [OwnerChange { path: "c/later", from: none, to: (1000, 1000) }],
       to_finish: [Partial { path: "c/half", size: 40 }],
       to_copy: ["c/later/waiting"],
       to_keep_both: [Rename { path: "c/edited.txt", new_path: "c/edited (from source).txt" }],

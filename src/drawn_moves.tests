@@ -7,7 +7,7 @@ import tasks
 import unix
 import ./checklist { Checklist }
 import ./pairs { Side }
-import ./tree
+import ./tree { Owner }
 
 pub data Mover {
   removes_as_it_goes: Bool,
@@ -131,6 +131,7 @@ pub fn Move.follow(edit self, steps: Checklist) {
   (from, to) = (top(:source), top(:destination))
   var to_copy = copy steps.to_copy
   for path in steps.folders_to_make { to.make_folders(path) }
+  for change in steps.owners_to_set { set_owner(:destination, change.path, change.to) }
   for partial in steps.to_finish { to_copy.push(partial.path) }
   for rename in steps.to_keep_both {
     top(rename.side).rename(rename.path, rename.new_path)
@@ -217,12 +218,12 @@ fn metadata(side: Side, path: Str) -> unix.Metadata {
   file_details.metadata_in(top(side), path) else panic("{path} is there")
 }
 
-pub fn owner(side: Side, path: Str) -> (Int, Int) {
+fn owner(side: Side, path: Str) -> Owner {
   found = metadata(side, path)
   (found.user, found.group)
 }
 
-fn set_owner(side: Side, path: Str, new_owner: (Int, Int)) {
+fn set_owner(side: Side, path: Str, new_owner: Owner) {
   file_details.set_metadata(top(side), path, user: new_owner.0, group: new_owner.1)
 }
 

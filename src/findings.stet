@@ -1,5 +1,6 @@
 // Says what became of each path. Times only choose among the findings that the bytes allow.
 import ./modes { Modes }
+import ./owners { Owners }
 import ./pairs { Files, Pair, Side }
 import ./timeline { Timeline }
 import ./tree { Node }
@@ -22,7 +23,7 @@ pub type Finding =
   | part_of_rename     // that twin, or a folder above either of them
   | blocked
 
-pub data Entry { pair: Pair, finding: Finding }
+pub data Entry { pair: Pair, finding: Finding, owners: Owners = :settled }
 
 // A guess may relabel a path, but changes no fact, and judges no copy or mode anew.
 pub spec fn are_relabeled(after: [Entry], before: [Entry]) -> Bool {

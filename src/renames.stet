@@ -21,8 +21,8 @@ pub fn explain(edit entries: [Entry], times: Timeline) {
     }
 
     entry.finding = :renamed(side)
-    add_with_parents(edit involved, entry.pair.path)
-    add_with_parents(edit involved, twin.path)
+    tree.add_with_parents(edit involved, entry.pair.path)
+    tree.add_with_parents(edit involved, twin.path)
   }
 
   for edit entry in entries {
@@ -62,11 +62,4 @@ fn traces_in(entries: [Entry], times: Timeline) -> Map<Text, Trace> {
   }
 
   traces
-}
-
-fn add_with_parents(edit paths: Set<Text>, path: Str) {
-  paths.add(path)
-  if tree.parent(path) is some(parent) and not paths.has(parent) {
-    add_with_parents(edit paths, parent)
-  }
 }

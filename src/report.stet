@@ -7,6 +7,7 @@ import ./quoting { for_people }
 import ./story { Story }
 import ./survey { Survey }
 import ./timeline { Timeline }
+import ./tree { Owner }
 
 pub fn write(found: Survey) -> Text {
   var out = "Source:       {for_people(found.tops.source)}\n"
@@ -188,6 +189,10 @@ fn tasks_of(found: Survey) -> List<(Text, List<Text>)> {
       ),
     ),
     (
+      "Give these folders at the destination their source's owner and group.",
+      steps.owners_to_set.map(change => "{owner_text(change.to)}  {folder_name(change.path)}"),
+    ),
+    (
       "Copy these again, over their half-written copies.",
       steps.to_finish.map(partial => for_people(partial.path)),
     ),
@@ -250,6 +255,11 @@ fn question(entry: Entry) -> Text {
     questions.push("choose its mode ({modes_text(entry)})")
   }
 
+  if entry.owners is :unclear and entry.pair.ends is :folders(source, replica) {
+    both = at_each_end(owner_text(source.owner), owner_text(replica.owner))
+    questions.push("choose its owner and group ({both})")
+  }
+
   if entry.pair.ends.has_stranded_tags() {
     questions.push("copy its tags or other extended attributes, or it stays in the source")
   }
@@ -282,8 +292,14 @@ fn modes_text(entry: Entry) -> Text {
     else => panic("only what's at both ends has two modes")
   }
 
-  "{replica.mode.to_radix(8, 3)} at the destination, {source.mode.to_radix(8, 3)} in the source"
+  at_each_end(source.mode.to_radix(8, 3), replica.mode.to_radix(8, 3))
 }
+
+fn at_each_end(source: Str, replica: Str) -> Text {
+  "{replica} at the destination, {source} in the source"
+}
+
+pub fn owner_text(owner: Owner) -> Text { "{owner.0}:{owner.1}" }
 
 fn name_of(entry: Entry) -> Text {
   if entry.pair.ends.is_folder() {

@@ -58,27 +58,30 @@ test "the report of an interrupted move" {
     1. Make these folders at the destination, with mode 700 for now.
       [ ] stories/
 
-    2. Copy these again, over their half-written copies.
+    2. Give these folders at the destination their source's owner and group.
+      [ ] 1000:1000  stories/
+
+    3. Copy these again, over their half-written copies.
       [ ] songs/river.wav
 
-    3. Copy these to the destination.
+    4. Copy these to the destination.
       [ ] kinship.txt
       [ ] stories/raven.txt
 
-    4. Keep both versions: rename each of these in the source, and then copy it.
+    5. Keep both versions: rename each of these in the source, and then copy it.
       [ ] greetings.txt  ->  greetings (from source).txt
 
-    5. Set these modes at the destination.
+    6. Set these modes at the destination.
       [ ] 755  stories
       [ ] 755  songs
 
-    6. Run `sync`, and remove these from the source. A separate copy matches every byte.
+    7. Run `sync`, and remove these from the source. A separate copy matches every byte.
       [ ] songs/dawn.wav
 
-    7. Look at these yourself.
+    8. Look at these yourself.
       [ ] ./: choose its mode (700 at the destination, 755 in the source)
 
-    8. Survey again. Nothing is removable until its copy has been compared.
+    9. Survey again. Nothing is removable until its copy has been compared.
 
     """
 }
@@ -138,4 +141,12 @@ test "a folder's tags are left to a person, who may have to choose its mode too"
     "./: choose its mode (750 at the destination, 755 in the source), and copy"
   )
   expect printed.contains("[ ] a/: copy its tags or other extended attributes, or it stays")
+}
+
+test "an owner that a person has to choose is listed with both pairs of numbers" {
+  printed = reported([folders("", Node { ..edited(folder(0)), owner: (0, 50) }), arrived("a", 1)])
+  expect printed.contains(
+    "[ ] ./: choose its owner and group (0:50 at the destination, 1000:1000 in the source)\n"
+  )
+  expect not printed.contains("Give these folders")
 }

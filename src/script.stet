@@ -25,10 +25,16 @@ pub fn write(found: Survey) -> Text {
   )
   altered = steps.to_finish.map(step => step.path)
     + steps.to_keep_both.filter(step => step.side is :destination).map(step => step.path)
+    + steps.owners_to_set.map(step => step.path)
     + steps.modes_to_set.map(step => step.path)
   lines += time_checks(found, :destination, altered)
 
   for path in steps.folders_to_make { lines.push("step make_folder {for_bash(path)}") }
+  for change in steps.owners_to_set {
+    from: Text = change.from.map(owner => report.owner_text(owner)) else "any"
+    lines.push("step set_owner {for_bash(change.path)} {from} {report.owner_text(change.to)}")
+  }
+
   for partial in steps.to_finish {
     lines.push("step finish {for_bash(partial.path)} {partial.size}")
   }

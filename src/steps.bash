@@ -23,6 +23,16 @@ check_time() { [[ $(LC_ALL=C stat -c %.6Z -- "$1" 2> /dev/null) != "$2" ]] || un
 
 make_folder() { mkdir -m 700 -- "$to/$1" && unchanged[$to/$1]=1; }
 
+has_owner() { [[ $(stat -c %u:%g -- "$1") == "$2" ]]; }
+
+# set_owner PATH OLD NEW. For a folder that this script has made, OLD is "any". With a +, chown
+# doesn't take a number for someone's name.
+set_owner() {
+  is_unchanged "$to/$1" && has_owner "$from/$1" "$3" && [[ -d $to/$1 && ! -L $to/$1 ]] &&
+    { [[ $2 == any ]] || has_owner "$to/$1" "$2"; } &&
+    { has_owner "$to/$1" "$3" || chown -h -- "+${3/:/:+}" "$to/$1"; }
+}
+
 # A copy gets its name only when it's whole, or the next survey would take it for someone's work.
 draft=
 write_draft() {

@@ -1,6 +1,7 @@
 // Surveys the two ends. This is where the rules in NOTES.md are claimed of the trees and the bytes.
 import ./checklist { Checklist }
 import ./findings { Entry }
+import ./owners
 import ./pairs { End, Pair }
 import ./renames
 import ./story { Story }
@@ -59,12 +60,7 @@ pub fn examine(take tops: Tops, source: End, destination: End) -> Survey {
   // Rule 5: a copy is replaced only if nobody has changed it in any way since the stop.
   claim replaces_only_untouched_copies(result)
 
-  // Nor is a mode, of a file or a folder.
-  claim every change in result.steps.modes_to_set {
-    is_new_or_untouched(change.path, result, destination)
-  }
-
-  // Nor does a folder take a tag with it when it's removed.
+  // A folder doesn't take a tag with it when it's removed.
   claim every path in result.steps.emptied_folders {
     pairs.keeps_tags(source, path, destination, path)
   }
@@ -73,6 +69,24 @@ pub fn examine(take tops: Tops, source: End, destination: End) -> Survey {
   claim leaves_what_is_unreadable(result, source, destination)
   claim every path: Text {
     not (is_left(result.steps, path) and result.steps.touches(path))
+  }
+
+  // Rule 8: no step sets the mode or the owner of what has changed since the stop.
+  claim every change in result.steps.modes_to_set {
+    is_new_or_untouched(change.path, result, destination)
+  }
+
+  claim every change in result.steps.owners_to_set {
+    is_new_or_untouched(change.path, result, destination)
+  }
+
+  // Only a folder is given an owner, which is its source's, and no new folder is left out.
+  claim every change in result.steps.owners_to_set {
+    source.has_folder(change.path) and source.listed(change.path)?.owner == change.to
+  }
+
+  claim every path in result.steps.folders_to_make {
+    result.steps.owners_to_set.any(change => change.path == path)
   }
 
   var all = pairs.pair_up(source, destination)
@@ -180,6 +194,7 @@ pub fn conclude(take tops: Tops, take all: List<Pair>) -> Survey {
   claim findings.are_partials_beginnings(result.entries)
   claim replaces_only_untouched_copies(result)
   claim findings.are_untouched_modes(result.entries, result.times())
+  claim owners.are_untouched(result.entries, result.move)
   claim if result.move is some((times, _)) { findings.respect_later_work(result.entries, times) }
 
   is_complete = pairs.is_complete(all)
@@ -192,6 +207,7 @@ pub fn conclude(take tops: Tops, take all: List<Pair>) -> Survey {
     move = (times, told)
   }
 
+  owners.explain(edit entries, move)
   steps = checklist.plan(entries)
   Survey { tops, is_complete, move, entries, steps }
 }

@@ -6,7 +6,7 @@ import ./findings { Finding }
 import ./pairs { End, Files, Side }
 import ./report
 import ./story { Method }
-import ./tree { Node }
+import ./tree { Node, Owner }
 import ./twins
 
 with Fs, Disk, FileInfo, FileControl = FakeDisk.new()
@@ -217,7 +217,7 @@ test "no round of the checklist undoes a mode that someone set at the destinatio
   }
 }
 
-test "no round of the checklist sets the mode of a folder that someone has changed" {
+test "no round of the checklist sets the mode or owner of a folder that someone has changed" {
   seed = each(0..300)
   var move = drawn_moves.play(seed, seed % (2 * busy))
   if each(false, true) { move.make_private_folder() }
@@ -229,11 +229,12 @@ test "no round of the checklist sets the mode of a folder that someone has chang
   for _ in 0..3 {
     steps = surveyed(move).steps
     expect not steps.modes_to_set.any(change => folders.has(change.path))
+    expect not steps.owners_to_set.any(change => folders.has(change.path))
     move.follow(steps)
   }
 }
 
-fn folder_owners(side: Side) -> Map<Text, (Int, Int)> {
+fn folder_owners(side: Side) -> Map<Text, Owner> {
   nodes = tree.scan(drawn_moves.top(side)).nodes
   Map.of_pairs(nodes.filter_map((path, node) => if node.kind is :folder {
     (path, node.owner)

@@ -14,11 +14,13 @@ pub data Identity { device: Int, inode: Int }
 // File managers keep people's tags and comments in the `user.` attributes.
 pub data Tag { name: Text, value: List<u8> }
 
+pub type Owner = (Int, Int)  // the user and the group
+
 pub data Node {
   kind: Kind,
   size: Int,
   mode: Int,
-  owner: (Int, Int),  // the user and the group
+  owner: Owner,
   identity: Identity,
   modified: Moment,  // A mover can set this back, but it can't set the next two.
   changed: Moment,   // the last change to its contents, mode, owner or name
@@ -70,6 +72,11 @@ pub fn holds(folder: Str, path: Str) -> Bool {
 }
 
 expect holds("", "a") and holds("a", "a") and holds("a", "a/b/c") and not holds("a", "ab")
+
+pub fn add_with_parents(edit paths: Set<Text>, path: Str) {
+  paths.add(path)
+  if parent(path) is some(above) and not paths.has(above) { add_with_parents(edit paths, above) }
+}
 
 // Follows no link. A failure below the top is recorded, and the scan goes on.
 pub fn scan(top: io.Folder) -> Tree {

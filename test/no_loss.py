@@ -134,6 +134,8 @@ def steps_of(script):
         action, *words = map(printed.unquote, re.findall(r"\$?'[^']*'|\S+", line))
         if action == "set_mode":
             words = [f"{int(words[2], 8):03o}", words[0] or "."]
+        if action == "set_owner":
+            words = [words[2], words[0] or "."]
         if action == "finish" or (action == "remove" and words[0] == words[1]):
             words.pop()
         steps.append((action, *words))

@@ -11,6 +11,7 @@ DOUBT = r"(?: \(unless it was deleted there on purpose\))?"
 # The start of each heading, the script's word for its steps, and the form of its lines.
 TASKS = {
     "Make these folders at the destination, with mode 700": ("make_folder", f"{NAME}/{DOUBT}"),
+    "Give these folders at the destination their source's": ("set_owner", rf"(\d+:\d+)  {NAME}/"),
     "Copy these again, over": ("finish", NAME),
     "Copy these to the destination": ("copy", NAME + DOUBT),
     "Keep both versions: rename each of these in the source": ("keep_both", f"{NAME}  ->  {NAME}"),
@@ -31,7 +32,7 @@ def unquote(word):
 def steps_in(report):
     steps = []
     for line in report.partition("\nCHECKLIST\n")[2].split("\n"):
-        if heading := re.fullmatch(r"\d\. (?!Survey again)(.*)", line):
+        if heading := re.fullmatch(r"\d+\. (?!Survey again)(.*)", line):
             [(action, form)] = [TASKS[start] for start in TASKS if heading[1].startswith(start)]
         elif line.startswith("  [ ] "):
             words = re.fullmatch(form, line[6:]).groups()
@@ -48,6 +49,8 @@ def follow(steps, old, new):
     for action, *words in steps:
         if action == "make_folder":
             (new / words[0]).mkdir(0o700)
+        elif action == "set_owner":
+            os.chown(new / words[1], *map(int, words[0].split(":")))
         elif action in ("finish", "copy"):
             copy(old / words[0], new / words[0])
         elif action == "keep_both":

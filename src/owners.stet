@@ -1,0 +1,62 @@
+// Says which folders are still to be given their source's owner and group. A mover makes a folder
+// as its own, and gives it away only once it's full.
+import ./findings { Entry }
+import ./story { Story }
+import ./timeline { Timeline }
+import ./tree
+
+pub type Owners =
+  | settled     // They match, or the mover was done with the folder.
+  | unfinished  // The mover was filling it, and nobody has changed it since.
+  | unclear
+
+pub spec fn are_untouched(entries: [Entry], move: (Timeline, Story)?) -> Bool {
+  every entry in entries {
+    if entry.owners is :unfinished {
+      entry.pair.ends is :folders(_, replica)
+        and move is some((times, _))
+        and replica.changed <= times.stop + 2s
+    }
+  }
+}
+
+pub fn explain(edit entries: [Entry], move: (Timeline, Story)?) {
+  claim entries.size == (old entries).size
+  claim every at, entry in entries {
+    entry.pair == (old entries)[at].pair and entry.finding == (old entries)[at].finding
+  }
+
+  claim are_untouched(entries, move)
+
+  being_filled = paths_being_filled(entries, move)
+  for edit entry in entries { entry.owners = judge(entry, being_filled, move?.0) }
+}
+
+fn judge(entry: Entry, being_filled: Set<Text>, move: Timeline?) -> Owners {
+  :folders(source, replica) = entry.pair.ends else return :settled
+  if source.owner == replica.owner { return :settled }
+
+  times = move else return :unclear
+  if not times.is_as_left(replica) { return :unclear }
+  if being_filled.has(entry.pair.path) { return :unfinished }
+
+  // The mover may have meant to come back to it.
+  is_doubtful = entry.finding is :folder(:unfinished) or tree.holds(entry.pair.path, times.last)
+  if is_doubtful { :unclear } else { :settled }
+}
+
+// The last path that the mover began, all that it certainly had yet to copy, and the folders above.
+fn paths_being_filled(entries: [Entry], move: (Timeline, Story)?) -> Set<Text> {
+  var paths = Set<Text>()
+  (times, told) = move else return paths
+  if told.stage is :removing(_) { return paths }
+
+  tree.add_with_parents(edit paths, times.last)
+  for entry in entries {
+    if entry.finding is :waiting(true) | :partial(_) {
+      tree.add_with_parents(edit paths, entry.pair.path)
+    }
+  }
+
+  paths
+}
