@@ -150,3 +150,14 @@ test "an owner that a person has to choose is listed with both pairs of numbers"
   )
   expect not printed.contains("Give these folders")
 }
+
+test "a broken or stale copy that's as the mover left it doesn't keep the name" {
+  words = each(
+    files("words.txt", :beginning, file(2, 4096), edited(file(size: 18_895), 200)),
+    files("words.txt", :different, file(2)),  // It ends in zeros.
+    files("words.txt", :different, copied(2), edited(file(), 200)),
+  )
+  printed = reported([folders("", folder(0)), arrived("a", 1), words])
+  expect printed.contains("[ ] words.txt  ->  words (earlier copy).txt\n")
+  expect not printed.contains("from source") and not printed.contains("Half written")
+}
