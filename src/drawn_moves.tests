@@ -78,6 +78,11 @@ pub fn play(seed: Int, deed_count: Int, has_duplicates: Bool = false) -> Move {
   move
 }
 
+// A power cut leaves the half-written copy at its full size, with zeros at its end.
+pub fn Move.pad_partial(self) {
+  if @partial is some((path, _)) { top(:destination).open_to_write(path).resize(file_size) }
+}
+
 // Someone runs chmod -R at the destination. Returns the paths that it reached.
 pub fn Move.set_every_mode(self, mode: Int) -> List<Text> {
   _ = tasks.sleep(3m)

@@ -298,6 +298,57 @@ test "an edit to a file that's at both ends is put down to the side that made it
   }
 }
 
+// Takes two rounds, and checks that of each two versions, the named side's has the name in the end,
+// and the other is at the destination too.
+fn expect_names(edit move: Move, side_for: fn(Text) -> Side?) {
+  var versions = List<(Text, List<u8>, List<u8>)>()
+  for entry in surveyed(move).entries {
+    path = entry.pair.path
+    :files(files) = entry.pair.ends else continue
+    if files.likeness is :identical or entry.finding is :partial(_) { continue }
+
+    side = side_for(path) else continue
+    (ours, theirs) = (Fs.files["old/{path}"], Fs.files["new/{path}"])
+    versions.push(if side is :source { (path, ours, theirs) } else { (path, theirs, ours) })
+  }
+
+  for _ in 0..2 { move.follow(surveyed(move).steps) }
+  for (path, named, other) in versions {
+    expect Fs.files["new/{path}"] == named
+    expect Fs.files.any((name, bytes) => name.starts_with("new/") and bytes == other)
+  }
+}
+
+test "the source's version takes the name from a copy that's as the mover left it" {
+  seed = each(0..move_count)
+  var move = drawn_moves.play(seed, 2 * busy)
+  if is_imitated(move) or not does_last_show(move) { return }
+
+  changed = move.changed_paths()
+  expect_names(edit move, path => if changed.has(path) { Side.destination } else { Side.source })
+}
+
+test "and from one that a power cut left with zeros at its end" {
+  var move = drawn_moves.play(each(0..300), 0)
+
+  // NOTES.md: such a copy is no sign of a mover, so it has to come straight after one that is.
+  if not is_anchored(move) or move.mover.pause > 2s { return }
+
+  move.pad_partial()
+  expect_names(edit move, _ => Side.source)
+}
+
+test "a file that has changed at the destination keeps its name, whatever people have done" {
+  var move = drawn_moves.play(each(0..move_count), 4 * busy)
+
+  // NOTES.md: if no file of the mover's is left, people's copies can't be told from the move.
+  was_copied_by_hand = move.deeds.any(deed => deed.work is :copy_by_hand)
+  if was_copied_by_hand and not move.has_left_a_file() { return }
+
+  changed = move.changed_paths()
+  expect_names(edit move, path => if changed.has(path) { Side.destination } else { none })
+}
+
 fn tag_folder(path: Path) {
   folder = io.Folder.open_to_edit(path)
   expect FileControl.set_attribute(folder.handle, "user.xdg.comment", "ask first") == :done
