@@ -1,30 +1,18 @@
 # Notes
 
 ## Open questions
-- **Is a file that someone deleted on one side meant to stay deleted?** Two trees can't show that
-  for certain. The survey says when it looks so, but the checklist keeps the copy that's left, and
-  copies it again if that's the source's.
-- **Do access times count as altering a tree?** We take it that they don't. Linux may update them
-  when the survey reads, unless the disk is mounted read-only or with `noatime`.
-- **Is every short copy that matches the beginning partial?** We say no, since shortening a file is
-  work too. If the times show that someone shortened it, or added to its source, both are kept.
-  That includes the last copy. So one that really was half written keeps its name once someone has
-  added to its source, and is listed only as edited in the source. A copy that a power cut left with
-  zeros at its end keeps its name too, and is listed as different.
-- **Is a source file removable for a copy under another name?** We say yes, if that copy seems to
-  be renamed. But a duplicate that the mover had moved looks the same after a `chmod -R` and a new
-  file beside or above it, and then only one of the two names arrives. The alternative is always to
-  copy, which repeats every renamed folder.
+None.
 
 ## Rules that must always hold
 1. A source file is called removable only when a separate destination copy matches every byte.
 2. A shorter copy is called partial only if it matches the source's beginning.
-3. Any other difference keeps both versions.
-4. The survey alters neither tree.
+3. Any other difference keeps both versions whole, whichever gets the name.
+4. The survey alters neither tree. Access times, which Linux may update when it reads, don't count.
 5. Following the checklist loses nobody's work, even work done between the survey and the script.
 6. What couldn't be read is never taken to be missing or to match, and the survey says so.
 7. A guess about what happened is worded as a guess, and never makes a file removable by itself.
 8. No step sets the mode or owner of a destination folder that someone has changed since the stop.
+9. A file that has changed at the destination since the stop never becomes an "earlier copy".
 
 ## Other rules
 - The move is dated by birth times at the destination, or by change times on a disk that has none.
@@ -41,6 +29,10 @@
   save anew. Those may be taken for the move if there are several, or if nothing that the mover made
   is still at both ends. The method, the stop and the modes are then judged from those copies.
   Deleting a slow mover's copies can leave a gap that splits its run.
+- So the move "may be people's later copying" if the destination's top is older than it, and either
+  the top holds an older file or an older folder that the source has too, or nothing in the move
+  matches the source. If no such trace of the real move is left, people's copies can't be told from
+  it, and rules 8 and 9 go by when those stopped.
 - A change counts as later work if it's more than two seconds after the stop. Times are in UTC.
 - A file's date that's later than its last change comes from a wrong clock, and isn't an edit.
 - The mover "appears to have" done something if the evidence is direct, and "may have" if people's
@@ -53,8 +45,18 @@
 - A partial file may be named `.NAME.XXXXXX`, `NAME.part` or `NAME.partial`, or be in a folder that
   its other files show to be renamed. The source is then copied afresh under its own path, and
   deleting the draft is left to a person.
-- Of two versions, the destination's keeps the name. The source's becomes `NAME (from source).EXT`,
-  with a number if that's taken.
+- A short copy isn't called partial if the times show that someone shortened it, or added to its
+  source. It's one of two versions.
+- Of two versions, the source's takes the name if the destination's is the mover's copy, unchanged
+  in any way since the mover left it. That one is kept as `NAME (earlier copy).EXT`, under a heading
+  that says it may be incomplete or out of date. Otherwise, and for links, the destination's keeps
+  the name, and the source's becomes `NAME (from source).EXT`. Each gets a number if that's taken.
+- A file isn't taken for an earlier copy if there are no birth times, if the move may be people's
+  later copying, or if its last change came later than its copying could have, or over two minutes
+  after its birth. A copy that differs and didn't keep its time is no sign of a mover by itself, so
+  it has to come before a copy that is, or within two seconds after one.
+- A file that seems to be deleted on one side is listed so, but the copy that's left is kept. If
+  that's the source's, it's copied again, "unless it was deleted there on purpose".
 - A rename is recognized if the bytes, size and time match, and on just one side the file or its
   folder has changed since the stop, along with the folder above. If that's the destination, the
   source file is removable. If it's the source, the file is copied under its new name, and the old
@@ -64,9 +66,7 @@
   for an unfinished one if someone then adds to the folder or takes from it.
 - A mode that seems unfinished is listed with "unless someone set it", and a person chooses, if its
   folder has changed in any way since the stop, or if the disk has no birth times. So is a folder's
-  if the move may be people's later copying: the destination's top is older than the move, and so is
-  a file in it, or a folder that the source has too. If nothing like that is left of the real move,
-  people's copies can't be told from it.
+  if the move may be people's later copying.
 - A folder that the checklist makes gets its source's owner and group. So does one that the mover
   was filling, if it hasn't changed since the stop. That's one that holds, at any depth, the last
   thing that the mover began, a half-written file, or something that it certainly had yet to copy.
@@ -75,8 +75,8 @@
   has changed since the stop or the times can't tell. They can't if it's older than the move, if
   there are no birth times, or if the move may be people's later copying. Nor can they if it's full
   but its mode is unfinished, or if it holds the last copy of a mover that had begun removing.
-- If the system refuses an owner, the script names the folder, still copies into it, and exits with
-  1.
+- If the system refuses an owner, the script names the folder and exits with 1, but still copies
+  into it.
 - A file that fails to read while it's compared with a draft or a renamed copy is unreadable too.
 - The report quotes a name as bash would if it could be misread, as one with two spaces could.
 - Links are never followed, apart from the two arguments, and are compared by their targets.
@@ -93,5 +93,6 @@
 - The script removes, replaces or sets the mode or owner of a path only if it hasn't changed in any
   way between the survey and the script's start, and it checks bytes again at each step. It never
   removes the source's top folder, and exits with 1 if it skipped a step.
+- The script renames an earlier copy on the same terms, and checks its date and mode again first.
 - The script writes each copy as `.move-survey.XXXXXXXXXX`, and renames it when it's whole. Only a
   power cut or `kill -9` leaves one behind.

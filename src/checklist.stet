@@ -1,16 +1,23 @@
 // Turns the findings into the steps that finish the move. It removes only what has already been
 // compared, so what it copies stays in the source until the next survey.
-import ./findings { Entry }
+import ./findings { Entry, Finding }
 import ./pairs { Pair, Side }
 import ./tree { Owner }
 
 pub data Partial { path: Text, size: Int }
 pub data Removal { path: Text, replica_path: Text }
-pub data Rename { path: Text, new_path: Text, side: Side = :source }
+pub data Rename { path: Text, new_path: Text, mark: Mark = :from_source }
 pub data ModeChange { path: Text, from: Int, to: Int }
 
 // `from` is none for a folder that the checklist makes.
 pub data OwnerChange { path: Text, from: Owner?, to: Owner }
+
+// Which of two versions gives up the name, and what it's called then.
+pub table Mark | side: Side   | words: Str {
+  from_source  | :source      | "from source"
+  short_copy   | :destination | "short copy"
+  earlier_copy | :destination | "earlier copy"
+}
 
 // The steps, in the order that they're to be taken.
 pub data Checklist {
@@ -19,7 +26,7 @@ pub data Checklist {
   to_finish: List<Partial>,
   to_copy: List<Text>,
   // One side's version is renamed, and then the source's is copied, so the next survey sees a plain
-  // match. That side is the destination only if its version seems half written.
+  // match.
   to_keep_both: List<Rename>,
   modes_to_set: List<ModeChange>,  // A folder comes after what it holds, in case it's read-only.
   removable: List<Removal>,
@@ -144,6 +151,7 @@ pub fn plan(entries: [Entry]) -> Checklist {
       entry.pair.path == rename.path
         and entry.pair.ends is :files(files)
         and files.likeness is not :identical
+        and (rename.mark is :earlier_copy) == (entry.finding is :earlier_copy(_))
     }
   }
 
@@ -329,7 +337,9 @@ spec fn is_gone(entry: Entry, folders: [Text]) -> Bool {
 fn renames(entries: [Entry]) -> List<Rename> {
   claim every rename in result {
     any entry in entries {
-      entry.pair.path == rename.path and action_for(entry) is :keep_both
+      entry.pair.path == rename.path
+        and action_for(entry) is :keep_both
+        and rename.mark == mark_for(entry.finding)
     }
   }
 
@@ -347,29 +357,34 @@ fn renames(entries: [Entry]) -> List<Rename> {
     if action_for(entry) is not :keep_both { continue }
 
     path = entry.pair.path
-    side: Side = if entry.finding is :partial(_) { :destination } else { :source }
+    mark = mark_for(entry.finding)
     var number = 1
-    while taken.has(marked(path, side, number)) { number += 1 }
-    taken.add(marked(path, side, number))
-    chosen.push(Rename { path, new_path: marked(path, side, number), side })
+    while taken.has(marked(path, mark, number)) { number += 1 }
+    taken.add(marked(path, mark, number))
+    chosen.push(Rename { path, new_path: marked(path, mark, number), mark })
   }
 
   chosen
 }
 
+table mark_for(finding: Finding) -> Mark {
+  :partial(_)      => :short_copy
+  :earlier_copy(_) => :earlier_copy
+  else             => :from_source
+}
+
 // Puts a mark before the extension, so that the file still opens, and shortens the name to fit.
-fn marked(path: Str, side: Side, number: Int) -> Text {
+fn marked(path: Str, mark: Mark, number: Int) -> Text {
   claim tree.are_in_one_folder(path, result)
 
-  words = if side is :source { "from source" } else { "short copy" }
-  mark = if number == 1 { " ({words})" } else { " ({words} {number})" }
+  label = if number == 1 { " ({mark.words})" } else { " ({mark.words} {number})" }
   name = tree.name(path)
-  room = longest_name - mark.size
+  room = longest_name - label.size
   (stem, extension) = match name.cut_last('.') {
     (before, some(after)) if not before.is_empty() and after.size < room / 2 =>
       (before, name[before.size..])
     else => (name, "")
   }
 
-  "{path.trim_suffix(name)}{stem.first_bytes(room - extension.size)}{mark}{extension}"
+  "{path.trim_suffix(name)}{stem.first_bytes(room - extension.size)}{label}{extension}"
 }

@@ -61,8 +61,8 @@ test "long names that are cut to the same stem still differ" {
     == ["{"ŋ".repeat(118)} (from source).wav", "{"ŋ".repeat(117)} (from source 2).wav"]
 }
 
-expect marked("a.b/.notes", :source, 1) == "a.b/.notes (from source)"
-expect marked("a.{"x".repeat(250)}", :source, 1).size == 255
+expect marked("a.b/.notes", :from_source, 1) == "a.b/.notes (from source)"
+expect marked("a.{"x".repeat(250)}", :from_source, 1).size == 255
 
 test "a short copy that may be someone's work isn't replaced" {
   // It was trimmed by a program that keeps a file's time, or was given a tag or a mode.
@@ -77,7 +77,7 @@ test "a short copy that may be someone's work isn't replaced" {
   )
   expect steps.to_finish.is_empty()
   expect steps.to_keep_both
-    == [Rename { path: "b.wav", new_path: "b (short copy).wav", side: :destination }]
+    == [Rename { path: "b.wav", new_path: "b (short copy).wav", mark: :short_copy }]
   expect steps.left_to_people.map(entry => entry.pair.path) == ["b.wav"]
 }
 
@@ -120,4 +120,30 @@ test "a folder that someone made private, and then added to, isn't opened up" {
   expect steps.modes_to_set.is_empty()
   expect steps.left_to_people.map(entry => (entry.pair.path, entry.finding))
     == [("sacred", :folder(:perhaps_unfinished))]
+}
+
+fn new_paths(all: [Pair]) -> List<Text> {
+  plan(findings.explain(copy all, timeline.infer(all))).to_keep_both.map(rename => rename.new_path)
+}
+
+test "an earlier copy gets a number if its name is taken at either end" {
+  taken = each(in_source("a (earlier copy).txt"), at_destination("a (earlier copy).txt", file()))
+  expect planned([files("a.txt", :different, copied(1), edited(file())), taken]).to_keep_both
+    == [Rename { path: "a.txt", new_path: "a (earlier copy 2).txt", mark: :earlier_copy }]
+}
+
+test "an edit to a large last copy doesn't pass for the mover's slow write" {
+  (top, film) = (folders("", folder(0)), file(2, 1_000_000_000))
+  expect new_paths([top, arrived("a", 1), files("film", :different, edited(film, 100))])
+    == ["film (earlier copy)"]
+  expect new_paths([top, arrived("a", 1), files("film", :different, edited(film, 123))])
+    == ["film (from source)"]
+}
+
+test "in a folder that's older than the move, an earlier copy needs signs of just one mover" {
+  (top, stale) = (folders("", folder(-next_day)), files("b", :different, copied(2), edited(file())))
+  expect new_paths([top, arrived("a", 1), stale]) == ["b (earlier copy)"]
+  expect new_paths([top, stale]) == ["b (from source)"]
+  expect new_paths([top, arrived("a", 1), stale, at_destination("moved", file(-next_day))])
+    == ["b (from source)"]
 }

@@ -139,8 +139,8 @@ pub fn Move.follow(edit self, steps: Checklist) {
   for change in steps.owners_to_set { set_owner(:destination, change.path, change.to) }
   for partial in steps.to_finish { to_copy.push(partial.path) }
   for rename in steps.to_keep_both {
-    top(rename.side).rename(rename.path, rename.new_path)
-    to_copy.push(if rename.side is :source { rename.new_path } else { rename.path })
+    top(rename.mark.side).rename(rename.path, rename.new_path)
+    to_copy.push(if rename.mark.side is :source { rename.new_path } else { rename.path })
   }
 
   for path in to_copy {

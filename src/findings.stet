@@ -14,6 +14,7 @@ pub type Finding =
   | folder(Modes)
   | partial(is_untouched: Bool)  // Otherwise it may be someone's work after all.
   | differs(Editors)
+  | earlier_copy(Editors)      // They differ, and the destination's is as the mover left it.
   | waiting(is_certain: Bool)  // It was never copied.
   | moved(is_certain: Bool)    // It was copied, and has gone from the source.
   | fresh(Side)                // It's only on this side, and is new or edited since the stop.
@@ -29,7 +30,7 @@ pub data Entry { pair: Pair, finding: Finding, owners: Owners = :settled }
 pub spec fn are_relabeled(after: [Entry], before: [Entry]) -> Bool {
   after.size == before.size and every at, entry in after {
     entry.pair == before[at].pair
-      and (entry.finding is not :partial(_) | :arrived(_) | :folder(_)
+      and (entry.finding is not :partial(_) | :earlier_copy(_) | :arrived(_) | :folder(_)
         or entry.finding == before[at].finding)
   }
 }
@@ -85,12 +86,24 @@ pub spec fn are_untouched_modes(entries: [Entry], move: Timeline?) -> Bool {
   }
 }
 
+pub spec fn are_untouched_earlier_copies(entries: [Entry], move: Timeline?) -> Bool {
+  every entry in entries {
+    if entry.finding is :earlier_copy(_) {
+      entry.pair.ends is :files(files)
+        and files.replica.kind is :file
+        and move is some(times)
+        and files.replica.changed <= times.stop + 2s
+    }
+  }
+}
+
 pub fn explain(take all: List<Pair>, move: Timeline?) -> List<Entry> {
   claim result.size == (old all).size
   claim every at, entry in result { entry.pair == (old all)[at] }
   claim are_partials_beginnings(result)
   claim are_untouched_partials(result, move)
   claim are_untouched_modes(result, move)
+  claim are_untouched_earlier_copies(result, move)
   claim if move is some(times) { respect_later_work(result, times) }
 
   var holders = Map<Text, Holder>(), entries = List<Entry>()
@@ -143,7 +156,7 @@ fn holder_of(path: Str, holders: Map<Text, Holder>) -> Holder {
 fn judge_files(path: Str, files: Files, move: Timeline?) -> Finding {
   claim (result is :arrived(_)) == (files.likeness is :identical)
   claim if result is :partial(_) { files.likeness is :beginning }
-  claim if files.likeness is :different { result is :differs(_) }
+  claim if files.likeness is :different { result is :differs(_) | :earlier_copy(_) }
 
   // Shortening a file is work too.
   claim if move is some(times)
@@ -168,12 +181,18 @@ fn judge_files(path: Str, files: Files, move: Timeline?) -> Finding {
     return :partial(times.is_movers_alone(files.replica))
   }
 
-  :differs(match (times.is_fresh(files.source), times.is_fresh(files.replica)) {
+  editors: Editors = match (times.is_fresh(files.source), times.is_fresh(files.replica)) {
     (true, true) => :both
     (true, false) => :one(:source)
     (false, true) => :one(:destination)
     (false, false) => :unknown
-  })
+  }
+
+  if times.is_untouched_copy(path, files.replica) {
+    :earlier_copy(editors)
+  } else {
+    :differs(editors)
+  }
 }
 
 // A whole copy also matches the beginning once someone shortens it, or adds to its source. A power

@@ -25,15 +25,30 @@ test "a short copy that people account for isn't partial" {
   expect found([cut_off("from before the move", -next_day)]) == :differs(:unknown)
   expect found([files("a", :beginning, edited(copied(5)))]) == :differs(:one(:destination))
   expect found([files("a", :beginning, copied(next_day))]) == :differs(:one(:destination))
-  expect found([files("a", :beginning, file(5), edited(file()))]) == :differs(:one(:source))
-  expect found([files("last", :beginning, copied(10), edited(file()))]) == :differs(:one(:source))
-  expect found([files("last", :beginning, file(10), edited(file()))]) == :differs(:one(:source))
+  expect found([files("a", :beginning, file(5), edited(file()))]) == :earlier_copy(:one(:source))
+  expect found([files("last", :beginning, copied(10), edited(file()))])
+    == :earlier_copy(:one(:source))
+  expect found([files("last", :beginning, file(10), edited(file()))])
+    == :earlier_copy(:one(:source))
 }
 
 test "files that differ say who changed them" {
   expect found([arrived("a", 5)]) == :arrived(:same)
-  expect found([files("last", :different, file(10, 40))]) == :differs(:unknown)
+  expect found([files("last", :different, file(10, 40))]) == :earlier_copy(:unknown)
   expect found([files("a", :different, file(next_day), edited(file()))]) == :differs(:both)
+}
+
+test "a copy that has changed in any way since the mover left it isn't an earlier copy" {
+  // The second time is during the move.
+  replica = Node { ..copied(1), changed: at(each(next_day, 8)) }
+  expect found([files("a", :different, replica, edited(file()))]) == :differs(:one(:source))
+  expect found([files("a", :different, edited(file(1), 8))]) == :differs(:unknown)
+}
+
+test "nor is a link, a file from before the move, or one with no birth time" {
+  replica =
+    each(Node { ..file(5), kind: :link([1]) }, file(-next_day), Node { ..file(5), born: none })
+  expect found([files("a", :different, replica, edited(file()))]) == :differs(:one(:source))
 }
 
 test "a file that's only in the source" {

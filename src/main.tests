@@ -17,6 +17,7 @@ test "it needs two folders that are apart" with scenarios {
     expect run_command("old old/a") == overlap
     expect run_command("old/a old") == overlap
     expect run_command("old absent") == refusal("\"absent\": no such file or folder")
+    expect run_command("--script old absent") == run_command("old absent")
     expect run_command("old new/two").exit_code == 2
     expect run_command("old").exit_code == 2
     expect run_command("old new").exit_code == 0
@@ -95,4 +96,22 @@ test "a disk that fails at any point changes no step without the survey saying s
       }
     },
   )
+}
+
+test "a copy that differs is neither removable nor called half written" with scenarios {
+  (ours, theirs) = each(
+    ("river\nstone\nheron\n", "river\nstone\n\0\0\0\0\0\0"),
+    ("river\nstones\n", "river\nstone\n"),
+  )
+  with_files([("old/words.txt", ours), ("new/words.txt", theirs)], () => {
+    if each(false, true) {
+      write_file("old/words (earlier copy).txt", "last year's list\n")
+    }
+
+    (report, script) = (run_command("old new"), run_command("--script old new"))
+    expect report.exit_code == 0 and script.exit_code == 0
+    expect not report.stdout.contains("matches every byte")
+    expect not report.stdout.lower_ascii().contains("half")
+    expect not script.stdout.contains("step remove '")
+  })
 }

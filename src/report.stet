@@ -1,6 +1,6 @@
 // Writes the survey out for people.
 import time
-import ./checklist { Removal, Rename }
+import ./checklist { Mark, Removal, Rename }
 import ./findings { Entry }
 import ./pairs { Obstacle, Side }
 import ./quoting { for_people }
@@ -96,7 +96,7 @@ fn tally_of(entry: Entry) -> Tally? {
     :arrived(_) | :renamed(_) => Tally.arrived
     :moved(_) | :perhaps_deleted(:source) => Tally.moved
     :partial(_) => Tally.partial
-    :differs(_) => Tally.differs
+    :differs(_) | :earlier_copy(_) => Tally.differs
     :waiting(_) | :fresh(:source) | :perhaps_deleted(:destination) => Tally.waiting
     :fresh(:destination) | :unrelated => Tally.other
     :folder(_) | :part_of_rename | :blocked => none
@@ -128,9 +128,11 @@ fn unfinished_line(entry: Entry) -> Text? {
 
 fn change_line(entry: Entry) -> Text? {
   change: Text = match entry.finding {
-    :differs(:one(side)) => "edited {place(side)}"
-    :differs(:both) => "edited on both sides"
-    :differs(:unknown) => "different, and the times don't say why"
+    :differs(editors) | :earlier_copy(editors) => match editors {
+      :one(side) => "edited {place(side)}"
+      :both => "edited on both sides"
+      :unknown => "different, and the times don't say why"
+    }
     :fresh(side) =>
       "{if entry.pair.ends.is_folder() { "new" } else { "new or edited" }} {place(side)}"
     :perhaps_deleted(side) => "perhaps deleted {place(side)}"
@@ -202,11 +204,16 @@ fn tasks_of(found: Survey) -> List<(Text, List<Text>)> {
     ),
     (
       "Keep both versions: rename each of these in the source, and then copy it.",
-      rename_lines(steps.to_keep_both, :source),
+      rename_lines(steps.to_keep_both, :from_source),
     ),
     (
       "Keep these short copies: rename each at the destination, and then copy its source.",
-      rename_lines(steps.to_keep_both, :destination),
+      rename_lines(steps.to_keep_both, :short_copy),
+    ),
+    (
+      "Keep these earlier copies, each of which may be incomplete or out of date: "
+        + "rename each at the destination, and then copy its source.",
+      rename_lines(steps.to_keep_both, :earlier_copy),
     ),
     (
       "Set these modes at the destination.",
@@ -224,9 +231,9 @@ fn tasks_of(found: Survey) -> List<(Text, List<Text>)> {
   ]
 }
 
-fn rename_lines(renames: [Rename], side: Side) -> List<Text> {
+fn rename_lines(renames: [Rename], mark: Mark) -> List<Text> {
   renames
-    .filter(rename => rename.side == side)
+    .filter(rename => rename.mark == mark)
     .map(rename => "{for_people(rename.path)}  ->  {for_people(rename.new_path)}")
 }
 

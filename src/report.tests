@@ -97,7 +97,7 @@ test "the last copy isn't called half written because someone added to its sourc
   ])
   expect printed.contains("appears to have been copying everything before")
   expect printed.contains("edited in the source                    c.txt\n")
-  expect printed.contains("[ ] c.txt  ->  c (from source).txt\n")
+  expect printed.contains("[ ] c.txt  ->  c (earlier copy).txt\n")
   expect not printed.lower_ascii().contains("half")
 }
 
@@ -158,6 +158,9 @@ test "a broken or stale copy that's as the mover left it doesn't keep the name" 
     files("words.txt", :different, copied(2), edited(file(), 200)),
   )
   printed = reported([folders("", folder(0)), arrived("a", 1), words])
-  expect printed.contains("[ ] words.txt  ->  words (earlier copy).txt\n")
+  expect printed.contains(
+    "each of which may be incomplete or out of date: rename each at the destination, and then "
+      + "copy its source.\n  [ ] words.txt  ->  words (earlier copy).txt\n"
+  )
   expect not printed.contains("from source") and not printed.contains("Half written")
 }

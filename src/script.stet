@@ -24,7 +24,7 @@ pub fn write(found: Survey) -> Text {
     steps.removable.map(step => step.path) + steps.emptied_folders,
   )
   altered = steps.to_finish.map(step => step.path)
-    + steps.to_keep_both.filter(step => step.side is :destination).map(step => step.path)
+    + steps.to_keep_both.filter(step => step.mark.side is :destination).map(step => step.path)
     + steps.owners_to_set.map(step => step.path)
     + steps.modes_to_set.map(step => step.path)
   lines += time_checks(found, :destination, altered)
@@ -40,8 +40,13 @@ pub fn write(found: Survey) -> Text {
   }
 
   for path in steps.to_copy { lines.push("step copy {for_bash(path)}") }
-  for rename in steps.to_keep_both.sorted_by(rename => Int(rename.side)) {
-    action = if rename.side is :source { "keep_both" } else { "keep_short" }
+  for rename in steps.to_keep_both.sorted_by(rename => Int(rename.mark)) {
+    action = match rename.mark {
+      :from_source => "keep_both"
+      :short_copy => "keep_short"
+      :earlier_copy => "keep_earlier"
+    }
+
     lines.push("step {action} {for_bash(rename.path)} {for_bash(rename.new_path)}")
   }
 

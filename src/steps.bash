@@ -18,8 +18,14 @@ are_identical() {
 declare -A unchanged
 is_unchanged() { [[ -n ${unchanged[$1]-} ]]; }
 
+# Its time of change, and then its date and its mode, which a step on another path leaves alone.
+state_of() { LC_ALL=C stat -c '%.6Z %.6Y %a' -- "$1" 2> /dev/null; }
+
 # check_time FULL_PATH TIME
-check_time() { [[ $(LC_ALL=C stat -c %.6Z -- "$1" 2> /dev/null) != "$2" ]] || unchanged[$1]=1; }
+check_time() {
+  local state=$(state_of "$1")
+  [[ ${state%% *} != "$2" ]] || unchanged[$1]=${state#* }
+}
 
 make_folder() { mkdir -m 700 -- "$to/$1" && unchanged[$to/$1]=1; }
 
@@ -63,6 +69,9 @@ keep_short() {
   is_unchanged "$to/$1" && is_file "$from/$1" && is_free "$from/$2" && is_free "$to/$2" &&
     mv -Tn -- "$to/$1" "$to/$2" && copy "$1"
 }
+
+# keep_earlier PATH NEW_PATH. Someone may have edited it while the steps before this one ran.
+keep_earlier() { [[ $(state_of "$to/$1") == *" ${unchanged[$to/$1]-}" ]] && keep_short "$@"; }
 
 # set_mode PATH OLD NEW. With five digits, chmod also clears a folder's set-group-id bit.
 set_mode() {

@@ -89,6 +89,11 @@ pub fn examine(take tops: Tops, source: End, destination: End) -> Survey {
     result.steps.owners_to_set.any(change => change.path == path)
   }
 
+  // Rule 9: nor does a file that has changed since then become an earlier copy.
+  claim every rename in result.steps.to_keep_both {
+    if rename.mark is :earlier_copy { is_new_or_untouched(rename.path, result, destination) }
+  }
+
   var all = pairs.pair_up(source, destination)
   twins.find(edit all, source, destination)
   spec facts = all
@@ -194,6 +199,7 @@ pub fn conclude(take tops: Tops, take all: List<Pair>) -> Survey {
   claim findings.are_partials_beginnings(result.entries)
   claim replaces_only_untouched_copies(result)
   claim findings.are_untouched_modes(result.entries, result.times())
+  claim findings.are_untouched_earlier_copies(result.entries, result.times())
   claim owners.are_untouched(result.entries, result.move)
   claim if result.move is some((times, _)) { findings.respect_later_work(result.entries, times) }
 

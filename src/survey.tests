@@ -291,7 +291,8 @@ test "an edit to a file that's at both ends is put down to the side that made it
         move.was_done(writes, :destination, path) or move.was_done([:copy_by_hand], :source, path),
       ) {
         (true, true) => Finding.differs(:both)
-        (true, false) => :differs(:one(:source))
+        (true, false) if move.changed_paths().has(path) => :differs(:one(:source))
+        (true, false) => :earlier_copy(:one(:source))
         (false, true) => :differs(:one(:destination))
         (false, false) => :partial(not move.was_done([:chmod], :destination, path))
       }

@@ -46,6 +46,16 @@ pub fn Timeline.is_as_left(self, replica: Node) -> Bool {
     and not @may_be_later_work
 }
 
+// Whether this is the mover's copy of a file, unchanged in any way since the mover left it. People
+// may have been at work during the move too. And an edit to a large file can pass for a slow write
+// and so move the stop, which is why no copy is allowed longer than a pause.
+pub fn Timeline.is_untouched_copy(self, path: Str, replica: Node) -> Bool {
+  allowed = if path == @last { longest_pause } else { time_to_copy(replica) + clock_slack }
+  replica.kind is :file
+    and @is_as_left(replica)
+    and replica.changed <= arrival_of(replica) + min(allowed, longest_pause)
+}
+
 // Whether its last change came after the stop and wasn't a write, as a new mode or name isn't.
 pub fn Timeline.was_set_since(self, node: Node) -> Bool {
   @is_since(node.changed) and (is_clearly_after(node.changed, node.modified) or is_postdated(node))
@@ -66,7 +76,15 @@ pub fn is_redated(node: Node) -> Bool {
 // counterpart in the source. A `weak` one might have been unpacked or copied from anywhere.
 type Sign = absent | weak | strong
 
-data Arrival { path: Text, at: Moment, node: Node, sign: Sign, is_short: Bool, is_in_source: Bool }
+data Arrival {
+  path: Text,
+  at: Moment,
+  node: Node,
+  sign: Sign,
+  is_short: Bool,
+  is_in_source: Bool,
+  is_match: Bool,  // It's a folder that the source has too, or a file that matches the source's.
+}
 
 // Returns none if nothing at the destination looks like a mover's work.
 pub fn infer(pairs: [Pair]) -> Timeline? {
@@ -88,9 +106,15 @@ pub fn infer(pairs: [Pair]) -> Timeline? {
     last: last.path,
     is_doubtful,
     made_the_top,
-    may_be_later_work: not made_the_top
-      and arrivals.any(arrival => arrival.at < run[0].at and arrival.may_be_movers()),
+    may_be_later_work: not made_the_top and may_be_later_work(run, arrivals),
   }
+}
+
+// It may be if it matches nothing in the source, since that can be just files that people saved, or
+// if something came before it that a mover could have left.
+fn may_be_later_work(run: [Arrival], all: [Arrival]) -> Bool {
+  not run.any(arrival => arrival.is_match)
+    or all.any(arrival => arrival.at < run[0].at and arrival.may_be_movers())
 }
 
 // A plain copy whose source has gone leaves no sign, so any file may be a mover's. A folder with no
@@ -121,6 +145,8 @@ fn arrival_in(pair: Pair) -> Arrival? {
     sign,
     is_short: pair.is_short_copy(),
     is_in_source,
+    is_match: pair.ends is :folders(_, _)
+      or (pair.ends is :files(files) and files.likeness is :identical),
   }
 }
 
@@ -182,16 +208,16 @@ fn last_begun(run: [Arrival]) -> read Arrival? {
   run[last]
 }
 
-fn Arrival.time_to_copy(self) -> Duration { Duration.from_ms(@node.size / slowest_bytes_per_ms) }
+fn time_to_copy(node: Node) -> Duration { Duration.from_ms(node.size / slowest_bytes_per_ms) }
 
 // With no birth time, a copy is dated by its end.
 fn Arrival.earliest_start(self) -> Moment {
-  if @node.born is none and @sign is not :absent { @at - @time_to_copy() } else { @at }
+  if @node.born is none and @sign is not :absent { @at - time_to_copy(@node) } else { @at }
 }
 
 // No write comes after the last change. But FAT sets that time back along with the other.
 fn Arrival.latest_end(self) -> Moment {
-  slowest = @at + @time_to_copy()
+  slowest = @at + time_to_copy(@node)
   if @node.changed < @at { slowest } else { min(slowest, @node.changed) }
 }
 
@@ -205,6 +231,6 @@ fn Arrival.last_write(self) -> Moment {
 // Returns `time` if the mover could still have been copying this then, and otherwise its arrival.
 // A copy that was cut off may have stalled first, though not over a few bytes.
 fn Arrival.during_copy(self, time: Moment) -> Moment {
-  stall = if @is_short { min(@time_to_copy() * 100, longest_pause) } else { 0s }
-  if @at <= time <= @at + @time_to_copy() + stall + clock_slack { time } else { @at }
+  stall = if @is_short { min(time_to_copy(@node) * 100, longest_pause) } else { 0s }
+  if @at <= time <= @at + time_to_copy(@node) + stall + clock_slack { time } else { @at }
 }

@@ -79,7 +79,8 @@ test "files that someone shortened and saved in one sitting aren't taken for the
 }
 
 test "a small file that was shortened soon after the stop doesn't move it" {
-  expect infer([files("a", :beginning, edited(copied(0), 30))]) == span(0, 0, "a")
+  expect infer([files("a", :beginning, edited(copied(0), 30))])
+    == span(0, 0, "a", may_be_later_work: true)
 }
 
 test "what came straight after the last sure copy is the mover's too" {

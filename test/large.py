@@ -2,6 +2,7 @@
 """Surveys many files, a deep tree and a file of over 4 GiB."""
 import os
 import subprocess
+import time
 from pathlib import Path
 
 FOLDERS, FILES, DEPTH, HUGE = 100, 200, 800, (4 << 30) + 10
@@ -20,6 +21,10 @@ for top in map(Path, ["old", "new"]):
     with open(top / "film", "wb") as film:
         film.seek(HUGE)
         film.write(top.name.encode())
+
+# Someone has touched the copy since, so it keeps its name.
+time.sleep(3)
+os.chmod("new/film", 0o600)
 
 script = subprocess.check_output([os.environ["PROGRAM"], "--script", "old", "new"], text=True)
 assert script.count("\nstep remove '") == FOLDERS * FILES + 1

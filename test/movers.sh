@@ -83,7 +83,7 @@ says removing 'while removing the source, in plants/'
 
 says plain 'appears to have been copying everything before'
 says plain '^  edited in the source +c.txt'
-says plain '\] c.txt  ->  c \(from source\).txt'
+says plain '\] c.txt  ->  c \(earlier copy\).txt'
 says renamed 'may have been copying everything before'
 
 for case in first went removing; do
@@ -100,7 +100,8 @@ for case in first went removing; do
   [[ $(stat -c %a $case/new{,/songs} | xargs) == '755 750' ]] || fail "$case: wrong modes"
 done
 
-grep -q 'a new word' 'first/new/greetings/dawn (from source).txt'
+grep -q 'a new word' first/new/greetings/dawn.txt
+[[ $(< 'first/new/greetings/dawn (earlier copy).txt') == 'All about greetings/dawn' ]]
 grep -q another first/new/greetings/dusk.txt
 [[ $(stat -c %a first/new/greetings/guests.txt) == 600 && ! -e first/new/plants ]]
 

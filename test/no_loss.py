@@ -176,9 +176,10 @@ cases = [
     for n in range(count)
 ]
 partials = [interrupt_move(*case[1:]) for case in cases]
+copies = [contents(new) for *_, new in cases]
 time.sleep(3)
 
-for (way, rng, old, new), partial in zip(cases, partials):
+for (way, rng, old, new), partial, copied in zip(cases, partials, copies):
     for _ in range(rng.randrange(8)):
         work_on(rng, rng.choice([old, new]))
 
@@ -227,4 +228,6 @@ for (way, rng, old, new), partial in zip(cases, partials):
     for name, data in theirs.items():
         stem, extension = os.path.splitext(name)
         kept = finished.get(f"{stem} (short copy){extension}", finished[name])
+        if copied.get(name) == data:  # Only the mover's own copy may give up its name this way.
+            kept = finished.get(f"{stem} (earlier copy){extension}", kept)
         assert kept == data or (name, data) == partial, f"{new / name} was changed"

@@ -16,6 +16,7 @@ TASKS = {
     "Copy these to the destination": ("copy", NAME + DOUBT),
     "Keep both versions: rename each of these in the source": ("keep_both", f"{NAME}  ->  {NAME}"),
     "Keep these short copies: rename each at the dest": ("keep_short", f"{NAME}  ->  {NAME}"),
+    "Keep these earlier copies, each of which may be": ("keep_earlier", f"{NAME}  ->  {NAME}"),
     "Set these modes at the destination": ("set_mode", f"([0-7]+)  {NAME}"),
     "Run `sync`, and remove these from the source": ("remove", NAME + ITS_COPY),
     "Remove these folders from the source": ("remove_folder", f"{NAME}/"),
@@ -56,7 +57,7 @@ def follow(steps, old, new):
         elif action == "keep_both":
             (old / words[0]).rename(old / words[1])
             copy(old / words[1], new / words[1])
-        elif action == "keep_short":
+        elif action in ("keep_short", "keep_earlier"):
             (new / words[0]).rename(new / words[1])
             copy(old / words[0], new / words[0])
         elif action == "set_mode":

@@ -6,6 +6,7 @@ set -u
 fail() { echo "$*"; exit 1; }
 holds() { [[ $(cat -- "$1") == "$2" ]] || fail "expected '$2' in $1"; }
 start() { rm -rf old new; mkdir old new; }
+edit_later() { sleep 3; for file; do printf 'raven' > "$file"; done; }
 finish_move() { "$PROGRAM" --script old new > finish.sh && bash finish.sh; }
 
 # Two rounds finish the move, whatever the names are.
@@ -14,21 +15,23 @@ names=(plain "ts'ats" '-rf' '$(touch hacked)' $'two\nlines\n' $'\xff\xfe' 'ŋ *'
 for name in "${names[@]}"; do
   mkdir -m 750 "old/$name"
   mkdir -m 700 "new/$name"
-  for file in whole half differs; do printf 'river' > "old/$name/$file"; done
+  for file in whole half differs stale; do printf 'river' > "old/$name/$file"; done
   printf 'waiting' > "old/$name/$name"
   ln -s -- "$name" "old/$name/link"
   printf 'river' > "new/$name/whole"
   printf 'riv' > "new/$name/half"
-  printf 'raven' > "new/$name/differs"
+  printf 'rival' | tee "new/$name/differs" > "new/$name/stale"
 done
 mkdir -p old/empty/too
+edit_later new/*/differs
 finish_move
 [[ ! -e old/plain/whole && -e old/plain/half ]] || fail "the first round removed the wrong files"
 finish_move
 [[ -z $(ls -A old) && -d new/empty/too && ! -e hacked ]] || fail "the move wasn't finished"
 for name in "${names[@]}"; do
-  for file in whole half 'differs (from source)'; do holds "new/$name/$file" river; done
+  for file in whole half stale 'differs (from source)'; do holds "new/$name/$file" river; done
   holds "new/$name/differs" raven
+  holds "new/$name/stale (earlier copy)" rival
   holds "new/$name/link" waiting
   [[ $(stat -c %a "new/$name") == 750 ]] || fail "$name has the wrong mode"
 done
@@ -46,7 +49,8 @@ done
 cp -p old/{edited,lost,linked,private} new
 chmod 600 new/private
 printf 'riv' | tee new/grown > new/shortened
-printf 'raven' > new/differs
+touch new/differs
+edit_later new/differs
 write_script_past_time_checks
 printf 'rivet' > old/edited
 rm new/lost
@@ -88,8 +92,8 @@ for file in differs half mirrored private; do printf 'river' > old/$file; done
 ln -s here old/link
 cp -a old/{link,private} new
 chmod 777 new/private  # This is also the mode that any link has.
-printf 'raven' > new/differs
-printf 'riv' | tee new/half > new/mirrored
+printf 'riv' | tee new/half new/differs > new/mirrored
+edit_later new/differs
 write_script_past_time_checks
 ln -sfn there old/link
 printf 'mine' > 'old/differs (from source)'
@@ -172,3 +176,42 @@ head -c 1000 old/half > new/half
 # Nor does a script that's stopped during a copy.
 bash -c 'cp() { printf riv > "$4"; kill $$; }; source finish.sh' && fail "the script wasn't stopped"
 [[ $(ls -A new) == half && $(stat -c %s new/half) == 1000 ]] || fail "it left $(ls -Al new)"
+
+# An earlier copy is skipped if it has changed since the survey, or its new name has been taken.
+start
+for file in a edited private tagged taken while_running; do
+  printf 'river' > old/$file
+  printf 'raven' > new/$file
+done
+printf 'river' | tee old/whole > new/whole
+"$PROGRAM" --script old new > finish.sh
+sleep 0.05
+printf 'mine' | tee new/edited > 'new/taken (earlier copy)'
+chmod 600 new/private
+tag new/tagged
+(cp() { command cp "$@"; printf 'mine' > new/while_running; }; source finish.sh) 2> err &&
+  fail "the script didn't report its skipped steps"
+[[ $(grep -c '^not done: keep_earlier ' err) == 5 ]] || fail "$(cat err)"
+holds new/a river
+holds 'new/a (earlier copy)' raven
+for file in edited while_running 'taken (earlier copy)'; do holds "new/$file" mine; done
+for file in private tagged taken; do holds new/$file raven; done
+
+# Renaming one name of an earlier copy doesn't pass for a change to its others.
+start
+printf 'river' | tee old/whole old/a old/b > new/whole
+printf 'raven' > new/a
+ln new/a new/b
+finish_move
+for file in a b; do holds "new/$file (earlier copy)" raven; done
+
+# Two rounds bring every version over, even with only one file to go by.
+for copy in 'river\nstone\n\0\0\0\0\0\0' 'river\nstone\n'; do
+  start
+  printf 'river\nstones\nheron\n' > old/words.txt
+  printf "last year's list\n" > 'old/words (earlier copy).txt'
+  printf "$copy" > new/words.txt
+  before=$(cksum old/* new/* | cut -d ' ' -f 1,2 | sort)
+  for _ in 1 2; do finish_move; done
+  [[ $(cksum new/* | cut -d ' ' -f 1,2 | sort) == "$before" ]] || fail "it left $(ls new)"
+done
