@@ -147,3 +147,17 @@ test "in a folder that's older than the move, an earlier copy needs signs of jus
   expect new_paths([top, arrived("a", 1), stale, at_destination("moved", file(-next_day))])
     == ["b (from source)"]
 }
+
+test "a folder isn't opened up because a large copy in it makes later work look like the mover's" {
+  // Someone ran chmod -R and added a file, or they made the folder private and edited the film.
+  film = file(2, 1_000_000_000)
+  later: List<Pair> = each(
+    [
+      files("sacred/film", :identical, Node { ..film, changed: at(200) }),
+      at_destination("sacred/new.txt", file(201)),
+    ],
+    [files("sacred/film", :beginning, edited(film, 210))],
+  )
+  steps = planned([folders("sacred", edited(folder(1, 0o700), 201))] + later)
+  expect steps.modes_to_set.is_empty()
+}
