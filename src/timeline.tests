@@ -157,3 +157,24 @@ test "a move is dated by the mover's own work, whatever its files' sizes and its
   // A copy that was given its source's time no longer says when it was last written.
   if is_cut_off or recording is not :births_and_kept_times { expect times.stop == at(stop) }
 }
+
+test "a folder is as the mover left it just if nobody has changed it, whatever its copies' sizes" (
+  megabytes: Megabytes,
+  speed: MegabytesPerSecond,
+  quiet: QuietSeconds,
+) {
+  stop = 1 + megabytes / speed
+  var film = edited(file(1, megabytes * 1_000_000), stop), holder = edited(folder(0), 1)
+  var all: List<Pair> = [folders("a", holder)]
+  is_changed = each(false, true)
+  if is_changed {
+    when = stop + quiet
+    film = each(film, edited(film, when), Node { ..film, changed: at(when) })
+    holder = edited(holder, when)
+    all = [folders("a", holder), at_destination("a/new", file(when))]
+  }
+
+  all.push(files("a/film", each(:identical, :beginning), film))
+  times = infer(all) else panic("the move wasn't found")
+  expect times.is_as_left(holder) == not is_changed
+}
