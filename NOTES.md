@@ -33,6 +33,9 @@ None.
   the top holds an older file or an older folder that the source has too, or nothing in the move
   matches the source. If no such trace of the real move is left, people's copies can't be told from
   it, and rules 8 and 9 go by when those stopped.
+- Work on a large copy can make the stop seem later than it was. So a file or folder that changed
+  over two minutes after the birth of the last copy that shows a mover is treated, for rules 8 and
+  9, as changed since the stop. A copy that someone makes straight after such work still hides it.
 - A change counts as later work if it's more than two seconds after the stop. Times are in UTC.
 - A file's date that's later than its last change comes from a wrong clock, and isn't an edit.
 - The mover "appears to have" done something if the evidence is direct, and "may have" if people's

@@ -16,6 +16,9 @@ pub data Timeline {
   is_doubtful: Bool = false,  // People working on both sides at once would leave the same times.
   made_the_top: Bool = false,  // So no earlier run can have been the real move.
   may_be_later_work: Bool = false,  // The real move may have come before this run of copies.
+  // Work on a large copy can pass for the mover's slow write, and so move the stop. If the stop is
+  // that late, this is when later work could have begun.
+  doubtful_after: Moment? = none,
 }
 
 pub fn is_clearly_after(later: Moment, earlier: Moment) -> Bool { later > earlier + clock_slack }
@@ -44,11 +47,12 @@ pub fn Timeline.is_as_left(self, replica: Node) -> Bool {
     and @could_have_left(replica)
     and not @is_since(replica.changed)
     and not @may_be_later_work
+    and not (@doubtful_after is some(time) and replica.changed > time)
 }
 
 // Whether this is the mover's copy of a file, unchanged in any way since the mover left it. People
-// may have been at work during the move too. And an edit to a large file can pass for a slow write
-// and so move the stop, which is why no copy is allowed longer than a pause.
+// may have been at work during the move too. An edit to a large file can pass for a slow write, so
+// no copy is allowed longer than a pause.
 pub fn Timeline.is_untouched_copy(self, path: Str, replica: Node) -> Bool {
   allowed = if path == @last { longest_pause } else { time_to_copy(replica) + clock_slack }
   replica.kind is :file
@@ -100,13 +104,15 @@ pub fn infer(pairs: [Pair]) -> Timeline? {
   run = try runs_of(arrivals).max_by(each => rank(each))
   last = try last_begun(run)
   made_the_top = run.any(arrival => arrival.path.is_empty())
+  (stop, sure_until) = (last.last_write(), (try last_sign(run)).at + longest_pause)
   Timeline {
     start: run[0].at,
-    stop: last.last_write(),
+    stop,
     last: last.path,
     is_doubtful,
     made_the_top,
     may_be_later_work: not made_the_top and may_be_later_work(run, arrivals),
+    doubtful_after: if stop > sure_until { sure_until } else { none },
   }
 }
 
