@@ -27,6 +27,19 @@ Close any files in the two folders and read the script first. Finishing takes tw
 the first one copies is removed only after the next survey has compared it. Keep the first report,
 because a later one takes your finishing for part of the move.
 
+Of two versions of a file, both are kept. If the times show that the destination's is the mover's
+copy, and that nobody has touched it, it becomes `NAME (earlier copy).EXT` and the source's takes
+the name. Otherwise the source's arrives as `NAME (from source).EXT`.
+
+Folders that the checklist makes, or that the mover was filling, get their source's owner and group,
+so run the script as root if they're other people's. If the times show that a folder has changed
+since the stop, or can't tell, no step sets its mode or owner, and the choice is yours.
+
+Two things to check yourself:
+- ACLs on folders aren't carried over.
+- A source file is removable if its copy seems to have been renamed. A duplicate can pass for a
+  renamed copy, and then only one of its names arrives.
+
 | Exit code | Meaning |
 |-|-|
 | 0 | The survey is complete. |
@@ -56,12 +69,15 @@ change during the survey.
 - A path that couldn't be listed is left alone, and makes the survey incomplete unless its whole
   folder is left alone anyway. No step is at or below a path that's left alone.
 - A copy at its source's path is never called partial if the times show that it or its source was
-  written more than two seconds after the inferred stop. A file at the destination that was changed
-  in any way after that is never replaced, or judged to need its source's mode. That the inferred
-  stop is the real one is only tested, and so is keeping a mode that someone gave to a folder.
+  written more than two seconds after the inferred stop. A file or folder at the destination that
+  was changed in any way after that is never replaced, given a mode or an owner, or kept as an
+  earlier copy. That the inferred stop is the real one is only tested.
+- Each folder that the checklist makes is given its source's owner and group. No step gives a folder
+  any other owner, or gives one to anything but a folder.
 
 It's also proved of the planning alone that a mode at the destination is replaced only if it was
-judged unfinished or changed in the source, and that an unclear one is listed for a person.
+judged unfinished or changed in the source, that an owner there is replaced only if it was judged
+unfinished, and that an unclear mode or owner is listed for a person.
 
 The proofs stop at the list of steps. They take the listings as true, and would allow a survey that
 left everything alone. That each listed path's folder is listed too is checked at run time.
@@ -72,14 +88,17 @@ left everything alone. That each listed path's folder is listed too is checked a
   call in turn.
 - That no more is left alone than has to be, so that two rounds finish a move.
 - All that's inferred from times: the mover's method, the stop, which short copies are partial,
-  unfinished modes, who changed what, and renames. src/survey.tests plays 1,000 random moves on a
-  fake disk, and compares the method, the stop, the partial file, the unfinished folders and the
-  edits with what really happened. It leaves out the cases that NOTES.md says the times can't
-  settle, except in checking which file is replaced. Other drawn tests date moves of large files,
-  and follow the checklist for three rounds, with and without birth times.
+  unfinished modes and owners, which copies are as the mover left them, who changed what, and
+  renames. src/survey.tests plays 1,000 random moves on a fake disk, and compares the method, the
+  stop, the partial file, the unfinished folders and the edits with what really happened. It leaves
+  out the cases that NOTES.md says the times can't settle, except in checking which file is
+  replaced. Other drawn tests date moves of large files, follow the checklist for three rounds, with
+  and without birth times, and check each folder's owner and which of two versions has the name.
 - The printed checklist and the script, including the script's own checks and the exit codes.
 
 The scripts in test/ kill real movers partway. They also finish 100 random moves by the script and
 by the printed checklist. To see that nothing is lost, they run scripts that later work has put out
-of date, and scripts whose copies fail partway. Half a million small files at each end took about 16
-seconds and 570 MB. NOTES.md has the smaller rules, and the limits of the inference.
+of date, and scripts whose copies fail partway. test/owners.sh needs root, and is skipped otherwise.
+slow/later_work.sh, which is run by hand, waits out the two minutes that set later work apart from a
+move. Half a million small files at each end took 12 to 16 seconds and 570 MB. NOTES.md has the
+smaller rules, and the limits of the inference.
