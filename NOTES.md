@@ -11,8 +11,14 @@ None.
 5. Following the checklist loses nobody's work, even work done between the survey and the script.
 6. What couldn't be read is never taken to be missing or to match, and the survey says so.
 7. A guess about what happened is worded as a guess, and never makes a file removable by itself.
-8. No step sets the mode or owner of a destination folder that someone has changed since the stop.
+8. No step sets the mode or owner of a destination folder that someone has changed since the stop,
+   unless an answer gives it.
 9. A file that has changed at the destination since the stop never becomes an "earlier copy".
+10. Whatever the answers, every version of every file survives whole, apart from the half-written
+    copies that would be replaced without them.
+11. No answer moves or alters a path that has changed since the answers were saved.
+12. Setting a file aside lets nobody read it who couldn't before.
+13. No source file is removable in a round that moves its copy.
 
 ## Other rules
 - The move is dated by birth times at the destination, or by change times on a disk that has none.
@@ -99,3 +105,17 @@ None.
 - The script renames an earlier copy on the same terms, and checks its date and mode again first.
 - The script writes each copy as `.move-survey.XXXXXXXXXX`, and renames it when it's whole. Only a
   power cut or `kill -9` leaves one behind.
+
+## Questions and answers
+- `--questions` asks about each pair of versions that's kept, each seeming deletion or rename, and
+  each mode or owner that's left to a person. A deleted or renamed folder gets one question.
+- A `deleted` or `renamed` answer for a folder covers what it holds, except what's new or edited
+  since the stop. A line for a deeper path wins. The folder's old name goes once it's empty.
+- What's set aside goes to `Set aside/PATH` at the destination, with a number if that's taken.
+  Folders made for it have mode 700. Nothing in there is asked about.
+- No guess overrides an answered mode or owner, in either round.
+- If a path has changed at either end since the answers were saved, its answer isn't followed, no
+  guess takes its place, and it's listed for a person unless it's already as asked.
+- An answer with nothing to settle, or for a path that's left alone, is listed with the reason.
+- A malformed line, a path that's absolute or has a `..` part, and a second, different answer are
+  refused with exit code 2.
