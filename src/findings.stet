@@ -211,17 +211,19 @@ fn judge_source_only(node: Node, holder: Holder, move: Timeline?) -> Finding {
   if times.is_fresh(node) { return :fresh(:source) }
 
   is_touched = times.is_since(holder.replica.changed)
-  was_finished = not tree.holds(holder.path, times.last)
-    and holder.replica.mode == holder.source.mode
-    and not times.is_fresh(holder.replica)
 
   // It may have been moved here since.
   if times.is_since(node.changed) or holder.may_be_renamed { return :waiting(false) }
-  if is_touched and was_finished {
+  if is_touched and was_finished(holder.path, holder.source, holder.replica, times) {
     :perhaps_deleted(:destination)
   } else {
     :waiting(not is_touched)
   }
+}
+
+// Whether the mover seems to have been done with this folder, so that it lacked nothing.
+pub fn was_finished(path: Str, source: Node, replica: Node, times: Timeline) -> Bool {
+  not tree.holds(path, times.last) and replica.mode == source.mode and not times.is_fresh(replica)
 }
 
 fn judge_destination_only(node: Node, holder: Holder, move: Timeline?) -> Finding {

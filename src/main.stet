@@ -1,7 +1,8 @@
-// move-survey [--script] SOURCE DESTINATION
+// move-survey [--script | --questions] SOURCE DESTINATION
 import cli
 import io
 import ./pairs { End }
+import ./questions
 import ./report
 import ./script
 import ./survey { Survey, Tops }
@@ -13,9 +14,10 @@ claim never uses files except [files.read]
 // It changes nothing.
 data Options {
   script: Bool,           // print only the checklist, as a bash script
+  questions: Bool,        // print only the questions, as a file to fill in
   source: cli.File,       // the folder that was being moved
   destination: cli.File,  // the folder that it was becoming, not the one above that
-}
+} where not (script and questions), "--questions can't be used with --script"
 
 Options is cli.Cli { source as "SOURCE", destination as "DESTINATION" }
 
@@ -41,7 +43,14 @@ fn main() -> u8 {
     }
   }
 
-  output = if options.script { script.write(found) } else { report.write(found) }
+  output = if options.script {
+    script.write(found)
+  } else if options.questions {
+    questions.write(found)
+  } else {
+    report.write(found)
+  }
+
   io.write_stdout(output) catch e {
     return io.report(3, "move-survey: the output is incomplete: {e}")
   }

@@ -24,6 +24,15 @@ test "it needs two folders that are apart" with scenarios {
   })
 }
 
+test "with no questions it prints nothing, and they don't go with a script" with scenarios {
+  with_files([("old/words.txt", "river\n"), ("new/words.txt", "river\n")], () => {
+    expect run_command("--questions old new") == CommandResult { exit_code: 0 }
+
+    result = run_command("--questions --script old new")
+    expect result.exit_code == 2 and result.stdout.is_empty()
+  })
+}
+
 test "a file that can't be read is reported, and isn't removable" with scenarios {
   with_files([("old/a", "1"), ("new/a", "1")], () => {
     expect run_command("old new").stdout.contains("matches every byte.\n  [ ] a\n")

@@ -1,7 +1,7 @@
 // Writes the survey out for people.
 import time
 import ./checklist { Mark, Removal, Rename }
-import ./findings { Entry }
+import ./findings { Editors, Entry }
 import ./pairs { Obstacle, Side }
 import ./quoting { for_people }
 import ./story { Story }
@@ -128,11 +128,7 @@ fn unfinished_line(entry: Entry) -> Text? {
 
 fn change_line(entry: Entry) -> Text? {
   change: Text = match entry.finding {
-    :differs(editors) | :earlier_copy(editors) => match editors {
-      :one(side) => "edited {place(side)}"
-      :both => "edited on both sides"
-      :unknown => "different, and the times don't say why"
-    }
+    :differs(editors) | :earlier_copy(editors) => editors_text(editors)
     :fresh(side) =>
       "{if entry.pair.ends.is_folder() { "new" } else { "new or edited" }} {place(side)}"
     :perhaps_deleted(side) => "perhaps deleted {place(side)}"
@@ -146,6 +142,14 @@ fn change_line(entry: Entry) -> Text? {
   }
 
   "{change.pad_end(38)}  {names_of(entry)}"
+}
+
+pub fn editors_text(editors: Editors) -> Text {
+  match editors {
+    :one(side) => "edited {place(side)}"
+    :both => "edited on both sides"
+    :unknown => "different, and the times don't say why"
+  }
 }
 
 fn names_of(entry: Entry) -> Text {
@@ -263,8 +267,7 @@ fn question(entry: Entry) -> Text {
   }
 
   if entry.owners is :unclear and entry.pair.ends is :folders(source, replica) {
-    both = at_each_end(owner_text(source.owner), owner_text(replica.owner))
-    questions.push("choose its owner and group ({both})")
+    questions.push("choose its owner and group ({owners_text(source.owner, replica.owner)})")
   }
 
   if entry.pair.ends.has_stranded_tags() {
@@ -287,12 +290,12 @@ fn obstacle_text(obstacle: Obstacle) -> Text {
   }
 }
 
-table place(side: Side) -> Str {
+pub table place(side: Side) -> Str {
   :source      => "in the source"
   :destination => "at the destination"
 }
 
-fn modes_text(entry: Entry) -> Text {
+pub fn modes_text(entry: Entry) -> Text {
   (source, replica) = match entry.pair.ends {
     :folders(source, replica) => (source, replica)
     :files(files) => (files.source, files.replica)
@@ -302,13 +305,17 @@ fn modes_text(entry: Entry) -> Text {
   at_each_end(source.mode.to_radix(8, 3), replica.mode.to_radix(8, 3))
 }
 
+pub fn owners_text(source: Owner, replica: Owner) -> Text {
+  at_each_end(owner_text(source), owner_text(replica))
+}
+
 fn at_each_end(source: Str, replica: Str) -> Text {
   "{replica} at the destination, {source} in the source"
 }
 
 pub fn owner_text(owner: Owner) -> Text { "{owner.0}:{owner.1}" }
 
-fn name_of(entry: Entry) -> Text {
+pub fn name_of(entry: Entry) -> Text {
   if entry.pair.ends.is_folder() {
     folder_name(entry.pair.path)
   } else {

@@ -1,0 +1,107 @@
+// Writes what the survey can only guess at, as a file for people to fill in.
+import ./findings { Entry }
+import ./pairs { Side }
+import ./report { name_of, place }
+import ./survey { Survey }
+import ./tree
+
+table Kind | choices: Str {
+  version  | "source or destination to give that one the name and set the other aside, or both"
+  deleted  | "yes to set aside what's left, or no to keep it"
+  mode     | "with a mode, such as 750"
+  owner    | "with a user's and a group's number, such as 1234:50"
+}
+
+data Question { kind: Kind, seen: Text }
+
+pub fn write(found: Survey) -> Text {
+  deletions = seeming_deletions(found)
+  var blocks = List<Text>(), in_asked_folder = Set<Text>()
+  for entry in found.entries {
+    path = entry.pair.path
+    if tree.parent(path) is some(parent) and in_asked_folder.has(parent) {
+      in_asked_folder.add(path)
+      continue
+    }
+
+    var asked = about_both_ends(entry)
+    if deletions.get(path) is some(side) {
+      asked.push(Question { kind: :deleted, seen: "Perhaps deleted {place(side)}" })
+      in_asked_folder.add(path)
+    }
+
+    for question in asked {
+      kind = question.kind
+      blocks.push("# {question.seen}. Answer {kind.choices}.\n{kind.name} ? {name_of(entry)}\n")
+    }
+  }
+
+  blocks.join("\n")
+}
+
+fn about_both_ends(entry: Entry) -> List<Question> {
+  var asked = List<Question>()
+  match entry.finding {
+    :differs(editors) | :earlier_copy(editors) =>
+      asked.push(Question { kind: :version, seen: "Two versions: {report.editors_text(editors)}" })
+    :partial(false) if entry.pair.ends is :files(_) => {
+      seen = "Two versions: the destination's is half written, unless it was shortened"
+      asked.push(Question { kind: :version, seen })
+    }
+    :arrived(modes) | :folder(modes) if modes.needs_person() =>
+      asked.push(Question { kind: :mode, seen: "Its mode is {report.modes_text(entry)}" })
+    else => {}
+  }
+
+  if entry.owners is :unclear and entry.pair.ends is :folders(source, replica) {
+    seen = "Its owner is {report.owners_text(source.owner, replica.owner)}"
+    asked.push(Question { kind: :owner, seen })
+  }
+
+  asked
+}
+
+// Gives the side that each path seems to have been deleted from. A question costs little, so these
+// include two kinds that the report is too unsure of to list.
+fn seeming_deletions(found: Survey) -> Map<Text, Side> {
+  var deletions = Map<Text, Side>()
+  (times, told) = found.move else return deletions
+
+  // The first set has finished folders that have changed only at the destination. The second has
+  // those with an edited copy that has no source, as if it had been renamed too.
+  var thinned = Set<Text>(), with_orphan = Set<Text>()
+  for entry in found.entries {
+    if entry.pair.ends is :folders(source, replica)
+        and findings.was_finished(entry.pair.path, source, replica, times)
+        and times.is_since(replica.changed)
+        and not times.is_since(source.changed) {
+      thinned.add(entry.pair.path)
+    }
+
+    if entry.pair.ends is :destination_only(node)
+        and entry.finding is :fresh(_)
+        and told.method is not :removed_as_it_went
+        and node.born is some(born)
+        and times.start <= born <= times.stop {
+      with_orphan.add(tree.parent(entry.pair.path) else panic("the top is at both ends"))
+    }
+  }
+
+  for entry in found.entries {
+    path = entry.pair.path
+    parent = tree.parent(path) else continue
+    is_suspect = if entry.pair.ends.is_folder() {
+      thinned.has(parent)
+    } else {
+      with_orphan.has(parent)
+    }
+
+    match entry.finding {
+      :perhaps_deleted(side) => deletions[path] = side
+      :waiting(false) if is_suspect and entry.pair.twin is none => deletions[path] = :destination
+      else => {}
+    }
+  }
+
+  deletions
+}
