@@ -1,7 +1,7 @@
 // Builds pairs with any times, which no real disk allows. Times are in seconds since the move
 // began.
 import ./compare { Likeness }
-import ./pairs { Files, Pair }
+import ./pairs { Files, Pair, Twin }
 import ./tree { Identity, Node }
 
 pub const long_ago = -1_000_000
@@ -51,4 +51,11 @@ pub fn in_source(path: Str, node: Node = file()) -> Pair { Pair { path, ends: :s
 
 pub fn at_destination(path: Str, node: Node) -> Pair {
   Pair { path, ends: :destination_only(node) }
+}
+
+// A path that has been given a new name, mode or owner.
+pub fn set(node: Node, when: Int = next_day) -> Node { Node { ..node, changed: at(when) } }
+
+pub fn twinned(pair: Pair, twin_path: Str) -> Pair {
+  Pair { ..pair, twin: Twin { path: twin_path, likeness: :identical } }
 }

@@ -1,13 +1,17 @@
 // Writes what the survey can only guess at, as a file for people to fill in.
 import ./findings { Entry }
 import ./pairs { Side }
+import ./quoting { for_people }
 import ./report { name_of, place }
+import ./seeming_renames
 import ./survey { Survey }
+import ./timeline { Runs }
 import ./tree
 
 table Kind | choices: Str {
   version  | "source or destination to give that one the name and set the other aside, or both"
   deleted  | "yes to set aside what's left, or no to keep it"
+  renamed  | "yes to keep only the new name, or no to keep both names"
   mode     | "with a mode, such as 750"
   owner    | "with a user's and a group's number, such as 1234:50"
 }
@@ -16,6 +20,7 @@ data Question { kind: Kind, seen: Text }
 
 pub fn write(found: Survey) -> Text {
   deletions = seeming_deletions(found)
+  renames = seeming_renames.find(found.entries, Runs(found.entries, found.move?.0))
   var blocks = List<Text>(), in_asked_folder = Set<Text>()
   for entry in found.entries {
     path = entry.pair.path
@@ -25,7 +30,15 @@ pub fn write(found: Survey) -> Text {
     }
 
     var asked = about_both_ends(entry)
-    if deletions.get(path) is some(side) {
+    if renames.names.get(path) is some(renamed) {
+      if entry.pair.ends is :source_only(_) {
+        how = if renamed.side is :source { "from" } else { "to" }
+        seen = "Perhaps renamed {place(renamed.side)}, {how} {for_people(renamed.other)}"
+        asked.push(Question { kind: :renamed, seen })
+      }
+
+      in_asked_folder.add(path)
+    } else if deletions.get(path) is some(side) {
       asked.push(Question { kind: :deleted, seen: "Perhaps deleted {place(side)}" })
       in_asked_folder.add(path)
     }
@@ -100,6 +113,18 @@ fn seeming_deletions(found: Survey) -> Map<Text, Side> {
       :perhaps_deleted(side) => deletions[path] = side
       :waiting(false) if is_suspect and entry.pair.twin is none => deletions[path] = :destination
       else => {}
+    }
+  }
+
+  // A folder may have been deleted after something was moved out of it.
+  rescued_from = Set.of(
+    found.entries.filter(entry => entry.finding is :part_of_rename).map(entry => entry.pair.path)
+  )
+  for entry in reverse found.entries {
+    if deletions.get(entry.pair.path) is some(side)
+        and tree.parent(entry.pair.path) is some(parent)
+        and rescued_from.has(parent) {
+      deletions[parent] = side
     }
   }
 

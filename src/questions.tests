@@ -1,6 +1,6 @@
 import ./made_up {
   arrived, at_destination, copied, cut_off, edited, file, files, folder, folders, in_source,
-  next_day,
+  next_day, set, twinned,
 }
 import ./pairs { Pair }
 import ./tree { Node }
@@ -37,7 +37,7 @@ test "an earlier copy and a short copy are each one of two versions" {
     folders("", folder(0)),
     files("a", :different, copied(1), edited(file())),
     arrived("b", 2),
-    files("c", :beginning, Node { ..file(3, 40), changed: made_up.at(next_day) }),
+    files("c", :beginning, set(file(3, 40))),
   ]) == ["version ? a", "version ? c"]
 }
 
@@ -77,4 +77,44 @@ test "a file that was edited and then renamed at the destination seems deleted t
   expect asked([top, arrived("a", 1), at_destination("list.txt", edited(copied(2)))] + rest)
     == ["deleted ? words.txt"]
   expect asked([top, arrived("a", 1), at_destination("list.txt", file(next_day))] + rest).is_empty()
+}
+
+// The source has sound/1 and sound/2, and the destination has audio/1 and audio/3.
+fn under_two_names(sound: Node, audio: Node, replica: Node = copied(2)) -> List<Pair> {
+  [
+    folders("", edited(folder(0)), edited(folder())),
+    at_destination("audio", audio),
+    twinned(at_destination("audio/1", replica), "sound/1"),
+    at_destination("audio/3", copied(3)),
+    in_source("sound", sound),
+    twinned(in_source("sound/1"), "audio/1"),
+    in_source("sound/2"),
+    cut_off("x", 5),
+  ]
+}
+
+test "a renamed folder gets one question, by the source's name, even if it's been added to" {
+  choices = "Answer yes to keep only the new name, or no to keep both names."
+  later = each(set(folder()), edited(folder()))
+  expect written(under_two_names(later, folder(1)))
+    == "# Perhaps renamed in the source, from audio. {choices}\nrenamed ? sound/\n"
+  expect written(under_two_names(folder(), Node { ..later, born: folder(1).born }))
+    == "# Perhaps renamed at the destination, to audio. {choices}\nrenamed ? sound/\n"
+}
+
+test "a duplicate that nobody has touched doesn't seem renamed" {
+  expect not written(under_two_names(folder(), folder(1))).contains("renamed ?")
+}
+
+test "a folder isn't taken to be renamed because one file was moved out before it was deleted" {
+  expect asked([
+    folders("", folder(0)),
+    folders("a", edited(folder(1))),
+    at_destination("a/kept", edited(folder(-next_day))),
+    twinned(at_destination("a/kept/1", set(copied(2))), "a/songs/1"),
+    in_source("a/songs", folder()),
+    twinned(in_source("a/songs/1"), "a/kept/1"),
+    in_source("a/songs/2"),
+    cut_off("x", 5),
+  ]) == ["deleted ? a/songs/"]
 }

@@ -2,6 +2,7 @@
 //
 // A mover creates one thing straight after another, so its work is an unbroken run of birth times.
 // People come back later, and leave other runs.
+import ./findings { Entry }
 import ./pairs { Pair }
 import ./tree { Node }
 
@@ -189,6 +190,25 @@ fn runs_of(arrivals: [Arrival]) -> List<[Arrival]> {
 
   if first < arrivals.size { runs.push(arrivals[first..]) }
   runs
+}
+
+// Every run of arrivals, with its start and its end. Once a round of finishing is taken for the
+// move, these still say when the mover's own copies were made.
+pub type Runs { move: Timeline?, spans: List<(Moment, Moment)> }
+
+pub fn Runs.new(entries: [Entry], take move: Timeline?) -> Runs {
+  arrivals = entries.filter_map(entry => arrival_in(entry.pair)).sorted_by(arrival => arrival.at)
+  spans = runs_of(arrivals).map(run => (run[0].at, run[run.size - 1].finished_at()))
+  Runs { move, spans }
+}
+
+// The move's timeline, or if this is older than that, the timeline of the run that it arrived in.
+pub fn Runs.around(self, replica: Node) -> Timeline? {
+  arrival = arrival_of(replica)
+  if @move is some(times) and arrival >= times.start { return times }
+
+  (start, stop) = try @spans.get(@spans.partition_point(span => span.0 <= arrival) - 1)
+  Timeline { start, stop, last: "" }
 }
 
 // The mover's run is the one that ranks highest. A run that ends in a short copy was cut off, but

@@ -1,0 +1,85 @@
+// Finds the renames that people are asked about. A question can go on less than a guess can, so
+// these include a folder that was added to after it was renamed.
+import ./findings { Entry }
+import ./pairs { Side }
+import ./timeline { Runs, Timeline }
+import ./tree
+
+// `side` is where it was renamed, and `other` is its name at the other end.
+pub data Renamed { side: Side, other: Text }
+
+// Each file and each renamed folder is listed under both of its names.
+pub data SeemingRenames { names: Map<Text, Renamed> = Map() }
+
+pub fn find(entries: [Entry], runs: Runs) -> SeemingRenames {
+  var found = SeemingRenames {}, known = Map<Text, read Entry>(), with_untwinned = Set<Text>()
+  for entry in entries {
+    if entry.pair.ends.is_folder() or entry.pair.twin is not none {
+      known[entry.pair.path] = entry
+    } else if entry.pair.ends is :source_only(_) | :destination_only(_) {
+      tree.add_with_parents(edit with_untwinned, entry.pair.path)
+    }
+  }
+
+  for entry in entries {
+    (:source_only(original), some(twin)) = (entry.pair.ends, entry.pair.twin) else continue
+    (:identical, :destination_only(replica)) =
+      (twin.likeness, known[twin.path].pair.ends) else continue
+    times = runs.around(replica) else continue
+    (ours, theirs) = outermost_names(entry.pair.path, twin.path, known)
+    side = match entry.finding {
+      :renamed(side) => side
+      _ if times.is_fresh(original) or times.is_fresh(replica) => continue
+      else => likelier_side(known[ours], known[theirs], known, times) else continue
+    }
+
+    found.add(side, entry.pair.path, twin.path)
+
+    // A file that has changed itself may have been rescued from a folder that was then deleted.
+    (moved, old_name) = if side is :source { (original, theirs) } else { (replica, ours) }
+    if not times.is_since(moved.changed) or not with_untwinned.has(old_name) {
+      found.add(side, ours, theirs)
+    }
+  }
+
+  found
+}
+
+fn SeemingRenames.add(edit self, side: Side, ours: Str, theirs: Str) {
+  _ = @names.get_or_insert(ours, Renamed { side, other: theirs })
+  _ = @names.get_or_insert(theirs, Renamed { side, other: ours })
+}
+
+// Climbs from two twins for as long as their names agree and their folders are at one end only.
+fn outermost_names(path: Str, twin_path: Str, known: Map<Text, read Entry>) -> (Text, Text) {
+  var ours = path, theirs = twin_path
+  while tree.name(ours) == tree.name(theirs) {
+    (some(our_folder), some(their_folder)) = (tree.parent(ours), tree.parent(theirs)) else break
+    (:source_only(_), :destination_only(_)) =
+      (known[our_folder].pair.ends, known[their_folder].pair.ends) else break
+    (ours, theirs) = (our_folder, their_folder)
+  }
+
+  (ours, theirs)
+}
+
+fn likelier_side(
+  ours: Entry,
+  theirs: Entry,
+  known: Map<Text, read Entry>,
+  times: Timeline,
+) -> Side? {
+  in_source = signs_of_rename(ours, :source, known, times)
+  at_destination = signs_of_rename(theirs, :destination, known, times)
+  if in_source == at_destination { return none }
+  if in_source > at_destination { Side.source } else { Side.destination }
+}
+
+// A rename changes what it's given and writes to the folder above. A later write blurs the first.
+fn signs_of_rename(entry: Entry, side: Side, known: Map<Text, read Entry>, times: Timeline) -> Int {
+  parent = tree.parent(entry.pair.path) else panic("the top is at both ends")
+  (some(node), some(above)) = (entry.pair.ends.node_on(side), known[parent].pair.ends.node_on(side))
+    else panic("a path's folder is on its side too")
+  if not times.is_since(node.changed) or not times.is_since(above.modified) { return 0 }
+  if times.was_set_since(node) { 2 } else { 1 }
+}
