@@ -1,4 +1,5 @@
 // Writes what the survey can only guess at, as a file for people to fill in.
+import ./answers { Kind }
 import ./findings { Entry }
 import ./pairs { Side }
 import ./quoting { for_people }
@@ -7,14 +8,6 @@ import ./seeming_renames
 import ./survey { Survey }
 import ./timeline { Runs }
 import ./tree
-
-table Kind | choices: Str {
-  version  | "source or destination to give that one the name and set the other aside, or both"
-  deleted  | "yes to set aside what's left, or no to keep it"
-  renamed  | "yes to keep only the new name, or no to keep both names"
-  mode     | "with a mode, such as 750"
-  owner    | "with a user's and a group's number, such as 1234:50"
-}
 
 data Question { kind: Kind, seen: Text }
 

@@ -24,12 +24,34 @@ pub fn for_people(path: Str) -> Text {
   if path.is_empty() { return "." }
 
   // Two spaces end a name on a line of the report.
-  looks_quoted = path.starts_with("$'") or (path.starts_with("'") and path.ends_with("'"))
   is_plain = path.trim() == path
     and not path.contains("  ")
-    and not looks_quoted
+    and not looks_quoted(path)
     and not path.chars.any(char => char.is_unsafe_to_print())
   if is_plain { path } else { for_bash(path) }
+}
+
+fn looks_quoted(text: Str) -> Bool {
+  text.starts_with("$'") or (text.starts_with("'") and text.ends_with("'"))
+}
+
+// Reads a path as `for_people` shows it. Returns none if its quoting is broken.
+pub fn from_people(shown: Str) -> Text? {
+  if not looks_quoted(shown) { return shown }
+
+  inside = try (try shown.trim_prefix("$").strip_prefix("'")).strip_suffix("'")
+  if inside.has('\'') { return none }
+  if not shown.starts_with("$") { return inside }
+
+  pieces = inside.bytes.split('\\').list()
+  var bytes = copy pieces[0]
+  for piece in pieces[1..] {
+    digits = try (try piece.strip_prefix("x")).slice(0, 2)
+    bytes.push(u8(try digits.parse_digits(16)))
+    bytes.extend(piece[3..])
+  }
+
+  system.decode_file_name(bytes)
 }
 
 expect for_bash("a $(b) ŋ") == "'a $(b) ŋ'"
