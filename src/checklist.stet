@@ -23,12 +23,14 @@ pub table Mark | side: Side   | words: Str {
 pub data Checklist {
   folders_to_make: List<Text>,
   owners_to_set: List<OwnerChange>,
+  chosen_owners: List<OwnerChange> = [],
   to_finish: List<Partial>,
   to_copy: List<Text>,
   // One side's version is renamed, and then the source's is copied, so the next survey sees a plain
   // match.
   to_keep_both: List<Rename>,
   modes_to_set: List<ModeChange>,  // A folder comes after what it holds, in case it's read-only.
+  chosen_modes: List<ModeChange> = [],
   removable: List<Removal>,
   emptied_folders: List<Text>,
   left_to_people: List<Entry>,
@@ -52,10 +54,12 @@ pub spec fn Checklist.removes(self, path: Str) -> Bool {
 pub spec fn Checklist.touches(self, path: Str) -> Bool {
   @folders_to_make.has(path)
     or @owners_to_set.any(change => change.path == path)
+    or @chosen_owners.any(change => change.path == path)
     or @to_finish.any(partial => partial.path == path)
     or @to_copy.has(path)
     or @to_keep_both.any(rename => rename.path == path or rename.new_path == path)
     or @modes_to_set.any(change => change.path == path)
+    or @chosen_modes.any(change => change.path == path)
     or @removable.any(removal => removal.path == path)
     or @emptied_folders.has(path)
 }
@@ -129,8 +133,10 @@ pub fn plan(entries: [Entry]) -> Checklist {
 
   claim every entry in entries {
     if entry.pair.ends is :blocked(_)
-        or entry.owners is :unclear
-        or (entry.finding is :arrived(modes) | :folder(modes)
+        or entry.ruling.is_held()
+        or (entry.owners is :unclear and entry.ruling.owner is :guessed)
+        or (entry.ruling.mode is :guessed
+          and entry.finding is :arrived(modes) | :folder(modes)
           and modes is :perhaps_unfinished | :unclear) {
       result.left_to_people.has(entry)
     }
@@ -193,15 +199,20 @@ pub fn plan(entries: [Entry]) -> Checklist {
   }
 
   claim every path in result.folders_to_make {
-    result.owners_to_set.any(change => change.path == path)
+    result.owners_to_set.any(change => change.path == path) or any entry in entries {
+      entry.pair.path == path and entry.ruling.owner is not :guessed
+    }
   }
 
   emptied = emptied_folders(entries)
   unwanted = Set.of(emptied)
   folders_to_make = paths_to(:make_folder, entries).filter(path => not unwanted.has(path))
   modes = entries.filter_map(entry => mode_change(entry, unwanted))
+  made = Set.of(folders_to_make)
   Checklist {
     folders_to_make,
+    chosen_owners: entries.filter_map(entry => chosen_owner(entry, made)),
+    chosen_modes: entries.filter_map(entry => chosen_mode(entry, made)).reversed(),
     owners_to_set: entries.filter_map(entry => owner_change(entry, unwanted)),
     to_finish: entries.filter_map(entry => partial_in(entry)),
     to_copy: paths_to(:copy_over, entries),
@@ -255,18 +266,34 @@ fn removal_of(entry: Entry) -> Removal? {
 }
 
 fn needs_person(entry: Entry) -> Bool {
-  is_short_copy_kept = entry.finding is :partial(_) and action_for(entry) is not :finish
-  is_short_copy_kept
+  is_short_copy_kept(entry)
     or entry.pair.ends is :blocked(_)
     or entry.pair.ends.has_stranded_tags()
-    or entry.owners is :unclear
-    or (entry.finding is :arrived(modes) | :folder(modes) and modes.needs_person())
+    or entry.ruling.is_held()
+    or is_owner_in_doubt(entry)
+    or is_mode_in_doubt(entry)
+}
+
+pub fn is_short_copy_kept(entry: Entry) -> Bool {
+  entry.finding is :partial(_) and action_for(entry) is not :finish
+}
+
+pub fn is_owner_in_doubt(entry: Entry) -> Bool {
+  entry.ruling.owner is :guessed and entry.owners is :unclear
+}
+
+pub fn is_mode_in_doubt(entry: Entry) -> Bool {
+  entry.ruling.mode is :guessed
+    and entry.finding is :arrived(modes) | :folder(modes)
+    and modes.needs_person()
 }
 
 // A folder that the checklist makes is private until it's full.
 const new_folder_mode = 0o700
 
 fn mode_change(entry: Entry, unwanted: Set<Text>) -> ModeChange? {
+  if entry.ruling.mode is not :guessed { return none }
+
   (from, to) = match (entry.pair.ends, entry.finding) {
     (:files(files), :arrived(modes)) if modes.follows_source() =>
       (files.replica.mode, files.source.mode)
@@ -282,6 +309,8 @@ fn mode_change(entry: Entry, unwanted: Set<Text>) -> ModeChange? {
 }
 
 fn owner_change(entry: Entry, unwanted: Set<Text>) -> OwnerChange? {
+  if entry.ruling.owner is not :guessed { return none }
+
   path = entry.pair.path
   if entry.pair.ends is :folders(source, replica) and entry.owners is :unfinished {
     return OwnerChange { path, from: replica.owner, to: source.owner }
@@ -289,6 +318,38 @@ fn owner_change(entry: Entry, unwanted: Set<Text>) -> OwnerChange? {
 
   (:make_folder, :source_only(node)) = (action_for(entry), entry.pair.ends) else return none
   if unwanted.has(path) { none } else { OwnerChange { path, from: none, to: node.owner } }
+}
+
+// The mode that this path has at the destination once all the copies are made. It's none for a
+// link, and if nothing will be there.
+pub fn mode_on_arrival(entry: Entry, made: Set<Text>) -> Int? {
+  side: Side = match action_for(entry) {
+    :make_folder => return if made.has(entry.pair.path) { new_folder_mode } else { none }
+    :finish | :copy_over => :source
+    :keep_both if mark_for(entry.finding).side is :destination => :source
+    :keep_both | :remove | :remove_if_emptied | :leave => :destination
+  }
+
+  node = try entry.pair.ends.node_on(side)
+  if node.kind is :file | :folder { node.mode } else { none }
+}
+
+fn chosen_mode(entry: Entry, made: Set<Text>) -> ModeChange? {
+  :chosen(to) = entry.ruling.mode else return none
+  (path, from) = (entry.pair.path, try mode_on_arrival(entry, made))
+
+  // A new folder may inherit a set-group-id bit.
+  if from == to and not made.has(path) { none } else { ModeChange { path, from, to } }
+}
+
+fn chosen_owner(entry: Entry, made: Set<Text>) -> OwnerChange? {
+  :chosen(to) = entry.ruling.owner else return none
+  (path, from) = (entry.pair.path, entry.pair.ends.node_on(:destination)?.owner)
+  if from == to or mode_on_arrival(entry, made) is none {
+    none
+  } else {
+    OwnerChange { path, from, to }
+  }
 }
 
 // The source's folders that hold nothing once the removable files have gone, apart from the top.

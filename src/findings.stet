@@ -2,6 +2,7 @@
 import ./modes { Modes }
 import ./owners { Owners }
 import ./pairs { Files, Pair, Side }
+import ./rulings { Ruling }
 import ./timeline { Timeline }
 import ./tree { Node }
 
@@ -24,7 +25,12 @@ pub type Finding =
   | part_of_rename     // that twin, or a folder above either of them
   | blocked
 
-pub data Entry { pair: Pair, finding: Finding, owners: Owners = :settled }
+pub data Entry {
+  pair: Pair,
+  finding: Finding,
+  owners: Owners = :settled,
+  ruling: Ruling = Ruling {},
+}
 
 // A guess may relabel a path, but changes no fact, and judges no copy or mode anew.
 pub spec fn are_relabeled(after: [Entry], before: [Entry]) -> Bool {

@@ -1,6 +1,8 @@
-// move-survey [--script | --questions] SOURCE DESTINATION
+// move-survey [--script | --questions] [--answers FILE] SOURCE DESTINATION
 import cli
+import file_details
 import io
+import ./answers { Answers, BadLine }
 import ./pairs { End }
 import ./questions
 import ./report
@@ -15,15 +17,27 @@ claim never uses files except [files.read]
 data Options {
   script: Bool,           // print only the checklist, as a bash script
   questions: Bool,        // print only the questions, as a file to fill in
+  answers: cli.File?,     // follow the answers in FILE
   source: cli.File,       // the folder that was being moved
   destination: cli.File,  // the folder that it was becoming, not the one above that
 } where not (script and questions), "--questions can't be used with --script"
 
-Options is cli.Cli { source as "SOURCE", destination as "DESTINATION" }
+Options is cli.Cli {
+  answers as "--answers FILE", source as "SOURCE", destination as "DESTINATION"
+}
 
 type Overlap {}
 
-fn examine(source_path: Path, destination_path: Path) -> Survey {
+fn read_answers(path: Path?) -> Answers {
+  file = io.open(path else return Answers {})
+
+  // The time is read first, so that a later save can't vouch for earlier answers. A date that's
+  // after the last change comes from a wrong clock.
+  metadata = file_details.metadata_of(file)
+  answers.parse(file.read_all(), min(metadata.modified.moment(), metadata.changed.moment()))
+}
+
+fn examine(source_path: Path, destination_path: Path, given: Answers) -> Survey {
   source = io.Folder.open_to_read(source_path)
   destination = io.Folder.open_to_read(destination_path)
   if io.is_within(source_path, destination_path) or io.is_within(destination_path, source_path) {
@@ -31,13 +45,18 @@ fn examine(source_path: Path, destination_path: Path) -> Survey {
   }
 
   tops = Tops { source: io.real_path(source_path), destination: io.real_path(destination_path) }
-  survey.examine(tops, End(:source, source), End(:destination, destination))
+  survey.examine(tops, End(:source, source), End(:destination, destination), given)
 }
 
 fn main() -> u8 {
   options = cli.read<Options>("move-survey") catch e { return cli.report(e) }
-  found = examine(options.source.path(), options.destination.path()) catch e {
+  found = {
+    given = read_answers(options.answers?.path())
+    examine(options.source.path(), options.destination.path(), given)
+  } catch e {
     return match e {
+      BadLine(bad) =>
+        io.report(2, "move-survey: line {bad.line} of the answers: {bad.mistake.message}")
       Overlap(_) => io.report(2, "move-survey: the folders are the same, or one is in the other")
       io.Error(reason) => io.report(2, "move-survey: {reason}")
     }

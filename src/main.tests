@@ -33,6 +33,27 @@ test "with no questions it prints nothing, and they don't go with a script" with
   })
 }
 
+test "answers that are malformed or can't be read are refused" with scenarios {
+  with_files(
+    [("old/words.txt", "river\nstones\n"), ("new/words.txt", "river\nheron\nstone\n")],
+    () => {
+      command = "{each("", "--script ", "--questions ")}--answers answers.txt old new"
+      expect run_command(command) == refusal("\"answers.txt\": no such file or folder")
+
+      (text, line) = each(
+        ("# ours\nversion newest words.txt\n", 2),
+        ("version source words.txt\n\nversion both words.txt\n", 3),
+        ("deleted yes ../old/words.txt\n", 1),
+        ("version both words.txt\nmode 758 .\n", 2),
+      )
+      write_file("answers.txt", text)
+      result = run_command(command)
+      expect result.exit_code == 2 and result.stdout.is_empty()
+      expect result.stderr.starts_with("move-survey: line {line} of the answers: ")
+    },
+  )
+}
+
 test "a file that can't be read is reported, and isn't removable" with scenarios {
   with_files([("old/a", "1"), ("new/a", "1")], () => {
     expect run_command("old new").stdout.contains("matches every byte.\n  [ ] a\n")

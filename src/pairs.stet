@@ -54,6 +54,11 @@ pub fn Ends.node_on(self, side: Side) -> read Node? {
   }
 }
 
+pub fn Ends.has_changed_since(self, time: Moment) -> Bool {
+  (@node_on(:source) is some(node) and node.changed > time)
+    or (@node_on(:destination) is some(replica) and replica.changed > time)
+}
+
 // For a file that's on one side only, a separate file on the other side that it was compared with.
 pub data Twin { path: Text, likeness: Likeness }
 

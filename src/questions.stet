@@ -38,6 +38,8 @@ pub fn write(found: Survey) -> Text {
 
     for question in asked {
       kind = question.kind
+      if entry.ruling.settles(kind) { continue }
+
       blocks.push("# {question.seen}. Answer {kind.choices}.\n{kind.name} ? {name_of(entry)}\n")
     }
   }

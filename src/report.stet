@@ -1,7 +1,8 @@
 // Writes the survey out for people.
 import time
-import ./checklist { Mark, Removal, Rename }
+import ./checklist { Mark, ModeChange, OwnerChange, Removal, Rename }
 import ./findings { Editors, Entry }
+import ./idle { Idle }
 import ./pairs { Obstacle, Side }
 import ./quoting { for_people }
 import ./story { Story }
@@ -37,6 +38,7 @@ pub fn write(found: Survey) -> Text {
     "WHAT HAS CHANGED SINCE, going by the times",
     found.entries.filter_map(entry => change_line(entry)),
   )
+  add_list(edit out, "ANSWERS THAT DO NOTHING", found.idle_answers.map(each => idle_line(each)))
   add_checklist(edit out, found)
   out
 }
@@ -196,7 +198,11 @@ fn tasks_of(found: Survey) -> List<(Text, List<Text>)> {
     ),
     (
       "Give these folders at the destination their source's owner and group.",
-      steps.owners_to_set.map(change => "{owner_text(change.to)}  {folder_name(change.path)}"),
+      owner_lines(steps.owners_to_set),
+    ),
+    (
+      "Give these folders at the destination the owners that you chose.",
+      owner_lines(steps.chosen_owners),
     ),
     (
       "Copy these again, over their half-written copies.",
@@ -219,10 +225,8 @@ fn tasks_of(found: Survey) -> List<(Text, List<Text>)> {
         + "rename each at the destination, and then copy its source.",
       rename_lines(steps.to_keep_both, :earlier_copy),
     ),
-    (
-      "Set these modes at the destination.",
-      steps.modes_to_set.map(change => "{change.to.to_radix(8, 3)}  {for_people(change.path)}"),
-    ),
+    ("Set these modes at the destination.", mode_lines(steps.modes_to_set)),
+    ("Set the modes that you chose, at the destination.", mode_lines(steps.chosen_modes)),
     (
       "Run `sync`, and remove these from the source. A separate copy matches every byte.",
       steps.removable.map(removal => removal_text(removal)),
@@ -233,6 +237,14 @@ fn tasks_of(found: Survey) -> List<(Text, List<Text>)> {
     ),
     ("Look at these yourself.", steps.left_to_people.map(entry => line_for_person(entry))),
   ]
+}
+
+fn owner_lines(changes: [OwnerChange]) -> List<Text> {
+  changes.map(change => "{owner_text(change.to)}  {folder_name(change.path)}")
+}
+
+fn mode_lines(changes: [ModeChange]) -> List<Text> {
+  changes.map(change => "{change.to.to_radix(8, 3)}  {for_people(change.path)}")
 }
 
 fn rename_lines(renames: [Rename], mark: Mark) -> List<Text> {
@@ -246,6 +258,11 @@ fn removal_text(removal: Removal) -> Text {
   "{for_people(removal.path)}  (its copy is {for_people(removal.replica_path)})"
 }
 
+pub fn idle_line(unused: Idle) -> Text {
+  answer = unused.answer
+  "line {answer.line} ({answer.kind.name})  {for_people(answer.path)}: {unused.reason.text}"
+}
+
 pub fn line_for_person(entry: Entry) -> Text { "{name_of(entry)}: {question(entry)}" }
 
 fn question(entry: Entry) -> Text {
@@ -253,20 +270,26 @@ fn question(entry: Entry) -> Text {
     return "{obstacle_text(obstacle)}, so it's left alone"
   }
 
-  if entry.finding is :partial(_) {
-    return if entry.pair.ends is :files(_) {
-      "it seems half written, so its short copy can go, unless that's someone's work"
-    } else {
-      "a half-written draft, which can go once its file is copied"
-    }
-  }
-
   var questions = List<Text>()
-  if entry.finding is :arrived(modes) | :folder(modes) and modes.needs_person() {
-    questions.push("choose its mode ({modes_text(entry)})")
+  if checklist.is_short_copy_kept(entry) {
+    questions.push(
+      if entry.pair.ends is :files(_) {
+        "it seems half written, so its short copy can go, unless that's someone's work"
+      } else {
+        "a half-written draft, which can go once its file is copied"
+      }
+    )
   }
 
-  if entry.owners is :unclear and entry.pair.ends is :folders(source, replica) {
+  if entry.ruling.is_held() {
+    questions.push(
+      "check its answer and save the answers again, since it may have changed after they were saved"
+    )
+  }
+
+  if checklist.is_mode_in_doubt(entry) { questions.push("choose its mode ({modes_text(entry)})") }
+
+  if checklist.is_owner_in_doubt(entry) and entry.pair.ends is :folders(source, replica) {
     questions.push("choose its owner and group ({owners_text(source.owner, replica.owner)})")
   }
 

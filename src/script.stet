@@ -1,10 +1,14 @@
 // Writes the checklist as a bash script, for someone to read and then run.
+import ./checklist { Checklist, ModeChange, OwnerChange }
+import ./findings { Entry }
 import ./pairs { Side }
 import ./quoting { for_bash }
 import ./report
 import ./survey { Survey }
+import ./tree { Node }
 
 const steps_in_bash: [u8] = embed "steps.bash"
+const answers_in_bash: [u8] = embed "answers.bash"
 
 pub fn write(found: Survey) -> Text {
   steps = found.steps
@@ -29,17 +33,34 @@ pub fn write(found: Survey) -> Text {
     + steps.modes_to_set.map(step => step.path)
   lines += time_checks(found, :destination, altered)
 
-  for path in steps.folders_to_make { lines.push("step make_folder {for_bash(path)}") }
-  for change in steps.owners_to_set {
-    from: Text = change.from.map(owner => report.owner_text(owner)) else "any"
-    lines.push("step set_owner {for_bash(change.path)} {from} {report.owner_text(change.to)}")
+  answered = found.entries.filter(entry => entry.ruling.is_answered())
+  if not answered.is_empty() {
+    lines.push("\n{answers_in_bash.utf8() else panic("answers.bash is text")}")
+    lines += answered.map(entry => answer_check(entry))
   }
 
-  for partial in steps.to_finish {
-    lines.push("step finish {for_bash(partial.path)} {partial.size}")
+  var script = Script { lines, answered: Set.of(answered.map(entry => entry.pair.path)) }
+  script.add_steps(steps)
+  for unused in found.idle_answers {
+    script.say("this answer does nothing", report.idle_line(unused))
   }
 
-  for path in steps.to_copy { lines.push("step copy {for_bash(path)}") }
+  for entry in steps.left_to_people {
+    script.say("look at this yourself", report.line_for_person(entry))
+  }
+
+  script.lines.push("exit $failures\n")
+  script.lines.join("\n")
+}
+
+data Script { lines: List<Text>, answered: Set<Text> }
+
+fn Script.add_steps(edit self, steps: Checklist) {
+  for path in steps.folders_to_make { @step("make_folder", path) }
+  for change in steps.owners_to_set { @step("set_owner", change.path, owner_words(change)) }
+  for change in steps.chosen_owners { @step("choose_owner", change.path, owner_words(change)) }
+  for partial in steps.to_finish { @step("finish", partial.path, "{partial.size}") }
+  for path in steps.to_copy { @step("copy", path) }
   for rename in steps.to_keep_both.sorted_by(rename => Int(rename.mark)) {
     action = match rename.mark {
       :from_source => "keep_both"
@@ -47,29 +68,39 @@ pub fn write(found: Survey) -> Text {
       :earlier_copy => "keep_earlier"
     }
 
-    lines.push("step {action} {for_bash(rename.path)} {for_bash(rename.new_path)}")
+    @step(action, rename.path, for_bash(rename.new_path))
   }
 
-  for change in steps.modes_to_set {
-    modes = "{change.from.to_radix(8, 4)} {change.to.to_radix(8, 4)}"
-    lines.push("step set_mode {for_bash(change.path)} {modes}")
-  }
-
+  for change in steps.modes_to_set { @step("set_mode", change.path, mode_words(change)) }
+  for change in steps.chosen_modes { @step("choose_mode", change.path, mode_words(change)) }
   if not steps.removable.is_empty() {
-    lines.push("sync || exit 1  # The copies have to be on the disk before their sources go.")
+    @lines.push("sync || exit 1  # The copies have to be on the disk before their sources go.")
   }
 
   for removal in steps.removable {
-    lines.push("step remove {for_bash(removal.path)} {for_bash(removal.replica_path)}")
+    @step("remove", removal.path, for_bash(removal.replica_path))
   }
 
-  for path in steps.emptied_folders { lines.push("step remove_folder {for_bash(path)}") }
-  for entry in steps.left_to_people {
-    lines.push("printf 'look at this yourself: %s\\n' {for_bash(report.line_for_person(entry))}")
-  }
+  for path in steps.emptied_folders { @step("remove_folder", path) }
+}
 
-  lines.push("exit $failures\n")
-  lines.join("\n")
+// `more` holds the step's other words, already quoted.
+fn Script.step(edit self, action: Str, path: Str, more: Str = "") {
+  runner = if @answered.has(path) { "answered_step" } else { "step" }
+  @lines.push("{runner} {action} {for_bash(path)}{if more.is_empty() { "" } else { " " }}{more}")
+}
+
+fn Script.say(edit self, label: Str, message: Str) {
+  @lines.push("printf '{label}: %s\\n' {for_bash(message)}")
+}
+
+fn owner_words(change: OwnerChange) -> Text {
+  from: Text = change.from.map(owner => report.owner_text(owner)) else "any"
+  "{from} {report.owner_text(change.to)}"
+}
+
+fn mode_words(change: ModeChange) -> Text {
+  "{change.from.to_radix(8, 4)} {change.to.to_radix(8, 4)}"
 }
 
 // Has the script note which of these paths are still as the survey saw them on that side.
@@ -78,8 +109,18 @@ fn time_checks(found: Survey, side: Side, paths: [Text]) -> List<Text> {
   top = if side is :source { "$from" } else { "$to" }
   found.entries.filter_map(entry => {
     if not wanted.has(entry.pair.path) { return none }
-    micros = (try entry.pair.ends.node_on(side)).changed.micros()
-    time = "{micros / 1_000_000}.{(micros % 1_000_000).abs().zero_pad(6)}"
+    time = time_of_change(try entry.pair.ends.node_on(side))
     "check_time \"{top}\"/{for_bash(entry.pair.path)} {time}"
   })
+}
+
+fn answer_check(entry: Entry) -> Text {
+  times =
+    Side.all.map(side => entry.pair.ends.node_on(side).map(node => time_of_change(node)) else "''")
+  "check_answer {for_bash(entry.pair.path)} {times.join(" ")}"
+}
+
+fn time_of_change(node: Node) -> Text {
+  micros = node.changed.micros()
+  "{micros / 1_000_000}.{(micros % 1_000_000).abs().zero_pad(6)}"
 }

@@ -1,9 +1,12 @@
 // Surveys the two ends. This is where the rules in NOTES.md are claimed of the trees and the bytes.
+import ./answers { Answers }
 import ./checklist { Checklist }
 import ./findings { Entry }
+import ./idle { Idle }
 import ./owners
 import ./pairs { End, Pair }
 import ./renames
+import ./rulings
 import ./story { Story }
 import ./timeline { Timeline }
 import ./tree
@@ -18,11 +21,17 @@ pub data Survey {
   move: (Timeline, Story)?,
   entries: List<Entry>,
   steps: Checklist,
+  idle_answers: List<Idle>,
 }
 
 spec fn Survey.times(self) -> Timeline? { @move?.0 }
 
-pub fn examine(take tops: Tops, source: End, destination: End) -> Survey {
+pub fn examine(
+  take tops: Tops,
+  source: End,
+  destination: End,
+  answers: Answers = Answers {},
+) -> Survey {
   claim never uses files except [files.read]
 
   // Rule 1: a file is removable only when a separate copy matches every byte.
@@ -80,13 +89,15 @@ pub fn examine(take tops: Tops, source: End, destination: End) -> Survey {
     is_new_or_untouched(change.path, result, destination)
   }
 
-  // Only a folder is given an owner, which is its source's, and no new folder is left out.
+  // Only a folder is given an owner, which is its source's, and no new folder is left out,
+  // unless an answer gives its owner.
   claim every change in result.steps.owners_to_set {
     source.has_folder(change.path) and source.listed(change.path)?.owner == change.to
   }
 
   claim every path in result.steps.folders_to_make {
     result.steps.owners_to_set.any(change => change.path == path)
+      or answers.given.has((:owner, path))
   }
 
   // Rule 9: nor does a file that has changed since then become an earlier copy.
@@ -100,7 +111,7 @@ pub fn examine(take tops: Tops, source: End, destination: End) -> Survey {
   prove every pair in facts { pair.ends.is_likeness_true(pair.path, source, destination) }
   prove every pair in facts { pair.is_twin_true(source, destination) }
   prove pairs.account_for(facts, source, destination)
-  found = conclude(tops, all)
+  found = conclude(tops, all, answers)
   proof follows_from_pairs(found, facts, source, destination)
   found
 }
@@ -190,7 +201,7 @@ spec fn is_left(steps: Checklist, path: Str) -> Bool {
 }
 
 // Draws every conclusion from the pairs, with no further look at the disks.
-pub fn conclude(take tops: Tops, take all: List<Pair>) -> Survey {
+pub fn conclude(take tops: Tops, take all: List<Pair>, answers: Answers = Answers {}) -> Survey {
   // The guesses change none of the facts that the steps are planned from.
   claim result.entries.size == (old all).size
   claim every at, entry in result.entries { entry.pair == (old all)[at] }
@@ -206,8 +217,9 @@ pub fn conclude(take tops: Tops, take all: List<Pair>) -> Survey {
   is_complete = pairs.is_complete(all)
   inferred = timeline.infer(all)
   var entries = findings.explain(all, inferred), move: (Timeline, Story)? = none
+  if inferred is some(times) { renames.explain(edit entries, times) }
+  rulings.apply(edit entries, answers)
   if inferred is some(times) {
-    renames.explain(edit entries, times)
     told = story.infer(entries, times)
     told.revise(edit entries)
     move = (times, told)
@@ -215,7 +227,8 @@ pub fn conclude(take tops: Tops, take all: List<Pair>) -> Survey {
 
   owners.explain(edit entries, move)
   steps = checklist.plan(entries)
-  Survey { tops, is_complete, move, entries, steps }
+  idle_answers = idle.find(answers, entries, steps)
+  Survey { tops, is_complete, move, entries, steps, idle_answers }
 }
 
 proof fn follows_from_pairs(found: Survey, all: [Pair], source: End, destination: End) {
