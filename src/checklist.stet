@@ -36,8 +36,6 @@ pub data Checklist {
   left_to_people: List<Entry>,
 }
 
-const longest_name = 255  // in bytes, on Linux
-
 spec fn is_matched_at(pair: Pair, replica_path: Str) -> Bool {
   (pair.ends is :files(files) and files.likeness is :identical and replica_path == pair.path)
     or (pair.ends is :source_only(_)
@@ -434,18 +432,8 @@ table mark_for(finding: Finding) -> Mark {
   else             => :from_source
 }
 
-// Puts a mark before the extension, so that the file still opens, and shortens the name to fit.
 fn marked(path: Str, mark: Mark, number: Int) -> Text {
   claim tree.are_in_one_folder(path, result)
 
-  label = if number == 1 { " ({mark.words})" } else { " ({mark.words} {number})" }
-  name = tree.name(path)
-  room = longest_name - label.size
-  (stem, extension) = match name.cut_last('.') {
-    (before, some(after)) if not before.is_empty() and after.size < room / 2 =>
-      (before, name[before.size..])
-    else => (name, "")
-  }
-
-  "{path.trim_suffix(name)}{stem.first_bytes(room - extension.size)}{label}{extension}"
+  tree.labeled(path, if number == 1 { " ({mark.words})" } else { " ({mark.words} {number})" })
 }

@@ -1,5 +1,6 @@
 // Writes what the survey can only guess at, as a file for people to fill in.
 import ./answers { Kind }
+import ./aside { Places }
 import ./findings { Entry }
 import ./pairs { Side }
 import ./quoting { for_people }
@@ -13,10 +14,13 @@ data Question { kind: Kind, seen: Text }
 
 pub fn write(found: Survey) -> Text {
   deletions = seeming_deletions(found)
-  renames = seeming_renames.find(found.entries, Runs(found.entries, found.move?.0))
+  places = Places.among(found.entries)
+  renames = seeming_renames.find(found.entries, Runs(found.entries, found.move?.0), places)
   var blocks = List<Text>(), in_asked_folder = Set<Text>()
   for entry in found.entries {
     path = entry.pair.path
+    if places.holds(path) { continue }
+
     if tree.parent(path) is some(parent) and in_asked_folder.has(parent) {
       in_asked_folder.add(path)
       continue

@@ -118,3 +118,15 @@ test "a folder isn't taken to be renamed because one file was moved out before i
     cut_off("x", 5),
   ]) == ["deleted ? a/songs/"]
 }
+
+test "nothing that has been set aside is asked about" {
+  expect asked([
+    folders("", edited(folder(0)), edited(folder())),
+    folders("Set aside", edited(folder(1, 0o700)), edited(folder())),
+    at_destination("Set aside/deleted", copied(2)),
+    files("Set aside/differs", :different, edited(copied(3))),
+    twinned(at_destination("Set aside/story.txt", set(copied(4))), "story.txt"),
+    twinned(in_source("story.txt"), "Set aside/story.txt"),
+    cut_off("x", 5),
+  ]).is_empty()
+}

@@ -1,5 +1,6 @@
 // Finds the renames that people are asked about. A question can go on less than a guess can, so
 // these include a folder that was added to after it was renamed.
+import ./aside { Places }
 import ./findings { Entry }
 import ./pairs { Side }
 import ./timeline { Runs, Timeline }
@@ -11,7 +12,7 @@ pub data Renamed { side: Side, other: Text }
 // Each file and each renamed folder is listed under both of its names.
 pub data SeemingRenames { names: Map<Text, Renamed> = Map() }
 
-pub fn find(entries: [Entry], runs: Runs) -> SeemingRenames {
+pub fn find(entries: [Entry], runs: Runs, places: Places) -> SeemingRenames {
   var found = SeemingRenames {}, known = Map<Text, read Entry>(), with_untwinned = Set<Text>()
   for entry in entries {
     if entry.pair.ends.is_folder() or entry.pair.twin is not none {
@@ -23,6 +24,8 @@ pub fn find(entries: [Entry], runs: Runs) -> SeemingRenames {
 
   for entry in entries {
     (:source_only(original), some(twin)) = (entry.pair.ends, entry.pair.twin) else continue
+    if places.holds(entry.pair.path) or places.holds(twin.path) { continue }
+
     (:identical, :destination_only(replica)) =
       (twin.likeness, known[twin.path].pair.ends) else continue
     times = runs.around(replica) else continue

@@ -66,6 +66,23 @@ pub fn name(path: Str) -> Str { path.cut_last('/').1 else path }
 
 expect name("a") == "a" and name("a/b/c") == "c"
 
+const longest_name = 255  // in bytes, on Linux
+
+// Puts a label before the extension, so that the file still opens, and shortens the name to fit.
+pub fn labeled(path: Str, label: Str) -> Text {
+  claim if not label.has('/') { are_in_one_folder(path, result) }
+
+  old_name = name(path)
+  room = longest_name - label.size
+  (stem, extension) = match old_name.cut_last('.') {
+    (before, some(after)) if not before.is_empty() and after.size < room / 2 =>
+      (before, old_name[before.size..])
+    else => (old_name, "")
+  }
+
+  "{path.trim_suffix(old_name)}{stem.first_bytes(room - extension.size)}{label}{extension}"
+}
+
 // Whether `path` is `folder`, or is anywhere below it.
 pub fn holds(folder: Str, path: Str) -> Bool {
   folder.is_empty() or path == folder or path.starts_with("{folder}/")
