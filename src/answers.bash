@@ -1,17 +1,17 @@
-# An answer is about a path as it was, so a step that follows one checks both of its ends.
+# An answer is about a path as it was, so each step now checks both ends of an answered path too.
 
-declare -A unchanged_at_both_ends
-fits() { [[ -n ${unchanged_at_both_ends[/$1]-} ]]; }
+declare -A out_of_date
+fits() { [[ -z ${out_of_date[/$1]-} ]]; }
 changed_at() { local state=$(state_of "$1"); [[ ${state%% *} == "$2" ]]; }
 
 # check_answer PATH SOURCE_TIME DESTINATION_TIME. An end that has nothing there has no time.
-check_answer() {
-  changed_at "$from/$1" "$2" && changed_at "$to/$1" "$3" && unchanged_at_both_ends[/$1]=1
-}
+check_answer() { changed_at "$from/$1" "$2" && changed_at "$to/$1" "$3" || out_of_date[/$1]=1; }
 
-answered_step() {
-  fits "$2" && { step "$@"; return; }
-  printf 'not done:%s (it has changed since it was answered)\n' "$(printf ' %q' "$@")" >&2
+step() { fits "$2" && fits "${3-$2}" && is_direct "$2" && is_direct "${3-}" && "$@" || skip "$@"; }
+
+skip() {
+  drop_draft
+  printf 'not done:%s\n' "$(printf ' %q' "$@")" >&2
   failures=1
 }
 
@@ -26,4 +26,63 @@ choose_owner() {
 choose_mode() {
   [[ -e $to/$1 && ! -L $to/$1 ]] && (((8#$(stat -c %a -- "$to/$1") ^ 8#$2) % 8#1000 == 0)) &&
     chmod -- "0$3" "$to/$1"
+}
+
+# With five digits, the folder doesn't inherit a set-group-id bit.
+make_aside_folder() { mkdir -m 00700 -- "$to/$1"; }
+
+is_owners_alone() { [[ $(stat -c %04a -- "$1") == ??00 ]]; }
+
+# Whether a folder above this place lets in nobody else. One that the source has too may yet be
+# given its source's mode.
+is_shielded() {
+  local folder=$1
+  while [[ $folder == */* ]]; do
+    folder=${folder%/*}
+    is_free "$from/$folder" && is_owners_alone "$to/$folder" && [[ -O $to/$folder ]] && return
+  done
+  false
+}
+
+# is_in_the_open FULL_PATH FULL_PLACE. Whether anyone who can reach the place can reach the path.
+# `ls` also shows whether there's an ACL.
+is_in_the_open() {
+  local folder=${1%/*}
+  until [[ $2 == "$folder"/* ]]; do
+    [[ $(ls -ld -- "$folder") == dr?[xs]r?[xs]r?[xt][\ .]* ]] || return
+    folder=${folder%/*}
+  done
+}
+
+# keep_private FILE FULL_PATH PLACE. The folders in Set aside may have been opened up, and then it's
+# the file that has to keep out whoever couldn't read it before.
+keep_private() {
+  if [[ -L $1 ]] || is_shielded "$3"; then
+    true
+  elif is_in_the_open "$2" "$to/$3"; then
+    [[ $(ls -ld -- "$1") == -r??r??r??[\ .]* ]] || shut "$1"
+  else
+    { [[ -O $1 ]] || { has_one_name "$1" && chown -h -- "+$EUID" "$1"; }; } && shut "$1"
+  fi
+}
+
+has_one_name() { [[ $(stat -c %h -- "$1") == 1 ]]; }
+shut() { is_owners_alone "$1" || { has_one_name "$1" && chmod go= -- "$1" && is_owners_alone "$1"; }; }
+
+# copy_aside PATH PLACE. The draft is in a private folder until it's whole.
+copy_aside() {
+  is_free "$to/$2" && draft=$(mktemp -d -- "$to/${2%/*}/.move-survey.XXXXXXXXXX") &&
+    cp -aT -- "$from/$1" "$draft/copy" && keep_private "$draft/copy" "$from/$1" "$2" &&
+    move_file "$draft/copy" "$to/$2" && drop_draft
+}
+
+move_file() { mv -Tn -- "$1" "$2" && is_free "$1"; }
+
+# can_move PATH NEW_PATH. Someone may have edited it while the steps before this one ran.
+can_move() { [[ $(state_of "$to/$1") == *" ${unchanged[$to/$1]-}" ]] && is_free "$to/$2"; }
+
+# move_aside PATH PLACE
+move_aside() {
+  can_move "$@" && [[ -d $to/${2%/*} ]] && keep_private "$to/$1" "$to/$1" "$2" &&
+    move_file "$to/$1" "$to/$2"
 }

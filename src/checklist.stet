@@ -1,5 +1,6 @@
 // Turns the findings into the steps that finish the move. It removes only what has already been
 // compared, so what it copies stays in the source until the next survey.
+import ./aside { Places }
 import ./findings { Entry, Finding }
 import ./pairs { Pair, Side }
 import ./tree { Owner }
@@ -8,6 +9,9 @@ pub data Partial { path: Text, size: Int }
 pub data Removal { path: Text, replica_path: Text }
 pub data Rename { path: Text, new_path: Text, mark: Mark = :from_source }
 pub data ModeChange { path: Text, from: Int, to: Int }
+
+// The source's file is copied to its place, and the destination's is moved there.
+pub data Aside { side: Side, path: Text, place: Text }
 
 // `from` is none for a folder that the checklist makes.
 pub data OwnerChange { path: Text, from: Owner?, to: Owner }
@@ -24,6 +28,8 @@ pub data Checklist {
   folders_to_make: List<Text>,
   owners_to_set: List<OwnerChange>,
   chosen_owners: List<OwnerChange> = [],
+  aside_folders: List<Text> = [],
+  to_set_aside: List<Aside> = [],
   to_finish: List<Partial>,
   to_copy: List<Text>,
   // One side's version is renamed, and then the source's is copied, so the next survey sees a plain
@@ -36,9 +42,14 @@ pub data Checklist {
   left_to_people: List<Entry>,
 }
 
+// The destination's files that the answers move.
+pub fn Checklist.moved_paths(self) -> List<Text> {
+  @to_set_aside.filter_map(step => if step.side is :destination { step.path } else { none })
+}
+
 spec fn is_matched_at(pair: Pair, replica_path: Str) -> Bool {
   (pair.ends is :files(files) and files.likeness is :identical and replica_path == pair.path)
-    or (pair.ends is :source_only(_)
+    or (pair.ends is :source_only(_) | :files(_)
       and pair.twin is some(twin)
       and twin.likeness is :identical
       and replica_path == twin.path)
@@ -53,6 +64,8 @@ pub spec fn Checklist.touches(self, path: Str) -> Bool {
   @folders_to_make.has(path)
     or @owners_to_set.any(change => change.path == path)
     or @chosen_owners.any(change => change.path == path)
+    or @aside_folders.has(path)
+    or @to_set_aside.any(step => step.path == path or step.place == path)
     or @to_finish.any(partial => partial.path == path)
     or @to_copy.has(path)
     or @to_keep_both.any(rename => rename.path == path or rename.new_path == path)
@@ -207,14 +220,18 @@ pub fn plan(entries: [Entry]) -> Checklist {
   folders_to_make = paths_to(:make_folder, entries).filter(path => not unwanted.has(path))
   modes = entries.filter_map(entry => mode_change(entry, unwanted))
   made = Set.of(folders_to_make)
+  to_keep_both = renames(entries)
+  (aside_folders, to_set_aside) = asides(entries, to_keep_both)
   Checklist {
     folders_to_make,
     chosen_owners: entries.filter_map(entry => chosen_owner(entry, made)),
     chosen_modes: entries.filter_map(entry => chosen_mode(entry, made)).reversed(),
     owners_to_set: entries.filter_map(entry => owner_change(entry, unwanted)),
+    aside_folders,
+    to_set_aside,
     to_finish: entries.filter_map(entry => partial_in(entry)),
     to_copy: paths_to(:copy_over, entries),
-    to_keep_both: renames(entries),
+    to_keep_both,
     modes_to_set: modes.reversed(),
     removable: entries.filter_map(entry => removal_of(entry)),
     emptied_folders: emptied,
@@ -226,19 +243,20 @@ pub fn plan(entries: [Entry]) -> Checklist {
 type Action = make_folder | finish | copy_over | keep_both | remove | remove_if_emptied | leave
 
 fn action_for(entry: Entry) -> Action {
-  match entry.pair.ends {
-    :files(files) => match files.likeness {
-      :identical => :remove
-      :beginning if entry.finding is :partial(true) => :finish
-      :beginning | :different => :keep_both
+  is_matched = entry.pair.twin?.likeness == :identical
+  match (entry.pair.ends, entry.ruling.fate) {
+    (:files(files), _) if files.likeness is :identical => :remove
+    (:folders(_, _), _) => :remove_if_emptied
+    (:destination_only(_) | :blocked(_), _) | (_, :held | :set_aside(:source)) => :leave
+    (_, :elsewhere) => if is_matched { :remove } else { :leave }
+    (:files(_), :set_aside(:destination)) => :copy_over
+    (:files(files), _) => if files.likeness is :beginning and entry.finding is :partial(true) {
+      :finish
+    } else {
+      :keep_both
     }
-    :source_only(_)
-      if entry.finding is :renamed(:destination)
-        and entry.pair.twin is some(twin)
-        and twin.likeness is :identical => :remove
-    :source_only(node) => if node.kind is :folder { :make_folder } else { :copy_over }
-    :folders(_, _) => :remove_if_emptied
-    :destination_only(_) | :blocked(_) => :leave
+    (:source_only(_), :guessed) if entry.finding is :renamed(:destination) and is_matched => :remove
+    (:source_only(node), _) => if node.kind is :folder { :make_folder } else { :copy_over }
   }
 }
 
@@ -254,11 +272,8 @@ fn partial_in(entry: Entry) -> Partial? {
 fn removal_of(entry: Entry) -> Removal? {
   if action_for(entry) is not :remove { return none }
   pair = entry.pair
-  replica_path = if pair.ends is :source_only(_) and pair.twin is some(twin) {
-    twin.path
-  } else {
-    pair.path
-  }
+  is_in_place = pair.ends is :files(files) and files.likeness is :identical
+  replica_path = if not is_in_place and pair.twin is some(twin) { twin.path } else { pair.path }
 
   Removal { path: pair.path, replica_path }
 }
@@ -273,7 +288,9 @@ fn needs_person(entry: Entry) -> Bool {
 }
 
 pub fn is_short_copy_kept(entry: Entry) -> Bool {
-  entry.finding is :partial(_) and action_for(entry) is not :finish
+  entry.finding is :partial(_)
+    and entry.ruling.fate is :guessed | :kept
+    and action_for(entry) is not :finish
 }
 
 pub fn is_owner_in_doubt(entry: Entry) -> Bool {
@@ -424,6 +441,34 @@ fn renames(entries: [Entry]) -> List<Rename> {
   }
 
   chosen
+}
+
+// Returns the folders to make in Set aside, each before what it holds, and each file's place there.
+fn asides(entries: [Entry], kept_both: [Rename]) -> (List<Text>, List<Aside>) {
+  places = Places.among(entries)
+  var needed = Set<Text>(), files = List<Aside>()
+  for entry in entries {
+    :set_aside(side) = entry.ruling.fate else continue
+    path = entry.pair.path
+    place = places.for_file(path)
+    tree.add_with_parents(edit needed, tree.parent(place) else panic("a place is below the top"))
+    files.push(Aside { side, path, place })
+  }
+
+  folders = needed.keys().filter(place => not place.is_empty() and not places.is_taken(place))
+  var given = Set.of(folders + kept_both.map(rename => rename.new_path))
+  for edit file in files {
+    var number = 1
+    while places.is_taken(aside.numbered(file.place, number))
+        or given.has(aside.numbered(file.place, number)) {
+      number += 1
+    }
+
+    file.place = aside.numbered(file.place, number)
+    given.add(file.place)
+  }
+
+  (folders.sorted(), files)
 }
 
 table mark_for(finding: Finding) -> Mark {

@@ -1,14 +1,17 @@
 // Finds the answers that do nothing, and says why.
 import ./answers { Answer, Answers }
+import ./aside { Places }
 import ./checklist { Checklist }
 import ./findings { Entry }
 import ./tree
 
 pub table Reason | text: Str {
   left_alone     | "that path is left alone"
+  is_set_aside   | "that path has been set aside"
   nowhere        | "that path is at neither end"
   no_mode        | "the destination is to have no file or folder there"
   no_folder      | "the destination is to have no folder there"
+  one_version    | "there aren't two versions of it"
   not_in_doubt   | "there's nothing of the kind to settle there"
 }
 
@@ -20,13 +23,18 @@ pub fn find(answers: Answers, entries: [Entry], steps: Checklist) -> List<Idle> 
   var by_path = Map<Text, read Entry>()
   for entry in entries { by_path[entry.pair.path] = entry }
 
-  made = Set.of(steps.folders_to_make)
+  (made, places) = (Set.of(steps.folders_to_make), Places.among(entries))
   answers.given.filter_map((_, answer) => {
-    Idle { answer, reason: try reason_for(answer, by_path, made) }
+    Idle { answer, reason: try reason_for(answer, by_path, made, places) }
   })
 }
 
-fn reason_for(answer: Answer, by_path: Map<Text, read Entry>, made: Set<Text>) -> Reason? {
+fn reason_for(
+  answer: Answer,
+  by_path: Map<Text, read Entry>,
+  made: Set<Text>,
+  places: Places,
+) -> Reason? {
   var nearest = answer.path[..]
   while not by_path.has(nearest) {
     nearest = tree.parent(nearest) else panic("the top is listed")
@@ -35,6 +43,8 @@ fn reason_for(answer: Answer, by_path: Map<Text, read Entry>, made: Set<Text>) -
   entry = by_path[nearest]
   if entry.pair.ends is :blocked(_) { return Reason.left_alone }
   if nearest != answer.path { return Reason.nowhere }
+  if places.holds(answer.path) { return Reason.is_set_aside }
+  if entry.ruling.line == answer.line { return none }
 
   has_mode = checklist.mode_on_arrival(entry, made) is not none
   match answer.kind {
@@ -43,6 +53,7 @@ fn reason_for(answer: Answer, by_path: Map<Text, read Entry>, made: Set<Text>) -
       is_used = (has_mode and entry.pair.ends.is_folder()) or entry.ruling.owner is :held
       if is_used { none } else { Reason.no_folder }
     }
-    :version | :deleted | :renamed => Reason.not_in_doubt
+    :version => Reason.one_version
+    :deleted | :renamed => Reason.not_in_doubt
   }
 }

@@ -59,7 +59,8 @@ pub fn Ends.has_changed_since(self, time: Moment) -> Bool {
     or (@node_on(:destination) is some(replica) and replica.changed > time)
 }
 
-// For a file that's on one side only, a separate file on the other side that it was compared with.
+// For a file that's on one side only, or that's being set aside, a separate file on the other side
+// that it was compared with.
 pub data Twin { path: Text, likeness: Likeness }
 
 pub data Pair { path: Text, ends: Ends, twin: Twin? = none }
@@ -169,7 +170,8 @@ pub spec fn Ends.is_likeness_true(self, path: Str, source: End, destination: End
 
 pub spec fn Pair.is_twin_true(self, source: End, destination: End) -> Bool {
   match (@ends, @twin) {
-    (:source_only(_), some(twin)) => is_copy(twin.likeness, source, @path, destination, twin.path)
+    (:source_only(_) | :files(_), some(twin)) =>
+      is_copy(twin.likeness, source, @path, destination, twin.path)
     (:destination_only(_), some(twin)) =>
       is_copy(twin.likeness, source, twin.path, destination, @path)
     else => true
@@ -301,6 +303,19 @@ fn ends_at(path: Str, source: End, destination: End) -> Ends {
 fn End.node_at(self, path: Str) -> Node? {
   if @tree.unreadable.get(path) is some(reason) { fail Obstacle.unreadable(@side, reason) }
   @tree.nodes.get(path)
+}
+
+// Whether the destination has a separate file or link at `replica_path` that's just like this one.
+pub fn is_identical(source: End, path: Str, destination: End, replica_path: Str) -> Bool {
+  claim never uses files except [files.read]
+  claim if succeeds and result { is_copy(:identical, source, path, destination, replica_path) }
+
+  replica = destination.tree.nodes[replica_path]
+  match (source.tree.nodes[path].kind, replica.kind) {
+    (:file, :file) => compare_files(source, path, destination, replica_path).likeness is :identical
+    (:link(a), :link(b)) => a == b and not source.identities.has(replica.identity)
+    else => false
+  }
 }
 
 // Every comparison of two regular files is made here.

@@ -1,6 +1,6 @@
 // Writes the survey out for people.
 import time
-import ./checklist { Mark, ModeChange, OwnerChange, Removal, Rename }
+import ./checklist { Aside, Mark, ModeChange, OwnerChange, Removal, Rename }
 import ./findings { Editors, Entry }
 import ./idle { Idle }
 import ./pairs { Obstacle, Side }
@@ -115,7 +115,12 @@ fn partial_line(entry: Entry) -> Text? {
     else => panic("a partial copy was compared with its source")
   }
 
-  doubt = if is_untouched or entry.pair.twin is not none { "" } else { ", unless it was shortened" }
+  doubt = if is_untouched or entry.pair.ends is not :files(_) {
+    ""
+  } else {
+    ", unless it was shortened"
+  }
+
   "{name_of(entry)}  ({extent}{doubt})"
 }
 
@@ -205,6 +210,12 @@ fn tasks_of(found: Survey) -> List<(Text, List<Text>)> {
       owner_lines(steps.chosen_owners),
     ),
     (
+      "Set these aside, at the destination. New folders get mode 700. If a file's folder is open to "
+        + "others who can't read it now, make the file yours alone first.",
+      steps.aside_folders.map(place => "make {folder_name(place)}")
+        + steps.to_set_aside.map(aside => aside_text(aside)),
+    ),
+    (
       "Copy these again, over their half-written copies.",
       steps.to_finish.map(partial => for_people(partial.path)),
     ),
@@ -251,6 +262,11 @@ fn rename_lines(renames: [Rename], mark: Mark) -> List<Text> {
   renames
     .filter(rename => rename.mark == mark)
     .map(rename => "{for_people(rename.path)}  ->  {for_people(rename.new_path)}")
+}
+
+fn aside_text(aside: Aside) -> Text {
+  how = if aside.side is :source { "copy the source's" } else { "move the destination's" }
+  "{how} {for_people(aside.path)}  ->  {for_people(aside.place)}"
 }
 
 fn removal_text(removal: Removal) -> Text {

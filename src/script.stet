@@ -29,6 +29,7 @@ pub fn write(found: Survey) -> Text {
   )
   altered = steps.to_finish.map(step => step.path)
     + steps.to_keep_both.filter(step => step.mark.side is :destination).map(step => step.path)
+    + steps.moved_paths()
     + steps.owners_to_set.map(step => step.path)
     + steps.modes_to_set.map(step => step.path)
   lines += time_checks(found, :destination, altered)
@@ -39,7 +40,7 @@ pub fn write(found: Survey) -> Text {
     lines += answered.map(entry => answer_check(entry))
   }
 
-  var script = Script { lines, answered: Set.of(answered.map(entry => entry.pair.path)) }
+  var script = Script { lines }
   script.add_steps(steps)
   for unused in found.idle_answers {
     script.say("this answer does nothing", report.idle_line(unused))
@@ -53,12 +54,18 @@ pub fn write(found: Survey) -> Text {
   script.lines.join("\n")
 }
 
-data Script { lines: List<Text>, answered: Set<Text> }
+data Script { lines: List<Text> }
 
 fn Script.add_steps(edit self, steps: Checklist) {
   for path in steps.folders_to_make { @step("make_folder", path) }
   for change in steps.owners_to_set { @step("set_owner", change.path, owner_words(change)) }
   for change in steps.chosen_owners { @step("choose_owner", change.path, owner_words(change)) }
+  for place in steps.aside_folders { @step("make_aside_folder", place) }
+  for aside in steps.to_set_aside {
+    action = if aside.side is :source { "copy_aside" } else { "move_aside" }
+    @step(action, aside.path, for_bash(aside.place))
+  }
+
   for partial in steps.to_finish { @step("finish", partial.path, "{partial.size}") }
   for path in steps.to_copy { @step("copy", path) }
   for rename in steps.to_keep_both.sorted_by(rename => Int(rename.mark)) {
@@ -86,8 +93,7 @@ fn Script.add_steps(edit self, steps: Checklist) {
 
 // `more` holds the step's other words, already quoted.
 fn Script.step(edit self, action: Str, path: Str, more: Str = "") {
-  runner = if @answered.has(path) { "answered_step" } else { "step" }
-  @lines.push("{runner} {action} {for_bash(path)}{if more.is_empty() { "" } else { " " }}{more}")
+  @lines.push("step {action} {for_bash(path)}{if more.is_empty() { "" } else { " " }}{more}")
 }
 
 fn Script.say(edit self, label: Str, message: Str) {

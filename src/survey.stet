@@ -106,6 +106,7 @@ pub fn examine(
   }
 
   var all = pairs.pair_up(source, destination)
+  twins.find_set_aside(edit all, answers, source, destination)
   twins.find(edit all, source, destination)
   spec facts = all
   prove every pair in facts { pair.ends.is_likeness_true(pair.path, source, destination) }

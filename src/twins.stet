@@ -1,5 +1,7 @@
 // Looks for the copies that are under another name. Names, sizes and times only propose a pair, and
 // the bytes decide.
+import ./answers { Answers }
+import ./aside { Places }
 import ./compare { Likeness }
 import ./pairs { End, Pair, Side, Twin }
 import ./timeline
@@ -52,6 +54,69 @@ pub fn find(edit all: [Pair], source: End, destination: End) {
   renamed = renamed_folders(all)
   cut_off = beginnings(all, pair => path_in_source(pair, renamed))
   join(edit all, cut_off, :beginning, source, destination)
+}
+
+// Looks for the copies that an earlier round made of what the answers set aside.
+pub fn find_set_aside(edit all: [Pair], answers: Answers, source: End, destination: End) {
+  claim never uses files except [files.read]
+  claim are_kept(all, old all)
+  claim every at, pair in all {
+    pair.twin == (old all)[at].twin or pair.is_twin_true(source, destination)
+  }
+
+  if answers.given.is_empty() { return }
+
+  for (ours, theirs) in set_aside_copies(all, answers) {
+    invariant are_kept(all, old all)
+    invariant every at, pair in all {
+      pair.twin == (old all)[at].twin or pair.is_twin_true(source, destination)
+    }
+
+    if all[ours].twin is not none { continue }
+
+    is_match = pairs.is_identical(source, all[ours].path, destination, all[theirs].path) catch e {
+      if e is :unreadable(side, _) {
+        all[if side is :source { ours } else { theirs }].ends = :blocked(e)
+      }
+
+      continue
+    }
+
+    if is_match {
+      all[ours].twin = Twin { path: all[theirs].path, likeness: :identical }
+    }
+  }
+}
+
+// Proposes each file in Set aside that has the place and the size of one that's to go there.
+fn set_aside_copies(all: [Pair], answers: Answers) -> List<(Size, Size)> {
+  places = Places(all)
+  var there = Map<Text, Size>(), found = List<(Size, Size)>()
+  for at, pair in all {
+    if pair.ends is :destination_only(node)
+        and node.kind is not :folder
+        and places.holds(pair.path) {
+      there[pair.path] = at
+    }
+  }
+
+  for at, pair in all {
+    original = match pair.ends {
+      :files(files)
+        if files.likeness is not :identical
+          and answers.get(:version, pair.path)?.choice == :version(:destination) => files.source
+      else => continue
+    }
+
+    for place in places.used_for(pair.path) {
+      if there.get(place) is some(theirs)
+          and all[theirs].ends.node_on(:destination)?.size == original.size {
+        found.push((at, theirs))
+      }
+    }
+  }
+
+  found
 }
 
 fn join(

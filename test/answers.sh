@@ -104,6 +104,115 @@ case_chosen_owner() {
   [[ $(stat -c '%u:%g %a' new/{later,sacred}) == $'77:77 755\n1234:50 2770' ]] || fail "$(ls -ln new)"
 }
 
+# words.txt arrives, and is then edited at both ends.
+edit_both() {
+  record words.txt
+  move words.txt
+  stop
+  echo ours > old/words.txt
+  echo theirs > new/words.txt
+}
+
+case_source_version() {
+  edit_both
+  chmod g+s new
+  asks 'version ? words.txt'
+  answer 'version source words.txt' 'mode 600 words.txt'
+  finish
+  holds new/words.txt ours
+  holds 'new/Set aside/words.txt' theirs
+  has_mode new/words.txt 600
+  has_mode 'new/Set aside' 700
+}
+
+case_destination_version() {
+  mkdir old
+  ln -s here old/link
+  edit_both
+  ln -s there new/link
+  before=$(stat -c '%i %z' new/words.txt)
+  answer 'version destination words.txt' 'version destination link'
+  round
+  holds old/words.txt ours
+  round
+  lists old ''
+  lists 'new/Set aside' link,words.txt
+  holds 'new/Set aside/words.txt' ours
+  [[ $(stat -c '%i %z' new/words.txt) == "$before" ]] || fail "the chosen version was touched"
+}
+
+case_edited_after_answering() {
+  edit_both
+  answer 'version source words.txt'
+  echo again > new/words.txt
+  round
+  says out 'look at this yourself: words.txt: check its answer'
+  lists new words.txt,z.txt
+  holds new/words.txt again
+  holds old/words.txt ours
+  asks 'version ? words.txt' --answers answers
+
+  touch answers
+  finish
+  holds new/words.txt ours
+  holds 'new/Set aside/words.txt' again
+}
+
+case_edited_after_the_survey() {
+  edit_both
+  for version in source destination both; do
+    for side in old new; do
+      answer "version $version words.txt"
+      write_script
+      echo again >> $side/words.txt
+      skips ''
+      [[ $(find old new -name 'words*') == $'old/words.txt\nnew/words.txt' ]] || fail "it was moved"
+    done
+  done
+}
+
+case_edited_while_the_script_runs() {
+  edit_both
+  answer 'version source words.txt'
+  write_script
+  mkdir() { command mkdir "$@"; echo again > new/words.txt; }
+  skips move_aside
+  holds new/words.txt again
+}
+
+# Someone has made Set aside/ and the folders in it, and left them open.
+case_open_folders() {
+  record {private,public,fresh}/{ours,theirs}
+  chmod 700 old/{private,fresh}
+  move private public fresh
+  stop
+  for file in new/*/{ours,theirs}; do echo edited > "$file"; done
+  chown 1234 {old,new}/private/* || true
+  mkdir -p 'new/Set aside'/{private,public}
+  answer 'version destination '{private,public,fresh}/ours 'version source '{private,public,fresh}/theirs
+  finish
+  cd 'new/Set aside'
+  has_mode fresh 700
+  for file in {public,fresh}/{ours,theirs}; do has_mode $file 644; done
+  for file in private/{ours,theirs}; do
+    has_mode $file 600
+    [[ -O $file ]] || fail "$file can be read by its owner, who couldn't reach it before"
+  done
+}
+
+# The checklist opens up a Set aside/ that comes from the source.
+case_set_aside_in_the_source() {
+  record 'Set aside/words.txt'
+  edit_both
+  chmod 700 old
+  answer 'version destination words.txt' 'mode 755 .'
+  finish
+  has_mode 'new/Set aside' 755
+  holds 'new/Set aside/words.txt' 'Set aside/words.txt'
+  holds 'new/Set aside/words (2).txt' ours
+  has_mode 'new/Set aside/words (2).txt' 600
+}
+
 jobs=()
 for name in $(compgen -A function case_); do
   mkdir "$name"
