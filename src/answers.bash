@@ -4,8 +4,11 @@ declare -A out_of_date
 fits() { [[ -z ${out_of_date[/$1]-} ]]; }
 changed_at() { local state=$(state_of "$1"); [[ ${state%% *} == "$2" ]]; }
 
-# check_answer PATH SOURCE_TIME DESTINATION_TIME. An end that has nothing there has no time.
-check_answer() { changed_at "$from/$1" "$2" && changed_at "$to/$1" "$3" || out_of_date[/$1]=1; }
+# check_answer PATH SOURCE_TIME DESTINATION_TIME [ANSWERED_FOLDER]. An end that has nothing there
+# has no time.
+check_answer() {
+  changed_at "$from/$1" "$2" && changed_at "$to/$1" "$3" && fits "${4-$1}" || out_of_date[/$1]=1
+}
 
 step() { fits "$2" && fits "${3-$2}" && is_direct "$2" && is_direct "${3-}" && "$@" || skip "$@"; }
 
@@ -86,3 +89,5 @@ move_aside() {
   can_move "$@" && [[ -d $to/${2%/*} ]] && keep_private "$to/$1" "$to/$1" "$2" &&
     move_file "$to/$1" "$to/$2"
 }
+
+remove_old_folder() { rmdir -- "$to/$1"; }

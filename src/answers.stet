@@ -15,10 +15,22 @@ pub type Version = source | destination | both
 pub type Choice = version(Version) | deleted(Bool) | renamed(Bool) | mode(Int) | owner(Owner)
 pub data Answer { line: Int, kind: Kind, path: Text, choice: Choice }
 
+pub fn Answer.is_yes(self) -> Bool { @choice is :deleted(true) | :renamed(true) }
+
 // `saved` is when the file was last written. An answer is about the trees as they were then.
 pub data Answers { saved: Moment = Moment.epoch(), given: Map<(Kind, Text), Answer> = Map() }
 
 pub fn Answers.get(self, kind: Kind, path: Str) -> read Answer? { @given.get((kind, path)) }
+
+// Whether any `deleted yes` is for this path or a folder above it.
+pub fn Answers.says_deleted(self, path: Str) -> Bool {
+  var above = path
+  while @get(:deleted, above)?.choice != :deleted(true) {
+    above = tree.parent(above) else return false
+  }
+
+  true
+}
 
 pub table Mistake | message: LogLine {
   bad_form        | "expected KIND ANSWER PATH"

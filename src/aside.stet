@@ -1,18 +1,18 @@
 // Says where things go when they're set aside. It goes by the listings alone, so that the next
 // round looks in the same places.
 import ./findings { Entry }
-import ./pairs { Pair }
-import ./tree
+import ./pairs { Ends, Pair }
+import ./tree { Node }
 
 const top_name = "Set aside"
 
-// For each path at either end that could be in the way, whether it's a folder that can be used.
-pub type Places { is_folder: Map<Text, Bool> = Map(), top: Text = top_name }
+// This has each path, at either end, that could be in the way.
+pub type Places { taken: Map<Text, Ends> = Map(), top: Text = top_name }
 
 pub fn Places.new(all: [Pair]) -> Places {
   var places = Places {}
   for pair in all {
-    if is_near(pair) { places.is_folder[pair.path] = pair.ends.is_folder() }
+    if is_near(pair) { places.taken[pair.path] = pair.ends }
   }
 
   places.top = places.usable_folder(top_name)
@@ -30,7 +30,7 @@ pub fn Places.holds(self, path: Str) -> Bool {
   tree.holds(@top, path) or tree.holds(top_name, path)
 }
 
-pub fn Places.is_taken(self, place: Str) -> Bool { @is_folder.has(place) }
+pub fn Places.is_taken(self, place: Str) -> Bool { @taken.has(place) }
 
 // Where a folder's contents go. A folder that's there already is used, and anything else is
 // avoided.
@@ -42,9 +42,14 @@ pub fn Places.for_folder(self, path: Str) -> Text {
   place
 }
 
+// The folder in Set aside that stands for this one, if it has been made.
+pub fn Places.counterpart_of(self, path: Str) -> Node? {
+  (try @taken.get(@for_folder(path))).node_on(:destination)
+}
+
 fn Places.usable_folder(self, place: Str) -> Text {
   var number = 1
-  while @is_folder.get(numbered(place, number)) == false { number += 1 }
+  while @taken.get(numbered(place, number)) is some(ends) and not ends.is_folder() { number += 1 }
   numbered(place, number)
 }
 

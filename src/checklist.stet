@@ -35,6 +35,7 @@ pub data Checklist {
   // One side's version is renamed, and then the source's is copied, so the next survey sees a plain
   // match.
   to_keep_both: List<Rename>,
+  old_folders: List<Text> = [],    // These go from the destination, each after what it holds.
   modes_to_set: List<ModeChange>,  // A folder comes after what it holds, in case it's read-only.
   chosen_modes: List<ModeChange> = [],
   removable: List<Removal>,
@@ -69,6 +70,7 @@ pub spec fn Checklist.touches(self, path: Str) -> Bool {
     or @to_finish.any(partial => partial.path == path)
     or @to_copy.has(path)
     or @to_keep_both.any(rename => rename.path == path or rename.new_path == path)
+    or @old_folders.has(path)
     or @modes_to_set.any(change => change.path == path)
     or @chosen_modes.any(change => change.path == path)
     or @removable.any(removal => removal.path == path)
@@ -219,19 +221,21 @@ pub fn plan(entries: [Entry]) -> Checklist {
   unwanted = Set.of(emptied)
   folders_to_make = paths_to(:make_folder, entries).filter(path => not unwanted.has(path))
   modes = entries.filter_map(entry => mode_change(entry, unwanted))
-  made = Set.of(folders_to_make)
+  old_folders = vacated_folders(entries)
+  folders = FolderChanges(folders_to_make, old_folders)
   to_keep_both = renames(entries)
   (aside_folders, to_set_aside) = asides(entries, to_keep_both)
   Checklist {
     folders_to_make,
-    chosen_owners: entries.filter_map(entry => chosen_owner(entry, made)),
-    chosen_modes: entries.filter_map(entry => chosen_mode(entry, made)).reversed(),
+    chosen_owners: entries.filter_map(entry => chosen_owner(entry, folders)),
+    chosen_modes: entries.filter_map(entry => chosen_mode(entry, folders)).reversed(),
     owners_to_set: entries.filter_map(entry => owner_change(entry, unwanted)),
     aside_folders,
     to_set_aside,
     to_finish: entries.filter_map(entry => partial_in(entry)),
     to_copy: paths_to(:copy_over, entries),
     to_keep_both,
+    old_folders,
     modes_to_set: modes.reversed(),
     removable: entries.filter_map(entry => removal_of(entry)),
     emptied_folders: emptied,
@@ -247,6 +251,7 @@ fn action_for(entry: Entry) -> Action {
   match (entry.pair.ends, entry.ruling.fate) {
     (:files(files), _) if files.likeness is :identical => :remove
     (:folders(_, _), _) => :remove_if_emptied
+    (:source_only(node), :set_aside(_) | :elsewhere) if node.kind is :folder => :remove_if_emptied
     (:destination_only(_) | :blocked(_), _) | (_, :held | :set_aside(:source)) => :leave
     (_, :elsewhere) => if is_matched { :remove } else { :leave }
     (:files(_), :set_aside(:destination)) => :copy_over
@@ -282,9 +287,17 @@ fn needs_person(entry: Entry) -> Bool {
   is_short_copy_kept(entry)
     or entry.pair.ends is :blocked(_)
     or entry.pair.ends.has_stranded_tags()
+    or stays_for_its_tags(entry)
     or entry.ruling.is_held()
     or is_owner_in_doubt(entry)
     or is_mode_in_doubt(entry)
+}
+
+pub fn stays_for_its_tags(entry: Entry) -> Bool {
+  entry.leaves_destination()
+    and entry.pair.ends is :destination_only(node)
+    and node.kind is :folder
+    and not node.tags.is_empty()
 }
 
 pub fn is_short_copy_kept(entry: Entry) -> Bool {
@@ -335,13 +348,21 @@ fn owner_change(entry: Entry, unwanted: Set<Text>) -> OwnerChange? {
   if unwanted.has(path) { none } else { OwnerChange { path, from: none, to: node.owner } }
 }
 
+pub data FolderChanges { made: Set<Text>, removed: Set<Text> }
+
+pub fn FolderChanges.new(made: [Text], removed: [Text]) -> FolderChanges {
+  FolderChanges { made: Set.of(made), removed: Set.of(removed) }
+}
+
 // The mode that this path has at the destination once all the copies are made. It's none for a
 // link, and if nothing will be there.
-pub fn mode_on_arrival(entry: Entry, made: Set<Text>) -> Int? {
+pub fn mode_on_arrival(entry: Entry, folders: FolderChanges) -> Int? {
   side: Side = match action_for(entry) {
-    :make_folder => return if made.has(entry.pair.path) { new_folder_mode } else { none }
+    :make_folder => return if folders.made.has(entry.pair.path) { new_folder_mode } else { none }
     :finish | :copy_over => :source
     :keep_both if mark_for(entry.finding).side is :destination => :source
+    _ if folders.removed.has(entry.pair.path) => return none
+    _ if entry.leaves_destination() and not entry.pair.ends.is_folder() => return none
     :keep_both | :remove | :remove_if_emptied | :leave => :destination
   }
 
@@ -349,18 +370,18 @@ pub fn mode_on_arrival(entry: Entry, made: Set<Text>) -> Int? {
   if node.kind is :file | :folder { node.mode } else { none }
 }
 
-fn chosen_mode(entry: Entry, made: Set<Text>) -> ModeChange? {
+fn chosen_mode(entry: Entry, folders: FolderChanges) -> ModeChange? {
   :chosen(to) = entry.ruling.mode else return none
-  (path, from) = (entry.pair.path, try mode_on_arrival(entry, made))
+  (path, from) = (entry.pair.path, try mode_on_arrival(entry, folders))
 
   // A new folder may inherit a set-group-id bit.
-  if from == to and not made.has(path) { none } else { ModeChange { path, from, to } }
+  if from == to and not folders.made.has(path) { none } else { ModeChange { path, from, to } }
 }
 
-fn chosen_owner(entry: Entry, made: Set<Text>) -> OwnerChange? {
+fn chosen_owner(entry: Entry, folders: FolderChanges) -> OwnerChange? {
   :chosen(to) = entry.ruling.owner else return none
   (path, from) = (entry.pair.path, entry.pair.ends.node_on(:destination)?.owner)
-  if from == to or mode_on_arrival(entry, made) is none {
+  if from == to or mode_on_arrival(entry, folders) is none {
     none
   } else {
     OwnerChange { path, from, to }
@@ -393,6 +414,22 @@ fn emptied_folders(entries: [Entry]) -> List<Text> {
   }
 
   emptied
+}
+
+// The destination's folders that the answers do away with, and that are left holding nothing.
+fn vacated_folders(entries: [Entry]) -> List<Text> {
+  var occupied = Set<Text>(), vacated = List<Text>()
+  for entry in reverse entries {
+    path = entry.pair.path
+    parent = tree.parent(path) else continue
+    if not entry.leaves_destination() or occupied.has(path) or stays_for_its_tags(entry) {
+      occupied.add(parent)
+    } else if entry.pair.ends.is_folder() {
+      vacated.push(path)
+    }
+  }
+
+  vacated
 }
 
 spec fn are_emptied(folders: [Text], entries: [Entry]) -> Bool {
@@ -450,6 +487,11 @@ fn asides(entries: [Entry], kept_both: [Rename]) -> (List<Text>, List<Aside>) {
   for entry in entries {
     :set_aside(side) = entry.ruling.fate else continue
     path = entry.pair.path
+    if entry.pair.ends.is_folder() {
+      tree.add_with_parents(edit needed, places.for_folder(path))
+      continue
+    }
+
     place = places.for_file(path)
     tree.add_with_parents(edit needed, tree.parent(place) else panic("a place is below the top"))
     files.push(Aside { side, path, place })

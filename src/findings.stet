@@ -32,6 +32,12 @@ pub data Entry {
   ruling: Ruling = Ruling {},
 }
 
+// Whether an answer moves this away from its name at the destination.
+pub fn Entry.leaves_destination(self) -> Bool {
+  @ruling.fate is :set_aside(:destination)
+    or (@pair.ends is :destination_only(_) and @ruling.fate.gives_up_name())
+}
+
 // A guess may relabel a path, but changes no fact, and judges no copy or mode anew.
 pub spec fn are_relabeled(after: [Entry], before: [Entry]) -> Bool {
   after.size == before.size and every at, entry in after {

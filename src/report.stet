@@ -236,6 +236,10 @@ fn tasks_of(found: Survey) -> List<(Text, List<Text>)> {
         + "rename each at the destination, and then copy its source.",
       rename_lines(steps.to_keep_both, :earlier_copy),
     ),
+    (
+      "Remove these old folders from the destination, once they're empty.",
+      steps.old_folders.map(path => folder_name(path)),
+    ),
     ("Set these modes at the destination.", mode_lines(steps.modes_to_set)),
     ("Set the modes that you chose, at the destination.", mode_lines(steps.chosen_modes)),
     (
@@ -299,7 +303,7 @@ fn question(entry: Entry) -> Text {
 
   if entry.ruling.is_held() {
     questions.push(
-      "check its answer and save the answers again, since it may have changed after they were saved"
+      "check its answer, as it or its folder may have changed since, and save the answers again"
     )
   }
 
@@ -311,6 +315,10 @@ fn question(entry: Entry) -> Text {
 
   if entry.pair.ends.has_stranded_tags() {
     questions.push("copy its tags or other extended attributes, or it stays in the source")
+  }
+
+  if checklist.stays_for_its_tags(entry) {
+    questions.push("remove it once it's empty, unless its tags are wanted")
   }
 
   questions.join(", and ")

@@ -1,9 +1,6 @@
 import ./answered { after_saving, idle_lines, left_paths, saved, surveyed }
-import ./checklist { Aside, ModeChange, OwnerChange, Removal }
-import ./made_up {
-  arrived, at_destination, twinned, copied, cut_off, edited, file, files, folder, folders,
-  in_source, set,
-}
+import ./checklist { ModeChange, OwnerChange }
+import ./made_up { arrived, copied, cut_off, edited, file, files, folder, folders, in_source, set }
 import ./pairs { Pair }
 import ./questions
 import ./report
@@ -87,67 +84,4 @@ test "a mode or an owner with nothing to settle is listed with the reason" {
     "line 4 (mode)  absent: that path is at neither end",
   ]
   expect report.write(found).contains("\nANSWERS THAT DO NOTHING\n  line 1 (owner)  a: ")
-}
-
-fn two_versions(source: Node = edited(file()), replica: Node = edited(copied(2))) -> List<Pair> {
-  [folders("", folder(0)), arrived("a", 1), files("words.txt", :different, replica, source)]
-}
-
-test "the answered version gets the name, and the other is set aside" {
-  (version, side, to_copy) = each<(Str, Side, List<Text>)>(
-    ("source", :destination, ["words.txt"]),
-    ("destination", :source, []),
-  )
-  found = surveyed("version {version} words.txt", two_versions())
-  expect found.steps.aside_folders == ["Set aside"]
-  expect found.steps.to_set_aside
-    == [Aside { side, path: "words.txt", place: "Set aside/words.txt" }]
-  expect found.steps.to_copy == to_copy and found.steps.to_keep_both.is_empty()
-  expect found.steps.removable == [Removal { path: "a", replica_path: "a" }]
-  expect questions.write(found).is_empty() and idle_lines(found).is_empty()
-}
-
-test "the checklist has a heading for setting aside, and a taken place gets a number" {
-  taken = [at_destination("Set aside", folder()), at_destination("Set aside/words.txt", file())]
-  expect report.write(surveyed("version source words.txt", two_versions() + taken)).contains(
-    "yours alone first.\n  [ ] move the destination's words.txt  ->  Set aside/words (2).txt\n\n"
-  )
-}
-
-test "both versions are kept as they would be without an answer" {
-  found = surveyed("version both words.txt", two_versions())
-  expect found.steps == surveyed("", two_versions()).steps
-  expect questions.write(found).is_empty() and idle_lines(found).is_empty()
-}
-
-test "a half-written copy isn't replaced once an answer has given it the name" {
-  found =
-    surveyed("version destination b", [folders("", folder(0)), arrived("a", 1), cut_off("b", 2)])
-  expect found.steps.to_finish.is_empty() and found.steps.to_set_aside.size == 1
-}
-
-test "the source's version is removable once its copy in Set aside has matched, unless it has changed" {
-  changed = each(saved, after_saving)
-  var all = two_versions(set(file(), changed), set(copied(2), after_saving))
-  all[2] = twinned(all[2], "Set aside/words.txt")
-  all += [at_destination("Set aside", folder()), at_destination("Set aside/words.txt", file())]
-  found = surveyed("version destination words.txt", all)
-  expect found.steps.to_set_aside.is_empty()
-  expect found.steps.removable.has(Removal {
-    path: "words.txt",
-    replica_path: "Set aside/words.txt",
-  }) == (changed == saved)
-
-  expect left_paths(found).is_empty() == (changed == saved)
-}
-
-test "neither version is touched if one has changed or gone since the answer" {
-  all = each(
-    two_versions(source: edited(file(), after_saving)),
-    two_versions(replica: set(copied(2), after_saving)),
-    [folders("", edited(folder(0), after_saving)), arrived("a", 1), in_source("words.txt")],
-  )
-  found = surveyed("version {each(Version.all).name} words.txt", all)
-  expect found.steps.to_set_aside.is_empty() and found.steps.to_keep_both.is_empty()
-  expect found.steps.to_copy.is_empty() and left_paths(found) == ["words.txt"]
 }

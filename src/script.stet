@@ -37,7 +37,10 @@ pub fn write(found: Survey) -> Text {
   answered = found.entries.filter(entry => entry.ruling.is_answered())
   if not answered.is_empty() {
     lines.push("\n{answers_in_bash.utf8() else panic("answers.bash is text")}")
-    lines += answered.map(entry => answer_check(entry))
+    covering = Set.of(
+      answered.filter(entry => entry.ruling.fate is not :guessed).map(entry => entry.pair.path)
+    )
+    lines += answered.map(entry => answer_check(entry, covering))
   }
 
   var script = Script { lines }
@@ -78,6 +81,7 @@ fn Script.add_steps(edit self, steps: Checklist) {
     @step(action, rename.path, for_bash(rename.new_path))
   }
 
+  for path in steps.old_folders { @step("remove_old_folder", path) }
   for change in steps.modes_to_set { @step("set_mode", change.path, mode_words(change)) }
   for change in steps.chosen_modes { @step("choose_mode", change.path, mode_words(change)) }
   if not steps.removable.is_empty() {
@@ -120,10 +124,14 @@ fn time_checks(found: Survey, side: Side, paths: [Text]) -> List<Text> {
   })
 }
 
-fn answer_check(entry: Entry) -> Text {
+fn answer_check(entry: Entry, covering: Set<Text>) -> Text {
   times =
     Side.all.map(side => entry.pair.ends.node_on(side).map(node => time_of_change(node)) else "''")
-  "check_answer {for_bash(entry.pair.path)} {times.join(" ")}"
+  check = "check_answer {for_bash(entry.pair.path)} {times.join(" ")}"
+  match tree.parent(entry.pair.path) {
+    some(folder) if covering.has(folder) => "{check} {for_bash(folder)}"
+    else => check
+  }
 }
 
 fn time_of_change(node: Node) -> Text {

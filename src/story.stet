@@ -62,6 +62,9 @@ fn Evidence.method(self) -> (Method, Bool) {
 fn gather(entries: [Entry], times: Timeline) -> Evidence {
   var evidence = Evidence {}, last_moved = times.start, first_left = times.stop
   for entry in entries {
+    // What has been set aside isn't waiting for the mover.
+    if entry.finding is :waiting(_) and entry.ruling.fate is :elsewhere { continue }
+
     match (entry.pair.ends, entry.finding) {
       (_, :partial(_)) => evidence.was_cut_off = true
       (:files(files), _) => if entry.pair.path != times.last {

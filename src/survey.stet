@@ -219,7 +219,7 @@ pub fn conclude(take tops: Tops, take all: List<Pair>, answers: Answers = Answer
   inferred = timeline.infer(all)
   var entries = findings.explain(all, inferred), move: (Timeline, Story)? = none
   if inferred is some(times) { renames.explain(edit entries, times) }
-  rulings.apply(edit entries, answers)
+  rulings.apply(edit entries, answers, inferred)
   if inferred is some(times) {
     told = story.infer(entries, times)
     told.revise(edit entries)

@@ -69,6 +69,11 @@ pub fn Timeline.was_set_since(self, node: Node) -> Bool {
 // With no birth time, the last change is the best that we have.
 pub fn arrival_of(node: Node) -> Moment { node.born else node.changed }
 
+// Whether this arrived in the same run as the other, or later.
+pub fn is_no_older(node: Node, other: Node) -> Bool {
+  arrival_of(node) + longest_pause >= arrival_of(other)
+}
+
 // A write sets both times, so a date that's after the last change comes from a wrong clock.
 fn is_postdated(node: Node) -> Bool { is_clearly_after(node.modified, node.changed) }
 

@@ -100,8 +100,11 @@ fn set_aside_copies(all: [Pair], answers: Answers) -> List<(Size, Size)> {
     }
   }
 
+  if there.is_empty() { return found }
+
   for at, pair in all {
     original = match pair.ends {
+      :source_only(node) if node.kind is not :folder and answers.says_deleted(pair.path) => node
       :files(files)
         if files.likeness is not :identical
           and answers.get(:version, pair.path)?.choice == :version(:destination) => files.source

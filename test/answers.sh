@@ -4,6 +4,7 @@
 set -e
 set -u
 umask 022
+export LC_ALL=C
 
 fail() { echo "${PWD##*/}: $*"; exit 1; }
 holds() { [[ $(cat -- "$1") == "$2" ]] || fail "expected '$2' in $1"; }
@@ -50,7 +51,8 @@ move() {
   printf z > new/z.txt
 }
 
-stop() { sleep "${PAUSE-3}"; }
+: "${PAUSE=3}"
+stop() { sleep "$PAUSE"; }
 
 # The mover is cut off in sacred/.
 fill_sacred() {
@@ -211,6 +213,94 @@ case_set_aside_in_the_source() {
   holds 'new/Set aside/words.txt' 'Set aside/words.txt'
   holds 'new/Set aside/words (2).txt' ours
   has_mode 'new/Set aside/words (2).txt' 600
+}
+
+case_deleted_folder() {
+  record unit2/a.txt unit2/audio/w{1..20}.wav
+  move unit2
+  stop
+  rm -r new/unit2/audio
+  asks 'deleted ? unit2/audio/'
+  echo new > old/unit2/audio/new.wav
+  answer 'deleted yes unit2/audio' 'deleted no unit2/audio/w1.wav'
+  finish
+  lists new/unit2/audio new.wav,w1.wav
+  [[ $(ls 'new/Set aside/unit2/audio' | wc -l) == 19 ]] || fail "$(ls -R new)"
+  holds 'new/Set aside/unit2/audio/w20.wav' unit2/audio/w20.wav
+  for folder in 'new/Set aside'{,/unit2{,/audio}}; do has_mode "$folder" 700; done
+}
+
+case_folder_deleted_in_the_source() {
+  record a.txt {gone,added}/{1,sub/2}
+  move a.txt gone added
+  stop
+  rm -r old/{gone,added}
+  echo mine > new/added/new.txt
+  asks $'deleted ? added/\ndeleted ? gone/'
+  answer 'deleted yes gone/' 'deleted yes added/'
+
+  # After a short pause, the second round can't date new.txt, and leaves it to a person.
+  if ((PAUSE > 120)); then finish; else round; round; fi
+  lists new 'Set aside,a.txt,added,z.txt'
+  lists new/added new.txt
+  for file in {gone,added}/{1,sub/2}; do holds "new/Set aside/$file" $file; done
+}
+
+case_edited_and_renamed() {
+  record a.txt words.txt
+  move a.txt words.txt
+  stop
+  echo edited > new/words.txt
+  mv new/{words,list}.txt
+  mkdir 'new/Set aside'
+  echo older > 'new/Set aside/words.txt'
+  asks 'deleted ? words.txt'
+  answer 'deleted yes words.txt'
+  finish
+  lists new 'Set aside,a.txt,list.txt,z.txt'
+  holds new/list.txt edited
+  holds 'new/Set aside/words.txt' older
+  holds 'new/Set aside/words (2).txt' words.txt
+}
+
+case_with_no_sign_of_a_mover() {
+  mkdir -p 'old/old songs' new
+  echo stones > old/words.txt
+  echo heron > new/words.txt
+  echo 'la la' > 'old/old songs/a.wav'
+  answer 'version destination words.txt' 'deleted yes old songs/' 'mode ? .' 'deleted yes nowhere.txt'
+  finish
+  lists new 'Set aside,words.txt'
+  holds new/words.txt heron
+  holds 'new/Set aside/words.txt' stones
+  holds 'new/Set aside/old songs/a.wav' 'la la'
+}
+
+case_folder_added_to_after_the_survey() {
+  record a.txt audio/{1,2}
+  move a.txt
+  stop
+  answer 'deleted yes audio'
+  write_script
+  echo late > old/audio/late.wav
+  skips 'copy_aside audio/1'
+  round
+  says out 'look at this yourself: audio/: check its answer'
+  [[ ! -e new/audio && ! -e 'new/Set aside/audio/1' ]] || fail "$(ls -R new)"
+}
+
+case_saved_again_after_a_round() {
+  record a.txt audio/{1,2,3}
+  move a.txt
+  stop
+  answer 'deleted yes audio' 'deleted no audio/1'
+  chmod 600 old/audio/2
+  round
+  lists 'new/Set aside/audio' 3
+  touch answers
+  finish
+  lists new/audio 1
+  lists 'new/Set aside/audio' 2,3
 }
 
 jobs=()
