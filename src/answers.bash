@@ -90,4 +90,13 @@ move_aside() {
     move_file "$to/$1" "$to/$2"
 }
 
+# rename PATH NEW_PATH
+rename() { can_move "$@" && move_file "$to/$1" "$to/$2"; }
+
+# remake_folder PATH NEW_PATH
+remake_folder() {
+  make_folder "$2" && chown --reference="$to/$1" -- "$to/$2" &&
+    chmod -- "0$(stat -c %04a -- "$to/$1")" "$to/$2"
+}
+
 remove_old_folder() { rmdir -- "$to/$1"; }

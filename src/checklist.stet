@@ -13,6 +13,9 @@ pub data ModeChange { path: Text, from: Int, to: Int }
 // The source's file is copied to its place, and the destination's is moved there.
 pub data Aside { side: Side, path: Text, place: Text }
 
+// A folder is made anew, just like the old one, and its files are renamed one by one.
+pub data NewName { path: Text, new_path: Text, is_folder: Bool = false }
+
 // `from` is none for a folder that the checklist makes.
 pub data OwnerChange { path: Text, from: Owner?, to: Owner }
 
@@ -30,6 +33,7 @@ pub data Checklist {
   chosen_owners: List<OwnerChange> = [],
   aside_folders: List<Text> = [],
   to_set_aside: List<Aside> = [],
+  to_rename: List<NewName> = [],
   to_finish: List<Partial>,
   to_copy: List<Text>,
   // One side's version is renamed, and then the source's is copied, so the next survey sees a plain
@@ -46,6 +50,7 @@ pub data Checklist {
 // The destination's files that the answers move.
 pub fn Checklist.moved_paths(self) -> List<Text> {
   @to_set_aside.filter_map(step => if step.side is :destination { step.path } else { none })
+    + @to_rename.map(step => step.path)
 }
 
 spec fn is_matched_at(pair: Pair, replica_path: Str) -> Bool {
@@ -67,6 +72,7 @@ pub spec fn Checklist.touches(self, path: Str) -> Bool {
     or @chosen_owners.any(change => change.path == path)
     or @aside_folders.has(path)
     or @to_set_aside.any(step => step.path == path or step.place == path)
+    or @to_rename.any(step => step.path == path or step.new_path == path)
     or @to_finish.any(partial => partial.path == path)
     or @to_copy.has(path)
     or @to_keep_both.any(rename => rename.path == path or rename.new_path == path)
@@ -232,6 +238,7 @@ pub fn plan(entries: [Entry]) -> Checklist {
     owners_to_set: entries.filter_map(entry => owner_change(entry, unwanted)),
     aside_folders,
     to_set_aside,
+    to_rename: entries.filter_map(entry => new_name_of(entry)),
     to_finish: entries.filter_map(entry => partial_in(entry)),
     to_copy: paths_to(:copy_over, entries),
     to_keep_both,
@@ -252,7 +259,8 @@ fn action_for(entry: Entry) -> Action {
     (:files(files), _) if files.likeness is :identical => :remove
     (:folders(_, _), _) => :remove_if_emptied
     (:source_only(node), :set_aside(_) | :elsewhere) if node.kind is :folder => :remove_if_emptied
-    (:destination_only(_) | :blocked(_), _) | (_, :held | :set_aside(:source)) => :leave
+    (:destination_only(_) | :blocked(_), _)
+      | (_, :held | :set_aside(:source) | :given_its_copy(_)) => :leave
     (_, :elsewhere) => if is_matched { :remove } else { :leave }
     (:files(_), :set_aside(:destination)) => :copy_over
     (:files(files), _) => if files.likeness is :beginning and entry.finding is :partial(true) {
@@ -272,6 +280,11 @@ fn paths_to(action: Action, entries: [Entry]) -> List<Text> {
 fn partial_in(entry: Entry) -> Partial? {
   (:finish, :files(files)) = (action_for(entry), entry.pair.ends) else return none
   Partial { path: entry.pair.path, size: files.replica.size }
+}
+
+fn new_name_of(entry: Entry) -> NewName? {
+  :renamed_to(new_path) = entry.ruling.fate else return none
+  NewName { path: entry.pair.path, new_path, is_folder: entry.pair.ends.is_folder() }
 }
 
 fn removal_of(entry: Entry) -> Removal? {
@@ -357,6 +370,11 @@ pub fn FolderChanges.new(made: [Text], removed: [Text]) -> FolderChanges {
 // The mode that this path has at the destination once all the copies are made. It's none for a
 // link, and if nothing will be there.
 pub fn mode_on_arrival(entry: Entry, folders: FolderChanges) -> Int? {
+  if entry.ruling.fate is :given_its_copy(mode)
+      and entry.pair.ends.node_on(:source)?.kind == :file {
+    return mode
+  }
+
   side: Side = match action_for(entry) {
     :make_folder => return if folders.made.has(entry.pair.path) { new_folder_mode } else { none }
     :finish | :copy_over => :source

@@ -1,24 +1,30 @@
-// Follows the `version` and `deleted` answers, down through the folders that they're given for.
+// Follows the `version`, `deleted` and `renamed` answers, down through the folders that they're
+// for.
 //
 // The first round changes the very paths that were answered. So it does all that an answer asks,
 // and leaves the second round only to remove from the source what has a matching copy by then.
+part new_names
+
 import ./answers { Answer, Answers }
 import ./aside { Places }
 import ./changes { Changes }
 import ./findings { Entry }
 import ./pairs { Pair, Side }
+import ./seeming_renames { SeemingRenames }
 import ./timeline { Runs, Timeline }
-import ./tree
+import ./tree { Node }
 
 pub type Fate =
   | guessed
   | kept  // It stays under this name, or is copied to it.
   | held  // It has changed since the answer, so neither that nor a guess is followed.
   | set_aside(Side)
-  | elsewhere  // It has a copy under another name, so the source's can go.
+  | elsewhere                  // It's at the destination under another name, so this one can go.
+  | renamed_to(Text)           // at the destination, to the name that it has in the source
+  | given_its_copy(mode: Int)  // the source's end of such a file
 
 // Whether this name is to go, though a folder's does only once it's empty.
-pub fn Fate.gives_up_name(self) -> Bool { self is :set_aside(_) | :elsewhere }
+pub fn Fate.gives_up_name(self) -> Bool { self is :set_aside(_) | :elsewhere | :renamed_to(_) }
 
 // All that a decision goes by.
 data Scene {
@@ -27,6 +33,8 @@ data Scene {
   places: read Places,
   move: Timeline?,
   runs: Runs,
+  renames: SeemingRenames,
+  in_renames: Map<Text, Pair>,  // all that is at or below either name of one
 }
 
 // An answer as it applies to one path, and for a folder, to what it holds on that side.
@@ -44,41 +52,76 @@ pub fn decide(
   places: Places,
   move: Timeline?,
 ) {
-  scene = Scene { answers, changes, places, move, runs: Runs(entries, move) }
-  var covers = Map<Text, Cover>(), waiting = Set<Text>()
-  for edit entry in entries {
-    pair = entry.pair
-    parent = tree.parent(pair.path) else continue
-    if pair.ends is :blocked(_) or places.holds(pair.path) { continue }
+  runs = Runs(entries, move)
+  renames = seeming_renames.find(entries, runs, places)
+  in_renames = Map.of_pairs(entries.filter_map(entry => {
+    if renames.apply_to(entry.pair.path) is none { none } else { (entry.pair.path, entry.pair) }
+  }))
 
-    if answers.get(:version, pair.path) is some(answer)
-        and scene.fate_of_versions(pair, answer) is some(fate) {
-      rule(edit entry, fate, answer)
-    } else if scene.cover_for(pair, covers.get(parent)) is some(cover) {
-      var fate = scene.fate_under(cover, pair)
+  scene = Scene { answers, changes, places, move, runs, renames, in_renames }
 
-      // Copying into a folder would bring it back.
-      if pair.ends is :source_only(_) {
-        if waiting.has(parent) and fate is :guessed | :kept { fate = :held }
-        if waiting.has(parent) or (cover.is_stale and fate is :held | :elsewhere) {
-          waiting.add(pair.path)
-        }
+  // The destination's own paths come second, since a rename is answered by the source's name.
+  var progress = Progress {}
+  for side in Side.all {
+    for edit entry in entries {
+      if (entry.pair.ends is :destination_only(_)) == (side is :destination)
+          and scene.decision(entry.pair, edit progress) is some((fate, answer)) {
+        entry.ruling.fate = fate
+        entry.ruling.line = if is_used(answer, entry.pair, fate) { answer.line } else { none }
       }
-
-      rule(edit entry, fate, cover.answer)
-      covers[pair.path] = cover
     }
   }
 
+  scene.match_new_names(edit entries, progress.covers)
   spare_moved_copies(edit entries)
-  settle_source_folders(edit entries, waiting)
+  settle_source_folders(edit entries, progress.waiting)
 }
 
-// A `yes` for a folder that's at both ends settles nothing by itself.
-fn rule(edit entry: Entry, fate: Fate, answer: Answer) {
-  is_used = fate is not :guessed and not (entry.pair.ends is :folders(_, _) and answer.is_yes())
-  entry.ruling.fate = fate
-  entry.ruling.line = if is_used { answer.line } else { none }
+data Progress {
+  covers: Map<Text, Cover> = Map(),
+  waiting: Set<Text> = Set(),  // the source's folders that have changed, and what they hold
+  new_names: Set<Text> = Set(),
+}
+
+// Returns none if no answer reaches this path.
+fn Scene.decision(self, pair: Pair, edit progress: Progress) -> (Fate, Answer)? {
+  parent = try tree.parent(pair.path)
+  if pair.ends is :blocked(_) or @places.holds(pair.path) { return none }
+  if @answers.get(:version, pair.path) is some(answer)
+      and @fate_of_versions(pair, answer) is some(fate) {
+    return (fate, answer)
+  }
+
+  var cover = try @cover_for(pair, parent, progress.covers), fate = @fate_under(cover, pair)
+  if pair.ends is :source_only(_) {
+    // Copying into a folder would bring it back.
+    if progress.waiting.has(parent) and fate is :guessed | :kept {
+      (fate, cover.is_stale) = (:held, true)
+    }
+
+    if progress.waiting.has(parent) or (cover.is_stale and fate is :held | :elsewhere) {
+      progress.waiting.add(pair.path)
+    }
+  }
+
+  // Two folders may have been merged under one name.
+  if fate is :renamed_to(new_name) {
+    if progress.new_names.has(new_name) { return none }
+    progress.new_names.add(new_name)
+  }
+
+  // A folder that stays behind keeps what has nowhere else to go.
+  if fate is :guessed and cover.side is :destination and cover.answer.kind is :renamed {
+    return none
+  }
+
+  progress.covers[pair.path] = cover
+  (fate, cover.answer)
+}
+
+// A `deleted yes` for a folder that's at both ends settles nothing by itself.
+fn is_used(answer: Answer, pair: Pair, fate: Fate) -> Bool {
+  fate is not :guessed and not (pair.ends is :folders(_, _) and answer.choice == :deleted(true))
 }
 
 // Returns none if there's nothing to settle.
@@ -114,11 +157,33 @@ fn Scene.is_set_aside_already(self, pair: Pair) -> Bool {
 }
 
 // A path's own answer wins over its folder's.
-fn Scene.cover_for(self, pair: Pair, above: read Cover?) -> Cover? {
-  if @answers.get(:deleted, pair.path) is some(answer) and @deletion(answer, pair) is some(cover) {
-    return cover
+fn Scene.cover_for(self, pair: Pair, parent: Str, covers: Map<Text, Cover>) -> Cover? {
+  usual = @own_cover(pair) else @inherited(covers.get(parent), pair)
+  if pair.ends is :destination_only(_) { @cover_by_new_name(pair, usual, covers) } else { usual }
+}
+
+// Of two lines for one path, a `yes` wins over a `no`, and then `deleted` over `renamed`.
+fn Scene.own_cover(self, pair: Pair) -> Cover? {
+  deletion = if @answers.get(:deleted, pair.path) is some(answer) {
+    @deletion(answer, pair)
+  } else {
+    none
   }
 
+  renaming = if @answers.get(:renamed, pair.path) is some(answer) {
+    @renaming(answer, pair)
+  } else {
+    none
+  }
+
+  if renaming?.answer.is_yes() == true and deletion?.answer.is_yes() != true {
+    renaming
+  } else {
+    deletion else renaming
+  }
+}
+
+fn Scene.inherited(self, above: read Cover?, pair: Pair) -> Cover? {
   cover = try above
   if pair.ends is :files(_) or pair.ends.node_on(cover.side) is none { return none }
   Cover { ..cover, is_stale: cover.is_stale or @changes.has(pair) }
@@ -148,13 +213,19 @@ fn Scene.deletion(self, answer: Answer, pair: Pair) -> Cover? {
 }
 
 fn Scene.fate_under(self, cover: Cover, pair: Pair) -> Fate {
-  is_yes = cover.answer.is_yes()
-  node = match pair.ends {
-    :source_only(node) | :destination_only(node) => node
-    :files(files) if is_yes or files.likeness is not :identical => return :held
-    else => return :kept
-  }
+  match (pair.ends, cover.answer.choice) {
+    (:source_only(node) | :destination_only(node), :deleted(is_yes)) =>
+      @fate_of_deleted(cover, pair, node, is_yes)
+    (:source_only(node), _) => @fate_of_renamed(cover, pair, node)
+    (:destination_only(replica), _) => @fate_of_old_name(cover, pair, replica)
 
+    // Only an answer that's out of date reaches a file at both ends.
+    (:files(files), choice) if choice == :deleted(true) or files.likeness is not :identical => :held
+    else => :kept
+  }
+}
+
+fn Scene.fate_of_deleted(self, cover: Cover, pair: Pair, node: Node, is_yes: Bool) -> Fate {
   if is_yes and @is_set_aside_already(pair) { return :elsewhere }
 
   is_too_new = cover.times is some(times) and times.is_fresh(node)
@@ -163,15 +234,18 @@ fn Scene.fate_under(self, cover: Cover, pair: Pair) -> Fate {
     return if cover.is_stale and cover.side is :source { :held } else { :kept }
   }
 
-  // A round that has set a folder's files aside has also written to it, if it took any out.
-  if node.kind is :folder
-      and @places.counterpart_of(pair.path) is not none
-      and node.changed <= max(node.modified, @changes.saved) {
+  if node.kind is :folder and @has_had_a_round(pair.path, node) {
     if cover.side is :source { return :elsewhere }
     if cover.is_stale { return :kept }
   }
 
   if cover.is_stale { :held } else { :set_aside(cover.side) }
+}
+
+// A round that has set a folder's files aside has also written to it, if it took any out.
+fn Scene.has_had_a_round(self, path: Str, folder: Node) -> Bool {
+  @places.counterpart_of(path) is not none
+    and folder.changed <= max(folder.modified, @changes.saved)
 }
 
 // A source file isn't removable in a round that moves its copy, so it's copied instead.
@@ -190,6 +264,10 @@ fn spare_moved_copies(edit entries: [Entry]) {
 // changed is listed for a person, unless all that it holds is as asked.
 fn settle_source_folders(edit entries: [Entry], waiting: Set<Text>) {
   var needed = Set<Text>(), with_held = Set<Text>()
+  for entry in entries {
+    if entry.ruling.fate is :renamed_to(new_name) { tree.add_with_parents(edit needed, new_name) }
+  }
+
   for edit entry in reverse entries {
     :source_only(_) = entry.pair.ends else continue
     path = entry.pair.path
@@ -200,7 +278,7 @@ fn settle_source_folders(edit entries: [Entry], waiting: Set<Text>) {
     match entry.ruling.fate {
       :guessed | :kept => needed.add(parent)
       :held => with_held.add(parent)
-      :set_aside(_) | :elsewhere => {}
+      :set_aside(_) | :elsewhere | :renamed_to(_) | :given_its_copy(_) => {}
     }
   }
 }

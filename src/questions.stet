@@ -28,7 +28,7 @@ pub fn write(found: Survey) -> Text {
 
     var asked = about_both_ends(entry)
     if renames.names.get(path) is some(renamed) {
-      if entry.pair.ends is :source_only(_) {
+      if entry.pair.ends is not :destination_only(_) {
         how = if renamed.side is :source { "from" } else { "to" }
         seen = "Perhaps renamed {place(renamed.side)}, {how} {for_people(renamed.other)}"
         asked.push(Question { kind: :renamed, seen })

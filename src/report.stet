@@ -1,6 +1,6 @@
 // Writes the survey out for people.
 import time
-import ./checklist { Aside, Mark, ModeChange, OwnerChange, Removal, Rename }
+import ./checklist { Aside, Mark, ModeChange, NewName, OwnerChange, Removal, Rename }
 import ./findings { Editors, Entry }
 import ./idle { Idle }
 import ./pairs { Obstacle, Side }
@@ -126,6 +126,8 @@ fn partial_line(entry: Entry) -> Text? {
 
 fn unfinished_line(entry: Entry) -> Text? {
   :folder(modes) | :arrived(modes) = entry.finding else return none
+  if entry.ruling.mode is :met { return none }
+
   match modes {
     :unfinished => "{name_of(entry)}  ({modes_text(entry)})"
     :perhaps_unfinished => "{name_of(entry)}  ({modes_text(entry)}, unless someone set it)"
@@ -216,6 +218,10 @@ fn tasks_of(found: Survey) -> List<(Text, List<Text>)> {
         + steps.to_set_aside.map(aside => aside_text(aside)),
     ),
     (
+      "Give these their new names, at the destination.",
+      steps.to_rename.map(step => new_name_text(step)),
+    ),
+    (
       "Copy these again, over their half-written copies.",
       steps.to_finish.map(partial => for_people(partial.path)),
     ),
@@ -241,7 +247,10 @@ fn tasks_of(found: Survey) -> List<(Text, List<Text>)> {
       steps.old_folders.map(path => folder_name(path)),
     ),
     ("Set these modes at the destination.", mode_lines(steps.modes_to_set)),
-    ("Set the modes that you chose, at the destination.", mode_lines(steps.chosen_modes)),
+    (
+      "Set the modes that your answers call for, at the destination.",
+      mode_lines(steps.chosen_modes),
+    ),
     (
       "Run `sync`, and remove these from the source. A separate copy matches every byte.",
       steps.removable.map(removal => removal_text(removal)),
@@ -271,6 +280,14 @@ fn rename_lines(renames: [Rename], mark: Mark) -> List<Text> {
 fn aside_text(aside: Aside) -> Text {
   how = if aside.side is :source { "copy the source's" } else { "move the destination's" }
   "{how} {for_people(aside.path)}  ->  {for_people(aside.place)}"
+}
+
+fn new_name_text(step: NewName) -> Text {
+  if step.is_folder {
+    "make {folder_name(step.new_path)}  (with the mode and owner of {folder_name(step.path)})"
+  } else {
+    "{for_people(step.path)}  ->  {for_people(step.new_path)}"
+  }
 }
 
 fn removal_text(removal: Removal) -> Text {

@@ -23,7 +23,8 @@ test "a mode and an owner are set even if the folder changed before it was answe
   expect found.steps.chosen_owners == [OwnerChange { path: "sacred", from: (0, 0), to: (1234, 50) }]
   expect found.steps.modes_to_set.is_empty() and found.steps.owners_to_set.is_empty()
   expect left_paths(found).is_empty() and questions.write(found).is_empty()
-  expect report.write(found).contains("that you chose, at the destination.\n  [ ] 750  sacred\n")
+  expect report.write(found)
+    .contains("your answers call for, at the destination.\n  [ ] 750  sacred\n")
 }
 
 test "no guess overrides a mode or an owner that's already as asked, in either round" {

@@ -69,6 +69,14 @@ fn Script.add_steps(edit self, steps: Checklist) {
     @step(action, aside.path, for_bash(aside.place))
   }
 
+  for rename in steps.to_rename {
+    @step(
+      if rename.is_folder { "remake_folder" } else { "rename" },
+      rename.path,
+      for_bash(rename.new_path),
+    )
+  }
+
   for partial in steps.to_finish { @step("finish", partial.path, "{partial.size}") }
   for path in steps.to_copy { @step("copy", path) }
   for rename in steps.to_keep_both.sorted_by(rename => Int(rename.mark)) {

@@ -10,7 +10,18 @@ import ./tree
 pub data Renamed { side: Side, other: Text }
 
 // Each file and each renamed folder is listed under both of its names.
-pub data SeemingRenames { names: Map<Text, Renamed> = Map() }
+pub data SeemingRenames { names: Map<Text, Renamed> = Map(), above: Set<Text> = Set() }
+
+pub fn SeemingRenames.is_at_or_below(self, source_path: Str) -> Bool { @above.has(source_path) }
+
+// Gives the other name of a path that was renamed, itself or with a folder.
+pub fn SeemingRenames.apply_to(self, path: Str) -> Renamed? {
+  var nearest = path
+  while not @names.has(nearest) { nearest = try tree.parent(nearest) }
+
+  renamed = @names[nearest]
+  Renamed { ..renamed, other: "{renamed.other}{path[nearest.size..]}" }
+}
 
 pub fn find(entries: [Entry], runs: Runs, places: Places) -> SeemingRenames {
   var found = SeemingRenames {}, known = Map<Text, read Entry>(), with_untwinned = Set<Text>()
@@ -22,6 +33,7 @@ pub fn find(entries: [Entry], runs: Runs, places: Places) -> SeemingRenames {
     }
   }
 
+  half_renamed = half_renamed_folders(entries, known, runs)
   for entry in entries {
     (:source_only(original), some(twin)) = (entry.pair.ends, entry.pair.twin) else continue
     if places.holds(entry.pair.path) or places.holds(twin.path) { continue }
@@ -29,8 +41,9 @@ pub fn find(entries: [Entry], runs: Runs, places: Places) -> SeemingRenames {
     (:identical, :destination_only(replica)) =
       (twin.likeness, known[twin.path].pair.ends) else continue
     times = runs.around(replica) else continue
-    (ours, theirs) = outermost_names(entry.pair.path, twin.path, known)
+    (ours, theirs) = outermost_names(entry.pair.path, twin.path, known, half_renamed)
     side = match entry.finding {
+      _ if half_renamed.has(ours) => Side.source
       :renamed(side) => side
       _ if times.is_fresh(original) or times.is_fresh(replica) => continue
       else => likelier_side(known[ours], known[theirs], known, times) else continue
@@ -40,7 +53,9 @@ pub fn find(entries: [Entry], runs: Runs, places: Places) -> SeemingRenames {
 
     // A file that has changed itself may have been rescued from a folder that was then deleted.
     (moved, old_name) = if side is :source { (original, theirs) } else { (replica, ours) }
-    if not times.is_since(moved.changed) or not with_untwinned.has(old_name) {
+    if half_renamed.has(ours)
+        or not times.is_since(moved.changed)
+        or not with_untwinned.has(old_name) {
       found.add(side, ours, theirs)
     }
   }
@@ -49,17 +64,47 @@ pub fn find(entries: [Entry], runs: Runs, places: Places) -> SeemingRenames {
 }
 
 fn SeemingRenames.add(edit self, side: Side, ours: Str, theirs: Str) {
+  tree.add_with_parents(edit @above, ours)
   _ = @names.get_or_insert(ours, Renamed { side, other: theirs })
   _ = @names.get_or_insert(theirs, Renamed { side, other: ours })
 }
 
-// Climbs from two twins for as long as their names agree and their folders are at one end only.
-fn outermost_names(path: Str, twin_path: Str, known: Map<Text, read Entry>) -> (Text, Text) {
+// The folders at both ends that were made after the move, and yet hold one of the mover's copies.
+// A round leaves one if it gives only some of a folder's files the source's new name.
+fn half_renamed_folders(entries: [Entry], known: Map<Text, read Entry>, runs: Runs) -> Set<Text> {
+  var folders = Set<Text>()
+  for entry in entries {
+    file = entry.pair.ends.node_on(:destination) else continue
+    if file.kind is not :file { continue }
+
+    times = runs.around(file) else continue
+    var path = entry.pair.path[..]
+    while tree.parent(path) is some(above)
+        and not above.is_empty()
+        and known[above].pair.ends is :folders(_, replica)
+        and times.is_fresh(replica)
+        and not times.is_fresh(file) {
+      folders.add(above)
+      path = above
+    }
+  }
+
+  folders
+}
+
+// Climbs from two twins for as long as their names agree and their folders could be one another's.
+fn outermost_names(
+  path: Str,
+  twin_path: Str,
+  known: Map<Text, read Entry>,
+  half_renamed: Set<Text>,
+) -> (Text, Text) {
   var ours = path, theirs = twin_path
-  while tree.name(ours) == tree.name(theirs) {
-    (some(our_folder), some(their_folder)) = (tree.parent(ours), tree.parent(theirs)) else break
-    (:source_only(_), :destination_only(_)) =
-      (known[our_folder].pair.ends, known[their_folder].pair.ends) else break
+  while tree.name(ours) == tree.name(theirs)
+      and tree.parent(ours) is some(our_folder)
+      and tree.parent(theirs) is some(their_folder)
+      and (known[our_folder].pair.ends is :source_only(_) or half_renamed.has(our_folder))
+      and known[their_folder].pair.ends is :destination_only(_) {
     (ours, theirs) = (our_folder, their_folder)
   }
 

@@ -119,7 +119,7 @@ case_source_version() {
   edit_both
   chmod g+s new
   asks 'version ? words.txt'
-  answer 'version source words.txt' 'mode 600 words.txt'
+  answer 'version source words.txt' 'mode 600 words.txt' 'mode 2755 .'
   finish
   holds new/words.txt ours
   holds 'new/Set aside/words.txt' theirs
@@ -301,6 +301,68 @@ case_saved_again_after_a_round() {
   finish
   lists new/audio 1
   lists 'new/Set aside/audio' 2,3
+}
+
+rename_audio() {
+  record audio/{1,2,sub/3}.wav
+  mkdir old/audio/empty
+  ln -s 1.wav old/audio/link
+  move audio
+  stop
+  mv old/{audio,sound}
+  asks 'renamed ? sound/'
+}
+
+inodes() { (cd "$1" && find . ! -type d -printf '%p %i\n' | sort); }
+
+case_renamed_folder() {
+  rename_audio
+  before=$(inodes new/audio)
+  answer 'renamed yes sound'
+  finish
+  lists new sound,z.txt
+  lists new/sound 1.wav,2.wav,empty,link,sub
+  [[ $(inodes new/sound) == "$before" ]] || fail "the files were copied again"
+}
+
+case_both_names() {
+  rename_audio
+  answer 'renamed no sound'
+  finish
+  lists new audio,sound,z.txt
+  diff -r new/{audio,sound}
+}
+
+case_renamed_after_a_second_save() {
+  rename_audio
+  before=$(inodes new/audio)
+  answer 'renamed yes sound'
+  write_script
+  touch -a new/audio/2.wav
+  skips 'rename audio/2.wav'
+  round
+  says out 'look at this yourself: sound/2.wav: check its answer'
+  [[ ! -e new/sound/2.wav ]] || fail "a guess took the answer's place"
+  ((PAUSE > 120)) || return 0  # Otherwise the rename seems to be part of the move by now.
+
+  touch answers
+  finish
+  lists new sound,z.txt
+  [[ $(inodes new/sound) == "$before" ]] || fail "the files were copied again"
+}
+
+case_renamed_at_the_destination() {
+  record story.txt
+  move story.txt
+  stop
+  mv new/{story,heron}.txt
+  asks 'renamed ? story.txt'
+  answer 'renamed no story.txt'
+  round
+  holds old/story.txt story.txt
+  round
+  lists old ''
+  lists new heron.txt,story.txt,z.txt
 }
 
 jobs=()

@@ -1,0 +1,125 @@
+// Follows the `renamed` answers. A folder is renamed a file at a time, since some of what it holds
+// may have to stay behind.
+part of fates
+
+// Returns none if there's nothing to settle.
+fn Scene.renaming(self, answer: Answer, pair: Pair) -> Cover? {
+  if pair.ends is :destination_only(_) { return none }
+
+  is_stale = @changes.has(pair) or (@other_end(pair.path) is some(other) and @changes.has(other))
+  is_seen = @renames.is_at_or_below(pair.path) or (pair.twin is not none and not answer.is_yes())
+  if is_stale or is_seen { Cover { answer, side: :source, is_stale, times: @move } } else { none }
+}
+
+// What the other end has in this path's place, given the renames.
+fn Scene.other_end(self, path: Str) -> read Pair? {
+  @in_renames.get((try @renames.apply_to(path)).other)
+}
+
+// A file that was renamed in the source is `kept` here, until its copy's fate is known.
+fn Scene.fate_of_renamed(self, cover: Cover, pair: Pair, node: Node) -> Fate {
+  (is_yes, renamed) = (cover.answer.is_yes(), @renames.apply_to(pair.path))
+  other = @other_end(pair.path)
+  is_stale = cover.is_stale or (other is some(copied) and @changes.has(copied))
+  if node.kind is :folder {
+    if is_stale {
+      return if is_yes and @has_had_a_round(pair.path, node) { :elsewhere } else { :held }
+    }
+
+    is_there = renamed?.side == :destination and other?.ends.is_folder() == true
+    return if is_yes and (is_there or @renames.is_at_or_below(pair.path)) {
+      :elsewhere
+    } else {
+      :kept
+    }
+  }
+
+  if pair.twin?.likeness != :identical and cover.answer.path != pair.path { return :guessed }
+  if is_stale { return :held }
+  if is_yes and @renames.names.get(pair.path)?.side == :destination { :elsewhere } else { :kept }
+}
+
+// Gives a path at the destination the `renamed yes` that its new name has, unless a `deleted` line
+// is nearer. In a tie, only the copy of a source file is renamed.
+fn Scene.cover_by_new_name(self, pair: Pair, usual: Cover?, covers: Map<Text, Cover>) -> Cover? {
+  deletion: Cover? = if usual?.answer.kind == :deleted { usual } else { none }
+  renamed = @renames.apply_to(pair.path) else return deletion
+  if renamed.side is :destination { return deletion }
+  if not @in_renames.has(renamed.other) { return usual }
+
+  theirs = covers.get(renamed.other) else return deletion
+  if theirs.side is :destination or theirs.answer.choice != :renamed(true) { return deletion }
+  if deletion is some(cover) {
+    (ours, others) = (cover.distance_to(pair.path), theirs.distance_to(renamed.other))
+    if ours < others or (ours == others and pair.twin is none) { return deletion }
+  }
+
+  replica = try pair.ends.node_on(:destination)
+  Cover {
+    answer: theirs.answer,
+    side: :destination,
+    is_stale: theirs.is_stale or usual?.is_stale == true or @changes.has(pair),
+    times: usual?.times else @runs.around(replica),
+  }
+}
+
+fn Cover.distance_to(self, path: Str) -> Int { path.count("/") - @answer.path.count("/") }
+
+// What a renamed folder holds at the destination goes along, unless it's new or edited, or the
+// source has something else under the new name.
+fn Scene.fate_of_old_name(self, cover: Cover, pair: Pair, replica: Node) -> Fate {
+  new_name = (@renames.apply_to(pair.path) else return :guessed).other
+  in_source = @in_renames.get(new_name)
+  if not @renames.names.has(pair.path) {
+    is_too_new = cover.times is some(times) and times.is_fresh(replica)
+    if is_too_new or pair.twin is not none { return :guessed }
+    if in_source is some(original) and not could_be_copy(replica, original) { return :guessed }
+  }
+
+  if cover.is_stale { return :held }
+  if replica.kind is :folder and in_source is not none { :elsewhere } else { :renamed_to(new_name) }
+}
+
+// Links and files that look like several others have no twins. The next round compares these.
+fn could_be_copy(replica: Node, original: Pair) -> Bool {
+  if original.ends is :folders(_, _) { return replica.kind is :folder }
+
+  :source_only(node) = original.ends else return false
+  node.kind == replica.kind
+    and original.twin is none
+    and (node.kind is not :file
+      or (node.size == replica.size
+        and node.modified.round_down(2s) == replica.modified.round_down(2s)))
+}
+
+// Brings the source's end of each rename into line with the destination's.
+fn Scene.match_new_names(self, edit entries: [Entry], covers: Map<Text, Cover>) {
+  var modes = Map<Text, Int>(), held = Set<Text>()
+  for entry in entries {
+    :destination_only(replica) = entry.pair.ends else continue
+    path = entry.pair.path
+    (some(cover), some(renamed)) = (covers.get(path), @renames.apply_to(path)) else continue
+    if cover.answer.kind is not :renamed { continue }
+
+    match entry.ruling.fate {
+      :renamed_to(new_name) => modes[new_name] = replica.mode
+      // Someone may have made this folder private, and its new name mustn't undo that.
+      :elsewhere if cover.times is some(times) and times.is_since(replica.changed) =>
+        modes[renamed.other] = replica.mode
+      :held => held.add(renamed.other)
+      else => {}
+    }
+  }
+
+  for edit entry in entries {
+    :source_only(node) = entry.pair.ends else continue
+    if held.has(entry.pair.path) and node.kind is not :folder { entry.ruling.fate = :held }
+
+    mode = modes.get(entry.pair.path) else continue
+    if node.kind is not :folder {
+      entry.ruling.fate = :given_its_copy(mode)
+    } else if mode != node.mode {
+      entry.ruling.mode = :chosen(mode)
+    }
+  }
+}
