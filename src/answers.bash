@@ -47,11 +47,11 @@ is_shielded() {
   false
 }
 
-# is_in_the_open FULL_PATH FULL_PLACE. Whether anyone who can reach the place can reach the path.
-# `ls` also shows whether there's an ACL.
+# Whether anyone who gets as far as the destination can reach this full path. Its own top counts
+# too, since a later step may open that. `ls` also shows whether there's an ACL.
 is_in_the_open() {
   local folder=${1%/*}
-  until [[ $2 == "$folder"/* ]]; do
+  until [[ $to == "$folder"/* ]]; do
     [[ $(ls -ld -- "$folder") == dr?[xs]r?[xs]r?[xt][\ .]* ]] || return
     folder=${folder%/*}
   done
@@ -62,7 +62,7 @@ is_in_the_open() {
 keep_private() {
   if [[ -L $1 ]] || is_shielded "$3"; then
     true
-  elif is_in_the_open "$2" "$to/$3"; then
+  elif is_in_the_open "$2"; then
     [[ $(ls -ld -- "$1") == -r??r??r??[\ .]* ]] || shut "$1"
   else
     { [[ -O $1 ]] || { has_one_name "$1" && chown -h -- "+$EUID" "$1"; }; } && shut "$1"

@@ -202,6 +202,15 @@ case_open_folders() {
   done
 }
 
+case_open_folder_in_a_private_top() {
+  edit_both
+  chmod 700 new
+  mkdir 'new/Set aside'
+  answer 'version source words.txt' 'mode 755 .'
+  finish
+  has_mode 'new/Set aside/words.txt' 600
+}
+
 # The checklist opens up a Set aside/ that comes from the source.
 case_set_aside_in_the_source() {
   record 'Set aside/words.txt'
