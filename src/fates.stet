@@ -131,6 +131,7 @@ fn Scene.fate_of_versions(self, pair: Pair, answer: Answer) -> Fate? {
     was_a_pair = pair.ends is :source_only(node)
       and node.kind is not :folder
       and @changes.may_have_lost_an_end(pair.path)
+      and not (@is_set_aside_already(pair) and @answers.says_deleted(pair.path))
     return if was_a_pair { Fate.held } else { none }
   }
 

@@ -179,3 +179,16 @@ test "but a new file beside an answered one doesn't hold it up" {
   all = [top, at_destination("a", copied(1)), in_source("new", file(after_saving))]
   expect set_aside(surveyed("deleted yes a", all)) == ["a"]
 }
+
+test "a line with nothing to settle doesn't keep the second round from removing what was set aside" {
+  found = surveyed("deleted yes b\n{each("version both b/1", "renamed no b/1", "renamed yes b")}", [
+    folders("", edited(folder(0), after_saving + 60)),
+    at_destination("Set aside", folder(after_saving)),
+    at_destination("Set aside/b", folder(after_saving)),
+    at_destination("Set aside/b/1", copied(after_saving)),
+    in_source("b", folder()),
+    twinned(in_source("b/1"), "Set aside/b/1"),
+  ])
+  expect found.steps.removable == [Removal { path: "b/1", replica_path: "Set aside/b/1" }]
+  expect found.steps.emptied_folders == ["b"] and idle_lines(found).size == 1
+}

@@ -7,8 +7,12 @@ fn Scene.renaming(self, answer: Answer, pair: Pair) -> Cover? {
   if pair.ends is :destination_only(_) { return none }
 
   is_stale = @changes.has(pair) or (@other_end(pair.path) is some(other) and @changes.has(other))
-  is_seen = @renames.is_at_or_below(pair.path) or (pair.twin is not none and not answer.is_yes())
-  if is_stale or is_seen { Cover { answer, side: :source, is_stale, times: @move } } else { none }
+  cover = Cover { answer, side: :source, is_stale, times: @move }
+  if @renames.is_at_or_below(pair.path) { return cover }
+
+  // A round that set this aside would have changed it, or given it a twin.
+  if @answers.says_deleted(pair.path) { return none }
+  if is_stale or (pair.twin is not none and not answer.is_yes()) { cover } else { none }
 }
 
 // What the other end has in this path's place, given the renames.
