@@ -22,6 +22,10 @@ pub data Answers { saved: Moment = Moment.epoch(), given: Map<(Kind, Text), Answ
 
 pub fn Answers.get(self, kind: Kind, path: Str) -> read Answer? { @given.get((kind, path)) }
 
+pub spec fn Answers.gives(self, path: Text, kind: Kind, choice: Choice) -> Bool {
+  @given.get((kind, path))?.choice == choice
+}
+
 // Whether any `deleted yes` is for this path or a folder above it.
 pub fn Answers.says_deleted(self, path: Str) -> Bool {
   var above = path

@@ -54,7 +54,7 @@ fn Places.usable_folder(self, place: Str) -> Text {
 }
 
 // Where a file goes, unless that's taken.
-pub fn Places.for_file(self, path: Str) -> Text {
+fn Places.for_file(self, path: Str) -> Text {
   "{@for_folder(tree.parent(path) else panic("the top is a folder"))}/{tree.name(path)}"
 }
 
@@ -66,6 +66,13 @@ pub fn Places.used_for(self, path: Str) -> List<Text> {
   used
 }
 
-pub fn numbered(place: Str, number: Int) -> Text {
+pub fn Places.free_place(self, path: Str, given: Set<Text>) -> Text {
+  first = @for_file(path)
+  var number = 1
+  while @is_taken(numbered(first, number)) or given.has(numbered(first, number)) { number += 1 }
+  numbered(first, number)
+}
+
+fn numbered(place: Str, number: Int) -> Text {
   if number == 1 { place } else { tree.labeled(place, " ({number})") }
 }

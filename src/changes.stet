@@ -14,6 +14,8 @@ pub type Changes {
 }
 
 pub fn Changes.new(entries: [Entry], saved: Moment) -> Changes {
+  claim result.saved == saved
+
   Changes {
     saved,
     below_renamed: paths_below_renamed(entries, saved),

@@ -109,10 +109,175 @@ pub spec fn is_bare_folder(path: Str, entries: [Entry]) -> Bool {
   }
 }
 
+pub spec fn Checklist.sets_aside(self, side: Side, path: Str) -> Bool {
+  any step in @to_set_aside { step.side == side and step.path == path }
+}
+
+// Whether a step moves this path, sets it aside or removes it from the destination, or gives it a
+// mode or an owner that was chosen.
+pub spec fn Checklist.follows_an_answer_at(self, path: Str) -> Bool {
+  @to_set_aside.any(step => step.path == path)
+    or @to_rename.any(step => step.path == path)
+    or @old_folders.has(path)
+    or @chosen_modes.any(change => change.path == path)
+    or @chosen_owners.any(change => change.path == path)
+}
+
+// Whether these steps do for the source's end of this path what its fate says.
+spec fn is_carried_out(entry: Entry, steps: Checklist) -> Bool {
+  path = entry.pair.path
+  match entry.ruling.fate {
+    :guessed | :kept | :renamed_to(_) => false
+    :held | :given_its_copy(_) => true
+    :set_aside(_) | :elsewhere if entry.pair.ends.is_folder() => true
+    :set_aside(:source) => steps.sets_aside(:source, path)
+    :set_aside(:destination) => steps.to_copy.has(path)
+    :elsewhere => steps.removes(path)
+  }
+}
+
+pub spec fn are_ruled(steps: Checklist, entries: [Entry]) -> Bool {
+  (every step in steps.to_set_aside {
+    any entry in entries {
+      entry.pair.path == step.path and entry.ruling.fate == :set_aside(step.side)
+    }
+  })
+    and (every step in steps.to_rename {
+      any entry in entries {
+        entry.pair.path == step.path and entry.ruling.fate is :renamed_to(_)
+      }
+    })
+    and (every path in steps.old_folders {
+      any entry in entries { entry.pair.path == path and entry.leaves_destination() }
+    })
+    and (every change in steps.chosen_modes {
+      any entry in entries {
+        entry.pair.path == change.path and entry.ruling.mode == :chosen(change.to)
+      }
+    })
+    and every change in steps.chosen_owners {
+      any entry in entries {
+        entry.pair.path == change.path and entry.ruling.owner == :chosen(change.to)
+      }
+    }
+}
+
+// The names that answers give to files at the destination, and to renamed folders.
+pub fn Checklist.new_places(self) -> List<Text> {
+  @to_set_aside.map(step => step.place) + @to_rename.map(step => step.new_path)
+}
+
+// Whether the destination lacks this name, and it isn't below a path that's left alone.
+pub spec fn is_clear(name: Str, entries: [Entry]) -> Bool {
+  every entry in entries {
+    (entry.pair.path != name or entry.pair.ends is :source_only(_))
+      and not (entry.pair.ends is :blocked(_) and tree.is_below(name, entry.pair.path))
+  }
+}
+
+// No other step writes to a name that an answer gives.
+pub spec fn Checklist.gives_names_once(self) -> Bool {
+  places = @new_places()
+  every at, name in places {
+    not @to_copy.has(name)
+      and not @folders_to_make.has(name)
+      and (every rename in @to_keep_both { rename.new_path != name })
+      and every earlier in 0..at { places[earlier] != name }
+  }
+}
+
+pub spec fn are_free(steps: Checklist, entries: [Entry]) -> Bool {
+  steps.gives_names_once()
+    and (every step in steps.to_set_aside { is_clear(step.place, entries) })
+    and (every step in steps.to_rename { is_clear(step.new_path, entries) })
+    and every name in steps.aside_folders { is_clear(name, entries) }
+}
+
+// Places and new names come from several rules, so they're checked together.
+fn check_names(steps: Checklist, entries: [Entry]) {
+  claim are_free(steps, entries)
+
+  if steps.to_set_aside.is_empty()
+      and steps.to_rename.is_empty()
+      and steps.aside_folders.is_empty() {
+    return
+  }
+
+  obstacles = Obstacles(entries)
+  for step in steps.to_set_aside { obstacles.check(step.place, entries) }
+  for step in steps.to_rename { obstacles.check(step.new_path, entries) }
+  for name in steps.aside_folders { obstacles.check(name, entries) }
+  check_given_once(steps)
+}
+
+data Obstacles { present: Set<Text> = Set(), blocked: Set<Text> = Set() }
+
+spec fn Obstacles.cover(self, entries: [Entry]) -> Bool {
+  every entry in entries {
+    (entry.pair.ends is :source_only(_) or @present.has(entry.pair.path))
+      and (entry.pair.ends is not :blocked(_) or @blocked.has(entry.pair.path))
+  }
+}
+
+fn Obstacles.new(entries: [Entry]) -> Obstacles {
+  claim result.cover(entries)
+
+  var found = Obstacles {}
+  for entry in entries {
+    if entry.pair.ends is not :source_only(_) { found.present.add(entry.pair.path) }
+    if entry.pair.ends is :blocked(_) { found.blocked.add(entry.pair.path) }
+  }
+
+  found
+}
+
+fn Obstacles.check(self, name: Str, entries: [Entry]) {
+  proved require @cover(entries)
+  claim is_clear(name, entries)
+
+  if @present.has(name) or is_below_any(name, @blocked) {
+    panic("a place or a new name is free at the destination")
+  }
+}
+
+fn check_given_once(steps: Checklist) {
+  claim steps.gives_names_once()
+
+  places = steps.new_places()
+  var written = Set.of(
+    steps.to_copy + steps.folders_to_make + steps.to_keep_both.map(rename => rename.new_path)
+  )
+  spec by_others = written
+  for at, name in places {
+    invariant every other in by_others { written.has(other) }
+    invariant every done in 0..at {
+      written.has(places[done])
+        and not by_others.has(places[done])
+        and every earlier in 0..done { places[earlier] != places[done] }
+    }
+
+    if written.has(name) { panic("no name is given twice") }
+    written.add(name)
+  }
+}
+
+fn is_below_any(path: Str, folders: Set<Text>) -> Bool {
+  claim result or every folder in folders { not tree.is_below(path, folder) }
+
+  parent = tree.parent(path) else return false
+  folders.has(parent) or is_below_any(parent, folders)
+}
+
 pub fn plan(entries: [Entry]) -> Checklist {
   claim every removal in result.removable {
     any entry in entries {
-      entry.pair.path == removal.path and is_matched_at(entry.pair, removal.replica_path)
+      entry.pair.path == removal.path
+        and is_matched_at(entry.pair, removal.replica_path)
+        and (if entry.pair.ends is :files(files) and files.likeness is :identical {
+          removal.replica_path == removal.path
+        } else {
+          entry.ruling.fate is :guessed | :elsewhere
+        })
     }
   }
 
@@ -130,6 +295,8 @@ pub fn plan(entries: [Entry]) -> Checklist {
     if entry.pair.ends is :files(files) {
       if files.likeness is :identical {
         result.removable.any(removal => removal.path == entry.pair.path)
+      } else if entry.ruling.fate is not :guessed | :kept and is_carried_out(entry, result) {
+        true
       } else if files.likeness is :beginning and entry.finding is :partial(true) {
         result.to_finish.any(partial => partial.path == entry.pair.path)
       } else {
@@ -142,6 +309,7 @@ pub fn plan(entries: [Entry]) -> Checklist {
   claim every entry in entries {
     if entry.pair.ends is :source_only(node) {
       result.removes(entry.pair.path)
+        or is_carried_out(entry, result)
         or if node.kind is :folder {
           result.folders_to_make.has(entry.pair.path) or result.emptied_folders.has(entry.pair.path)
         } else {
@@ -166,7 +334,18 @@ pub fn plan(entries: [Entry]) -> Checklist {
   // Nothing is made or copied over what the destination has.
   claim every path in result.folders_to_make + result.to_copy {
     any entry in entries {
-      entry.pair.path == path and entry.pair.ends is :source_only(_)
+      entry.pair.path == path
+        and (entry.pair.ends is :source_only(_)
+          or (entry.pair.ends is :files(_) and result.sets_aside(:destination, path)))
+    }
+  }
+
+  // Each step that only answers can call for has a ruling behind it, and each new name is free.
+  claim are_ruled(result, entries)
+  claim are_free(result, entries)
+  claim every entry in entries {
+    if entry.ruling.fate is :renamed_to(name) {
+      result.to_rename.any(step => step.new_path == name)
     }
   }
 
@@ -230,14 +409,16 @@ pub fn plan(entries: [Entry]) -> Checklist {
   old_folders = vacated_folders(entries)
   folders = FolderChanges(folders_to_make, old_folders)
   to_keep_both = renames(entries)
-  (aside_folders, to_set_aside) = asides(entries, to_keep_both)
-  Checklist {
+  places = Places.among(entries)
+  aside_folders = missing_aside_folders(entries, places)
+  given = Set.of(aside_folders + to_keep_both.map(rename => rename.new_path))
+  steps = Checklist {
     folders_to_make,
     chosen_owners: entries.filter_map(entry => chosen_owner(entry, folders)),
     chosen_modes: entries.filter_map(entry => chosen_mode(entry, folders)).reversed(),
     owners_to_set: entries.filter_map(entry => owner_change(entry, unwanted)),
     aside_folders,
-    to_set_aside,
+    to_set_aside: asides(entries, places, given),
     to_rename: entries.filter_map(entry => new_name_of(entry)),
     to_finish: entries.filter_map(entry => partial_in(entry)),
     to_copy: paths_to(:copy_over, entries),
@@ -248,6 +429,9 @@ pub fn plan(entries: [Entry]) -> Checklist {
     emptied_folders: emptied,
     left_to_people: entries.filter(entry => needs_person(entry)),
   }
+
+  check_names(steps, entries)
+  steps
 }
 
 // What becomes of the source's end of a path.
@@ -261,7 +445,7 @@ fn action_for(entry: Entry) -> Action {
     (:source_only(node), :set_aside(_) | :elsewhere) if node.kind is :folder => :remove_if_emptied
     (:destination_only(_) | :blocked(_), _)
       | (_, :held | :set_aside(:source) | :given_its_copy(_)) => :leave
-    (_, :elsewhere) => if is_matched { :remove } else { :leave }
+    (_, :elsewhere) if is_matched => :remove
     (:files(_), :set_aside(:destination)) => :copy_over
     (:files(files), _) => if files.likeness is :beginning and entry.finding is :partial(true) {
       :finish
@@ -436,6 +620,10 @@ fn emptied_folders(entries: [Entry]) -> List<Text> {
 
 // The destination's folders that the answers do away with, and that are left holding nothing.
 fn vacated_folders(entries: [Entry]) -> List<Text> {
+  claim every path in result {
+    any entry in entries { entry.pair.path == path and entry.leaves_destination() }
+  }
+
   var occupied = Set<Text>(), vacated = List<Text>()
   for entry in reverse entries {
     path = entry.pair.path
@@ -498,37 +686,50 @@ fn renames(entries: [Entry]) -> List<Rename> {
   chosen
 }
 
-// Returns the folders to make in Set aside, each before what it holds, and each file's place there.
-fn asides(entries: [Entry], kept_both: [Rename]) -> (List<Text>, List<Aside>) {
-  places = Places.among(entries)
-  var needed = Set<Text>(), files = List<Aside>()
+// The folders to make in Set aside, each before what it holds.
+fn missing_aside_folders(entries: [Entry], places: Places) -> List<Text> {
+  var needed = Set<Text>()
+  for entry in entries {
+    if entry.ruling.fate is not :set_aside(_) { continue }
+
+    path = entry.pair.path[..]
+    folder = if entry.pair.ends.is_folder() {
+      path
+    } else {
+      tree.parent(path) else panic("the top is a folder")
+    }
+
+    tree.add_with_parents(edit needed, places.for_folder(folder))
+  }
+
+  needed.keys().filter(place => not place.is_empty() and not places.is_taken(place)).sorted()
+}
+
+// Gives each file that's set aside a place that neither tree has, and that isn't `given` yet.
+fn asides(entries: [Entry], places: Places, take given: Set<Text>) -> List<Aside> {
+  claim every step in result {
+    any entry in entries {
+      entry.pair.path == step.path and entry.ruling.fate == :set_aside(step.side)
+    }
+  }
+
+  claim every entry in entries {
+    if entry.ruling.fate is :set_aside(side) and not entry.pair.ends.is_folder() {
+      result.any(step => step.side == side and step.path == entry.pair.path)
+    }
+  }
+
+  var files = List<Aside>()
   for entry in entries {
     :set_aside(side) = entry.ruling.fate else continue
-    path = entry.pair.path
-    if entry.pair.ends.is_folder() {
-      tree.add_with_parents(edit needed, places.for_folder(path))
-      continue
-    }
+    if entry.pair.ends.is_folder() { continue }
 
-    place = places.for_file(path)
-    tree.add_with_parents(edit needed, tree.parent(place) else panic("a place is below the top"))
-    files.push(Aside { side, path, place })
+    place = places.free_place(entry.pair.path, given)
+    given.add(place)
+    files.push(Aside { side, path: entry.pair.path, place })
   }
 
-  folders = needed.keys().filter(place => not place.is_empty() and not places.is_taken(place))
-  var given = Set.of(folders + kept_both.map(rename => rename.new_path))
-  for edit file in files {
-    var number = 1
-    while places.is_taken(aside.numbered(file.place, number))
-        or given.has(aside.numbered(file.place, number)) {
-      number += 1
-    }
-
-    file.place = aside.numbered(file.place, number)
-    given.add(file.place)
-  }
-
-  (folders.sorted(), files)
+  files
 }
 
 table mark_for(finding: Finding) -> Mark {

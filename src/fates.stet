@@ -9,7 +9,7 @@ import ./answers { Answer, Answers }
 import ./aside { Places }
 import ./changes { Changes }
 import ./findings { Entry }
-import ./pairs { Pair, Side }
+import ./pairs { Ends, Pair, Side }
 import ./seeming_renames { SeemingRenames }
 import ./timeline { Runs, Timeline }
 import ./tree { Node }
@@ -25,6 +25,60 @@ pub type Fate =
 
 // Whether this name is to go, though a folder's does only once it's empty.
 pub fn Fate.gives_up_name(self) -> Bool { self is :set_aside(_) | :elsewhere | :renamed_to(_) }
+
+// Whether this fate suits what's at the two ends, and moves nothing that has changed since `saved`.
+pub spec fn Fate.fits(self, ends: Ends, saved: Moment) -> Bool {
+  match (self, ends) {
+    (:guessed, _) => true
+    (_, :blocked(_)) => false
+    (:kept | :held, _) => true
+    (:set_aside(_), :files(files)) if files.likeness is :identical => false
+    (:set_aside(_), :files(_))
+      | (:set_aside(:source), :source_only(_))
+      | (:set_aside(:destination) | :renamed_to(_), :destination_only(_)) =>
+        not ends.has_changed_since(saved)
+    (:elsewhere, :destination_only(node)) => node.kind is :folder and node.changed <= saved
+    (:elsewhere, :source_only(node)) => node.kind is :folder or node.changed <= saved
+    (:elsewhere, :files(files)) => files.source.changed <= saved
+    (:given_its_copy(_), :source_only(node)) => node.kind is not :folder
+    else => false
+  }
+}
+
+// Only the rulings differ, and they name no owner. A mode in one is for a folder that's to be made.
+pub spec fn are_decided(after: [Entry], before: [Entry], saved: Moment) -> Bool {
+  after.size == before.size and every at, entry in after {
+    entry.pair == before[at].pair
+      and entry.finding == before[at].finding
+      and entry.ruling.fate.fits(entry.pair.ends, saved)
+      and entry.ruling.owner is :guessed
+      and (entry.ruling.mode is :guessed
+        or (entry.ruling.mode is :chosen(_)
+          and entry.pair.ends is :source_only(node)
+          and node.kind is :folder
+          and node.changed <= saved))
+  }
+}
+
+pub spec fn are_copies_given(entries: [Entry]) -> Bool {
+  every entry in entries {
+    if entry.ruling.fate is :given_its_copy(_) {
+      any other in entries { other.ruling.fate == :renamed_to(entry.pair.path) }
+    }
+  }
+}
+
+pub spec fn are_copies_spared(entries: [Entry]) -> Bool {
+  every entry in entries {
+    every other in entries {
+      if entry.pair.ends is :source_only(_) | :files(_)
+          and entry.pair.twin?.path == other.pair.path
+          and other.leaves_destination() {
+        entry.ruling.fate is not :guessed | :elsewhere
+      }
+    }
+  }
+}
 
 // All that a decision goes by.
 data Scene {
@@ -52,6 +106,10 @@ pub fn decide(
   places: Places,
   move: Timeline?,
 ) {
+  proved require every entry in entries { not entry.ruling.is_answered() }
+  claim are_decided(entries, old entries, changes.saved)
+  claim are_copies_given(entries) and are_copies_spared(entries)
+
   runs = Runs(entries, move)
   renames = seeming_renames.find(entries, runs, places)
   in_renames = Map.of_pairs(entries.filter_map(entry => {
@@ -62,19 +120,36 @@ pub fn decide(
 
   // The destination's own paths come second, since a rename is answered by the source's name.
   var progress = Progress {}
-  for side in Side.all {
-    for edit entry in entries {
-      if (entry.pair.ends is :destination_only(_)) == (side is :destination)
-          and scene.decision(entry.pair, edit progress) is some((fate, answer)) {
-        entry.ruling.fate = fate
-        entry.ruling.line = if is_used(answer, entry.pair, fate) { answer.line } else { none }
-      }
-    }
-  }
-
-  scene.match_new_names(edit entries, progress.covers)
+  for side in Side.all { scene.decide_side(side, edit entries, edit progress) }
+  scene.match_old_names(edit entries, progress.covers)
+  give_copies(edit entries)
   spare_moved_copies(edit entries)
   settle_source_folders(edit entries, progress.waiting)
+}
+
+fn Scene.decide_side(self, side: Side, edit entries: [Entry], edit progress: Progress) {
+  claim entries.size == (old entries).size
+  claim every at, entry in entries {
+    entry == (old entries)[at]
+      or (differs_in_fate(entry, (old entries)[at])
+        and entry.ruling.fate.fits(entry.pair.ends, @changes.saved)
+        and entry.ruling.fate is not :given_its_copy(_))
+  }
+
+  for edit entry in entries {
+    if (entry.pair.ends is :destination_only(_)) == (side is :destination)
+        and @decision(entry.pair, edit progress) is some((fate, answer)) {
+      entry.ruling.fate = fate
+      entry.ruling.line = if is_used(answer, entry.pair, fate) { answer.line } else { none }
+    }
+  }
+}
+
+spec fn differs_in_fate(after: Entry, before: Entry) -> Bool {
+  after.pair == before.pair
+    and after.finding == before.finding
+    and after.ruling.mode == before.ruling.mode
+    and after.ruling.owner == before.ruling.owner
 }
 
 data Progress {
@@ -85,6 +160,10 @@ data Progress {
 
 // Returns none if no answer reaches this path.
 fn Scene.decision(self, pair: Pair, edit progress: Progress) -> (Fate, Answer)? {
+  claim if result is some((fate, _)) {
+    fate.fits(pair.ends, @changes.saved) and fate is not :given_its_copy(_)
+  }
+
   parent = try tree.parent(pair.path)
   if pair.ends is :blocked(_) or @places.holds(pair.path) { return none }
   if @answers.get(:version, pair.path) is some(answer)
@@ -159,6 +238,8 @@ fn Scene.is_set_aside_already(self, pair: Pair) -> Bool {
 
 // A path's own answer wins over its folder's.
 fn Scene.cover_for(self, pair: Pair, parent: Str, covers: Map<Text, Cover>) -> Cover? {
+  claim if result is some(cover) and pair.ends.has_changed_since(@changes.saved) { cover.is_stale }
+
   usual = @own_cover(pair) else @inherited(covers.get(parent), pair)
   if pair.ends is :destination_only(_) { @cover_by_new_name(pair, usual, covers) } else { usual }
 }
@@ -231,16 +312,18 @@ fn Scene.fate_of_deleted(self, cover: Cover, pair: Pair, node: Node, is_yes: Boo
 
   is_too_new = cover.times is some(times) and times.is_fresh(node)
   if is_too_new and cover.answer.path != pair.path { return :guessed }
+
+  side: Side = if pair.ends is :source_only(_) { :source } else { :destination }
   if not is_yes {
-    return if cover.is_stale and cover.side is :source { :held } else { :kept }
+    return if cover.is_stale and side is :source { :held } else { :kept }
   }
 
   if node.kind is :folder and @has_had_a_round(pair.path, node) {
-    if cover.side is :source { return :elsewhere }
+    if side is :source { return :elsewhere }
     if cover.is_stale { return :kept }
   }
 
-  if cover.is_stale { :held } else { :set_aside(cover.side) }
+  if cover.is_stale { :held } else { :set_aside(side) }
 }
 
 // A round that has set a folder's files aside has also written to it, if it took any out.
@@ -249,11 +332,25 @@ fn Scene.has_had_a_round(self, path: Str, folder: Node) -> Bool {
     and folder.changed <= max(folder.modified, @changes.saved)
 }
 
+// Each entry is as it was, or is now kept or held. No rename is undone, and nothing starts to move.
+spec fn are_only_stopped(after: [Entry], before: [Entry]) -> Bool {
+  after.size == before.size and every at, entry in after {
+    entry == before[at]
+      or (differs_in_fate(entry, before[at])
+        and entry.pair.ends is :source_only(_) | :files(_)
+        and entry.ruling.fate is :kept | :held)
+  }
+}
+
 // A source file isn't removable in a round that moves its copy, so it's copied instead.
 fn spare_moved_copies(edit entries: [Entry]) {
+  claim are_only_stopped(entries, old entries)
+  claim are_copies_spared(entries)
+
   moved = Set.of(entries.filter(entry => entry.leaves_destination()).map(entry => entry.pair.path))
   for edit entry in entries {
-    if entry.pair.twin is some(twin)
+    if entry.pair.ends is :source_only(_) | :files(_)
+        and entry.pair.twin is some(twin)
         and moved.has(twin.path)
         and entry.ruling.fate is :guessed | :elsewhere {
       entry.ruling.fate = :kept
@@ -264,6 +361,8 @@ fn spare_moved_copies(edit entries: [Entry]) {
 // A folder is made at the destination after all, if anything in it is to go there. One that has
 // changed is listed for a person, unless all that it holds is as asked.
 fn settle_source_folders(edit entries: [Entry], waiting: Set<Text>) {
+  claim are_only_stopped(entries, old entries)
+
   var needed = Set<Text>(), with_held = Set<Text>()
   for entry in entries {
     if entry.ruling.fate is :renamed_to(new_name) { tree.add_with_parents(edit needed, new_name) }

@@ -42,6 +42,7 @@ pub fn Entry.leaves_destination(self) -> Bool {
 pub spec fn are_relabeled(after: [Entry], before: [Entry]) -> Bool {
   after.size == before.size and every at, entry in after {
     entry.pair == before[at].pair
+      and entry.ruling == before[at].ruling
       and (entry.finding is not :partial(_) | :earlier_copy(_) | :arrived(_) | :folder(_)
         or entry.finding == before[at].finding)
   }
@@ -112,6 +113,7 @@ pub spec fn are_untouched_earlier_copies(entries: [Entry], move: Timeline?) -> B
 pub fn explain(take all: List<Pair>, move: Timeline?) -> List<Entry> {
   claim result.size == (old all).size
   claim every at, entry in result { entry.pair == (old all)[at] }
+  claim every entry in result { not entry.ruling.is_answered() }
   claim are_partials_beginnings(result)
   claim are_untouched_partials(result, move)
   claim are_untouched_modes(result, move)

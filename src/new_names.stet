@@ -96,34 +96,73 @@ fn could_be_copy(replica: Node, original: Pair) -> Bool {
         and node.modified.round_down(2s) == replica.modified.round_down(2s)))
 }
 
-// Brings the source's end of each rename into line with the destination's.
-fn Scene.match_new_names(self, edit entries: [Entry], covers: Map<Text, Cover>) {
-  var modes = Map<Text, Int>(), held = Set<Text>()
+// A source file waits while its copy does. And someone may have made a folder private, which its
+// new name mustn't undo.
+fn Scene.match_old_names(self, edit entries: [Entry], covers: Map<Text, Cover>) {
+  proved require are_decided(entries, entries, @changes.saved)
+  claim are_decided(entries, old entries, @changes.saved)
+  claim every at, entry in entries {
+    entry.ruling.fate is :held or entry.ruling.fate == (old entries)[at].ruling.fate
+  }
+
+  var held = Set<Text>(), modes = Map<Text, Int>()
   for entry in entries {
     :destination_only(replica) = entry.pair.ends else continue
-    path = entry.pair.path
-    (some(cover), some(renamed)) = (covers.get(path), @renames.apply_to(path)) else continue
+    cover = covers.get(entry.pair.path) else continue
+    renamed = @renames.apply_to(entry.pair.path) else continue
     if cover.answer.kind is not :renamed { continue }
 
     match entry.ruling.fate {
-      :renamed_to(new_name) => modes[new_name] = replica.mode
-      // Someone may have made this folder private, and its new name mustn't undo that.
+      :held => held.add(renamed.other)
       :elsewhere if cover.times is some(times) and times.is_since(replica.changed) =>
         modes[renamed.other] = replica.mode
-      :held => held.add(renamed.other)
       else => {}
     }
   }
 
   for edit entry in entries {
     :source_only(node) = entry.pair.ends else continue
-    if held.has(entry.pair.path) and node.kind is not :folder { entry.ruling.fate = :held }
-
-    mode = modes.get(entry.pair.path) else continue
     if node.kind is not :folder {
-      entry.ruling.fate = :given_its_copy(mode)
-    } else if mode != node.mode {
+      if held.has(entry.pair.path) { entry.ruling.fate = :held }
+    } else if modes.get(entry.pair.path) is some(mode)
+        and mode != node.mode
+        and not @changes.has(entry.pair) {
       entry.ruling.mode = :chosen(mode)
+    }
+  }
+}
+
+// A source file isn't copied if the destination's copy is taking its name.
+fn give_copies(edit entries: [Entry]) {
+  proved require every entry in entries { entry.ruling.fate is not :given_its_copy(_) }
+  claim are_copies_given(entries)
+  claim entries.size == (old entries).size
+  claim every at, entry in entries {
+    entry == (old entries)[at]
+      or (differs_in_fate(entry, (old entries)[at])
+        and entry.ruling.fate is :given_its_copy(_)
+        and entry.pair.ends is :source_only(node)
+        and node.kind is not :folder)
+  }
+
+  var modes = Map<Text, Int>()
+  for entry in entries {
+    invariant every name, _ in modes {
+      any other in entries {
+        other.ruling.fate == :renamed_to(name) and other.pair.ends is :destination_only(_)
+      }
+    }
+
+    if entry.ruling.fate is :renamed_to(name) and entry.pair.ends is :destination_only(replica) {
+      modes[name] = replica.mode
+    }
+  }
+
+  for edit entry in entries {
+    if entry.pair.ends is :source_only(node)
+        and node.kind is not :folder
+        and modes.get(entry.pair.path) is some(mode) {
+      entry.ruling.fate = :given_its_copy(mode)
     }
   }
 }

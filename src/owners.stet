@@ -23,7 +23,9 @@ pub spec fn are_untouched(entries: [Entry], move: (Timeline, Story)?) -> Bool {
 pub fn explain(edit entries: [Entry], move: (Timeline, Story)?) {
   claim entries.size == (old entries).size
   claim every at, entry in entries {
-    entry.pair == (old entries)[at].pair and entry.finding == (old entries)[at].finding
+    entry.pair == (old entries)[at].pair
+      and entry.finding == (old entries)[at].finding
+      and entry.ruling == (old entries)[at].ruling
   }
 
   claim are_untouched(entries, move)

@@ -4,6 +4,7 @@ import ./aside { Places }
 import ./changes { Changes }
 import ./fates { Fate }
 import ./findings { Entry }
+import ./pairs { Pair }
 import ./timeline { Timeline }
 import ./tree { Owner }
 
@@ -34,7 +35,38 @@ pub fn Ruling.settles(self, kind: Kind) -> Bool {
   }
 }
 
+// Whether these rulings follow the answers, and alter nothing that has changed since they were
+// saved.
+pub spec fn follow(answers: Answers, entries: [Entry]) -> Bool {
+  (every entry in entries { follows(answers, entry.ruling, entry.pair) })
+    and fates.are_copies_given(entries)
+    and fates.are_copies_spared(entries)
+}
+
+spec fn follows(answers: Answers, ruling: Ruling, pair: Pair) -> Bool {
+  is_unchanged = not pair.ends.has_changed_since(answers.saved)
+  ruling.fate.fits(pair.ends, answers.saved)
+    and (ruling == Ruling {} or not answers.given.is_empty())
+    and (pair.ends is not :blocked(_) or (ruling.mode is :guessed and ruling.owner is :guessed))
+    and (ruling.owner is :guessed or answers.given.has((:owner, pair.path)))
+    and (if ruling.mode is :chosen(mode) {
+      is_unchanged
+        and (answers.gives(pair.path, :mode, :mode(mode)) or pair.ends is :source_only(_))
+    })
+    and if ruling.owner is :chosen(owner) {
+      is_unchanged and answers.gives(pair.path, :owner, :owner(owner)) and pair.ends.is_folder()
+    }
+}
+
 pub fn apply(edit entries: [Entry], answers: Answers, move: Timeline?) {
+  proved require every entry in entries { not entry.ruling.is_answered() }
+  claim entries.size == (old entries).size
+  claim every at, entry in entries {
+    entry.pair == (old entries)[at].pair and entry.finding == (old entries)[at].finding
+  }
+
+  claim follow(answers, entries)
+
   if answers.given.is_empty() { return }
 
   (changes, places) = (Changes(entries, answers.saved), Places.among(entries))

@@ -62,7 +62,7 @@ pub fn examine(
   claim if result.move is some((times, _)) { findings.respect_later_work(result.entries, times) }
 
   // Rule 3: any other difference keeps both versions, since that's the only step that remains.
-  claim forgets_nothing(result.steps, source, destination)
+  claim forgets_nothing(result, source, destination)
   claim writes_over_nothing(result.steps, source, destination)
   claim removes_only_emptied_folders(result.steps, source)
 
@@ -105,6 +105,9 @@ pub fn examine(
     if rename.mark is :earlier_copy { is_new_or_untouched(rename.path, result, destination) }
   }
 
+  // Rule 11, and the exception to rule 8: only answers move or choose anything.
+  claim alters_only_as_answered(result, answers, source, destination)
+
   var all = pairs.pair_up(source, destination)
   twins.find_set_aside(edit all, answers, source, destination)
   twins.find(edit all, source, destination)
@@ -113,15 +116,18 @@ pub fn examine(
   prove every pair in facts { pair.is_twin_true(source, destination) }
   prove pairs.account_for(facts, source, destination)
   found = conclude(tops, all, answers)
-  proof follows_from_pairs(found, facts, source, destination)
+  proof follows_from_pairs(found, facts, answers, source, destination)
+  proof follows_from_rulings(found, facts, answers, source, destination)
   found
 }
 
-// No step replaces or renames the copy that a removal relies on.
+// Rule 13: no step replaces, renames or sets aside the copy that a removal relies on.
 spec fn spares_the_copies(steps: Checklist) -> Bool {
   every removal in steps.removable {
     (every partial in steps.to_finish { partial.path != removal.replica_path })
-      and every rename in steps.to_keep_both { rename.path != removal.replica_path }
+      and (every rename in steps.to_keep_both { rename.path != removal.replica_path })
+      and (every rename in steps.to_rename { rename.path != removal.replica_path })
+      and not steps.sets_aside(:destination, removal.replica_path)
   }
 }
 
@@ -142,28 +148,65 @@ spec fn is_new_or_untouched(path: Str, found: Survey, destination: End) -> Bool 
   }
 }
 
-spec fn forgets_nothing(steps: Checklist, source: End, destination: End) -> Bool {
+spec fn alters_only_as_answered(
+  found: Survey,
+  answers: Answers,
+  source: End,
+  destination: End,
+) -> Bool {
+  steps = found.steps
+  (if answers.given.is_empty() {
+    every entry in found.entries { not entry.ruling.is_answered() }
+  })
+    and (every path: Text {
+      if steps.follows_an_answer_at(path) {
+        not answers.given.is_empty()
+          and (if source.listed(path) is some(node) { node.changed <= answers.saved })
+          and if destination.listed(path) is some(node) { node.changed <= answers.saved }
+      }
+    })
+    and (every change in steps.chosen_modes {
+      answers.gives(change.path, :mode, :mode(change.to)) or not destination.lists(change.path)
+    })
+    and every change in steps.chosen_owners {
+      answers.gives(change.path, :owner, :owner(change.to))
+        and (source.has_folder(change.path) or destination.has_folder(change.path))
+    }
+}
+
+spec fn forgets_nothing(found: Survey, source: End, destination: End) -> Bool {
+  steps = found.steps
   every path: Text {
     not source.lists(path)
       or is_left(steps, path)
       or steps.removes(path)
+      or steps.left_to_people.any(entry => entry.pair.path == path and entry.ruling.fate is :held)
       or if source.has_folder(path) {
         destination.has_folder(path)
           or steps.folders_to_make.has(path)
           or steps.emptied_folders.has(path)
+          or found.entries.any(
+            entry => entry.pair.path == path and entry.ruling.fate.gives_up_name()
+          )
       } else {
         steps.to_copy.has(path)
           or steps.to_finish.any(partial => partial.path == path)
           or steps.to_keep_both.any(rename => rename.path == path)
+          or steps.sets_aside(:source, path)
+          or steps.to_rename.any(rename => rename.new_path == path)
       }
   }
 }
 
-// Apart from finishing a partial copy, each step writes to a name that's free.
+// Apart from finishing a partial copy, each step writes to a name that's free by then.
 spec fn writes_over_nothing(steps: Checklist, source: End, destination: End) -> Bool {
   (every path in steps.folders_to_make + steps.to_copy {
-    source.lists(path) and not destination.lists(path)
+    source.lists(path) and (not destination.lists(path) or steps.sets_aside(:destination, path))
   })
+    and steps.gives_names_once()
+    and (every step in steps.to_set_aside { not destination.lists(step.place) })
+    and (every step in steps.to_rename { not destination.lists(step.new_path) })
+    and (every path in steps.aside_folders { not destination.lists(path) })
     and every at, rename in steps.to_keep_both {
       not source.lists(rename.new_path)
         and not destination.lists(rename.new_path)
@@ -207,6 +250,7 @@ pub fn conclude(take tops: Tops, take all: List<Pair>, answers: Answers = Answer
   claim result.entries.size == (old all).size
   claim every at, entry in result.entries { entry.pair == (old all)[at] }
   claim result.steps == checklist.plan(result.entries)
+  claim rulings.follow(answers, result.entries)
   claim result.is_complete == pairs.is_complete(old all)
   claim findings.are_partials_beginnings(result.entries)
   claim replaces_only_untouched_copies(result)
@@ -232,7 +276,13 @@ pub fn conclude(take tops: Tops, take all: List<Pair>, answers: Answers = Answer
   Survey { tops, is_complete, move, entries, steps, idle_answers }
 }
 
-proof fn follows_from_pairs(found: Survey, all: [Pair], source: End, destination: End) {
+proof fn follows_from_pairs(
+  found: Survey,
+  all: [Pair],
+  answers: Answers,
+  source: End,
+  destination: End,
+) {
   require pairs.account_for(all, source, destination)
   require every pair in all {
     every other in all { pair.twin?.path != other.path or other.ends is not :files(_) }
@@ -241,9 +291,10 @@ proof fn follows_from_pairs(found: Survey, all: [Pair], source: End, destination
   require found.entries.size == all.size
   require every at, entry in found.entries { entry.pair == all[at] }
   require found.steps == checklist.plan(found.entries)
+  require rulings.follow(answers, found.entries)
   require found.is_complete == pairs.is_complete(all)
   claim spares_the_copies(found.steps)
-  claim forgets_nothing(found.steps, source, destination)
+  claim forgets_nothing(found, source, destination)
   claim writes_over_nothing(found.steps, source, destination)
   claim removes_only_emptied_folders(found.steps, source)
   claim every path in found.steps.emptied_folders {
@@ -254,4 +305,19 @@ proof fn follows_from_pairs(found: Survey, all: [Pair], source: End, destination
   claim every path: Text {
     not (is_left(found.steps, path) and found.steps.touches(path))
   }
+}
+
+proof fn follows_from_rulings(
+  found: Survey,
+  all: [Pair],
+  answers: Answers,
+  source: End,
+  destination: End,
+) {
+  require every pair in all { pair.ends.are_at(pair.path, source, destination) }
+  require found.entries.size == all.size
+  require every at, entry in found.entries { entry.pair == all[at] }
+  require checklist.are_ruled(found.steps, found.entries)
+  require rulings.follow(answers, found.entries)
+  claim alters_only_as_answered(found, answers, source, destination)
 }

@@ -90,9 +90,18 @@ pub fn find_set_aside(edit all: [Pair], answers: Answers, source: End, destinati
 
 // Proposes each file in Set aside that has the place and the size of one that's to go there.
 fn set_aside_copies(all: [Pair], answers: Answers) -> List<(Size, Size)> {
+  claim every proposal in result {
+    proposal.0 < all.size
+      and all[proposal.0].ends is :source_only(_) | :files(_)
+      and not all[proposal.0].ends.is_folder()
+      and is_lone_copy(proposal.1, all)
+  }
+
   places = Places(all)
   var there = Map<Text, Size>(), found = List<(Size, Size)>()
   for at, pair in all {
+    invariant every _, theirs in there { is_lone_copy(theirs, all) }
+
     if pair.ends is :destination_only(node)
         and node.kind is not :folder
         and places.holds(pair.path) {
@@ -120,6 +129,10 @@ fn set_aside_copies(all: [Pair], answers: Answers) -> List<(Size, Size)> {
   }
 
   found
+}
+
+spec fn is_lone_copy(at: Size, all: [Pair]) -> Bool {
+  at < all.size and all[at].ends is :destination_only(node) and node.kind is not :folder
 }
 
 fn join(
