@@ -1,5 +1,7 @@
 // Turns the findings into the steps that finish the move. It removes only what has already been
 // compared, so what it copies stays in the source until the next survey.
+part answered_steps, free_names
+
 import ./aside { Places }
 import ./findings { Entry, Finding }
 import ./pairs { Pair, Side }
@@ -45,12 +47,6 @@ pub data Checklist {
   removable: List<Removal>,
   emptied_folders: List<Text>,
   left_to_people: List<Entry>,
-}
-
-// The destination's files that the answers move.
-pub fn Checklist.moved_paths(self) -> List<Text> {
-  @to_set_aside.filter_map(step => if step.side is :destination { step.path } else { none })
-    + @to_rename.map(step => step.path)
 }
 
 spec fn is_matched_at(pair: Pair, replica_path: Str) -> Bool {
@@ -107,165 +103,6 @@ pub spec fn is_bare_folder(path: Str, entries: [Entry]) -> Bool {
       and entry.pair.ends is not :destination_only(_)
       and not entry.pair.ends.has_stranded_tags()
   }
-}
-
-pub spec fn Checklist.sets_aside(self, side: Side, path: Str) -> Bool {
-  any step in @to_set_aside { step.side == side and step.path == path }
-}
-
-// Whether a step moves this path, sets it aside or removes it from the destination, or gives it a
-// mode or an owner that was chosen.
-pub spec fn Checklist.follows_an_answer_at(self, path: Str) -> Bool {
-  @to_set_aside.any(step => step.path == path)
-    or @to_rename.any(step => step.path == path)
-    or @old_folders.has(path)
-    or @chosen_modes.any(change => change.path == path)
-    or @chosen_owners.any(change => change.path == path)
-}
-
-// Whether these steps do for the source's end of this path what its fate says.
-spec fn is_carried_out(entry: Entry, steps: Checklist) -> Bool {
-  path = entry.pair.path
-  match entry.ruling.fate {
-    :guessed | :kept | :renamed_to(_) => false
-    :held | :given_its_copy(_) => true
-    :set_aside(_) | :elsewhere if entry.pair.ends.is_folder() => true
-    :set_aside(:source) => steps.sets_aside(:source, path)
-    :set_aside(:destination) => steps.to_copy.has(path)
-    :elsewhere => steps.removes(path)
-  }
-}
-
-pub spec fn are_ruled(steps: Checklist, entries: [Entry]) -> Bool {
-  (every step in steps.to_set_aside {
-    any entry in entries {
-      entry.pair.path == step.path and entry.ruling.fate == :set_aside(step.side)
-    }
-  })
-    and (every step in steps.to_rename {
-      any entry in entries {
-        entry.pair.path == step.path and entry.ruling.fate is :renamed_to(_)
-      }
-    })
-    and (every path in steps.old_folders {
-      any entry in entries { entry.pair.path == path and entry.leaves_destination() }
-    })
-    and (every change in steps.chosen_modes {
-      any entry in entries {
-        entry.pair.path == change.path and entry.ruling.mode == :chosen(change.to)
-      }
-    })
-    and every change in steps.chosen_owners {
-      any entry in entries {
-        entry.pair.path == change.path and entry.ruling.owner == :chosen(change.to)
-      }
-    }
-}
-
-// The names that answers give to files at the destination, and to renamed folders.
-pub fn Checklist.new_places(self) -> List<Text> {
-  @to_set_aside.map(step => step.place) + @to_rename.map(step => step.new_path)
-}
-
-// Whether the destination lacks this name, and it isn't below a path that's left alone.
-pub spec fn is_clear(name: Str, entries: [Entry]) -> Bool {
-  every entry in entries {
-    (entry.pair.path != name or entry.pair.ends is :source_only(_))
-      and not (entry.pair.ends is :blocked(_) and tree.is_below(name, entry.pair.path))
-  }
-}
-
-// No other step writes to a name that an answer gives.
-pub spec fn Checklist.gives_names_once(self) -> Bool {
-  places = @new_places()
-  every at, name in places {
-    not @to_copy.has(name)
-      and not @folders_to_make.has(name)
-      and (every rename in @to_keep_both { rename.new_path != name })
-      and every earlier in 0..at { places[earlier] != name }
-  }
-}
-
-pub spec fn are_free(steps: Checklist, entries: [Entry]) -> Bool {
-  steps.gives_names_once()
-    and (every step in steps.to_set_aside { is_clear(step.place, entries) })
-    and (every step in steps.to_rename { is_clear(step.new_path, entries) })
-    and every name in steps.aside_folders { is_clear(name, entries) }
-}
-
-// Places and new names come from several rules, so they're checked together.
-fn check_names(steps: Checklist, entries: [Entry]) {
-  claim are_free(steps, entries)
-
-  if steps.to_set_aside.is_empty()
-      and steps.to_rename.is_empty()
-      and steps.aside_folders.is_empty() {
-    return
-  }
-
-  obstacles = Obstacles(entries)
-  for step in steps.to_set_aside { obstacles.check(step.place, entries) }
-  for step in steps.to_rename { obstacles.check(step.new_path, entries) }
-  for name in steps.aside_folders { obstacles.check(name, entries) }
-  check_given_once(steps)
-}
-
-data Obstacles { present: Set<Text> = Set(), blocked: Set<Text> = Set() }
-
-spec fn Obstacles.cover(self, entries: [Entry]) -> Bool {
-  every entry in entries {
-    (entry.pair.ends is :source_only(_) or @present.has(entry.pair.path))
-      and (entry.pair.ends is not :blocked(_) or @blocked.has(entry.pair.path))
-  }
-}
-
-fn Obstacles.new(entries: [Entry]) -> Obstacles {
-  claim result.cover(entries)
-
-  var found = Obstacles {}
-  for entry in entries {
-    if entry.pair.ends is not :source_only(_) { found.present.add(entry.pair.path) }
-    if entry.pair.ends is :blocked(_) { found.blocked.add(entry.pair.path) }
-  }
-
-  found
-}
-
-fn Obstacles.check(self, name: Str, entries: [Entry]) {
-  proved require @cover(entries)
-  claim is_clear(name, entries)
-
-  if @present.has(name) or is_below_any(name, @blocked) {
-    panic("a place or a new name is free at the destination")
-  }
-}
-
-fn check_given_once(steps: Checklist) {
-  claim steps.gives_names_once()
-
-  places = steps.new_places()
-  var written = Set.of(
-    steps.to_copy + steps.folders_to_make + steps.to_keep_both.map(rename => rename.new_path)
-  )
-  spec by_others = written
-  for at, name in places {
-    invariant every other in by_others { written.has(other) }
-    invariant every done in 0..at {
-      written.has(places[done])
-        and not by_others.has(places[done])
-        and every earlier in 0..done { places[earlier] != places[done] }
-    }
-
-    if written.has(name) { panic("no name is given twice") }
-    written.add(name)
-  }
-}
-
-fn is_below_any(path: Str, folders: Set<Text>) -> Bool {
-  claim result or every folder in folders { not tree.is_below(path, folder) }
-
-  parent = tree.parent(path) else return false
-  folders.has(parent) or is_below_any(parent, folders)
 }
 
 pub fn plan(entries: [Entry]) -> Checklist {
@@ -466,11 +303,6 @@ fn partial_in(entry: Entry) -> Partial? {
   Partial { path: entry.pair.path, size: files.replica.size }
 }
 
-fn new_name_of(entry: Entry) -> NewName? {
-  :renamed_to(new_path) = entry.ruling.fate else return none
-  NewName { path: entry.pair.path, new_path, is_folder: entry.pair.ends.is_folder() }
-}
-
 fn removal_of(entry: Entry) -> Removal? {
   if action_for(entry) is not :remove { return none }
   pair = entry.pair
@@ -488,13 +320,6 @@ fn needs_person(entry: Entry) -> Bool {
     or entry.ruling.is_held()
     or is_owner_in_doubt(entry)
     or is_mode_in_doubt(entry)
-}
-
-pub fn stays_for_its_tags(entry: Entry) -> Bool {
-  entry.leaves_destination()
-    and entry.pair.ends is :destination_only(node)
-    and node.kind is :folder
-    and not node.tags.is_empty()
 }
 
 pub fn is_short_copy_kept(entry: Entry) -> Bool {
@@ -545,51 +370,6 @@ fn owner_change(entry: Entry, unwanted: Set<Text>) -> OwnerChange? {
   if unwanted.has(path) { none } else { OwnerChange { path, from: none, to: node.owner } }
 }
 
-pub data FolderChanges { made: Set<Text>, removed: Set<Text> }
-
-pub fn FolderChanges.new(made: [Text], removed: [Text]) -> FolderChanges {
-  FolderChanges { made: Set.of(made), removed: Set.of(removed) }
-}
-
-// The mode that this path has at the destination once all the copies are made. It's none for a
-// link, and if nothing will be there.
-pub fn mode_on_arrival(entry: Entry, folders: FolderChanges) -> Int? {
-  if entry.ruling.fate is :given_its_copy(mode)
-      and entry.pair.ends.node_on(:source)?.kind == :file {
-    return mode
-  }
-
-  side: Side = match action_for(entry) {
-    :make_folder => return if folders.made.has(entry.pair.path) { new_folder_mode } else { none }
-    :finish | :copy_over => :source
-    :keep_both if mark_for(entry.finding).side is :destination => :source
-    _ if folders.removed.has(entry.pair.path) => return none
-    _ if entry.leaves_destination() and not entry.pair.ends.is_folder() => return none
-    :keep_both | :remove | :remove_if_emptied | :leave => :destination
-  }
-
-  node = try entry.pair.ends.node_on(side)
-  if node.kind is :file | :folder { node.mode } else { none }
-}
-
-fn chosen_mode(entry: Entry, folders: FolderChanges) -> ModeChange? {
-  :chosen(to) = entry.ruling.mode else return none
-  (path, from) = (entry.pair.path, try mode_on_arrival(entry, folders))
-
-  // A new folder may inherit a set-group-id bit.
-  if from == to and not folders.made.has(path) { none } else { ModeChange { path, from, to } }
-}
-
-fn chosen_owner(entry: Entry, folders: FolderChanges) -> OwnerChange? {
-  :chosen(to) = entry.ruling.owner else return none
-  (path, from) = (entry.pair.path, entry.pair.ends.node_on(:destination)?.owner)
-  if from == to or mode_on_arrival(entry, folders) is none {
-    none
-  } else {
-    OwnerChange { path, from, to }
-  }
-}
-
 // The source's folders that hold nothing once the removable files have gone, apart from the top.
 // That includes the old name of a folder that was renamed at the destination.
 fn emptied_folders(entries: [Entry]) -> List<Text> {
@@ -616,26 +396,6 @@ fn emptied_folders(entries: [Entry]) -> List<Text> {
   }
 
   emptied
-}
-
-// The destination's folders that the answers do away with, and that are left holding nothing.
-fn vacated_folders(entries: [Entry]) -> List<Text> {
-  claim every path in result {
-    any entry in entries { entry.pair.path == path and entry.leaves_destination() }
-  }
-
-  var occupied = Set<Text>(), vacated = List<Text>()
-  for entry in reverse entries {
-    path = entry.pair.path
-    parent = tree.parent(path) else continue
-    if not entry.leaves_destination() or occupied.has(path) or stays_for_its_tags(entry) {
-      occupied.add(parent)
-    } else if entry.pair.ends.is_folder() {
-      vacated.push(path)
-    }
-  }
-
-  vacated
 }
 
 spec fn are_emptied(folders: [Text], entries: [Entry]) -> Bool {
@@ -684,52 +444,6 @@ fn renames(entries: [Entry]) -> List<Rename> {
   }
 
   chosen
-}
-
-// The folders to make in Set aside, each before what it holds.
-fn missing_aside_folders(entries: [Entry], places: Places) -> List<Text> {
-  var needed = Set<Text>()
-  for entry in entries {
-    if entry.ruling.fate is not :set_aside(_) { continue }
-
-    path = entry.pair.path[..]
-    folder = if entry.pair.ends.is_folder() {
-      path
-    } else {
-      tree.parent(path) else panic("the top is a folder")
-    }
-
-    tree.add_with_parents(edit needed, places.for_folder(folder))
-  }
-
-  needed.keys().filter(place => not place.is_empty() and not places.is_taken(place)).sorted()
-}
-
-// Gives each file that's set aside a place that neither tree has, and that isn't `given` yet.
-fn asides(entries: [Entry], places: Places, take given: Set<Text>) -> List<Aside> {
-  claim every step in result {
-    any entry in entries {
-      entry.pair.path == step.path and entry.ruling.fate == :set_aside(step.side)
-    }
-  }
-
-  claim every entry in entries {
-    if entry.ruling.fate is :set_aside(side) and not entry.pair.ends.is_folder() {
-      result.any(step => step.side == side and step.path == entry.pair.path)
-    }
-  }
-
-  var files = List<Aside>()
-  for entry in entries {
-    :set_aside(side) = entry.ruling.fate else continue
-    if entry.pair.ends.is_folder() { continue }
-
-    place = places.free_place(entry.pair.path, given)
-    given.add(place)
-    files.push(Aside { side, path: entry.pair.path, place })
-  }
-
-  files
 }
 
 table mark_for(finding: Finding) -> Mark {
