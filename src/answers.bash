@@ -70,7 +70,11 @@ keep_private() {
 }
 
 has_one_name() { [[ $(stat -c %h -- "$1") == 1 ]]; }
-shut() { is_owners_alone "$1" || { has_one_name "$1" && chmod go= -- "$1" && is_owners_alone "$1"; }; }
+
+# Some disks ignore chmod. And on a file with other names, it would alter those too.
+shut() {
+  is_owners_alone "$1" || { has_one_name "$1" && chmod go= -- "$1" && is_owners_alone "$1"; }
+}
 
 # copy_aside PATH PLACE. The draft is in a private folder until it's whole.
 copy_aside() {

@@ -47,7 +47,7 @@ test "a half-written copy isn't replaced once an answer has given it the name" {
   expect found.steps.to_finish.is_empty() and found.steps.to_set_aside.size == 1
 }
 
-test "the source's version is removable once its copy in Set aside has matched, unless it has changed" {
+test "an unchanged source version is removable once its copy in Set aside has matched" {
   changed = each(saved, after_saving)
   var all = two_versions(set(file(), changed), set(copied(2), after_saving))
   all[2] = twinned(all[2], "Set aside/words.txt")
@@ -180,7 +180,7 @@ test "but a new file beside an answered one doesn't hold it up" {
   expect set_aside(surveyed("deleted yes a", all)) == ["a"]
 }
 
-test "a line with nothing to settle doesn't keep the second round from removing what was set aside" {
+test "a line with nothing to settle doesn't hold up the second round" {
   found = surveyed("deleted yes b\n{each("version both b/1", "renamed no b/1", "renamed yes b")}", [
     folders("", edited(folder(0), after_saving + 60)),
     at_destination("Set aside", folder(after_saving)),
@@ -191,4 +191,10 @@ test "a line with nothing to settle doesn't keep the second round from removing 
   ])
   expect found.steps.removable == [Removal { path: "b/1", replica_path: "Set aside/b/1" }]
   expect found.steps.emptied_folders == ["b"] and idle_lines(found).size == 1
+}
+
+test "what's kept by an answer is copied with no word of doubt" {
+  all = [folders("", folder(0)), folders("a", edited(folder(1))), in_source("a/1"), cut_off("b", 2)]
+  expect report.write(surveyed("", all)).contains("[ ] a/1 (unless it was deleted")
+  expect report.write(surveyed("deleted no a/1", all)).contains("[ ] a/1\n")
 }

@@ -54,6 +54,59 @@ test "answers that are malformed or can't be read are refused" with scenarios {
   )
 }
 
+test "the report and the script follow the answers, and list those that do nothing" with scenarios {
+  files: List<(Str, [u8])> = [
+    ("old/words.txt", "river\nstones\n"),
+    ("new/words.txt", "river\nheron\nstone\n"),
+    ("old/old songs/a.wav", "la la\n"),
+  ]
+  with_files(files, () => {
+    write_file("answers.txt", "version source words.txt\n")
+    report = run_command("--answers answers.txt old new")
+    expect report.exit_code == 0
+    expect report.stdout.contains("[ ] move the destination's words.txt  ->  Set aside/words.txt\n")
+
+    write_file(
+      "answers.txt",
+      """
+        # agreed on Monday
+
+        version destination words.txt
+        version destination words.txt
+        deleted yes old songs/
+        mode ? .
+        deleted yes nowhere.txt
+        """,
+    )
+    script = run_command("--script --answers answers.txt old new")
+    expect script.exit_code == 0
+    expect script.stdout.ends_with("""
+      step make_aside_folder 'Set aside'
+      step make_aside_folder 'Set aside/old songs'
+      step copy_aside 'old songs/a.wav' 'Set aside/old songs/a.wav'
+      step copy_aside 'words.txt' 'Set aside/words.txt'
+      printf 'this answer does nothing: %s\\n' 'line 7 (deleted)  nowhere.txt: that path is at neither end'
+      exit $failures
+
+      """)
+  })
+}
+
+test "a copy in Set aside that differs, or can't be read, makes nothing removable" with scenarios {
+  with_files([("old/a", "river"), ("new/Set aside/a", "rivet")], () => {
+    write_file("answers.txt", "deleted yes a\n")
+    command = "--script --answers answers.txt old new"
+    expect run_command(command).stdout.contains("step copy_aside 'a' 'Set aside/a (2)'\n")
+
+    write_file("new/Set aside/a (2)", "river")
+    expect run_command(command).stdout.contains("step remove 'a' 'Set aside/a (2)'\n")
+
+    main_host().edit_disk(disk => { disk.denied = ["new/Set aside/a (2)"] })
+    result = run_command(command)
+    expect result.exit_code == 1 and not result.stdout.contains("step remove '")
+  })
+}
+
 test "a file that can't be read is reported, and isn't removable" with scenarios {
   with_files([("old/a", "1"), ("new/a", "1")], () => {
     expect run_command("old new").stdout.contains("matches every byte.\n  [ ] a\n")

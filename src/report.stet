@@ -192,7 +192,9 @@ fn tasks_of(found: Survey) -> List<(Text, List<Text>)> {
   steps = found.steps
   deleted = Set.of(
     found.entries
-      .filter(entry => entry.finding is :perhaps_deleted(:destination))
+      .filter(
+        entry => entry.finding is :perhaps_deleted(:destination) and entry.ruling.fate is :guessed
+      )
       .map(entry => entry.pair.path)
   )
   doubt = " (unless it was deleted there on purpose)"
@@ -212,8 +214,8 @@ fn tasks_of(found: Survey) -> List<(Text, List<Text>)> {
       owner_lines(steps.chosen_owners),
     ),
     (
-      "Set these aside, at the destination. New folders get mode 700. If a file's folder is open to "
-        + "others who can't read it now, make the file yours alone first.",
+      "Set these aside, at the destination. New folders get mode 700. If a file's folder is open "
+        + "to others who can't read it now, make the file yours alone first.",
       steps.aside_folders.map(place => "make {folder_name(place)}")
         + steps.to_set_aside.map(aside => aside_text(aside)),
     ),

@@ -103,7 +103,8 @@ case_chosen_owner() {
   echo secret > new/sacred/new.txt
   answer 'owner 1234:50 sacred' 'owner 77:77 later' 'mode 2770 sacred'
   finish
-  [[ $(stat -c '%u:%g %a' new/{later,sacred}) == $'77:77 755\n1234:50 2770' ]] || fail "$(ls -ln new)"
+  [[ $(stat -c '%u:%g %a' new/{later,sacred}) == $'77:77 755\n1234:50 2770' ]] ||
+    fail "$(ls -ln new)"
 }
 
 # words.txt arrives, and is then edited at both ends.
@@ -191,7 +192,8 @@ case_open_folders() {
   for file in new/*/{ours,theirs}; do echo edited > "$file"; done
   chown 1234 {old,new}/private/* || true
   mkdir -p 'new/Set aside'/{private,public}
-  answer 'version destination '{private,public,fresh}/ours 'version source '{private,public,fresh}/theirs
+  answer 'version destination '{private,public,fresh}/ours \
+    'version source '{private,public,fresh}/theirs
   finish
   cd 'new/Set aside'
   has_mode fresh 700
@@ -277,7 +279,8 @@ case_with_no_sign_of_a_mover() {
   echo stones > old/words.txt
   echo heron > new/words.txt
   echo 'la la' > 'old/old songs/a.wav'
-  answer 'version destination words.txt' 'deleted yes old songs/' 'mode ? .' 'deleted yes nowhere.txt'
+  answer 'version destination words.txt' 'deleted yes old songs/' 'mode ? .' \
+    'deleted yes nowhere.txt'
   finish
   lists new 'Set aside,words.txt'
   holds new/words.txt heron

@@ -74,7 +74,8 @@ def finish_undisturbed(unasked, old, new):
         if kind == "deleted" and path in ours and path in theirs and not is_pair:
             assert finished[path] == ours[path], (old, path)
         if kind == "deleted" and choice == "yes" and path in ours and path not in theirs:
-            assert ours[path] in contents(new / ASIDE).values() and path not in finished, (old, path)
+            assert ours[path] in contents(new / ASIDE).values(), (old, path)
+            assert path not in finished, (old, path)
         if kind == "mode" and path in finished and path in theirs and not (new / path).is_symlink():
             assert (new / path).stat().st_mode & 0o7777 == int(choice, 8), (old, path)
 
