@@ -1,7 +1,9 @@
 # Notes
 
 ## Open questions
-None.
+- Should `renamed yes`, for a folder that was renamed at the destination, also send what hadn't
+  arrived yet to the new name? The ticket defines `yes` only for a rename in the source. For now,
+  whatever has no matching copy arrives under the old name, as it does without an answer.
 
 ## Rules that must always hold
 1. A source file is called removable only when a separate destination copy matches every byte.
@@ -21,6 +23,7 @@ None.
 13. No source file is removable in a round that moves its copy.
 
 ## Other rules
+These say what happens where no answer applies.
 - The move is dated by birth times at the destination, or by change times on a disk that has none.
   It's a run of copies with no pause over two minutes, and it stops at the last one's last write, or
   at its birth if it was given its source's time. So a copy that someone makes within two minutes of
@@ -107,15 +110,39 @@ None.
   power cut or `kill -9` leaves one behind.
 
 ## Questions and answers
-- `--questions` asks about each pair of versions that's kept, each seeming deletion or rename, and
-  each mode or owner that's left to a person. A deleted or renamed folder gets one question.
-- A `deleted` or `renamed` answer for a folder covers what it holds, except what's new or edited
-  since the stop. A line for a deeper path wins. The folder's old name goes once it's empty.
-- What's set aside goes to `Set aside/PATH` at the destination, with a number if that's taken.
-  Folders made for it have mode 700. Nothing in there is asked about.
-- No guess overrides an answered mode or owner, in either round.
-- If a path has changed at either end since the answers were saved, its answer isn't followed, no
-  guess takes its place, and it's listed for a person unless it's already as asked.
-- An answer with nothing to settle, or for a path that's left alone, is listed with the reason.
-- A malformed line, a path that's absolute or has a `..` part, and a second, different answer are
-  refused with exit code 2.
+- A question can go on less than the report does. It's also asked of a folder that was added to
+  after it seems to have been deleted or renamed, and of each uncopied file beside a mover's copy
+  that has been edited and has no source, since that may be one of them under a new name.
+- A folder isn't taken to be renamed if only some of its files were moved out, one by one.
+- `./a`, `a//b` and `0750` are other spellings of `a`, `a/b` and `750`. A line whose answer is `?`
+  still has to be well formed. An owner's numbers are below 4294967295.
+- The answers were saved at FILE's date, or at its last change if that's earlier. A path has changed
+  if its time of change is later by any amount, so one in the same tick of the clock hasn't.
+- A path also counts as changed if a folder between it and the answered one has, if a folder above
+  it seems to have been renamed since, or for a rename, if its other name has changed.
+- For `deleted` and `version`, so does a path at one end if the other end's folder has been written
+  to since, as it may have been removed there. A new file in that folder explains the write, and so
+  can hide such a removal.
+- Nothing is copied into a source folder's place while its answer waits, even by a deeper line.
+- What a round did counts as a change, so a later round with the same FILE starts nothing anew
+  there. It still removes an unchanged source file whose copy in `Set aside` matches, and then the
+  folder that this empties, unless its last change since the answers was other than a write.
+- If FILE is saved again after a round, that round may be taken for the move. A new file in a
+  folder that's `deleted yes` may then be set aside with the rest.
+- Of a `deleted` and a `renamed` line for one path, a `yes` wins over a `no`, and then `deleted`
+  wins. Between a rename's two names, the nearer line wins, and in a tie a matching copy is renamed.
+- `deleted` does nothing for a folder at both ends, unless a round made it while setting aside.
+- `version` is followed for a half-written copy too, which is then kept whole.
+- If an answer sets aside the copy that a source file was renamed to, that file is copied.
+- A folder that was renamed in the source is made anew, and its files are renamed one by one, along
+  with those that the source no longer has. A draft, and the old copy of an edited file, stay under
+  the old name. If the old folder has changed since the stop, the new one gets its mode.
+- An old folder at the destination stays, and is listed, if it has a `user.` attribute.
+- A `mode` or an `owner` also applies to what the round makes, copies or renames to that path.
+- A taken place becomes `NAME (2).EXT`, and so does a folder's, even `Set aside` itself, if anything
+  but a folder has its name at either end. An identical file that's there already counts as the
+  source's copy. Answers for paths in `Set aside` do nothing.
+- If no folder in `Set aside` keeps others away from a file's place, and not everyone could read the
+  file before, it loses its group's and others' rights. If a folder kept anyone out before, it's
+  also given to whoever runs the script. If that can't be done, as on FAT or for a file with several
+  hard links, the step is skipped.

@@ -33,18 +33,47 @@ the name. Otherwise the source's arrives as `NAME (from source).EXT`.
 
 Folders that the checklist makes, or that the mover was filling, get their source's owner and group,
 so run the script as root if they're other people's. If the times show that a folder has changed
-since the stop, or can't tell, no step sets its mode or owner, and the choice is yours.
+since the stop, or can't tell, no guess sets its mode or owner, and the choice is yours.
 
 Two things to check yourself:
 - ACLs on folders aren't carried over.
 - A source file is removable if its copy seems to have been renamed. A duplicate can pass for a
   renamed copy, and then only one of its names arrives.
 
+## Answering it
+Where the survey can only guess, you can tell it. `--questions` prints a file to fill in, and
+`--answers` makes the checklist and the script follow it. Use the same file for both rounds.
+
+    move-survey --questions old/lessons new/lessons > answers.txt
+    move-survey --script --answers answers.txt old/lessons new/lessons > finish.sh
+
+Each line is `KIND ANSWER PATH`, with the path quoted as in the report, and `.` for the top. Blank
+lines, `#` lines and the answer `?` are ignored. With `--answers`, `--questions` asks only the rest.
+
+| Line | What it does |
+|-|-|
+| `version source words.txt` | That version gets the name, and the other is set aside. You can also answer `destination`, or `both` to keep both as above. |
+| `deleted yes old songs/` | Sets aside a path that's at one end only. `no` keeps it. |
+| `renamed yes sound/` | Goes by the source's name. If it was renamed there, the destination's copy gets the new name. `no` keeps both names. |
+| `mode 750 sacred` | Sets the mode of a file or folder at the destination, even one that has changed since the stop. |
+| `owner 1234:50 sacred` | Does the same for a folder's owner and group. |
+
+A `deleted` or `renamed` answer for a folder covers what it holds, except what's new or edited since
+the stop. A line for a deeper path wins, and the folder's old name goes once it's empty.
+
+No answer deletes a file. What's set aside goes to `Set aside/PATH` at the destination, in folders
+with mode 700, for you to throw away. Nothing in there is asked about.
+
+If a path has changed since you saved the answers, it's left as it is and listed for you. Look at
+it, and save them again. Keep the file outside the two folders, since saving it there can change
+one. An answer with nothing to settle is listed with the reason.
+
+## Exit codes
 | Exit code | Meaning |
 |-|-|
 | 0 | The survey is complete. |
 | 1 | Some paths were unreadable or in use. They're listed, and the checklist leaves them alone. |
-| 2 | The arguments are wrong, a folder can't be opened, or one folder is in the other. |
+| 2 | The arguments are wrong, a folder can't be opened, one folder is in the other, or the answers can't be read or have a bad line. |
 | 3 | The output couldn't be written. |
 
 ## What's proved
@@ -56,31 +85,38 @@ change during the survey.
 
 - A file is removable only if the destination has a copy that matches every byte, or for a link, the
   same target. That copy doesn't have the device and inode of anything listed in the source, and no
-  step replaces or renames it.
+  step replaces it, renames it or sets it aside.
 - A file or a folder is removed only if its copy has each of its tags, the `user.` attributes.
 - A copy is called partial, or is replaced, only if it's shorter than its source and matches as far
   as it goes.
-- Every other file in the source is copied, is kept as one of two versions, or is listed as left
-  alone, itself or with its folder. Every folder in the source is at the destination already, is
-  made there, is removed as empty, or is left alone.
-- Copies and new folders go only to names that the destination's listing lacks. A second version's
-  name is in neither listing, and is given just once.
-- A folder is removed only after all that it holds.
+- Every other file in the source is copied, is kept as one of two versions, is set aside, is given
+  its renamed copy, or is listed for a person, itself or with its folder. Every folder in the source
+  is at the destination already, is made there, is removed as empty, is listed for a person, or is
+  one that the answers were found to do away with.
+- Copies and new folders go only to names that the destination's listing lacks, or that the same
+  round sets aside. A second version's name is in neither listing, and is given just once.
+- A source folder is removed only after all that it holds.
 - A path that couldn't be listed is left alone, and makes the survey incomplete unless its whole
   folder is left alone anyway. No step is at or below a path that's left alone.
 - A copy at its source's path is never called partial if the times show that it or its source was
   written more than two seconds after the inferred stop. A file or folder at the destination that
-  was changed in any way after that is never replaced, given a mode or an owner, or kept as an
-  earlier copy. That the inferred stop is the real one is only tested.
-- Each folder that the checklist makes is given its source's owner and group. No step gives a folder
-  any other owner, or gives one to anything but a folder.
+  was changed in any way after that is never overwritten or kept as an earlier copy, and gets no
+  mode or owner but one that an answer gives. That the inferred stop is the real one is only tested.
+- Each source folder that the checklist makes is given its source's owner and group, unless an
+  `owner` line names it. No step gives a folder of the source's any owner but its source's or the
+  answered one, or gives one to anything but a folder.
+- Only if there are answers is a path set aside, given the source's new name, removed from the
+  destination, or given a chosen mode or owner. That never happens to one whose time of change, at
+  either end, is after the answers were saved.
 
-It's also proved of the planning alone that a mode at the destination is replaced only if it was
-judged unfinished or changed in the source, that an owner there is replaced only if it was judged
-unfinished, and that an unclear mode or owner is listed for a person.
+It's also proved of the planning alone that, unless it's answered, a mode at the destination is
+replaced only if it was judged unfinished or changed in the source, an owner there is replaced only
+if it was judged unfinished, and an unclear mode or owner is listed for a person.
 
 The proofs stop at the list of steps. They take the listings as true, and would allow a survey that
-left everything alone. That each listed path's folder is listed too is checked at run time.
+left everything alone. Two things are checked on every run: that each listed path's folder is listed
+too, and that each place in `Set aside` and each new name is free at the destination, isn't below a
+path that's left alone, and is given to just one file.
 
 ## What's only tested
 - Listing the trees and their tags, noticing a file that changes or is open or a name that differs
@@ -94,11 +130,18 @@ left everything alone. That each listed path's folder is listed too is checked a
   out the cases that NOTES.md says the times can't settle, except in checking which file is
   replaced. Other drawn tests date moves of large files, follow the checklist for three rounds, with
   and without birth times, and check each folder's owner and which of two versions has the name.
+- Which questions are asked, reading the answers and when they were saved, and that each answer
+  does what it says, or is listed. So are the changes that a path's own times don't show, such as to
+  a folder above it, and that a folder at the destination is empty when it's removed.
+- That setting a file aside lets nobody new read it. The script sees to that, and the printed
+  checklist only says to.
 - The printed checklist and the script, including the script's own checks and the exit codes.
 
 The scripts in test/ kill real movers partway. They also finish 100 random moves by the script and
 by the printed checklist. To see that nothing is lost, they run scripts that later work has put out
 of date, and scripts whose copies fail partway. test/owners.sh needs root, and is skipped otherwise.
-slow/later_work.sh, which is run by hand, waits out the two minutes that set later work apart from a
-move. Half a million small files at each end took 12 to 16 seconds and 570 MB. NOTES.md has the
-smaller rules, and the limits of the inference.
+test/answers.sh answers real moves, and test/any_answers.py answers 200 random ones at random. The
+scripts in slow/, which are run by hand, wait out the two minutes that set later work apart from a
+move. Half a million small files at each end took 15 seconds to a minute, depending on the disk, and
+600 MB. With an answer that covered them all, it was 1.5 GB. NOTES.md has the smaller rules, and the
+limits of the inference.
