@@ -1,9 +1,10 @@
 # Notes
 
 ## Open questions
-- Should `renamed yes`, for a folder that was renamed at the destination, also send what hadn't
-  arrived yet to the new name? The ticket defines `yes` only for a rename in the source. For now,
-  whatever has no matching copy arrives under the old name, as it does without an answer.
+- May `--report` save inside SOURCE or DESTINATION? The ticket allows any path, but the spec says
+  that neither tree is altered (rule 4). For now, it's refused with exit code 3.
+- Should a `renamed` question drop its promise if only empty folders would come back under the old
+  name? The ticket counts files, so for now it doesn't.
 
 ## Rules that must always hold
 1. A source file is called removable only when a separate destination copy matches every byte.
@@ -21,6 +22,9 @@
 11. No answer moves or alters a path that has changed since the answers were saved.
 12. Setting a file aside lets nobody read it who couldn't before.
 13. No source file is removable in a round that moves its copy.
+14. A saved report and what's printed describe the very same survey, and nothing is printed until
+    the report is saved.
+15. Nothing that the report's file already held is lost.
 
 ## Other rules
 These say what happens where no answer applies.
@@ -146,3 +150,15 @@ These say what happens where no answer applies.
   file before, it loses its group's and others' rights. If a folder kept anyone out before, it's
   also given to whoever runs the script. If that can't be done, as on FAT or for a file with several
   hard links, the step is skipped.
+- For a folder that was renamed at the destination, whatever has no matching copy arrives under the
+  old name, even after `yes`. The question counts the files and links that would, at any depth, if
+  the answers so far were saved again with that `yes`.
+
+## Saving the report
+- FILE is in a tree if a link or a mount leads there, or if it's a hard link of a file there. That,
+  and a missing folder, are found once the trees are listed, before any bytes are compared.
+- FILE has to be a regular file, and a link is followed. Runs that share it take turns.
+- If a run has a reason to exit with 2 and one to exit with 3, it exits with 2.
+- A save that fails takes back what it wrote, though a FILE that it made stays, empty. A kill or a
+  power cut may leave part of a report. A saved report stays if the output then can't be written.
+- FILE may be the file of answers, which is then refused as answers until the report is taken out.
