@@ -1,4 +1,4 @@
-// move-survey [--script | --questions] [--answers FILE] SOURCE DESTINATION
+// move-survey [--script | --questions] [--answers FILE] [--report FILE] SOURCE DESTINATION
 import cli
 import file_details
 import io
@@ -6,24 +6,29 @@ import ./answers { Answers, BadLine }
 import ./pairs { End }
 import ./questions
 import ./report
+import ./report_file
 import ./script
 import ./survey { Survey, Tops }
 
-// The survey alters neither tree, nor any other file.
-claim never uses files except [files.read]
+// The survey alters no file but the one that it's asked to keep its report in.
+claim never uses files except [files.read, report_file.add]
 
 // Examines both ends of an interrupted folder move, and prints a checklist for finishing it.
-// It changes nothing.
+// It changes nothing in either folder.
 data Options {
   script: Bool,           // print only the checklist, as a bash script
   questions: Bool,        // print only the questions, as a file to fill in
   answers: cli.File?,     // follow the answers in FILE
+  report: cli.File?,      // also save the report in FILE, after what it holds
   source: cli.File,       // the folder that was being moved
   destination: cli.File,  // the folder that it was becoming, not the one above that
 } where not (script and questions), "--questions can't be used with --script"
 
 Options is cli.Cli {
-  answers as "--answers FILE", source as "SOURCE", destination as "DESTINATION"
+  answers as "--answers FILE",
+  report as "--report FILE",
+  source as "SOURCE",
+  destination as "DESTINATION"
 }
 
 type Overlap {}
@@ -59,6 +64,13 @@ fn main() -> u8 {
         io.report(2, "move-survey: line {bad.line} of the answers: {bad.mistake.message}")
       Overlap(_) => io.report(2, "move-survey: the folders are the same, or one is in the other")
       io.Error(reason) => io.report(2, "move-survey: {reason}")
+    }
+  }
+
+  // This comes first, so that nobody runs a script without its report.
+  if options.report is some(file) {
+    report_file.add(file.path(), report.write(found)) catch e {
+      return io.report(3, "move-survey: the report can't be saved: {e}")
     }
   }
 

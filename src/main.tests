@@ -1,6 +1,9 @@
 // These tests run the real main on a simulated machine.
 import sim
-import server/scenarios { CommandResult, main_host, run_command, start_command, write_file }
+import server/scenarios {
+  CommandResult, check_concurrent, main_host, read_file, read_file_bytes, run_command,
+  start_command, write_file,
+}
 
 fn with_files(files: [(Str, [u8])], scene: fn()) {
   scenarios.run(main, autostart: false, files: files, scene)
@@ -196,5 +199,104 @@ test "a copy that differs is neither removable nor called half written" with sce
     expect not report.stdout.contains("matches every byte")
     expect not report.stdout.lower_ascii().contains("half")
     expect not script.stdout.contains("step remove '")
+  })
+}
+
+const two_versions: List<(Str, [u8])> = [
+  ("old/words.txt", "river\nstones\n"),
+  ("new/words.txt", "river\nheron\nstone\n"),
+]
+
+test "the saved report is the one that would be printed, and nothing else changes" with scenarios {
+  with_files(two_versions + [("old/a", "1"), ("new/a", "1")], () => {
+    write_file("answers.txt", "version source words.txt\n")
+    is_complete = each(true, false)
+    if not is_complete {
+      main_host().edit_disk(disk => { disk.denied = ["new/a"] })
+    }
+
+    (form, rest) =
+      (each("", "--script ", "--questions "), "{each("", "--answers answers.txt ")}old new")
+    result = run_command("{form}--report kept.txt {rest}")
+    expect result == run_command("{form}{rest}") and (result.exit_code == 0) == is_complete
+    expect read_file("kept.txt") == run_command(rest).stdout
+  })
+}
+
+test "a report is added after one extra newline, if the file holds anything" with scenarios {
+  with_files([("old/words.txt", "river\n"), ("new/words.txt", "river\n")], () => {
+    (before, line) =
+      each((none, 1), (some(""), 1), (some("# Monday\n# the first try\n"), 4), (some("# cut"), 2))
+    if before is some(text) { write_file("kept.txt", text) }
+
+    expect run_command("--questions --report kept.txt old new") == CommandResult { exit_code: 0 }
+    held: Text = if before is some(text) and not text.is_empty() { "{text}\n" } else { "" }
+    expect read_file("kept.txt") == held + run_command("old new").stdout
+    expect run_command("--answers kept.txt old new").stderr.contains("line {line} ")
+  })
+}
+
+test "if the report can't be saved, nothing is printed" with scenarios {
+  with_files(two_versions + [("papers/list.txt", "a list\n"), ("locked.txt", "mine\n")], () => {
+    main_host().edit_disk(disk => { disk.denied = ["locked.txt"] })
+    file = each("nowhere/report.txt", "papers", "papers/list.txt/report.txt", "locked.txt")
+    result = run_command("{each("", "--script ", "--questions ")}--report {file} old new")
+    expect result.exit_code == 3 and result.stdout.is_empty() and result.stderr.contains(file)
+    expect read_file("nowhere/report.txt") is none and read_file("papers/list.txt") == "a list\n"
+  })
+}
+
+test "a run that's refused neither makes nor changes the report's file" with scenarios {
+  with_files(two_versions + [("kept.txt", "# Monday\n"), ("bad.txt", "no answer\n")], () => {
+    rest = each(
+      "old gone",
+      "old old",
+      "old",
+      "--answers bad.txt old new",
+      "--script --questions old new",
+    )
+    result = run_command("--report {each("kept.txt", "missing.txt", "nowhere/kept.txt")} {rest}")
+    expect result.exit_code == 2 and result == run_command(rest)
+    expect read_file("kept.txt") == "# Monday\n" and read_file("missing.txt") is none
+  })
+}
+
+test "two runs that share a file both have their reports in it" with scenarios {
+  with_files(two_versions + [("other/a", "1")], () => {
+    check_concurrent("--report kept.txt old new", "--report kept.txt other new")
+  })
+}
+
+test "whatever fails, the file keeps what it held, and has the report of what's printed"
+    with scenarios {
+  with_files(two_versions, () => {
+    held: Text = each("", "# Monday\n")
+    if not held.is_empty() { write_file("kept.txt", held) }
+    scenarios.power_loss()
+
+    result = simulate(() => run_command("--script --report kept.txt old new"))
+    scenarios.power_loss()
+    kept = read_file_bytes("kept.txt") else []
+    expect kept.starts_with(held)
+    if result.stdout.contains("step keep_both") {
+      start: Text = if held.is_empty() { "" } else { "{held}\n" }
+      expect kept.starts_with("{start}Source: ") and kept.ends_with("has been compared.\n")
+    }
+  })
+}
+
+test "a save that fails at any point is taken back, and nothing is printed" with scenarios {
+  with_files(two_versions + [("kept.txt", "# Monday\n")], () => {
+    change = each(0..=5)
+    main_host().edit_disk(disk => { disk.failing_changes = [change] })
+    result = run_command("--script --report kept.txt old new")
+    if change == 0 { expect result.exit_code == 3 }
+    if change == 5 { expect result.exit_code == 0 }  // So no change was left out.
+    if result.exit_code == 0 {
+      expect read_file("kept.txt") == "# Monday\n\n{run_command("old new").stdout}"
+    } else {
+      expect result.exit_code == 3 and result.stdout.is_empty()
+      expect result.stderr.contains("kept.txt") and read_file("kept.txt") == "# Monday\n"
+    }
   })
 }

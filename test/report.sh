@@ -1,0 +1,46 @@
+#!/usr/bin/env bash
+# Saves the reports of a real move, and tries the places where one can't be saved.
+set -e
+set -u
+
+fail() { echo "$*"; exit 1; }
+trees() { find old new -printf '%p %s %C@\n' | sort; }
+
+refuses() {
+  local before code=0
+  before=$(trees)
+  "$PROGRAM" --script --report "$1" old new > out 2> err || code=$?
+  [[ $code == 3 && ! -s out ]] || fail "$1: got exit code $code, and: $(< out)"
+  grep -qF -- "$1" err || fail "$1 isn't named in: $(< err)"
+  [[ $(trees) == "$before" ]] || fail "$1: a tree was altered"
+}
+
+mkdir -p old/songs new papers
+for file in a.txt b.txt songs/c.wav; do echo "$file" > "old/$file"; done
+cp -a old/a.txt new
+printf b > new/b.txt
+
+mkfifo pipe
+ln -s loop loop
+for file in nowhere/report.txt papers absent/ pipe loop /dev/full; do refuses "$file"; done
+[[ ! -e nowhere && ! -e absent ]] || fail "a folder was made"
+
+# A link is followed, even to a file that's missing.
+ln -s papers/linked.txt link
+for _ in 1 2; do "$PROGRAM" --report link old new > printed; done
+{ cat printed; echo; cat printed; } | cmp - papers/linked.txt
+
+# The same file serves for both rounds, by a relative path and then by an absolute one.
+round() {
+  "$PROGRAM" old new > "$1"
+  "$PROGRAM" --script --report "$2" old new > finish.sh
+  "$PROGRAM" --script old new | cmp - finish.sh
+
+  # A real sync would wait for the whole machine's disks.
+  (sync() { :; }; set +eu; source finish.sh) > out
+}
+
+round first kept.txt
+round second "$PWD/kept.txt"
+{ cat first; echo; cat second; } | cmp - kept.txt
+[[ -z $(ls -A old) ]] || fail "the move isn't finished: $(ls -AR old)"
