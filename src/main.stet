@@ -6,7 +6,7 @@ import ./answers { Answers, BadLine }
 import ./pairs { End }
 import ./questions
 import ./report
-import ./report_file
+import ./report_file { BadPlace }
 import ./script
 import ./survey { Survey, Tops }
 
@@ -42,7 +42,12 @@ fn read_answers(path: Path?) -> Answers {
   answers.parse(file.read_all(), min(metadata.modified.moment(), metadata.changed.moment()))
 }
 
-fn examine(source_path: Path, destination_path: Path, given: Answers) -> Survey {
+fn examine(
+  source_path: Path,
+  destination_path: Path,
+  given: Answers,
+  report_path: Path?,
+) -> Survey {
   source = io.Folder.open_to_read(source_path)
   destination = io.Folder.open_to_read(destination_path)
   if io.is_within(source_path, destination_path) or io.is_within(destination_path, source_path) {
@@ -50,27 +55,40 @@ fn examine(source_path: Path, destination_path: Path, given: Answers) -> Survey 
   }
 
   tops = Tops { source: io.real_path(source_path), destination: io.real_path(destination_path) }
-  survey.examine(tops, End(:source, source), End(:destination, destination), given)
+  (ours, theirs) = (End(:source, source), End(:destination, destination))
+  if report_path is some(path) {
+    report_file.check_outside(path, source_path, ours)
+    report_file.check_outside(path, destination_path, theirs)
+  }
+
+  survey.examine(tops, ours, theirs, given)
+}
+
+fn say_unsaved(file: cli.File?, why: LogLine) -> u8 {
+  name = file else panic("only --report saves anything")
+  io.report(3, "move-survey: the report can't be saved in {name}: {why}")
 }
 
 fn main() -> u8 {
   options = cli.read<Options>("move-survey") catch e { return cli.report(e) }
   found = {
     given = read_answers(options.answers?.path())
-    examine(options.source.path(), options.destination.path(), given)
+    examine(options.source.path(), options.destination.path(), given, options.report?.path())
   } catch e {
     return match e {
       BadLine(bad) =>
         io.report(2, "move-survey: line {bad.line} of the answers: {bad.mistake.message}")
       Overlap(_) => io.report(2, "move-survey: the folders are the same, or one is in the other")
       io.Error(reason) => io.report(2, "move-survey: {reason}")
+      BadPlace(:in_a_tree) => say_unsaved(options.report, "that would alter one of the two folders")
+      BadPlace(:unreachable(reason)) => say_unsaved(options.report, "{reason}")
     }
   }
 
   // This comes first, so that nobody runs a script without its report.
   if options.report is some(file) {
     report_file.add(file.path(), report.write(found)) catch e {
-      return io.report(3, "move-survey: the report can't be saved: {e}")
+      return say_unsaved(file, "{e.reason}")
     }
   }
 

@@ -246,6 +246,20 @@ test "if the report can't be saved, nothing is printed" with scenarios {
   })
 }
 
+test "a report isn't saved in either tree" with scenarios {
+  with_files(two_versions + [("old/songs/a.wav", "la")], () => {
+    file = each("old/kept.txt", "old/songs/kept.txt", "new/words.txt", "old/../new/kept.txt")
+    before = read_file(file)
+    expect run_command("--script --report {file} old new") == CommandResult {
+      exit_code: 3,
+      stderr: "move-survey: the report can't be saved in {file}: that would alter one of the two folders\n",
+    }
+
+    expect read_file(file) == before
+    expect run_command("--report old.txt old new").exit_code == 0
+  })
+}
+
 test "a run that's refused neither makes nor changes the report's file" with scenarios {
   with_files(two_versions + [("kept.txt", "# Monday\n"), ("bad.txt", "no answer\n")], () => {
     rest = each(

@@ -3,6 +3,7 @@
 import file_details
 import io
 import system { FsError }
+import unix { Metadata }
 import ./compare { Likeness }
 import ./tree { Identity, Node, Tree }
 
@@ -83,6 +84,11 @@ pub fn End.new(side: Side, take top: io.Folder) -> End {
   var identities = Set<Identity>()
   for _, node in scanned.nodes { identities.add(node.identity) }
   End { side, top, tree: scanned, identities }
+}
+
+// Whether this file or folder is listed at this end, under any name.
+pub fn End.includes(self, metadata: Metadata) -> Bool {
+  @identities.has(Identity { device: metadata.device, inode: metadata.inode })
 }
 
 // Any name in the source counts, since mounts could make two files each other's only copy.

@@ -25,6 +25,16 @@ ln -s loop loop
 for file in nowhere/report.txt papers absent/ pipe loop /dev/full; do refuses "$file"; done
 [[ ! -e nowhere && ! -e absent ]] || fail "a folder was made"
 
+# Each of these would alter a tree.
+ln -s old/songs alias
+ln -s ../new/a.txt papers/link
+ln -s ../new/missing.txt papers/dangling
+ln -s dangling papers/chain
+ln old/a.txt papers/hard
+for file in old/kept.txt "$PWD/new/a.txt" alias/kept.txt papers/{link,dangling,chain,hard}; do
+  refuses "$file"
+done
+
 # A link is followed, even to a file that's missing.
 ln -s papers/linked.txt link
 for _ in 1 2; do "$PROGRAM" --report link old new > printed; done
