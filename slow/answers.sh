@@ -1,6 +1,6 @@
 #!/usr/bin/env bash
 # Runs the tests of answers with a pause that sets later work apart from the move, as it really is.
-# It takes five minutes. Run it as: PROGRAM=$PWD/tmp/main slow/answers.sh
+# It takes seven minutes. Run it as: PROGRAM=$PWD/tmp/main slow/answers.sh
 set -e
 set -u
 
@@ -12,4 +12,7 @@ cd "$scratch"
 export PAUSE=125
 "$tests/answers.sh"
 "$tests/any_answers.py"
+mkdir old_names
+cd old_names
+"$tests/old_names.py"
 echo passed

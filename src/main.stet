@@ -71,9 +71,11 @@ fn say_unsaved(file: cli.File?, why: LogLine) -> u8 {
 
 fn main() -> u8 {
   options = cli.read<Options>("move-survey") catch e { return cli.report(e) }
-  found = {
-    given = read_answers(options.answers?.path())
-    examine(options.source.path(), options.destination.path(), given, options.report?.path())
+  (given, found) = {
+    parsed = read_answers(options.answers?.path())
+    surveyed =
+      examine(options.source.path(), options.destination.path(), parsed, options.report?.path())
+    (parsed, surveyed)
   } catch e {
     return match e {
       BadLine(bad) =>
@@ -95,7 +97,7 @@ fn main() -> u8 {
   output = if options.script {
     script.write(found)
   } else if options.questions {
-    questions.write(found)
+    questions.write(found, given)
   } else {
     report.write(found)
   }

@@ -1,7 +1,8 @@
 // Writes what the survey can only guess at, as a file for people to fill in.
-import ./answers { Kind }
+import ./answers { Answers, Kind }
 import ./aside { Places }
 import ./findings { Entry }
+import ./old_names
 import ./pairs { Side }
 import ./quoting { for_people }
 import ./report { name_of, place }
@@ -10,13 +11,33 @@ import ./survey { Survey }
 import ./timeline { Runs }
 import ./tree
 
-data Question { kind: Kind, seen: Text }
+data Question { entry: read Entry, kind: Kind, seen: Text, renamed_on: Side? = none }
 
-pub fn write(found: Survey) -> Text {
+// `given` has the answers that the survey followed.
+pub fn write(found: Survey, given: Answers = Answers {}) -> Text {
+  asked = questions_in(found)
+  renamed_there = asked
+    .filter(question => question.renamed_on == :destination)
+    .map(question => question.entry.pair.path)
+  arrivals = old_names.count_arrivals(found, given, renamed_there)
+  asked
+    .map(question => {
+      choices: Text = match arrivals.get(question.entry.pair.path) {
+        some(count) => "yes to accept the new name, or no to keep both names. Even with yes, "
+          + "{count.with_noun("file")} will still arrive under the old name"
+        none => question.kind.choices
+      }
+
+      "# {question.seen}. Answer {choices}.\n{question.kind.name} ? {name_of(question.entry)}\n"
+    })
+    .join("\n")
+}
+
+fn questions_in(found: Survey) -> List<Question> {
   deletions = seeming_deletions(found)
   places = Places.among(found.entries)
   renames = seeming_renames.find(found.entries, Runs(found.entries, found.move?.0), places)
-  var blocks = List<Text>(), in_asked_folder = Set<Text>()
+  var all = List<Question>(), in_asked_folder = Set<Text>()
   for entry in found.entries {
     path = entry.pair.path
     if places.holds(path) { continue }
@@ -31,43 +52,41 @@ pub fn write(found: Survey) -> Text {
       if entry.pair.ends is not :destination_only(_) {
         how = if renamed.side is :source { "from" } else { "to" }
         seen = "Perhaps renamed {place(renamed.side)}, {how} {for_people(renamed.other)}"
-        asked.push(Question { kind: :renamed, seen })
+        asked.push(Question { entry, kind: :renamed, seen, renamed_on: renamed.side })
       }
 
       in_asked_folder.add(path)
     } else if deletions.get(path) is some(side) {
-      asked.push(Question { kind: :deleted, seen: "Perhaps deleted {place(side)}" })
+      asked.push(Question { entry, kind: :deleted, seen: "Perhaps deleted {place(side)}" })
       in_asked_folder.add(path)
     }
 
-    for question in asked {
-      kind = question.kind
-      if entry.ruling.settles(kind) { continue }
-
-      blocks.push("# {question.seen}. Answer {kind.choices}.\n{kind.name} ? {name_of(entry)}\n")
-    }
+    all += asked.filter(question => not entry.ruling.settles(question.kind))
   }
 
-  blocks.join("\n")
+  all
 }
 
 fn about_both_ends(entry: Entry) -> List<Question> {
   var asked = List<Question>()
   match entry.finding {
-    :differs(editors) | :earlier_copy(editors) =>
-      asked.push(Question { kind: :version, seen: "Two versions: {report.editors_text(editors)}" })
+    :differs(editors) | :earlier_copy(editors) => asked.push(Question {
+      entry,
+      kind: :version,
+      seen: "Two versions: {report.editors_text(editors)}",
+    })
     :partial(false) if entry.pair.ends is :files(_) => {
       seen = "Two versions: the destination's is half written, unless it was shortened"
-      asked.push(Question { kind: :version, seen })
+      asked.push(Question { entry, kind: :version, seen })
     }
     :arrived(modes) | :folder(modes) if modes.needs_person() =>
-      asked.push(Question { kind: :mode, seen: "Its mode is {report.modes_text(entry)}" })
+      asked.push(Question { entry, kind: :mode, seen: "Its mode is {report.modes_text(entry)}" })
     else => {}
   }
 
   if entry.owners is :unclear and entry.pair.ends is :folders(source, replica) {
     seen = "Its owner is {report.owners_text(source.owner, replica.owner)}"
-    asked.push(Question { kind: :owner, seen })
+    asked.push(Question { entry, kind: :owner, seen })
   }
 
   asked

@@ -1,3 +1,5 @@
+import ./answered
+import ./answers
 import ./made_up {
   arrived, at_destination, copied, cut_off, edited, file, files, folder, folders, in_source,
   next_day, set, twinned,
@@ -99,7 +101,70 @@ test "a renamed folder gets one question, by the source's name, even if it's bee
   expect written(under_two_names(later, folder(1)))
     == "# Perhaps renamed in the source, from audio. {choices}\nrenamed ? sound/\n"
   expect written(under_two_names(folder(), Node { ..later, born: folder(1).born }))
-    == "# Perhaps renamed at the destination, to audio. {choices}\nrenamed ? sound/\n"
+    == "# Perhaps renamed at the destination, to audio. Answer yes to accept the new name, or no to "
+      + "keep both names. Even with yes, 1 file will still arrive under the old name.\n"
+      + "renamed ? sound/\n"
+}
+
+// The mover copied video/a, and the destination now calls that folder films/.
+fn films(more: [Pair]) -> List<Pair> {
+  all = [
+    folders("", edited(folder(0)), edited(folder())),
+    arrived("a", 1),
+    at_destination("films", set(folder(2))),
+    twinned(at_destination("films/a", copied(3)), "video/a"),
+    in_source("video", folder()),
+    twinned(in_source("video/a"), "films/a"),
+    cut_off("x", 9),
+  ]
+  (all + copy more).sorted_by(pair => pair.path[..])
+}
+
+// Gives each count that the questions state, in order.
+fn arrivals(all: [Pair], lines: Str = "") -> List<Text> {
+  text = write(answered.surveyed(lines, all), answers.parse(lines, made_up.at(answered.saved)))
+  text.lines().filter_map(line => copy (try line.cut_text("Even with yes, ").1).cut_text(" will").0)
+}
+
+test "a folder that arrived whole keeps the promise of only the new name" {
+  expect written(films([in_source("video 2")])) == """
+    # Perhaps renamed at the destination, to films. Answer yes to keep only the new name, or no to keep both names.
+    renamed ? video/
+
+    """
+}
+
+test "each renamed folder counts its own files and links that have no matching copy" {
+  expect arrivals(films([
+    at_destination("art", set(folder(4))),
+    twinned(at_destination("art/1", copied(5)), "photos/1"),
+    in_source("photos", folder()),
+    twinned(in_source("photos/1"), "art/1"),
+    in_source("photos/2"),
+    in_source("video/link", Node { ..file(), kind: :link([1]) }),
+    in_source("video/more", folder()),
+    in_source("video/more/1"),
+    in_source("video/new", file(next_day)),
+    Pair { path: "video/pipe", ends: :blocked(:special) },
+  ])) == ["1 file", "3 files"]
+}
+
+test "a file that was moved into the old folder in the source arrives there too" {
+  expect arrivals(
+    films([
+      twinned(at_destination("notes", copied(4)), "video/notes"),
+      twinned(in_source("video/notes", set(file())), "notes"),
+    ]).map(pair => if pair.path == "video" { in_source("video", edited(folder())) } else { pair })
+  ) == ["1 file"]
+}
+
+test "the count follows the other answers, as they'll be once they're saved again" {
+  all = films([in_source("video/b"), in_source("video/c", set(file(), answered.after_saving))])
+  expect arrivals(all) == ["2 files"]
+  expect arrivals(all, "deleted yes video/{each("b", "c")}") == ["1 file"]
+  expect arrivals(all, "deleted yes video/b\ndeleted yes video/c").is_empty()
+  expect arrivals(all, each("renamed no video/a", "deleted yes films/a")) == ["3 files"]
+  expect arrivals(all, "renamed yes video").is_empty()
 }
 
 test "a duplicate that nobody has touched doesn't seem renamed" {

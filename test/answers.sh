@@ -377,6 +377,34 @@ case_renamed_at_the_destination() {
   lists new heron.txt,story.txt,z.txt
 }
 
+# Two of the three files hadn't arrived when the destination's folder was renamed.
+case_renamed_before_it_was_full() {
+  record video/{a,big,c}.mp4
+  mkdir -p new/video
+  cp -a {old,new}/video/a.mp4
+  head -c 6 old/video/big.mp4 > new/video/big.mp4
+  stop
+  mv new/{video,films}
+  "$PROGRAM" --questions old new | grep -B 1 -Fx 'renamed ? video/' > asked
+  says asked ' 2 files will still arrive under the old name'
+  ! grep 'only the new name' asked || fail "the question still has its promise"
+  answer 'renamed yes video'
+  round
+  lists new/video big.mp4,c.mp4
+}
+
+case_renamed_once_it_was_full() {
+  record video/{a,big,c}.mp4
+  move video
+  stop
+  mv new/{video,films}
+  "$PROGRAM" --questions old new > asked
+  says asked 'to films. Answer yes to keep only the new name, or no to keep both names.'
+  answer 'renamed yes video'
+  finish
+  lists new films,z.txt
+}
+
 jobs=()
 for name in $(compgen -A function case_); do
   mkdir "$name"
