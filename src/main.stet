@@ -70,6 +70,10 @@ fn say_unsaved(file: cli.File?, why: LogLine) -> u8 {
 }
 
 fn main() -> u8 {
+  // Rule 14: there's just one survey.
+  claim survey.examine.calls.size <= 1
+  claim if result == 2 { report_file.add never called }
+
   options = cli.read<Options>("move-survey") catch e { return cli.report(e) }
   (given, found) = {
     parsed = read_answers(options.answers?.path())
@@ -87,7 +91,19 @@ fn main() -> u8 {
     }
   }
 
-  // This comes first, so that nobody runs a script without its report.
+  deliver(options, given, found)
+}
+
+fn deliver(options: Options, given: Answers, found: Survey) -> u8 {
+  // Rule 14: what's saved is this survey's report, and nobody gets a script without it.
+  claim before report_file.add(_, text) {
+    options.report is not none and text == report.write(found)
+  }
+
+  claim before io.write_stdout(_) { options.report is none or report_file.add returned _ }
+  claim if report_file.add failed { result == 3 }
+  claim result != 2
+
   if options.report is some(file) {
     report_file.add(file.path(), report.write(found)) catch e {
       return say_unsaved(file, "{e.reason}")

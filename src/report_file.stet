@@ -29,6 +29,18 @@ fn leads_into(path: Path, top: Path, end: End) -> Bool {
 
 // The report is on the disk when this returns. If it fails, it takes back what it wrote.
 pub fn add(path: Path, report: Str) {
+  // Rule 15: the file is only ever added to.
+  claim never uses files except [io.open_appender, io.Appender.add, io.Appender.sync]
+  claim if succeeds {
+    any io.Appender.add(_, added) returned _ {
+      added == report.bytes or added == "\n{report}".bytes
+    }
+  }
+
+  claim if succeeds {
+    after io.Appender.add returned _ { io.Appender.sync returned _ }
+  }
+
   var file = io.open_appender(path)
   file.add(if file.size == 0 { report } else { "\n{report}" })
   file.sync()
