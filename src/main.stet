@@ -70,8 +70,9 @@ fn say_unsaved(file: cli.File?, why: LogLine) -> u8 {
 }
 
 fn main() -> u8 {
-  // Rule 14: there's just one survey.
+  // Rule 14: there's just one survey, and only `deliver` prints it.
   claim survey.examine.calls.size <= 1
+  claim never uses Stdout except [deliver, cli.read, cli.report]
   claim if result == 2 { report_file.add never called }
 
   options = cli.read<Options>("move-survey") catch e { return cli.report(e) }
@@ -101,6 +102,7 @@ fn deliver(options: Options, given: Answers, found: Survey) -> u8 {
   }
 
   claim before io.write_stdout(_) { options.report is none or report_file.add returned _ }
+  claim never uses Stdout except [io.write_stdout]
   claim if report_file.add failed { result == 3 }
   claim result != 2
 
