@@ -3,7 +3,7 @@
 Examines both ends of an interrupted folder move, on Linux. It works out whether the mover copied
 everything first or removed files as it went, where it stopped, which file was half written, which
 folders never received their final modes, and what people have changed on either side since. Then
-it prints a checklist for finishing that keeps the later work. It changes nothing itself.
+it prints a checklist for finishing that keeps the later work. It changes nothing in either folder.
 
 Build it with `stet build`, which writes tmp/main, and put that on your PATH as `move-survey`.
 
@@ -20,12 +20,18 @@ like this:
 With `--script`, it prints the checklist as a script, which needs bash 4, GNU coreutils and `cmp`.
 Each step checks again before it acts, and says so if it's skipped.
 
-    move-survey --script old/lessons new/lessons > finish.sh
+    move-survey --script --report kept.txt old/lessons new/lessons > finish.sh
     bash finish.sh
 
 Close any files in the two folders and read the script first. Finishing takes two rounds, since what
 the first one copies is removed only after the next survey has compared it. Keep the first report,
 because a later one takes your finishing for part of the move.
+
+`--report FILE` keeps it for you, from the same survey as whatever is printed. It goes with any
+other option, and saves what would be printed without `--script` or `--questions`. FILE is made if
+it's missing, but its folder isn't. If FILE holds anything, the report is added after one extra
+newline, so the same command serves for both rounds. FILE has to be outside the two folders, and
+don't send the output there too. If the report can't be saved, nothing is printed.
 
 Of two versions of a file, both are kept. If the times show that the destination's is the mover's
 copy, and that nobody has touched it, it becomes `NAME (earlier copy).EXT` and the source's takes
@@ -61,6 +67,11 @@ lines, `#` lines and the answer `?` are ignored. With `--answers`, `--questions`
 A `deleted` or `renamed` answer for a folder covers what it holds, except what's new or edited since
 the stop. A line for a deeper path wins, and the folder's old name goes once it's empty.
 
+If a folder was renamed at the destination, whatever has no matching copy there still arrives under
+the old name, even with `renamed yes`. So does every link. The question then says how many files
+that is, as in `2 files will still arrive under the old name`, and moving them is up to you. It
+counts links, but not empty folders.
+
 No answer deletes a file. What's set aside goes to `Set aside/PATH` at the destination, in folders
 with mode 700, for you to throw away. Nothing in there is asked about.
 
@@ -74,10 +85,15 @@ one. An answer with nothing to settle is listed with the reason.
 | 0 | The survey is complete. |
 | 1 | Some paths were unreadable or in use. They're listed, and the checklist leaves them alone. |
 | 2 | The arguments are wrong, a folder can't be opened, one folder is in the other, or the answers can't be read or have a bad line. |
-| 3 | The output couldn't be written. |
+| 3 | The report couldn't be saved, or the output couldn't be written. |
 
 ## What's proved
-The program only reads files. The compiler checks this, and the runtime enforces it.
+The program only reads files, apart from adding to the one that `--report` names. The compiler
+checks this, and the runtime confines changes to that path.
+
+A run makes at most one survey. With `--report`, nothing of it is printed until its report has been
+added to FILE and synced, and if that fails, the exit code is 3. A run that exits with 2 hasn't
+opened FILE to write. That FILE is outside the two folders is only tested.
 
 The rest is proved of the whole survey (`examine` in src/survey.stet), from the two listings and the
 bytes that it reads to the list of steps. What it says of a file's bytes holds if that file doesn't
@@ -133,6 +149,10 @@ path that's left alone, and is given to just one file.
 - Which questions are asked, reading the answers and when they were saved, and that each answer
   does what it says, or is listed. So are the changes that a path's own times don't show, such as to
   a folder above it, and that a folder at the destination is empty when it's removed.
+- How many files a question says will arrive under an old name. test/old_names.py follows such
+  answers on random moves, and counts.
+- That the report's file keeps what it held when a save fails, the power is cut or two runs share
+  it, and that no path or link leads it into either folder. Mounts that do so aren't tested.
 - That setting a file aside lets nobody new read it. The script sees to that, and the printed
   checklist only says to.
 - The printed checklist and the script, including the script's own checks and the exit codes.
@@ -143,5 +163,6 @@ of date, and scripts whose copies fail partway. test/owners.sh needs root, and i
 test/answers.sh answers real moves, and test/any_answers.py answers 200 random ones at random. The
 scripts in slow/, which are run by hand, wait out the two minutes that set later work apart from a
 move. Half a million small files at each end took 15 seconds to a minute, depending on the disk, and
-600 MB. With an answer that covered them all, it was 1.5 GB. NOTES.md has the smaller rules, and the
-limits of the inference.
+600 MB. With an answer that covered them all, it was 1.5 GB, and `--questions` took 1.9 GB once
+they were all renamed at the destination. NOTES.md has the smaller rules, and the limits of the
+inference.
