@@ -102,7 +102,7 @@ change during the survey.
 - A file is removable only if the destination has a copy that matches every byte, or for a link, the
   same target. That copy doesn't have the device and inode of anything listed in the source, and no
   step replaces it, renames it or sets it aside.
-- A file or a folder is removed only if its copy has each of its tags, the `user.` attributes.
+- A source file or folder is removed only if its copy has each of its tags, the `user.` attributes.
 - A copy is called partial, or is replaced, only if it's shorter than its source and matches as far
   as it goes.
 - Every other file in the source is copied, is kept as one of two versions, is set aside, is given
@@ -114,10 +114,10 @@ change during the survey.
 - A source folder is removed only after all that it holds.
 - A path that couldn't be listed is left alone, and makes the survey incomplete unless its whole
   folder is left alone anyway. No step is at or below a path that's left alone.
-- A copy at its source's path is never called partial if the times show that it or its source was
-  written more than two seconds after the inferred stop. A file or folder at the destination that
-  was changed in any way after that is never overwritten or kept as an earlier copy, and gets no
-  mode or owner but one that an answer gives. That the inferred stop is the real one is only tested.
+- A copy at its source's path is never called partial if its date, or its source's, shows a write
+  since the stop. That misses a source that was replaced by a file with an old date.
+- A file or folder at the destination that has itself changed since the stop is never overwritten or
+  kept as an earlier copy, and gets no mode or owner but one that an answer gives.
 - Each source folder that the checklist makes is given its source's owner and group, unless an
   `owner` line names it. No step gives a folder of the source's any owner but its source's or the
   answered one, or gives one to anything but a folder.
@@ -125,9 +125,18 @@ change during the survey.
   destination, or given a chosen mode or owner. That never happens to one whose time of change, at
   either end, is after the answers were saved.
 
-It's also proved of the planning alone that, unless it's answered, a mode at the destination is
-replaced only if it was judged unfinished or changed in the source, an owner there is replaced only
-if it was judged unfinished, and an unclear mode or owner is listed for a person.
+Here, "since the stop" means more than two seconds after the stop that the survey infers. That this
+is the real stop is only tested. These rules go by each path's own times, which renaming a folder
+above it doesn't change. So a file that got its path that way can still be overwritten, or be kept
+as an earlier copy.
+
+Three more rules are proved of the planning alone, for a mode or an owner that has no answer:
+- A mode at the destination is replaced only if it was judged unfinished or changed in the source.
+- An owner there is replaced only if it was judged unfinished.
+- An unclear mode or owner is listed for a person.
+
+Nothing is proved about who can read a path afterward. A mode is carried over even if the group or
+the ACL differs at the two ends, which can let in people who were kept out.
 
 The proofs stop at the list of steps. They take the listings as true, and would allow a survey that
 left everything alone. Two things are checked on every run: that each listed path's folder is listed
