@@ -314,3 +314,57 @@ test "a save that fails at any point is taken back, and nothing is printed" with
     }
   })
 }
+
+test "a database and its logs are left to a person if the two ends' don't match" with scenarios {
+  cards = each<List<(Str, [u8])>>(
+    [
+      ("old/cards.db", "river heron\n"),
+      ("new/cards.db", "stone\n"),
+      ("new/cards.db-wal", "river\n"),
+      ("new/cards.db-shm", "index\n"),
+    ],
+    [
+      ("old/cards.db", "stone\n"),
+      ("old/cards.db-wal", "river\n"),
+      ("new/cards.db", "heron and stone\n"),
+    ],
+    [
+      ("old/unit 1/cards", "stone\n"),
+      ("old/unit 1/cards-journal", "river\n"),
+      ("new/unit 1/cards", "stone\n"),
+      ("new/unit 1/cards-journal", "heron and river\n"),
+    ],
+    [("old/cards.db", "river heron\n"), ("new/cards.db-wal", "stone\n")],
+    [
+      ("old/cards.db", "river heron\n"),
+      ("new/cards.db", "stone\n"),
+      ("new/cards.db-wal", "river\n"),
+    ],
+  )
+  with_files(cards + [("old/words.txt", "river\n"), ("new/words.txt", "river\n")], () => {
+    write_file("answers.txt", each("", "version source cards.db", "deleted yes cards.db-wal"))
+    expect run_command("--questions --answers answers.txt old new")
+      == CommandResult { exit_code: 0 }
+
+    script = run_command("--script --answers answers.txt old new")
+    expect script.exit_code == 0
+    expect script.stdout.lines().filter(line => line.starts_with("step "))
+      == ["step remove 'words.txt' 'words.txt'"]
+    for (path, _) in cards {
+      expect script.stdout.contains("{path[4..]}: it belongs together with ")
+    }
+  })
+}
+
+test "a database and its log that match at both ends are removable" with scenarios {
+  files: List<(Str, [u8])> = [
+    ("old/cards.db", "stone\n"),
+    ("old/cards.db-wal", "river heron\n"),
+    ("new/cards.db", "stone\n"),
+    ("new/cards.db-wal", "river heron\n"),
+  ]
+  with_files(files, () => {
+    expect run_command("--questions old new") == CommandResult { exit_code: 0 }
+    expect run_command("old new").stdout.contains("byte.\n  [ ] cards.db\n  [ ] cards.db-wal\n")
+  })
+}
