@@ -1,11 +1,5 @@
 # Notes
 
-## Open questions
-- May `--report` save inside SOURCE or DESTINATION? The ticket allows any path, but the spec says
-  that neither tree is altered (rule 4). For now, it's refused with exit code 3.
-- Should a `renamed` question drop its promise if only empty folders would come back under the old
-  name? The ticket counts files, so for now it doesn't.
-
 ## Rules that must always hold
 1. A source file is called removable only when a separate destination copy matches every byte.
 2. A shorter copy is called partial only if it matches the source's beginning.
@@ -25,6 +19,7 @@
 14. A saved report and what's printed describe the very same survey, and nothing is printed until
     the report is saved.
 15. Nothing that the report's file already held is lost.
+16. No step puts a database beside another version's log.
 
 ## Other rules
 These say what happens where no answer applies.
@@ -100,6 +95,14 @@ These say what happens where no answer applies.
   name that the destination has in another spelling, on a disk that ignores case; a pipe, socket or
   device in the source; a copy that's a hard link or a mount of anything in the source; a file at
   both ends that's open for writing; and a file whose copy lacks one of its `user.` attributes.
+- A database's set is also left to a person if any of it is, as when it's open for writing. A folder
+  is no log, and a link is no database.
+- A file of a set in the source is taken to be renamed only if all of the set is, to names that
+  belong together too. Otherwise it's all copied under its own names.
+- A second version's name, or a place in `Set aside`, counts as taken if it would form a set with
+  another file.
+- The script skips the steps for a whole set if any of it has changed, come or gone since the survey,
+  and the rest of them once one has failed.
 - A copy is separate if its device and inode are. So a network or FUSE mount that mirrors the source
   would pass for a copy: don't give one as the destination.
 - A source folder stays, and is listed for a person, while its copy lacks one of its `user.`
@@ -141,6 +144,7 @@ These say what happens where no answer applies.
 - A folder that was renamed in the source is made anew, and its files are renamed one by one, along
   with those that the source no longer has. A draft, and the old copy of an edited file, stay under
   the old name. If the old folder has changed since the stop, the new one gets its mode.
+- A database's set stays under the old name too, unless all of it goes and meets no other's files.
 - An old folder at the destination stays, and is listed, if it has a `user.` attribute.
 - A `mode` or an `owner` also applies to what the round makes, copies or renames to that path.
 - A taken place becomes `NAME (2).EXT`, and so does a folder's, even `Set aside` itself, if anything

@@ -37,6 +37,12 @@ Of two versions of a file, both are kept. If the times show that the destination
 copy, and that nobody has touched it, it becomes `NAME (earlier copy).EXT` and the source's takes
 the name. Otherwise the source's arrives as `NAME (from source).EXT`.
 
+A file NAME and any `NAME-wal`, `NAME-shm` or `NAME-journal` beside it, at either end, are a set: an
+SQLite database and its logs. If both ends hold some of a set, but not the same names with the same
+bytes, all of it is left to you, whatever the answers. To settle it, open and close each end's
+database, which folds its log in, and survey again. Sets go by these names alone, so other files
+that belong together, such as a git repository's, are still handled one by one.
+
 Folders that the checklist makes, or that the mover was filling, get their source's owner and group,
 so run the script as root if they're other people's. If the times show that a folder has changed
 since the stop, or can't tell, no guess sets its mode or owner, and the choice is yours.

@@ -80,7 +80,7 @@ fn missing_aside_folders(entries: [Entry], places: Places) -> List<Text> {
 }
 
 // Gives each file that's set aside a place that neither tree has, and that isn't `given` yet.
-fn asides(entries: [Entry], places: Places, take given: Set<Text>) -> List<Aside> {
+fn asides(entries: [Entry], places: Places, take given: Map<Text, Text>) -> List<Aside> {
   claim every step in result {
     any entry in entries {
       entry.pair.path == step.path and entry.ruling.fate == :set_aside(step.side)
@@ -99,7 +99,7 @@ fn asides(entries: [Entry], places: Places, take given: Set<Text>) -> List<Aside
     if entry.pair.ends.is_folder() { continue }
 
     place = places.free_place(entry.pair.path, given)
-    given.add(place)
+    given[place] = entry.pair.path
     files.push(Aside { side, path: entry.pair.path, place })
   }
 

@@ -2,7 +2,6 @@
 
 declare -A out_of_date
 fits() { [[ -z ${out_of_date[/$1]-} ]]; }
-changed_at() { local state=$(state_of "$1"); [[ ${state%% *} == "$2" ]]; }
 
 # check_answer PATH SOURCE_TIME DESTINATION_TIME [ANSWERED_FOLDER]. An end that has nothing there
 # has no time.
@@ -10,13 +9,7 @@ check_answer() {
   changed_at "$from/$1" "$2" && changed_at "$to/$1" "$3" && fits "${4-$1}" || out_of_date[/$1]=1
 }
 
-step() { fits "$2" && fits "${3-$2}" && is_direct "$2" && is_direct "${3-}" && "$@" || skip "$@"; }
-
-skip() {
-  drop_draft
-  printf 'not done:%s\n' "$(printf ' %q' "$@")" >&2
-  failures=1
-}
+step() { fits "$2" && fits "${3-$2}" && is_safe "$@" && "$@" || skip "$@"; }
 
 # choose_owner PATH OLD NEW
 choose_owner() {

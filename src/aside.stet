@@ -1,5 +1,6 @@
 // Says where things go when they're set aside. It goes by the listings alone, so that the next
 // round looks in the same places.
+import ./databases
 import ./findings { Entry }
 import ./pairs { Ends, Pair }
 import ./tree { Node }
@@ -62,15 +63,30 @@ fn Places.for_file(self, path: Str) -> Text {
 pub fn Places.used_for(self, path: Str) -> List<Text> {
   first = @for_file(path)
   var used = List<Text>()
-  while @is_taken(numbered(first, used.size + 1)) { used.push(numbered(first, used.size + 1)) }
-  used
+  while @is_in_use(numbered(first, used.size + 1)) { used.push(numbered(first, used.size + 1)) }
+  used.filter(place => @is_taken(place))
 }
 
-pub fn Places.free_place(self, path: Str, given: Set<Text>) -> Text {
+// `given` has the places that this round has given so far, each with the path that it's for.
+pub fn Places.free_place(self, path: Str, given: Map<Text, Text>) -> Text {
   first = @for_file(path)
   var number = 1
-  while @is_taken(numbered(first, number)) or given.has(numbered(first, number)) { number += 1 }
+  while @is_in_use(numbered(first, number)) or is_given(numbered(first, number), path, given) {
+    number += 1
+  }
+
   numbered(first, number)
+}
+
+// A database is put beside none but its own logs.
+fn Places.is_in_use(self, place: Str) -> Bool {
+  @is_taken(place) or databases.relatives(place).any(relative => @is_taken(relative))
+}
+
+fn is_given(place: Str, path: Str, given: Map<Text, Text>) -> Bool {
+  given.has(place) or databases.relatives(place).any(relative => {
+    given.get(relative) is some(other) and databases.stem(other) != databases.stem(path)
+  })
 }
 
 fn numbered(place: Str, number: Int) -> Text {

@@ -3,6 +3,7 @@
 part answered_steps, free_names
 
 import ./aside { Places }
+import ./databases
 import ./findings { Entry, Finding }
 import ./pairs { Pair, Side }
 import ./tree { Owner }
@@ -47,6 +48,17 @@ pub data Checklist {
   removable: List<Removal>,
   emptied_folders: List<Text>,
   left_to_people: List<Entry>,
+}
+
+// The names that steps copy, move or remove a file from, and those that it has afterward.
+pub fn Checklist.named_files(self) -> List<Text> {
+  @to_set_aside.map(step => step.path)
+    + @to_rename.map(step => step.path)
+    + @new_places()
+    + @to_finish.map(partial => partial.path)
+    + @to_copy
+    + @to_keep_both.flat_map(rename => [rename.path, rename.new_path])
+    + @removable.flat_map(removal => [removal.path, removal.replica_path])
 }
 
 spec fn is_matched_at(pair: Pair, replica_path: Str) -> Bool {
@@ -129,7 +141,7 @@ pub fn plan(entries: [Entry]) -> Checklist {
 
   // No file that's at both ends is forgotten.
   claim every entry in entries {
-    if entry.pair.ends is :files(files) {
+    if entry.pair.ends is :files(files) and not entry.pair.is_left_alone() {
       if files.likeness is :identical {
         result.removable.any(removal => removal.path == entry.pair.path)
       } else if entry.ruling.fate is not :guessed | :kept and is_carried_out(entry, result) {
@@ -144,7 +156,7 @@ pub fn plan(entries: [Entry]) -> Checklist {
 
   // Nor is anything that's only in the source.
   claim every entry in entries {
-    if entry.pair.ends is :source_only(node) {
+    if entry.pair.ends is :source_only(node) and not entry.pair.is_left_alone() {
       result.removes(entry.pair.path)
         or is_carried_out(entry, result)
         or if node.kind is :folder {
@@ -156,7 +168,7 @@ pub fn plan(entries: [Entry]) -> Checklist {
   }
 
   claim every entry in entries {
-    if entry.pair.ends is :blocked(_)
+    if entry.pair.is_left_alone()
         or entry.ruling.is_held()
         or (entry.owners is :unclear and entry.ruling.owner is :guessed)
         or (entry.ruling.mode is :guessed
@@ -248,7 +260,7 @@ pub fn plan(entries: [Entry]) -> Checklist {
   to_keep_both = renames(entries)
   places = Places.among(entries)
   aside_folders = missing_aside_folders(entries, places)
-  given = Set.of(aside_folders + to_keep_both.map(rename => rename.new_path))
+  given = Map.of(aside_folders + to_keep_both.map(rename => rename.new_path), name => (name, name))
   steps = Checklist {
     folders_to_make,
     chosen_owners: entries.filter_map(entry => chosen_owner(entry, folders)),
@@ -275,6 +287,8 @@ pub fn plan(entries: [Entry]) -> Checklist {
 type Action = make_folder | finish | copy_over | keep_both | remove | remove_if_emptied | leave
 
 fn action_for(entry: Entry) -> Action {
+  if entry.pair.is_left_alone() { return :leave }
+
   is_matched = entry.pair.twin?.likeness == :identical
   match (entry.pair.ends, entry.ruling.fate) {
     (:files(files), _) if files.likeness is :identical => :remove
@@ -314,7 +328,7 @@ fn removal_of(entry: Entry) -> Removal? {
 
 fn needs_person(entry: Entry) -> Bool {
   is_short_copy_kept(entry)
-    or entry.pair.ends is :blocked(_)
+    or entry.pair.is_left_alone()
     or entry.pair.ends.has_stranded_tags()
     or stays_for_its_tags(entry)
     or entry.ruling.is_held()
@@ -342,7 +356,7 @@ pub fn is_mode_in_doubt(entry: Entry) -> Bool {
 const new_folder_mode = 0o700
 
 fn mode_change(entry: Entry, unwanted: Set<Text>) -> ModeChange? {
-  if entry.ruling.mode is not :guessed { return none }
+  if entry.ruling.mode is not :guessed or entry.pair.is_left_alone() { return none }
 
   (from, to) = match (entry.pair.ends, entry.finding) {
     (:files(files), :arrived(modes)) if modes.follows_source() =>
@@ -412,7 +426,7 @@ spec fn is_gone(entry: Entry, folders: [Text]) -> Bool {
     or folders.has(entry.pair.path)
 }
 
-// Gives one of each two versions a new name that's free in both trees.
+// Gives one of each two versions a new name that's free in both trees, and has no log beside it.
 fn renames(entries: [Entry]) -> List<Rename> {
   claim every rename in result {
     any entry in entries {
@@ -429,6 +443,7 @@ fn renames(entries: [Entry]) -> List<Rename> {
   claim are_new_names(result, entries)
 
   var taken = Set.of(entries.map(entry => entry.pair.path)), chosen = List<Rename>()
+  taken.extend(entries.filter_map(entry => new_name_of(entry)?.new_path))
   for entry in entries {
     invariant every other in entries { taken.has(other.pair.path) }
     invariant every rename in chosen { taken.has(rename.new_path) }
@@ -438,12 +453,16 @@ fn renames(entries: [Entry]) -> List<Rename> {
     path = entry.pair.path
     mark = mark_for(entry.finding)
     var number = 1
-    while taken.has(marked(path, mark, number)) { number += 1 }
+    while is_in_use(marked(path, mark, number), taken) { number += 1 }
     taken.add(marked(path, mark, number))
     chosen.push(Rename { path, new_path: marked(path, mark, number), mark })
   }
 
   chosen
+}
+
+fn is_in_use(name: Str, taken: Set<Text>) -> Bool {
+  taken.has(name) or databases.relatives(name).any(relative => taken.has(relative))
 }
 
 table mark_for(finding: Finding) -> Mark {

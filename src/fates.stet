@@ -8,8 +8,9 @@ part new_names
 import ./answers { Answer, Answers }
 import ./aside { Places }
 import ./changes { Changes }
+import ./databases
 import ./findings { Entry }
-import ./pairs { Ends, Pair, Side }
+import ./pairs { Pair, Side }
 import ./seeming_renames { SeemingRenames }
 import ./timeline { Runs, Timeline }
 import ./tree { Node }
@@ -27,10 +28,11 @@ pub type Fate =
 pub fn Fate.gives_up_name(self) -> Bool { self is :set_aside(_) | :elsewhere | :renamed_to(_) }
 
 // Whether this fate suits what's at the two ends, and moves nothing that has changed since `saved`.
-pub spec fn Fate.fits(self, ends: Ends, saved: Moment) -> Bool {
+pub spec fn Fate.fits(self, pair: Pair, saved: Moment) -> Bool {
+  ends = pair.ends
   match (self, ends) {
     (:guessed, _) => true
-    (_, :blocked(_)) => false
+    _ if pair.is_left_alone() => false
     (:kept | :held, _) => true
     (:set_aside(_), :files(files)) if files.likeness is :identical => false
     (:set_aside(_), :files(_))
@@ -50,7 +52,7 @@ pub spec fn are_decided(after: [Entry], before: [Entry], saved: Moment) -> Bool 
   after.size == before.size and every at, entry in after {
     entry.pair == before[at].pair
       and entry.finding == before[at].finding
-      and entry.ruling.fate.fits(entry.pair.ends, saved)
+      and entry.ruling.fate.fits(entry.pair, saved)
       and entry.ruling.owner is :guessed
       and (entry.ruling.mode is :guessed
         or (entry.ruling.mode is :chosen(_)
@@ -121,6 +123,7 @@ pub fn decide(
   // The destination's own paths come second, since a rename is answered by the source's name.
   var progress = Progress {}
   for side in Side.all { scene.decide_side(side, edit entries, edit progress) }
+  rename_sets_whole(edit entries)
   scene.match_old_names(edit entries, progress.covers)
   give_copies(edit entries)
   spare_moved_copies(edit entries)
@@ -132,7 +135,7 @@ fn Scene.decide_side(self, side: Side, edit entries: [Entry], edit progress: Pro
   claim every at, entry in entries {
     entry == (old entries)[at]
       or (differs_in_fate(entry, (old entries)[at])
-        and entry.ruling.fate.fits(entry.pair.ends, @changes.saved)
+        and entry.ruling.fate.fits(entry.pair, @changes.saved)
         and entry.ruling.fate is not :given_its_copy(_))
   }
 
@@ -161,11 +164,11 @@ data Progress {
 // Returns none if no answer reaches this path.
 fn Scene.decision(self, pair: Pair, edit progress: Progress) -> (Fate, Answer)? {
   claim if result is some((fate, _)) {
-    fate.fits(pair.ends, @changes.saved) and fate is not :given_its_copy(_)
+    fate.fits(pair, @changes.saved) and fate is not :given_its_copy(_)
   }
 
   parent = try tree.parent(pair.path)
-  if pair.ends is :blocked(_) or @places.holds(pair.path) { return none }
+  if pair.is_left_alone() or @places.holds(pair.path) { return none }
   if @answers.get(:version, pair.path) is some(answer)
       and @fate_of_versions(pair, answer) is some(fate) {
     return (fate, answer)
@@ -370,6 +373,8 @@ fn settle_source_folders(edit entries: [Entry], waiting: Set<Text>) {
 
   for edit entry in reverse entries {
     :source_only(_) = entry.pair.ends else continue
+    if entry.pair.is_left_alone() { continue }
+
     path = entry.pair.path
     if needed.has(path) and entry.ruling.fate.gives_up_name() { entry.ruling.fate = :kept }
     if with_held.has(path) and waiting.has(path) { entry.ruling.fate = :held }

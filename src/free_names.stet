@@ -9,8 +9,9 @@ pub fn Checklist.new_places(self) -> List<Text> {
 // Whether the destination lacks this name, and it isn't below a path that's left alone.
 pub spec fn is_clear(name: Str, entries: [Entry]) -> Bool {
   every entry in entries {
-    (entry.pair.path != name or entry.pair.ends is :source_only(_))
-      and not (entry.pair.ends is :blocked(_) and tree.is_below(name, entry.pair.path))
+    (entry.pair.path != name
+        or (entry.pair.ends is :source_only(_) and not entry.pair.is_left_alone()))
+      and not (entry.pair.is_left_alone() and tree.is_below(name, entry.pair.path))
   }
 }
 
@@ -54,7 +55,7 @@ data Obstacles { present: Set<Text> = Set(), blocked: Set<Text> = Set() }
 spec fn Obstacles.cover(self, entries: [Entry]) -> Bool {
   every entry in entries {
     (entry.pair.ends is :source_only(_) or @present.has(entry.pair.path))
-      and (entry.pair.ends is not :blocked(_) or @blocked.has(entry.pair.path))
+      and (not entry.pair.is_left_alone() or @blocked.has(entry.pair.path))
   }
 }
 
@@ -64,7 +65,7 @@ fn Obstacles.new(entries: [Entry]) -> Obstacles {
   var found = Obstacles {}
   for entry in entries {
     if entry.pair.ends is not :source_only(_) { found.present.add(entry.pair.path) }
-    if entry.pair.ends is :blocked(_) { found.blocked.add(entry.pair.path) }
+    if entry.pair.is_left_alone() { found.blocked.add(entry.pair.path) }
   }
 
   found
@@ -74,7 +75,7 @@ fn Obstacles.check(self, name: Str, entries: [Entry]) {
   proved require @cover(entries)
   claim is_clear(name, entries)
 
-  if @present.has(name) or is_below_any(name, @blocked) {
+  if @present.has(name) or @blocked.has(name) or is_below_any(name, @blocked) {
     panic("a place or a new name is free at the destination")
   }
 }

@@ -50,7 +50,7 @@ fn Outcome.reason_for(self, answer: Answer) -> Reason? {
   }
 
   entry = @by_path[nearest]
-  if entry.pair.ends is :blocked(_) { return Reason.left_alone }
+  if entry.pair.is_left_alone() { return Reason.left_alone }
   if @places.holds(answer.path) { return Reason.is_set_aside }
   if nearest != answer.path {
     is_done = answer.choice == :deleted(true) and not @places.used_for(answer.path).is_empty()

@@ -90,10 +90,41 @@ fn could_be_copy(replica: Node, original: Pair) -> Bool {
 
   :source_only(node) = original.ends else return false
   node.kind == replica.kind
+    and not original.is_left_alone()
     and original.twin is none
     and (node.kind is not :file
       or (node.size == replica.size
         and node.modified.round_down(2s) == replica.modified.round_down(2s)))
+}
+
+// A database and its logs stay under the old name, unless they all go, and meet no others there.
+fn rename_sets_whole(edit entries: [Entry]) {
+  claim entries.size == (old entries).size
+  claim every at, entry in entries {
+    entry == (old entries)[at]
+      or (differs_in_fate(entry, (old entries)[at]) and entry.ruling.fate is :guessed)
+  }
+
+  new_names = Map.of_pairs(entries.filter_map(entry => {
+    :renamed_to(name) = entry.ruling.fate else return none
+    if entry.pair.ends.is_folder() { none } else { (entry.pair.path, name) }
+  }))
+
+  if new_names.is_empty() { return }
+
+  families = databases.families(entries, new_names.values())
+  for edit entry in entries {
+    if new_names.has(entry.pair.path) and not goes_whole(entry.pair.path, new_names, families) {
+      (entry.ruling.fate, entry.ruling.line) = (:guessed, none)
+    }
+  }
+}
+
+fn goes_whole(path: Str, new_names: Map<Text, Text>, families: Map<Text, Set<Text>>) -> Bool {
+  (from, to) = (databases.stem(path), databases.stem(new_names[path]))
+  leaving = families.get(from) else return not families.has(to)
+  families.get(to)?.size == leaving.size
+    and leaving.all(name => new_names.get(name) == "{to}{name[from.size..]}")
 }
 
 // A source file waits while its copy does. And someone may have made a folder private, which its
@@ -122,6 +153,8 @@ fn Scene.match_old_names(self, edit entries: [Entry], covers: Map<Text, Cover>) 
 
   for edit entry in entries {
     :source_only(node) = entry.pair.ends else continue
+    if entry.pair.is_left_alone() { continue }
+
     if node.kind is not :folder {
       if held.has(entry.pair.path) { entry.ruling.fate = :held }
     } else if modes.get(entry.pair.path) is some(mode)
@@ -142,7 +175,8 @@ fn give_copies(edit entries: [Entry]) {
       or (differs_in_fate(entry, (old entries)[at])
         and entry.ruling.fate is :given_its_copy(_)
         and entry.pair.ends is :source_only(node)
-        and node.kind is not :folder)
+        and node.kind is not :folder
+        and not entry.pair.is_left_alone())
   }
 
   var modes = Map<Text, Int>()
@@ -161,6 +195,7 @@ fn give_copies(edit entries: [Entry]) {
   for edit entry in entries {
     if entry.pair.ends is :source_only(node)
         and node.kind is not :folder
+        and not entry.pair.is_left_alone()
         and modes.get(entry.pair.path) is some(mode) {
       entry.ruling.fate = :given_its_copy(mode)
     }

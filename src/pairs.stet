@@ -64,7 +64,16 @@ pub fn Ends.has_changed_since(self, time: Moment) -> Bool {
 // that it was compared with.
 pub data Twin { path: Text, likeness: Likeness }
 
-pub data Pair { path: Text, ends: Ends, twin: Twin? = none }
+pub data Pair {
+  path: Text,
+  ends: Ends,
+  twin: Twin? = none,
+  // the rest of a database and its logs, if they're left to a person
+  belongs_with: List<Text> = [],
+}
+
+// Whether this path, and all that's below it, gets no step, whatever the answers.
+pub fn Pair.is_left_alone(self) -> Bool { @ends is :blocked(_) or not @belongs_with.is_empty() }
 
 // Whether the destination has this path, and its bytes are only the beginning of a source file's.
 pub fn Pair.is_short_copy(self) -> Bool {

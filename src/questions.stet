@@ -40,7 +40,7 @@ fn questions_in(found: Survey) -> List<Question> {
   var all = List<Question>(), in_asked_folder = Set<Text>()
   for entry in found.entries {
     path = entry.pair.path
-    if places.holds(path) { continue }
+    if places.holds(path) or entry.pair.is_left_alone() { continue }
 
     if tree.parent(path) is some(parent) and in_asked_folder.has(parent) {
       in_asked_folder.add(path)

@@ -3,7 +3,7 @@ import time
 import ./checklist { Aside, Mark, ModeChange, NewName, OwnerChange, Removal, Rename }
 import ./findings { Editors, Entry }
 import ./idle { Idle }
-import ./pairs { Obstacle, Side }
+import ./pairs { Obstacle, Pair, Side }
 import ./quoting { for_people }
 import ./story { Story }
 import ./survey { Survey }
@@ -305,9 +305,7 @@ pub fn idle_line(unused: Idle) -> Text {
 pub fn line_for_person(entry: Entry) -> Text { "{name_of(entry)}: {question(entry)}" }
 
 fn question(entry: Entry) -> Text {
-  if entry.pair.ends is :blocked(obstacle) {
-    return "{obstacle_text(obstacle)}, so it's left alone"
-  }
+  if entry.pair.is_left_alone() { return "{why_left(entry.pair)}, so it's left alone" }
 
   var questions = List<Text>()
   if checklist.is_short_copy_kept(entry) {
@@ -341,6 +339,16 @@ fn question(entry: Entry) -> Text {
   }
 
   questions.join(", and ")
+}
+
+fn why_left(pair: Pair) -> Text {
+  others = pair.belongs_with.map(path => for_people(tree.name(path))).join(" and ")
+  together = "it belongs together with {others}, as a database and its logs do"
+  match pair.ends {
+    :blocked(obstacle) if others.is_empty() => obstacle_text(obstacle)
+    :blocked(obstacle) => "{together}, and {obstacle_text(obstacle)}"
+    else => "{together}, and they aren't known to be the same at both ends"
+  }
 }
 
 fn obstacle_text(obstacle: Obstacle) -> Text {

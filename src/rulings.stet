@@ -45,9 +45,9 @@ pub spec fn follow(answers: Answers, entries: [Entry]) -> Bool {
 
 spec fn follows(answers: Answers, ruling: Ruling, pair: Pair) -> Bool {
   is_unchanged = not pair.ends.has_changed_since(answers.saved)
-  ruling.fate.fits(pair.ends, answers.saved)
+  ruling.fate.fits(pair, answers.saved)
     and (ruling == Ruling {} or not answers.given.is_empty())
-    and (pair.ends is not :blocked(_) or (ruling.mode is :guessed and ruling.owner is :guessed))
+    and (not pair.is_left_alone() or (ruling.mode is :guessed and ruling.owner is :guessed))
     and (ruling.owner is :guessed or answers.given.has((:owner, pair.path)))
     and (if ruling.mode is :chosen(mode) {
       is_unchanged
@@ -73,7 +73,7 @@ pub fn apply(edit entries: [Entry], answers: Answers, move: Timeline?) {
   fates.decide(edit entries, answers, changes, places, move)
   for edit entry in entries {
     (path, ends) = (entry.pair.path, entry.pair.ends)
-    if ends is :blocked(_) or places.holds(path) { continue }
+    if entry.pair.is_left_alone() or places.holds(path) { continue }
 
     replica = ends.node_on(:destination)
     if answers.get(:mode, path)?.choice is some(:mode(mode)) {

@@ -1,5 +1,6 @@
 // Writes the checklist as a bash script, for someone to read and then run.
 import ./checklist { Checklist, ModeChange, OwnerChange }
+import ./databases
 import ./findings { Entry }
 import ./pairs { Side }
 import ./quoting { for_bash }
@@ -33,6 +34,7 @@ pub fn write(found: Survey) -> Text {
     + steps.owners_to_set.map(step => step.path)
     + steps.modes_to_set.map(step => step.path)
   lines += time_checks(found, :destination, altered)
+  lines += set_checks(found)
 
   answered = found.entries.filter(entry => entry.ruling.is_answered())
   if not answered.is_empty() {
@@ -132,10 +134,32 @@ fn time_checks(found: Survey, side: Side, paths: [Text]) -> List<Text> {
   })
 }
 
+// Has the script note each database and log that the steps expect to meet, and each new name of
+// one.
+fn set_checks(found: Survey) -> List<Text> {
+  named = found.steps.named_files()
+  families = databases.families(found.entries, named)
+  var times = Map<Text, Text>()
+  for name in named {
+    family = families.get(databases.stem(name)) else continue
+    for relative in family { times[relative] = "'' ''" }
+  }
+
+  for entry in found.entries {
+    if times.has(entry.pair.path) { times[entry.pair.path] = times_at_both_ends(entry) }
+  }
+
+  times.map((name, words) => "check_set {for_bash(name)} {words}")
+}
+
+fn times_at_both_ends(entry: Entry) -> Text {
+  Side.all
+    .map(side => entry.pair.ends.node_on(side).map(node => time_of_change(node)) else "''")
+    .join(" ")
+}
+
 fn answer_check(entry: Entry, covering: Set<Text>) -> Text {
-  times =
-    Side.all.map(side => entry.pair.ends.node_on(side).map(node => time_of_change(node)) else "''")
-  check = "check_answer {for_bash(entry.pair.path)} {times.join(" ")}"
+  check = "check_answer {for_bash(entry.pair.path)} {times_at_both_ends(entry)}"
   match tree.parent(entry.pair.path) {
     some(folder) if covering.has(folder) => "{check} {for_bash(folder)}"
     else => check

@@ -27,6 +27,28 @@ check_time() {
   [[ ${state%% *} != "$2" ]] || unchanged[$1]=${state#* }
 }
 
+changed_at() { local state=$(state_of "$1"); [[ ${state%% *} == "$2" ]]; }
+
+# A database goes with its own logs, or not at all.
+declare -A in_set
+
+# check_set PATH SOURCE_TIME DESTINATION_TIME. An end that has nothing there has no time.
+check_set() {
+  changed_at "$from/$1" "$2" && changed_at "$to/$1" "$3" && in_set[/$1]=whole || in_set[/$1]=broken
+}
+
+# Whether each database or log that could belong with this path is as the survey saw it.
+is_set_whole() {
+  local database=$1 name
+  case $1 in *-wal | *-shm | *-journal) database=${1%-*} ;; esac
+  for name in "$database" {"$database","$1"}-{wal,shm,journal}; do
+    case ${in_set[/$name]-} in
+      broken) return 1 ;;
+      '') [[ $name == "$1" || ! (-f $from/$name || -f $to/$name) ]] || return ;;
+    esac
+  done
+}
+
 make_folder() { mkdir -m 700 -- "$to/$1" && unchanged[$to/$1]=1; }
 
 has_owner() { [[ $(stat -c %u:%g -- "$1") == "$2" ]]; }
@@ -99,10 +121,19 @@ is_direct() {
   done
 }
 
+is_safe() {
+  is_direct "$2" && is_direct "${3-}" && case $1 in
+    *_folder | *_mode | *_owner) ;;
+    *) is_set_whole "$2" && is_set_whole "${3-$2}" ;;
+  esac
+}
+
+step() { is_safe "$@" && "$@" || skip "$@"; }
+
 failures=0
-step() {
-  is_direct "$2" && is_direct "${3-}" && "$@" && return
+skip() {
   drop_draft
+  [[ -z ${in_set[/$2]-} ]] || in_set[/$2]=broken
   printf 'not done:%s\n' "$(printf ' %q' "$@")" >&2
   failures=1
 }

@@ -1,6 +1,7 @@
 // Surveys the two ends. This is where the rules in NOTES.md are claimed of the trees and the bytes.
 import ./answers { Answers }
 import ./checklist { Checklist }
+import ./databases
 import ./findings { Entry }
 import ./idle { Idle }
 import ./owners
@@ -111,6 +112,7 @@ pub fn examine(
   var all = pairs.pair_up(source, destination)
   twins.find_set_aside(edit all, answers, source, destination)
   twins.find(edit all, source, destination)
+  databases.keep_together(edit all)
   spec facts = all
   prove every pair in facts { pair.ends.is_likeness_true(pair.path, source, destination) }
   prove every pair in facts { pair.is_twin_true(source, destination) }
@@ -239,8 +241,7 @@ spec fn leaves_what_is_unreadable(found: Survey, source: End, destination: End) 
 // Whether this path, or a folder above it, is listed as left alone.
 spec fn is_left(steps: Checklist, path: Str) -> Bool {
   any entry in steps.left_to_people {
-    entry.pair.ends is :blocked(_)
-      and (entry.pair.path == path or tree.is_below(path, entry.pair.path))
+    entry.pair.is_left_alone() and (entry.pair.path == path or tree.is_below(path, entry.pair.path))
   }
 }
 

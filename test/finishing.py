@@ -1,5 +1,5 @@
 #!/usr/bin/env python3
-"""Finishes real moves after later work, and checks that it's kept, and that what's private stays so.
+"""Finishes real moves after later work, and checks that it's kept, and nothing is opened up.
 
 Each case yields once the mover has stopped, and they all wait out $PAUSE seconds at once.
 """
@@ -35,7 +35,8 @@ class Move:
     def copy(self, *paths):
         """The mover copies these, and one more file."""
         self.record("z.txt", "the last one\n")
-        self.shell(f"mkdir new; cd old; cp -a {' '.join(paths)} ../new; sleep 0.02; cp -a z.txt ../new")
+        self.shell(f"mkdir new; cd old; cp -a {' '.join(paths)} ../new")
+        self.shell("cp -a old/z.txt new")
 
     def answer(self, *lines):
         write(self.top / "answers", "\n".join(lines).encode())
@@ -61,7 +62,8 @@ def add_row(path, word, crash=False):
     program = f"""
 import os, sqlite3, sys
 cards = sqlite3.connect(sys.argv[1], isolation_level=None)
-cards.executescript("pragma journal_mode = wal; pragma synchronous = off; create table if not exists t(word)")
+cards.executescript("pragma synchronous = off; pragma journal_mode = wal")
+cards.execute("create table if not exists t(word)")
 cards.execute("insert into t values ('{word}')")
 {"os._exit(0)" if crash else "cards.close()"}
 """
