@@ -8,6 +8,7 @@ import sqlite3
 import subprocess
 import sys
 import time
+import traceback
 from contextlib import closing
 from pathlib import Path
 
@@ -25,8 +26,8 @@ class Move:
         self.answer()
 
     def shell(self, commands):
-        subprocess.run(["bash", "-ec", commands], cwd=self.top, check=True)
         time.sleep(0.02)  # The kernel's clock moves in ticks.
+        subprocess.run(["bash", "-ec", commands], cwd=self.top, check=True)
 
     def record(self, path, text):
         write(self.old / path, text.encode())
@@ -39,6 +40,7 @@ class Move:
         self.shell("cp -a old/z.txt new")
 
     def answer(self, *lines):
+        time.sleep(0.02)
         write(self.top / "answers", "\n".join(lines).encode())
         time.sleep(0.02)
 
@@ -129,10 +131,94 @@ def case_database_that_arrived_with_its_log(move):
     assert not contents(move.old)
 
 
+def case_whole_file_in_a_renamed_folder(move):
+    move.record("beginners/words.txt", "river\n")
+    move.record("current/words.txt", "river\nstone\n")
+    move.copy("beginners", "current")
+    yield
+    move.shell("mv new/{current,last-term}; mv new/{beginners,current}; rm -r old/beginners")
+    move.rounds()
+    assert (move.new / "current/words (short copy).txt").read_text() == "river\n"
+    assert (move.new / "current/words.txt").read_text() == "river\nstone\n"
+
+
+def cut_off_in_songs(move):
+    move.record("songs/big.wav", "river and stone")
+    move.shell("mkdir -p new/songs; printf river > new/songs/big.wav")
+
+
+def case_half_written_in_a_folder_that_was_added_to(move):
+    cut_off_in_songs(move)
+    yield
+    move.shell("touch new/songs/new.txt")
+    move.rounds()
+    assert contents(move.new) == {"songs/big.wav": b"river and stone", "songs/new.txt": b""}
+
+
+def case_half_written_below_two_folders_that_were_added_to(move):
+    cut_off_in_songs(move)
+    yield
+    move.shell("touch new/songs/new.txt new/new.txt")
+    move.rounds()
+    assert (move.new / "songs/big (short copy).wav").read_text() == "river"
+    assert (move.new / "songs/big.wav").read_text() == "river and stone"
+
+
+def case_half_written_and_in_doubt_after_the_survey(move):
+    cut_off_in_songs(move)
+    yield
+    script = move.survey("--script")
+    move.shell("mv old/{songs,chants}; mv old/{chants,songs}")
+    assert b"not done: finish" in run(script, capture_output=True).stderr
+
+
+def case_source_replaced_after_the_survey(move):
+    cut_off_in_songs(move)
+    yield
+    script = move.survey("--script")
+    move.shell("printf 'river and heron' > old/songs/big.wav")
+    assert b"not done: finish" in run(script, capture_output=True).stderr
+
+
+def case_source_replaced_by_a_file_with_an_old_date(move):
+    move.record("words.txt", "river\n")
+    move.copy("words.txt")
+    yield
+    move.shell("printf 'river\nstone\n' > words; touch -d 2023-01-01 words; mv words old/words.txt")
+    move.rounds()
+    assert {b"river\n", b"river\nstone\n"} <= set(contents(move.new).values())
+
+
+def case_chosen_version_in_a_renamed_folder(move):
+    move.record("draft/words.txt", "heron\n")
+    move.record("final/words.txt", "river\nstone\n")
+    move.copy("draft", "final")
+    yield
+    move.shell("rm -r new/final; mv new/{draft,final}")
+    move.rounds()
+    assert (move.new / "final/words.txt").read_text() == "heron\n"
+    assert (move.new / "final/words (from source).txt").read_text() == "river\nstone\n"
+
+
+def case_earlier_copy_below_folders_that_were_added_to(move):
+    move.record("final/words.txt", "river\n")
+    move.copy("final")
+    yield
+    move.shell("echo heron > old/final/words.txt; touch new/final/new.txt new/new.txt")
+    move.rounds()
+    assert (move.new / "final/words (earlier copy).txt").read_text() == "river\n"
+
+
 os.umask(0o022)
 cases = [case(Move(name)) for name, case in list(globals().items()) if name.startswith("case_")]
 for case in cases:
     next(case)
 time.sleep(PAUSE)
+failed = []
 for case in cases:
-    next(case, None)
+    try:
+        next(case, None)
+    except Exception:
+        traceback.print_exc()
+        failed.append(case.__name__)
+assert not failed, failed
