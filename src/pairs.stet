@@ -113,6 +113,33 @@ pub spec fn End.has_folder(self, path: Str) -> Bool {
   @tree.nodes.get(path) is some(node) and node.kind is :folder
 }
 
+spec fn End.has_changed(self, path: Str, since: Moment) -> Bool {
+  @tree.nodes.get(path) is some(node) and node.changed > since
+}
+
+// Whether this path has changed, or is below a subfolder that has changed along with its parent.
+pub spec fn End.is_in_doubt(self, path: Str, since: Moment) -> Bool {
+  @has_changed(path, since) or any folder: Text {
+    tree.is_below(path, folder)
+      and @has_changed(folder, since)
+      and tree.parent(folder) is some(above)
+      and @has_changed(above, since)
+  }
+}
+
+// Whether this path is below a subfolder whose last change was no write, and whose parent has been
+// written to.
+pub spec fn End.is_below_renamed(self, path: Str, since: Moment) -> Bool {
+  any folder: Text {
+    tree.is_below(path, folder)
+      and @tree.nodes.get(folder) is some(node)
+      and node.changed > max(since, node.modified)
+      and tree.parent(folder) is some(above)
+      and @tree.nodes.get(above) is some(holder)
+      and holder.modified > since
+  }
+}
+
 // Whether the destination has, at `replica_path`, each tag that the source has at `path`.
 pub spec fn keeps_tags(source: End, path: Str, destination: End, replica_path: Str) -> Bool {
   if source.tree.nodes.get(path) is some(original) {

@@ -70,6 +70,13 @@ pub fn examine(
   // Rule 5: a copy is replaced only if nobody has changed it in any way since the stop.
   claim replaces_only_untouched_copies(result)
 
+  // Rule 17: nor is one replaced if it or its source is in doubt.
+  claim every partial in result.steps.to_finish {
+    result.move is some((times, _))
+      and not source.is_in_doubt(partial.path, times.stop + 2s)
+      and not destination.is_in_doubt(partial.path, times.stop + 2s)
+  }
+
   // A folder doesn't take a tag with it when it's removed.
   claim every path in result.steps.emptied_folders {
     pairs.keeps_tags(source, path, destination, path)
@@ -104,6 +111,14 @@ pub fn examine(
   // Rule 9: nor does a file that has changed since then become an earlier copy.
   claim every rename in result.steps.to_keep_both {
     if rename.mark is :earlier_copy { is_new_or_untouched(rename.path, result, destination) }
+  }
+
+  // Nor does one that may have got its path from a rename above it.
+  claim every rename in result.steps.to_keep_both {
+    if rename.mark is :earlier_copy {
+      result.move is some((times, _))
+        and not destination.is_below_renamed(rename.path, times.stop + 2s)
+    }
   }
 
   // Rule 11, and the exception to rule 8: only answers move or choose anything.
