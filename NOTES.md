@@ -20,6 +20,7 @@
     the report is saved.
 15. Nothing that the report's file already held is lost.
 16. No step puts a database beside another version's log.
+17. No short copy is overwritten if it or its source is in doubt, as README.md defines that.
 
 ## Other rules
 These say what happens where no answer applies.
@@ -43,16 +44,18 @@ These say what happens where no answer applies.
   it, and rules 8 and 9 go by when those stopped.
 - Work on a large copy can make the stop seem later than it was. So a file or folder that changed
   over two minutes after the birth of the last copy that shows a mover is treated, for rules 8 and
-  9, as changed since the stop. A copy that someone makes straight after such work still hides it.
+  9, as changed since the stop, and such a folder is in doubt. A copy that someone makes straight
+  after such work still hides it.
 - A change counts as later work if it's more than two seconds after the stop. Times are in UTC.
 - A file's date that's later than its last change comes from a wrong clock, and isn't an edit.
 - The mover "appears to have" done something if the evidence is direct, and "may have" if people's
   deletions or renames could also explain it. One that has removed nothing yet looks as if it
   copies first.
 - There may be several partial files, as after a power cut.
-- A partial file is overwritten only if it hasn't changed in any way since the stop, and the
-  destination's top folder was born in the same run of copies. Otherwise it may be someone's work,
-  so it's kept as `NAME (short copy).EXT`, and the source's takes its name.
+- A partial file is overwritten only if neither it nor its source is in doubt, and the destination's
+  top folder was born in the same run of copies. Otherwise it may be someone's work, so it's kept as
+  `NAME (short copy).EXT`, and the source's takes its name. The script skips the step if either has
+  changed since the survey, or a subfolder above either has, along with its parent.
 - A partial file may be named `.NAME.XXXXXX`, `NAME.part` or `NAME.partial`, or be in a folder that
   its other files show to be renamed. The source is then copied afresh under its own path, and
   deleting the draft is left to a person.

@@ -35,7 +35,16 @@ don't send the output there too. If the report can't be saved, nothing is printe
 
 Of two versions of a file, both are kept. If the times show that the destination's is the mover's
 copy, and that nobody has touched it, it becomes `NAME (earlier copy).EXT` and the source's takes
-the name. Otherwise the source's arrives as `NAME (from source).EXT`.
+the name. Otherwise the source's arrives as `NAME (from source).EXT`. It does so too
+below a destination folder that seems to have been renamed since the stop: one whose last change was
+no write, and whose parent has been written to. A new mode can pass for such a rename, and adding to
+the folder afterward hides one.
+
+A path is *in doubt* if it has changed in any way since the stop, or is below a subfolder that has
+changed along with its parent, as a renamed one has. A short copy is overwritten only if neither it
+nor its source is in doubt. Otherwise it's kept as `NAME (short copy).EXT`, so just adding files to
+a folder and to its parent can leave you one to throw away. Renaming SOURCE or DESTINATION itself
+puts nothing below it in doubt.
 
 A file NAME and any `NAME-wal`, `NAME-shm` or `NAME-journal` beside it, at either end, are a set: an
 SQLite database and its logs. If both ends hold some of a set, but not the same names with the same

@@ -124,6 +124,29 @@ pub fn Move.changed_paths(self) -> List<Text> {
   })
 }
 
+// Whether this path has really changed, or is below a subfolder that has, along with its parent.
+pub fn Move.is_in_doubt(self, side: Side, path: Str) -> Bool {
+  changed = tree.scan(top(side)).nodes.filter_map((name, node) => {
+    if node.changed > @stop + 2m { name } else { none }
+  })
+
+  changed.has(path) or changed.any(folder => {
+    tree.holds(folder, path) and tree.parent(folder) is some(above) and changed.has(above)
+  })
+}
+
+// Whether the times show a rename at the destination, of a folder above this path.
+pub fn Move.seems_renamed_above(self, path: Str) -> Bool {
+  nodes = tree.scan(top(:destination)).nodes
+  nodes.any((folder, node) => {
+    tree.holds(folder, path)
+      and folder != path
+      and node.changed > max(@stop + 2m, node.modified)
+      and tree.parent(folder) is some(above)
+      and nodes[above].modified > @stop + 2m
+  })
+}
+
 // Whether the destination still has a file that the mover made, under any name.
 pub fn Move.has_left_a_file(self) -> Bool {
   tree.scan(top(:destination)).nodes

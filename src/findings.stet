@@ -1,4 +1,5 @@
 // Says what became of each path. Times only choose among the findings that the bytes allow.
+import ./doubts { Doubts }
 import ./modes { Modes }
 import ./owners { Owners }
 import ./pairs { Files, Pair, Side }
@@ -120,10 +121,11 @@ pub fn explain(take all: List<Pair>, move: Timeline?) -> List<Entry> {
   claim are_untouched_earlier_copies(result, move)
   claim if move is some(times) { respect_later_work(result, times) }
 
+  (ours, theirs) = (Doubts(:source, all, move), Doubts(:destination, all, move))
   var holders = Map<Text, Holder>(), entries = List<Entry>()
   for pair in take all {
     finding: Finding = match pair.ends {
-      :files(files) => judge_files(pair.path, files, move)
+      :files(files) => judge_files(pair.path, files, move, ours, theirs)
       :folders(source, replica) => {
         holders[pair.path] = Holder { path: pair.path, source, replica }
         :folder(modes.judge(pair.path, source, replica, move))
@@ -167,7 +169,7 @@ fn holder_of(path: Str, holders: Map<Text, Holder>) -> Holder {
   }
 }
 
-fn judge_files(path: Str, files: Files, move: Timeline?) -> Finding {
+fn judge_files(path: Str, files: Files, move: Timeline?, ours: Doubts, theirs: Doubts) -> Finding {
   claim (result is :arrived(_)) == (files.likeness is :identical)
   claim if result is :partial(_) { files.likeness is :beginning }
   claim if files.likeness is :different { result is :differs(_) | :earlier_copy(_) }
@@ -192,7 +194,8 @@ fn judge_files(path: Str, files: Files, move: Timeline?) -> Finding {
 
   times = move else return :differs(:unknown)
   if files.likeness is :beginning and was_cut_off(files, times) {
-    return :partial(times.is_movers_alone(files.replica))
+    is_in_doubt = ours.has(path, files.source) or theirs.has(path, files.replica)
+    return :partial(times.is_movers_alone(files.replica) and not is_in_doubt)
   }
 
   editors: Editors = match (times.is_fresh(files.source), times.is_fresh(files.replica)) {
@@ -202,7 +205,7 @@ fn judge_files(path: Str, files: Files, move: Timeline?) -> Finding {
     (false, false) => :unknown
   }
 
-  if times.is_untouched_copy(path, files.replica) {
+  if times.is_untouched_copy(path, files.replica) and not theirs.is_below_renamed(path) {
     :earlier_copy(editors)
   } else {
     :differs(editors)

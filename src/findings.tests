@@ -17,8 +17,11 @@ test "a short copy is partial if the mover left it so" {
 }
 
 test "a short copy is still partial if its source has a new mode, or a date in the future" {
-  source = each(Node { ..file(), changed: at(next_day) }, Node { ..file(), modified: at(next_day) })
-  expect found([files(each("a", "last"), :beginning, file(10), source)]) == :partial(true)
+  (source, is_untouched) = each(
+    (Node { ..file(), changed: at(next_day) }, false),
+    (Node { ..file(), modified: at(next_day) }, true),
+  )
+  expect found([files(each("a", "last"), :beginning, file(10), source)]) == :partial(is_untouched)
 }
 
 test "a short copy that people account for isn't partial" {

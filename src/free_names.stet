@@ -75,7 +75,7 @@ fn Obstacles.check(self, name: Str, entries: [Entry]) {
   proved require @cover(entries)
   claim is_clear(name, entries)
 
-  if @present.has(name) or @blocked.has(name) or is_below_any(name, @blocked) {
+  if @present.has(name) or @blocked.has(name) or tree.is_below_any(name, @blocked) {
     panic("a place or a new name is free at the destination")
   }
 }
@@ -99,11 +99,4 @@ fn check_given_once(steps: Checklist) {
     if written.has(name) { panic("no name is given twice") }
     written.add(name)
   }
-}
-
-fn is_below_any(path: Str, folders: Set<Text>) -> Bool {
-  claim result or every folder in folders { not tree.is_below(path, folder) }
-
-  parent = tree.parent(path) else return false
-  folders.has(parent) or is_below_any(parent, folders)
 }

@@ -23,12 +23,14 @@ pub fn write(found: Survey) -> Text {
     steps_in_bash.utf8() else panic("steps.bash is text"),
   ]
 
+  var undoubted = Set<Text>()
+  for partial in steps.to_finish { tree.add_with_parents(edit undoubted, partial.path) }
   lines += time_checks(
     found,
     :source,
-    steps.removable.map(step => step.path) + steps.emptied_folders,
+    undoubted.keys() + steps.removable.map(step => step.path) + steps.emptied_folders,
   )
-  altered = steps.to_finish.map(step => step.path)
+  altered = undoubted.keys()
     + steps.to_keep_both.filter(step => step.mark.side is :destination).map(step => step.path)
     + steps.moved_paths()
     + steps.owners_to_set.map(step => step.path)

@@ -27,6 +27,17 @@ check_time() {
   [[ ${state%% *} != "$2" ]] || unchanged[$1]=${state#* }
 }
 
+# is_undoubted TOP PATH. A rename changes a folder and its parent, and nothing that it holds.
+is_undoubted() {
+  local folder=$2 parent
+  is_unchanged "$1/$2" || return
+  while [[ $folder == */* ]]; do
+    folder=${folder%/*} parent=
+    [[ $folder != */* ]] || parent=${folder%/*}
+    is_unchanged "$1/$folder" || is_unchanged "$1/$parent" || return
+  done
+}
+
 changed_at() { local state=$(state_of "$1"); [[ ${state%% *} == "$2" ]]; }
 
 # A database goes with its own logs, or not at all.
@@ -73,7 +84,7 @@ trap drop_draft EXIT
 
 # finish PATH SIZE
 finish() {
-  is_unchanged "$to/$1" && is_file "$from/$1" && write_draft "$1" &&
+  is_undoubted "$from" "$1" && is_undoubted "$to" "$1" && is_file "$from/$1" && write_draft "$1" &&
     is_file "$to/$1" && are_separate "$from/$1" "$to/$1" &&
     [[ $(stat -c %s -- "$to/$1") == "$2" ]] && cmp -s -n "$2" -- "$from/$1" "$to/$1" &&
     mv -Tf -- "$draft" "$to/$1"

@@ -291,10 +291,11 @@ test "an edit to a file that's at both ends is put down to the side that made it
         move.was_done(writes, :destination, path) or move.was_done([:copy_by_hand], :source, path),
       ) {
         (true, true) => Finding.differs(:both)
-        (true, false) if move.changed_paths().has(path) => :differs(:one(:source))
+        (true, false) if move.changed_paths().has(path) or move.seems_renamed_above(path) =>
+          :differs(:one(:source))
         (true, false) => :earlier_copy(:one(:source))
         (false, true) => :differs(:one(:destination))
-        (false, false) => :partial(not move.was_done([:chmod], :destination, path))
+        (false, false) => :partial(not Side.all.any(side => move.is_in_doubt(side, path)))
       }
   }
 }
@@ -325,7 +326,10 @@ test "the source's version takes the name from a copy that's as the mover left i
   var move = drawn_moves.play(seed, 2 * busy)
   if is_imitated(move) or not does_last_show(move) { return }
 
-  changed = move.changed_paths()
+  changed = tree.scan(drawn_moves.top(:destination)).nodes
+      .keys()
+      .filter(path => move.seems_renamed_above(path))
+    + move.changed_paths()
   expect_names(edit move, path => if changed.has(path) { Side.destination } else { Side.source })
 }
 

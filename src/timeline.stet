@@ -26,6 +26,16 @@ pub fn is_clearly_after(later: Moment, earlier: Moment) -> Bool { later > earlie
 
 pub fn Timeline.is_since(self, time: Moment) -> Bool { is_clearly_after(time, @stop) }
 
+// The same, but allowing that work on a large copy may have moved the stop.
+pub fn Timeline.may_be_since(self, time: Moment) -> Bool {
+  @is_since(time) or (@doubtful_after is some(earliest) and time > earliest)
+}
+
+// Whether this has changed in any way since the stop. Only a file can have taken long to write.
+pub fn Timeline.has_changed(self, node: Node) -> Bool {
+  if node.kind is :folder { @may_be_since(node.changed) } else { @is_since(node.changed) }
+}
+
 // Whether someone has made this since the stop, or for a file, written to it.
 pub fn Timeline.is_fresh(self, node: Node) -> Bool {
   (node.born is some(born) and @is_since(born))
@@ -46,9 +56,8 @@ pub fn Timeline.is_movers_alone(self, replica: Node) -> Bool {
 pub fn Timeline.is_as_left(self, replica: Node) -> Bool {
   replica.born is not none
     and @could_have_left(replica)
-    and not @is_since(replica.changed)
+    and not @may_be_since(replica.changed)
     and not @may_be_later_work
-    and not (@doubtful_after is some(time) and replica.changed > time)
 }
 
 // Whether this is the mover's copy of a file, unchanged in any way since the mover left it. People

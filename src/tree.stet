@@ -60,6 +60,13 @@ pub fn parent(path: Str) -> Str? {
 
 expect parent("") is none and parent("a") == "" and parent("a/b/c") == "a/b"
 
+pub fn is_below_any(path: Str, folders: Set<Text>) -> Bool {
+  claim result or every folder in folders { not is_below(path, folder) }
+
+  above = parent(path) else return false
+  folders.has(above) or is_below_any(above, folders)
+}
+
 pub spec fn are_in_one_folder(a: Str, b: Str) -> Bool { (parent(a) else "") == (parent(b) else "") }
 
 pub fn name(path: Str) -> Str { path.cut_last('/').1 else path }
