@@ -5,6 +5,7 @@ Each case yields once the mover has stopped, and they all wait out $PAUSE second
 """
 import os
 import sqlite3
+import struct
 import subprocess
 import sys
 import time
@@ -56,6 +57,14 @@ class Move:
     def rounds(self, count=2):
         for _ in range(count):
             run(self.survey("--script"), capture_output=True, check=True)
+
+    def rounds_after_the_move(self):
+        """After a short pause, a second round would take the first for the mover's last work."""
+        self.rounds(2 if PAUSE > 120 else 1)
+
+    def rights(self, path):
+        found = (self.new / path).stat()
+        return f"{found.st_uid}:{found.st_gid} {found.st_mode & 0o7777:o}"
 
 
 def add_row(path, word, crash=False):
@@ -208,6 +217,156 @@ def case_earlier_copy_below_folders_that_were_added_to(move):
     move.rounds()
     assert (move.new / "final/words (earlier copy).txt").read_text() == "river\n"
 
+
+def share_with_one_reader(path):
+    """Sets user::rw- user:1001:r-- group::--- mask::r-- other::---, which shows as mode 640."""
+    anyone = 0xFFFFFFFF
+    entries = [(1, 6, anyone), (2, 4, 1001), (4, 0, anyone), (16, 4, anyone), (32, 0, anyone)]
+    acl = struct.pack("<I", 2) + b"".join(struct.pack("<HHI", *entry) for entry in entries)
+    os.setxattr(path, "system.posix_acl_access", acl)
+
+
+def copy_diary(move, mode):
+    move.record("diary.txt", "dear diary")
+    move.shell(f"chown 1000:100 old/diary.txt; chmod {mode} old/diary.txt")
+    move.copy("diary.txt")
+
+
+def case_shared_with_another_group(move):
+    copy_diary(move, 600)
+    yield
+    move.shell("chgrp 2000 old/diary.txt; chmod 640 old/diary.txt")
+    asked, seen = move.asked(), [move.listed(), move.survey("--questions")]
+    move.rounds()
+    assert move.rights("diary.txt") == "1000:100 600" and asked == ["mode ? diary.txt"]
+    assert all(word in text for text in seen for word in ["600", "640", "100", "2000"])
+
+
+def case_shared_by_an_acl(move):
+    copy_diary(move, 600)
+    yield
+    share_with_one_reader(move.old / "diary.txt")
+    asked = move.asked()
+    move.rounds()
+    assert move.rights("diary.txt") == "1000:100 600" and asked == ["mode ? diary.txt"]
+
+
+def case_shared_with_its_own_group(move):
+    copy_diary(move, 644)
+    yield
+    move.shell("chmod 755 old/diary.txt")
+    assert not move.asked() and not move.listed()
+    move.rounds()
+    assert move.rights("diary.txt") == "1000:100 755"
+
+
+def case_made_private_under_another_group(move):
+    copy_diary(move, 644)
+    yield
+    move.shell("chgrp 2000 old/diary.txt; chmod 640 old/diary.txt")
+    assert not move.asked() and not move.listed()
+    move.rounds()
+    assert move.rights("diary.txt") == "1000:100 640"
+
+
+def copy_class(move):
+    move.record("class/marks.txt", "marks")
+    move.record("handouts/1.txt", "a handout")
+    move.shell("chmod 700 old/class")
+    move.copy("class", "handouts")
+
+
+def case_private_folder_made_anew_in_the_source(move):
+    copy_class(move)
+    yield
+    move.shell("mv old/{class,'class 2026'}; mkdir old/class; echo hi > old/class/new.txt")
+    asked = move.asked()
+    move.rounds_after_the_move()
+    assert move.rights("class") == "0:0 700" and "mode ? class/" in asked
+
+
+def case_private_folder_replaced_in_the_source(move):
+    copy_class(move)
+    yield
+    move.shell("rm -r old/class; mv old/{handouts,class}")
+    move.rounds_after_the_move()
+    assert move.rights("class") == "0:0 700"
+    move.answer("mode 755 class")
+    move.rounds()
+    assert move.rights("class") == "0:0 755"
+
+
+def fill_marys(move, mode=700):
+    """The mover, run as root, has copied one of two files."""
+    move.record("mary/1.txt", "one")
+    move.record("mary/2.txt", "two")
+    move.shell(f"chown -R 1234:50 old/mary; mkdir -pm {mode} new/mary; cp -a {{old,new}}/mary/1.txt")
+
+
+def case_folder_that_nobody_has_touched(move):
+    fill_marys(move)
+    yield
+    assert not move.asked() and not move.listed()
+    move.rounds(1)
+    assert move.rights("mary") == "1234:50 755"
+
+
+def case_folder_whose_source_was_added_to(move):
+    fill_marys(move)
+    yield
+    move.shell("touch old/mary/3.txt")
+    assert move.asked() == ["mode ? mary/"]
+    move.rounds(1)
+    assert move.rights("mary") == "1234:50 700"
+
+
+def case_folder_whose_source_is_someone_elses_now(move):
+    fill_marys(move)
+    yield
+    move.shell("mv old/{mary,'mary 2026'}; mkdir -m 700 old/mary; chown 77:77 old/mary")
+    assert "owner ? mary/" in move.asked()
+    move.rounds(1)
+    assert move.rights("mary") == "0:0 700"
+
+
+def case_folder_whose_group_is_refused(move):
+    fill_marys(move)
+    yield
+    run("chown() { false; }\n" + move.survey("--script"), capture_output=True)
+    assert move.rights("mary") == "0:0 700"
+
+
+def case_folder_whose_source_is_replaced_after_the_survey(move):
+    fill_marys(move)
+    yield
+    script = move.survey("--script")
+    move.shell("mv old/{mary,'mary 2026'}; mkdir old/mary; chown 1234:50 old/mary")
+    run(script, capture_output=True)
+    assert move.rights("mary").endswith(" 700")
+
+
+def case_new_name_of_a_folder_with_another_group(move):
+    move.record("songs/a.wav", "la la")
+    move.shell("chown -R 1000:100 old/songs; chmod 700 old/songs")
+    move.copy("songs")
+    yield
+    move.shell("mv old/{songs,chants}; chgrp 2000 new/songs; chmod 770 new/songs")
+    move.answer("renamed yes chants/")
+    listed, asked = move.listed(), move.asked()
+    move.rounds()
+    assert move.rights("chants") == "1000:100 700" and not (move.new / "songs").exists()
+    assert "chants/: choose its mode" in listed and asked == ["mode ? chants/"]
+
+
+probe = Path("probe")
+probe.touch()
+try:
+    os.chown(probe, 1234, 50)
+    share_with_one_reader(probe)
+    assert subprocess.check_output(["stat", "-c", "%W", probe]) != b"0\n"
+except (OSError, AssertionError):
+    Path(os.environ["SKIP_FILE"]).write_text("this needs root, ACLs and birth times")
+    sys.exit()
 
 os.umask(0o022)
 cases = [case(Move(name)) for name, case in list(globals().items()) if name.startswith("case_")]
