@@ -1,6 +1,6 @@
 // Surveys the two ends. This is where the rules in NOTES.md are claimed of the trees and the bytes.
 import ./answers { Answers }
-import ./checklist { Checklist }
+import ./checklist { Checklist, ModeChange }
 import ./databases
 import ./findings { Entry }
 import ./idle { Idle }
@@ -97,6 +97,11 @@ pub fn examine(
     is_new_or_untouched(change.path, result, destination)
   }
 
+  // Rule 18: no guess at a mode lets in anyone whom the source's keeps out.
+  claim every change in result.steps.modes_to_set {
+    opens_only_to_the_sources_people(change, result, source, destination)
+  }
+
   // Only a folder is given an owner, which is its source's, and no new folder is left out,
   // unless an answer gives its owner.
   claim every change in result.steps.owners_to_set {
@@ -163,6 +168,34 @@ spec fn is_new_or_untouched(path: Str, found: Survey, destination: End) -> Bool 
   if destination.listed(path) is some(node) {
     found.move is some((times, _)) and node.changed <= times.stop + 2s
   }
+}
+
+// A path at the destination gains a right for its group or others only if its source gives the same
+// people that right, and for a folder, only if that's surely still its source.
+spec fn opens_only_to_the_sources_people(
+  change: ModeChange,
+  found: Survey,
+  source: End,
+  destination: End,
+) -> Bool {
+  if destination.listed(change.path) is some(replica) and (change.to & ~replica.mode & 0o077) != 0 {
+    source.listed(change.path) is some(original)
+      and change.to == original.mode
+      and not (original.has_acl or replica.has_acl)
+      and ends_in_group(change.path, replica.owner.1, original.owner.1, found.steps)
+      and if replica.kind is :folder {
+        found.move is some((times, _)) and not source.is_in_doubt(change.path, times.stop + 2s)
+      }
+  }
+}
+
+// Whether these steps leave this path, which has the group `present`, with the group `wanted`.
+spec fn ends_in_group(path: Str, present: Int, wanted: Int, steps: Checklist) -> Bool {
+  (every change in steps.owners_to_set { change.path != path or change.to.1 == wanted })
+    and (every change in steps.chosen_owners { change.path != path or change.to.1 == wanted })
+    and (present == wanted
+      or steps.owners_to_set.any(change => change.path == path)
+      or steps.chosen_owners.any(change => change.path == path))
 }
 
 spec fn alters_only_as_answered(

@@ -26,6 +26,7 @@ pub data Node {
   changed: Moment,   // the last change to its contents, mode, owner or name
   born: Moment?,     // Some file systems don't record this.
   tags: List<Tag> = [],
+  has_acl: Bool = false,
 }
 
 // Paths are relative to the top, whose own path is "". A folder comes before what it holds.
@@ -33,7 +34,7 @@ pub data Tree { nodes: Map<Text, Node> = Map(), unreadable: Map<Text, FsError> =
 
 // Whether this is still the same file, with no change since it was scanned.
 pub fn Node.describes(self, metadata: Metadata) -> Bool {
-  self == node_of(metadata, @kind, @born, @tags)
+  self == node_of(metadata, @kind, @born, Attributes { tags: @tags, has_acl: @has_acl })
 }
 
 pub fn Node.has_tags_of(self, other: Node) -> Bool { other.tags.all(tag => @tags.has(tag)) }
@@ -105,8 +106,8 @@ pub fn add_with_parents(edit paths: Set<Text>, path: Str) {
 // Follows no link. A failure below the top is recorded, and the scan goes on.
 pub fn scan(top: io.Folder) -> Tree {
   var tree = Tree {}
-  top_tags = tags_of(top.handle) catch e { fail top.error("", e) }
-  tree.nodes[""] = node_of(file_details.metadata_of(top), :folder, birth_of(top.handle), top_tags)
+  attributes = attributes_of(top.handle) catch e { fail top.error("", e) }
+  tree.nodes[""] = node_of(file_details.metadata_of(top), :folder, birth_of(top.handle), attributes)
   file_trees.walk_in(top, entry => {
     path = system.decode_file_name(entry.relative_path)
     match entry.event {
@@ -136,7 +137,7 @@ fn examine(entry: WalkEntry) -> Node {
         metadata,
         if metadata.kind is :file { :file } else { :folder },
         birth_of(opened.handle),
-        tags_of(opened.handle) catch e { fail opened.error(e) },
+        attributes_of(opened.handle) catch e { fail opened.error(e) },
       )
     }
     :link => node_of(metadata, :link(file_trees.link_target_of(entry)), none)
@@ -144,7 +145,12 @@ fn examine(entry: WalkEntry) -> Node {
   }
 }
 
-fn node_of(metadata: Metadata, take kind: Kind, born: Moment?, take tags: List<Tag> = []) -> Node {
+fn node_of(
+  metadata: Metadata,
+  take kind: Kind,
+  born: Moment?,
+  take attributes: Attributes = Attributes {},
+) -> Node {
   Node {
     kind,
     size: metadata.size,
@@ -154,23 +160,28 @@ fn node_of(metadata: Metadata, take kind: Kind, born: Moment?, take tags: List<T
     modified: metadata.modified.moment(),
     changed: metadata.changed.moment(),
     born,
-    tags,
+    tags: attributes.tags,
+    has_acl: attributes.has_acl,
   }
 }
 
-fn tags_of(handle: system.OpenFile) -> List<Tag> {
+data Attributes { tags: List<Tag> = [], has_acl: Bool = false }
+
+fn attributes_of(handle: system.OpenFile) -> Attributes {
   names = file_details.attributes(handle) catch e {
-    if e.reason is :unsupported { return [] }
+    if e.reason is :unsupported { return Attributes {} }
     fail e.reason
   }
 
-  names
+  tags = names
     .map(name => system.decode_file_name(name))
     .filter(name => name.starts_with("user."))
     .map(name => match FileInfo.get_attribute(handle, name) {
       :ok(value) => Tag { name, value }
       :failed(reason) => fail reason
     })
+
+  Attributes { tags, has_acl: names.any(name => name.starts_with("system.posix_acl_")) }
 }
 
 // A birth time only sharpens the guesses, so the survey goes on without one that it can't get.
