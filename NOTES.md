@@ -1,5 +1,10 @@
 # Notes
 
+## Open questions
+- Does a new owner "open" a folder whose source is in doubt (rule 18)? The ticket speaks of its group
+  and others. For now, a folder that the mover was filling still gets its source's owner if that was
+  only added to, but not if it seems to have been replaced.
+
 ## Rules that must always hold
 1. A source file is called removable only when a separate destination copy matches every byte.
 2. A shorter copy is called partial only if it matches the source's beginning.
@@ -21,6 +26,8 @@
 15. Nothing that the report's file already held is lost.
 16. No step puts a database beside another version's log.
 17. No short copy is overwritten if it or its source is in doubt, as README.md defines that.
+18. No guess opens a destination folder whose source is in doubt. Nor does one give a path that's
+    there a right for a group that isn't its source's, or if either has an ACL.
 
 ## Other rules
 These say what happens where no answer applies.
@@ -85,12 +92,18 @@ These say what happens where no answer applies.
   was filling, if it hasn't changed since the stop. That's one that holds, at any depth, the last
   thing that the mover began, a half-written file, or something that it certainly had yet to copy.
   No other path gets a new owner.
+- A person chooses that owner too, if it's another user and the source's folder is new since the
+  stop or seems to have been renamed, itself or with one above. So they do for another group, if the
+  mode treats the group differently from others, and the source is in doubt or either has an ACL.
+- A mode that's withheld isn't set in part, even where it takes rights away. The rights that count
+  are reading, writing and running. The groups are compared as the round's owners will leave them.
 - A folder whose owner or group differs is listed for a person, with both pairs of numbers, if it
   has changed since the stop or the times can't tell. They can't if it's older than the move, if
   there are no birth times, or if the move may be people's later copying. Nor can they if it's full
   but its mode is unfinished, or if it holds the last copy of a mover that had begun removing.
 - If the system refuses an owner, the script names the folder and exits with 1, but still copies
-  into it.
+  into it. If it was there already and its group still differs, it gains no rights. Nor does a path
+  whose source has changed since the survey, or a folder whose source has come into doubt by then.
 - A file that fails to read while it's compared with a draft or a renamed copy is unreadable too.
 - The report quotes a name as bash would if it could be misread, as one with two spaces could.
 - Links are never followed, apart from the two arguments, and are compared by their targets.
@@ -146,7 +159,8 @@ These say what happens where no answer applies.
 - If an answer sets aside the copy that a source file was renamed to, that file is copied.
 - A folder that was renamed in the source is made anew, and its files are renamed one by one, along
   with those that the source no longer has. A draft, and the old copy of an edited file, stay under
-  the old name. If the old folder has changed since the stop, the new one gets its mode.
+  the old name. If the old folder has changed since the stop, the new one gets its mode. But
+  if their groups would differ or the old one has an ACL, it stays 700, and a person chooses.
 - A database's set stays under the old name too, unless all of it goes and meets no other's files.
 - An old folder at the destination stays, and is listed, if it has a `user.` attribute.
 - A `mode` or an `owner` also applies to what the round makes, copies or renames to that path.

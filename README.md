@@ -56,6 +56,12 @@ Folders that the checklist makes, or that the mover was filling, get their sourc
 so run the script as root if they're other people's. If the times show that a folder has changed
 since the stop, or can't tell, no guess sets its mode or owner, and the choice is yours.
 
+Without a `mode` answer, a path that's already at the destination gains no rights for its group or
+others if the two ends' groups would still differ, if either has an ACL, or if it's a folder whose
+source is in doubt, even just from being added to. It's listed and asked about, with both modes and
+both groups, and its source may be removed in that round. Groups go by their numbers, and only POSIX
+ACLs are seen. This doesn't cover what the checklist makes or copies, or a hard link's other names.
+
 Two things to check yourself:
 - ACLs on folders aren't carried over.
 - A source file is removable if its copy seems to have been renamed. A duplicate can pass for a

@@ -171,6 +171,7 @@ pub fn plan(entries: [Entry]) -> Checklist {
     if entry.pair.is_left_alone()
         or entry.ruling.is_held()
         or (entry.owners is :unclear and entry.ruling.owner is :guessed)
+        or (entry.ruling.mode is :guessed and entry.withheld is not none)
         or (entry.ruling.mode is :guessed
           and entry.finding is :arrived(modes) | :folder(modes)
           and modes is :perhaps_unfinished | :unclear) {
@@ -348,15 +349,17 @@ pub fn is_owner_in_doubt(entry: Entry) -> Bool {
 
 pub fn is_mode_in_doubt(entry: Entry) -> Bool {
   entry.ruling.mode is :guessed
-    and entry.finding is :arrived(modes) | :folder(modes)
-    and modes.needs_person()
+    and (entry.withheld is not none
+      or (entry.finding is :arrived(modes) | :folder(modes) and modes.needs_person()))
 }
 
 // A folder that the checklist makes is private until it's full.
 const new_folder_mode = 0o700
 
 fn mode_change(entry: Entry, unwanted: Set<Text>) -> ModeChange? {
-  if entry.ruling.mode is not :guessed or entry.pair.is_left_alone() { return none }
+  if entry.ruling.mode is not :guessed or entry.withheld is not none or entry.pair.is_left_alone() {
+    return none
+  }
 
   (from, to) = match (entry.pair.ends, entry.finding) {
     (:files(files), :arrived(modes)) if modes.follows_source() =>

@@ -46,5 +46,11 @@ pub fn Doubts.has(self, path: Str, node: Node) -> Bool {
   times.has_changed(node) or tree.is_below_any(path, @changed)
 }
 
+// Whether this folder seems to have been given its path since the stop.
+pub fn Doubts.seems_replaced(self, path: Str, folder: Node) -> Bool {
+  times = @move else return true
+  times.is_fresh(folder) or @renamed.has(path) or @is_below_renamed(path)
+}
+
 // Whether a folder above this path seems to have been renamed since the stop.
 pub fn Doubts.is_below_renamed(self, path: Str) -> Bool { tree.is_below_any(path, @renamed) }

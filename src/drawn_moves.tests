@@ -135,12 +135,11 @@ pub fn Move.is_in_doubt(self, side: Side, path: Str) -> Bool {
   })
 }
 
-// Whether the times show a rename at the destination, of a folder above this path.
-pub fn Move.seems_renamed_above(self, path: Str) -> Bool {
-  nodes = tree.scan(top(:destination)).nodes
+// Whether the times show a rename of this path, or of a folder above it.
+pub fn Move.seems_renamed(self, side: Side, path: Str) -> Bool {
+  nodes = tree.scan(top(side)).nodes
   nodes.any((folder, node) => {
     tree.holds(folder, path)
-      and folder != path
       and node.changed > max(@stop + 2m, node.modified)
       and tree.parent(folder) is some(above)
       and nodes[above].modified > @stop + 2m

@@ -11,6 +11,7 @@ import ./changes { Changes }
 import ./databases
 import ./findings { Entry }
 import ./pairs { Pair, Side }
+import ./rights { Withheld }
 import ./seeming_renames { SeemingRenames }
 import ./timeline { Runs, Timeline }
 import ./tree { Node }
@@ -47,7 +48,7 @@ pub spec fn Fate.fits(self, pair: Pair, saved: Moment) -> Bool {
   }
 }
 
-// Only the rulings differ, and they name no owner. A mode in one is for a folder that's to be made.
+// No fact or finding differs, and no ruling names an owner. A mode in one is for a new folder.
 pub spec fn are_decided(after: [Entry], before: [Entry], saved: Moment) -> Bool {
   after.size == before.size and every at, entry in after {
     entry.pair == before[at].pair

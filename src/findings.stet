@@ -3,6 +3,7 @@ import ./doubts { Doubts }
 import ./modes { Modes }
 import ./owners { Owners }
 import ./pairs { Files, Pair, Side }
+import ./rights { Withheld }
 import ./rulings { Ruling }
 import ./timeline { Timeline }
 import ./tree { Node }
@@ -31,6 +32,7 @@ pub data Entry {
   finding: Finding,
   owners: Owners = :settled,
   ruling: Ruling = Ruling {},
+  withheld: Withheld? = none,
 }
 
 // Whether an answer moves this away from its name at the destination.

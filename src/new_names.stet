@@ -136,7 +136,7 @@ fn Scene.match_old_names(self, edit entries: [Entry], covers: Map<Text, Cover>) 
     entry.ruling.fate is :held or entry.ruling.fate == (old entries)[at].ruling.fate
   }
 
-  var held = Set<Text>(), modes = Map<Text, Int>()
+  var held = Set<Text>(), old_folders = Map<Text, (Text, Node)>()
   for entry in entries {
     :destination_only(replica) = entry.pair.ends else continue
     cover = covers.get(entry.pair.path) else continue
@@ -146,7 +146,7 @@ fn Scene.match_old_names(self, edit entries: [Entry], covers: Map<Text, Cover>) 
     match entry.ruling.fate {
       :held => held.add(renamed.other)
       :elsewhere if cover.times is some(times) and times.is_since(replica.changed) =>
-        modes[renamed.other] = replica.mode
+        old_folders[renamed.other] = (entry.pair.path, replica)
       else => {}
     }
   }
@@ -157,12 +157,21 @@ fn Scene.match_old_names(self, edit entries: [Entry], covers: Map<Text, Cover>) 
 
     if node.kind is not :folder {
       if held.has(entry.pair.path) { entry.ruling.fate = :held }
-    } else if modes.get(entry.pair.path) is some(mode)
-        and mode != node.mode
+    } else if old_folders.get(entry.pair.path) is some((old_name, replica))
+        and replica.mode != node.mode
         and not @changes.has(entry.pair) {
-      entry.ruling.mode = :chosen(mode)
+      if replica.owner.1 == @new_group(entry.pair.path, node) and not replica.has_acl {
+        entry.ruling.mode = :chosen(replica.mode)
+      } else {
+        entry.withheld = Withheld(:old_folder(old_name), node, replica)
+      }
     }
   }
+}
+
+// The group of the folder that's to be made for this one of the source's.
+fn Scene.new_group(self, path: Str, folder: Node) -> Int {
+  if @answers.get(:owner, path)?.choice is some(:owner(owner)) { owner.1 } else { folder.owner.1 }
 }
 
 // A source file isn't copied if the destination's copy is taking its name.

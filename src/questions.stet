@@ -44,6 +44,10 @@ fn questions_in(found: Survey) -> List<Question> {
 
     if tree.parent(path) is some(parent) and in_asked_folder.has(parent) {
       in_asked_folder.add(path)
+      if entry.withheld is not none and not entry.ruling.settles(:mode) {
+        all.push(about_mode(entry))
+      }
+
       continue
     }
 
@@ -79,8 +83,8 @@ fn about_both_ends(entry: Entry) -> List<Question> {
       seen = "Two versions: the destination's is half written, unless it was shortened"
       asked.push(Question { entry, kind: :version, seen })
     }
-    :arrived(modes) | :folder(modes) if modes.needs_person() =>
-      asked.push(Question { entry, kind: :mode, seen: "Its mode is {report.modes_text(entry)}" })
+    :arrived(modes) | :folder(modes) if modes.needs_person() => asked.push(about_mode(entry))
+    _ if entry.withheld is not none => asked.push(about_mode(entry))
     else => {}
   }
 
@@ -90,6 +94,11 @@ fn about_both_ends(entry: Entry) -> List<Question> {
   }
 
   asked
+}
+
+fn about_mode(entry: Entry) -> Question {
+  seen = "Its mode is {report.modes_text(entry)}{report.why_withheld(entry)}"
+  Question { entry, kind: :mode, seen }
 }
 
 // Gives the side that each path seems to have been deleted from. A question costs little, so these

@@ -129,6 +129,8 @@ fn unfinished_line(entry: Entry) -> Text? {
   if entry.ruling.mode is :met { return none }
 
   match modes {
+    :unfinished if entry.withheld?.reason == :source_in_doubt =>
+      "{name_of(entry)}  ({modes_text(entry)}, unless that's another folder now)"
     :unfinished => "{name_of(entry)}  ({modes_text(entry)})"
     :perhaps_unfinished => "{name_of(entry)}  ({modes_text(entry)}, unless someone set it)"
     else => none
@@ -324,7 +326,9 @@ fn question(entry: Entry) -> Text {
     )
   }
 
-  if checklist.is_mode_in_doubt(entry) { questions.push("choose its mode ({modes_text(entry)})") }
+  if checklist.is_mode_in_doubt(entry) {
+    questions.push("choose its mode ({modes_text(entry)}){why_withheld(entry)}")
+  }
 
   if checklist.is_owner_in_doubt(entry) and entry.pair.ends is :folders(source, replica) {
     questions.push("choose its owner and group ({owners_text(source.owner, replica.owner)})")
@@ -370,13 +374,27 @@ pub table place(side: Side) -> Str {
 }
 
 pub fn modes_text(entry: Entry) -> Text {
-  (source, replica) = match entry.pair.ends {
-    :folders(source, replica) => (source, replica)
-    :files(files) => (files.source, files.replica)
+  (source, replica) = match (entry.pair.ends, entry.withheld) {
+    (_, some(withheld)) => (withheld.source.mode, withheld.replica.mode)
+    (:folders(source, replica), _) => (source.mode, replica.mode)
+    (:files(files), _) => (files.source.mode, files.replica.mode)
     else => panic("only what's at both ends has two modes")
   }
 
-  at_each_end(source.mode.to_radix(8, 3), replica.mode.to_radix(8, 3))
+  at_each_end(source.to_radix(8, 3), replica.to_radix(8, 3))
+}
+
+// This goes after the modes, and is empty unless one was withheld.
+pub fn why_withheld(entry: Entry) -> Text {
+  withheld = entry.withheld else return ""
+  reason: Text = match withheld.reason {
+    :source_in_doubt => "the source's may be another folder now"
+    :acl => "an ACL changes what a mode allows"
+    :other_group => "it would apply to another group"
+    :old_folder(name) => "the mode of {folder_name(name)} may be meant for other people"
+  }
+
+  "; {reason} (group {at_each_end("{withheld.source.group}", "{withheld.replica.group}")})"
 }
 
 pub fn owners_text(source: Owner, replica: Owner) -> Text {

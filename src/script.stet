@@ -5,6 +5,7 @@ import ./findings { Entry }
 import ./pairs { Side }
 import ./quoting { for_bash }
 import ./report
+import ./rights
 import ./survey { Survey }
 import ./tree { Node }
 
@@ -28,7 +29,10 @@ pub fn write(found: Survey) -> Text {
   lines += time_checks(
     found,
     :source,
-    undoubted.keys() + steps.removable.map(step => step.path) + steps.emptied_folders,
+    undoubted.keys()
+      + opened_paths(steps)
+      + steps.removable.map(step => step.path)
+      + steps.emptied_folders,
   )
   altered = undoubted.keys()
     + steps.to_keep_both.filter(step => step.mark.side is :destination).map(step => step.path)
@@ -59,6 +63,19 @@ pub fn write(found: Survey) -> Text {
 
   script.lines.push("exit $failures\n")
   script.lines.join("\n")
+}
+
+// The paths that are at the destination already and are to gain a right, and the folders above.
+fn opened_paths(steps: Checklist) -> List<Text> {
+  made = Set.of(steps.folders_to_make)
+  var paths = Set<Text>()
+  for change in steps.modes_to_set {
+    if rights.opens(change.from, change.to) and not made.has(change.path) {
+      tree.add_with_parents(edit paths, change.path)
+    }
+  }
+
+  paths.keys()
 }
 
 data Script { lines: List<Text> }

@@ -106,11 +106,19 @@ keep_short() {
 # keep_earlier PATH NEW_PATH. Someone may have edited it while the steps before this one ran.
 keep_earlier() { [[ $(state_of "$to/$1") == *" ${unchanged[$to/$1]-}" ]] && keep_short "$@"; }
 
+# may_open PATH OLD NEW. Only a folder that this script has made gains a right unchecked. The system
+# may have refused another its source's group.
+may_open() {
+  (((8#$3 & ~8#$2 & 8#77) != 0)) && [[ ${unchanged[$to/$1]-} != 1 ]] || return 0
+  [[ $(stat -c %g -- "$from/$1") == "$(stat -c %g -- "$to/$1")" ]] &&
+    if [[ -d $to/$1 ]]; then is_undoubted "$from" "$1"; else is_unchanged "$from/$1"; fi
+}
+
 # set_mode PATH OLD NEW. With five digits, chmod also clears a folder's set-group-id bit.
 set_mode() {
   is_unchanged "$to/$1" && [[ $(stat -c %04a -- "$from/$1") == "$3" ]] &&
     [[ -e $to/$1 && ! -L $to/$1 ]] && (((8#$(stat -c %a -- "$to/$1") ^ 8#$2) % 8#1000 == 0)) &&
-    chmod -- "0$3" "$to/$1"
+    may_open "$@" && chmod -- "0$3" "$to/$1"
 }
 
 # remove PATH PATH_OF_COPY

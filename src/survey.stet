@@ -2,11 +2,13 @@
 import ./answers { Answers }
 import ./checklist { Checklist, ModeChange }
 import ./databases
+import ./doubts { Doubts }
 import ./findings { Entry }
 import ./idle { Idle }
 import ./owners
 import ./pairs { End, Pair }
 import ./renames
+import ./rights
 import ./rulings
 import ./story { Story }
 import ./timeline { Timeline }
@@ -310,6 +312,7 @@ pub fn conclude(take tops: Tops, take all: List<Pair>, answers: Answers = Answer
 
   is_complete = pairs.is_complete(all)
   inferred = timeline.infer(all)
+  source_doubts = Doubts(:source, all, inferred)
   var entries = findings.explain(all, inferred), move: (Timeline, Story)? = none
   if inferred is some(times) { renames.explain(edit entries, times) }
   rulings.apply(edit entries, answers, inferred)
@@ -319,7 +322,8 @@ pub fn conclude(take tops: Tops, take all: List<Pair>, answers: Answers = Answer
     move = (times, told)
   }
 
-  owners.explain(edit entries, move)
+  owners.explain(edit entries, move, source_doubts)
+  rights.withhold(edit entries, source_doubts)
   steps = checklist.plan(entries)
   idle_answers = idle.find(answers, entries, steps)
   Survey { tops, is_complete, move, entries, steps, idle_answers }

@@ -249,7 +249,11 @@ test "a folder that the mover didn't finish gets its owner, unless someone has c
   if is_imitated(move) or not does_last_show(move) { return }
 
   (wanted, before) = (folder_owners(:source), folder_owners(:destination))
-  changed = move.changed_paths()
+  replaced: List<Text> = wanted.filter_map((path, owner) => {
+    if before.get(path)?.0 != owner.0 and move.seems_renamed(:source, path) { path } else { none }
+  })
+
+  changed = move.changed_paths() + replaced
   steps = surveyed(move).steps
   move.follow(steps)
   for path, owner in folder_owners(:destination) {
@@ -291,7 +295,7 @@ test "an edit to a file that's at both ends is put down to the side that made it
         move.was_done(writes, :destination, path) or move.was_done([:copy_by_hand], :source, path),
       ) {
         (true, true) => Finding.differs(:both)
-        (true, false) if move.changed_paths().has(path) or move.seems_renamed_above(path) =>
+        (true, false) if move.changed_paths().has(path) or move.seems_renamed(:destination, path) =>
           :differs(:one(:source))
         (true, false) => :earlier_copy(:one(:source))
         (false, true) => :differs(:one(:destination))
@@ -328,7 +332,7 @@ test "the source's version takes the name from a copy that's as the mover left i
 
   changed = tree.scan(drawn_moves.top(:destination)).nodes
       .keys()
-      .filter(path => move.seems_renamed_above(path))
+      .filter(path => move.seems_renamed(:destination, path))
     + move.changed_paths()
   expect_names(edit move, path => if changed.has(path) { Side.destination } else { Side.source })
 }

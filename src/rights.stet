@@ -1,0 +1,64 @@
+// Finds the modes that are no guess's to set. A mode says what the group and others may do, and
+// not who they are, so the same one can let different people in at each end.
+import ./doubts { Doubts }
+import ./findings { Entry }
+import ./tree { Node }
+
+pub type Reason =
+  | source_in_doubt
+  | acl
+  | other_group
+  | old_folder(Text)  // It's to be made, and the destination's has this name until then.
+
+pub data Rights { mode: Int, group: Int }
+
+// A mode that a person has to choose, with what each end has now.
+pub data Withheld { reason: Reason, source: Rights, replica: Rights }
+
+pub fn Withheld.new(take reason: Reason, source: Node, replica: Node) -> Withheld {
+  Withheld {
+    reason,
+    source: Rights { mode: source.mode, group: source.owner.1 },
+    replica: Rights { mode: replica.mode, group: replica.owner.1 },
+  }
+}
+
+// Whether the group or others gain a right.
+pub fn opens(from: Int, to: Int) -> Bool { (to & ~from & 0o077) != 0 }
+
+// `doubts` are the source's.
+pub fn withhold(edit entries: [Entry], doubts: Doubts) {
+  for edit entry in entries {
+    if risk_in(entry, doubts) is some(withheld) { entry.withheld = withheld }
+  }
+}
+
+fn risk_in(entry: Entry, doubts: Doubts) -> Withheld? {
+  :arrived(modes) | :folder(modes) = entry.finding else return none
+  if not modes.follows_source() { return none }
+
+  source = try entry.pair.ends.node_on(:source)
+  replica = try entry.pair.ends.node_on(:destination)
+  if not opens(replica.mode, source.mode) { return none }
+
+  reason: Reason = if source.kind is :folder and doubts.has(entry.pair.path, source) {
+    :source_in_doubt
+  } else if source.has_acl or replica.has_acl {
+    :acl
+  } else if final_group(entry, source, replica) != source.owner.1 {
+    :other_group
+  } else {
+    return none
+  }
+
+  Withheld(reason, source, replica)
+}
+
+// Owners are set before modes are.
+fn final_group(entry: Entry, source: Node, replica: Node) -> Int {
+  match entry.ruling.owner {
+    :chosen(owner) => owner.1
+    :guessed if entry.owners is :unfinished => source.owner.1
+    :guessed | :met | :held => replica.owner.1
+  }
+}
