@@ -99,6 +99,24 @@ pub fn Move.rename(self, side: Side, path: Str, new_path: Str) {
   top(side).rename(path, new_path)
 }
 
+// People rename things at the destination, and make others private in the source. Returns the path
+// that each inode at the destination had at first.
+pub fn Move.rename_some(self, seed: Int) -> Map<Int, Text> {
+  var rng = random.new(seed)
+  first_paths = Map.of_pairs(
+    tree.scan(top(:destination)).nodes.map((path, node) => (node.identity.inode, copy path))
+  )
+  for number in 0..rng.between(1, 4) {
+    path = pick(edit rng, tree.scan(top(:destination)).nodes.keys())
+    if not path.is_empty() { @rename(:destination, path, "{path} renamed {number}") }
+    if rng.chance(0.3) and top(:source).exists(path) {
+      file_details.set_metadata(top(:source), path, mode: 0o700)
+    }
+  }
+
+  first_paths
+}
+
 // Someone makes a private folder in place of one that hasn't arrived, and copies its files by hand.
 pub fn Move.make_private_folder(edit self) {
   _ = tasks.sleep(3m)

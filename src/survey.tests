@@ -4,6 +4,7 @@ import system { FakeDisk }
 import ./drawn_moves { Deed, Move, Work }
 import ./findings { Finding }
 import ./pairs { End, Files, Side }
+import ./questions
 import ./report
 import ./story { Method }
 import ./tree { Node, Owner }
@@ -24,7 +25,7 @@ fn dated(node: Node, move: Move, tick: Duration) -> Node {
   }
 }
 
-fn surveyed(move: Move, tick: Duration = 1ms) -> Survey {
+fn surveyed(move: Move, tick: Duration = 1ms, lines: Str = "") -> Survey {
   source = End(:source, drawn_moves.top(:source))
   destination = End(:destination, drawn_moves.top(:destination))
   var all = pairs.pair_up(source, destination)
@@ -43,7 +44,7 @@ fn surveyed(move: Move, tick: Duration = 1ms) -> Survey {
     }
   }
 
-  conclude(Tops { source: "/old", destination: "/new" }, all)
+  conclude(Tops { source: "/old", destination: "/new" }, all, answers.parse(lines, Clock.now()))
 }
 
 fn Survey.paths_found(self, finding: Finding) -> List<Text> {
@@ -231,6 +232,34 @@ test "no round of the checklist sets the mode or owner of a folder that someone 
     expect not steps.modes_to_set.any(change => folders.has(change.path))
     expect not steps.owners_to_set.any(change => folders.has(change.path))
     move.follow(steps)
+  }
+}
+
+test "whatever is renamed at the destination, a mode goes with its source only if it's asked about" {
+  seed = each(0..500)
+  move = drawn_moves.play(seed, 0)
+  first_paths = move.rename_some(seed)
+  var found = surveyed(move)
+  if each(false, true) {
+    found = surveyed(move, lines: questions.write(found).replace("renamed ?", "renamed yes"))
+  }
+
+  (steps, asked) = (found.steps, questions.write(found))
+  sources = tree.scan(drawn_moves.top(:source)).nodes
+  for path, replica in tree.scan(drawn_moves.top(:destination)).nodes {
+    first_path = first_paths[replica.identity.inode]
+    source = sources.get(first_path) else continue
+    if first_path == path { continue }
+
+    is_asked = asked.contains("mode ? {path}{if replica.kind is :folder { "/" } else { "" }}\n")
+    goes = steps.removable.any(removal => removal.path == first_path)
+      or steps.emptied_folders.has(first_path)
+    if source.mode == replica.mode { expect not is_asked } else if goes { expect is_asked }
+    if is_asked {
+      expect steps.left_to_people.any(entry => entry.pair.path == path)
+    }
+
+    expect not (steps.modes_to_set + steps.chosen_modes).any(change => change.path == path)
   }
 }
 
