@@ -62,6 +62,11 @@ source is in doubt, even just from being added to. It's listed and asked about, 
 both groups, and its source may be removed in that round. Groups go by their numbers, and only POSIX
 ACLs are seen. This doesn't cover what the checklist makes or copies, or a hard link's other names.
 
+If a file or folder is taken to be renamed at the destination, by the survey or by your answer, and
+its mode isn't its source's, it's listed and asked about under its new name. Only an answer sets it.
+That round still removes the source's, so later reports won't mention it. A folder is recognized by
+a renamed file that's in it or in a renamed folder above it, so an empty one by itself isn't.
+
 Two things to check yourself:
 - ACLs on folders aren't carried over.
 - A source file is removable if its copy seems to have been renamed. A duplicate can pass for a

@@ -391,6 +391,7 @@ pub fn why_withheld(entry: Entry) -> Text {
     :source_in_doubt => "the source's may be another folder now"
     :acl => "an ACL changes what a mode allows"
     :other_group => "it would apply to another group"
+    :renamed_from(name) => "it seems to have been renamed from {for_people(name)}"
     :old_folder(name) => "the mode of {folder_name(name)} may be meant for other people"
   }
 

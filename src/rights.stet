@@ -8,7 +8,8 @@ pub type Reason =
   | source_in_doubt
   | acl
   | other_group
-  | old_folder(Text)  // It's to be made, and the destination's has this name until then.
+  | renamed_from(Text)  // at the destination, so the source's has this name
+  | old_folder(Text)    // It's to be made, and the destination's has this name until then.
 
 pub data Rights { mode: Int, group: Int }
 

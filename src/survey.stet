@@ -5,6 +5,7 @@ import ./databases
 import ./doubts { Doubts }
 import ./findings { Entry }
 import ./idle { Idle }
+import ./lost_modes
 import ./owners
 import ./pairs { End, Pair }
 import ./renames
@@ -324,6 +325,7 @@ pub fn conclude(take tops: Tops, take all: List<Pair>, answers: Answers = Answer
 
   owners.explain(edit entries, move, source_doubts)
   rights.withhold(edit entries, source_doubts)
+  lost_modes.find(edit entries, inferred)
   steps = checklist.plan(entries)
   idle_answers = idle.find(answers, entries, steps)
   Survey { tops, is_complete, move, entries, steps, idle_answers }

@@ -1,0 +1,106 @@
+// Compares the modes of what was renamed at the destination with its source's, which is about to
+// go.
+import ./aside { Places }
+import ./findings { Entry }
+import ./pairs { Ends }
+import ./rights { Withheld }
+import ./seeming_renames
+import ./timeline { Runs, Timeline }
+import ./tree { Node }
+
+pub fn find(edit entries: [Entry], move: Timeline?) {
+  differing = differing_modes(entries, move)
+  for edit entry in entries {
+    if differing.get(entry.pair.path) is some(withheld) { entry.withheld = withheld }
+  }
+}
+
+fn differing_modes(entries: [Entry], move: Timeline?) -> Map<Text, Withheld> {
+  var differing = Map<Text, Withheld>()
+  old_names = old_names_in(entries, move)
+  if old_names.is_empty() { return differing }
+
+  var sources = Map<Text, read Node>()
+  for entry in entries {
+    if entry.pair.ends.node_on(:source) is some(node) { sources[entry.pair.path] = node }
+  }
+
+  for entry in entries {
+    :destination_only(replica) = entry.pair.ends else continue
+    old_name = old_names.get(entry.pair.path) else continue
+    source = sources.get(old_name) else continue
+    if source.kind == replica.kind
+        and source.mode != replica.mode
+        and not entry.leaves_destination() {
+      differing[entry.pair.path] = Withheld(:renamed_from(old_name), source, replica)
+    }
+  }
+
+  differing
+}
+
+// Gives the source's path for each file that's taken to be renamed at the destination, for the
+// renamed folders above those, and for the folders in them.
+fn old_names_in(entries: [Entry], move: Timeline?) -> Map<Text, Text> {
+  places = Places.among(entries)
+  var old_names = Map<Text, Text>()
+  for entry in entries {
+    if is_taken_to_be_renamed(entry)
+        and entry.pair.twin is some(twin)
+        and not places.holds(twin.path) {
+      old_names[twin.path] = entry.pair.path
+    }
+  }
+
+  if old_names.is_empty() { return old_names }
+
+  renames = seeming_renames.find(entries, Runs(entries, move), places)
+  var folders = Map<Text, read Ends>()
+  for entry in entries {
+    if entry.pair.ends.is_folder() { folders[entry.pair.path] = entry.pair.ends }
+  }
+
+  for entry in reverse entries {
+    old_name = old_names.get(entry.pair.path) else continue
+    (some(ours), some(theirs)) =
+      (tree.parent(old_name), tree.parent(entry.pair.path)) else panic("the top isn't renamed")
+    if folders[theirs] is not :destination_only(_) or old_names.has(theirs) { continue }
+
+    if renames.apply_to(theirs) is some(renamed) and renamed.side is :destination {
+      old_names[theirs] = renamed.other
+    } else if move is some(times)
+        and not ours.is_empty()
+        and folders.get(ours) is some(ends)
+        and could_be_copy(folders[theirs], ends, times) {
+      old_names[theirs] = ours
+    }
+  }
+
+  for path, ends in folders {
+    if ends is :destination_only(_)
+        and not old_names.has(path)
+        and tree.parent(path) is some(above)
+        and old_names.get(above) is some(old_name) {
+      old_names[path] = "{old_name}/{tree.name(path)}"
+    }
+  }
+
+  old_names
+}
+
+fn is_taken_to_be_renamed(entry: Entry) -> Bool {
+  match entry.ruling.fate {
+    :guessed => entry.finding is :renamed(:destination)
+    :elsewhere => entry.pair.ends is :source_only(_) and entry.pair.twin?.likeness == :identical
+    else => false
+  }
+}
+
+// A folder shows no rename by its files' names if they were renamed too, or if someone has made
+// another with its old name.
+fn could_be_copy(folder: Ends, original: Ends, times: Timeline) -> Bool {
+  folder is :destination_only(replica)
+    and times.could_have_left(replica)
+    and (original is :source_only(_)
+      or (original is :folders(_, namesake) and times.is_fresh(namesake)))
+}
