@@ -57,3 +57,29 @@ test "a half-written copy is found in a folder that has been renamed" {
   expect twins_among([("old/songs/dawn", "dawn"), ("new/tunes/dawn", "dawn")])
     == ["songs/dawn tunes/dawn", "songs/river tunes/river"]
 }
+
+// All have one size and date. Some differ at once, and the others only in their last byte.
+test "whatever a file looks like, it has its twin if just one at each end has those bytes" (
+  files: List<(Side, Bool, u8)>,
+) {
+  Fs.files["old/top"] = []
+  Fs.files["new/top"] = []
+  var holders = Map<(Side, Text), List<Text>>()
+  for at, (side, has_common_name, kind) in files.first_items(12) {
+    path = "{side.name} {at}/{if has_common_name { "words" } else { "{at}" }}"
+    filler = "-".repeat(10_000)
+    text = if kind % 2 == 0 { "{kind % 10}{filler}" } else { "{filler}{kind % 10}" }
+    Fs.files["{if side is :source { "old" } else { "new" }}/{path}"] = copy text.bytes
+    holders.get_or_insert((side, text), []).push(path)
+  }
+
+  found = found_twins()
+  for (side, text), paths in holders {
+    (:source, [ours]) = (side, paths[..]) else continue
+    match holders.get((:destination, text)) else [] {
+      [] => expect not found.any(line => line.starts_with("{ours} "))
+      [theirs] => expect found.has("{ours} {theirs}")
+      else => {}
+    }
+  }
+}
