@@ -104,7 +104,7 @@ These say what happens where no answer applies.
 - If the system refuses an owner, the script names the folder and exits with 1, but still copies
   into it. If it was there already and its group still differs, it gains no rights. Nor does a path
   whose source has changed since the survey, or a folder whose source has come into doubt by then.
-- A file that fails to read while it's compared with a draft or a renamed copy is unreadable too.
+- A file that fails to read while it's compared with a draft or a look-alike is unreadable too.
 - The report quotes a name as bash would if it could be misread, as one with two spaces could.
 - Links are never followed, apart from the two arguments, and are compared by their targets.
 - These are left to a person, with all that's below them: a path of a different kind at each end; a

@@ -67,6 +67,10 @@ its mode isn't its source's, it's listed and asked about under its new name. Onl
 That round still removes the source's, so later reports won't mention it. A folder is recognized by
 a renamed file that's in it or in a renamed folder above it, so an empty one by itself isn't.
 
+Files with one size and date are told apart by their bytes, so each is matched with its own renamed
+copy. If their bytes match too, only their names can tell them apart, and otherwise they're copied
+again. So is a renamed copy that didn't keep its date.
+
 Two things to check yourself:
 - ACLs on folders aren't carried over.
 - A source file is removable if its copy seems to have been renamed. A duplicate can pass for a

@@ -184,6 +184,17 @@ test "a disk that fails at any point changes no step without the survey saying s
   )
 }
 
+test "a look-alike that fails to read makes the survey incomplete" with scenarios {
+  with_files([("old/a", "river"), ("old/b", "stone"), ("new/one", "river")], () => {
+    whole = run_command("old new")
+    call = each(0..=200)
+    main_host().edit_disk(disk => { disk.failing_calls = [call] })
+    result = run_command("old new")
+    if call == 200 { expect result == whole }  // So the calls weren't cut short.
+    expect result.exit_code != 0 or result == whole
+  })
+}
+
 test "a copy that differs is neither removable nor called half written" with scenarios {
   (ours, theirs) = each(
     ("river\nstone\nheron\n", "river\nstone\n\0\0\0\0\0\0"),

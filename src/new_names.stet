@@ -84,7 +84,7 @@ fn Scene.fate_of_old_name(self, cover: Cover, pair: Pair, replica: Node) -> Fate
   if replica.kind is :folder and in_source is not none { :elsewhere } else { :renamed_to(new_name) }
 }
 
-// Links and files that look like several others have no twins. The next round compares these.
+// Links and files that match several others have no twins. The next round compares these.
 fn could_be_copy(replica: Node, original: Pair) -> Bool {
   if original.ends is :folders(_, _) { return replica.kind is :folder }
 

@@ -4,6 +4,7 @@ import file_details
 import io
 import system { FsError }
 import unix { Metadata }
+import xxh { Xxh64 }
 import ./compare { Likeness }
 import ./tree { Identity, Node, Tree }
 
@@ -390,6 +391,17 @@ pub fn compare_files(source: End, path: Str, destination: End, replica_path: Str
   }
 
   files
+}
+
+// Adds part of a file to a hash of what comes before it.
+pub fn End.hash_of(self, path: Str, before: u64, at: Size, max_bytes: Size) -> u64 {
+  var hash = Xxh64.new(before)
+  file = @open(path)
+  file.read_with(at: at, max_bytes: max_bytes, piece => hash.add(piece)) catch e {
+    fail @obstacle(e)
+  }
+
+  hash.digest()
 }
 
 // A disk that ignores case answers to spellings that it doesn't list.
