@@ -121,6 +121,7 @@ pub fn plan(entries: [Entry]) -> Checklist {
   claim every removal in result.removable {
     any entry in entries {
       entry.pair.path == removal.path
+        and not entry.pair.is_left_alone()
         and is_matched_at(entry.pair, removal.replica_path)
         and (if entry.pair.ends is :files(files) and files.likeness is :identical {
           removal.replica_path == removal.path
@@ -133,6 +134,7 @@ pub fn plan(entries: [Entry]) -> Checklist {
   claim every partial in result.to_finish {
     any entry in entries {
       entry.pair.path == partial.path
+        and not entry.pair.is_left_alone()
         and entry.pair.ends is :files(files)
         and files.likeness is :beginning
         and entry.finding is :partial(true)
@@ -185,6 +187,7 @@ pub fn plan(entries: [Entry]) -> Checklist {
   claim every path in result.folders_to_make + result.to_copy {
     any entry in entries {
       entry.pair.path == path
+        and not entry.pair.is_left_alone()
         and (entry.pair.ends is :source_only(_)
           or (entry.pair.ends is :files(_) and result.sets_aside(:destination, path)))
     }
@@ -203,6 +206,7 @@ pub fn plan(entries: [Entry]) -> Checklist {
   claim every rename in result.to_keep_both {
     any entry in entries {
       entry.pair.path == rename.path
+        and not entry.pair.is_left_alone()
         and entry.pair.ends is :files(files)
         and files.likeness is not :identical
         and (rename.mark is :earlier_copy) == (entry.finding is :earlier_copy(_))
@@ -225,23 +229,41 @@ pub fn plan(entries: [Entry]) -> Checklist {
   // A mode that someone set at the destination stays, and a person chooses an unclear one.
   claim every change in result.modes_to_set {
     any entry in entries {
-      entry.pair.path == change.path and match (entry.pair.ends, entry.finding) {
-        (:source_only(node), _) => change.to == node.mode
-        (:folders(source, _), :folder(:unfinished | :changed_in_source)) => change.to == source.mode
-        (:files(files), :arrived(:unfinished | :changed_in_source)) =>
-          change.to == files.source.mode
-        else => false
-      }
+      entry.pair.path == change.path
+        and not entry.pair.is_left_alone()
+        and entry.withheld is none
+        and match (entry.pair.ends, entry.finding) {
+          (:source_only(node), _) => change.to == node.mode
+          (:folders(source, _), :folder(:unfinished | :changed_in_source)) =>
+            change.to == source.mode
+          (:files(files), :arrived(:unfinished | :changed_in_source)) =>
+            change.to == files.source.mode
+          else => false
+        }
     }
   }
 
   // A folder gets its source's owner if it's new or the mover was filling it, and not otherwise.
   claim every change in result.owners_to_set {
     any entry in entries {
-      entry.pair.path == change.path and match entry.pair.ends {
+      entry.pair.path == change.path and entry.ruling.owner is :guessed and match entry.pair.ends {
         :source_only(node) => node.kind is :folder and change.to == node.owner
         :folders(source, _) => entry.owners is :unfinished and change.to == source.owner
         else => false
+      }
+    }
+  }
+
+  // And a folder that's at both ends does get the owner that it's to have.
+  claim every entry in entries {
+    if entry.pair.ends is :folders(_, replica) and replica.kind is :folder {
+      path = entry.pair.path
+      match entry.ruling.owner {
+        :guessed if entry.owners is :unfinished =>
+          result.owners_to_set.any(change => change.path == path)
+        :chosen(owner) if owner != replica.owner and not result.old_folders.has(path) =>
+          result.chosen_owners.any(change => change.path == path)
+        else => true
       }
     }
   }

@@ -1,6 +1,6 @@
 // Says which paths may no longer lead to what the mover saw there. Renaming a folder changes
 // nothing that it holds, so a path's own times can't show that.
-import ./pairs { Pair, Side }
+import ./pairs { End, Pair, Side }
 import ./timeline { Timeline }
 import ./tree { Node }
 
@@ -11,7 +11,61 @@ pub type Doubts {
   renamed: Set<Text>,  // those whose last change was no write, and whose parents were written to
 }
 
+spec fn folder_on(side: Side, pair: Pair) -> Node? {
+  if pair.ends.is_folder() { pair.ends.node_on(side) } else { none }
+}
+
+// These two say of the pairs what End.is_in_doubt and End.is_below_renamed say of a listing.
+pub spec fn is_below_changed(path: Str, side: Side, all: [Pair], since: Moment) -> Bool {
+  opaque
+  any folder in all {
+    any above in all {
+      tree.is_below(path, folder.path)
+        and tree.parent(folder.path) == above.path
+        and folder_on(side, folder) is some(node)
+        and folder_on(side, above) is some(holder)
+        and node.changed > since
+        and holder.changed > since
+    }
+  }
+}
+
+pub spec fn is_below_renamed(path: Str, side: Side, all: [Pair], since: Moment) -> Bool {
+  opaque
+  any folder in all {
+    any above in all {
+      tree.is_below(path, folder.path)
+        and tree.parent(folder.path) == above.path
+        and folder_on(side, folder) is some(node)
+        and folder_on(side, above) is some(holder)
+        and node.changed > max(since, node.modified)
+        and holder.modified > since
+    }
+  }
+}
+
+// Whether these miss nothing that the pairs show.
+pub spec fn Doubts.cover(self, side: Side, all: [Pair], move: Timeline?) -> Bool {
+  @move == move
+    and if move is some(times) {
+      every path: Text {
+        (not is_below_changed(path, side, all, times.stop + 2s)
+            or any folder in @changed { tree.is_below(path, folder) })
+          and (not is_below_renamed(path, side, all, times.stop + 2s)
+            or any folder in @renamed { tree.is_below(path, folder) })
+      }
+    }
+}
+
+pub spec fn is_undoubted(path: Str, node: Node, side: Side, all: [Pair], move: Timeline?) -> Bool {
+  move is some(times)
+    and node.changed <= times.stop + 2s
+    and not is_below_changed(path, side, all, times.stop + 2s)
+}
+
 pub fn Doubts.new(side: Side, all: [Pair], move: Timeline?) -> Doubts {
+  claim result.cover(side, all, move)
+
   var doubts = Doubts { move, changed: Set(), renamed: Set() }
   times = move else return doubts
 
@@ -25,6 +79,10 @@ pub fn Doubts.new(side: Side, all: [Pair], move: Timeline?) -> Doubts {
 }
 
 fn folders_where(side: Side, all: [Pair], is_wanted: fn(Node) -> Bool) -> Set<Text> {
+  claim every pair in all {
+    if folder_on(side, pair) is some(node) and is_wanted(node) { result.has(pair.path) }
+  }
+
   var found = Set<Text>()
   for pair in all {
     if pair.ends.is_folder() and pair.ends.node_on(side) is some(node) and is_wanted(node) {
@@ -36,6 +94,10 @@ fn folders_where(side: Side, all: [Pair], is_wanted: fn(Node) -> Bool) -> Set<Te
 }
 
 fn held_by(folders: Set<Text>, parents: Set<Text>) -> Set<Text> {
+  claim every path in folders {
+    if tree.parent(path) is some(above) and parents.has(above) { result.has(path) }
+  }
+
   Set.of(folders.keys().filter(path => tree.parent(path) is some(above) and parents.has(above)))
 }
 
@@ -54,3 +116,26 @@ pub fn Doubts.seems_replaced(self, path: Str, folder: Node) -> Bool {
 
 // Whether a folder above this path seems to have been renamed since the stop.
 pub fn Doubts.is_below_renamed(self, path: Str) -> Bool { tree.is_below_any(path, @renamed) }
+
+// Every folder above a pair is a pair too, so the pairs show all the doubt that the listings do.
+pub proof fn agree_with_listings(all: [Pair], source: End, destination: End, since: Moment) {
+  require pairs.account_for(all, source, destination)
+  claim every pair in all {
+    if source.is_in_doubt(pair.path, since) {
+      source.has_changed(pair.path, since) or is_below_changed(pair.path, :source, all, since)
+    }
+  }
+
+  claim every pair in all {
+    if destination.is_in_doubt(pair.path, since) {
+      destination.has_changed(pair.path, since)
+        or is_below_changed(pair.path, :destination, all, since)
+    }
+  }
+
+  claim every pair in all {
+    if destination.is_below_renamed(pair.path, since) {
+      is_below_renamed(pair.path, :destination, all, since)
+    }
+  }
+}

@@ -57,6 +57,7 @@ pub spec fn are_decided(after: [Entry], before: [Entry], saved: Moment) -> Bool 
       and entry.ruling.owner is :guessed
       and (entry.ruling.mode is :guessed
         or (entry.ruling.mode is :chosen(_)
+          and not entry.pair.is_left_alone()
           and entry.pair.ends is :source_only(node)
           and node.kind is :folder
           and node.changed <= saved))
@@ -75,6 +76,7 @@ pub spec fn are_copies_spared(entries: [Entry]) -> Bool {
   every entry in entries {
     every other in entries {
       if entry.pair.ends is :source_only(_) | :files(_)
+          and not entry.pair.is_left_alone()
           and entry.pair.twin?.path == other.pair.path
           and other.leaves_destination() {
         entry.ruling.fate is not :guessed | :elsewhere
@@ -342,6 +344,7 @@ spec fn are_only_stopped(after: [Entry], before: [Entry]) -> Bool {
     entry == before[at]
       or (differs_in_fate(entry, before[at])
         and entry.pair.ends is :source_only(_) | :files(_)
+        and not entry.pair.is_left_alone()
         and entry.ruling.fate is :kept | :held)
   }
 }
@@ -354,6 +357,7 @@ fn spare_moved_copies(edit entries: [Entry]) {
   moved = Set.of(entries.filter(entry => entry.leaves_destination()).map(entry => entry.pair.path))
   for edit entry in entries {
     if entry.pair.ends is :source_only(_) | :files(_)
+        and not entry.pair.is_left_alone()
         and entry.pair.twin is some(twin)
         and moved.has(twin.path)
         and entry.ruling.fate is :guessed | :elsewhere {

@@ -41,6 +41,17 @@ pub fn Entry.leaves_destination(self) -> Bool {
     or (@pair.ends is :destination_only(_) and @ruling.fate.gives_up_name())
 }
 
+// Only which modes are withheld differs, and each that was still is.
+pub spec fn are_only_withheld(after: [Entry], before: [Entry]) -> Bool {
+  after.size == before.size and every at, entry in after {
+    entry.pair == before[at].pair
+      and entry.finding == before[at].finding
+      and entry.owners == before[at].owners
+      and entry.ruling == before[at].ruling
+      and (entry.withheld is not none or before[at].withheld is none)
+  }
+}
+
 // A guess may relabel a path, but changes no fact, and judges no copy or mode anew.
 pub spec fn are_relabeled(after: [Entry], before: [Entry]) -> Bool {
   after.size == before.size and every at, entry in after {
@@ -113,6 +124,20 @@ pub spec fn are_untouched_earlier_copies(entries: [Entry], move: Timeline?) -> B
   }
 }
 
+// No copy in doubt is to be replaced, and none below a renamed folder is an earlier copy.
+pub spec fn heed_doubts(entries: [Entry], all: [Pair], move: Timeline?) -> Bool {
+  every entry in entries {
+    path = entry.pair.path
+    match (entry.pair.ends, entry.finding) {
+      (:files(files), :partial(true)) => doubts.is_undoubted(path, files.source, :source, all, move)
+        and doubts.is_undoubted(path, files.replica, :destination, all, move)
+      (_, :earlier_copy(_)) => move is some(times)
+        and not doubts.is_below_renamed(path, :destination, all, times.stop + 2s)
+      else => true
+    }
+  }
+}
+
 pub fn explain(take all: List<Pair>, move: Timeline?) -> List<Entry> {
   claim result.size == (old all).size
   claim every at, entry in result { entry.pair == (old all)[at] }
@@ -121,6 +146,7 @@ pub fn explain(take all: List<Pair>, move: Timeline?) -> List<Entry> {
   claim are_untouched_partials(result, move)
   claim are_untouched_modes(result, move)
   claim are_untouched_earlier_copies(result, move)
+  claim heed_doubts(result, old all, move)
   claim if move is some(times) { respect_later_work(result, times) }
 
   (ours, theirs) = (Doubts(:source, all, move), Doubts(:destination, all, move))

@@ -44,9 +44,7 @@ fn check_names(steps: Checklist, entries: [Entry]) {
   }
 
   obstacles = Obstacles(entries)
-  for step in steps.to_set_aside { obstacles.check(step.place, entries) }
-  for step in steps.to_rename { obstacles.check(step.new_path, entries) }
-  for name in steps.aside_folders { obstacles.check(name, entries) }
+  for name in steps.new_places() + steps.aside_folders { obstacles.check(name, entries) }
   check_given_once(steps)
 }
 

@@ -9,6 +9,8 @@ import ./timeline { Runs, Timeline }
 import ./tree { Node }
 
 pub fn find(edit entries: [Entry], move: Timeline?) {
+  claim findings.are_only_withheld(entries, old entries)
+
   differing = differing_modes(entries, move)
   for edit entry in entries {
     if differing.get(entry.pair.path) is some(withheld) { entry.withheld = withheld }

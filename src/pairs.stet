@@ -114,7 +114,7 @@ pub spec fn End.has_folder(self, path: Str) -> Bool {
   @tree.nodes.get(path) is some(node) and node.kind is :folder
 }
 
-spec fn End.has_changed(self, path: Str, since: Moment) -> Bool {
+pub spec fn End.has_changed(self, path: Str, since: Moment) -> Bool {
   @tree.nodes.get(path) is some(node) and node.changed > since
 }
 
@@ -202,6 +202,7 @@ pub spec fn Ends.are_at(self, path: Str, source: End, destination: End) -> Bool 
       :files(files) => source.tree.nodes.get(path) == files.source
         and destination.tree.nodes.get(path) == files.replica
         and files.source.kind is not :folder
+        and files.replica.kind is not :folder
       :blocked(_) => true
     }
   }
@@ -250,14 +251,18 @@ pub fn pair_up(source: End, destination: End) -> List<Pair> {
   claim never uses files except [files.read]
   claim account_for(result, source, destination)
   claim every pair in result {
-    pair.ends.is_likeness_true(pair.path, source, destination) and pair.twin is none
+    pair.ends.is_likeness_true(pair.path, source, destination)
+      and pair.twin is none
+      and pair.belongs_with.is_empty()
   }
 
   paths = paths_in(source, destination)
   var pairs = List<Pair>(), folders = Set<Text>(), blocked = Set<Text>()
   for done, path in paths {
     invariant every pair in pairs {
-      pair.ends.are_at(pair.path, source, destination) and pair.twin is none
+      pair.ends.are_at(pair.path, source, destination)
+        and pair.twin is none
+        and pair.belongs_with.is_empty()
     }
 
     invariant every pair in pairs { pair.ends.is_likeness_true(pair.path, source, destination) }

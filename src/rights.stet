@@ -2,6 +2,8 @@
 // not who they are, so the same one can let different people in at each end.
 import ./doubts { Doubts }
 import ./findings { Entry }
+import ./pairs { Pair }
+import ./timeline { Timeline }
 import ./tree { Node }
 
 pub type Reason =
@@ -27,14 +29,35 @@ pub fn Withheld.new(take reason: Reason, source: Node, replica: Node) -> Withhel
 // Whether the group or others gain a right.
 pub fn opens(from: Int, to: Int) -> Bool { (to & ~from & 0o077) != 0 }
 
-// `doubts` are the source's.
-pub fn withhold(edit entries: [Entry], doubts: Doubts) {
-  for edit entry in entries {
-    if risk_in(entry, doubts) is some(withheld) { entry.withheld = withheld }
+// Whether each mode that's still to follow its source's opens its path only to the same people.
+pub spec fn are_safe(entries: [Entry], all: [Pair], move: Timeline?) -> Bool {
+  every entry in entries {
+    if entry.withheld is none
+        and entry.finding is :arrived(modes) | :folder(modes)
+        and modes.follows_source()
+        and entry.pair.ends.node_on(:source) is some(source)
+        and entry.pair.ends.node_on(:destination) is some(replica)
+        and opens(replica.mode, source.mode) {
+      not (source.has_acl or replica.has_acl)
+        and final_group(entry, source, replica) == source.owner.1
+        and (source.kind is not :folder
+          or doubts.is_undoubted(entry.pair.path, source, :source, all, move))
+    }
   }
 }
 
-fn risk_in(entry: Entry, doubts: Doubts) -> Withheld? {
+pub fn withhold(edit entries: [Entry], source_doubts: Doubts) {
+  claim findings.are_only_withheld(entries, old entries)
+  claim every all: List<Pair>, move: Timeline? {
+    if source_doubts.cover(:source, all, move) { are_safe(entries, all, move) }
+  }
+
+  for edit entry in entries {
+    if risk_in(entry, source_doubts) is some(withheld) { entry.withheld = withheld }
+  }
+}
+
+fn risk_in(entry: Entry, source_doubts: Doubts) -> Withheld? {
   :arrived(modes) | :folder(modes) = entry.finding else return none
   if not modes.follows_source() { return none }
 
@@ -42,7 +65,7 @@ fn risk_in(entry: Entry, doubts: Doubts) -> Withheld? {
   replica = try entry.pair.ends.node_on(:destination)
   if not opens(replica.mode, source.mode) { return none }
 
-  reason: Reason = if source.kind is :folder and doubts.has(entry.pair.path, source) {
+  reason: Reason = if source.kind is :folder and source_doubts.has(entry.pair.path, source) {
     :source_in_doubt
   } else if source.has_acl or replica.has_acl {
     :acl

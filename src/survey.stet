@@ -74,11 +74,7 @@ pub fn examine(
   claim replaces_only_untouched_copies(result)
 
   // Rule 17: nor is one replaced if it or its source is in doubt.
-  claim every partial in result.steps.to_finish {
-    result.move is some((times, _))
-      and not source.is_in_doubt(partial.path, times.stop + 2s)
-      and not destination.is_in_doubt(partial.path, times.stop + 2s)
-  }
+  claim replaces_nothing_in_doubt(result, source, destination)
 
   // A folder doesn't take a tag with it when it's removed.
   claim every path in result.steps.emptied_folders {
@@ -122,12 +118,7 @@ pub fn examine(
   }
 
   // Nor does one that may have got its path from a rename above it.
-  claim every rename in result.steps.to_keep_both {
-    if rename.mark is :earlier_copy {
-      result.move is some((times, _))
-        and not destination.is_below_renamed(rename.path, times.stop + 2s)
-    }
-  }
+  claim spares_what_is_below_a_rename(result, destination)
 
   // Rule 11, and the exception to rule 8: only answers move or choose anything.
   claim alters_only_as_answered(result, answers, source, destination)
@@ -143,6 +134,8 @@ pub fn examine(
   found = conclude(tops, all, answers)
   proof follows_from_pairs(found, facts, answers, source, destination)
   proof follows_from_rulings(found, facts, answers, source, destination)
+  proof follows_from_doubts(found, facts, source, destination)
+  proof follows_from_rights(found, facts, answers, source, destination)
   found
 }
 
@@ -162,6 +155,23 @@ spec fn replaces_only_untouched_copies(found: Survey) -> Bool {
       entry.pair.path == partial.path
         and entry.pair.ends is :files(files)
         and files.replica.changed <= times.stop + 2s
+    }
+  }
+}
+
+spec fn replaces_nothing_in_doubt(found: Survey, source: End, destination: End) -> Bool {
+  every partial in found.steps.to_finish {
+    found.move is some((times, _))
+      and not source.is_in_doubt(partial.path, times.stop + 2s)
+      and not destination.is_in_doubt(partial.path, times.stop + 2s)
+  }
+}
+
+spec fn spares_what_is_below_a_rename(found: Survey, destination: End) -> Bool {
+  every rename in found.steps.to_keep_both {
+    if rename.mark is :earlier_copy {
+      found.move is some((times, _))
+        and not destination.is_below_renamed(rename.path, times.stop + 2s)
     }
   }
 }
@@ -308,7 +318,9 @@ pub fn conclude(take tops: Tops, take all: List<Pair>, answers: Answers = Answer
   claim replaces_only_untouched_copies(result)
   claim findings.are_untouched_modes(result.entries, result.times())
   claim findings.are_untouched_earlier_copies(result.entries, result.times())
+  claim findings.heed_doubts(result.entries, old all, result.times())
   claim owners.are_untouched(result.entries, result.move)
+  claim rights.are_safe(result.entries, old all, result.times())
   claim if result.move is some((times, _)) { findings.respect_later_work(result.entries, times) }
 
   is_complete = pairs.is_complete(all)
@@ -343,6 +355,7 @@ proof fn follows_from_pairs(
     every other in all { pair.twin?.path != other.path or other.ends is not :files(_) }
   }
 
+  require every pair in all { pair.belongs_with.is_empty() or not pair.ends.is_folder() }
   require found.entries.size == all.size
   require every at, entry in found.entries { entry.pair == all[at] }
   require found.steps == checklist.plan(found.entries)
@@ -375,4 +388,41 @@ proof fn follows_from_rulings(
   require checklist.are_ruled(found.steps, found.entries)
   require rulings.follow(answers, found.entries)
   claim alters_only_as_answered(found, answers, source, destination)
+}
+
+proof fn follows_from_doubts(found: Survey, all: [Pair], source: End, destination: End) {
+  require pairs.account_for(all, source, destination)
+  require found.entries.size == all.size
+  require every at, entry in found.entries { entry.pair == all[at] }
+  require found.steps == checklist.plan(found.entries)
+  require findings.heed_doubts(found.entries, all, found.times())
+  claim replaces_nothing_in_doubt(found, source, destination)
+  claim spares_what_is_below_a_rename(found, destination)
+
+  if found.move is some((times, _)) {
+    doubts.agree_with_listings(all, source, destination, times.stop + 2s)
+  }
+}
+
+proof fn follows_from_rights(
+  found: Survey,
+  all: [Pair],
+  answers: Answers,
+  source: End,
+  destination: End,
+) {
+  require pairs.account_for(all, source, destination)
+  require found.entries.size == all.size
+  require every at, entry in found.entries { entry.pair == all[at] }
+  require found.steps == checklist.plan(found.entries)
+  require rulings.follow(answers, found.entries)
+  require owners.are_untouched(found.entries, found.move)
+  require rights.are_safe(found.entries, all, found.times())
+  claim every change in found.steps.modes_to_set {
+    opens_only_to_the_sources_people(change, found, source, destination)
+  }
+
+  if found.move is some((times, _)) {
+    doubts.agree_with_listings(all, source, destination, times.stop + 2s)
+  }
 }

@@ -15,6 +15,7 @@ pub spec fn are_kept(after: [Pair], before: [Pair]) -> Bool {
     pair.path == before[at].path
       and (pair.ends == before[at].ends
         or (pair.ends is :blocked(:unreadable(_, _)) and not before[at].ends.is_folder()))
+      and pair.belongs_with == before[at].belongs_with
       and (pair.twin == before[at].twin or any other in before {
         pair.twin?.path == other.path and other.ends is :source_only(_) | :destination_only(_)
       })
@@ -254,6 +255,11 @@ fn join_look_alikes(edit all: [Pair], source: End, destination: End) {
 
   join_unique(edit all, hashes, source, destination)
   for (start, max_bytes) in parts {
+    invariant are_kept(all, old all)
+    invariant every at, pair in all {
+      pair.twin == (old all)[at].twin or pair.is_twin_true(source, destination)
+    }
+
     hashes = read_on(edit all, hashes, start, max_bytes, source, destination)
     join_unique(edit all, hashes, source, destination)
   }
@@ -261,6 +267,12 @@ fn join_look_alikes(edit all: [Pair], source: End, destination: End) {
 
 // A renamed folder's files keep their names, which tell apart those that are otherwise alike.
 fn join_unique(edit all: [Pair], hashes: Hashes, source: End, destination: End) {
+  claim never uses files except [files.read]
+  claim are_kept(all, old all)
+  claim every at, pair in all {
+    pair.twin == (old all)[at].twin or pair.is_twin_true(source, destination)
+  }
+
   join(edit all, unique_pairs(all, hashes, by_name: true), :identical, source, destination)
   join(edit all, unique_pairs(all, hashes, by_name: false), :identical, source, destination)
 }
@@ -274,6 +286,10 @@ fn read_on(
   source: End,
   destination: End,
 ) -> Hashes {
+  claim never uses files except [files.read]
+  claim are_kept(all, old all)
+  claim every at, pair in all { pair.twin == (old all)[at].twin }
+
   var longer = Hashes()
   for (size, _, _, _), group in look_alikes(all, hashes, by_name: false) {
     (ours, theirs) = (group.in_source, group.at_destination)
