@@ -1,9 +1,9 @@
 # Notes
 
 ## Open questions
-- Does a new owner "open" a folder whose source is in doubt (rule 18)? The ticket speaks of its group
-  and others. For now, a folder that the mover was filling still gets its source's owner if that was
-  only added to, but not if it seems to have been replaced.
+- Does a new owner "open" a folder whose source is in doubt (rule 18)? The ticket speaks of its
+  group and others. For now, a folder that the mover was filling still gets its source's owner if
+  that was only added to, but not if it seems to have been replaced.
 
 ## Rules that must always hold
 1. A source file is called removable only when a separate destination copy matches every byte.
@@ -74,14 +74,17 @@ These say what happens where no answer applies.
   the name, and the source's becomes `NAME (from source).EXT`. Each gets a number if that's taken.
 - A file isn't taken for an earlier copy if there are no birth times, if the move may be people's
   later copying, or if its last change came later than its copying could have, or over two minutes
-  after its birth. A copy that differs and didn't keep its time is no sign of a mover by itself, so
-  it has to come before a copy that is, or within two seconds after one.
+  after its birth. Nor is one below a folder that seems renamed. A copy that differs and didn't keep
+  its time is no sign of a mover by itself, so it has to come before a copy that is, or within two
+  seconds after one.
 - A file that seems to be deleted on one side is listed so, but the copy that's left is kept. If
   that's the source's, it's copied again, "unless it was deleted there on purpose".
 - A rename is recognized if the bytes, size and time match, and on just one side the file or its
   folder has changed since the stop, along with the folder above. If that's the destination, the
   source file is removable. If it's the source, the file is copied under its new name, and the old
   copy stays.
+- A folder at the destination also counts as renamed, for its mode, if the mover made it and it
+  holds a renamed file whose source's folder isn't at the destination, or is new there.
 - A mode that someone set at the destination stays. If it's unclear who set one, or it would make a
   program run as a different owner, a person chooses. A mode that was set on a source folder passes
   for an unfinished one if someone then adds to the folder or takes from it.
@@ -117,8 +120,8 @@ These say what happens where no answer applies.
   belong together too. Otherwise it's all copied under its own names.
 - A second version's name, or a place in `Set aside`, counts as taken if it would form a set with
   another file.
-- The script skips the steps for a whole set if any of it has changed, come or gone since the survey,
-  and the rest of them once one has failed.
+- The script skips the steps for a whole set if any of it has changed, come or gone since the
+  survey, and the rest of them once one has failed.
 - A copy is separate if its device and inode are. So a network or FUSE mount that mirrors the source
   would pass for a copy: don't give one as the destination.
 - A source folder stays, and is listed for a person, while its copy lacks one of its `user.`
@@ -159,8 +162,8 @@ These say what happens where no answer applies.
 - If an answer sets aside the copy that a source file was renamed to, that file is copied.
 - A folder that was renamed in the source is made anew, and its files are renamed one by one, along
   with those that the source no longer has. A draft, and the old copy of an edited file, stay under
-  the old name. If the old folder has changed since the stop, the new one gets its mode. But
-  if their groups would differ or the old one has an ACL, it stays 700, and a person chooses.
+  the old name. If the old folder has changed since the stop, the new one gets its mode. But if
+  their groups would differ or the old one has an ACL, it stays 700, and a person chooses.
 - A database's set stays under the old name too, unless all of it goes and meets no other's files.
 - An old folder at the destination stays, and is listed, if it has a `user.` attribute.
 - A `mode` or an `owner` also applies to what the round makes, copies or renames to that path.

@@ -35,22 +35,22 @@ don't send the output there too. If the report can't be saved, nothing is printe
 
 Of two versions of a file, both are kept. If the times show that the destination's is the mover's
 copy, and that nobody has touched it, it becomes `NAME (earlier copy).EXT` and the source's takes
-the name. Otherwise the source's arrives as `NAME (from source).EXT`. It does so too
-below a destination folder that seems to have been renamed since the stop: one whose last change was
-no write, and whose parent has been written to. A new mode can pass for such a rename, and adding to
+the name. Otherwise the source's arrives as `NAME (from source).EXT`. It does so too below a
+destination folder that seems to have been renamed since the stop: one whose last change was no
+write, and whose parent has been written to. A new mode can pass for such a rename, and adding to
 the folder afterward hides one.
 
 A path is *in doubt* if it has changed in any way since the stop, or is below a subfolder that has
 changed along with its parent, as a renamed one has. A short copy is overwritten only if neither it
 nor its source is in doubt. Otherwise it's kept as `NAME (short copy).EXT`, so just adding files to
 a folder and to its parent can leave you one to throw away. Renaming SOURCE or DESTINATION itself
-puts nothing below it in doubt.
+isn't enough to put what it holds in doubt.
 
 A file NAME and any `NAME-wal`, `NAME-shm` or `NAME-journal` beside it, at either end, are a set: an
 SQLite database and its logs. If both ends hold some of a set, but not the same names with the same
-bytes, all of it is left to you, whatever the answers. To settle it, open and close each end's
-database, which folds its log in, and survey again. Sets go by these names alone, so other files
-that belong together, such as a git repository's, are still handled one by one.
+bytes, all of it is left to you, whatever the answers. If an end's database is whole, opening and
+closing it folds its log in. Once no log is left, survey again. Sets go by these names alone, so
+other files that belong together, such as a git repository's, are still handled one by one.
 
 Folders that the checklist makes, or that the mover was filling, get their source's owner and group,
 so run the script as root if they're other people's. If the times show that a folder has changed
@@ -148,6 +148,11 @@ change during the survey.
   since the stop. That misses a source that was replaced by a file with an old date.
 - A file or folder at the destination that has itself changed since the stop is never overwritten or
   kept as an earlier copy, and gets no mode or owner but one that an answer gives.
+- No copy is overwritten if it or its source is in doubt, and none is kept as an earlier copy below
+  a destination folder that seems to have been renamed.
+- A mode that no answer chose gives a path at the destination a new right for its group or others
+  only if it's the source's mode, the round leaves the path in the source's group, neither has an
+  ACL, and for a folder, the source isn't in doubt.
 - Each source folder that the checklist makes is given its source's owner and group, unless an
   `owner` line names it. No step gives a folder of the source's any owner but its source's or the
   answered one, or gives one to anything but a folder.
@@ -156,17 +161,12 @@ change during the survey.
   either end, is after the answers were saved.
 
 Here, "since the stop" means more than two seconds after the stop that the survey infers. That this
-is the real stop is only tested. These rules go by each path's own times, which renaming a folder
-above it doesn't change. So a file that got its path that way can still be overwritten, or be kept
-as an earlier copy.
+is the real stop is only tested.
 
 Three more rules are proved of the planning alone, for a mode or an owner that has no answer:
 - A mode at the destination is replaced only if it was judged unfinished or changed in the source.
 - An owner there is replaced only if it was judged unfinished.
-- An unclear mode or owner is listed for a person.
-
-Nothing is proved about who can read a path afterward. A mode is carried over even if the group or
-the ACL differs at the two ends, which can let in people who were kept out.
+- An unclear mode or owner is listed for a person, and so is a mode that was withheld.
 
 The proofs stop at the list of steps. They take the listings as true, and would allow a survey that
 left everything alone. Two things are checked on every run: that each listed path's folder is listed
@@ -174,9 +174,9 @@ too, and that each place in `Set aside` and each new name is free at the destina
 path that's left alone, and is given to just one file.
 
 ## What's only tested
-- Listing the trees and their tags, noticing a file that changes or is open or a name that differs
-  only in case, and reporting a read that fails during a comparison. One test fails the disk at each
-  call in turn.
+- Listing the trees with their tags and ACLs, noticing a file that changes or is open or a name that
+  differs only in case, and reporting a read that fails during a comparison. One test fails the disk
+  at each call in turn.
 - That no more is left alone than has to be, so that two rounds finish a move.
 - All that's inferred from times: the mover's method, the stop, which short copies are partial,
   unfinished modes and owners, which copies are as the mover left them, who changed what, and
@@ -185,6 +185,11 @@ path that's left alone, and is given to just one file.
   out the cases that NOTES.md says the times can't settle, except in checking which file is
   replaced. Other drawn tests date moves of large files, follow the checklist for three rounds, with
   and without birth times, and check each folder's owner and which of two versions has the name.
+- That no database ends up beside another version's log. A set that's left alone is proved to get no
+  step, but finding the sets, and keeping the others together, is tested on 400 random moves by
+  test/databases.py, with answers and with scripts that are out of date.
+- That a folder's new owner opens it to nobody wrongly, which mode a renamed folder's new name gets,
+  that a mode which a rename would lose is asked about, and that look-alikes find their copies.
 - Which questions are asked, reading the answers and when they were saved, and that each answer
   does what it says, or is listed. So are the changes that a path's own times don't show, such as to
   a folder above it, and that a folder at the destination is empty when it's removed.
@@ -198,10 +203,11 @@ path that's left alone, and is given to just one file.
 
 The scripts in test/ kill real movers partway. They also finish 100 random moves by the script and
 by the printed checklist. To see that nothing is lost, they run scripts that later work has put out
-of date, and scripts whose copies fail partway. test/owners.sh needs root, and is skipped otherwise.
-test/answers.sh answers real moves, and test/any_answers.py answers 200 random ones at random. The
-scripts in slow/, which are run by hand, wait out the two minutes that set later work apart from a
-move. Half a million small files at each end took 15 seconds to a minute, depending on the disk, and
-600 MB. With an answer that covered them all, it was 1.5 GB, and `--questions` took 1.9 GB once
-they were all renamed at the destination. NOTES.md has the smaller rules, and the limits of the
-inference.
+of date, and scripts whose copies fail partway. test/owners.sh and test/finishing.py, which has real
+SQLite databases, groups and ACLs, need root, and are skipped otherwise. test/answers.sh answers
+real moves, and test/any_answers.py answers 200 random ones at random. The scripts in slow/, which
+are run by hand, wait out the two minutes that set later work apart from a move. Half a million
+small files at each end took 15 seconds to a minute, depending on the disk, and 650 MB. Once they
+were all renamed at the destination, with one size and date, it took 22 seconds and 1.1 GB. With an
+answer that covered them all, it was 1.7 GB, and `--questions` took 2 GB. NOTES.md has the smaller
+rules, and the limits of the inference.

@@ -235,7 +235,7 @@ test "no round of the checklist sets the mode or owner of a folder that someone 
   }
 }
 
-test "whatever is renamed at the destination, a mode goes with its source only if it's asked about" {
+test "whatever is renamed at the destination, no mode is lost without a question" {
   seed = each(0..500)
   move = drawn_moves.play(seed, 0)
   first_paths = move.rename_some(seed)

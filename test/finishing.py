@@ -296,11 +296,11 @@ def case_private_folder_replaced_in_the_source(move):
     assert move.rights("class") == "0:0 755"
 
 
-def fill_marys(move, mode=700):
+def fill_marys(move):
     """The mover, run as root, has copied one of two files."""
     move.record("mary/1.txt", "one")
     move.record("mary/2.txt", "two")
-    move.shell(f"chown -R 1234:50 old/mary; mkdir -pm {mode} new/mary; cp -a {{old,new}}/mary/1.txt")
+    move.shell("chown -R 1234:50 old/mary; mkdir -pm 700 new/mary; cp -a {old,new}/mary/1.txt")
 
 
 def case_folder_that_nobody_has_touched(move):
