@@ -70,7 +70,7 @@ fn say_unsaved(file: cli.File?, why: LogLine) -> u8 {
 }
 
 fn main() -> u8 {
-  // Rule 14: there's just one survey, and only `deliver` prints it.
+  // Rule 11: there's just one survey, and only `deliver` prints it.
   claim survey.examine.calls.size <= 1
   claim never uses Stdout except [deliver, cli.read, cli.report]
   claim if result == 2 { report_file.add never called }
@@ -96,7 +96,7 @@ fn main() -> u8 {
 }
 
 fn deliver(options: Options, given: Answers, found: Survey) -> u8 {
-  // Rule 14: what's saved is this survey's report, and nobody gets a script without it.
+  // Rule 11: what's saved is this survey's report, and nobody gets a script without it.
   claim before report_file.add(_, text) {
     options.report is not none and text == report.write(found)
   }

@@ -29,7 +29,7 @@ fn leads_into(path: Path, top: Path, end: End) -> Bool {
 
 // The report is on the disk when this returns. If it fails, it takes back what it wrote.
 pub fn add(path: Path, report: Str) {
-  // Rule 15: the file is only ever added to.
+  // Rule 12: the file is only ever added to.
   claim never uses files except [io.open_appender, io.Appender.add, io.Appender.sync]
   claim if succeeds {
     any io.Appender.add(_, added) returned _ {

@@ -73,7 +73,7 @@ pub fn examine(
   // Rule 5: a copy is replaced only if nobody has changed it in any way since the stop.
   claim replaces_only_untouched_copies(result)
 
-  // Rule 17: nor is one replaced if it or its source is in doubt.
+  // Rule 2: nor is one replaced if it or its source is in doubt.
   claim replaces_nothing_in_doubt(result, source, destination)
 
   // A folder doesn't take a tag with it when it's removed.
@@ -96,7 +96,7 @@ pub fn examine(
     is_new_or_untouched(change.path, result, destination)
   }
 
-  // Rule 18: no guess at a mode lets in anyone whom the source's keeps out.
+  // Rule 14: no guess at a mode lets in anyone whom the source's keeps out.
   claim every change in result.steps.modes_to_set {
     opens_only_to_the_sources_people(change, result, source, destination)
   }
@@ -112,7 +112,7 @@ pub fn examine(
       or answers.given.has((:owner, path))
   }
 
-  // Rule 9: nor does a file that has changed since then become an earlier copy.
+  // Rule 8: nor does a file that has changed since then become an earlier copy.
   claim every rename in result.steps.to_keep_both {
     if rename.mark is :earlier_copy { is_new_or_untouched(rename.path, result, destination) }
   }
@@ -120,7 +120,7 @@ pub fn examine(
   // Nor does one that may have got its path from a rename above it.
   claim spares_what_is_below_a_rename(result, destination)
 
-  // Rule 11, and the exception to rule 8: only answers move or choose anything.
+  // Rule 9, and the exception to rule 8: only answers move or choose anything.
   claim alters_only_as_answered(result, answers, source, destination)
 
   var all = pairs.pair_up(source, destination)
@@ -139,7 +139,7 @@ pub fn examine(
   found
 }
 
-// Rule 13: no step replaces, renames or sets aside the copy that a removal relies on.
+// Rule 1: no step replaces, renames or sets aside the copy that a removal relies on.
 spec fn spares_the_copies(steps: Checklist) -> Bool {
   every removal in steps.removable {
     (every partial in steps.to_finish { partial.path != removal.replica_path })
