@@ -379,3 +379,59 @@ test "a database and its log that match at both ends are removable" with scenari
     expect run_command("old new").stdout.contains("byte.\n  [ ] cards.db\n  [ ] cards.db-wal\n")
   })
 }
+
+test "a refusal says why, prints nothing and changes no file" with scenarios {
+  files: List<(Str, [u8])> = [
+    ("old/words.txt", "river\n"),
+    ("old/songs/a.wav", "la la\n"),
+    ("new/words.txt", "river\n"),
+  ]
+  with_files(files, () => {
+    (command, exit_code, word) = each(
+      ("old old", 2, "same"),
+      ("--script old old/songs", 2, "other"),
+      ("--script --report old/kept.txt old new", 3, "alter"),
+      ("--script --answers missing.txt --report nowhere/kept.txt old new", 2, "missing.txt"),
+    )
+    result = run_command(command)
+    expect result.exit_code == exit_code and result.stdout.is_empty()
+    expect result.stderr.contains(word) and read_file("old/kept.txt") is none
+    for (path, bytes) in files { expect read_file_bytes(path) == bytes }
+  })
+}
+
+test "a file in a folder's place isn't asked about" with scenarios {
+  files: List<(Str, [u8])> = [
+    ("old/words.txt", "river\n"),
+    ("new/words.txt", "river\n"),
+    ("old/songs", "a list\n"),
+    ("new/songs/a.wav", "la la\n"),
+  ]
+  with_files(files, () => {
+    expect run_command("--questions old new") == CommandResult { exit_code: 0 }
+  })
+}
+
+test "two spellings of an answer have to agree, and an owner's numbers have a limit"
+    with scenarios {
+  files: List<(Str, [u8])> = [
+    ("old/unit/words.txt", "river\nstones\n"),
+    ("new/unit/words.txt", "river\nheron\nstone\n"),
+  ]
+  with_files(files, () => {
+    versions = "version both unit/words.txt\nversion both ./unit//words.txt\n"
+    write_file("answers.txt", "{versions}mode 750 unit\nmode 0750 ./unit/\n")
+    expect run_command("--questions --answers answers.txt old new")
+      == CommandResult { exit_code: 0 }
+
+    write_file(
+      "answers.txt",
+      each(
+        "version source unit/words.txt\nversion both ./unit//words.txt\n",
+        "owner 4294967294:50 .\nowner 4294967295:50 unit\n",
+      ),
+    )
+    result = run_command("--answers answers.txt old new")
+    expect result.exit_code == 2 and result.stdout.is_empty() and result.stderr.contains("line 2")
+  })
+}
