@@ -1,4 +1,4 @@
-// Surveys made-up pairs with answers, which are saved the day after people's later work.
+// Surveys made-up pairs with any answers, which are saved the day after people's later work.
 import ./answers
 import ./made_up { at, next_day }
 import ./pairs { Pair }
@@ -8,8 +8,9 @@ import ./survey { Survey, Tops }
 pub const saved = 2 * next_day
 pub const after_saving = saved + 1
 
+pub const tops = Tops { source: "/old", destination: "/new" }
+
 pub fn surveyed(lines: Str, all: [Pair]) -> Survey {
-  tops = Tops { source: "/old", destination: "/new" }
   survey.conclude(tops, copy all, answers.parse(lines, at(saved)))
 }
 

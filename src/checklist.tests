@@ -1,6 +1,6 @@
 import ./made_up {
-  arrived, at, at_destination, copied, cut_off, edited, file, files, folder, folders, in_source,
-  next_day,
+  arrived, at_destination, copied, cut_off, edited, file, files, folder, folders, in_source,
+  next_day, set,
 }
 import ./timeline
 import ./tree { Node }
@@ -66,7 +66,7 @@ expect marked("a.{"x".repeat(250)}", :from_source, 1).size == 255
 
 test "a short copy that may be someone's work isn't replaced" {
   // It was trimmed by a program that keeps a file's time, or was given a tag or a mode.
-  touched = Node { ..each(copied(2, 40), file(2, 40)), changed: at(next_day) }
+  touched = set(each(copied(2, 40), file(2, 40)))
 
   // Or someone copied c by hand, and then shortened b and saved it anew.
   steps = planned(
@@ -152,10 +152,7 @@ test "a folder isn't opened up because a large copy in it makes later work look 
   // Someone ran chmod -R and added a file, or they made the folder private and edited the film.
   film = file(2, 1_000_000_000)
   later: List<Pair> = each(
-    [
-      files("sacred/film", :identical, Node { ..film, changed: at(200) }),
-      at_destination("sacred/new.txt", file(201)),
-    ],
+    [files("sacred/film", :identical, set(film, 200)), at_destination("sacred/new.txt", file(201))],
     [files("sacred/film", :beginning, edited(film, 210))],
   )
   steps = planned([folders("sacred", edited(folder(1, 0o700), 201))] + later)

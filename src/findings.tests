@@ -1,6 +1,6 @@
 import ./made_up {
   arrived, at, at_destination, copied, cut_off, edited, file, files, folder, folders, in_source,
-  long_ago, next_day,
+  long_ago, next_day, set,
 }
 
 const move = Timeline { start: at(0), stop: at(10), last: "last", made_the_top: true }
@@ -17,10 +17,8 @@ test "a short copy is partial if the mover left it so" {
 }
 
 test "a short copy is still partial if its source has a new mode, or a date in the future" {
-  (source, is_untouched) = each(
-    (Node { ..file(), changed: at(next_day) }, false),
-    (Node { ..file(), modified: at(next_day) }, true),
-  )
+  (source, is_untouched) =
+    each((set(file()), false), (Node { ..file(), modified: at(next_day) }, true))
   expect found([files(each("a", "last"), :beginning, file(10), source)]) == :partial(is_untouched)
 }
 
@@ -43,7 +41,7 @@ test "files that differ say who changed them" {
 
 test "a copy that has changed in any way since the mover left it isn't an earlier copy" {
   // The second time is during the move.
-  replica = Node { ..copied(1), changed: at(each(next_day, 8)) }
+  replica = set(copied(1), each(next_day, 8))
   expect found([files("a", :different, replica, edited(file()))]) == :differs(:one(:source))
   expect found([files("a", :different, edited(file(1), 8))]) == :differs(:unknown)
 }
@@ -76,7 +74,7 @@ test "a file that's only at the destination" {
 }
 
 test "a file in a folder that may have been renamed isn't surely where the mover left it" {
-  renamed = each(Node { ..folder(1), changed: at(next_day) }, edited(folder(1)))
+  renamed = each(set(folder(1)), edited(folder(1)))
   expect found([in_source("a", renamed), in_source("a/b", folder()), in_source("a/b/c")])
     == :waiting(false)
   expect found([

@@ -1,8 +1,8 @@
-import ./made_up { at, copied, edited, file, folder, long_ago, next_day }
+import ./made_up { at, copied, edited, file, folder, long_ago, next_day, set }
 
 const move = Timeline { start: at(0), stop: at(10), last: "songs/river" }
 
-fn chmodded(node: Node, mode: Int) -> Node { Node { ..node, mode, changed: at(next_day) } }
+fn chmodded(node: Node, mode: Int) -> Node { set(Node { ..node, mode }) }
 
 test "a folder that the mover was filling is unfinished, but only perhaps once it has changed" {
   path = each("", "songs")

@@ -1,8 +1,8 @@
+import ./answered { surveyed }
 import ./made_up {
-  arrived, cut_off, edited, folder, folders, in_source, at_destination, copied, next_day,
+  arrived, cut_off, edited, folder, folders, in_source, at_destination, copied, next_day, set,
 }
 import ./pairs { Pair }
-import ./survey
 import ./tree { Node }
 
 // A folder of Mary's whose copy is root's.
@@ -12,8 +12,7 @@ fn marys(path: Str, replica: Node) -> Pair {
 
 // What's said of the first of these pairs.
 fn judged(below: [Pair], top: Pair = folders("", folder(0))) -> Owners {
-  tops = survey.Tops { source: "/old", destination: "/new" }
-  survey.conclude(tops, [top] + copy below).entries[1].owners
+  surveyed("", [top] + copy below).entries[1].owners
 }
 
 test "a folder that the mover was filling is unfinished, even if its mode is right" {
@@ -35,7 +34,7 @@ test "a folder that the mover was done with keeps its owner" {
 test "a person chooses if the folder has changed, or the times can't tell" {
   replica = each(
     edited(folder(1)),
-    Node { ..folder(1), changed: made_up.at(next_day) },
+    set(folder(1)),
     Node { ..folder(1), born: none },
     folder(-next_day),
     folder(next_day),

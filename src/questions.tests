@@ -7,9 +7,7 @@ import ./made_up {
 import ./pairs { Pair }
 import ./tree { Node }
 
-fn written(all: [Pair]) -> Text {
-  write(survey.conclude(survey.Tops { source: "/old", destination: "/new" }, copy all))
-}
+fn written(all: [Pair]) -> Text { write(answered.surveyed("", all)) }
 
 fn asked(all: [Pair]) -> List<Text> {
   written(all).lines().filter(line => line.contains(" ? ")).map(line => copy line)

@@ -1,3 +1,4 @@
+import ./answered { surveyed }
 import ./made_up {
   arrived, at_destination, copied, cut_off, edited, file, files, folder, folders, in_source,
   next_day,
@@ -5,9 +6,7 @@ import ./made_up {
 import ./pairs { Pair }
 import ./tree { Node, Tag }
 
-fn reported(all: [Pair]) -> Text {
-  write(survey.conclude(survey.Tops { source: "/old", destination: "/new" }, copy all))
-}
+fn reported(all: [Pair]) -> Text { write(surveyed("", all)) }
 
 fn lessons() -> List<Pair> {
   [

@@ -1,11 +1,10 @@
 // Plays each kind of mover, stops it at every point, and expects the survey to say what it did.
 import ./findings
 import ./made_up {
-  arrived, at, at_destination, copied, cut_off, edited, file, files, folder, folders, in_source,
-  next_day,
+  arrived, at_destination, copied, cut_off, edited, file, files, folder, folders, in_source,
+  next_day, set,
 }
 import ./pairs { Pair }
-import ./tree { Node }
 
 const file_count = 6
 
@@ -102,7 +101,7 @@ test "a folder that was renamed in the source doesn't show that there was more t
     files("a/2", :identical, file(3)),
     at_destination("b", folder(4)),
     at_destination("b/1", file(5)),
-    in_source("c", Node { ..folder(), changed: at(next_day) }),
+    in_source("c", set(folder())),
     in_source("c/1"),
   ])
   expect not is_certain

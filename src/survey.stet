@@ -123,20 +123,40 @@ pub fn examine(
   // Rule 9, and the exception to rule 8: only answers move or choose anything.
   claim alters_only_as_answered(result, answers, source, destination)
 
-  var all = pairs.pair_up(source, destination)
-  twins.find_set_aside(edit all, answers, source, destination)
-  twins.find(edit all, source, destination)
-  databases.keep_together(edit all)
+  all = gather(source, destination, answers)
   spec facts = all
-  prove every pair in facts { pair.ends.is_likeness_true(pair.path, source, destination) }
-  prove every pair in facts { pair.is_twin_true(source, destination) }
-  prove pairs.account_for(facts, source, destination)
   found = conclude(tops, all, answers)
   proof follows_from_pairs(found, facts, answers, source, destination)
   proof follows_from_rulings(found, facts, answers, source, destination)
   proof follows_from_doubts(found, facts, source, destination)
   proof follows_from_rights(found, facts, answers, source, destination)
   found
+}
+
+// Reads all that the survey needs from the disks.
+fn gather(source: End, destination: End, answers: Answers) -> List<Pair> {
+  claim never uses files except [files.read]
+  claim pairs.account_for(result, source, destination)
+  claim every pair in result { pair.ends.is_likeness_true(pair.path, source, destination) }
+  claim every pair in result { pair.is_twin_true(source, destination) }
+  claim are_twins_and_sets_in_place(result)
+
+  var all = pairs.pair_up(source, destination)
+
+  // A copy in Set aside is looked for first, or it would pass for a renamed one.
+  twins.find_set_aside(edit all, answers, source, destination)
+  twins.find(edit all, source, destination)
+
+  // This comes last, since it goes by the twins, and by what turned out to be unreadable.
+  databases.keep_together(edit all)
+  all
+}
+
+// No twin is a file that's at both ends, and no folder is in a database's set.
+spec fn are_twins_and_sets_in_place(all: [Pair]) -> Bool {
+  (every pair in all {
+    every other in all { pair.twin?.path != other.path or other.ends is not :files(_) }
+  }) and every pair in all { pair.belongs_with.is_empty() or not pair.ends.is_folder() }
 }
 
 // Rule 1: no step replaces, renames or sets aside the copy that a removal relies on.
@@ -351,11 +371,7 @@ proof fn follows_from_pairs(
   destination: End,
 ) {
   require pairs.account_for(all, source, destination)
-  require every pair in all {
-    every other in all { pair.twin?.path != other.path or other.ends is not :files(_) }
-  }
-
-  require every pair in all { pair.belongs_with.is_empty() or not pair.ends.is_folder() }
+  require are_twins_and_sets_in_place(all)
   require found.entries.size == all.size
   require every at, entry in found.entries { entry.pair == all[at] }
   require found.steps == checklist.plan(found.entries)

@@ -1,6 +1,7 @@
 // Checks what the survey infers of random moves against what really happened.
 import io
 import system { FakeDisk }
+import ./answered
 import ./drawn_moves { Deed, Move, Work }
 import ./findings { Finding }
 import ./pairs { End, Files, Side }
@@ -8,7 +9,6 @@ import ./questions
 import ./report
 import ./story { Method }
 import ./tree { Node, Owner }
-import ./twins
 
 with Fs, Disk, FileInfo, FileControl = FakeDisk.new()
 
@@ -28,8 +28,8 @@ fn dated(node: Node, move: Move, tick: Duration) -> Node {
 fn surveyed(move: Move, tick: Duration = 1ms, lines: Str = "") -> Survey {
   source = End(:source, drawn_moves.top(:source))
   destination = End(:destination, drawn_moves.top(:destination))
-  var all = pairs.pair_up(source, destination)
-  twins.find(edit all, source, destination)
+  given = answers.parse(lines, Clock.now())
+  var all = gather(source, destination, given)
   for edit pair in all {
     pair.ends = match pair.ends {
       :source_only(node) => :source_only(dated(node, move, tick))
@@ -44,7 +44,7 @@ fn surveyed(move: Move, tick: Duration = 1ms, lines: Str = "") -> Survey {
     }
   }
 
-  conclude(Tops { source: "/old", destination: "/new" }, all, answers.parse(lines, Clock.now()))
+  conclude(answered.tops, all, given)
 }
 
 fn Survey.paths_found(self, finding: Finding) -> List<Text> {
@@ -395,7 +395,7 @@ fn tag_folder(path: Path) {
 fn planned() -> Checklist {
   source = End(:source, drawn_moves.top(:source))
   destination = End(:destination, drawn_moves.top(:destination))
-  examine(Tops { source: "/old", destination: "/new" }, source, destination).steps
+  examine(answered.tops, source, destination).steps
 }
 
 test "a source folder stays while it has a tag that its copy lacks" {

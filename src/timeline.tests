@@ -1,6 +1,6 @@
 import ./made_up {
   arrived, at, at_destination, copied, cut_off, edited, file, files, folder, folders, in_source,
-  long_ago, next_day,
+  long_ago, next_day, set,
 }
 
 fn span(start: Int, stop: Int, last: Str, may_be_later_work: Bool = false) -> Timeline? {
@@ -38,7 +38,7 @@ test "later work doesn't move the stop" {
 }
 
 test "a later change to the last file doesn't move the stop" {
-  chmodded = Node { ..copied(10), changed: at(next_day) }
+  chmodded = set(copied(10))
   expect infer([arrived("a", 0), files("b", :identical, chmodded)]) == span(0, 10, "b")
 }
 
@@ -100,13 +100,13 @@ test "a mover that kept no times is dated by its last removal" {
 
 test "a mode that's set on a large last copy doesn't move the stop" {
   film = each(file(10, 1_000_000_000), copied(10, 1_000_000_000))
-  chmodded = Node { ..film, mode: 0o600, changed: at(600) }
+  chmodded = set(Node { ..film, mode: 0o600 }, 600)
   expect infer([arrived("a", 0), files("film", each(:identical, :beginning), chmodded)])
     == span(0, 10, "film")
 }
 
 test "a large file that was copied quickly doesn't let in what people save later" {
-  film = files("film", :identical, Node { ..copied(0, 4_000_000_000), changed: at(40) })
+  film = files("film", :identical, set(copied(0, 4_000_000_000), 40))
   expect infer([film, arrived("next", 40), cut_off("shortened and saved", 1800)])
     == span(0, 40, "next")
 }
@@ -169,7 +169,7 @@ test "a folder is as the mover left it just if nobody has changed it, whatever i
   is_changed = each(false, true)
   if is_changed {
     when = stop + quiet
-    film = each(film, edited(film, when), Node { ..film, changed: at(when) })
+    film = each(film, edited(film, when), set(film, when))
     holder = edited(holder, when)
     all = [folders("a", holder), at_destination("a/new", file(when))]
   }
