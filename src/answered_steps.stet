@@ -106,9 +106,9 @@ fn asides(entries: [Entry], places: Places, take given: Map<Text, Text>) -> List
   files
 }
 
-fn new_name_of(entry: Entry) -> NewName? {
+fn rename_of(entry: Entry) -> Rename? {
   :renamed_to(new_path) = entry.ruling.fate else return none
-  NewName { path: entry.pair.path, new_path, is_folder: entry.pair.ends.is_folder() }
+  Rename { path: entry.pair.path, new_path, is_folder: entry.pair.ends.is_folder() }
 }
 
 // The destination's folders that the answers do away with, and that are left holding nothing.

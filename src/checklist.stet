@@ -10,14 +10,17 @@ import ./tree { Owner }
 
 pub data Partial { path: Text, size: Int }
 pub data Removal { path: Text, replica_path: Text }
-pub data Rename { path: Text, new_path: Text, mark: Mark = :from_source }
 pub data ModeChange { path: Text, from: Int, to: Int }
+
+// The one of two versions that gives up their name.
+pub data SecondVersion { path: Text, new_path: Text, mark: Mark = :from_source }
 
 // The source's file is copied to its place, and the destination's is moved there.
 pub data Aside { side: Side, path: Text, place: Text }
 
-// A folder is made anew, just like the old one, and its files are renamed one by one.
-pub data NewName { path: Text, new_path: Text, is_folder: Bool = false }
+// An answer gives a path at the destination its source's new name. A folder is made anew, just like
+// the old one, and its files are renamed one by one.
+pub data Rename { path: Text, new_path: Text, is_folder: Bool = false }
 
 // `from` is none for a folder that the checklist makes.
 pub data OwnerChange { path: Text, from: Owner?, to: Owner }
@@ -36,12 +39,12 @@ pub data Checklist {
   chosen_owners: List<OwnerChange> = [],
   aside_folders: List<Text> = [],
   to_set_aside: List<Aside> = [],
-  to_rename: List<NewName> = [],
+  to_rename: List<Rename> = [],
   to_finish: List<Partial>,
   to_copy: List<Text>,
   // One side's version is renamed, and then the source's is copied, so the next survey sees a plain
   // match.
-  to_keep_both: List<Rename>,
+  to_keep_both: List<SecondVersion>,
   old_folders: List<Text> = [],    // These go from the destination, each after what it holds.
   modes_to_set: List<ModeChange>,  // A folder comes after what it holds, in case it's read-only.
   chosen_modes: List<ModeChange> = [],
@@ -57,7 +60,7 @@ pub fn Checklist.named_files(self) -> List<Text> {
     + @new_places()
     + @to_finish.map(partial => partial.path)
     + @to_copy
-    + @to_keep_both.flat_map(rename => [rename.path, rename.new_path])
+    + @to_keep_both.flat_map(version => [version.path, version.new_path])
     + @removable.flat_map(removal => [removal.path, removal.replica_path])
 }
 
@@ -83,7 +86,7 @@ pub spec fn Checklist.touches(self, path: Str) -> Bool {
     or @to_rename.any(step => step.path == path or step.new_path == path)
     or @to_finish.any(partial => partial.path == path)
     or @to_copy.has(path)
-    or @to_keep_both.any(rename => rename.path == path or rename.new_path == path)
+    or @to_keep_both.any(version => version.path == path or version.new_path == path)
     or @old_folders.has(path)
     or @modes_to_set.any(change => change.path == path)
     or @chosen_modes.any(change => change.path == path)
@@ -92,11 +95,11 @@ pub spec fn Checklist.touches(self, path: Str) -> Bool {
 }
 
 // Each second version stays in its folder, under a name that nothing else has or is given.
-pub spec fn are_new_names(chosen: [Rename], entries: [Entry]) -> Bool {
-  every at, rename in chosen {
-    (every entry in entries { entry.pair.path != rename.new_path })
-      and (every earlier in 0..at { chosen[earlier].new_path != rename.new_path })
-      and tree.are_in_one_folder(rename.path, rename.new_path)
+pub spec fn are_new_names(chosen: [SecondVersion], entries: [Entry]) -> Bool {
+  every at, version in chosen {
+    (every entry in entries { entry.pair.path != version.new_path })
+      and (every earlier in 0..at { chosen[earlier].new_path != version.new_path })
+      and tree.are_in_one_folder(version.path, version.new_path)
   }
 }
 
@@ -151,7 +154,7 @@ pub fn plan(entries: [Entry]) -> Checklist {
       } else if files.likeness is :beginning and entry.finding is :partial(true) {
         result.to_finish.any(partial => partial.path == entry.pair.path)
       } else {
-        result.to_keep_both.any(rename => rename.path == entry.pair.path)
+        result.to_keep_both.any(version => version.path == entry.pair.path)
       }
     }
   }
@@ -203,13 +206,13 @@ pub fn plan(entries: [Entry]) -> Checklist {
   }
 
   claim are_new_names(result.to_keep_both, entries)
-  claim every rename in result.to_keep_both {
+  claim every version in result.to_keep_both {
     any entry in entries {
-      entry.pair.path == rename.path
+      entry.pair.path == version.path
         and not entry.pair.is_left_alone()
         and entry.pair.ends is :files(files)
         and files.likeness is not :identical
-        and (rename.mark is :earlier_copy) == (entry.finding is :earlier_copy(_))
+        and (version.mark is :earlier_copy) == (entry.finding is :earlier_copy(_))
     }
   }
 
@@ -280,10 +283,11 @@ pub fn plan(entries: [Entry]) -> Checklist {
   modes = entries.filter_map(entry => mode_change(entry, unwanted))
   old_folders = vacated_folders(entries)
   folders = FolderChanges(folders_to_make, old_folders)
-  to_keep_both = renames(entries)
+  to_keep_both = second_versions(entries)
   places = Places.among(entries)
   aside_folders = missing_aside_folders(entries, places)
-  given = Map.of(aside_folders + to_keep_both.map(rename => rename.new_path), name => (name, name))
+  given =
+    Map.of(aside_folders + to_keep_both.map(version => version.new_path), name => (name, name))
   steps = Checklist {
     folders_to_make,
     chosen_owners: entries.filter_map(entry => chosen_owner(entry, folders)),
@@ -291,7 +295,7 @@ pub fn plan(entries: [Entry]) -> Checklist {
     owners_to_set: entries.filter_map(entry => owner_change(entry, unwanted)),
     aside_folders,
     to_set_aside: asides(entries, places, given),
-    to_rename: entries.filter_map(entry => new_name_of(entry)),
+    to_rename: entries.filter_map(entry => rename_of(entry)),
     to_finish: entries.filter_map(entry => partial_in(entry)),
     to_copy: paths_to(:copy_over, entries),
     to_keep_both,
@@ -452,26 +456,26 @@ spec fn is_gone(entry: Entry, folders: [Text]) -> Bool {
 }
 
 // Gives one of each two versions a new name that's free in both trees, and has no log beside it.
-fn renames(entries: [Entry]) -> List<Rename> {
-  claim every rename in result {
+fn second_versions(entries: [Entry]) -> List<SecondVersion> {
+  claim every version in result {
     any entry in entries {
-      entry.pair.path == rename.path
+      entry.pair.path == version.path
         and action_for(entry) is :keep_both
-        and rename.mark == mark_for(entry.finding)
+        and version.mark == mark_for(entry.finding)
     }
   }
 
   claim every entry in entries {
-    if action_for(entry) is :keep_both { result.any(rename => rename.path == entry.pair.path) }
+    if action_for(entry) is :keep_both { result.any(version => version.path == entry.pair.path) }
   }
 
   claim are_new_names(result, entries)
 
-  var taken = Set.of(entries.map(entry => entry.pair.path)), chosen = List<Rename>()
-  taken.extend(entries.filter_map(entry => new_name_of(entry)?.new_path))
+  var taken = Set.of(entries.map(entry => entry.pair.path)), chosen = List<SecondVersion>()
+  taken.extend(entries.filter_map(entry => rename_of(entry)?.new_path))
   for entry in entries {
     invariant every other in entries { taken.has(other.pair.path) }
-    invariant every rename in chosen { taken.has(rename.new_path) }
+    invariant every version in chosen { taken.has(version.new_path) }
 
     if action_for(entry) is not :keep_both { continue }
 
@@ -480,7 +484,7 @@ fn renames(entries: [Entry]) -> List<Rename> {
     var number = 1
     while is_in_use(marked(path, mark, number), taken) { number += 1 }
     taken.add(marked(path, mark, number))
-    chosen.push(Rename { path, new_path: marked(path, mark, number), mark })
+    chosen.push(SecondVersion { path, new_path: marked(path, mark, number), mark })
   }
 
   chosen

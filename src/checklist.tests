@@ -27,7 +27,9 @@ test "each kind of path gets its step" {
       owners_to_set: [OwnerChange { path: "c/later", from: none, to: (1000, 1000) }],
       to_finish: [Partial { path: "c/half", size: 40 }],
       to_copy: ["c/later/waiting"],
-      to_keep_both: [Rename { path: "c/edited.txt", new_path: "c/edited (from source).txt" }],
+      to_keep_both: [
+        SecondVersion { path: "c/edited.txt", new_path: "c/edited (from source).txt" },
+      ],
       modes_to_set: [
         ModeChange { path: "c/later", from: 0o700, to: 0o555 },
         ModeChange { path: "c", from: 0o700, to: 0o755 },
@@ -50,14 +52,14 @@ test "a second version never takes a name that's in use" {
     in_source("a (from source)"),
     at_destination("a (from source 2)", file(1)),
   ])
-  expect steps.to_keep_both == [Rename { path: "a", new_path: "a (from source 3)" }]
+  expect steps.to_keep_both == [SecondVersion { path: "a", new_path: "a (from source 3)" }]
 }
 
 test "long names that are cut to the same stem still differ" {
   stem = "ŋ".repeat(124)
   steps =
     planned([files("{stem}1.wav", :different, file(1)), files("{stem}2.wav", :different, file(1))])
-  expect steps.to_keep_both.map(rename => rename.new_path)
+  expect steps.to_keep_both.map(version => version.new_path)
     == ["{"ŋ".repeat(118)} (from source).wav", "{"ŋ".repeat(117)} (from source 2).wav"]
 }
 
@@ -77,7 +79,7 @@ test "a short copy that may be someone's work isn't replaced" {
   )
   expect steps.to_finish.is_empty()
   expect steps.to_keep_both
-    == [Rename { path: "b.wav", new_path: "b (short copy).wav", mark: :short_copy }]
+    == [SecondVersion { path: "b.wav", new_path: "b (short copy).wav", mark: :short_copy }]
   expect steps.left_to_people.map(entry => entry.pair.path) == ["b.wav"]
 }
 
@@ -123,13 +125,14 @@ test "a folder that someone made private, and then added to, isn't opened up" {
 }
 
 fn new_paths(all: [Pair]) -> List<Text> {
-  plan(findings.explain(copy all, timeline.infer(all))).to_keep_both.map(rename => rename.new_path)
+  plan(findings.explain(copy all, timeline.infer(all))).to_keep_both
+    .map(version => version.new_path)
 }
 
 test "an earlier copy gets a number if its name is taken at either end" {
   taken = each(in_source("a (earlier copy).txt"), at_destination("a (earlier copy).txt", file()))
   expect planned([files("a.txt", :different, copied(1), edited(file())), taken]).to_keep_both
-    == [Rename { path: "a.txt", new_path: "a (earlier copy 2).txt", mark: :earlier_copy }]
+    == [SecondVersion { path: "a.txt", new_path: "a (earlier copy 2).txt", mark: :earlier_copy }]
 }
 
 test "an edit to a large last copy doesn't pass for the mover's slow write" {

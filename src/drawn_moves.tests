@@ -178,9 +178,9 @@ pub fn Move.follow(edit self, steps: Checklist) {
   for path in steps.folders_to_make { to.make_folders(path) }
   for change in steps.owners_to_set { set_owner(:destination, change.path, change.to) }
   for partial in steps.to_finish { to_copy.push(partial.path) }
-  for rename in steps.to_keep_both {
-    top(rename.mark.side).rename(rename.path, rename.new_path)
-    to_copy.push(if rename.mark.side is :source { rename.new_path } else { rename.path })
+  for version in steps.to_keep_both {
+    top(version.mark.side).rename(version.path, version.new_path)
+    to_copy.push(if version.mark.side is :source { version.new_path } else { version.path })
   }
 
   for path in to_copy {

@@ -21,7 +21,7 @@ pub spec fn Checklist.gives_names_once(self) -> Bool {
   every at, name in places {
     not @to_copy.has(name)
       and not @folders_to_make.has(name)
-      and (every rename in @to_keep_both { rename.new_path != name })
+      and (every version in @to_keep_both { version.new_path != name })
       and every earlier in 0..at { places[earlier] != name }
   }
 }
@@ -83,7 +83,7 @@ fn check_given_once(steps: Checklist) {
 
   places = steps.new_places()
   var written = Set.of(
-    steps.to_copy + steps.folders_to_make + steps.to_keep_both.map(rename => rename.new_path)
+    steps.to_copy + steps.folders_to_make + steps.to_keep_both.map(version => version.new_path)
   )
   spec by_others = written
   for at, name in places {

@@ -73,7 +73,7 @@ fn old_names_in(entries: [Entry], move: Timeline?) -> Map<Text, Text> {
     } else if move is some(times)
         and not ours.is_empty()
         and folders.get(ours) is some(ends)
-        and could_be_copy(folders[theirs], ends, times) {
+        and may_be_renamed_from(folders[theirs], ends, times) {
       old_names[theirs] = ours
     }
   }
@@ -100,7 +100,7 @@ fn is_taken_to_be_renamed(entry: Entry) -> Bool {
 
 // A folder shows no rename by its files' names if they were renamed too, or if someone has made
 // another with its old name.
-fn could_be_copy(folder: Ends, original: Ends, times: Timeline) -> Bool {
+fn may_be_renamed_from(folder: Ends, original: Ends, times: Timeline) -> Bool {
   folder is :destination_only(replica)
     and times.could_have_left(replica)
     and (original is :source_only(_)

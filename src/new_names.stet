@@ -77,7 +77,9 @@ fn Scene.fate_of_old_name(self, cover: Cover, pair: Pair, replica: Node) -> Fate
   if not @renames.names.has(pair.path) {
     is_too_new = cover.times is some(times) and times.is_fresh(replica)
     if is_too_new or pair.twin is not none { return :guessed }
-    if in_source is some(original) and not could_be_copy(replica, original) { return :guessed }
+    if in_source is some(original) and not may_prove_identical(replica, original) {
+      return :guessed
+    }
   }
 
   if cover.is_stale { return :held }
@@ -85,7 +87,7 @@ fn Scene.fate_of_old_name(self, cover: Cover, pair: Pair, replica: Node) -> Fate
 }
 
 // Links and files that match several others have no twins. The next round compares these.
-fn could_be_copy(replica: Node, original: Pair) -> Bool {
+fn may_prove_identical(replica: Node, original: Pair) -> Bool {
   if original.ends is :folders(_, _) { return replica.kind is :folder }
 
   :source_only(node) = original.ends else return false

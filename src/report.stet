@@ -1,6 +1,6 @@
 // Writes the survey out for people.
 import time
-import ./checklist { Aside, Mark, ModeChange, NewName, OwnerChange, Removal, Rename }
+import ./checklist { Aside, Mark, ModeChange, Rename, OwnerChange, Removal, SecondVersion }
 import ./findings { Editors, Entry }
 import ./idle { Idle }
 import ./pairs { Obstacle, Pair, Side }
@@ -223,7 +223,7 @@ fn tasks_of(found: Survey) -> List<(Text, List<Text>)> {
     ),
     (
       "Give these their new names, at the destination.",
-      steps.to_rename.map(step => new_name_text(step)),
+      steps.to_rename.map(step => rename_text(step)),
     ),
     (
       "Copy these again, over their half-written copies.",
@@ -235,16 +235,16 @@ fn tasks_of(found: Survey) -> List<(Text, List<Text>)> {
     ),
     (
       "Keep both versions: rename each of these in the source, and then copy it.",
-      rename_lines(steps.to_keep_both, :from_source),
+      version_lines(steps.to_keep_both, :from_source),
     ),
     (
       "Keep these short copies: rename each at the destination, and then copy its source.",
-      rename_lines(steps.to_keep_both, :short_copy),
+      version_lines(steps.to_keep_both, :short_copy),
     ),
     (
       "Keep these earlier copies, each of which may be incomplete or out of date: "
         + "rename each at the destination, and then copy its source.",
-      rename_lines(steps.to_keep_both, :earlier_copy),
+      version_lines(steps.to_keep_both, :earlier_copy),
     ),
     (
       "Remove these old folders from the destination, once they're empty.",
@@ -275,10 +275,10 @@ fn mode_lines(changes: [ModeChange]) -> List<Text> {
   changes.map(change => "{change.to.to_radix(8, 3)}  {for_people(change.path)}")
 }
 
-fn rename_lines(renames: [Rename], mark: Mark) -> List<Text> {
-  renames
-    .filter(rename => rename.mark == mark)
-    .map(rename => "{for_people(rename.path)}  ->  {for_people(rename.new_path)}")
+fn version_lines(versions: [SecondVersion], mark: Mark) -> List<Text> {
+  versions
+    .filter(version => version.mark == mark)
+    .map(version => "{for_people(version.path)}  ->  {for_people(version.new_path)}")
 }
 
 fn aside_text(aside: Aside) -> Text {
@@ -286,7 +286,7 @@ fn aside_text(aside: Aside) -> Text {
   "{how} {for_people(aside.path)}  ->  {for_people(aside.place)}"
 }
 
-fn new_name_text(step: NewName) -> Text {
+fn rename_text(step: Rename) -> Text {
   if step.is_folder {
     "make {folder_name(step.new_path)}  (with the mode and owner of {folder_name(step.path)})"
   } else {

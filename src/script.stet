@@ -100,14 +100,14 @@ fn Script.add_steps(edit self, steps: Checklist) {
 
   for partial in steps.to_finish { @step("finish", partial.path, "{partial.size}") }
   for path in steps.to_copy { @step("copy", path) }
-  for rename in steps.to_keep_both.sorted_by(rename => Int(rename.mark)) {
-    action = match rename.mark {
+  for version in steps.to_keep_both.sorted_by(version => Int(version.mark)) {
+    action = match version.mark {
       :from_source => "keep_both"
       :short_copy => "keep_short"
       :earlier_copy => "keep_earlier"
     }
 
-    @step(action, rename.path, for_bash(rename.new_path))
+    @step(action, version.path, for_bash(version.new_path))
   }
 
   for path in steps.old_folders { @step("remove_old_folder", path) }

@@ -113,8 +113,8 @@ pub fn examine(
   }
 
   // Rule 8: nor does a file that has changed since then become an earlier copy.
-  claim every rename in result.steps.to_keep_both {
-    if rename.mark is :earlier_copy { is_new_or_untouched(rename.path, result, destination) }
+  claim every version in result.steps.to_keep_both {
+    if version.mark is :earlier_copy { is_new_or_untouched(version.path, result, destination) }
   }
 
   // Nor does one that may have got its path from a rename above it.
@@ -163,7 +163,7 @@ spec fn are_twins_and_sets_in_place(all: [Pair]) -> Bool {
 spec fn spares_the_copies(steps: Checklist) -> Bool {
   every removal in steps.removable {
     (every partial in steps.to_finish { partial.path != removal.replica_path })
-      and (every rename in steps.to_keep_both { rename.path != removal.replica_path })
+      and (every version in steps.to_keep_both { version.path != removal.replica_path })
       and (every rename in steps.to_rename { rename.path != removal.replica_path })
       and not steps.sets_aside(:destination, removal.replica_path)
   }
@@ -188,10 +188,10 @@ spec fn replaces_nothing_in_doubt(found: Survey, source: End, destination: End) 
 }
 
 spec fn spares_what_is_below_a_rename(found: Survey, destination: End) -> Bool {
-  every rename in found.steps.to_keep_both {
-    if rename.mark is :earlier_copy {
+  every version in found.steps.to_keep_both {
+    if version.mark is :earlier_copy {
       found.move is some((times, _))
-        and not destination.is_below_renamed(rename.path, times.stop + 2s)
+        and not destination.is_below_renamed(version.path, times.stop + 2s)
     }
   }
 }
@@ -274,7 +274,7 @@ spec fn forgets_nothing(found: Survey, source: End, destination: End) -> Bool {
       } else {
         steps.to_copy.has(path)
           or steps.to_finish.any(partial => partial.path == path)
-          or steps.to_keep_both.any(rename => rename.path == path)
+          or steps.to_keep_both.any(version => version.path == path)
           or steps.sets_aside(:source, path)
           or steps.to_rename.any(rename => rename.new_path == path)
       }
@@ -290,10 +290,10 @@ spec fn writes_over_nothing(steps: Checklist, source: End, destination: End) -> 
     and (every step in steps.to_set_aside { not destination.lists(step.place) })
     and (every step in steps.to_rename { not destination.lists(step.new_path) })
     and (every path in steps.aside_folders { not destination.lists(path) })
-    and every at, rename in steps.to_keep_both {
-      not source.lists(rename.new_path)
-        and not destination.lists(rename.new_path)
-        and every earlier in 0..at { steps.to_keep_both[earlier].new_path != rename.new_path }
+    and every at, version in steps.to_keep_both {
+      not source.lists(version.new_path)
+        and not destination.lists(version.new_path)
+        and every earlier in 0..at { steps.to_keep_both[earlier].new_path != version.new_path }
     }
 }
 
