@@ -1,6 +1,7 @@
 // Says which paths may no longer lead to what the mover saw there. Renaming a folder changes
 // nothing that it holds, so a path's own times can't show that.
 import ./pairs { End, Pair, Side }
+import ./rename_traces
 import ./timeline { Timeline }
 import ./tree { Node }
 
@@ -66,39 +67,18 @@ pub spec fn is_undoubted(path: Str, node: Node, side: Side, all: [Pair], move: T
 pub fn Doubts.new(side: Side, all: [Pair], move: Timeline?) -> Doubts {
   claim result.cover(side, all, move)
 
-  var doubts = Doubts { move, changed: Set(), renamed: Set() }
-  times = move else return doubts
+  times = move else return Doubts { move, changed: Set(), renamed: Set() }
 
-  changed = folders_where(side, all, node => times.has_changed(node))
-  written = folders_where(side, all, node => times.may_be_since(node.modified))
-  not_written =
-    folders_where(side, all, node => times.has_changed(node) and node.changed != node.modified)
-  doubts.changed = held_by(changed, changed)
-  doubts.renamed = held_by(not_written, written)
-  doubts
-}
-
-fn folders_where(side: Side, all: [Pair], is_wanted: fn(Node) -> Bool) -> Set<Text> {
-  claim every pair in all {
-    if folder_on(side, pair) is some(node) and is_wanted(node) { result.has(pair.path) }
-  }
-
-  var found = Set<Text>()
-  for pair in all {
-    if pair.ends.is_folder() and pair.ends.node_on(side) is some(node) and is_wanted(node) {
-      found.add(pair.path)
-    }
-  }
-
-  found
-}
-
-fn held_by(folders: Set<Text>, parents: Set<Text>) -> Set<Text> {
-  claim every path in folders {
-    if tree.parent(path) is some(above) and parents.has(above) { result.has(path) }
-  }
-
-  Set.of(folders.keys().filter(path => tree.parent(path) is some(above) and parents.has(above)))
+  // This asks less than a trace of a rename does, since any change to the two folders will do.
+  changed = rename_traces.paths_with_parents(
+    side,
+    all,
+    (pair, node) => pair.ends.is_folder() and times.has_changed(node),
+    parent => times.has_changed(parent),
+  )
+  renamed =
+    rename_traces.clearly_renamed(side, all, :doubting(times), pair => pair.ends.is_folder())
+  Doubts { move, changed, renamed }
 }
 
 // Whether this has changed in any way since the stop, or is below a subfolder that has changed

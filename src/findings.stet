@@ -3,6 +3,7 @@ import ./doubts { Doubts }
 import ./modes { Modes }
 import ./owners { Owners }
 import ./pairs { Files, Pair, Side }
+import ./renames { Renames }
 import ./rights { Withheld }
 import ./rulings { Ruling }
 import ./timeline { Timeline }
@@ -150,9 +151,11 @@ pub fn explain(take all: List<Pair>, move: Timeline?) -> List<Entry> {
   claim if move is some(times) { respect_later_work(result, times) }
 
   (ours, theirs) = (Doubts(:source, all, move), Doubts(:destination, all, move))
+  renames = Renames(all, move)
   var holders = Map<Text, Holder>(), entries = List<Entry>()
   for pair in take all {
     finding: Finding = match pair.ends {
+      _ if renames.finding_for(pair) is some(renamed) => renamed
       :files(files) => judge_files(pair.path, files, move, ours, theirs)
       :folders(source, replica) => {
         holders[pair.path] = Holder { path: pair.path, source, replica }

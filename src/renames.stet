@@ -1,65 +1,77 @@
 // Says on which side a file with a twin was renamed. Without this, a renamed folder would seem to
 // be half removed by the mover, and would be copied a second time.
-import ./findings { Entry }
-import ./pairs { Side }
+import ./findings { Finding }
+import ./pairs { Pair, Side }
+import ./rename_traces
 import ./timeline { Timeline }
 import ./tree
 
-pub fn explain(edit entries: [Entry], times: Timeline) {
-  claim findings.are_relabeled(entries, old entries)
+// `files` has both names of each renamed file, with the side for the source's name alone.
+pub type Renames { files: Map<Text, Side?>, folders_above: Set<Text> }
 
-  traces = traces_in(entries, times)
-  var involved = Set<Text>()
-  for edit entry in entries {
-    (:source_only(_), some(twin)) = (entry.pair.ends, entry.pair.twin) else continue
+pub fn Renames.new(all: [Pair], move: Timeline?) -> Renames {
+  var renames = Renames { files: Map(), folders_above: Set() }
+  times = move else return renames
+
+  touches = touches_in(all, times)
+  for pair in all {
+    (:source_only(_), some(twin)) = (pair.ends, pair.twin) else continue
     if twin.likeness is not :identical { continue }
 
-    side: Side = match (traces.get(entry.pair.path), traces.get(twin.path)) {
+    side: Side = match (touches.get(pair.path), touches.get(twin.path)) {
       (some(:renamed), none) => :source
       (none, some(:renamed)) => :destination
       else => continue  // The source may have had two such files, of which one was moved.
     }
 
-    entry.finding = :renamed(side)
-    tree.add_with_parents(edit involved, entry.pair.path)
-    tree.add_with_parents(edit involved, twin.path)
+    renames.add(pair.path, side)
+    renames.add(twin.path, none)
   }
 
-  for edit entry in entries {
-    if entry.pair.ends is :source_only(_) | :destination_only(_)
-        and entry.finding is not :renamed(_)
-        and involved.has(entry.pair.path) {
-      entry.finding = :part_of_rename
-    }
+  renames
+}
+
+fn Renames.add(edit self, path: Str, side: Side?) {
+  @files[path] = side
+  tree.add_with_parents(edit @folders_above, tree.parent(path) else panic("the top is a folder"))
+}
+
+// Returns none if no rename explains why this path is at one end only.
+pub fn Renames.finding_for(self, pair: Pair) -> Finding? {
+  claim if result is some(finding) { finding is :renamed(_) | :part_of_rename }
+
+  if pair.ends is not :source_only(_) | :destination_only(_) { return none }
+  match @files.get(pair.path) {
+    some(some(side)) => Finding.renamed(side)
+    some(none) => Finding.part_of_rename
+    none => if @folders_above.has(pair.path) { Finding.part_of_rename } else { none }
   }
 }
 
-type Trace = set | renamed
+// What was done to an old path that's at one end only, or to a folder above it. It was `set` if it
+// was given a mode or an owner, and shows no trace of a rename.
+type Touch = set | renamed
 
-// A rename changes the file or folder that it's given, and nothing below that. So does setting a
-// mode or an owner, but only a rename also writes to the folder above.
-fn traces_in(entries: [Entry], times: Timeline) -> Map<Text, Trace> {
-  var traces = Map<Text, Trace>(), written = Set<(Side, Text)>()
-  for entry in entries {
-    (path, ends) = (entry.pair.path, entry.pair.ends)
-    for side in Side.all {
-      if ends.is_folder() and ends.node_on(side) is some(node) and times.is_since(node.modified) {
-        written.add((side, path))
+fn touches_in(all: [Pair], times: Timeline) -> Map<Text, Touch> {
+  var touches = Map<Text, Touch>()
+  for side in Side.all {
+    renamed = rename_traces.clearly_renamed(side, all, :guessing(times), pair => is_lone(pair))
+    for pair in all {
+      if not is_lone(pair) { continue }
+
+      node = pair.ends.node_on(side) else continue
+      if times.is_fresh(node) { continue }
+
+      above = touches.get(tree.parent(pair.path) else panic("the top is at both ends"))
+      if above == :renamed or renamed.has(pair.path) {
+        touches[pair.path] = :renamed
+      } else if above is not none or times.was_set_since(node) {
+        touches[pair.path] = :set
       }
     }
-
-    :source_only(node) | :destination_only(node) = ends else continue
-    parent = tree.parent(path) else panic("the top is at both ends")
-    if times.is_fresh(node) { continue }
-
-    side: Side = if ends is :source_only(_) { :source } else { :destination }
-    if traces.get(parent) == :renamed
-        or (times.was_set_since(node) and written.has((side, parent))) {
-      traces[path] = :renamed
-    } else if traces.has(parent) or times.was_set_since(node) {
-      traces[path] = :set
-    }
   }
 
-  traces
+  touches
 }
+
+fn is_lone(pair: Pair) -> Bool { pair.ends is :source_only(_) | :destination_only(_) }

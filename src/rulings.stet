@@ -58,7 +58,8 @@ spec fn follows(answers: Answers, ruling: Ruling, pair: Pair) -> Bool {
     }
 }
 
-pub fn apply(edit entries: [Entry], answers: Answers, move: Timeline?) {
+pub fn apply(edit entries: [Entry], answers: Answers, changes: Changes, move: Timeline?) {
+  proved require changes.saved == answers.saved
   proved require every entry in entries { not entry.ruling.is_answered() }
   claim entries.size == (old entries).size
   claim every at, entry in entries {
@@ -69,7 +70,7 @@ pub fn apply(edit entries: [Entry], answers: Answers, move: Timeline?) {
 
   if answers.given.is_empty() { return }
 
-  (changes, places) = (Changes(entries, answers.saved), Places.among(entries))
+  places = Places.among(entries)
   fates.decide(edit entries, answers, changes, places, move)
   for edit entry in entries {
     (path, ends) = (entry.pair.path, entry.pair.ends)

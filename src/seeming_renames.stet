@@ -3,6 +3,7 @@
 import ./aside { Places }
 import ./findings { Entry }
 import ./pairs { Side }
+import ./rename_traces { Trace }
 import ./timeline { Runs, Timeline }
 import ./tree
 
@@ -117,17 +118,15 @@ fn likelier_side(
   known: Map<Text, read Entry>,
   times: Timeline,
 ) -> Side? {
-  in_source = signs_of_rename(ours, :source, known, times)
-  at_destination = signs_of_rename(theirs, :destination, known, times)
+  in_source = trace_on(ours, :source, known, times).strength
+  at_destination = trace_on(theirs, :destination, known, times).strength
   if in_source == at_destination { return none }
   if in_source > at_destination { Side.source } else { Side.destination }
 }
 
-// A rename changes what it's given and writes to the folder above. A later write blurs the first.
-fn signs_of_rename(entry: Entry, side: Side, known: Map<Text, read Entry>, times: Timeline) -> Int {
+fn trace_on(entry: Entry, side: Side, known: Map<Text, read Entry>, times: Timeline) -> Trace {
   parent = tree.parent(entry.pair.path) else panic("the top is at both ends")
   (some(node), some(above)) = (entry.pair.ends.node_on(side), known[parent].pair.ends.node_on(side))
     else panic("a path's folder is on its side too")
-  if not times.is_since(node.changed) or not times.is_since(above.modified) { return 0 }
-  if times.was_set_since(node) { 2 } else { 1 }
+  rename_traces.trace_on(node, above, :guessing(times))
 }

@@ -1,5 +1,6 @@
 // Surveys the two ends. This is where the rules in NOTES.md are claimed of the trees and the bytes.
 import ./answers { Answers }
+import ./changes { Changes }
 import ./checklist { Checklist, ModeChange }
 import ./databases
 import ./doubts { Doubts }
@@ -8,7 +9,6 @@ import ./idle { Idle }
 import ./lost_modes
 import ./owners
 import ./pairs { End, Pair }
-import ./renames
 import ./rights
 import ./rulings
 import ./story { Story }
@@ -346,9 +346,9 @@ pub fn conclude(take tops: Tops, take all: List<Pair>, answers: Answers = Answer
   is_complete = pairs.is_complete(all)
   inferred = timeline.infer(all)
   source_doubts = Doubts(:source, all, inferred)
+  changes = Changes(all, answers)
   var entries = findings.explain(all, inferred), move: (Timeline, Story)? = none
-  if inferred is some(times) { renames.explain(edit entries, times) }
-  rulings.apply(edit entries, answers, inferred)
+  rulings.apply(edit entries, answers, changes, inferred)
   if inferred is some(times) {
     told = story.infer(entries, times)
     told.revise(edit entries)
