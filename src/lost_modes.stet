@@ -3,6 +3,7 @@
 import ./aside { Places }
 import ./findings { Entry }
 import ./pairs { Ends }
+import ./rename_traces
 import ./rights { Withheld }
 import ./seeming_renames
 import ./timeline { Runs, Timeline }
@@ -56,25 +57,22 @@ fn old_names_in(entries: [Entry], move: Timeline?) -> Map<Text, Text> {
 
   if old_names.is_empty() { return old_names }
 
-  renames = seeming_renames.find(entries, Runs(entries, move), places)
-  var folders = Map<Text, read Ends>()
+  var folders = Folders()
   for entry in entries {
     if entry.pair.ends.is_folder() { folders[entry.pair.path] = entry.pair.ends }
   }
 
+  // Going backward reaches each folder after what it holds, so this climbs from every file.
+  renames = seeming_renames.find(entries, Runs(entries, move), places)
   for entry in reverse entries {
     old_name = old_names.get(entry.pair.path) else continue
-    (some(ours), some(theirs)) =
-      (tree.parent(old_name), tree.parent(entry.pair.path)) else panic("the top isn't renamed")
-    if folders[theirs] is not :destination_only(_) or old_names.has(theirs) { continue }
+    folder = tree.parent(entry.pair.path) else panic("the top isn't renamed")
+    if folders[folder] is not :destination_only(_) or old_names.has(folder) { continue }
 
-    if renames.apply_to(theirs) is some(renamed) and renamed.side is :destination {
-      old_names[theirs] = renamed.other
-    } else if move is some(times)
-        and not ours.is_empty()
-        and folders.get(ours) is some(ends)
-        and may_be_renamed_from(folders[theirs], ends, times) {
-      old_names[theirs] = ours
+    if renames.apply_to(folder) is some(renamed) and renamed.side is :destination {
+      old_names[folder] = renamed.other
+    } else if folder_shown_by_times(old_name, entry.pair.path, folders, move) is some(ours) {
+      old_names[folder] = ours
     }
   }
 
@@ -90,6 +88,8 @@ fn old_names_in(entries: [Entry], move: Timeline?) -> Map<Text, Text> {
   old_names
 }
 
+type Folders = Map<Text, read Ends>
+
 fn is_taken_to_be_renamed(entry: Entry) -> Bool {
   match entry.ruling.fate {
     :guessed => entry.finding is :renamed(:destination)
@@ -98,11 +98,15 @@ fn is_taken_to_be_renamed(entry: Entry) -> Bool {
   }
 }
 
-// A folder shows no rename by its files' names if they were renamed too, or if someone has made
-// another with its old name.
-fn may_be_renamed_from(folder: Ends, original: Ends, times: Timeline) -> Bool {
-  folder is :destination_only(replica)
-    and times.could_have_left(replica)
-    and (original is :source_only(_)
-      or (original is :folders(_, namesake) and times.is_fresh(namesake)))
+// The names show no rename of a folder if its files were renamed too, or if someone has made
+// another with its old name. Its mode would still be lost, so this gives the source's folder for
+// one that the mover could have made, and that holds a renamed path.
+fn folder_shown_by_times(old_name: Str, path: Str, folders: Folders, move: Timeline?) -> Text? {
+  times = try move
+  (ours, theirs) = try rename_traces.folders_holding(old_name, path)
+  :destination_only(replica) = folders[theirs] else return none
+  original = try folders.get(ours)
+  has_no_copy =
+    original is :source_only(_) or (original is :folders(_, namesake) and times.is_fresh(namesake))
+  if has_no_copy and times.could_have_left(replica) { ours } else { none }
 }

@@ -102,3 +102,15 @@ fn Purpose.own_trace_on(self, node: Node) -> Trace {
 
   if was_no_write { :clear } else { :blurred }
 }
+
+// One step of the climb from two twins to a renamed folder. It gives the folders that hold a path
+// in the source and one at the destination, or none if either is the top, which is never renamed.
+pub fn folders_holding(ours: Str, theirs: Str) -> (Str, Str)? {
+  (our_folder, their_folder) = (try tree.parent(ours), try tree.parent(theirs))
+  if our_folder.is_empty() or their_folder.is_empty() { none } else { (our_folder, their_folder) }
+}
+
+// The same, but only if the two have one name, as what a renamed folder holds does.
+pub fn folders_shown_by_name(ours: Str, theirs: Str) -> (Str, Str)? {
+  if tree.name(ours) == tree.name(theirs) { folders_holding(ours, theirs) } else { none }
+}

@@ -25,3 +25,9 @@ test "they differ too in which changes they take for writes" {
   expect traces(set(edited(folder()), next_day + 1)) == [:blurred, :clear, :clear]
   expect traces(set(edited(folder(), 1000 * next_day))) == [:clear, :clear, :blurred]
 }
+
+test "the climb from two twins stops below the top, and by name where their names differ" {
+  expect folders_shown_by_name("a/b/1", "c/1") == ("a/b", "c")
+  expect folders_shown_by_name("a/1", "1") is none and folders_shown_by_name("a/1", "b/2") is none
+  expect folders_holding("a/1", "b/2") == ("a", "b") and folders_holding("1", "b/2") is none
+}

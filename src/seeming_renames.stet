@@ -93,7 +93,8 @@ fn half_renamed_folders(entries: [Entry], known: Map<Text, read Entry>, runs: Ru
   folders
 }
 
-// Climbs from two twins for as long as their names agree and their folders could be one another's.
+// Climbs from two twins to the names that people are asked about. An answer does away with one of
+// those, so the climb stops below a folder that's at both ends, unless it's half renamed.
 fn outermost_names(
   path: Str,
   twin_path: Str,
@@ -101,9 +102,7 @@ fn outermost_names(
   half_renamed: Set<Text>,
 ) -> (Text, Text) {
   var ours = path, theirs = twin_path
-  while tree.name(ours) == tree.name(theirs)
-      and tree.parent(ours) is some(our_folder)
-      and tree.parent(theirs) is some(their_folder)
+  while rename_traces.folders_shown_by_name(ours, theirs) is some((our_folder, their_folder))
       and (known[our_folder].pair.ends is :source_only(_) or half_renamed.has(our_folder))
       and known[their_folder].pair.ends is :destination_only(_) {
     (ours, theirs) = (our_folder, their_folder)

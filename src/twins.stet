@@ -5,6 +5,7 @@ import ./answers { Answers }
 import ./aside { Places }
 import ./compare { Likeness }
 import ./pairs { End, Pair, Side, Twin }
+import ./rename_traces
 import ./timeline
 import ./tree
 
@@ -207,13 +208,14 @@ fn final_path(draft: Str) -> Text? {
 }
 
 // Maps each destination folder to the source's other name for it, going by the twins below them.
+// Names are enough here, since the bytes decide what comes of it.
 fn renamed_folders(all: [Pair]) -> Map<Text, Text> {
   var folders = Map<Text, Text>()
   for pair in all {
     (:source_only(_), some(twin)) = (pair.ends, pair.twin) else continue
     var ours = pair.path[..], theirs = twin.path[..]
-    while ours.has('/') and theirs.has('/') and tree.name(ours) == tree.name(theirs) {
-      (ours, theirs) = (ours.cut_last('/').0, theirs.cut_last('/').0)
+    while rename_traces.folders_shown_by_name(ours, theirs) is some(above) {
+      (ours, theirs) = above
       folders[theirs] = ours
     }
   }
