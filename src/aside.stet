@@ -1,7 +1,6 @@
 // Says where things go when they're set aside. It goes by the listings alone, so that the next
 // round looks in the same places.
 import ./databases
-import ./findings { Entry }
 import ./pairs { Ends, Pair }
 import ./tree { Node }
 
@@ -13,18 +12,12 @@ pub type Places { taken: Map<Text, Ends> = Map(), top: Text = top_name }
 pub fn Places.new(all: [Pair]) -> Places {
   var places = Places {}
   for pair in all {
-    if is_near(pair) { places.taken[pair.path] = pair.ends }
+    if pair.path.starts_with(top_name) { places.taken[pair.path] = pair.ends }
   }
 
   places.top = places.usable_folder(top_name)
   places
 }
-
-pub fn Places.among(entries: [Entry]) -> Places {
-  Places(entries.filter_map(entry => if is_near(entry.pair) { entry.pair } else { none }))
-}
-
-fn is_near(pair: Pair) -> Bool { pair.path.starts_with(top_name) }
 
 // Whether this path is among what has been set aside.
 pub fn Places.holds(self, path: Str) -> Bool {

@@ -120,7 +120,7 @@ pub spec fn is_bare_folder(path: Str, entries: [Entry]) -> Bool {
   }
 }
 
-pub fn plan(entries: [Entry]) -> Checklist {
+pub fn plan(entries: [Entry], places: Places) -> Checklist {
   claim every removal in result.removable {
     any entry in entries {
       entry.pair.path == removal.path
@@ -284,7 +284,6 @@ pub fn plan(entries: [Entry]) -> Checklist {
   old_folders = vacated_folders(entries)
   folders = FolderChanges(folders_to_make, old_folders)
   to_keep_both = second_versions(entries)
-  places = Places.among(entries)
   aside_folders = missing_aside_folders(entries, places)
   given =
     Map.of(aside_folders + to_keep_both.map(version => version.new_path), name => (name, name))

@@ -1,3 +1,4 @@
+import ./doubts { Doubts }
 import ./made_up {
   arrived, at_destination, copied, cut_off, edited, file, files, folder, folders, in_source,
   next_day, set,
@@ -5,10 +6,13 @@ import ./made_up {
 import ./timeline
 import ./tree { Node }
 
-fn planned(below: [Pair]) -> Checklist {
-  all = [folders("", folder(0))] + copy below
-  plan(findings.explain(all, timeline.infer(all)))
+// Plans from the first findings alone, which no story has revised.
+fn plan_for(all: [Pair]) -> Checklist {
+  move = timeline.infer(all)
+  plan(findings.explain(copy all, move, Doubts(all, move)), Places(all))
 }
+
+fn planned(below: [Pair]) -> Checklist { plan_for([folders("", folder(0))] + copy below) }
 
 test "each kind of path gets its step" {
   expect planned([
@@ -125,8 +129,7 @@ test "a folder that someone made private, and then added to, isn't opened up" {
 }
 
 fn new_paths(all: [Pair]) -> List<Text> {
-  plan(findings.explain(copy all, timeline.infer(all))).to_keep_both
-    .map(version => version.new_path)
+  plan_for(all).to_keep_both.map(version => version.new_path)
 }
 
 test "an earlier copy gets a number if its name is taken at either end" {

@@ -5,11 +5,12 @@ import ./rename_traces
 import ./timeline { Timeline }
 import ./tree { Node }
 
-// These are for one end.
-pub type Doubts {
-  move: Timeline?,
-  changed: Set<Text>,  // the subfolders that have changed since the stop, along with their parents
-  renamed: Set<Text>,  // those whose last change was no write, and whose parents were written to
+pub type Doubts { move: Timeline?, source: Suspects, destination: Suspects }
+
+// The subfolders at one end that put all that they hold in doubt.
+data Suspects {
+  changed: Set<Text> = Set(),  // They've changed since the stop, along with their parents.
+  renamed: Set<Text> = Set(),  // They have a clear trace of a rename.
 }
 
 spec fn folder_on(side: Side, pair: Pair) -> Node? {
@@ -46,16 +47,20 @@ pub spec fn is_below_renamed(path: Str, side: Side, all: [Pair], since: Moment) 
 }
 
 // Whether these miss nothing that the pairs show.
-pub spec fn Doubts.cover(self, side: Side, all: [Pair], move: Timeline?) -> Bool {
+pub spec fn Doubts.cover(self, all: [Pair], move: Timeline?) -> Bool {
   @move == move
     and if move is some(times) {
-      every path: Text {
-        (not is_below_changed(path, side, all, times.stop + 2s)
-            or any folder in @changed { tree.is_below(path, folder) })
-          and (not is_below_renamed(path, side, all, times.stop + 2s)
-            or any folder in @renamed { tree.is_below(path, folder) })
-      }
+      @source.cover(:source, all, times) and @destination.cover(:destination, all, times)
     }
+}
+
+spec fn Suspects.cover(self, side: Side, all: [Pair], times: Timeline) -> Bool {
+  every path: Text {
+    (not is_below_changed(path, side, all, times.stop + 2s)
+        or any folder in @changed { tree.is_below(path, folder) })
+      and (not is_below_renamed(path, side, all, times.stop + 2s)
+        or any folder in @renamed { tree.is_below(path, folder) })
+  }
 }
 
 pub spec fn is_undoubted(path: Str, node: Node, side: Side, all: [Pair], move: Timeline?) -> Bool {
@@ -64,10 +69,19 @@ pub spec fn is_undoubted(path: Str, node: Node, side: Side, all: [Pair], move: T
     and not is_below_changed(path, side, all, times.stop + 2s)
 }
 
-pub fn Doubts.new(side: Side, all: [Pair], move: Timeline?) -> Doubts {
-  claim result.cover(side, all, move)
+pub fn Doubts.new(all: [Pair], move: Timeline?) -> Doubts {
+  claim result.cover(all, move)
 
-  times = move else return Doubts { move, changed: Set(), renamed: Set() }
+  times = move else return Doubts { move, source: Suspects {}, destination: Suspects {} }
+  Doubts {
+    move,
+    source: suspects_on(:source, all, times),
+    destination: suspects_on(:destination, all, times),
+  }
+}
+
+fn suspects_on(side: Side, all: [Pair], times: Timeline) -> Suspects {
+  claim result.cover(side, all, times)
 
   // This asks less than a trace of a rename does, since any change to the two folders will do.
   changed = rename_traces.paths_with_parents(
@@ -78,24 +92,30 @@ pub fn Doubts.new(side: Side, all: [Pair], move: Timeline?) -> Doubts {
   )
   renamed =
     rename_traces.clearly_renamed(side, all, :doubting(times), pair => pair.ends.is_folder())
-  Doubts { move, changed, renamed }
+  Suspects { changed, renamed }
 }
 
-// Whether this has changed in any way since the stop, or is below a subfolder that has changed
-// along with its parent, as a renamed one has.
-pub fn Doubts.has(self, path: Str, node: Node) -> Bool {
+fn Doubts.on(self, side: Side) -> read Suspects {
+  if side is :source { @source } else { @destination }
+}
+
+// Whether this is in doubt, as README.md defines that. It has changed in any way since the stop, or
+// is below a subfolder that has changed along with its parent, as a renamed one has.
+pub fn Doubts.has(self, side: Side, path: Str, node: Node) -> Bool {
   times = @move else return true
-  times.has_changed(node) or tree.is_below_any(path, @changed)
+  times.has_changed(node) or tree.is_below_any(path, @on(side).changed)
 }
 
 // Whether this folder seems to have been given its path since the stop.
-pub fn Doubts.seems_replaced(self, path: Str, folder: Node) -> Bool {
+pub fn Doubts.seems_replaced(self, side: Side, path: Str, folder: Node) -> Bool {
   times = @move else return true
-  times.is_fresh(folder) or @renamed.has(path) or @is_below_renamed(path)
+  times.is_fresh(folder) or @on(side).renamed.has(path) or @has_rename_above(side, path)
 }
 
 // Whether a folder above this path seems to have been renamed since the stop.
-pub fn Doubts.is_below_renamed(self, path: Str) -> Bool { tree.is_below_any(path, @renamed) }
+pub fn Doubts.has_rename_above(self, side: Side, path: Str) -> Bool {
+  tree.is_below_any(path, @on(side).renamed)
+}
 
 // Every folder above a pair is a pair too, so the pairs show all the doubt that the listings do.
 pub proof fn agree_with_listings(all: [Pair], source: End, destination: End, since: Moment) {

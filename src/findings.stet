@@ -139,7 +139,8 @@ pub spec fn heed_doubts(entries: [Entry], all: [Pair], move: Timeline?) -> Bool 
   }
 }
 
-pub fn explain(take all: List<Pair>, move: Timeline?) -> List<Entry> {
+pub fn explain(take all: List<Pair>, move: Timeline?, doubts: Doubts) -> List<Entry> {
+  proved require doubts.cover(all, move)
   claim result.size == (old all).size
   claim every at, entry in result { entry.pair == (old all)[at] }
   claim every entry in result { not entry.ruling.is_answered() }
@@ -150,13 +151,12 @@ pub fn explain(take all: List<Pair>, move: Timeline?) -> List<Entry> {
   claim heed_doubts(result, old all, move)
   claim if move is some(times) { respect_later_work(result, times) }
 
-  (ours, theirs) = (Doubts(:source, all, move), Doubts(:destination, all, move))
   renames = Renames(all, move)
   var holders = Map<Text, Holder>(), entries = List<Entry>()
   for pair in take all {
     finding: Finding = match pair.ends {
       _ if renames.finding_for(pair) is some(renamed) => renamed
-      :files(files) => judge_files(pair.path, files, move, ours, theirs)
+      :files(files) => judge_files(pair.path, files, move, doubts)
       :folders(source, replica) => {
         holders[pair.path] = Holder { path: pair.path, source, replica }
         :folder(modes.judge(pair.path, source, replica, move))
@@ -200,7 +200,7 @@ fn holder_of(path: Str, holders: Map<Text, Holder>) -> Holder {
   }
 }
 
-fn judge_files(path: Str, files: Files, move: Timeline?, ours: Doubts, theirs: Doubts) -> Finding {
+fn judge_files(path: Str, files: Files, move: Timeline?, doubts: Doubts) -> Finding {
   claim (result is :arrived(_)) == (files.likeness is :identical)
   claim if result is :partial(_) { files.likeness is :beginning }
   claim if files.likeness is :different { result is :differs(_) | :earlier_copy(_) }
@@ -225,7 +225,8 @@ fn judge_files(path: Str, files: Files, move: Timeline?, ours: Doubts, theirs: D
 
   times = move else return :differs(:unknown)
   if files.likeness is :beginning and was_cut_off(files, times) {
-    is_in_doubt = ours.has(path, files.source) or theirs.has(path, files.replica)
+    is_in_doubt =
+      doubts.has(:source, path, files.source) or doubts.has(:destination, path, files.replica)
     return :partial(times.is_movers_alone(files.replica) and not is_in_doubt)
   }
 
@@ -236,7 +237,8 @@ fn judge_files(path: Str, files: Files, move: Timeline?, ours: Doubts, theirs: D
     (false, false) => :unknown
   }
 
-  if times.is_untouched_copy(path, files.replica) and not theirs.is_below_renamed(path) {
+  if times.is_untouched_copy(path, files.replica)
+      and not doubts.has_rename_above(:destination, path) {
     :earlier_copy(editors)
   } else {
     :differs(editors)

@@ -7,7 +7,8 @@ const move = Timeline { start: at(0), stop: at(10), last: "last", made_the_top: 
 
 // The finding for the last of these pairs, which are below a top that nobody has touched.
 fn found(below: [Pair]) -> Finding {
-  entries = explain([folders("", folder(0))] + copy below, move)
+  all = [folders("", folder(0))] + copy below
+  entries = explain(all, move, Doubts(all, move))
   entries[entries.size - 1].finding
 }
 

@@ -23,17 +23,17 @@ data Outcome {
   by_path: Map<Text, read Entry>,
   used_lines: Set<Int>,
   folders: FolderChanges,
-  places: Places,
+  places: read Places,
 }
 
-pub fn find(answers: Answers, entries: [Entry], steps: Checklist) -> List<Idle> {
+pub fn find(answers: Answers, entries: [Entry], steps: Checklist, places: Places) -> List<Idle> {
   if answers.given.is_empty() { return [] }
 
   var outcome = Outcome {
     by_path: Map(),
     used_lines: Set.of(entries.filter_map(entry => entry.ruling.line)),
     folders: FolderChanges(steps.folders_to_make, steps.old_folders),
-    places: Places.among(entries),
+    places,
   }
 
   for entry in entries { outcome.by_path[entry.pair.path] = entry }

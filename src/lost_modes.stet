@@ -9,18 +9,18 @@ import ./seeming_renames
 import ./timeline { Runs, Timeline }
 import ./tree { Node }
 
-pub fn find(edit entries: [Entry], move: Timeline?) {
+pub fn find(edit entries: [Entry], places: Places, move: Timeline?) {
   claim findings.are_only_withheld(entries, old entries)
 
-  differing = differing_modes(entries, move)
+  differing = differing_modes(entries, places, move)
   for edit entry in entries {
     if differing.get(entry.pair.path) is some(withheld) { entry.withheld = withheld }
   }
 }
 
-fn differing_modes(entries: [Entry], move: Timeline?) -> Map<Text, Withheld> {
+fn differing_modes(entries: [Entry], places: Places, move: Timeline?) -> Map<Text, Withheld> {
   var differing = Map<Text, Withheld>()
-  old_names = old_names_in(entries, move)
+  old_names = old_names_in(entries, places, move)
   if old_names.is_empty() { return differing }
 
   var sources = Map<Text, read Node>()
@@ -44,8 +44,7 @@ fn differing_modes(entries: [Entry], move: Timeline?) -> Map<Text, Withheld> {
 
 // Gives the source's path for each file that's taken to be renamed at the destination, for the
 // renamed folders above those, and for the folders in them.
-fn old_names_in(entries: [Entry], move: Timeline?) -> Map<Text, Text> {
-  places = Places.among(entries)
+fn old_names_in(entries: [Entry], places: Places, move: Timeline?) -> Map<Text, Text> {
   var old_names = Map<Text, Text>()
   for entry in entries {
     if is_taken_to_be_renamed(entry)

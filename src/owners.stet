@@ -21,7 +21,6 @@ pub spec fn are_untouched(entries: [Entry], move: (Timeline, Story)?) -> Bool {
   }
 }
 
-// `doubts` are the source's.
 pub fn explain(edit entries: [Entry], move: (Timeline, Story)?, doubts: Doubts) {
   claim entries.size == (old entries).size
   claim every at, entry in entries {
@@ -55,8 +54,8 @@ fn judge(entry: Entry, being_filled: Set<Text>, move: Timeline?, doubts: Doubts)
 fn may_open(path: Str, source: Node, replica: Node, doubts: Doubts) -> Bool {
   does_group_matter = ((replica.mode >> 3) & 0o7) != (replica.mode & 0o7)
   moves_rights = does_group_matter and source.owner.1 != replica.owner.1
-  (source.owner.0 != replica.owner.0 and doubts.seems_replaced(path, source))
-    or (moves_rights and (doubts.has(path, source) or source.has_acl or replica.has_acl))
+  (source.owner.0 != replica.owner.0 and doubts.seems_replaced(:source, path, source))
+    or (moves_rights and (doubts.has(:source, path, source) or source.has_acl or replica.has_acl))
 }
 
 // The last path that the mover began, all that it certainly had yet to copy, and the folders above.

@@ -1,6 +1,5 @@
 // Writes what the survey can only guess at, as a file for people to fill in.
 import ./answers { Answers, Kind }
-import ./aside { Places }
 import ./findings { Entry }
 import ./old_names
 import ./pairs { Side }
@@ -35,12 +34,11 @@ pub fn write(found: Survey, given: Answers = Answers {}) -> Text {
 
 fn questions_in(found: Survey) -> List<Question> {
   deletions = seeming_deletions(found)
-  places = Places.among(found.entries)
-  renames = seeming_renames.find(found.entries, Runs(found.entries, found.move?.0), places)
+  renames = seeming_renames.find(found.entries, Runs(found.entries, found.move?.0), found.places)
   var all = List<Question>(), in_asked_folder = Set<Text>()
   for entry in found.entries {
     path = entry.pair.path
-    if places.holds(path) or entry.pair.is_left_alone() { continue }
+    if found.places.holds(path) or entry.pair.is_left_alone() { continue }
 
     if tree.parent(path) is some(parent) and in_asked_folder.has(parent) {
       in_asked_folder.add(path)

@@ -46,18 +46,18 @@ pub spec fn are_safe(entries: [Entry], all: [Pair], move: Timeline?) -> Bool {
   }
 }
 
-pub fn withhold(edit entries: [Entry], source_doubts: Doubts) {
+pub fn withhold(edit entries: [Entry], doubts: Doubts) {
   claim findings.are_only_withheld(entries, old entries)
   claim every all: List<Pair>, move: Timeline? {
-    if source_doubts.cover(:source, all, move) { are_safe(entries, all, move) }
+    if doubts.cover(all, move) { are_safe(entries, all, move) }
   }
 
   for edit entry in entries {
-    if risk_in(entry, source_doubts) is some(withheld) { entry.withheld = withheld }
+    if risk_in(entry, doubts) is some(withheld) { entry.withheld = withheld }
   }
 }
 
-fn risk_in(entry: Entry, source_doubts: Doubts) -> Withheld? {
+fn risk_in(entry: Entry, doubts: Doubts) -> Withheld? {
   :arrived(modes) | :folder(modes) = entry.finding else return none
   if not modes.follows_source() { return none }
 
@@ -65,7 +65,7 @@ fn risk_in(entry: Entry, source_doubts: Doubts) -> Withheld? {
   replica = try entry.pair.ends.node_on(:destination)
   if not opens(replica.mode, source.mode) { return none }
 
-  reason: Reason = if source.kind is :folder and source_doubts.has(entry.pair.path, source) {
+  reason: Reason = if source.kind is :folder and doubts.has(:source, entry.pair.path, source) {
     :source_in_doubt
   } else if source.has_acl or replica.has_acl {
     :acl

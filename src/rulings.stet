@@ -58,7 +58,13 @@ spec fn follows(answers: Answers, ruling: Ruling, pair: Pair) -> Bool {
     }
 }
 
-pub fn apply(edit entries: [Entry], answers: Answers, changes: Changes, move: Timeline?) {
+pub fn apply(
+  edit entries: [Entry],
+  answers: Answers,
+  changes: Changes,
+  places: Places,
+  move: Timeline?,
+) {
   proved require changes.saved == answers.saved
   proved require every entry in entries { not entry.ruling.is_answered() }
   claim entries.size == (old entries).size
@@ -70,7 +76,6 @@ pub fn apply(edit entries: [Entry], answers: Answers, changes: Changes, move: Ti
 
   if answers.given.is_empty() { return }
 
-  places = Places.among(entries)
   fates.decide(edit entries, answers, changes, places, move)
   for edit entry in entries {
     (path, ends) = (entry.pair.path, entry.pair.ends)

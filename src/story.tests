@@ -1,4 +1,5 @@
 // Plays each kind of mover, stops it at every point, and expects the survey to say what it did.
+import ./doubts { Doubts }
 import ./findings
 import ./made_up {
   arrived, at_destination, copied, cut_off, edited, file, files, folder, folders, in_source,
@@ -37,7 +38,7 @@ fn with_later_work(take all: List<Pair>) -> List<Pair> {
 
 fn told(all: [Pair]) -> (Story, List<Entry>) {
   times = timeline.infer(all) else panic("the mover had begun")
-  var entries = findings.explain(copy all, times)
+  var entries = findings.explain(copy all, times, Doubts(all, times))
   story = infer(entries, times)
   story.revise(edit entries)
   (story, entries)

@@ -1,5 +1,6 @@
 // Surveys the two ends. This is where the rules in NOTES.md are claimed of the trees and the bytes.
 import ./answers { Answers }
+import ./aside { Places }
 import ./changes { Changes }
 import ./checklist { Checklist, ModeChange }
 import ./databases
@@ -24,6 +25,7 @@ pub data Survey {
   is_complete: Bool,
   move: (Timeline, Story)?,
   entries: List<Entry>,
+  places: Places,
   steps: Checklist,
   idle_answers: List<Idle>,
 }
@@ -331,7 +333,7 @@ pub fn conclude(take tops: Tops, take all: List<Pair>, answers: Answers = Answer
   // The guesses change none of the facts that the steps are planned from.
   claim result.entries.size == (old all).size
   claim every at, entry in result.entries { entry.pair == (old all)[at] }
-  claim result.steps == checklist.plan(result.entries)
+  claim result.steps == checklist.plan(result.entries, result.places)
   claim rulings.follow(answers, result.entries)
   claim result.is_complete == pairs.is_complete(old all)
   claim findings.are_partials_beginnings(result.entries)
@@ -345,22 +347,23 @@ pub fn conclude(take tops: Tops, take all: List<Pair>, answers: Answers = Answer
 
   is_complete = pairs.is_complete(all)
   inferred = timeline.infer(all)
-  source_doubts = Doubts(:source, all, inferred)
+  doubts = Doubts(all, inferred)
+  places = Places(all)
   changes = Changes(all, answers)
-  var entries = findings.explain(all, inferred), move: (Timeline, Story)? = none
-  rulings.apply(edit entries, answers, changes, inferred)
+  var entries = findings.explain(all, inferred, doubts), move: (Timeline, Story)? = none
+  rulings.apply(edit entries, answers, changes, places, inferred)
   if inferred is some(times) {
     told = story.infer(entries, times)
     told.revise(edit entries)
     move = (times, told)
   }
 
-  owners.explain(edit entries, move, source_doubts)
-  rights.withhold(edit entries, source_doubts)
-  lost_modes.find(edit entries, inferred)
-  steps = checklist.plan(entries)
-  idle_answers = idle.find(answers, entries, steps)
-  Survey { tops, is_complete, move, entries, steps, idle_answers }
+  owners.explain(edit entries, move, doubts)
+  rights.withhold(edit entries, doubts)
+  lost_modes.find(edit entries, places, inferred)
+  steps = checklist.plan(entries, places)
+  idle_answers = idle.find(answers, entries, steps, places)
+  Survey { tops, is_complete, move, entries, places, steps, idle_answers }
 }
 
 proof fn follows_from_pairs(
@@ -374,7 +377,7 @@ proof fn follows_from_pairs(
   require are_twins_and_sets_in_place(all)
   require found.entries.size == all.size
   require every at, entry in found.entries { entry.pair == all[at] }
-  require found.steps == checklist.plan(found.entries)
+  require found.steps == checklist.plan(found.entries, found.places)
   require rulings.follow(answers, found.entries)
   require found.is_complete == pairs.is_complete(all)
   claim spares_the_copies(found.steps)
@@ -410,7 +413,7 @@ proof fn follows_from_doubts(found: Survey, all: [Pair], source: End, destinatio
   require pairs.account_for(all, source, destination)
   require found.entries.size == all.size
   require every at, entry in found.entries { entry.pair == all[at] }
-  require found.steps == checklist.plan(found.entries)
+  require found.steps == checklist.plan(found.entries, found.places)
   require findings.heed_doubts(found.entries, all, found.times())
   claim replaces_nothing_in_doubt(found, source, destination)
   claim spares_what_is_below_a_rename(found, destination)
@@ -430,7 +433,7 @@ proof fn follows_from_rights(
   require pairs.account_for(all, source, destination)
   require found.entries.size == all.size
   require every at, entry in found.entries { entry.pair == all[at] }
-  require found.steps == checklist.plan(found.entries)
+  require found.steps == checklist.plan(found.entries, found.places)
   require rulings.follow(answers, found.entries)
   require owners.are_untouched(found.entries, found.move)
   require rights.are_safe(found.entries, all, found.times())
