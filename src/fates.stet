@@ -11,7 +11,7 @@ import ./changes { Changes }
 import ./databases
 import ./findings { Entry }
 import ./pairs { Pair, Side }
-import ./rights { Withheld }
+import ./rights { Withheld, WithheldByPath }
 import ./seeming_renames { SeemingRenames }
 import ./timeline { Runs, Timeline }
 import ./tree { Node }
@@ -104,13 +104,14 @@ data Cover {
   times: Timeline?,  // These say what's too new to be covered.
 }
 
+// Returns the modes that a person has to choose, for the folders that the renames make.
 pub fn decide(
   edit entries: [Entry],
   answers: Answers,
   changes: Changes,
   places: Places,
   move: Timeline?,
-) {
+) -> WithheldByPath {
   proved require every entry in entries { not entry.ruling.is_answered() }
   claim are_decided(entries, old entries, changes.saved)
   claim are_copies_given(entries) and are_copies_spared(entries)
@@ -127,10 +128,11 @@ pub fn decide(
   var progress = Progress {}
   for side in Side.all { scene.decide_side(side, edit entries, edit progress) }
   rename_sets_whole(edit entries)
-  scene.match_old_names(edit entries, progress.covers)
+  unsafe_modes = scene.match_old_names(edit entries, progress.covers)
   give_copies(edit entries)
   spare_moved_copies(edit entries)
   settle_source_folders(edit entries, progress.waiting)
+  unsafe_modes
 }
 
 fn Scene.decide_side(self, side: Side, edit entries: [Entry], edit progress: Progress) {

@@ -4,22 +4,14 @@ import ./aside { Places }
 import ./findings { Entry }
 import ./pairs { Ends }
 import ./rename_traces
-import ./rights { Withheld }
+import ./rights { Withheld, WithheldByPath }
 import ./seeming_renames
 import ./timeline { Runs, Timeline }
 import ./tree { Node }
 
-pub fn find(edit entries: [Entry], places: Places, move: Timeline?) {
-  claim findings.are_only_withheld(entries, old entries)
-
-  differing = differing_modes(entries, places, move)
-  for edit entry in entries {
-    if differing.get(entry.pair.path) is some(withheld) { entry.withheld = withheld }
-  }
-}
-
-fn differing_modes(entries: [Entry], places: Places, move: Timeline?) -> Map<Text, Withheld> {
-  var differing = Map<Text, Withheld>()
+// Returns each path at the destination whose mode differs, for a person to choose.
+pub fn find(entries: [Entry], places: Places, move: Timeline?) -> WithheldByPath {
+  var differing = WithheldByPath()
   old_names = old_names_in(entries, places, move)
   if old_names.is_empty() { return differing }
 

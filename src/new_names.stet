@@ -130,8 +130,8 @@ fn goes_whole(path: Str, new_names: Map<Text, Text>, families: Map<Text, Set<Tex
 }
 
 // A source file waits while its copy does. And someone may have made a folder private, which its
-// new name mustn't undo.
-fn Scene.match_old_names(self, edit entries: [Entry], covers: Map<Text, Cover>) {
+// new name mustn't undo. Returns the new folders that can't safely be given their old one's mode.
+fn Scene.match_old_names(self, edit entries: [Entry], covers: Map<Text, Cover>) -> WithheldByPath {
   proved require are_decided(entries, entries, @changes.saved)
   claim are_decided(entries, old entries, @changes.saved)
   claim every at, entry in entries {
@@ -153,6 +153,7 @@ fn Scene.match_old_names(self, edit entries: [Entry], covers: Map<Text, Cover>) 
     }
   }
 
+  var unsafe_modes = WithheldByPath()
   for edit entry in entries {
     :source_only(node) = entry.pair.ends else continue
     if entry.pair.is_left_alone() { continue }
@@ -165,10 +166,12 @@ fn Scene.match_old_names(self, edit entries: [Entry], covers: Map<Text, Cover>) 
       if replica.owner.1 == @new_group(entry.pair.path, node) and not replica.has_acl {
         entry.ruling.mode = :chosen(replica.mode)
       } else {
-        entry.withheld = Withheld(:old_folder(old_name), node, replica)
+        unsafe_modes[entry.pair.path] = Withheld(:old_folder(old_name), node, replica)
       }
     }
   }
+
+  unsafe_modes
 }
 
 // The group of the folder that's to be made for this one of the source's.

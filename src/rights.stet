@@ -26,6 +26,8 @@ pub fn Withheld.new(take reason: Reason, source: Node, replica: Node) -> Withhel
   }
 }
 
+pub type WithheldByPath = Map<Text, Withheld>
+
 // Whether the group or others gain a right.
 pub fn opens(from: Int, to: Int) -> Bool { (to & ~from & 0o077) != 0 }
 
@@ -46,14 +48,28 @@ pub spec fn are_safe(entries: [Entry], all: [Pair], move: Timeline?) -> Bool {
   }
 }
 
-pub fn withhold(edit entries: [Entry], doubts: Doubts) {
+// Only this sets `withheld`. A path at one end only has its other mode under another name, so the
+// code that follows the renames has found those.
+pub fn withhold(
+  edit entries: [Entry],
+  doubts: Doubts,
+  for_new_folders: WithheldByPath,
+  for_renamed_copies: WithheldByPath,
+) {
   claim findings.are_only_withheld(entries, old entries)
   claim every all: List<Pair>, move: Timeline? {
     if doubts.cover(all, move) { are_safe(entries, all, move) }
   }
 
   for edit entry in entries {
-    if risk_in(entry, doubts) is some(withheld) { entry.withheld = withheld }
+    found: Withheld? = match entry.pair.ends {
+      :source_only(_) => for_new_folders.get(entry.pair.path)
+      :destination_only(_) => for_renamed_copies.get(entry.pair.path)
+      :folders(_, _) | :files(_) => risk_in(entry, doubts)
+      :blocked(_) => none
+    }
+
+    if found is some(withheld) { entry.withheld = withheld }
   }
 }
 

@@ -5,6 +5,7 @@ import ./changes { Changes }
 import ./fates { Fate }
 import ./findings { Entry }
 import ./pairs { Pair }
+import ./rights { WithheldByPath }
 import ./timeline { Timeline }
 import ./tree { Owner }
 
@@ -58,13 +59,14 @@ spec fn follows(answers: Answers, ruling: Ruling, pair: Pair) -> Bool {
     }
 }
 
+// Returns the modes that a person has to choose, for the folders that the renames make.
 pub fn apply(
   edit entries: [Entry],
   answers: Answers,
   changes: Changes,
   places: Places,
   move: Timeline?,
-) {
+) -> WithheldByPath {
   proved require changes.saved == answers.saved
   proved require every entry in entries { not entry.ruling.is_answered() }
   claim entries.size == (old entries).size
@@ -74,9 +76,9 @@ pub fn apply(
 
   claim follow(answers, entries)
 
-  if answers.given.is_empty() { return }
+  if answers.given.is_empty() { return WithheldByPath() }
 
-  fates.decide(edit entries, answers, changes, places, move)
+  unsafe_modes = fates.decide(edit entries, answers, changes, places, move)
   for edit entry in entries {
     (path, ends) = (entry.pair.path, entry.pair.ends)
     if entry.pair.is_left_alone() or places.holds(path) { continue }
@@ -90,6 +92,8 @@ pub fn apply(
       entry.ruling.owner = setting(owner, replica?.owner, changes.has(entry.pair))
     }
   }
+
+  unsafe_modes
 }
 
 fn setting<T: Equal + Copy>(asked: T, present: T?, has_changed: Bool) -> Setting<T> {

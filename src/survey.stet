@@ -345,22 +345,31 @@ pub fn conclude(take tops: Tops, take all: List<Pair>, answers: Answers = Answer
   claim rights.are_safe(result.entries, old all, result.times())
   claim if result.move is some((times, _)) { findings.respect_later_work(result.entries, times) }
 
+  // These go by the pairs alone, and nothing later changes them.
   is_complete = pairs.is_complete(all)
   inferred = timeline.infer(all)
-  doubts = Doubts(all, inferred)
-  places = Places(all)
-  changes = Changes(all, answers)
-  var entries = findings.explain(all, inferred, doubts), move: (Timeline, Story)? = none
-  rulings.apply(edit entries, answers, changes, places, inferred)
+  (doubts, changes, places) = (Doubts(all, inferred), Changes(all, answers), Places(all))
+
+  // From here on, each step fills in one field of the entries, and reads those before it. Rulings
+  // follow findings, since an answer applies to the renames that were found.
+  var entries = findings.explain(all, inferred, doubts)
+  for_new_folders = rulings.apply(edit entries, answers, changes, places, inferred)
+
+  // The story follows the rulings, since what an earlier round set aside isn't waiting for the
+  // mover. This is the one step that goes back, to relabel what such a mover can't have left.
+  var move: (Timeline, Story)? = none
   if inferred is some(times) {
     told = story.infer(entries, times)
     told.revise(edit entries)
     move = (times, told)
   }
 
+  // Owners follow the story, which says whether the mover was still filling folders. Modes follow
+  // owners, since a mode is safe only for the group that the round leaves.
   owners.explain(edit entries, move, doubts)
-  rights.withhold(edit entries, doubts)
-  lost_modes.find(edit entries, places, inferred)
+  for_renamed_copies = lost_modes.find(entries, places, inferred)
+  rights.withhold(edit entries, doubts, for_new_folders, for_renamed_copies)
+
   steps = checklist.plan(entries, places)
   idle_answers = idle.find(answers, entries, steps, places)
   Survey { tops, is_complete, move, entries, places, steps, idle_answers }
