@@ -358,8 +358,8 @@ fn needs_person(entry: Entry) -> Bool {
     or entry.pair.ends.has_stranded_tags()
     or stays_for_its_tags(entry)
     or entry.ruling.is_held()
-    or is_owner_in_doubt(entry)
-    or is_mode_in_doubt(entry)
+    or is_owner_left_to_person(entry)
+    or is_mode_left_to_person(entry)
 }
 
 pub fn is_short_copy_kept(entry: Entry) -> Bool {
@@ -368,14 +368,12 @@ pub fn is_short_copy_kept(entry: Entry) -> Bool {
     and action_for(entry) is not :finish
 }
 
-pub fn is_owner_in_doubt(entry: Entry) -> Bool {
+pub fn is_owner_left_to_person(entry: Entry) -> Bool {
   entry.ruling.owner is :guessed and entry.owners is :unclear
 }
 
-pub fn is_mode_in_doubt(entry: Entry) -> Bool {
-  entry.ruling.mode is :guessed
-    and (entry.withheld is not none
-      or (entry.finding is :arrived(modes) | :folder(modes) and modes.needs_person()))
+pub fn is_mode_left_to_person(entry: Entry) -> Bool {
+  entry.ruling.mode is :guessed and entry.needs_mode_answer()
 }
 
 // A folder that the checklist makes is private until it's full.

@@ -13,10 +13,13 @@ pub type Editors = one(Side) | both | unknown
 
 // `is_certain` means that nobody has changed the folder at the other end since the stop, or could
 // have given it this path, so the mover left it this way.
+//
+// A partial copy `is_disposable` if nobody but the mover can have had a hand in it, and, if it's at
+// its source's path, neither is in doubt. Otherwise it may be someone's work after all.
 pub type Finding =
   | arrived(Modes)
   | folder(Modes)
-  | partial(is_untouched: Bool)  // Otherwise it may be someone's work after all.
+  | partial(is_disposable: Bool)
   | differs(Editors)
   | earlier_copy(Editors)      // They differ, and the destination's is as the mover left it.
   | waiting(is_certain: Bool)  // It was never copied.
@@ -40,6 +43,11 @@ pub data Entry {
 pub fn Entry.leaves_destination(self) -> Bool {
   @ruling.fate is :set_aside(:destination)
     or (@pair.ends is :destination_only(_) and @ruling.fate.gives_up_name())
+}
+
+// Whether no guess sets this path's mode, so that only an answer can.
+pub fn Entry.needs_mode_answer(self) -> Bool {
+  @withheld is not none or (@finding is :arrived(modes) | :folder(modes) and modes.needs_person())
 }
 
 // Only which modes are withheld differs, and each that was still is.

@@ -18,9 +18,9 @@ test "a short copy is partial if the mover left it so" {
 }
 
 test "a short copy is still partial if its source has a new mode, or a date in the future" {
-  (source, is_untouched) =
+  (source, is_disposable) =
     each((set(file()), false), (Node { ..file(), modified: at(next_day) }, true))
-  expect found([files(each("a", "last"), :beginning, file(10), source)]) == :partial(is_untouched)
+  expect found([files(each("a", "last"), :beginning, file(10), source)]) == :partial(is_disposable)
 }
 
 test "a short copy that people account for isn't partial" {

@@ -46,8 +46,9 @@ fn judge(entry: Entry, being_filled: Set<Text>, move: Timeline?, doubts: Doubts)
   }
 
   // The mover may have meant to come back to it.
-  is_doubtful = entry.finding is :folder(:unfinished) or tree.holds(entry.pair.path, times.last)
-  if is_doubtful { :unclear } else { :settled }
+  may_be_unfinished =
+    entry.finding is :folder(:unfinished) or tree.holds(entry.pair.path, times.last)
+  if may_be_unfinished { :unclear } else { :settled }
 }
 
 // Whether giving a folder its source's owner and group may let the wrong people in.

@@ -40,17 +40,12 @@ fn questions_in(found: Survey) -> List<Question> {
     path = entry.pair.path
     if found.places.holds(path) or entry.pair.is_left_alone() { continue }
 
+    var asked = about_differences(entry)
     if tree.parent(path) is some(parent) and in_asked_folder.has(parent) {
+      // A folder's question stands for all that it holds, but can't settle a mode that's withheld.
+      asked.retain(question => question.kind is :mode and entry.withheld is not none)
       in_asked_folder.add(path)
-      if entry.withheld is not none and not entry.ruling.settles(:mode) {
-        all.push(about_mode(entry))
-      }
-
-      continue
-    }
-
-    var asked = about_both_ends(entry)
-    if renames.names.get(path) is some(renamed) {
+    } else if renames.names.get(path) is some(renamed) {
       if entry.pair.ends is not :destination_only(_) {
         how = if renamed.side is :source { "from" } else { "to" }
         seen = "Perhaps renamed {place(renamed.side)}, {how} {for_people(renamed.other)}"
@@ -69,7 +64,8 @@ fn questions_in(found: Survey) -> List<Question> {
   all
 }
 
-fn about_both_ends(entry: Entry) -> List<Question> {
+// Asks about the bytes, the mode and the owner, where those differ and no guess settles them.
+fn about_differences(entry: Entry) -> List<Question> {
   var asked = List<Question>()
   match entry.finding {
     :differs(editors) | :earlier_copy(editors) => asked.push(Question {
@@ -81,9 +77,12 @@ fn about_both_ends(entry: Entry) -> List<Question> {
       seen = "Two versions: the destination's is half written, unless it was shortened"
       asked.push(Question { entry, kind: :version, seen })
     }
-    :arrived(modes) | :folder(modes) if modes.needs_person() => asked.push(about_mode(entry))
-    _ if entry.withheld is not none => asked.push(about_mode(entry))
     else => {}
+  }
+
+  if entry.needs_mode_answer() {
+    seen = "Its mode is {report.modes_text(entry)}{report.why_withheld(entry)}"
+    asked.push(Question { entry, kind: :mode, seen })
   }
 
   if entry.owners is :unclear and entry.pair.ends is :folders(source, replica) {
@@ -92,11 +91,6 @@ fn about_both_ends(entry: Entry) -> List<Question> {
   }
 
   asked
-}
-
-fn about_mode(entry: Entry) -> Question {
-  seen = "Its mode is {report.modes_text(entry)}{report.why_withheld(entry)}"
-  Question { entry, kind: :mode, seen }
 }
 
 // Gives the side that each path seems to have been deleted from. A question costs little, so these

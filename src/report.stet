@@ -106,7 +106,7 @@ fn tally_of(entry: Entry) -> Tally? {
 }
 
 fn partial_line(entry: Entry) -> Text? {
-  :partial(is_untouched) = entry.finding else return none
+  :partial(is_disposable) = entry.finding else return none
   extent = match (entry.pair.ends, entry.pair.twin) {
     (:files(files), _) =>
       "{files.replica.size.with_commas()} of {files.source.size.with_commas()} bytes"
@@ -115,13 +115,13 @@ fn partial_line(entry: Entry) -> Text? {
     else => panic("a partial copy was compared with its source")
   }
 
-  doubt = if is_untouched or entry.pair.ends is not :files(_) {
+  caveat = if is_disposable or entry.pair.ends is not :files(_) {
     ""
   } else {
     ", unless it was shortened"
   }
 
-  "{name_of(entry)}  ({extent}{doubt})"
+  "{name_of(entry)}  ({extent}{caveat})"
 }
 
 fn unfinished_line(entry: Entry) -> Text? {
@@ -199,12 +199,12 @@ fn tasks_of(found: Survey) -> List<(Text, List<Text>)> {
       )
       .map(entry => entry.pair.path)
   )
-  doubt = " (unless it was deleted there on purpose)"
+  caveat = " (unless it was deleted there on purpose)"
   [
     (
       "Make these folders at the destination, with mode 700 for now.",
       steps.folders_to_make.map(
-        path => folder_name(path) + if deleted.has(path) { doubt } else { "" }
+        path => folder_name(path) + if deleted.has(path) { caveat } else { "" }
       ),
     ),
     (
@@ -231,7 +231,7 @@ fn tasks_of(found: Survey) -> List<(Text, List<Text>)> {
     ),
     (
       "Copy these to the destination.",
-      steps.to_copy.map(path => for_people(path) + if deleted.has(path) { doubt } else { "" }),
+      steps.to_copy.map(path => for_people(path) + if deleted.has(path) { caveat } else { "" }),
     ),
     (
       "Keep both versions: rename each of these in the source, and then copy it.",
@@ -326,11 +326,11 @@ fn question(entry: Entry) -> Text {
     )
   }
 
-  if checklist.is_mode_in_doubt(entry) {
+  if checklist.is_mode_left_to_person(entry) {
     questions.push("choose its mode ({modes_text(entry)}){why_withheld(entry)}")
   }
 
-  if checklist.is_owner_in_doubt(entry) and entry.pair.ends is :folders(source, replica) {
+  if checklist.is_owner_left_to_person(entry) and entry.pair.ends is :folders(source, replica) {
     questions.push("choose its owner and group ({owners_text(source.owner, replica.owner)})")
   }
 
