@@ -65,8 +65,10 @@ pub fn Checklist.named_files(self) -> List<Text> {
 }
 
 spec fn is_matched_at(pair: Pair, replica_path: Str) -> Bool {
-  (pair.ends is :files(files) and files.likeness is :identical and replica_path == pair.path)
-    or (pair.ends is :source_only(_) | :files(_)
+  (pair.workable() is some(:files(files))
+      and files.likeness is :identical
+      and replica_path == pair.path)
+    or (pair.workable() is some(:source_only(_) | :files(_))
       and pair.twin is some(twin)
       and twin.likeness is :identical
       and replica_path == twin.path)
@@ -124,7 +126,6 @@ pub fn plan(entries: [Entry], places: Places) -> Checklist {
   claim every removal in result.removable {
     any entry in entries {
       entry.pair.path == removal.path
-        and not entry.pair.is_left_alone()
         and is_matched_at(entry.pair, removal.replica_path)
         and (if entry.pair.ends is :files(files) and files.likeness is :identical {
           removal.replica_path == removal.path
@@ -137,8 +138,7 @@ pub fn plan(entries: [Entry], places: Places) -> Checklist {
   claim every partial in result.to_finish {
     any entry in entries {
       entry.pair.path == partial.path
-        and not entry.pair.is_left_alone()
-        and entry.pair.ends is :files(files)
+        and entry.pair.workable() is some(:files(files))
         and files.likeness is :beginning
         and entry.finding is :partial(true)
     }
@@ -146,7 +146,7 @@ pub fn plan(entries: [Entry], places: Places) -> Checklist {
 
   // No file that's at both ends is forgotten.
   claim every entry in entries {
-    if entry.pair.ends is :files(files) and not entry.pair.is_left_alone() {
+    if entry.pair.workable() is some(:files(files)) {
       if files.likeness is :identical {
         result.removable.any(removal => removal.path == entry.pair.path)
       } else if entry.ruling.fate is not :guessed | :kept and is_carried_out(entry, result) {
@@ -161,7 +161,7 @@ pub fn plan(entries: [Entry], places: Places) -> Checklist {
 
   // Nor is anything that's only in the source.
   claim every entry in entries {
-    if entry.pair.ends is :source_only(node) and not entry.pair.is_left_alone() {
+    if entry.pair.workable() is some(:source_only(node)) {
       result.removes(entry.pair.path)
         or is_carried_out(entry, result)
         or if node.kind is :folder {
@@ -190,9 +190,8 @@ pub fn plan(entries: [Entry], places: Places) -> Checklist {
   claim every path in result.folders_to_make + result.to_copy {
     any entry in entries {
       entry.pair.path == path
-        and not entry.pair.is_left_alone()
-        and (entry.pair.ends is :source_only(_)
-          or (entry.pair.ends is :files(_) and result.sets_aside(:destination, path)))
+        and (entry.pair.workable() is some(:source_only(_))
+          or (entry.pair.workable() is some(:files(_)) and result.sets_aside(:destination, path)))
     }
   }
 
@@ -209,8 +208,7 @@ pub fn plan(entries: [Entry], places: Places) -> Checklist {
   claim every version in result.to_keep_both {
     any entry in entries {
       entry.pair.path == version.path
-        and not entry.pair.is_left_alone()
-        and entry.pair.ends is :files(files)
+        and entry.pair.workable() is some(:files(files))
         and files.likeness is not :identical
         and (version.mark is :earlier_copy) == (entry.finding is :earlier_copy(_))
     }
@@ -233,9 +231,9 @@ pub fn plan(entries: [Entry], places: Places) -> Checklist {
   claim every change in result.modes_to_set {
     any entry in entries {
       entry.pair.path == change.path
-        and not entry.pair.is_left_alone()
         and entry.withheld is none
-        and match (entry.pair.ends, entry.finding) {
+        and entry.pair.workable() is some(ends)
+        and match (ends, entry.finding) {
           (:source_only(node), _) => change.to == node.mode
           (:folders(source, _), :folder(:unfinished | :changed_in_source)) =>
             change.to == source.mode
@@ -313,10 +311,9 @@ pub fn plan(entries: [Entry], places: Places) -> Checklist {
 type Action = make_folder | finish | copy_over | keep_both | remove | remove_if_emptied | leave
 
 fn action_for(entry: Entry) -> Action {
-  if entry.pair.is_left_alone() { return :leave }
-
+  ends = entry.pair.workable() else return :leave
   is_matched = entry.pair.twin?.likeness == :identical
-  match (entry.pair.ends, entry.ruling.fate) {
+  match (ends, entry.ruling.fate) {
     (:files(files), _) if files.likeness is :identical => :remove
     (:folders(_, _), _) => :remove_if_emptied
     (:source_only(node), :set_aside(_) | :elsewhere) if node.kind is :folder => :remove_if_emptied
@@ -380,11 +377,9 @@ pub fn is_mode_left_to_person(entry: Entry) -> Bool {
 const new_folder_mode = 0o700
 
 fn mode_change(entry: Entry, unwanted: Set<Text>) -> ModeChange? {
-  if entry.ruling.mode is not :guessed or entry.withheld is not none or entry.pair.is_left_alone() {
-    return none
-  }
+  if entry.ruling.mode is not :guessed or entry.withheld is not none { return none }
 
-  (from, to) = match (entry.pair.ends, entry.finding) {
+  (from, to) = match (try entry.pair.workable(), entry.finding) {
     (:files(files), :arrived(modes)) if modes.follows_source() =>
       (files.replica.mode, files.source.mode)
     (:folders(source, replica), :folder(modes)) if modes.follows_source() =>

@@ -30,11 +30,9 @@ pub fn Fate.gives_up_name(self) -> Bool { self is :set_aside(_) | :elsewhere | :
 
 // Whether this fate suits what's at the two ends, and moves nothing that has changed since `saved`.
 pub spec fn Fate.fits(self, pair: Pair, saved: Moment) -> Bool {
-  ends = pair.ends
+  ends = pair.workable() else return self is :guessed
   match (self, ends) {
-    (:guessed, _) => true
-    _ if pair.is_left_alone() => false
-    (:kept | :held, _) => true
+    (:guessed | :kept | :held, _) => true
     (:set_aside(_), :files(files)) if files.likeness is :identical => false
     (:set_aside(_), :files(_))
       | (:set_aside(:source), :source_only(_))
@@ -57,8 +55,7 @@ pub spec fn are_decided(after: [Entry], before: [Entry], saved: Moment) -> Bool 
       and entry.ruling.owner is :guessed
       and (entry.ruling.mode is :guessed
         or (entry.ruling.mode is :chosen(_)
-          and not entry.pair.is_left_alone()
-          and entry.pair.ends is :source_only(node)
+          and entry.pair.workable() is some(:source_only(node))
           and node.kind is :folder
           and node.changed <= saved))
   }
@@ -75,8 +72,7 @@ pub spec fn are_copies_given(entries: [Entry]) -> Bool {
 pub spec fn are_copies_spared(entries: [Entry]) -> Bool {
   every entry in entries {
     every other in entries {
-      if entry.pair.ends is :source_only(_) | :files(_)
-          and not entry.pair.is_left_alone()
+      if entry.pair.workable() is some(:source_only(_) | :files(_))
           and entry.pair.twin?.path == other.pair.path
           and other.leaves_destination() {
         entry.ruling.fate is not :guessed | :elsewhere
@@ -345,8 +341,7 @@ spec fn are_only_stopped(after: [Entry], before: [Entry]) -> Bool {
   after.size == before.size and every at, entry in after {
     entry == before[at]
       or (differs_in_fate(entry, before[at])
-        and entry.pair.ends is :source_only(_) | :files(_)
-        and not entry.pair.is_left_alone()
+        and entry.pair.workable() is some(:source_only(_) | :files(_))
         and entry.ruling.fate is :kept | :held)
   }
 }
@@ -358,8 +353,7 @@ fn spare_moved_copies(edit entries: [Entry]) {
 
   moved = Set.of(entries.filter(entry => entry.leaves_destination()).map(entry => entry.pair.path))
   for edit entry in entries {
-    if entry.pair.ends is :source_only(_) | :files(_)
-        and not entry.pair.is_left_alone()
+    if entry.pair.workable() is some(:source_only(_) | :files(_))
         and entry.pair.twin is some(twin)
         and moved.has(twin.path)
         and entry.ruling.fate is :guessed | :elsewhere {
@@ -379,9 +373,7 @@ fn settle_source_folders(edit entries: [Entry], waiting: Set<Text>) {
   }
 
   for edit entry in reverse entries {
-    :source_only(_) = entry.pair.ends else continue
-    if entry.pair.is_left_alone() { continue }
-
+    some(:source_only(_)) = entry.pair.workable() else continue
     path = entry.pair.path
     if needed.has(path) and entry.ruling.fate.gives_up_name() { entry.ruling.fate = :kept }
     if with_held.has(path) and waiting.has(path) { entry.ruling.fate = :held }

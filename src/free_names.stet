@@ -9,8 +9,7 @@ pub fn Checklist.new_places(self) -> List<Text> {
 // Whether the destination lacks this name, and it isn't below a path that's left alone.
 pub spec fn is_clear(name: Str, entries: [Entry]) -> Bool {
   every entry in entries {
-    (entry.pair.path != name
-        or (entry.pair.ends is :source_only(_) and not entry.pair.is_left_alone()))
+    (entry.pair.path != name or entry.pair.workable() is some(:source_only(_)))
       and not (entry.pair.is_left_alone() and tree.is_below(name, entry.pair.path))
   }
 }
@@ -43,37 +42,38 @@ fn check_names(steps: Checklist, entries: [Entry]) {
     return
   }
 
-  obstacles = Obstacles(entries)
-  for name in steps.new_places() + steps.aside_folders { obstacles.check(name, entries) }
+  in_use = NamesInUse(entries)
+  for name in steps.new_places() + steps.aside_folders { in_use.check(name, entries) }
   check_given_once(steps)
 }
 
-data Obstacles { present: Set<Text> = Set(), blocked: Set<Text> = Set() }
+// The paths that the destination has, and those that are left alone with all that's below them.
+data NamesInUse { present: Set<Text> = Set(), left_alone: Set<Text> = Set() }
 
-spec fn Obstacles.cover(self, entries: [Entry]) -> Bool {
+spec fn NamesInUse.cover(self, entries: [Entry]) -> Bool {
   every entry in entries {
     (entry.pair.ends is :source_only(_) or @present.has(entry.pair.path))
-      and (not entry.pair.is_left_alone() or @blocked.has(entry.pair.path))
+      and (not entry.pair.is_left_alone() or @left_alone.has(entry.pair.path))
   }
 }
 
-fn Obstacles.new(entries: [Entry]) -> Obstacles {
+fn NamesInUse.new(entries: [Entry]) -> NamesInUse {
   claim result.cover(entries)
 
-  var found = Obstacles {}
+  var found = NamesInUse {}
   for entry in entries {
     if entry.pair.ends is not :source_only(_) { found.present.add(entry.pair.path) }
-    if entry.pair.is_left_alone() { found.blocked.add(entry.pair.path) }
+    if entry.pair.is_left_alone() { found.left_alone.add(entry.pair.path) }
   }
 
   found
 }
 
-fn Obstacles.check(self, name: Str, entries: [Entry]) {
+fn NamesInUse.check(self, name: Str, entries: [Entry]) {
   proved require @cover(entries)
   claim is_clear(name, entries)
 
-  if @present.has(name) or @blocked.has(name) or tree.is_below_any(name, @blocked) {
+  if @present.has(name) or @left_alone.has(name) or tree.is_below_any(name, @left_alone) {
     panic("a place or a new name is free at the destination")
   }
 }

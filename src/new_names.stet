@@ -90,9 +90,8 @@ fn Scene.fate_of_old_name(self, cover: Cover, pair: Pair, replica: Node) -> Fate
 fn may_prove_identical(replica: Node, original: Pair) -> Bool {
   if original.ends is :folders(_, _) { return replica.kind is :folder }
 
-  :source_only(node) = original.ends else return false
+  some(:source_only(node)) = original.workable() else return false
   node.kind == replica.kind
-    and not original.is_left_alone()
     and original.twin is none
     and (node.kind is not :file
       or (node.size == replica.size
@@ -155,9 +154,7 @@ fn Scene.match_old_names(self, edit entries: [Entry], covers: Map<Text, Cover>) 
 
   var unsafe_modes = WithheldByPath()
   for edit entry in entries {
-    :source_only(node) = entry.pair.ends else continue
-    if entry.pair.is_left_alone() { continue }
-
+    some(:source_only(node)) = entry.pair.workable() else continue
     if node.kind is not :folder {
       if held.has(entry.pair.path) { entry.ruling.fate = :held }
     } else if old_folders.get(entry.pair.path) is some((old_name, replica))
@@ -188,9 +185,8 @@ fn give_copies(edit entries: [Entry]) {
     entry == (old entries)[at]
       or (differs_in_fate(entry, (old entries)[at])
         and entry.ruling.fate is :given_its_copy(_)
-        and entry.pair.ends is :source_only(node)
-        and node.kind is not :folder
-        and not entry.pair.is_left_alone())
+        and entry.pair.workable() is some(:source_only(node))
+        and node.kind is not :folder)
   }
 
   var modes = Map<Text, Int>()
@@ -207,9 +203,8 @@ fn give_copies(edit entries: [Entry]) {
   }
 
   for edit entry in entries {
-    if entry.pair.ends is :source_only(node)
+    if entry.pair.workable() is some(:source_only(node))
         and node.kind is not :folder
-        and not entry.pair.is_left_alone()
         and modes.get(entry.pair.path) is some(mode) {
       entry.ruling.fate = :given_its_copy(mode)
     }

@@ -73,8 +73,13 @@ pub data Pair {
   belongs_with: List<Text> = [],
 }
 
-// Whether this path, and all that's below it, gets no step, whatever the answers.
-pub fn Pair.is_left_alone(self) -> Bool { @ends is :blocked(_) or not @belongs_with.is_empty() }
+// What steps and answers may work on. It's none if this path, and all that's below it, is left to
+// a person. A database that's left keeps its `ends`, since they still show how far the mover got.
+pub fn Pair.workable(self) -> read Ends? {
+  if @ends is :blocked(_) or not @belongs_with.is_empty() { none } else { @ends }
+}
+
+pub fn Pair.is_left_alone(self) -> Bool { @workable() is none }
 
 // Whether the destination has this path, and its bytes are only the beginning of a source file's.
 pub fn Pair.is_short_copy(self) -> Bool {

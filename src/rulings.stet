@@ -80,8 +80,8 @@ pub fn apply(
 
   unsafe_modes = fates.decide(edit entries, answers, changes, places, move)
   for edit entry in entries {
-    (path, ends) = (entry.pair.path, entry.pair.ends)
-    if entry.pair.is_left_alone() or places.holds(path) { continue }
+    (path, some(ends)) = (entry.pair.path, entry.pair.workable()) else continue
+    if places.holds(path) { continue }
 
     replica = ends.node_on(:destination)
     if answers.get(:mode, path)?.choice is some(:mode(mode)) {
