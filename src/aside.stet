@@ -73,12 +73,12 @@ pub fn Places.free_place(self, path: Str, given: Map<Text, Text>) -> Text {
 
 // A database is put beside none but its own logs.
 fn Places.is_in_use(self, place: Str) -> Bool {
-  @is_taken(place) or databases.relatives(place).any(relative => @is_taken(relative))
+  @is_taken(place) or databases.would_join_set(place, other => @is_taken(other))
 }
 
 fn is_given(place: Str, path: Str, given: Map<Text, Text>) -> Bool {
-  given.has(place) or databases.relatives(place).any(relative => {
-    given.get(relative) is some(other) and databases.stem(other) != databases.stem(path)
+  given.has(place) or databases.would_join_set(place, neighbor => {
+    given.get(neighbor) is some(other) and databases.stem(other) != databases.stem(path)
   })
 }
 

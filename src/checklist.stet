@@ -483,7 +483,7 @@ fn second_versions(entries: [Entry]) -> List<SecondVersion> {
 }
 
 fn is_in_use(name: Str, taken: Set<Text>) -> Bool {
-  taken.has(name) or databases.relatives(name).any(relative => taken.has(relative))
+  taken.has(name) or databases.would_join_set(name, other => taken.has(other))
 }
 
 table mark_for(finding: Finding) -> Mark {

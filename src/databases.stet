@@ -1,5 +1,13 @@
 // Keeps a database with its own logs. SQLite replays whatever log it finds beside one, so a log
 // from another version wipes out work, though every byte was copied.
+//
+// Three questions are asked about sets, and they need different answers:
+// - `sets_in` gives the sets that are there. Those may be left to a person, so it's strict, and
+//   wants a database that could be a regular file.
+// - `possible_sets` gives the names that could form one once a round has added its own. The
+//   database may yet come, so it goes by the names alone.
+// - `would_join_set` is about one name that's yet to be given, so it looks only at that name's
+//   neighbors, and not through every path. steps.bash has the same test, in `is_set_whole`.
 import ./findings { Entry }
 import ./pairs { Pair, Side }
 
@@ -18,18 +26,18 @@ pub fn stem(path: Str) -> Str {
 
 expect stem("a/cards.db-wal") == "a/cards.db" and stem("a-shm/walrus") == "a-shm/walrus"
 
-// The other names that could be in a set with this one.
-pub fn relatives(path: Str) -> List<Text> {
+// Whether a file with this name would have a log, a database or a fellow log beside it.
+pub fn would_join_set(path: Str, is_taken: fn(Str) -> Bool) -> Bool {
   var names = log_endings.map(ending => "{path}{ending}")
   if database_of(path) is some(database) {
     names += [copy database] + log_endings.map(ending => "{database}{ending}")
   }
 
-  names.filter(name => name != path)
+  names.any(name => name != path and is_taken(name))
 }
 
 // Groups the files' names, and these others, by their stems. A name that's alone is left out.
-pub fn families(entries: [Entry], others: [Text]) -> Map<Text, Set<Text>> {
+pub fn possible_sets(entries: [Entry], others: [Text]) -> Map<Text, Set<Text>> {
   var names = copy others, found = Map<Text, Set<Text>>()
   for entry in entries {
     if not entry.pair.ends.is_folder() { names.push(entry.pair.path) }
@@ -40,10 +48,10 @@ pub fn families(entries: [Entry], others: [Text]) -> Map<Text, Set<Text>> {
   }
 
   for name in names {
-    if edit found.get(name) is some(family) { family.add(name) }
+    if edit found.get(name) is some(set) { set.add(name) }
   }
 
-  found.retain((_, family) => family.size > 1)
+  found.retain((_, set) => set.size > 1)
   found
 }
 

@@ -33,3 +33,11 @@ test "only a file is a database, and a folder is no log" {
   )
   expect left_paths(judged(below)).is_empty()
 }
+
+test "two logs with no database are no set, but a round could make them one" {
+  logs = [arrived("cards-shm", 2), in_source("cards-wal")]
+  expect sets_in(logs).is_empty()
+  expect possible_sets(judged(logs).entries, ["cards"])["cards"].size == 3
+  expect would_join_set(each("cards", "cards-journal"), name => name == "cards-wal")
+  expect not would_join_set(each("cards-wal", "deck"), name => name == "cards-wal")
+}

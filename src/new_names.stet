@@ -113,18 +113,18 @@ fn rename_sets_whole(edit entries: [Entry]) {
 
   if new_names.is_empty() { return }
 
-  families = databases.families(entries, new_names.values())
+  sets = databases.possible_sets(entries, new_names.values())
   for edit entry in entries {
-    if new_names.has(entry.pair.path) and not goes_whole(entry.pair.path, new_names, families) {
+    if new_names.has(entry.pair.path) and not goes_whole(entry.pair.path, new_names, sets) {
       (entry.ruling.fate, entry.ruling.line) = (:guessed, none)
     }
   }
 }
 
-fn goes_whole(path: Str, new_names: Map<Text, Text>, families: Map<Text, Set<Text>>) -> Bool {
+fn goes_whole(path: Str, new_names: Map<Text, Text>, sets: Map<Text, Set<Text>>) -> Bool {
   (from, to) = (databases.stem(path), databases.stem(new_names[path]))
-  leaving = families.get(from) else return not families.has(to)
-  families.get(to)?.size == leaving.size
+  leaving = sets.get(from) else return not sets.has(to)
+  sets.get(to)?.size == leaving.size
     and leaving.all(name => new_names.get(name) == "{to}{name[from.size..]}")
 }
 

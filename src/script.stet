@@ -157,11 +157,11 @@ fn time_checks(found: Survey, side: Side, paths: [Text]) -> List<Text> {
 // one.
 fn set_checks(found: Survey) -> List<Text> {
   named = found.steps.named_files()
-  families = databases.families(found.entries, named)
+  sets = databases.possible_sets(found.entries, named)
   var times = Map<Text, Text>()
   for name in named {
-    family = families.get(databases.stem(name)) else continue
-    for relative in family { times[relative] = "'' ''" }
+    members = sets.get(databases.stem(name)) else continue
+    for member in members { times[member] = "'' ''" }
   }
 
   for entry in found.entries {
