@@ -144,10 +144,7 @@ fn gather(source: End, destination: End, answers: Answers) -> List<Pair> {
   claim are_twins_and_sets_in_place(result)
 
   var all = pairs.pair_up(source, destination)
-
-  // A copy in Set aside is looked for first, or it would pass for a renamed one.
-  twins.find_set_aside(edit all, answers, source, destination)
-  twins.find(edit all, source, destination)
+  twins.find(edit all, answers, source, destination)
 
   // This comes last, since it goes by the twins, and by what turned out to be unreadable.
   databases.keep_together(edit all)

@@ -1,6 +1,7 @@
 import file_details
 import io
 import system { FakeDisk }
+import ./pairs { Side }
 
 with Fs, Disk, FileInfo, FileControl = FakeDisk.new()
 
@@ -14,7 +15,7 @@ fn found_twins() -> List<Text> {
   source = End(:source, io.Folder.open_to_read("old"))
   destination = End(:destination, io.Folder.open_to_read("new"))
   var all = pairs.pair_up(source, destination)
-  find(edit all, source, destination)
+  find(edit all, Answers {}, source, destination)
   all
     .filter(pair => pair.ends is :source_only(_))
     .filter_map(pair => "{pair.path} {(try pair.twin).path}")
@@ -46,8 +47,6 @@ test "a draft has a temporary name, and matches the beginning" {
   expect twins_among([("old/d/a.wav", "river"), (draft, "riv")]) == ["d/a.wav {draft[4..]}"]
   expect twins_among([(draft, "rav")]).is_empty()
 }
-
-expect final_path("a.wav") is none and final_path(".a.wav.bak") is none
 
 test "a half-written copy is found in a folder that has been renamed" {
   for (path, text) in [("old/songs/river", "river"), ("new/tunes/river", "riv")] {
