@@ -1,5 +1,6 @@
 // Says which paths may no longer lead to what the mover saw there. Renaming a folder changes
 // nothing that it holds, so a path's own times can't show that.
+import ./later_work { cutoff, is_untouched }
 import ./pairs { End, Pair, Side }
 import ./rename_traces
 import ./timeline { Timeline }
@@ -56,17 +57,17 @@ pub spec fn Doubts.cover(self, all: [Pair], move: Timeline?) -> Bool {
 
 spec fn Suspects.cover(self, side: Side, all: [Pair], times: Timeline) -> Bool {
   every path: Text {
-    (not is_below_changed(path, side, all, times.stop + 2s)
+    (not is_below_changed(path, side, all, cutoff(times))
         or any folder in @changed { tree.is_below(path, folder) })
-      and (not is_below_renamed(path, side, all, times.stop + 2s)
+      and (not is_below_renamed(path, side, all, cutoff(times))
         or any folder in @renamed { tree.is_below(path, folder) })
   }
 }
 
 pub spec fn is_undoubted(path: Str, node: Node, side: Side, all: [Pair], move: Timeline?) -> Bool {
   move is some(times)
-    and node.changed <= times.stop + 2s
-    and not is_below_changed(path, side, all, times.stop + 2s)
+    and is_untouched(node, move)
+    and not is_below_changed(path, side, all, cutoff(times))
 }
 
 pub fn Doubts.new(all: [Pair], move: Timeline?) -> Doubts {

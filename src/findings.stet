@@ -1,5 +1,6 @@
 // Says what became of each path. Times only choose among the findings that the bytes allow.
 import ./doubts { Doubts }
+import ./later_work { cutoff, is_untouched, was_written_since }
 import ./modes { Modes }
 import ./owners { Owners }
 import ./pairs { Files, Pair, Side }
@@ -81,18 +82,13 @@ pub spec fn are_partials_beginnings(entries: [Entry]) -> Bool {
   }
 }
 
-// A write sets both times, so a date that's after the last change isn't one.
-spec fn was_written_after(node: Node, time: Moment) -> Bool {
-  time < node.modified <= node.changed + 2s
-}
-
 // What people have done to a file at both ends since the stop isn't put down to the mover.
 pub spec fn respect_later_work(entries: [Entry], times: Timeline) -> Bool {
   every entry in entries {
     if entry.pair.ends is :files(files) and files.replica.kind is :file {
-      since = times.stop + 2s
+      since = cutoff(times)
       match entry.finding {
-        :partial(_) => not was_written_after(files.replica, since)
+        :partial(_) => not was_written_since(files.replica, times)
           and (files.source.modified <= since or files.source.changed <= since)
         :arrived(:unfinished | :changed_in_source) => files.replica.changed <= since
         else => true
@@ -104,7 +100,7 @@ pub spec fn respect_later_work(entries: [Entry], times: Timeline) -> Bool {
 pub spec fn are_untouched_partials(entries: [Entry], move: Timeline?) -> Bool {
   every entry in entries {
     if entry.pair.ends is :files(files) and entry.finding is :partial(true) {
-      move is some(times) and files.replica.changed <= times.stop + 2s
+      is_untouched(files.replica, move)
     }
   }
 }
@@ -114,9 +110,9 @@ pub spec fn are_untouched_modes(entries: [Entry], move: Timeline?) -> Bool {
   every entry in entries {
     match (entry.pair.ends, entry.finding) {
       (:folders(_, replica), :folder(:unfinished | :changed_in_source)) =>
-        move is some(times) and replica.changed <= times.stop + 2s
+        is_untouched(replica, move)
       (:files(files), :arrived(:unfinished | :changed_in_source)) =>
-        move is some(times) and files.replica.changed <= times.stop + 2s
+        is_untouched(files.replica, move)
       else => true
     }
   }
@@ -127,8 +123,7 @@ pub spec fn are_untouched_earlier_copies(entries: [Entry], move: Timeline?) -> B
     if entry.finding is :earlier_copy(_) {
       entry.pair.ends is :files(files)
         and files.replica.kind is :file
-        and move is some(times)
-        and files.replica.changed <= times.stop + 2s
+        and is_untouched(files.replica, move)
     }
   }
 }
@@ -140,8 +135,8 @@ pub spec fn heed_doubts(entries: [Entry], all: [Pair], move: Timeline?) -> Bool 
     match (entry.pair.ends, entry.finding) {
       (:files(files), :partial(true)) => doubts.is_undoubted(path, files.source, :source, all, move)
         and doubts.is_undoubted(path, files.replica, :destination, all, move)
-      (_, :earlier_copy(_)) => move is some(times)
-        and not doubts.is_below_renamed(path, :destination, all, times.stop + 2s)
+      (_, :earlier_copy(_)) =>
+        move is some(times) and not doubts.is_below_renamed(path, :destination, all, cutoff(times))
       else => true
     }
   }
@@ -216,14 +211,14 @@ fn judge_files(path: Str, files: Files, move: Timeline?, doubts: Doubts) -> Find
   // Shortening a file is work too.
   claim if move is some(times)
       and files.replica.kind is :file
-      and was_written_after(files.replica, times.stop + 2s) {
+      and was_written_since(files.replica, times) {
     result is not :partial(_)
   }
 
   // So is adding to its source.
   claim if move is some(times)
-      and files.source.modified > times.stop + 2s
-      and files.source.changed > times.stop + 2s {
+      and files.source.modified > cutoff(times)
+      and files.source.changed > cutoff(times) {
     result is not :partial(_)
   }
 

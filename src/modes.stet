@@ -1,5 +1,6 @@
 // Explains why a copy's mode isn't its source's. A mover gives each folder a working mode, fills
 // it, and only then gives it its final one.
+import ./later_work { is_untouched }
 import ./timeline { Timeline }
 import ./tree { Node }
 
@@ -22,9 +23,7 @@ const set_id_bits = 0o6000
 
 pub fn judge(path: Str, source: Node, replica: Node, move: Timeline?) -> Modes {
   // What has changed in any way since the stop may have been made private on purpose.
-  claim if result is :unfinished | :changed_in_source {
-    move is some(times) and replica.changed <= times.stop + 2s
-  }
+  claim if result is :unfinished | :changed_in_source { is_untouched(replica, move) }
 
   // With no birth time, a new mode looks like an arrival.
   claim if replica.born is none { not result.follows_source() }

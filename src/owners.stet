@@ -2,6 +2,7 @@
 // as its own, and gives it away only once it's full.
 import ./doubts { Doubts }
 import ./findings { Entry }
+import ./later_work { is_untouched }
 import ./story { Story }
 import ./timeline { Timeline }
 import ./tree { Node }
@@ -14,9 +15,7 @@ pub type Owners =
 pub spec fn are_untouched(entries: [Entry], move: (Timeline, Story)?) -> Bool {
   every entry in entries {
     if entry.owners is :unfinished {
-      entry.pair.ends is :folders(_, replica)
-        and move is some((times, _))
-        and replica.changed <= times.stop + 2s
+      entry.pair.ends is :folders(_, replica) and is_untouched(replica, move?.0)
     }
   }
 }

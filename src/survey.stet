@@ -7,6 +7,7 @@ import ./databases
 import ./doubts { Doubts }
 import ./findings { Entry }
 import ./idle { Idle }
+import ./later_work { cutoff, is_untouched }
 import ./lost_modes
 import ./owners
 import ./pairs { End, Pair }
@@ -173,7 +174,7 @@ spec fn replaces_only_untouched_copies(found: Survey) -> Bool {
     found.move is some((times, _)) and any entry in found.entries {
       entry.pair.path == partial.path
         and entry.pair.ends is :files(files)
-        and files.replica.changed <= times.stop + 2s
+        and files.replica.changed <= cutoff(times)
     }
   }
 }
@@ -181,8 +182,8 @@ spec fn replaces_only_untouched_copies(found: Survey) -> Bool {
 spec fn replaces_nothing_in_doubt(found: Survey, source: End, destination: End) -> Bool {
   every partial in found.steps.to_finish {
     found.move is some((times, _))
-      and not source.is_in_doubt(partial.path, times.stop + 2s)
-      and not destination.is_in_doubt(partial.path, times.stop + 2s)
+      and not source.is_in_doubt(partial.path, cutoff(times))
+      and not destination.is_in_doubt(partial.path, cutoff(times))
   }
 }
 
@@ -190,16 +191,14 @@ spec fn spares_what_is_below_a_rename(found: Survey, destination: End) -> Bool {
   every version in found.steps.to_keep_both {
     if version.mark is :earlier_copy {
       found.move is some((times, _))
-        and not destination.is_below_renamed(version.path, times.stop + 2s)
+        and not destination.is_below_renamed(version.path, cutoff(times))
     }
   }
 }
 
 // Whether the destination lacks this path, or it hasn't changed in any way since the stop.
 spec fn is_new_or_untouched(path: Str, found: Survey, destination: End) -> Bool {
-  if destination.listed(path) is some(node) {
-    found.move is some((times, _)) and node.changed <= times.stop + 2s
-  }
+  if destination.listed(path) is some(node) { is_untouched(node, found.times()) }
 }
 
 // A path at the destination gains a right for its group or others only if its source gives the same
@@ -216,7 +215,7 @@ spec fn opens_only_to_the_sources_people(
       and not (original.has_acl or replica.has_acl)
       and ends_in_group(change.path, replica.owner.1, original.owner.1, found.steps)
       and if replica.kind is :folder {
-        found.move is some((times, _)) and not source.is_in_doubt(change.path, times.stop + 2s)
+        found.move is some((times, _)) and not source.is_in_doubt(change.path, cutoff(times))
       }
   }
 }
@@ -425,7 +424,7 @@ proof fn follows_from_doubts(found: Survey, all: [Pair], source: End, destinatio
   claim spares_what_is_below_a_rename(found, destination)
 
   if found.move is some((times, _)) {
-    doubts.agree_with_listings(all, source, destination, times.stop + 2s)
+    doubts.agree_with_listings(all, source, destination, cutoff(times))
   }
 }
 
@@ -448,6 +447,6 @@ proof fn follows_from_rights(
   }
 
   if found.move is some((times, _)) {
-    doubts.agree_with_listings(all, source, destination, times.stop + 2s)
+    doubts.agree_with_listings(all, source, destination, cutoff(times))
   }
 }
