@@ -62,22 +62,22 @@ pub fn paths_with_parents(
     }
   }
 
-  var parents = Set<Text>(), found = Set<Text>()
-  for pair in all {
-    if pair.ends.is_folder() and pair.ends.node_on(side) is some(node) and is_parent(node) {
-      parents.add(pair.path)
-    }
+  parents = paths_where(side, all, (pair, node) => pair.ends.is_folder() and is_parent(node))
+  if parents.is_empty() { return parents }
+
+  paths_where(side, all, (pair, node) => {
+    is_path(pair, node) and tree.parent(pair.path) is some(above) and parents.has(above)
+  })
+}
+
+fn paths_where(side: Side, all: [Pair], is_wanted: fn(Pair, Node) -> Bool) -> Set<Text> {
+  claim every pair in all {
+    if pair.ends.node_on(side) is some(node) and is_wanted(pair, node) { result.has(pair.path) }
   }
 
-  if parents.is_empty() { return found }
-
+  var found = Set<Text>()
   for pair in all {
-    if pair.ends.node_on(side) is some(node)
-        and is_path(pair, node)
-        and tree.parent(pair.path) is some(above)
-        and parents.has(above) {
-      found.add(pair.path)
-    }
+    if pair.ends.node_on(side) is some(node) and is_wanted(pair, node) { found.add(pair.path) }
   }
 
   found
