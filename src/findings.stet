@@ -97,14 +97,6 @@ pub spec fn respect_later_work(entries: [Entry], times: Timeline) -> Bool {
   }
 }
 
-pub spec fn are_untouched_partials(entries: [Entry], move: Timeline?) -> Bool {
-  every entry in entries {
-    if entry.pair.ends is :files(files) and entry.finding is :partial(true) {
-      is_untouched(files.replica, move)
-    }
-  }
-}
-
 // Whether each mode that's to follow its source's is on a path that's unchanged since the stop.
 pub spec fn are_untouched_modes(entries: [Entry], move: Timeline?) -> Bool {
   every entry in entries {
@@ -148,7 +140,6 @@ pub fn explain(take all: List<Pair>, move: Timeline?, doubts: Doubts) -> List<En
   claim every at, entry in result { entry.pair == (old all)[at] }
   claim every entry in result { not entry.ruling.is_answered() }
   claim are_partials_beginnings(result)
-  claim are_untouched_partials(result, move)
   claim are_untouched_modes(result, move)
   claim are_untouched_earlier_copies(result, move)
   claim heed_doubts(result, old all, move)

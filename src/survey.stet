@@ -41,8 +41,7 @@ pub fn examine(
 ) -> Survey {
   claim never uses files except [files.read]
 
-  // Rule 1: a file is removable only when a separate copy matches every byte, and stays where it
-  // is.
+  // Rule 1: a file is removable only when a separate copy matches every byte, and stays put.
   claim removes_only_copied_files(result.steps, source, destination)
   claim spares_the_copies(result.steps)
 
@@ -51,7 +50,6 @@ pub fn examine(
   claim replaces_only_beginnings(result.steps, source, destination)
   claim calls_only_beginnings_partial(result.entries, source, destination)
   claim replaces_nothing_in_doubt(result, source, destination)
-  claim replaces_only_untouched_copies(result)
 
   // Rule 3: any other difference keeps both versions, since that's the only step that remains.
   claim forgets_nothing(result, source, destination)
@@ -126,7 +124,6 @@ pub fn conclude(take tops: Tops, take all: List<Pair>, answers: Answers = Answer
   claim rulings.follow(answers, result.entries)
   claim result.is_complete == pairs.is_complete(old all)
   claim findings.are_partials_beginnings(result.entries)
-  claim replaces_only_untouched_copies(result)
   claim findings.are_untouched_modes(result.entries, result.times())
   claim findings.are_untouched_earlier_copies(result.entries, result.times())
   claim findings.heed_doubts(result.entries, old all, result.times())

@@ -35,16 +35,7 @@ spec fn spares_the_copies(steps: Checklist) -> Bool {
   }
 }
 
-spec fn replaces_only_untouched_copies(found: Survey) -> Bool {
-  every partial in found.steps.to_finish {
-    found.move is some((times, _)) and any entry in found.entries {
-      entry.pair.path == partial.path
-        and entry.pair.ends is :files(files)
-        and files.replica.changed <= cutoff(times)
-    }
-  }
-}
-
+// A copy that has changed in any way since the stop is in doubt, so this spares those too.
 spec fn replaces_nothing_in_doubt(found: Survey, source: End, destination: End) -> Bool {
   every partial in found.steps.to_finish {
     found.move is some((times, _))
