@@ -1,28 +1,20 @@
-# An answer is about a path as it was, so each step now checks both ends of an answered path too.
+# These steps are for the answers. An answer is about a path as it was, so no step is taken on an
+# answered path if either of its ends has changed, or its answered folder has.
 
-declare -A out_of_date
-fits() { [[ -z ${out_of_date[/$1]-} ]]; }
-
-# check_answer PATH SOURCE_TIME DESTINATION_TIME [ANSWERED_FOLDER]. An end that has nothing there
-# has no time.
+# check_answer PATH SOURCE_TIME DESTINATION_TIME [ANSWERED_FOLDER]
 check_answer() {
-  changed_at "$from/$1" "$2" && changed_at "$to/$1" "$3" && fits "${4-$1}" || out_of_date[/$1]=1
+  are_ends_unchanged "$1" "$2" "$3" && has_no_stale_answer "${4-$1}" || out_of_date[/$1]=yes
 }
-
-step() { fits "$2" && fits "${3-$2}" && is_safe "$@" && "$@" || skip "$@"; }
 
 # choose_owner PATH OLD NEW
 choose_owner() {
-  [[ -d $to/$1 && ! -L $to/$1 ]] &&
+  is_folder "$to/$1" &&
     if [[ $2 == any ]]; then is_unchanged "$to/$1"; else has_owner "$to/$1" "$2"; fi &&
-    chown -h -- "+${3/:/:+}" "$to/$1"
+    change_owner "$to/$1" "$3"
 }
 
 # choose_mode PATH OLD NEW
-choose_mode() {
-  [[ -e $to/$1 && ! -L $to/$1 ]] && (((8#$(stat -c %a -- "$to/$1") ^ 8#$2) % 8#1000 == 0)) &&
-    chmod -- "0$3" "$to/$1"
-}
+choose_mode() { has_rights "$to/$1" "$2" && change_mode "$to/$1" "$3"; }
 
 # With five digits, the folder doesn't inherit a set-group-id bit.
 make_aside_folder() { mkdir -m 00700 -- "$to/$1"; }
@@ -78,8 +70,8 @@ copy_aside() {
 
 move_file() { mv -Tn -- "$1" "$2" && is_free "$1"; }
 
-# can_move PATH NEW_PATH. Someone may have edited it while the steps before this one ran.
-can_move() { [[ $(state_of "$to/$1") == *" ${unchanged[$to/$1]-}" ]] && is_free "$to/$2"; }
+# can_move PATH NEW_PATH
+can_move() { is_still_unchanged "$to/$1" && is_free "$to/$2"; }
 
 # move_aside PATH PLACE
 move_aside() {
@@ -93,7 +85,7 @@ rename() { can_move "$@" && move_file "$to/$1" "$to/$2"; }
 # remake_folder PATH NEW_PATH
 remake_folder() {
   make_folder "$2" && chown --reference="$to/$1" -- "$to/$2" &&
-    chmod -- "0$(stat -c %04a -- "$to/$1")" "$to/$2"
+    change_mode "$to/$2" "$(stat -c %04a -- "$to/$1")"
 }
 
 remove_old_folder() { rmdir -- "$to/$1"; }
