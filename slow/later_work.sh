@@ -1,18 +1,11 @@
 #!/usr/bin/env bash
 # Stops real moves, waits until later work can't pass for the mover's, and finishes them as root.
 # It takes over two minutes. Run it as: PROGRAM=$PWD/tmp/main slow/later_work.sh
-set -e
-set -u
-umask 022
+source "$(dirname -- "$0")/../test/helpers.sh"
 
 scratch=$(mktemp -d)
 trap 'rm -rf "$scratch"' EXIT
 cd "$scratch"
-
-fail() { echo "$*"; exit 1; }
-is() { [[ $(stat -c '%u:%g %a' -- "$1") == "$2" ]] || fail "expected $2: $(ls -lnd -- "$1")"; }
-says() { grep -qF -- "$2" "$1/report" || fail "expected '$2' in: $(cat "$1/report")"; }
-round() { "$PROGRAM" --script "$1/old" "$1/new" | bash > "$1/asked"; }
 
 # begin CASE FOLDER OWNER MODE. The mover copies two of the folder's four files.
 begin() {
@@ -57,27 +50,28 @@ chmod 600 chmodded/new/words.txt
 for case in *; do
   "$PROGRAM" $case/old $case/new > $case/report
   for side in old new; do cp -a $case/$side $case/$side.before; done
-  round $case
+  (cd $case; round)
 done
 
-says private 'sacred/  (700 at the destination, 755 in the source, unless someone set it)'
-says private '[ ] sacred/: choose its mode'
-is untouched/new/sacred '0:0 755'
-[[ ! -s untouched/asked ]] || fail "$(cat untouched/asked)"
-is filling/new/mary '1234:1234 700'
-says added 'mary/: choose its owner and group (0:0 at the destination, 1234:1234 in the source)'
+says private/report 'sacred/  (700 at the destination, 755 in the source, unless someone set it)'
+says private/report '[ ] sacred/: choose its mode'
+has_owner_and_mode untouched/new/sacred '0:0 755'
+[[ ! -s untouched/out ]] || fail "$(cat untouched/out)"
+has_owner_and_mode filling/new/mary '1234:1234 700'
+says added/report \
+  'mary/: choose its owner and group (0:0 at the destination, 1234:1234 in the source)'
 
 for case in *; do
-  round $case
-  [[ -z $(ls -A $case/old) ]] || fail "$case: the move wasn't finished"
+  (cd $case; round)
+  lists $case/old ''
 done
 
-is private/new/sacred '0:0 700'
-is added/new/mary '0:0 700'
-for folder in mary mary/sub; do is waiting/new/$folder '1234:1234 750'; done
+has_owner_and_mode private/new/sacred '0:0 700'
+has_owner_and_mode added/new/mary '0:0 700'
+for folder in mary mary/sub; do has_owner_and_mode waiting/new/$folder '1234:1234 750'; done
 
 for case in cut zeros stale; do
-  says $case 'may be incomplete or out of date'
+  says $case/report 'may be incomplete or out of date'
   cmp $case/{old.before,new}/words.txt
 done
 
@@ -90,5 +84,5 @@ for case in edited chmodded; do
   cmp $case/{old.before/words,'new/words (from source)'}.txt
 done
 
-is chmodded/new/words.txt '0:0 600'
+has_owner_and_mode chmodded/new/words.txt '0:0 600'
 echo passed

@@ -1,27 +1,10 @@
 #!/usr/bin/env bash
-# Answers the survey of real moves, and finishes them. Each case is a function with a folder of its
-# own. It calls `stop` once the mover has stopped, and they all wait out $PAUSE seconds at once.
-set -e
-set -u
-umask 022
+# Answers the survey of real moves, and finishes them.
+source "$(dirname -- "$0")/helpers.sh"
 export LC_ALL=C
 
-fail() { echo "${PWD##*/}: $*"; exit 1; }
-holds() { [[ $(cat -- "$1") == "$2" ]] || fail "expected '$2' in $1"; }
-has_mode() { [[ $(stat -c %a -- "$1") == "$2" ]] || fail "expected $2: $(ls -ld -- "$1")"; }
-lists() { [[ $(ls -A -- "$1" | paste -sd ,) == "$2" ]] || fail "expected $2 in $1: $(ls -A "$1")"; }
-says() { grep -qF -- "$2" "$1" || fail "expected '$2' in: $(< "$1")"; }
 asks() { [[ $("$PROGRAM" --questions "${@:2}" old new | grep '^[a-z]') == "$1" ]] || fail "$1?"; }
-
-# The kernel's clock moves in ticks.
-tick() { sleep 0.05; }
 answer() { printf '%s\n' "$@" > answers; tick; }
-write_script() { "$PROGRAM" --script --answers answers old new > finish.sh; tick; }
-
-# A real sync would wait for the whole machine's disks, many times.
-run_script() { (sync() { :; }; set +eu; source finish.sh) > out; }
-round() { write_script; run_script || fail "a step was skipped"; }
-skips() { ! run_script 2> err || fail "no step was skipped"; says err "not done: $1"; }
 nobody_is_asked() { ! grep 'look at this' out || fail "something was left to a person"; }
 
 finish() {
@@ -51,16 +34,13 @@ move() {
   printf z > new/z.txt
 }
 
-: "${PAUSE=3}"
-stop() { sleep "$PAUSE"; }
-
 # The mover is cut off in sacred/.
 fill_sacred() {
   record sacred/{1,2}
   mkdir -p new
   mkdir -m 700 new/sacred
   cp -a {old,new}/sacred/1
-  stop
+  pause
 }
 
 case_chosen_mode() {
@@ -111,7 +91,7 @@ case_chosen_owner() {
 edit_both() {
   record words.txt
   move words.txt
-  stop
+  pause
   echo ours > old/words.txt
   echo theirs > new/words.txt
 }
@@ -168,7 +148,7 @@ case_edited_after_the_survey() {
       answer "version $version words.txt"
       write_script
       echo again >> $side/words.txt
-      skips ''
+      skips
       [[ $(find old new -name 'words*') == $'old/words.txt\nnew/words.txt' ]] || fail "it was moved"
     done
   done
@@ -179,6 +159,7 @@ case_edited_while_the_script_runs() {
   answer 'version source words.txt'
   write_script
   mkdir() { command mkdir "$@"; echo again > new/words.txt; }
+  export -f mkdir
   skips move_aside
   holds new/words.txt again
 }
@@ -188,7 +169,7 @@ case_open_folders() {
   record {private,public,fresh}/{ours,theirs}
   chmod 700 old/{private,fresh}
   move private public fresh
-  stop
+  pause
   for file in new/*/{ours,theirs}; do echo edited > "$file"; done
   chown 1234 {old,new}/private/* || true
   mkdir -p 'new/Set aside'/{private,public}
@@ -229,7 +210,7 @@ case_set_aside_in_the_source() {
 case_deleted_folder() {
   record unit2/a.txt unit2/audio/w{1..20}.wav
   move unit2
-  stop
+  pause
   rm -r new/unit2/audio
   asks 'deleted ? unit2/audio/'
   echo new > old/unit2/audio/new.wav
@@ -244,7 +225,7 @@ case_deleted_folder() {
 case_folder_deleted_in_the_source() {
   record a.txt {gone,added}/{1,sub/2}
   move a.txt gone added
-  stop
+  pause
   rm -r old/{gone,added}
   echo mine > new/added/new.txt
   asks $'deleted ? added/\ndeleted ? gone/'
@@ -260,7 +241,7 @@ case_folder_deleted_in_the_source() {
 case_edited_and_renamed() {
   record a.txt words.txt
   move a.txt words.txt
-  stop
+  pause
   echo edited > new/words.txt
   mv new/{words,list}.txt
   mkdir 'new/Set aside'
@@ -291,7 +272,7 @@ case_with_no_sign_of_a_mover() {
 case_folder_added_to_after_the_survey() {
   record a.txt audio/{1,2}
   move a.txt
-  stop
+  pause
   answer 'deleted yes audio'
   write_script
   echo late > old/audio/late.wav
@@ -304,7 +285,7 @@ case_folder_added_to_after_the_survey() {
 case_saved_again_after_a_round() {
   record a.txt audio/{1,2,3}
   move a.txt
-  stop
+  pause
   answer 'deleted yes audio' 'deleted no audio/1'
   chmod 600 old/audio/2
   round
@@ -320,7 +301,7 @@ rename_audio() {
   mkdir old/audio/empty
   ln -s 1.wav old/audio/link
   move audio
-  stop
+  pause
   mv old/{audio,sound}
   asks 'renamed ? sound/'
 }
@@ -366,7 +347,7 @@ case_renamed_after_a_second_save() {
 case_renamed_at_the_destination() {
   record story.txt
   move story.txt
-  stop
+  pause
   mv new/{story,heron}.txt
   asks 'renamed ? story.txt'
   answer 'renamed no story.txt'
@@ -383,7 +364,7 @@ case_renamed_before_it_was_full() {
   mkdir -p new/video
   cp -a {old,new}/video/a.mp4
   head -c 6 old/video/big.mp4 > new/video/big.mp4
-  stop
+  pause
   mv new/{video,films}
   "$PROGRAM" --questions old new | grep -B 1 -Fx 'renamed ? video/' > asked
   says asked ' 2 files will still arrive under the old name'
@@ -396,7 +377,7 @@ case_renamed_before_it_was_full() {
 case_renamed_once_it_was_full() {
   record video/{a,big,c}.mp4
   move video
-  stop
+  pause
   mv new/{video,films}
   "$PROGRAM" --questions old new > asked
   says asked 'to films. Answer yes to keep only the new name, or no to keep both names.'
@@ -405,13 +386,4 @@ case_renamed_once_it_was_full() {
   lists new films,z.txt
 }
 
-jobs=()
-for name in $(compgen -A function case_); do
-  mkdir "$name"
-  (cd "$name"; "$name") &
-  jobs+=($!)
-done
-
-code=0
-for job in "${jobs[@]}"; do wait "$job" || code=1; done
-exit $code
+run_cases

@@ -1,11 +1,7 @@
 #!/usr/bin/env bash
 # Interrupts real movers, works on in both places, and surveys the result.
-set -e
-set -u
-umask 022
+source "$(dirname -- "$0")/helpers.sh"
 
-fail() { echo "$*"; exit 1; }
-says() { grep -qE -- "$2" "$1/report" || fail "expected '$2' in: $(cat "$1/report")"; }
 snapshot() { find "$1"/{old,new} -printf '%p %y %m %s %i %n %T@ %C@\n' | sort; }
 
 make_lessons() {
@@ -21,11 +17,7 @@ make_lessons() {
 # The limit on a file's size kills the mover 100 KiB into river.wav.
 dies() { ! bash -c "ulimit -c 0 -f 100; $1; exit" 2> /dev/null || fail "the mover finished"; }
 
-touch probe
-if [[ $(stat -c %W probe) == 0 ]]; then
-  echo "this file system records no birth times" > "$SKIP_FILE"
-  exit 0
-fi
+has_birth_times || skip_test "this file system records no birth times"
 
 for case in first went removing; do make_lessons $case; done
 (cd first && dies 'mkdir -m 700 new && cp -a old/* new')
@@ -44,7 +36,7 @@ for case in plain renamed; do
   (cd $case && for name in a b c; do cp old/$name.txt new; done && rm old/greetings/dawn.txt)
 done
 
-sleep 3
+pause
 echo "another line" >> plain/old/c.txt
 mv renamed/old/plants renamed/old/medicines
 echo "a new word" >> first/old/greetings/dawn.txt
@@ -60,48 +52,49 @@ for case in first went removing plain renamed; do
   [[ $(snapshot $case) == "$before" ]] || fail "the survey altered a tree"
 done
 
-says first 'appears to have been copying everything before'
-says first 'stopped while copying'
-says first 'seen to write is songs/river.wav'
-says first '^  songs/river.wav  \(102,400 of 300,000 bytes\)'
-says first '^  \./  \(700 at the destination, 755 in the source, unless someone set it\)'
-says first '^  songs/  \(700 at the destination, 750 in the source\)'
-says first '^  edited in the source +greetings/dawn.txt'
-says first '^  edited at the destination +greetings/dusk.txt'
-says first '^  mode changed at the destination +greetings/guests.txt'
-says first '^  new or edited at the destination +kinship.txt'
-says first '^  renamed at the destination +plants/fern.txt  ->  medicines/fern.txt'
+matches first/report 'appears to have been copying everything before'
+matches first/report 'stopped while copying'
+matches first/report 'seen to write is songs/river.wav'
+matches first/report '^  songs/river.wav  \(102,400 of 300,000 bytes\)'
+matches first/report '^  \./  \(700 at the destination, 755 in the source, unless someone set it\)'
+matches first/report '^  songs/  \(700 at the destination, 750 in the source\)'
+matches first/report '^  edited in the source +greetings/dawn.txt'
+matches first/report '^  edited at the destination +greetings/dusk.txt'
+matches first/report '^  mode changed at the destination +greetings/guests.txt'
+matches first/report '^  new or edited at the destination +kinship.txt'
+matches first/report '^  renamed at the destination +plants/fern.txt  ->  medicines/fern.txt'
 
-says went 'appears to have been removing files as it went'
-says went '^ +6  arrived, and gone from the source'
-says went '^  songs/river.wav  \(102,400 of 300,000 bytes\)'
-says went '^  songs/  \(755 at the destination, 750 in the source\)'
-says went '^  new or edited in the source +stories/raven.txt'
+matches went/report 'appears to have been removing files as it went'
+matches went/report '^ +6  arrived, and gone from the source'
+matches went/report '^  songs/river.wav  \(102,400 of 300,000 bytes\)'
+matches went/report '^  songs/  \(755 at the destination, 750 in the source\)'
+matches went/report '^  new or edited in the source +stories/raven.txt'
 
-says removing 'appears to have been copying everything before'
-says removing 'while removing the source, in plants/'
+matches removing/report 'appears to have been copying everything before'
+matches removing/report 'while removing the source, in plants/'
 
-says plain 'appears to have been copying everything before'
-says plain '^  edited in the source +c.txt'
-says plain '\] c.txt  ->  c \(earlier copy\).txt'
-says renamed 'may have been copying everything before'
+matches plain/report 'appears to have been copying everything before'
+matches plain/report '^  edited in the source +c.txt'
+matches plain/report '\] c.txt  ->  c \(earlier copy\).txt'
+matches renamed/report 'may have been copying everything before'
 
 for case in first went removing; do
   cp $case/old/songs/river.wav river.wav
   "$PROGRAM" --script $case/old $case/new | bash
   if [[ $case == first ]]; then  # People have added to its top, so one of them chooses that mode.
-    [[ $(stat -c %a first/new) == 700 ]] || fail "a folder that had changed was opened up"
+    has_mode first/new 700
     chmod 755 first/new
   fi
   "$PROGRAM" --script $case/old $case/new | bash
   "$PROGRAM" $case/old $case/new > $case/report
-  says $case 'the move is finished'
+  matches $case/report 'the move is finished'
   cmp river.wav $case/new/songs/river.wav
-  [[ $(stat -c %a $case/new{,/songs} | xargs) == '755 750' ]] || fail "$case: wrong modes"
+  has_mode $case/new 755
+  has_mode $case/new/songs 750
 done
 
 grep -q 'a new word' first/new/greetings/dawn.txt
-[[ $(< 'first/new/greetings/dawn (earlier copy).txt') == 'All about greetings/dawn' ]]
+holds 'first/new/greetings/dawn (earlier copy).txt' 'All about greetings/dawn'
 grep -q another first/new/greetings/dusk.txt
 [[ $(stat -c %a first/new/greetings/guests.txt) == 600 && ! -e first/new/plants ]]
 

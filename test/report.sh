@@ -1,9 +1,7 @@
 #!/usr/bin/env bash
 # Saves the reports of a real move, and tries the places where one can't be saved.
-set -e
-set -u
+source "$(dirname -- "$0")/helpers.sh"
 
-fail() { echo "$*"; exit 1; }
 trees() { find old new -printf '%p %s %C@\n' | sort; }
 
 refuses() {
@@ -11,7 +9,7 @@ refuses() {
   before=$(trees)
   "$PROGRAM" --script --report "$1" old new > out 2> err || code=$?
   [[ $code == 3 && ! -s out ]] || fail "$1: got exit code $code, and: $(< out)"
-  grep -qF -- "$1" err || fail "$1 isn't named in: $(< err)"
+  says err "$1"
   [[ $(trees) == "$before" ]] || fail "$1: a tree was altered"
 }
 
@@ -41,16 +39,14 @@ for _ in 1 2; do "$PROGRAM" --report link old new > printed; done
 { cat printed; echo; cat printed; } | cmp - papers/linked.txt
 
 # The same file serves for both rounds, by a relative path and then by an absolute one.
-round() {
+round_with_report() {
   "$PROGRAM" old new > "$1"
-  "$PROGRAM" --script --report "$2" old new > finish.sh
-  "$PROGRAM" --script old new | cmp - finish.sh
-
-  # A real sync would wait for the whole machine's disks.
-  (sync() { :; }; set +eu; source finish.sh) > out
+  "$PROGRAM" --script old new > plain.sh
+  round --report "$2"
+  cmp plain.sh finish.sh
 }
 
-round first kept.txt
-round second "$PWD/kept.txt"
+round_with_report first kept.txt
+round_with_report second "$PWD/kept.txt"
 { cat first; echo; cat second; } | cmp - kept.txt
-[[ -z $(ls -A old) ]] || fail "the move isn't finished: $(ls -AR old)"
+lists old ''

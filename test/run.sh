@@ -1,21 +1,12 @@
-#!/bin/sh
-# Tests the output and exit codes of the built program, $PROGRAM. It runs in an empty folder.
-set -eu
+#!/usr/bin/env bash
+# Tests the output and exit codes of the built program.
+source "$(dirname -- "$0")/helpers.sh"
 
 # Runs a command, saves what it prints in the files out and err, and checks its exit code.
 expect_exit() {
-  expected_code=$1
-  shift
-  code=0
-  "$@" > out 2> err || code=$?
-  if [ "$code" != "$expected_code" ]; then
-    echo "$*: expected exit code $expected_code, but got $code: $(cat err)"
-    exit 1
-  fi
-}
-
-expect_text() {
-  grep -qF -- "$2" "$1" || { echo "expected '$2' in $1, but got: $(cat "$1")"; exit 1; }
+  local code=0
+  "${@:2}" > out 2> err || code=$?
+  [[ $code == "$1" ]] || fail "${*:2}: expected exit code $1, but got $code: $(< err)"
 }
 
 mkdir -p old/songs new
@@ -23,10 +14,10 @@ ln -s old alias
 expect_exit 0 "$PROGRAM" old new
 
 expect_exit 2 "$PROGRAM" old missing
-expect_text err 'no such file or folder'
+says err 'no such file or folder'
 
 expect_exit 2 "$PROGRAM" old alias/songs
-expect_text err 'one is in the other'
+says err 'one is in the other'
 
 expect_exit 0 "$PROGRAM" --help
-expect_text out usage
+says out usage

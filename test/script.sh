@@ -1,10 +1,7 @@
 #!/usr/bin/env bash
 # Runs the checklist's script on real files.
-set -e
-set -u
+source "$(dirname -- "$0")/helpers.sh"
 
-fail() { echo "$*"; exit 1; }
-holds() { [[ $(cat -- "$1") == "$2" ]] || fail "expected '$2' in $1"; }
 start() { rm -rf old new; mkdir old new; }
 edit_later() { sleep 3; for file; do printf 'raven' > "$file"; done; }
 finish_move() { "$PROGRAM" --script old new > finish.sh && bash finish.sh; }
