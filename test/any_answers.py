@@ -4,16 +4,12 @@
 In half of the cases, people go on working after the answers are saved, before or after the survey.
 """
 import os
-import random
 import sys
-import time
-from concurrent.futures import ThreadPoolExecutor
 from pathlib import Path
 
 sys.dont_write_bytecode = True
-from moves import contents, interrupt_move, run, survey, work_on
+from moves import contents, draw_cases, interrupt_move, play, run, survey, tick, work_on
 
-CASES = int(os.environ.get("CASES", 200))
 ASIDE = "Set aside"
 CHOICES = {
     "version": ["source", "destination", "both"],
@@ -96,10 +92,10 @@ def check(rng, old, new, partial):
 
     unasked = draw_answers(rng, old, new)
     saved = (old.parent / "answers").stat().st_mtime_ns
-    time.sleep(0.02)  # The kernel's clock moves in ticks.
+    tick()
     later = rng.choice([None, None, "before the survey", "after the survey"])
     script = script_for(old, new)
-    time.sleep(0.02)
+    tick()
     for _ in range(rng.randrange(1, 8) if later else 0):
         work_on(rng, rng.choice([old, new]))
 
@@ -124,9 +120,4 @@ def check(rng, old, new, partial):
         assert not exposed or not new.stat().st_mode & 0o004, f"{new / ASIDE} exposes a file"
 
 
-cases = [(random.Random(n), Path(f"{n}/old"), Path(f"{n}/new")) for n in range(CASES)]
-partials = [interrupt_move(*case) for case in cases]
-time.sleep(int(os.environ.get("PAUSE", 3)))
-with ThreadPoolExecutor(4) as pool:
-    for done in [pool.submit(check, *case, partial) for case, partial in zip(cases, partials)]:
-        done.result()
+play(draw_cases(200), interrupt_move, check)

@@ -5,17 +5,13 @@ No database may end up beside a log that it wasn't beside already. Unless an ans
 something was deleted, none may be parted from its logs either.
 """
 import os
-import random
 import shutil
 import sys
-import time
-from concurrent.futures import ThreadPoolExecutor
 from pathlib import Path
 
 sys.dont_write_bytecode = True
-from moves import contents, run, survey, write
+from moves import contents, draw_cases, play, run, survey, tick, write
 
-CASES = int(os.environ.get("CASES", 400))
 LOGS = ["-wal", "-shm", "-journal"]
 DATABASES = [folder + name for folder in ["", "a/", "a/b/"] for name in ["cards.db", "deck"]]
 LABELS = ["from source", "earlier copy", "short copy", "2"]
@@ -99,7 +95,7 @@ def pairings(*tops):
     }
 
 
-def check(rng, old, new):
+def check(rng, old, new, _):
     for _ in range(rng.randrange(6)):
         work_on(rng, rng.choice([old, new]))
     if rng.random() < 0.3:
@@ -108,11 +104,11 @@ def check(rng, old, new):
     answers = draw_answers(rng, old, new)
     (old.parent / "answers").write_text(answers)
     for _ in range(2):
-        time.sleep(0.02)  # The kernel's clock moves in ticks.
+        tick()
         script = survey("--script", "--answers", old.parent / "answers", old, new)
         later_work = rng.choice([0, 0, 3])
         for _ in range(later_work):
-            time.sleep(0.02)
+            tick()
             work_on(rng, rng.choice([old, new]))
 
         before = pairings(old, new)
@@ -122,10 +118,4 @@ def check(rng, old, new):
         assert before <= pairings(old, new) or "deleted yes" in answers, f"{old}: a log was parted"
 
 
-cases = [(random.Random(n), Path(f"{n}/old"), Path(f"{n}/new")) for n in range(CASES)]
-for case in cases:
-    interrupt_move(*case)
-time.sleep(int(os.environ.get("PAUSE", 3)))
-with ThreadPoolExecutor(4) as pool:
-    failures = [done.exception() for done in [pool.submit(check, *case) for case in cases]]
-assert not any(failures), [failure for failure in failures if failure]
+play(draw_cases(400), interrupt_move, check)

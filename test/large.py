@@ -1,9 +1,11 @@
 #!/usr/bin/env python3
 """Surveys many files, a deep tree and a file of over 4 GiB."""
 import os
-import subprocess
-import time
+import sys
 from pathlib import Path
+
+sys.dont_write_bytecode = True
+from moves import pause, survey
 
 FOLDERS, FILES, DEPTH, HUGE = 100, 200, 800, (4 << 30) + 10
 
@@ -23,10 +25,10 @@ for top in map(Path, ["old", "new"]):
         film.write(top.name.encode())
 
 # Someone has touched the copy since, so it keeps its name.
-time.sleep(3)
+pause()
 os.chmod("new/film", 0o600)
 
-script = subprocess.check_output([os.environ["PROGRAM"], "--script", "old", "new"], text=True)
+script = survey("--script", "old", "new")
 assert script.count("\nstep remove '") == FOLDERS * FILES + 1
 assert script.count("\nstep remove_folder '") == FOLDERS + DEPTH
 assert "\nstep keep_both 'film' " in script

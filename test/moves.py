@@ -1,10 +1,48 @@
 """Plays random interrupted moves and later work on real files, and runs the program on them."""
 import os
+import random
 import shutil
 import subprocess
+import time
+import traceback
+from concurrent.futures import ThreadPoolExecutor
+from pathlib import Path
 
+PAUSE = int(os.environ.get("PAUSE", 3))
 ODD_NAMES = ["'okina", "a ", "'a '", "b  ->  c", "two\nlines", "\udcff", "0 (from source).txt"]
 WORK = ["add", "append", "flip", "shorten", "trim", "delete", "rename", "rename folder"]
+
+
+def tick():
+    """The kernel's clock moves in ticks, so this waits for the next."""
+    time.sleep(0.02)
+
+
+def pause():
+    """Waits until a change counts as later work. The scripts in slow/ set a longer pause."""
+    time.sleep(PAUSE)
+
+
+def draw_cases(count, folder="."):
+    """Each case has a seeded generator, a source and a destination. $CASES overrides the count."""
+    seeds = range(int(os.environ.get("CASES", count)))
+    return [(random.Random(n), Path(folder, f"{n}/old"), Path(folder, f"{n}/new")) for n in seeds]
+
+
+def play(cases, interrupt, check, threads=4):
+    """Interrupts every case's move, waits out one pause for all, and then checks each.
+
+    `check` gets a case, and then what `interrupt` returned for it. The results are returned.
+    """
+    stops = [interrupt(*case) for case in cases]
+    pause()
+    with ThreadPoolExecutor(threads) as pool:
+        checks = [pool.submit(check, *case, stop) for case, stop in zip(cases, stops)]
+    failures = [done.exception() for done in checks if done.exception()]
+    for failure in failures:
+        traceback.print_exception(failure)
+    assert not failures, f"{len(failures)} of {len(cases)} cases failed"
+    return [done.result() for done in checks]
 
 
 def contents(top):

@@ -6,19 +6,14 @@ out of date because people went on working. It's also tried after a folder has b
 and on a disk that takes only the start of a file.
 """
 import os
-import random
 import re
 import resource
 import subprocess
 import sys
-import time
-from pathlib import Path
 
 sys.dont_write_bytecode = True
 import printed
-from moves import contents, interrupt_move, run, survey, work_on
-
-CASES = {"script": 100, "printed": 100, "stale": 100, "linked": 25, "full": 25}
+from moves import contents, draw_cases, interrupt_move, play, run, survey, tick, work_on
 
 
 def marks(*tops):
@@ -91,60 +86,11 @@ def by_hand(old, new):
     printed.follow(checked(steps, old, new), old, new)
 
 
-cases = [
-    (way, random.Random(n), Path(f"{way}/{n}/old"), Path(f"{way}/{n}/new"))
-    for way, count in CASES.items()
-    for n in range(count)
-]
-partials = [interrupt_move(*case[1:]) for case in cases]
-copies = [contents(new) for *_, new in cases]
-time.sleep(3)
+def in_both(old, new):
+    return [*contents(old).values(), *contents(new).values()]
 
-for (way, rng, old, new), partial, copied in zip(cases, partials, copies):
-    for _ in range(rng.randrange(8)):
-        work_on(rng, rng.choice([old, new]))
 
-    if way == "full":
-        whole = [*contents(old).values(), *contents(new).values()]
-        limit = (rng.randrange(60),) * 2
-        fill_disk = lambda: resource.setrlimit(resource.RLIMIT_FSIZE, limit)
-        script = "trap '' XFSZ\n" + survey("--script", old, new)
-        assert run(script, preexec_fn=fill_disk, capture_output=True).returncode in (0, 1)
-        remaining = [*contents(old).values(), *contents(new).values()]
-        assert set(remaining) <= set(whole), f"{new} has a new half-written file"
-        assert set(whole) - set(remaining) <= {partial and partial[1]}, f"{old} lost a file"
-        continue
-
-    if way == "linked":
-        stale = survey("--script", old, new)
-        away = link_away(rng, old, new)
-        before = contents(away), marks(away)
-        assert run(stale, stderr=subprocess.DEVNULL).returncode in (0, 1)
-        assert (contents(away), marks(away)) == before, f"{away} was changed through a link"
-        continue
-
-    if way == "stale":
-        stale = survey("--script", old, new)
-        for _ in range(rng.randrange(1, 8)):
-            work_on(rng, rng.choice([old, new]))
-        time.sleep(0.02)  # The kernel's clock moves in ticks.
-        marked = mark_some(rng, old, new)
-
-    ours, theirs = contents(old), contents(new)
-    if way == "stale":
-        assert run(stale, stderr=subprocess.DEVNULL).returncode in (0, 1)
-        assert marked <= marks(old, new), f"{old}: a later mode or tag was lost"
-        remaining = [*contents(old).values(), *contents(new).values()]
-        for name, data in ours.items():
-            assert data in remaining, f"{old / name} was lost"
-    else:
-        for _ in range(2):
-            (by_script if way == "script" else by_hand)(old, new)
-        assert not list(old.iterdir()), f"{old} isn't empty"
-        assert (new / "empty").stat().st_mode & 0o777 == 0o750
-        for name, data in ours.items():
-            assert data in contents(new).values(), f"{old / name} was lost"
-
+def check_destination_is_kept(theirs, new, partial, copied):
     finished = contents(new)
     for name, data in theirs.items():
         stem, extension = os.path.splitext(name)
@@ -152,3 +98,78 @@ for (way, rng, old, new), partial, copied in zip(cases, partials, copies):
         if copied.get(name) == data:  # Only the mover's own copy may give up its name this way.
             kept = finished.get(f"{stem} (earlier copy){extension}", kept)
         assert kept == data or (name, data) == partial, f"{new / name} was changed"
+
+
+def check_two_rounds(one_round, old, new, partial, copied):
+    ours, theirs = contents(old), contents(new)
+    for _ in range(2):
+        one_round(old, new)
+    assert not list(old.iterdir()), f"{old} isn't empty"
+    assert (new / "empty").stat().st_mode & 0o777 == 0o750
+    for name, data in ours.items():
+        assert data in contents(new).values(), f"{old / name} was lost"
+    check_destination_is_kept(theirs, new, partial, copied)
+
+
+def check_stale_script(rng, old, new, partial, copied):
+    stale = survey("--script", old, new)
+    for _ in range(rng.randrange(1, 8)):
+        work_on(rng, rng.choice([old, new]))
+    tick()
+    marked = mark_some(rng, old, new)
+
+    ours, theirs = contents(old), contents(new)
+    assert run(stale, stderr=subprocess.DEVNULL).returncode in (0, 1)
+    assert marked <= marks(old, new), f"{old}: a later mode or tag was lost"
+    remaining = in_both(old, new)
+    for name, data in ours.items():
+        assert data in remaining, f"{old / name} was lost"
+    check_destination_is_kept(theirs, new, partial, copied)
+
+
+def check_linked_folder(rng, old, new):
+    stale = survey("--script", old, new)
+    away = link_away(rng, old, new)
+    before = contents(away), marks(away)
+    assert run(stale, stderr=subprocess.DEVNULL).returncode in (0, 1)
+    assert (contents(away), marks(away)) == before, f"{away} was changed through a link"
+
+
+def check_full_disk(rng, old, new, partial):
+    whole = set(in_both(old, new))
+    script = "trap '' XFSZ\n" + survey("--script", old, new)
+    limit = (rng.randrange(60),) * 2
+    fill_disk = lambda: resource.setrlimit(resource.RLIMIT_FSIZE, limit)
+    assert run(script, preexec_fn=fill_disk, capture_output=True).returncode in (0, 1)
+    remaining = set(in_both(old, new))
+    assert remaining <= whole, f"{new} has a new half-written file"
+    assert whole - remaining <= {partial and partial[1]}, f"{old} lost a file"
+
+
+def interrupt(_, rng, old, new):
+    partial = interrupt_move(rng, old, new)
+    return partial, contents(new)
+
+
+def check(way, rng, old, new, stop):
+    partial, copied = stop
+    for _ in range(rng.randrange(8)):
+        work_on(rng, rng.choice([old, new]))
+
+    if way == "script":
+        check_two_rounds(by_script, old, new, partial, copied)
+    elif way == "printed":
+        check_two_rounds(by_hand, old, new, partial, copied)
+    elif way == "stale":
+        check_stale_script(rng, old, new, partial, copied)
+    elif way == "linked":
+        check_linked_folder(rng, old, new)
+    else:
+        check_full_disk(rng, old, new, partial)
+
+
+counts = {"script": 100, "printed": 100, "stale": 100, "linked": 25, "full": 25}
+cases = [(way, *case) for way, count in counts.items() for case in draw_cases(count, way)]
+
+# One at a time, since setting a child's limit isn't safe among threads.
+play(cases, interrupt, check, threads=1)

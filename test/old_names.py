@@ -1,22 +1,16 @@
 #!/usr/bin/env python3
 """Renames folders at the destination of random moves, and answers yes to one question. What then
 arrives under the old name has to be what the question said."""
-import os
-import random
 import re
 import sys
-import time
-from concurrent.futures import ThreadPoolExecutor
-from pathlib import Path
 
 sys.dont_write_bytecode = True
-from moves import contents, interrupt_move, run, survey, work_on
+from moves import contents, draw_cases, interrupt_move, play, run, survey, tick, work_on
 
-CASES = int(os.environ.get("CASES", 150))
 QUESTION = re.compile(r"^# Perhaps renamed at the destination(.*)\nrenamed \? ([abc/]+)/$", re.M)
 
 
-def check(rng, old, new):
+def check(rng, old, new, _):
     """Returns the count, or None if no such question was asked."""
     for _ in range(rng.randrange(4)):
         work_on(rng, rng.choice([old, new]))
@@ -31,7 +25,7 @@ def check(rng, old, new):
     line, name = rng.choice(asked)
     answers = old.parent / "answers"
     answers.write_text(f"renamed yes {name}\n")
-    time.sleep(0.02)  # The kernel's clock moves in ticks.
+    tick()
     for _ in range(2):
         run(survey("--script", "--answers", answers, old, new), capture_output=True, check=True)
 
@@ -42,10 +36,5 @@ def check(rng, old, new):
     return count
 
 
-cases = [(random.Random(n), Path(f"{n}/old"), Path(f"{n}/new")) for n in range(CASES)]
-for case in cases:
-    interrupt_move(*case)
-time.sleep(int(os.environ.get("PAUSE", 3)))
-with ThreadPoolExecutor(4) as pool:
-    counts = set(pool.map(lambda case: check(*case), cases))
+counts = set(play(draw_cases(150), interrupt_move, check))
 assert {0, 1, 2} <= counts, counts
