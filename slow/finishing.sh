@@ -1,6 +1,6 @@
 #!/usr/bin/env bash
 # Runs the tests of databases, doubt and privacy with a pause that sets later work apart from the
-# move, as it really is. It takes five minutes, and needs root. Run it as:
+# move, as it really is. It takes three minutes, and needs root. Run it as:
 # PROGRAM=$PWD/tmp/main slow/finishing.sh
 set -e
 set -u
@@ -11,6 +11,13 @@ trap 'rm -rf "$scratch"' EXIT
 cd "$scratch"
 
 export PAUSE=125 SKIP_FILE=/dev/stderr
-"$tests/finishing.py"
-"$tests/databases.py"
+jobs=()
+for test in "$tests"/finish_*.py "$tests/databases.py"; do
+  (cd "$(mktemp -d -p .)"; "$test") &
+  jobs+=($!)
+done
+
+code=0
+for job in "${jobs[@]}"; do wait "$job" || code=1; done
+((code == 0)) || exit 1
 echo passed
