@@ -4,7 +4,7 @@ import ./later_work { cutoff, is_untouched, was_written_since }
 import ./modes { Modes }
 import ./owners { Owners }
 import ./pairs { Files, Pair, Side }
-import ./renames { Renames }
+import ./renames
 import ./rights { Withheld }
 import ./rulings { Ruling }
 import ./timeline { Timeline }
@@ -145,11 +145,12 @@ pub fn explain(take all: List<Pair>, move: Timeline?, doubts: Doubts) -> List<En
   claim heed_doubts(result, old all, move)
   claim if move is some(times) { respect_later_work(result, times) }
 
-  renames = Renames(all, move)
+  roles = renames.find(all, move)
   var holders = Map<Text, Holder>(), entries = List<Entry>()
-  for pair in take all {
+  for at, pair in take all {
     finding: Finding = match pair.ends {
-      _ if renames.finding_for(pair) is some(renamed) => renamed
+      _ if roles[at] is :renamed(side) => :renamed(side)
+      _ if roles[at] is :involved => :part_of_rename
       :files(files) => judge_files(pair.path, files, move, doubts)
       :folders(source, replica) => {
         holders[pair.path] = Holder { path: pair.path, source, replica }

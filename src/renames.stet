@@ -1,51 +1,41 @@
 // Says on which side a file with a twin was renamed. Without this, a renamed folder would seem to
 // be half removed by the mover, and would be copied a second time.
-import ./findings { Finding }
 import ./pairs { Pair, Side }
 import ./rename_traces
 import ./timeline { Timeline }
 import ./tree
 
-// `files` has both names of each renamed file, with the side for the source's name alone.
-pub type Renames { files: Map<Text, Side?>, folders_above: Set<Text> }
+// A source file is `renamed` if its twin is its copy. That twin is `involved`, and so is each
+// folder above either of them that's at one end only.
+pub type Role = no_part | renamed(on: Side) | involved
 
-pub fn Renames.new(all: [Pair], move: Timeline?) -> Renames {
-  var renames = Renames { files: Map(), folders_above: Set() }
-  times = move else return renames
+// Returns a role for each pair.
+pub fn find(all: [Pair], move: Timeline?) -> List<Role> {
+  claim result.size == all.size
+
+  var roles = List.filled(all.size, Role.no_part), involved = Set<Text>()
+  times = move else return roles
 
   touches = touches_in(all, times)
-  for pair in all {
+  for at, pair in all {
     (:source_only(_), some(twin)) = (pair.ends, pair.twin) else continue
     if twin.likeness is not :identical { continue }
 
-    side: Side = match (touches.get(pair.path), touches.get(twin.path)) {
-      (some(:renamed), none) => :source
-      (none, some(:renamed)) => :destination
+    roles[at] = match (touches.get(pair.path), touches.get(twin.path)) {
+      (some(:renamed), none) => :renamed(:source)
+      (none, some(:renamed)) => :renamed(:destination)
       else => continue  // The source may have had two such files, of which one was moved.
     }
 
-    renames.add(pair.path, side)
-    renames.add(twin.path, none)
+    tree.add_with_parents(edit involved, pair.path)
+    tree.add_with_parents(edit involved, twin.path)
   }
 
-  renames
-}
-
-fn Renames.add(edit self, path: Str, side: Side?) {
-  @files[path] = side
-  tree.add_with_parents(edit @folders_above, tree.parent(path) else panic("the top is a folder"))
-}
-
-// Returns none if no rename explains why this path is at one end only.
-pub fn Renames.finding_for(self, pair: Pair) -> Finding? {
-  claim if result is some(finding) { finding is :renamed(_) | :part_of_rename }
-
-  if pair.ends is not :source_only(_) | :destination_only(_) { return none }
-  match @files.get(pair.path) {
-    some(some(side)) => Finding.renamed(side)
-    some(none) => Finding.part_of_rename
-    none => if @folders_above.has(pair.path) { Finding.part_of_rename } else { none }
+  for at, pair in all {
+    if is_lone(pair) and roles[at] is :no_part and involved.has(pair.path) { roles[at] = :involved }
   }
+
+  roles
 }
 
 // What was done to an old path that's at one end only, or to a folder above it. It was `set` if it
