@@ -1,115 +1,147 @@
 # move-survey
 
-Examines both ends of an interrupted folder move, on Linux. It works out whether the mover copied
-everything first or removed files as it went, where it stopped, which file was half written, which
-folders never received their final modes, and what people have changed on either side since. Then
-it prints a checklist for finishing that keeps the later work. It changes nothing in either folder.
+Suppose that you were moving a folder to a new drive, the move was cut off, and people have gone on
+working in both places since. move-survey examines the two folders and works out what happened. It
+says whether the mover copied everything first or removed files as it went, where it stopped, which
+file was half written, which folders never received their final modes, and what has changed on
+either side. Then it prints a checklist for finishing the move that keeps the later work.
 
-Build it with `stet build`, which writes tmp/main, and put that on your PATH as `move-survey`.
+The survey itself changes nothing in either folder. It calls a source file removable only when a
+separate copy matches every byte, and of two versions of a file it keeps both.
 
-    move-survey old/lessons new/lessons
+It runs on Linux. Build it with `stet build`, which writes tmp/main, and put that on your PATH as
+`move-survey`. The script that it writes needs bash 4, GNU coreutils and `cmp`.
 
-The second folder is the one that the first was becoming, not the one above that. The report begins
-like this:
+## An example
+Run these commands in an empty folder. They make a move that copied two files and was cut off in the
+third, and then someone adds to one of the copies.
 
-    WHAT HAPPENED
-    The mover appears to have been copying everything before it removed anything.
-    It seems to have stopped while copying.
-    The last it's seen to write is songs/river.wav, at 2027-01-15T08:00:09.000Z.
+```sh
+mkdir -p old/songs new/songs
+echo 'good morning' > old/greetings.txt
+echo 'cedar and fern' > old/plants.txt
+echo 'the river runs to the sea' > old/songs/river.txt
+echo 'raven steals the sun' > old/stories.txt
 
-With `--script`, it prints the checklist as a script, which needs bash 4, GNU coreutils and `cmp`.
-Each step checks again before it acts, and says so if it's skipped.
+cp -a old/greetings.txt old/plants.txt new
+head -c 9 old/songs/river.txt > new/songs/river.txt
 
-    move-survey --script --report kept.txt old/lessons new/lessons > finish.sh
-    bash finish.sh
+sleep 3
+echo 'good night' >> new/greetings.txt
+```
 
-Close any files in the two folders and read the script first. Finishing takes two rounds, since what
-the first one copies is removed only after the next survey has compared it. Keep the first report,
-because a later one takes your finishing for part of the move.
+Now survey it. Your report will have other paths in its first two lines, and another time.
 
-`--report FILE` keeps it for you, from the same survey as whatever is printed. It goes with any
-other option, and saves what would be printed without `--script` or `--questions`. FILE is made if
-it's missing, but its folder isn't. If FILE holds anything, the report is added after one extra
-newline, so the same command serves for both rounds. FILE has to be outside the two folders, and
-don't send the output there too. If the report can't be saved, nothing is printed.
+```sh
+move-survey old new
+```
 
-Of two versions of a file, both are kept. If the times show that the destination's is the mover's
-copy, and that nobody has touched it, it becomes `NAME (earlier copy).EXT` and the source's takes
-the name. Otherwise the source's arrives as `NAME (from source).EXT`. It does so too below a
-destination folder that seems to have been renamed since the stop: one whose last change was no
-write, and whose parent has been written to. A new mode can pass for such a rename, and adding to
-the folder afterward hides one.
+```text
+Source:       /lessons/old
+Destination:  /lessons/new
 
-A path is *in doubt* if it has changed in any way since the stop, or is below a subfolder that has
-changed along with its parent, as a renamed one has. A short copy is overwritten only if neither it
-nor its source is in doubt. Otherwise it's kept as `NAME (short copy).EXT`, so just adding files to
-a folder and to its parent can leave you one to throw away. Renaming SOURCE or DESTINATION itself
-isn't enough to put what it holds in doubt.
+WHAT HAPPENED
+The mover appears to have been copying everything before it removed anything.
+It seems to have stopped while copying.
+The last it's seen to write is songs/river.txt, at 2027-01-15T08:00:09.520847Z.
 
-A file NAME and any `NAME-wal`, `NAME-shm` or `NAME-journal` beside it, at either end, are a set: an
-SQLite database and its logs. If both ends hold some of a set, but not the same names with the same
-bytes, all of it is left to you, whatever the answers. If an end's database is whole, opening and
-closing it folds its log in. Once no log is left, survey again. Sets go by these names alone, so
-other files that belong together, such as a git repository's, are still handled one by one.
+Files:
+        1  arrived whole, and still in the source
+        1  half written
+        1  different at the two ends
+        1  only in the source
 
-Folders that the checklist makes, or that the mover was filling, get their source's owner and group,
-so run the script as root if they're other people's. If the times show that a folder has changed
-since the stop, or can't tell, no guess sets its mode or owner, and the choice is yours.
+Half written:
+  songs/river.txt  (9 of 26 bytes)
 
-Without a `mode` answer, a path that's already at the destination gains no rights for its group or
-others if the two ends' groups would still differ, if either has an ACL, or if it's a folder whose
-source is in doubt, even just from being added to. It's listed and asked about, with both modes and
-both groups, and its source may be removed in that round. Groups go by their numbers, and only POSIX
-ACLs are seen. This doesn't cover what the checklist makes or copies, or a hard link's other names.
+WHAT HAS CHANGED SINCE, going by the times
+  edited at the destination               greetings.txt
 
-If a file or folder is taken to be renamed at the destination, by the survey or by your answer, and
-its mode isn't its source's, it's listed and asked about under its new name. Only an answer sets it.
-That round still removes the source's, so later reports won't mention it. A folder is recognized by
-a renamed file that's in it or in a renamed folder above it, so an empty one by itself isn't.
+CHECKLIST
+Close both folders' files first. This holds only until someone changes them again.
 
-Files with one size and date are told apart by their bytes, so each is matched with its own renamed
-copy. If their bytes match too, only their names can tell them apart, and otherwise they're copied
-again. So is a renamed copy that didn't keep its date.
+1. Copy these again, over their half-written copies.
+  [ ] songs/river.txt
 
-Two things to check yourself:
-- ACLs on folders aren't carried over.
-- A source file is removable if its copy seems to have been renamed. A duplicate can pass for a
-  renamed copy, and then only one of its names arrives.
+2. Copy these to the destination.
+  [ ] stories.txt
 
-## Answering it
+3. Keep both versions: rename each of these in the source, and then copy it.
+  [ ] greetings.txt  ->  greetings (from source).txt
+
+4. Run `sync`, and remove these from the source. A separate copy matches every byte.
+  [ ] plants.txt
+
+5. Survey again. Nothing is removable until its copy has been compared.
+```
+
+You could follow that by hand, but `--script` writes the same steps as a script. The first round
+copies what's missing, and removes only plants.txt.
+
+```sh
+move-survey --script --report kept.txt old new > finish.sh
+bash finish.sh
+find old -type f | sort
+```
+
+```text
+old/greetings (from source).txt
+old/songs/river.txt
+old/stories.txt
+```
+
+The second round compares the new copies, and removes their sources. That leaves old/ empty.
+
+```sh
+move-survey --script --report kept.txt old new > finish.sh
+bash finish.sh
+find old new -type f | sort
+```
+
+```text
+new/greetings (from source).txt
+new/greetings.txt
+new/plants.txt
+new/songs/river.txt
+new/stories.txt
+```
+
+## Finishing your own move
+1. Read "Known limits" below, and close any files that are open in the two folders.
+2. Run `move-survey SOURCE DESTINATION`, and read the report. DESTINATION is the folder that SOURCE
+   was becoming, and not the one above that.
+3. Write the script as in the example, read it, and run it. Run it as root if the folders are other
+   people's. Each step checks again before it acts, and says so if it's skipped.
+4. Do that a second time, since what one round copies is removed only after the next survey has
+   compared it.
+5. Deal with whatever the report lists under "Look at these yourself".
+
+Keep the first report, because a later one takes your finishing for part of the move. With
+`--report FILE`, each run adds its report to FILE, which has to be outside the two folders.
+
+### Answering its questions
 Where the survey can only guess, you can tell it. `--questions` prints a file to fill in, and
-`--answers` makes the checklist and the script follow it. Use the same file for both rounds.
+`--answers` makes the checklist and the script follow that file. Keep it outside the two folders,
+since saving it there can change one, and use the same file for both rounds.
 
-    move-survey --questions old/lessons new/lessons > answers.txt
-    move-survey --script --answers answers.txt old/lessons new/lessons > finish.sh
+    move-survey --questions old new > answers.txt
+    move-survey --script --answers answers.txt old new > finish.sh
 
 Each line is `KIND ANSWER PATH`, with the path quoted as in the report, and `.` for the top. Blank
 lines, `#` lines and the answer `?` are ignored. With `--answers`, `--questions` asks only the rest.
 
 | Line | What it does |
 |-|-|
-| `version source words.txt` | That version gets the name, and the other is set aside. You can also answer `destination`, or `both` to keep both as above. |
+| `version source words.txt` | That version gets the name, and the other is set aside. You can also answer `destination`, or `both` to keep both as usual. |
 | `deleted yes old songs/` | Sets aside a path that's at one end only. `no` keeps it. |
 | `renamed yes sound/` | Goes by the source's name. If it was renamed there, the destination's copy gets the new name. `no` keeps both names. |
 | `mode 750 sacred` | Sets the mode of a file or folder at the destination, even one that has changed since the stop. |
 | `owner 1234:50 sacred` | Does the same for a folder's owner and group. |
 
-A `deleted` or `renamed` answer for a folder covers what it holds, except what's new or edited since
-the stop. A line for a deeper path wins, and the folder's old name goes once it's empty.
-
-If a folder was renamed at the destination, whatever has no matching copy there still arrives under
-the old name, even with `renamed yes`. So does every link. The question then says how many files
-that is, as in `2 files will still arrive under the old name`, and moving them is up to you. It
-counts links, but not empty folders.
-
 No answer deletes a file. What's set aside goes to `Set aside/PATH` at the destination, in folders
-with mode 700, for you to throw away. Nothing in there is asked about.
+with mode 700, for you to throw away.
 
-If a path has changed since you saved the answers, it's left as it is and listed for you. Look at
-it, and save them again. Keep the file outside the two folders, since saving it there can change
-one. An answer with nothing to settle is listed with the reason.
-
-## Exit codes
+### Exit codes
 | Exit code | Meaning |
 |-|-|
 | 0 | The survey is complete. |
@@ -161,7 +193,7 @@ change during the survey.
   either end, is after the answers were saved.
 
 Here, "since the stop" means more than two seconds after the stop that the survey infers. That this
-is the real stop is only tested.
+is the real stop is only tested. "The fine rules" below say what "in doubt" means.
 
 Three more rules are proved of the planning alone, for a mode or an owner that has no answer:
 - A mode at the destination is replaced only if it was judged unfinished or changed in the source.
@@ -201,13 +233,140 @@ path that's left alone, and is given to just one file.
   checklist only says to.
 - The printed checklist and the script, including the script's own checks and the exit codes.
 
-The scripts in test/ kill real movers partway. They also finish 100 random moves by the script and
-by the printed checklist. To see that nothing is lost, they run scripts that later work has put out
-of date, and scripts whose copies fail partway. test/owners.sh and test/finishing.py, which has real
-SQLite databases, groups and ACLs, need root, and are skipped otherwise. test/answers.sh answers
-real moves, and test/any_answers.py answers 200 random ones at random. The scripts in slow/, which
-are run by hand, wait out the two minutes that set later work apart from a move. Half a million
-small files at each end took 15 seconds to a minute, depending on the disk, and 650 MB. Once they
-were all renamed at the destination, with one size and date, it took 22 seconds and 1.1 GB. With an
-answer that covered them all, it was 1.7 GB, and `--questions` took 2 GB. NOTES.md has the smaller
-rules, and the limits of the inference.
+The scripts in test/ kill real movers partway, and run the example above. They also finish 100
+random moves by the script and by the printed checklist. To see that nothing is lost, they run
+scripts that later work has put out of date, and scripts whose copies fail partway. test/answers.sh
+answers real moves, and test/any_answers.py answers 200 random ones at random. test/owners.sh and
+the test/finish_*.py scripts, which have real SQLite databases, groups and ACLs, need root, and are
+skipped otherwise. The scripts in slow/, which are run by hand, wait out the two minutes that set
+later work apart from a move.
+
+## The fine rules
+NOTES.md has the smaller rules, and the limits of the inference.
+
+### Two versions of a file
+Both versions are kept. If the times show that the destination's is the mover's copy, and that
+nobody has touched it, it becomes `NAME (earlier copy).EXT` and the source's takes the name.
+Otherwise the source's arrives as `NAME (from source).EXT`. It does so too below a destination
+folder that seems to have been renamed since the stop, which is one whose last change was no write
+and whose parent has been written to. A new mode can pass for such a rename, and adding to the
+folder afterward hides one.
+
+### Short copies and doubt
+A path is *in doubt* if it has changed in any way since the stop, or is below a subfolder that has
+changed along with its parent, as a renamed one has. Renaming SOURCE or DESTINATION itself isn't
+enough to put what it holds in doubt. A short copy is overwritten only if neither it nor its source
+is in doubt. Otherwise it's kept as `NAME (short copy).EXT`, so just adding files to a folder and to
+its parent can leave you one to throw away.
+
+### Databases
+A file NAME and any `NAME-wal`, `NAME-shm` or `NAME-journal` beside it, at either end, are a set: an
+SQLite database and its logs. If both ends hold some of a set, but not the same names with the same
+bytes, all of it is left to you, whatever the answers. If an end's database is whole, opening and
+closing it folds its log in. Once no log is left, survey again. Sets go by these names alone, so
+other files that belong together are handled one by one.
+
+### Owners and modes
+Folders that the checklist makes, or that the mover was filling, get their source's owner and group.
+If the times show that a folder has changed since the stop, or can't tell, no guess sets its mode or
+owner, and the choice is yours.
+
+Without a `mode` answer, a path that's already at the destination gains no rights for its group or
+others if the two ends' groups would still differ, if either has an ACL, or if it's a folder whose
+source is in doubt, even just from being added to. It's listed and asked about, with both modes and
+both groups, and its source may be removed in that round. Groups go by their numbers, and only POSIX
+ACLs are seen. This doesn't cover what the checklist makes or copies, or a hard link's other names.
+
+### Renames
+Files with one size and date are told apart by their bytes, so each is matched with its own renamed
+copy. If their bytes match too, only their names can tell them apart, and otherwise they're copied
+again. So is a renamed copy that didn't keep its date.
+
+If a file or folder is taken to be renamed at the destination, by the survey or by your answer, and
+its mode isn't its source's, it's listed and asked about under its new name. Only an answer sets it.
+That round still removes the source's, so later reports won't mention it. A folder is recognized by
+a renamed file that's in it or in a renamed folder above it, so an empty one by itself isn't.
+
+If a folder was renamed at the destination, whatever has no matching copy there still arrives under
+the old name, even with `renamed yes`. So does every link. The question then says how many files
+that is, as in `2 files will still arrive under the old name`, and moving them is up to you. It
+counts links, but not empty folders.
+
+### Answers
+A `deleted` or `renamed` answer for a folder covers what it holds, except what's new or edited since
+the stop. A line for a deeper path wins, and the folder's old name goes once it's empty.
+
+If a path has changed since you saved the answers, it's left as it is and listed for you. Look at
+it, and save them again. An answer with nothing to settle is listed with the reason. Nothing in
+`Set aside` is asked about.
+
+### The saved report
+`--report FILE` goes with any other option. It saves what would be printed without `--script` or
+`--questions`, from the same survey as whatever is printed. FILE is made if it's missing, but its
+folder isn't. If FILE holds anything, the report is added after one extra newline. If the report
+can't be saved, nothing is printed.
+
+## Known limits
+These can lose or damage something:
+- A git repository that had a later commit in the source comes out broken, since a file such as
+  `.git/refs/heads/main (earlier copy)` makes `git log --all` and `git gc` fail.
+- A copy that was moved to a trash folder inside the destination, such as `.Trash-1000`, counts as
+  renamed, so its source is removed and emptying the trash loses the file.
+- If the mover was tried twice, or was writing over an older backup, the file that it cut off is
+  called edited and keeps the name, and the whole one arrives as `NAME (from source).EXT`.
+- A whole `.words.txt.backup` that the mover has moved is called a draft that "can go" if it matches
+  the beginning of an uncopied words.txt, though it may be the only copy of that version.
+- If a copy loses a tag after the survey, the script still removes its source, and the tag is lost.
+- Giving the two folders in the wrong order brings no warning, and the checklist then removes files
+  from the new drive and gives a half-written copy the whole file's name.
+- A copy that someone shortens and saves anew within two minutes of the stop is overwritten as half
+  written, with no doubt shown.
+- If a source file is replaced by a longer one that has an old date, its whole copy is called half
+  written and kept only as a short copy that "can go", and the mover's method may be misjudged.
+- A half-written file counts as arrived if its source has been renamed, and no round says that it's
+  cut off.
+- A duplicate can pass for a renamed copy, and then only one of its names arrives.
+- A new owner that was given in the source after the copy was made isn't listed, and is lost.
+- If root moved the files with `cp -r`, nothing says that their owners and dates are lost, so people
+  can be locked out of their own private files.
+- `--script --report FILE` with its output sent to the same FILE leaves the report above the script,
+  and bash then runs the report's lines, including any command in a file's name.
+
+These can let the wrong people read something:
+- A folder's ACL isn't carried over, so a private one that was shared with one person can be made as
+  a plain 750, for its whole group.
+- Setting the mode of a file at the destination also sets it for that file's other hard links, which
+  may have been meant to stay private.
+- If a folder was made private at the destination and renamed in the source, its files arrive again
+  in an open folder under the new name, unless you answer.
+- If a file was made private in the source and edited, its earlier copy keeps the old, open mode.
+- If a folder was renamed and made private in the source, one new file in its old copy is enough for
+  `renamed yes` to give the new name the old, open mode.
+- A folder whose mode you're asked to choose is filled in the same round, so private files can be
+  copied into it while it's still open.
+- If an open folder at the destination is renamed to a private source folder's name, that passes for
+  a mode that someone set, and the private files are copied into it with no question.
+
+These only get in the way:
+- The script is slow, as removing 2,000 small files took 8 seconds, which would be over half an hour
+  for half a million.
+- If a folder was renamed at the destination, and one of its files was moved into a new folder with
+  the old name, the question puts the rename in the source, and `yes` undoes it.
+- "Keep only the new name" is untrue of empty folders, and of any file whose new name is in a folder
+  that you answer with `deleted yes`, since those come back under the old name.
+- With renames at both ends, the count of files that will arrive under an old name can be too low,
+  as it was in 2 of 2,500 random moves.
+- A source folder that has a tag and was renamed at the destination is never removed, since each
+  round says to copy its tags, and with no answer an empty folder is made under its old name.
+- If the source has its own `Set aside`, and the destination's has been renamed, setting a file
+  aside fails in the first round, and finishing takes three.
+- A file with a tag whose name isn't UTF-8 is listed as unreadable.
+- In a set-group-id destination, a folder with mode 700 is made as 2700, and the next round lists it
+  as never having received its final mode.
+- Only root can empty a read-only source folder, since the checklist has no step to open it.
+- A link to a full path in the source is left dangling, as `mv` would leave it, and isn't listed.
+- The script can't reach a path of over 4,096 bytes, though the survey can, so those steps fail.
+
+Surveying half a million small files at each end took 15 seconds to a minute, depending on the disk,
+and 650 MB. Once they were all renamed at the destination, with one size and date, it took 22
+seconds and 1.1 GB. An answer that covered them all took 1.7 GB, and `--questions` took 2 GB.
