@@ -168,8 +168,11 @@ def check(way, rng, old, new, stop):
         check_full_disk(rng, old, new, partial)
 
 
-counts = {"script": 100, "printed": 100, "stale": 100, "linked": 25, "full": 25}
-cases = [(way, *case) for way, count in counts.items() for case in draw_cases(count, way)]
+def cases_for(**counts):
+    return [(way, *case) for way, count in counts.items() for case in draw_cases(count, way)]
 
-# One at a time, since setting a child's limit isn't safe among threads.
-play(cases, interrupt, check, threads=1)
+
+play(cases_for(script=100, printed=100, stale=100, linked=25), interrupt, check)
+
+# These go one at a time, since setting a child's limit isn't safe among threads.
+play(cases_for(full=25), interrupt, check, threads=1)
