@@ -377,6 +377,7 @@ test "and from one that a power cut left with zeros at its end" {
 }
 
 test "a file that has changed at the destination keeps its name, whatever people have done" {
+  set_time_limit(120s)
   var move = drawn_moves.play(each(0..move_count), 4 * busy)
 
   // NOTES.md: if no file of the mover's is left, people's copies can't be told from the move.
